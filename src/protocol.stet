@@ -1,0 +1,53 @@
+// The messages on a connection. Each is one line of JSON, whose "type" says which it is.
+import json { Json }
+import time
+
+pub const max_line_size = 4 << 20
+
+// The upper limit is the largest whole number that JavaScript reads exactly.
+pub type CallNumber = Int where 1 <= it <= 9_007_199_254_740_991
+pub type Cents = Int where -1_000_000_000_000 <= it <= 1_000_000_000_000
+pub type TransactionId = Text where 1 <= it.size <= 100
+pub type MerchantName = Text where 1 <= it.size <= 200
+
+// The margins leave room to count years back and forward from any date that's sent.
+pub type BankDate = time.Date where 1900 <= it.year <= 2999, "must be in the years 1900 to 2999"
+
+// `cents` is positive for money that was paid out.
+pub data Transaction { id: TransactionId, date: BankDate, merchant: MerchantName, cents: Cents }
+
+// Starts a call with every transaction from `since` to `today`. `more` says if there are older
+// ones.
+pub data Open {
+  call: CallNumber,
+  today: BankDate,
+  since: BankDate,
+  more: Bool,
+  transactions: List<Transaction>,
+}
+
+pub type Request = open(Open)
+pub Request is Json { tag = :member("type") }
+
+// Ends a call, whose history was read back to `since`.
+pub data Done { call: CallNumber, since: time.Date }
+
+pub type ErrorCode = bad_message | line_too_long | busy | shutting_down
+
+// Ends a call, or the whole connection if it names no call.
+pub data Error { call: CallNumber?, code: ErrorCode, message: Text }
+
+pub type Reply = done(Done) | error(Error)
+pub Reply is Json { tag = :member("type") }
+
+data Envelope is Json { call: CallNumber }
+
+// If the line isn't a request, the failure names the call that it was meant for, if it can.
+pub fn parse_request(line: [u8]) -> Request fails Error {
+  json.decode_strict<Request>(line, ignores_unknown_names: true) catch e {
+    envelope = json.try_decode<Envelope>(line.utf8_lossy())
+    fail Error { call: envelope?.call, code: :bad_message, message: "{e}" }
+  }
+}
+
+pub fn Reply.line(self) -> Text { "{json.encode(self)}\n" }
