@@ -1,0 +1,125 @@
+// When a regular bill falls due, and on which days its charge may show up.
+import time
+
+// A date, as a number of days since 1970-01-01.
+pub type Day = Int
+
+pub fn date_of(day: Day) -> time.Date { time.Date.from_day_number(day) }
+
+// From 1 for Monday to 7 for Sunday.
+pub fn weekday(day: Day) -> Int { (day + 3).floor_mod(7) + 1 }
+
+fn is_weekend(day: Day) -> Bool { weekday(day) >= 6 }
+
+// `slack` is how many working days early or late a charge may be, which covers bank holidays and
+// slow card payments.
+pub table Rhythm | slack: Int {
+  weekly         | 1
+  monthly        | 2
+  yearly         | 5
+}
+
+// The dates on which a bill falls due. A month that's too short for `day` uses its last day, so
+// `monthly(31)` is the last day of every month.
+//
+// A cycle's weeks, months or years are numbered in order, and each is called a turn.
+pub type Cycle =
+  | weekly(weekday: Int)
+  | monthly(day: time.Day)
+  | yearly(month: time.Month, day: time.Day)
+
+pub fn Cycle.rhythm(self) -> Rhythm {
+  match self {
+    :weekly(_) => :weekly
+    :monthly(_) => :monthly
+    :yearly(_, _) => :yearly
+  }
+}
+
+// Returns the turn of the week, month or year that `day` is in.
+pub fn Cycle.turn_at(self, day: Day) -> Int {
+  match self {
+    :weekly(_) => (day + 3).floor_div(7)
+    :monthly(_) => {
+      date = date_of(day)
+      date.year * 12 + date.month - 1
+    }
+    :yearly(_, _) => date_of(day).year
+  }
+}
+
+pub fn Cycle.due(self, turn: Int) -> Day {
+  match self {
+    :weekly(day) => turn * 7 + day - 4
+    :monthly(day) => date_in_month(turn / 12, turn % 12 + 1, day).day_number()
+    :yearly(month, day) => date_in_month(turn, month, day).day_number()
+  }
+}
+
+fn date_in_month(year: time.Year, month: time.Month, day: time.Day) -> time.Date {
+  time.Date { year, month, day: min(day, time.days_in_month(year, month)) }
+}
+
+// The days from `first` to `last`, including both.
+pub data Window { first: Day, last: Day }
+
+// Returns the days on which a charge counts as this turn's payment.
+pub fn Cycle.window(self, turn: Int) -> Window {
+  due = @due(turn)
+  var first = due, last = due
+  for _ in 0..@rhythm().slack {
+    first = working_day_before(first)
+    last = working_day_after(last)
+  }
+
+  Window { first, last }
+}
+
+fn working_day_before(day: Day) -> Day {
+  match weekday(day) {
+    1 => day - 3
+    7 => day - 2
+    else => day - 1
+  }
+}
+
+fn working_day_after(day: Day) -> Day {
+  match weekday(day) {
+    5 => day + 3
+    6 => day + 2
+    else => day + 1
+  }
+}
+
+// What a merchant does with a charge that falls due on a Saturday or a Sunday.
+pub type WeekendHabit = same_day | monday_after | friday_before
+
+pub fn WeekendHabit.charge_day(self, due: Day) -> Day {
+  if not is_weekend(due) { return due }
+  match self {
+    :same_day => due
+    :monday_after => working_day_after(due)
+    :friday_before => working_day_before(due)
+  }
+}
+
+// Returns the cycles that a charge on `day` suggests: those that fall due within two days of it, as
+// a weekend can move it that far.
+pub fn cycles_near(rhythm: Rhythm, day: Day) -> List<Cycle> {
+  var cycles = List<Cycle>()
+  for due in day - 2..=day + 2 {
+    date = date_of(due)
+
+    // A short month's last day also stands for the days that it lacks.
+    is_month_end = date.day == time.days_in_month(date.year, date.month)
+    for day_of_month in date.day..=(if is_month_end { 31 } else { date.day }) {
+      cycles.push_unique(match rhythm {
+        :weekly => :weekly(weekday(due))
+        :monthly => :monthly(day_of_month)
+        :yearly => :yearly(date.month, day_of_month)
+      })
+    }
+  }
+
+  cycles
+}
