@@ -1,0 +1,118 @@
+// Decides which names on a statement belong to the same merchant.
+import graph
+import text_search
+import unicode
+
+// Payment services that put their own name first, as in "PAYPAL *SPOTIFY".
+const processors: Set<Text> =
+  Set.of(["paypal", "pp", "sq", "sp", "tst", "sumup", "stripe", "zettle"])
+
+// Words that say how or where something was paid, and not to whom.
+const filler: Set<Text> = word_set("""
+  the www com net org inc llc ltd limited plc corp co gmbh ab bv us usa uk
+  pos ach dd sepa direct debit card checkcard purchase payment pmt recurring autopay ref
+  """)
+
+// These change with each bill, as in "RENT JAN", but may also begin a name.
+const months: Set<Text> = word_set("""
+  jan feb mar apr may jun jul aug sep sept oct nov dec
+  january february march april june july august september october november december
+  """)
+
+// Names are compared by this many letters, since banks cut long ones short anyway.
+const max_letters = 24
+
+// A name this long can be taken for a longer one that was cut off in the middle of a word.
+const min_cut_off_letters = 10
+
+// Shorter names that differ by a letter, like "Lyft" and "Loft", are often different merchants.
+const min_misspelled_letters = 6
+
+fn word_set(words: Str) -> Set<Text> { Set.of(words.words().map(word => "{word}")) }
+
+// Returns the words that identify the merchant, in lower case and without accents. So
+// "PAYPAL *Netflix.com 866-579" becomes "netflix".
+pub fn plain_name(merchant: Str) -> Text {
+  folded = text_search.fold(merchant).replace("'", "").replace("’", "")
+  (before_star, after_star) = folded.cut('*')
+  if after_star is some(rest) and processors.has(before_star.trim()) {
+    words = identifying_words(rest)
+    if not words.is_empty() { return words.join(" ") }
+  }
+
+  words = identifying_words(folded)
+  if words.is_empty() { folded } else { words.join(" ") }
+}
+
+fn identifying_words(name: Str) -> List<Str> {
+  var kept = List<Str>()
+  for whole in unicode.split_where(name, c => not unicode.is_letter(c) and not c.is_digit()) {
+    word = without_reference(whole)
+    if word.bytes.all(byte => byte.is_digit()) or filler.has(word) { continue }
+
+    // A first word may have digits, as "1password" does. A later one that has any is a reference.
+    is_reference = word.bytes.any(byte => byte.is_digit()) or months.has(word)
+    if kept.is_empty() or not is_reference { kept.push(word) }
+  }
+
+  kept
+}
+
+// Drops a number of three or more digits that's joined to the end of a word.
+fn without_reference(word: Str) -> Str {
+  (stem, digits) = unicode.split_suffix_where(word, c => c.is_digit())
+  if digits.size >= 3 { stem } else { word }
+}
+
+// Takes plain names, and returns a number for each that's the same for similar names. Their order
+// makes no difference to which are grouped.
+pub fn group(names: [Text]) -> Map<Text, Int> {
+  // Short names go first, so that "netflix" is there for "netflix los gatos" to find.
+  ordered = Set.of(names).keys().sorted_by(name => (name.size, name[..]))
+  var groups = graph.UnionFind.new()
+  var by_letters = Map<Text, Size>(), by_misspelling = Map<Text, Size>()
+  for number, name in ordered {
+    if find_beginning(name, by_letters) is some(shorter) { _ = groups.union(number, shorter) }
+
+    letters = name.replace(" ", "").first_chars(max_letters)
+    _ = by_letters.get_or_insert(letters, number)
+    for variant in misspellings(letters) {
+      _ = groups.union(number, by_misspelling.get_or_insert(variant, number))
+    }
+  }
+
+  var numbers = Map<Text, Int>()
+  for number, name in ordered { numbers[name] = groups.find(number) }
+  numbers
+}
+
+// Finds a name that `name` begins with.
+fn find_beginning(name: Str, by_letters: Map<Text, Size>) -> Size? {
+  var letters = "", count = 0
+  for word in name.words() {
+    for c in word.chars {
+      if count == max_letters { return none }
+      letters.push_char(c)
+      count += 1
+      if count >= min_cut_off_letters and by_letters.get(letters) is some(found) { return found }
+    }
+
+    if by_letters.get(letters) is some(found) { return found }
+  }
+
+  none
+}
+
+// Two names share one of these if a letter was added, dropped, changed or swapped with the next.
+fn misspellings(letters: Str) -> List<Text> {
+  count = letters.char_count()
+  var variants = List<Text>()
+  if count >= min_misspelled_letters { variants.push(letters) }
+  if count > min_misspelled_letters {
+    for (at, c) in unicode.char_indices(letters) {
+      variants.push("{letters[..at]}{letters[at + c.utf8_size()..]}")
+    }
+  }
+
+  variants
+}

@@ -1,0 +1,35 @@
+expect plain_name("PAYPAL *Netflix.com 866-579") == "netflix"
+expect plain_name("POS DEBIT Joe’s Café #0042") == "joes cafe"
+expect plain_name("AMZN Mktp US*2K4LO1") == "amzn mktp"
+expect plain_name("1Password") == "1password"
+expect plain_name("O2 UK") == "o2"
+expect plain_name("PAYPAL *12345") == "paypal"
+expect plain_name("May Street Rent MAY 2026") == "may street rent"
+expect plain_name("東京ガス 1月分") == "東京ガス"
+expect plain_name("0042-17") == "0042-17"
+
+fn group_count(merchants: [Str]) -> Int {
+  Set.of(group(merchants.map(merchant => plain_name(merchant))).values()).size
+}
+
+test "similar names are one merchant" {
+  expect group_count(["NETFLIX.COM LOS GATOS", "Netflix Amsterdam", "NETFLIX991822"]) == 1
+  expect group_count(["Spotify AB", "SPOTFY", "Spotifi", "Spoitfy", "SQ *SPOTIFY P1A2B3"]) == 1
+  expect group_count(["Pure Gym", "PUREGYM LTD", "pure-gym leeds"]) == 1
+  expect group_count(["NORTHERN ELECTRICITY BOARD", "NORTHERN ELEC"]) == 1
+}
+
+test "names that only look alike stay apart" {
+  expect group_count(["City Water", "City Gym", "City Parking"]) == 3
+  expect group_count(["Lyft", "Loft", "Disney", "Sidney"]) == 4
+  expect group_count(["Apple", "Applebee's"]) == 2
+  expect group_count(["PAYPAL *SPOTIFY", "PAYPAL *NETFLIX"]) == 2
+  expect group_count(["1001", "1002", "***", " "]) == 4
+}
+
+test "any names are grouped the same way in either order" (merchants: List<Text>) {
+  names = merchants.map(merchant => plain_name(merchant))
+  groups = group(names)
+  expect names.all(name => groups.has(name))
+  expect groups == group(names.reversed())
+}
