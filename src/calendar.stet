@@ -11,12 +11,13 @@ pub fn weekday(day: Day) -> Int { (day + 3).floor_mod(7) + 1 }
 
 fn is_weekend(day: Day) -> Bool { weekday(day) >= 6 }
 
-// `slack` is how many working days early or late a charge may be, which covers bank holidays and
-// slow card payments.
-pub table Rhythm | slack: Int {
-  weekly         | 1
-  monthly        | 2
-  yearly         | 5
+// - `slack` is how many working days early or late a charge may be, which covers bank holidays and
+//   slow card payments.
+// - `grace` is how many days after an unpaid due date a bill is taken to have been canceled.
+pub table Rhythm | slack: Int | grace: Int {
+  weekly         | 1          | 10
+  monthly        | 2          | 35
+  yearly         | 5          | 35
 }
 
 // The dates on which a bill falls due. A month that's too short for `day` uses its last day, so

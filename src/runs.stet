@@ -1,0 +1,113 @@
+// Follows a cycle back through some charges, to find those that keep to it.
+import ./calendar { Cycle, Day, Rhythm, WeekendHabit, Window }
+
+// Money that was paid out. `position` says which of the history's transactions it is.
+pub data Charge { position: Size, day: Day, cents: Int }
+
+// The days that a history covers so far.
+pub data Period { since: Day, today: Day }
+
+pub data Payment { turn: Int, charge: Charge }
+
+// Charges that keep to a cycle, one for each turn, newest first.
+pub data Run { cycle: Cycle, habit: WeekendHabit = :same_day, payments: List<Payment> }
+  where not payments.is_empty()
+
+pub fn Run.size(self) -> Int { @payments.size }
+
+pub fn Run.rhythm(self) -> Rhythm { @cycle.rhythm() }
+
+pub fn Run.newest(self) -> Payment { @payments[0] }
+
+pub fn Run.oldest(self) -> Payment { @payments[@payments.size - 1] }
+
+pub fn Run.next_day(self) -> Day { @habit.charge_day(@cycle.due(@newest().turn + 1)) }
+
+pub fn Run.is_overdue(self, today: Day) -> Bool { @cycle.window(@newest().turn + 1).last < today }
+
+pub fn Run.skipped_turns(self) -> Int { @newest().turn - @oldest().turn + 1 - @size() }
+
+// Skips have to be rare, or a fortnightly bill would pass for a weekly one.
+pub fn Run.may_skip(self) -> Bool { @rhythm() is not :yearly and @skipped_turns() * 4 < @size() }
+
+pub fn Run.days_off(self, payment: Payment) -> Int {
+  (payment.charge.day - @habit.charge_day(@cycle.due(payment.turn))).abs()
+}
+
+pub fn Run.total_days_off(self) -> Int { @payments.sum(payment => @days_off(payment)) }
+
+// Here and below, `charges` are in order of date, oldest first.
+pub fn within(charges: [Charge], window: Window) -> [Charge] {
+  rest = charges[charges.partition_point(charge => charge.day < window.first)..]
+  rest[..rest.partition_point(charge => charge.day <= window.last)]
+}
+
+// Adds older payments for as long as the cycle holds. Where a turn has several charges, it takes
+// the one that's nearest in price, so that two bills from one merchant stay apart.
+pub fn Run.extend_back(edit self, charges: [Charge]) {
+  loop {
+    Payment { turn, charge: later } = @oldest()
+    if payment_for(@cycle, turn - 1, charges, later.cents) is some(payment) {
+      @payments.push(payment)
+    } else if @may_skip() and payment_for(@cycle, turn - 2, charges, later.cents) is some(payment) {
+      @payments.push(payment)
+    } else {
+      return
+    }
+  }
+}
+
+fn payment_for(cycle: Cycle, turn: Int, charges: [Charge], price: Int?) -> Payment? {
+  due = cycle.due(turn)
+  charge = try within(charges, cycle.window(turn)).min_by(charge => {
+    ((charge.cents - (price else charge.cents)).abs(), (charge.day - due).abs())
+  })
+
+  Payment { turn, charge }
+}
+
+// Returns none unless the cycle was paid recently enough to be still going.
+fn follow(cycle: Cycle, charges: [Charge], today: Day) -> Run? {
+  var turn = cycle.turn_at(today) + 1  // The next turn may have been paid early.
+  while cycle.due(turn + 1) + cycle.rhythm().grace >= today {
+    if payment_for(cycle, turn, charges, none) is some(payment) {
+      var run = Run { cycle, payments: [payment] }
+      run.extend_back(charges)
+      return run
+    }
+
+    turn -= 1
+  }
+
+  none
+}
+
+// The run that suits some charges best. If another reading of the same charges is just as good
+// and has a different next date, `is_next_day_in_doubt` is set.
+pub data Fit { run: Run, is_next_day_in_doubt: Bool }
+
+// Cycles are taken from this many of the newest charges, as the very newest may be a stray.
+const seed_charges = 3
+
+pub fn best_fit(rhythm: Rhythm, charges: [Charge], today: Day) -> Fit? {
+  cycles = charges.last_items(seed_charges).flat_map(seed => calendar.cycles_near(rhythm, seed.day))
+  readings = Set.of(cycles)
+    .keys()
+    .filter_map(cycle => follow(cycle, charges, today))
+    .flat_map(run => WeekendHabit.all.map(habit => Run { ..run, habit }))
+
+  // A tie goes to the plainest habit and then the latest date, so that charges on the 30th of
+  // short months are read as the last day of each month.
+  best = try readings.min_by(run => {
+    (-run.size(), run.total_days_off(), Int(run.habit), -run.next_day())
+  })
+
+  days_off = best.total_days_off()
+  is_next_day_in_doubt = readings.any(other => {
+    other.next_day() != best.next_day()
+      and other.payments == best.payments
+      and other.total_days_off() == days_off
+  })
+
+  Fit { run: best, is_next_day_in_doubt }
+}
