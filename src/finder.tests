@@ -1,0 +1,118 @@
+import time
+import ./calendar { WeekendHabit }
+import ./samples { day }
+
+// Each line has a merchant and then its charges, as in "Gym: 2026-11-02 2026-12-02=3200". A charge
+// with no price has that of the one before it, or 999.
+fn statement(lines: Str) -> List<NamedCharge> {
+  var charges = List<NamedCharge>()
+  for line in lines.lines() {
+    (merchant, entries) = line.cut(':')
+    var cents = 999
+    for entry in (entries else panic("no colon")).words() {
+      (date, price) = entry.cut('=')
+      if price is some(text) { cents = text.to_int() else panic("that isn't a price") }
+      add(edit charges, merchant, day(date), cents)
+    }
+  }
+
+  charges
+}
+
+fn add(edit charges: List<NamedCharge>, merchant: Str, on: Int, cents: Int) {
+  charge = Charge { position: charges.size, day: on, cents }
+  charges.push(NamedCharge { name: merchants.plain_name(merchant), charge })
+}
+
+fn summary(run: Run) -> Text {
+  next = calendar.date_of(run.next_day())
+  "{run.size()} {run.rhythm().name} at {run.newest().charge.cents}, next {next}"
+}
+
+fn series_in(charges: [NamedCharge], today: Int = day("2027-01-07")) -> List<Text> {
+  find(charges, Period { since: day("1900-01-01"), today }).series.map(run => summary(run)).sorted()
+}
+
+fn found(lines: Str) -> List<Text> { series_in(statement(lines)) }
+
+test "weekly, monthly and yearly series are found under similar names" {
+  expect found("""
+    Veg Box: 2026-12-15=1800 2026-12-22 2026-12-29 2027-01-05
+    NETFLIX.COM 8812: 2026-10-15=1549 2026-12-15
+    PAYPAL *Netflix: 2026-11-16=1549
+    Home Cover: 2025-03-14=31000 2026-03-16=34500
+    Corner Shop: 2026-10-20=420 2026-11-07=1310 2026-12-29=275
+    """)
+    == [
+      "2 yearly at 34500, next 2027-03-15",
+      "3 monthly at 1549, next 2027-01-15",
+      "4 weekly at 1800, next 2027-01-12",
+    ]
+}
+
+test "a new price doesn't split a series" {
+  expect found("Music: 2026-08-12=100 2026-09-14=999 2026-10-12 2026-11-12=1299 2026-12-14")
+    == ["5 monthly at 1299, next 2027-01-12"]
+}
+
+test "a bill that varies in both price and date takes five charges" {
+  recent = "2026-09-22=5120 2026-10-20=6630 2026-11-23=9870 2026-12-22=14010"
+  expect found("Power: {recent}").is_empty()
+
+  // The 21st fits best, since it was a Saturday in November.
+  expect found("Power: 2026-08-21=4400 {recent}") == ["5 monthly at 14010, next 2027-01-21"]
+}
+
+test "too few charges, different merchants and a canceled bill aren't series" {
+  expect found("Gym: 2026-11-02 2026-12-02").is_empty()
+  expect found("City Gym: 2026-10-15 2026-12-15\nCity Water: 2026-11-15").is_empty()
+  expect found("Gym: 2026-06-02 2026-07-02 2026-08-02 2026-09-02 2026-10-02").is_empty()
+}
+
+test "a charge every day, or every two or four weeks, isn't taken for a series" {
+  gap = each(1, 14, 28)
+  for count in 1..30 {
+    for newest in day("2026-12-10")..=day("2027-01-07") {
+      var charges = List<NamedCharge>()
+      for i in 0..count { add(edit charges, "Shop", newest - i * gap, 450) }
+      expect series_in(charges).is_empty()
+    }
+  }
+}
+
+// This works out the dates by itself, and calls nothing of calendar's.
+fn charged_in(month: time.YearMonth, day_of_month: Int, habit: WeekendHabit) -> Int {
+  due = month.first_day().with_day(day_of_month)
+  shift = match (habit, due.weekday()) {
+    (:monday_after, 6) => 2
+    (:monday_after, 7) => 1
+    (:friday_before, 6) => -1
+    (:friday_before, 7) => -2
+    else => 0
+  }
+
+  due.day_number() + shift
+}
+
+// The calendar repeats every 28 years, and 2100 isn't a leap year.
+test "a monthly bill stays one series through every February, weekend and price rise" {
+  habit = each(WeekendHabit.all)
+  day_of_month = each(1, 15, 28, 29, 30, 31)
+  months = time.YearMonth { year: 2080, month: 1 }.through(time.YearMonth { year: 2110, month: 1 })
+  for count in [3, 4, 14] {
+    for start in 0..months.size - count {
+      var charges = List<NamedCharge>()
+      for i, month in months[start..start + count] {
+        add(edit charges, "Rent", charged_in(month, day_of_month, habit), 900 + min(i / 2, 1) * 50)
+      }
+
+      today = charges[count - 1].charge.day
+      [run] = find(charges, Period { since: charges[0].charge.day, today }).series
+        else panic("not one series")
+      expect run.size() == count and run.rhythm() == :monthly
+      if count == 14 {
+        expect run.next_day() == charged_in(months[start + count], day_of_month, habit)
+      }
+    }
+  }
+}
