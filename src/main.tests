@@ -43,6 +43,27 @@ test "an empty history has no series" with scenarios {
   })
 }
 
+test "a series comes with its next date and its evidence" with scenarios {
+  with_server(() => {
+    october = transaction("t1", "2026-10-30", "OAK LETTINGS RENT OCT", 95000)
+    november = transaction("t2", "2026-11-30", "OAK LETTINGS RENT NOV", 95000)
+    december = transaction("t3", "2026-12-31", "Oak Lettings", 98000)
+    expect send("site", open(1, "2026-10-01", false, [november, december, october])) == [
+      `{"type":"series","call":1,"merchant":"Oak Lettings","rhythm":"monthly","cents":98000,`
+        + `"next_date":"2027-01-29","overdue":false,"evidence":[`
+        + "{december},{november},{october}]}",
+      done(1, "2026-10-01"),
+    ]
+  })
+}
+
+test "a transaction that's sent twice is refused" with scenarios {
+  with_server(() => {
+    twice = transaction("t1", "2026-10-30", "Gym", 100)
+    expect is_error(send("site", open(1, "2026-10-01", false, [twice, twice])), 1, "bad_page")
+  })
+}
+
 test "a bad field ends only its own call" with scenarios {
   with_server(() => {
     bad = each(

@@ -1,6 +1,7 @@
 // The messages on a connection. Each is one line of JSON, whose "type" says which it is.
 import json { Json }
 import time
+import ./calendar { Rhythm }
 
 pub const max_line_size = 4 << 20
 
@@ -29,15 +30,26 @@ pub data Open {
 pub type Request = open(Open)
 pub Request is Json { tag = :member("type") }
 
+// `merchant` and `cents` are those of the newest charge, which comes first in `evidence`.
+pub data Series {
+  call: CallNumber,
+  merchant: Text,
+  rhythm: Rhythm,
+  cents: Cents,
+  next_date: time.Date,
+  overdue: Bool,
+  evidence: List<Transaction>,
+}
+
 // Ends a call, whose history was read back to `since`.
 pub data Done { call: CallNumber, since: time.Date }
 
-pub type ErrorCode = bad_message | line_too_long | busy | shutting_down
+pub type ErrorCode = bad_message | bad_page | line_too_long | busy | shutting_down
 
 // Ends a call, or the whole connection if it names no call.
 pub data Error { call: CallNumber?, code: ErrorCode, message: Text }
 
-pub type Reply = done(Done) | error(Error)
+pub type Reply = series(Series) | done(Done) | error(Error)
 pub Reply is Json { tag = :member("type") }
 
 data Envelope is Json { call: CallNumber }

@@ -2,7 +2,8 @@
 import net
 import tasks
 import server/listener
-import ./protocol { Done, Error, ErrorCode, Reply, max_line_size }
+import ./call
+import ./protocol { Error, ErrorCode, Reply, max_line_size }
 
 pub const options: listener.Options = listener.Options {
   shutdown_timeout: 4s,
@@ -24,7 +25,7 @@ pub fn handle_connection(edit connection: listener.Connection) {
       continue
     }
 
-    connection.send(Reply.done(Done { call: open.call, since: open.since }).line())
+    for reply in call.answer(open) { connection.send(reply.line()) }
   }
 }
 

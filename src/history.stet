@@ -1,0 +1,54 @@
+// One customer's transactions, as far back as they've been sent.
+import time
+import ./finder { Findings, NamedCharge }
+import ./merchants
+import ./protocol { BankDate, Transaction }
+import ./runs { Charge, Period }
+
+// It has every transaction from `since` to `today`.
+pub type History {
+  pub readonly today: BankDate,
+  pub readonly since: time.Date,
+  pub readonly transactions: List<Transaction> = [],
+  ids: Set<Text> = Set(),
+  charges: List<NamedCharge> = [],
+}
+
+pub data BadPage { reason: Text }
+
+// Returns a history that covers no days yet, so that its first page runs up to and includes today.
+pub fn History.new(today: BankDate) -> History {
+  History { today, since: today.plus_days(1) else panic("a bank date isn't the last date") }
+}
+
+// Adds the transactions from `since` up to the days that are covered already.
+pub fn History.add_page(edit self, since: BankDate, page: [Transaction]) fails BadPage {
+  if since >= @since { fail BadPage { reason: "since has to be before {@since}" } }
+
+  var page_ids = Set<Text>()
+  for transaction in page {
+    if transaction.date < since or transaction.date >= @since {
+      fail BadPage { reason: "{transaction.id} has to be from {since} on, and before {@since}" }
+    }
+
+    if @ids.has(transaction.id) or not page_ids.add(transaction.id) {
+      fail BadPage { reason: "{transaction.id} was sent twice" }
+    }
+  }
+
+  // Refunds and income aren't bills.
+  for at, transaction in page {
+    if transaction.cents <= 0 { continue }
+    position = @transactions.size + at
+    charge = Charge { position, day: transaction.date.day_number(), cents: transaction.cents }
+    @charges.push(NamedCharge { name: merchants.plain_name(transaction.merchant), charge })
+  }
+
+  @transactions.extend(page)
+  @ids.add_all(page_ids)
+  @since = since
+}
+
+pub fn History.search(self) -> Findings {
+  finder.find(@charges, Period { since: @since.day_number(), today: @today.day_number() })
+}
