@@ -1,6 +1,6 @@
-// Decides whether a run of charges is a series, or could be chance.
-import ./calendar { Rhythm }
-import ./runs { Run }
+// Decides whether a run of charges is a series, could be chance, or needs older pages to tell.
+import ./calendar { Day, Rhythm }
+import ./runs { Fit, Period, Run }
 
 // How many charges make a series. Few will do, unless there are several reasons for doubt.
 table charges_needed(rhythm: Rhythm, is_doubtful: Bool) -> Int {
@@ -12,9 +12,25 @@ table charges_needed(rhythm: Rhythm, is_doubtful: Bool) -> Int {
   :yearly  | true  => 3
 }
 
+// A year of monthly charges nearly always has a weekend, and has a month of each length.
+const charges_to_settle_next_day = 12
+
+pub type Verdict = series | needs_history(back_to: Day) | chance
+
 // `is_crowded` says that the run was picked out from among other charges.
-pub fn is_series(run: Run, is_crowded: Bool) -> Bool {
-  run.size() >= charges_needed(run.rhythm(), is_doubtful(run, is_crowded)) and keeps_time(run)
+pub fn judge(fit: Fit, is_crowded: Bool, period: Period) -> Verdict {
+  run = fit.run
+  has_enough = run.size() >= charges_needed(run.rhythm(), is_doubtful(run, is_crowded))
+  if has_enough and not keeps_time(run) { return :chance }
+
+  is_unsettled = fit.is_next_day_in_doubt
+    and run.rhythm() is :monthly
+    and run.size() < charges_to_settle_next_day
+  if (not has_enough or is_unsettled) and run.unread_back_to(period) is some(back_to) {
+    return :needs_history(back_to)
+  }
+
+  if has_enough { :series } else { :chance }
 }
 
 fn is_doubtful(run: Run, is_crowded: Bool) -> Bool {

@@ -30,7 +30,11 @@ fn summary(run: Run) -> Text {
 }
 
 fn series_in(charges: [NamedCharge], today: Int = day("2027-01-07")) -> List<Text> {
-  find(charges, Period { since: day("1900-01-01"), today }).series.map(run => summary(run)).sorted()
+  find(charges, whole_history(today)).series.map(run => summary(run)).sorted()
+}
+
+fn whole_history(today: Int) -> Period {
+  Period { since: day("1900-01-01"), today, has_older: false }
 }
 
 fn found(lines: Str) -> List<Text> { series_in(statement(lines)) }
@@ -80,6 +84,36 @@ test "a charge every day, or every two or four weeks, isn't taken for a series" 
   }
 }
 
+// Says how far back the finder wants to read, when it has seen the days from `since` on.
+fn wanted(since: Str, lines: Str) -> Text {
+  period = Period { since: day(since), today: day("2027-01-07"), has_older: true }
+  "{calendar.date_of(find(statement(lines), period).back_to else return "nothing")}"
+}
+
+test "a short pattern asks for its previous turn" {
+  expect wanted("2026-11-01", "Gym: 2026-11-16 2026-12-16") == "2026-10-14"
+  expect wanted("2026-12-20", "Veg Box: 2026-12-22 2026-12-29 2027-01-05") == "2026-12-14"
+  expect wanted("2026-10-01", "Home Cover: 2026-11-18") == "2025-11-11"
+
+  // October may have been skipped.
+  expect wanted("2026-10-01", "Gym: 2026-11-16 2026-12-16") == "2026-09-14"
+}
+
+test "a series asks for more if its next date hangs on a weekend habit that it hasn't shown" {
+  recent = "2026-09-09 2026-10-09 2026-11-09 2026-12-09"
+  expect wanted("2026-09-01", "Gym: {recent}") == "2026-08-06"
+  expect wanted("2026-08-01", "Gym: 2026-08-10 {recent}") == "nothing"
+}
+
+test "nothing is asked for a pattern that's settled, broken or missing" {
+  expect wanted("2026-10-01", "") == "nothing"
+  expect wanted("2026-10-01", "Gym: 2026-10-15 2026-11-16 2026-12-15") == "nothing"
+  expect wanted("2026-08-01", "Gym: 2026-11-16 2026-12-16") == "nothing"
+  expect wanted("2025-11-01", "Sofa Shop: 2026-11-18\nOld Shop: 2025-11-20") == "nothing"
+  expect wanted("2026-10-01", "Corner Shop: 2026-10-20=420 2026-11-07=1310 2026-12-29=275")
+    == "nothing"
+}
+
 // This works out the dates by itself, and calls nothing of calendar's.
 fn charged_in(month: time.YearMonth, day_of_month: Int, habit: WeekendHabit) -> Int {
   due = month.first_day().with_day(day_of_month)
@@ -107,8 +141,7 @@ test "a monthly bill stays one series through every February, weekend and price 
       }
 
       today = charges[count - 1].charge.day
-      [run] = find(charges, Period { since: charges[0].charge.day, today }).series
-        else panic("not one series")
+      [run] = find(charges, whole_history(today)).series else panic("not one series")
       expect run.size() == count and run.rhythm() == :monthly
       if count == 14 {
         expect run.next_day() == charged_in(months[start + count], day_of_month, habit)

@@ -50,5 +50,6 @@ pub fn History.add_page(edit self, since: BankDate, page: [Transaction]) fails B
 }
 
 pub fn History.search(self) -> Findings {
-  finder.find(@charges, Period { since: @since.day_number(), today: @today.day_number() })
+  period = Period { since: @since.day_number(), today: @today.day_number(), has_older: false }
+  finder.find(@charges, period)
 }

@@ -4,8 +4,8 @@ import ./calendar { Cycle, Day, Rhythm, WeekendHabit, Window }
 // Money that was paid out. `position` says which of the history's transactions it is.
 pub data Charge { position: Size, day: Day, cents: Int }
 
-// The days that a history covers so far.
-pub data Period { since: Day, today: Day }
+// The days that a history covers so far, and whether the caller has any before them.
+pub data Period { since: Day, today: Day, has_older: Bool }
 
 pub data Payment { turn: Int, charge: Charge }
 
@@ -35,6 +35,16 @@ pub fn Run.days_off(self, payment: Payment) -> Int {
 }
 
 pub fn Run.total_days_off(self) -> Int { @payments.sum(payment => @days_off(payment)) }
+
+// If the run may go on into pages that haven't been read, returns how far back to read to find out.
+pub fn Run.unread_back_to(self, period: Period) -> Day? {
+  if not period.has_older { return none }
+  previous = @cycle.window(@oldest().turn - 1).first
+  if previous < period.since { return previous }
+
+  before_skip = @cycle.window(@oldest().turn - 2).first
+  if @size() > 1 and @may_skip() and before_skip < period.since { before_skip } else { none }
+}
 
 // Here and below, `charges` are in order of date, oldest first.
 pub fn within(charges: [Charge], window: Window) -> [Charge] {
