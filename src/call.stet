@@ -1,17 +1,40 @@
-// One call: it searches a history, and says what to send back.
+// One call: it searches the history after each page, and says what to send back.
 import ./calendar
 import ./history { BadPage, History }
-import ./protocol { CallNumber, Done, Error, Open, Reply, Series }
+import ./protocol { BankDate, CallNumber, Done, NeedPage, Page, Reply, Series }
 import ./runs { Run }
 
-pub fn answer(open: Open) -> List<Reply> {
-  var history = History.new(open.today)
-  history.add_page(open.since, open.transactions) catch BadPage(bad) {
-    return [:error(Error { call: open.call, code: :bad_page, message: bad.reason })]
+pub type Call {
+  pub readonly number: CallNumber,
+  pub readonly history: History,
+  reported: Set<Size> = Set(),  // the positions of the transactions that are in a series already
+}
+
+pub fn Call.new(number: CallNumber, today: BankDate) -> Call {
+  Call { number, history: History.new(today) }
+}
+
+// Returns the series that this page settles, and then `need_page` or `done`.
+pub fn Call.add_page(edit self, page: Page) -> List<Reply> fails BadPage {
+  @history.add_page(page.since, page.transactions)
+  findings = @history.search(has_older: page.more)
+
+  // Each search starts afresh, since older charges can explain newer ones. So it finds again the
+  // series that were sent after an earlier page.
+  var replies = List<Reply>()
+  for run in findings.series {
+    positions = run.payments.map(payment => payment.charge.position)
+    if positions.any(position => @reported.has(position)) { continue }
+    @reported.extend(positions)
+    replies.push(:series(describe(@number, @history, run)))
   }
 
-  var replies = history.search().series.map(run => Reply.series(describe(open.call, history, run)))
-  replies.push(:done(Done { call: open.call, since: history.since }))
+  replies.push(match findings.back_to {
+    some(day) =>
+      :need_page(NeedPage { call: @number, before: @history.since, back_to: calendar.date_of(day) })
+    none => :done(Done { call: @number, since: @history.since })
+  })
+
   replies
 }
 

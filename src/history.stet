@@ -49,7 +49,7 @@ pub fn History.add_page(edit self, since: BankDate, page: [Transaction]) fails B
   @since = since
 }
 
-pub fn History.search(self) -> Findings {
-  period = Period { since: @since.day_number(), today: @today.day_number(), has_older: false }
+pub fn History.search(self, has_older: Bool) -> Findings {
+  period = Period { since: @since.day_number(), today: @today.day_number(), has_older }
   finder.find(@charges, period)
 }

@@ -1,6 +1,7 @@
 // These tests run the real main on a simulated network and clock, so a wait takes no time and a
 // race can be repeated.
-import server/scenarios { checkpoint, send_sigterm, write_bytes }
+import tasks
+import server/scenarios { checkpoint, close, send_sigterm, write_bytes }
 
 fn with_server(scenario: fn()) {
   scenarios.run(main, settings: ["--listen", "127.0.0.1:8090"], scenario)
@@ -26,6 +27,14 @@ fn page_fields(since: Str, more: Bool, transactions: [Text]) -> Text {
 fn open(call: Int, since: Str, more: Bool, transactions: [Text]) -> Text {
   fields = page_fields(since, more, transactions)
   "\{\"type\":\"open\",\"call\":{call},\"today\":\"2027-01-07\",{fields}}"
+}
+
+fn page(call: Int, since: Str, more: Bool, transactions: [Text]) -> Text {
+  "\{\"type\":\"page\",\"call\":{call},{page_fields(since, more, transactions)}}"
+}
+
+fn need_page(call: Int, before: Str, back_to: Str) -> Text {
+  "\{\"type\":\"need_page\",\"call\":{call},\"before\":\"{before}\",\"back_to\":\"{back_to}\"}"
 }
 
 fn done(call: Int, since: Str) -> Text {
@@ -54,6 +63,89 @@ test "a series comes with its next date and its evidence" with scenarios {
         + "{december},{november},{october}]}",
       done(1, "2026-10-01"),
     ]
+  })
+}
+
+// A gym's charge for one month of 2026, whose id says who paid it.
+fn gym(customer: Str, month: Int) -> Text {
+  transaction("{customer}-{month}", "2026-{month.zero_pad(2)}-14", "Gym", 3000)
+}
+
+// Opens a call that has two of the gym's charges, and so needs a third.
+fn open_gym(connection: Str, call: Int, customer: Str) {
+  expect send(connection, open(call, "2026-11-01", true, [gym(customer, 11), gym(customer, 12)]))
+    == [need_page(call, "2026-11-01", "2026-10-12")]
+}
+
+fn finish_gym(connection: Str, call: Int, customer: Str) {
+  replies = send(connection, page(call, "2026-10-01", true, [gym(customer, 10)]))
+  expect replies.size == 2 and replies[1] == done(call, "2026-10-01")
+  expect replies[0].starts_with("\{\"type\":\"series\",\"call\":{call},")
+  expect replies[0].ends_with("[{gym(customer, 12)},{gym(customer, 11)},{gym(customer, 10)}]}")
+}
+
+test "a settled series is sent at once, and not again when older pages have more of it"
+    with scenarios {
+  with_server(() => {
+    cover = transaction("new", "2026-11-18", "Home Cover", 34500)
+    recent = [gym("ann", 10), gym("ann", 11), gym("ann", 12), cover]
+    first = send("site", open(1, "2026-10-01", true, recent))
+    expect first.size == 2 and first[0].contains(`"merchant":"Gym","rhythm":"monthly"`)
+    expect first[1] == need_page(1, "2026-10-01", "2025-11-11")
+
+    // A page needn't reach as far as was asked.
+    expect send("site", page(1, "2026-07-01", true, [gym("ann", 7), gym("ann", 8), gym("ann", 9)]))
+      == [need_page(1, "2026-07-01", "2025-11-11")]
+
+    old_cover = transaction("old", "2025-11-18", "HOME COVER LTD", 31000)
+    last = send("site", page(1, "2025-11-01", true, [old_cover]))
+    expect last.size == 2 and last[1] == done(1, "2025-11-01")
+    expect last[0].ends_with(
+      `"rhythm":"yearly","cents":34500,"next_date":"2027-11-18","overdue":false,`
+        + "\"evidence\":[{cover},{old_cover}]}"
+    )
+  })
+}
+
+test "calls on one connection keep their own histories" with scenarios {
+  with_server(() => {
+    open_gym("site", 1, "ann")
+    open_gym("site", 2, "bob")
+    open_gym("site", 3, "cy")
+    finish_gym("site", 2, "bob")
+    expect send("site", page(3, "2026-10-01", false, [])) == [done(3, "2026-10-01")]
+    finish_gym("site", 1, "ann")
+  })
+}
+
+test "connections that use the same call numbers at once keep their own histories" with scenarios {
+  with_server(() => {
+    _ = simulate(only: [], () => tasks.map(["ann", "bob", "cy"], customer => {
+      open_gym(customer, 1, customer)
+      finish_gym(customer, 1, customer)
+    }))
+  })
+}
+
+test "a late page can't reach another history" with scenarios {
+  with_server(() => {
+    late_page = page(1, "2026-10-01", true, [gym("ann", 10)])
+    open_gym("site", 1, "ann")
+    match each("cancel", "reuse", "garble", "repeat", "reconnect") {
+      "cancel" => expect is_error(send("site", `{"type":"cancel","call":1}`), 1, "canceled")
+      "reuse" => {}
+      "garble" => expect is_error(send("site", `{"type":"page","call":1}`), 1, "bad_message")
+      "repeat" => expect is_error(send("site", page(1, "2026-11-01", true, [])), 1, "bad_page")
+      else => {
+        close("site")
+        open_gym("site", 2, "cy")
+      }
+    }
+
+    reopened = open(1, "2026-11-01", true, [gym("bob", 11), gym("bob", 12)])
+    expect is_error(send("site", reopened), 1, "reused_call")
+    expect is_error(send("site", late_page), 1, "unknown_call")
+    expect send("site", `{"type":"cancel","call":1}`).is_empty()
   })
 }
 

@@ -27,7 +27,12 @@ pub data Open {
   transactions: List<Transaction>,
 }
 
-pub type Request = open(Open)
+// Answers `need_page` with every transaction from `since` up to where the last page began.
+pub data Page { call: CallNumber, since: BankDate, more: Bool, transactions: List<Transaction> }
+
+pub data Cancel { call: CallNumber }
+
+pub type Request = open(Open) | page(Page) | cancel(Cancel)
 pub Request is Json { tag = :member("type") }
 
 // `merchant` and `cents` are those of the newest charge, which comes first in `evidence`.
@@ -41,15 +46,26 @@ pub data Series {
   evidence: List<Transaction>,
 }
 
+// Asks for the days before `before`. A page that reaches `back_to` has all that's wanted for now.
+pub data NeedPage { call: CallNumber, before: time.Date, back_to: time.Date }
+
 // Ends a call, whose history was read back to `since`.
 pub data Done { call: CallNumber, since: time.Date }
 
-pub type ErrorCode = bad_message | bad_page | line_too_long | busy | shutting_down
+pub type ErrorCode =
+  | bad_message
+  | bad_page
+  | reused_call
+  | unknown_call
+  | canceled
+  | line_too_long
+  | busy
+  | shutting_down
 
 // Ends a call, or the whole connection if it names no call.
 pub data Error { call: CallNumber?, code: ErrorCode, message: Text }
 
-pub type Reply = series(Series) | done(Done) | error(Error)
+pub type Reply = series(Series) | need_page(NeedPage) | done(Done) | error(Error)
 pub Reply is Json { tag = :member("type") }
 
 data Envelope is Json { call: CallNumber }

@@ -2,8 +2,8 @@
 import net
 import tasks
 import server/listener
-import ./call
 import ./protocol { Error, ErrorCode, Reply, max_line_size }
+import ./switchboard { Switchboard }
 
 pub const options: listener.Options = listener.Options {
   shutdown_timeout: 4s,
@@ -15,18 +15,24 @@ pub const options: listener.Options = listener.Options {
 }
 
 pub fn handle_connection(edit connection: listener.Connection) {
+  var switchboard = Switchboard.new()
   loop {
     connection.mark_idle()  // A shutdown doesn't wait for a connection that is between requests.
-    :open(open) = protocol.parse_request(connection.read_line(max_line_size)) catch Error(error) {
-      connection.send(Reply.error(error).line())
-
+    request = protocol.parse_request(connection.read_line(max_line_size)) catch Error(error) {
       // A line that names no call closes the connection, since it may be some other protocol.
-      if error.call is none { return }
+      call = error.call else return send(edit connection, [:error(error)])
+      send(edit connection, [switchboard.end(call, error.code, error.message)])
       continue
     }
 
-    for reply in call.answer(open) { connection.send(reply.line()) }
+    send(edit connection, switchboard.handle(request))
+    _ = tasks.yield_now()  // so that a long queue of requests doesn't hold up other connections
   }
+}
+
+// It goes on reading, since the website may be sending other histories before it reads any reply.
+fn send(edit connection: listener.Connection, replies: [Reply]) {
+  connection.send_while_reading(replies.map(reply => reply.line()).join(""), 4 * max_line_size)
 }
 
 // The listener calls this whenever a connection ends, unless handle_connection returned normally.
