@@ -23,7 +23,7 @@ pub fn Call.add_page(edit self, page: Page) -> List<Reply> fails BadPage {
   // series that were sent after an earlier page.
   var replies = List<Reply>()
   for run in findings.series {
-    positions = run.payments.map(payment => payment.charge.position)
+    positions = run.positions()
     if positions.any(position => @reported.has(position)) { continue }
     @reported.extend(positions)
     replies.push(:series(describe(@number, @history, run)))

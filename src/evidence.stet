@@ -23,6 +23,9 @@ pub fn judge(fit: Fit, is_crowded: Bool, period: Period) -> Verdict {
   has_enough = run.size() >= charges_needed(run.rhythm(), is_doubtful(run, is_crowded))
   if has_enough and not keeps_time(run) { return :chance }
 
+  // A busy shop has many pairs of charges a year apart, which aren't worth another year of pages.
+  if not has_enough and is_crowded and run.rhythm() is :yearly { return :chance }
+
   is_unsettled = fit.is_next_day_in_doubt
     and run.rhythm() is :monthly
     and run.size() < charges_to_settle_next_day

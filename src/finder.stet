@@ -13,33 +13,103 @@ pub data Findings { series: List<Run> = [], back_to: Day? = none }
 // A run that's a series, or may turn out to be one.
 data Pattern { run: Run, verdict: Verdict }
 
+// One merchant may have this many series at the same price. Charges that it takes more to explain
+// are a habit, like a coffee on each weekday.
+const max_alike_series = 3
+
 pub fn find(charges: [NamedCharge], period: Period) -> Findings {
   groups = merchants.group(charges.map(named => named.name))
-  var findings = Findings {}
-  for _, merchant in charges.group_by(named => groups[named.name]) {
-    in_order = merchant.map(named => named.charge).sorted_by(charge => (charge.day, charge.cents))
-    if only_pattern(in_order, period) is some(pattern) { findings.add(pattern) }
+  in_order = charges.sorted_by(named => (named.charge.day, named.charge.cents))
+  var search = Search { period }
+  for _, merchant in in_order.group_by(named => groups[named.name]) {
+    search.search_merchant(merchant)
   }
 
-  findings
+  search.findings
 }
 
-fn Findings.add(edit self, take pattern: Pattern) {
+type Search {
+  period: Period,
+  findings: Findings = Findings {},
+  taken: Set<Size> = Set(),  // the positions of the charges that are in a pattern
+}
+
+// Tries the simplest explanation first, and gives each later one the charges that are left.
+fn Search.search_merchant(edit self, merchant: [NamedCharge]) {
+  charges = merchant.map(named => named.charge)
+  if only_pattern(charges, @period) is some(pattern) { @keep(pattern) }
+
+  // A fixed price picks a subscription out from other purchases.
+  for _, same_price in @untaken(charges).group_by(charge => charge.cents) {
+    if same_price.size < 2 { continue }
+    for pattern in patterns_in(same_price, @period, is_picked_out: true) { @keep(pattern) }
+  }
+
+  // A longer name picks out a bill that varies, such as "Shell Energy" from fuel at "Shell".
+  by_name = merchant.group_by(named => named.name)
+  if by_name.size > 1 {
+    for _, same_name in by_name { @search_at_any_price(same_name.map(named => named.charge)) }
+  }
+
+  @search_at_any_price(charges)
+}
+
+fn Search.search_at_any_price(edit self, charges: [Charge]) {
+  for pattern in patterns_in(@untaken(charges), @period, is_picked_out: false) { @keep(pattern) }
+}
+
+fn Search.untaken(self, charges: [Charge]) -> List<Charge> {
+  charges.filter(charge => not @taken.has(charge.position))
+}
+
+fn Search.keep(edit self, take pattern: Pattern) {
+  @taken.extend(pattern.run.positions())
   match pattern.verdict {
-    :series => @series.push(pattern.run)
-    :needs_history(day) => @back_to = min(day, @back_to else day)
-    :chance => {}
+    :series => @findings.series.push(pattern.run)
+    :needs_history(day) => @findings.back_to = min(day, @findings.back_to else day)
+    :chance => panic("a run that's chance isn't a pattern")
   }
 }
 
 // Finds a pattern that has all of a merchant's charges since it began, whatever their prices.
 fn only_pattern(charges: [Charge], period: Period) -> Pattern? {
-  Rhythm.all
-    .filter_map(rhythm => runs.best_fit(rhythm, charges, period.today))
-    .map(fit => Pattern { run: fit.run, verdict: evidence.judge(fit, false, period) })
-    .filter(pattern => pattern.verdict is not :chance)
+  candidates(charges, period, _ => false)
     .filter(pattern => count_since(pattern.start(), charges) == pattern.run.size())
     .min_by(pattern => -pattern.run.size())
+}
+
+// Finds a few patterns that together leave hardly any of the charges unexplained.
+fn patterns_in(charges: [Charge], period: Period, is_picked_out: Bool) -> List<Pattern> {
+  var patterns = List<Pattern>(), strays = copy charges
+  while patterns.size < max_alike_series {
+    found = candidates(strays, period, run => {
+      is_picked_out or count_since(run.oldest().charge.day, charges) > run.size()
+    })
+
+    // One charge only hints at a pattern if it stands alone.
+    pattern = found
+        .filter(each => each.run.size() > 1 or charges.size == 1)
+        .min_by(each => -each.run.size())
+      else break
+    positions = Set.of(pattern.run.positions())
+    strays.retain(charge => not positions.has(charge.position))
+    patterns.push(pattern)
+  }
+
+  // One stray is allowed for about every four payments.
+  patterns.filter(pattern => count_since(pattern.start(), strays) <= (pattern.run.size() + 1) / 4)
+}
+
+// Returns each rhythm's best run, shortest rhythm first, unless it could be chance.
+fn candidates(charges: [Charge], period: Period, is_crowded: fn(Run) -> Bool) -> List<Pattern> {
+  var patterns = List<Pattern>()
+  for rhythm in Rhythm.all {
+    fit = runs.best_fit(rhythm, charges, period.today) else continue
+    verdict = evidence.judge(fit, is_crowded(fit.run), period)
+    if verdict is not :chance { patterns.push(Pattern { run: fit.run, verdict }) }
+  }
+
+  patterns
 }
 
 // An undecided pattern stands on the guess that it began earlier, so it's judged from there.

@@ -1,5 +1,5 @@
 import time
-import ./calendar { WeekendHabit }
+import ./calendar { Cycle, WeekendHabit }
 import ./samples { day }
 
 // Each line has a merchant and then its charges, as in "Gym: 2026-11-02 2026-12-02=3200". A charge
@@ -65,6 +65,53 @@ test "a bill that varies in both price and date takes five charges" {
 
   // The 21st fits best, since it was a Saturday in November.
   expect found("Power: 2026-08-21=4400 {recent}") == ["5 monthly at 14010, next 2027-01-21"]
+}
+
+test "one merchant can have several series" {
+  expect found("""
+    Apple: 2026-10-05=299 2026-11-05 2026-12-05 2027-01-05
+    Apple: 2026-10-05=1099 2026-11-05 2026-12-05 2027-01-05
+    Apple: 2026-10-21=1099 2026-11-21 2026-12-21
+    Apple: 2025-06-10=2999 2026-06-11=3499
+    """)
+    == [
+      "2 yearly at 3499, next 2027-06-11",
+      "3 monthly at 1099, next 2027-01-21",
+      "4 monthly at 1099, next 2027-02-05",
+      "4 monthly at 299, next 2027-02-05",
+    ]
+}
+
+test "two phones that are billed alike on the same day are two series" {
+  phone = "Mobile: 2026-10-15 2026-11-15 2026-12-15"
+  expect found("{phone}\n{phone}") == List.filled(2, "3 monthly at 999, next 2027-01-15")
+}
+
+test "a charge that's taken twice by mistake is left out" {
+  expect found("Gym: 2026-10-15 2026-11-15 2026-11-15 2026-12-15")
+    == ["3 monthly at 999, next 2027-01-15"]
+}
+
+const shopping = """
+  Amazon: 2026-09-02=2310 2026-09-14=1420 2026-09-27=799 2026-10-06=5600 2026-10-13=1650
+  Amazon: 2026-10-29=349 2026-11-12=1275 2026-11-26=8999 2026-12-09=1599 2026-12-16=1380
+  """
+
+test "a subscription is picked out from shopping by its price or its name" {
+  expect found(shopping).is_empty()
+  expect found("{shopping}\nAmazon: 2026-10-14=1499 2026-11-16 2026-12-14")
+    == ["3 monthly at 1499, next 2027-01-14"]
+  expect found("{shopping}\nAmazon Web Services: 2026-10-14=1412 2026-11-16=1730 2026-12-14=1395")
+    == ["3 monthly at 1395, next 2027-01-14"]
+}
+
+test "a canceled monthly bill doesn't come back as a yearly one" {
+  var charges = List<NamedCharge>()
+  for on in 0..30 {
+    add(edit charges, "Gym", Cycle.monthly(15).due(2024 * 12 + on), 999)
+  }
+
+  expect series_in(charges).is_empty()
 }
 
 test "too few charges, different merchants and a canceled bill aren't series" {

@@ -21,6 +21,8 @@ pub fn Run.newest(self) -> Payment { @payments[0] }
 
 pub fn Run.oldest(self) -> Payment { @payments[@payments.size - 1] }
 
+pub fn Run.positions(self) -> List<Size> { @payments.map(payment => payment.charge.position) }
+
 pub fn Run.next_day(self) -> Day { @habit.charge_day(@cycle.due(@newest().turn + 1)) }
 
 pub fn Run.is_overdue(self, today: Day) -> Bool { @cycle.window(@newest().turn + 1).last < today }
