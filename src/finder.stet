@@ -2,6 +2,7 @@
 import ./calendar { Day, Rhythm }
 import ./evidence { Verdict }
 import ./merchants
+import ./prices { Pool }
 import ./runs { Charge, Period, Run }
 
 // A charge, and its merchant's plain name.
@@ -20,55 +21,62 @@ const max_alike_series = 3
 pub fn find(charges: [NamedCharge], period: Period) -> Findings {
   groups = merchants.group(charges.map(named => named.name))
   in_order = charges.sorted_by(named => (named.charge.day, named.charge.cents))
-  var search = Search { period }
+  var findings = Findings {}
   for _, merchant in in_order.group_by(named => groups[named.name]) {
-    search.search_merchant(merchant)
+    for pattern in merchant_patterns(merchant, period) {
+      match pattern.verdict {
+        :series => findings.series.push(pattern.run)
+        :needs_history(day) => findings.back_to = min(day, findings.back_to else day)
+        :chance => panic("a run that's chance isn't a pattern")
+      }
+    }
   }
 
-  search.findings
-}
-
-type Search {
-  period: Period,
-  findings: Findings = Findings {},
-  taken: Set<Size> = Set(),  // the positions of the charges that are in a pattern
+  findings
 }
 
 // Tries the simplest explanation first, and gives each later one the charges that are left.
-fn Search.search_merchant(edit self, merchant: [NamedCharge]) {
-  charges = merchant.map(named => named.charge)
-  if only_pattern(charges, @period) is some(pattern) { @keep(pattern) }
-
-  // A fixed price picks a subscription out from other purchases.
-  for _, same_price in @untaken(charges).group_by(charge => charge.cents) {
-    if same_price.size < 2 { continue }
-    for pattern in patterns_in(same_price, @period, is_picked_out: true) { @keep(pattern) }
-  }
-
-  // A longer name picks out a bill that varies, such as "Shell Energy" from fuel at "Shell".
-  by_name = merchant.group_by(named => named.name)
-  if by_name.size > 1 {
-    for _, same_name in by_name { @search_at_any_price(same_name.map(named => named.charge)) }
-  }
-
-  @search_at_any_price(charges)
+fn merchant_patterns(merchant: [NamedCharge], period: Period) -> List<Pattern> {
+  var search = Search { period, pool: Pool.new(merchant.map(named => named.charge)) }
+  if only_pattern(search.pool.charges(), period) is some(pattern) { search.keep(pattern) }
+  search.try_each_price()
+  search.try_each_name(merchant)
+  search.try_any_price(search.pool.charges())
+  search.patterns
 }
 
-fn Search.search_at_any_price(edit self, charges: [Charge]) {
-  for pattern in patterns_in(@untaken(charges), @period, is_picked_out: false) { @keep(pattern) }
-}
-
-fn Search.untaken(self, charges: [Charge]) -> List<Charge> {
-  charges.filter(charge => not @taken.has(charge.position))
-}
+type Search { period: Period, pool: Pool, patterns: List<Pattern> = [] }
 
 fn Search.keep(edit self, take pattern: Pattern) {
-  @taken.extend(pattern.run.positions())
-  match pattern.verdict {
-    :series => @findings.series.push(pattern.run)
-    :needs_history(day) => @findings.back_to = min(day, @findings.back_to else day)
-    :chance => panic("a run that's chance isn't a pattern")
+  @pool.remove(pattern.run)
+  @patterns.push(pattern)
+}
+
+// A fixed price picks a subscription out from other purchases.
+fn Search.try_each_price(edit self) {
+  for cents in @pool.prices() {
+    if @pool.at_price(cents).size < 2 { continue }
+    charges = @pool.with_earlier_prices(cents, @period.today)
+    first_new = @patterns.size
+    for pattern in patterns_in(charges, @period, is_picked_out: true) { @keep(pattern) }
+    for edit pattern in @patterns[first_new..] {
+      if pattern.verdict is :series {
+        @pool.add_new_price(edit pattern.run)
+        @pool.remove(pattern.run)
+      }
+    }
   }
+}
+
+// A longer name picks out a bill that varies, such as "Shell Energy" from fuel at "Shell".
+fn Search.try_each_name(edit self, merchant: [NamedCharge]) {
+  by_name = merchant.filter(named => @pool.has(named.charge)).group_by(named => named.name)
+  if by_name.size < 2 { return }
+  for _, same_name in by_name { @try_any_price(same_name.map(named => named.charge)) }
+}
+
+fn Search.try_any_price(edit self, charges: [Charge]) {
+  for pattern in patterns_in(charges, @period, is_picked_out: false) { @keep(pattern) }
 }
 
 // Finds a pattern that has all of a merchant's charges since it began, whatever their prices.

@@ -105,6 +105,23 @@ test "a subscription is picked out from shopping by its price or its name" {
     == ["3 monthly at 1395, next 2027-01-14"]
 }
 
+test "a subscription among shopping is followed across its prices" {
+  old_price = "{shopping}\nAmazon: 2026-08-14=1299 2026-09-14 2026-10-14"
+  expect found("{old_price} 2026-11-16=1499 2026-12-14") == ["5 monthly at 1499, next 2027-01-14"]
+  expect found("{old_price} 2026-11-16 2026-12-14=1499") == ["5 monthly at 1499, next 2027-01-14"]
+
+  // It wasn't charged in December, and the shopping two days later doesn't stand in for it.
+  expect found("{old_price} 2026-11-16") == ["4 monthly at 1299, next 2026-12-14"]
+}
+
+test "a new subscription doesn't take over the charges of an older one" {
+  expect found("""
+    Apple: 2026-07-08=999 2026-08-08 2026-09-08 2026-10-08 2026-11-08 2026-12-08
+    Apple: 2026-11-07=1099 2026-12-07 2027-01-07
+    """)
+    == ["3 monthly at 1099, next 2027-02-07", "6 monthly at 999, next 2027-01-08"]
+}
+
 test "a canceled monthly bill doesn't come back as a yearly one" {
   var charges = List<NamedCharge>()
   for on in 0..30 {
