@@ -3,13 +3,15 @@ import ./calendar { Day, Rhythm }
 import ./runs { Fit, Period, Run }
 
 // How many charges make a series. Few will do, unless there are several reasons for doubt.
-table charges_needed(rhythm: Rhythm, is_doubtful: Bool) -> Int {
-  :weekly  | false => 4
-  :weekly  | true  => 6
-  :monthly | false => 3
-  :monthly | true  => 5
-  :yearly  | false => 2
-  :yearly  | true  => 3
+table charges_needed(rhythm: Rhythm, doubts: Int) -> Int {
+  :weekly  | 0..=1 => 4
+  :weekly  | _     => 6
+  :monthly | 0..=1 => 3
+  :monthly | 2     => 5
+  :monthly | _     => 8
+  :yearly  | 0..=1 => 2
+  :yearly  | 2..=3 => 3
+  :yearly  | _     => 4
 }
 
 // A year of monthly charges nearly always has a weekend, and has a month of each length.
@@ -20,11 +22,12 @@ pub type Verdict = series | needs_history(back_to: Day) | chance
 // `is_crowded` says that the run was picked out from among other charges.
 pub fn judge(fit: Fit, is_crowded: Bool, period: Period) -> Verdict {
   run = fit.run
-  has_enough = run.size() >= charges_needed(run.rhythm(), is_doubtful(run, is_crowded))
+  needed = charges_needed(run.rhythm(), count_doubts(run, is_crowded))
+  has_enough = run.size() >= needed
   if has_enough and not keeps_time(run) { return :chance }
 
-  // A busy shop has many pairs of charges a year apart, which aren't worth another year of pages.
-  if not has_enough and is_crowded and run.rhythm() is :yearly { return :chance }
+  // Shopping has many pairs of charges a year apart, and the weakest aren't worth years of pages.
+  if not has_enough and run.rhythm() is :yearly and (is_crowded or needed > 3) { return :chance }
 
   is_unsettled = fit.is_next_day_in_doubt
     and run.rhythm() is :monthly
@@ -36,22 +39,28 @@ pub fn judge(fit: Fit, is_crowded: Bool, period: Period) -> Verdict {
   if has_enough { :series } else { :chance }
 }
 
-fn is_doubtful(run: Run, is_crowded: Bool) -> Bool {
-  is_loose = run.total_days_off() > if is_crowded { 0 } else { run.rhythm().slack / 2 }
-  doubts = [is_loose, is_crowded, has_varying_price(run), run.skipped_turns() > 0]
-  doubts.count(doubt => doubt) >= 2
+fn count_doubts(run: Run, is_crowded: Bool) -> Int {
+  days_off = run.total_days_off()
+  is_off_day = days_off > if is_crowded { 0 } else { 1 }  // A holiday can explain one day.
+  is_often_off = days_off > run.size()
+  has_skipped = run.skipped_turns() > 0
+
+  // A bill that follows the seasons may double within months, but not from year to year.
+  has_jumped = run.rhythm() is :yearly
+    and not is_similar_price(run.newest().charge.cents, run.oldest().charge.cents)
+  [is_crowded, is_off_day, is_often_off, has_skipped, has_varying_price(run), has_jumped].count(
+    doubt => doubt
+  )
 }
 
-// A single modest change is a new price, and not a sign of unrelated purchases.
+// One change among three charges is a new price, but among two it may be an unrelated purchase.
 fn has_varying_price(run: Run) -> Bool {
-  prices = run.payments.map(payment => payment.charge.cents)
-  if prices is [new, old_price] { return not is_similar_price(new, old_price) }
   var changes = 0
-  for i in 1..prices.size {
-    if prices[i] != prices[i - 1] { changes += 1 }
+  for i in 1..run.size() {
+    if run.payments[i].charge.cents != run.payments[i - 1].charge.cents { changes += 1 }
   }
 
-  changes * 2 >= prices.size
+  changes * 2 >= run.size()
 }
 
 // Whether the higher price is at most half as much again as the lower.

@@ -81,7 +81,7 @@ fn Search.try_any_price(edit self, charges: [Charge]) {
 
 // Finds a pattern that has all of a merchant's charges since it began, whatever their prices.
 fn only_pattern(charges: [Charge], period: Period) -> Pattern? {
-  candidates(charges, period, _ => false)
+  candidates(charges, period, run => is_crowded(run, charges))
     .filter(pattern => count_since(pattern.start(), charges) == pattern.run.size())
     .min_by(pattern => -pattern.run.size())
 }
@@ -90,9 +90,7 @@ fn only_pattern(charges: [Charge], period: Period) -> Pattern? {
 fn patterns_in(charges: [Charge], period: Period, is_picked_out: Bool) -> List<Pattern> {
   var patterns = List<Pattern>(), strays = copy charges
   while patterns.size < max_alike_series {
-    found = candidates(strays, period, run => {
-      is_picked_out or count_since(run.oldest().charge.day, charges) > run.size()
-    })
+    found = candidates(strays, period, run => is_picked_out or is_crowded(run, charges))
 
     // One charge only hints at a pattern if it stands alone.
     pattern = found
@@ -109,15 +107,21 @@ fn patterns_in(charges: [Charge], period: Period, is_picked_out: Bool) -> List<P
 }
 
 // Returns each rhythm's best run, shortest rhythm first, unless it could be chance.
-fn candidates(charges: [Charge], period: Period, is_crowded: fn(Run) -> Bool) -> List<Pattern> {
+fn candidates(charges: [Charge], period: Period, has_crowd: fn(Run) -> Bool) -> List<Pattern> {
   var patterns = List<Pattern>()
   for rhythm in Rhythm.all {
     fit = runs.best_fit(rhythm, charges, period.today) else continue
-    verdict = evidence.judge(fit, is_crowded(fit.run), period)
+    verdict = evidence.judge(fit, has_crowd(fit.run), period)
     if verdict is not :chance { patterns.push(Pattern { run: fit.run, verdict }) }
   }
 
   patterns
+}
+
+// Any two visits to a shop may be a year apart, so for a yearly run even earlier charges count.
+fn is_crowded(run: Run, charges: [Charge]) -> Bool {
+  if run.rhythm() is :yearly { return charges.size > run.size() }
+  count_since(run.oldest().charge.day, charges) > run.size()
 }
 
 // An undecided pattern stands on the guess that it began earlier, so it's judged from there.

@@ -59,10 +59,16 @@ pub fn Pool.with_earlier_prices(self, cents: Int, today: Day) -> List<Charge> {
 fn Pool.earlier_payment(self, run: Run) -> Payment? {
   Payment { turn, charge: oldest } = run.oldest()
   before_that = run.cycle.window(turn - 2)
+  afterward = Window {
+    first: run.cycle.window(turn - 1).last + 1,
+    last: run.cycle.window(turn + 1).first - 1,
+  }
+
   charge = try within(@all, run.cycle.window(turn - 1))
     .filter(each => {
       is_similar_price(each.cents, oldest.cents)
-        and @at_price(each.cents).last() == each
+        and @has(each)
+        and within(@at_price(each.cents), afterward).is_empty()
         and not within(@at_price(each.cents), before_that).is_empty()
     })
     .min_by(each => (each.cents - oldest.cents).abs())

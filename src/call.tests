@@ -1,0 +1,166 @@
+// These play the website's part in a call, over made-up histories.
+import random { Rng }
+import ./calendar { Rhythm }
+import ./protocol { Transaction }
+import ./samples { day }
+
+// Sends a history in pages of `page_days`, for as long as they're asked for. Returns the series,
+// once it has checked the rules that hold for any history.
+fn play(
+  transactions: [Transaction],
+  today: Int,
+  page_days: Int,
+  history_days: Int,
+) -> List<Series> {
+  var call = Call.new(1, calendar.date_of(today)), found = List<Series>(), before = today + 1
+  loop {
+    since = before - page_days
+    page = Page {
+      call: 1,
+      since: calendar.date_of(since),
+      more: since > today - history_days,
+      transactions: transactions.filter(each => since <= each.date.day_number() < before),
+    }
+
+    replies = call.add_page(page)
+    for reply in replies[..replies.size - 1] {
+      :series(series) = reply else panic("only the last reply may be something else")
+      found.push(series)
+    }
+
+    :need_page(asked) = replies[replies.size - 1] else break
+    expect page.more and asked.back_to < asked.before and asked.before == page.since
+
+    // Three yearly charges, of which the newest may be 13 months old, are the most that's needed.
+    expect today - asked.back_to.day_number() < 3 * 366 + 50
+    before = since
+  }
+
+  evidence = found.flat_map(series => series.evidence)
+  expect Set.of(evidence.map(each => each.id)).size == evidence.size
+  expect evidence.all(each => transactions.has(each))
+  for series in found {
+    expect series.evidence.size >= 2
+    expect series.evidence.all(each => each.cents > 0 and each.date < series.next_date)
+  }
+
+  found
+}
+
+fn add(edit history: List<Transaction>, tag: Str, on: Int, merchant: Str, cents: Int) {
+  id = "{tag}/{history.size}"
+  history.push(Transaction { id, date: calendar.date_of(on), merchant, cents })
+}
+
+// With few names, prices and gaps, the streaks often collide.
+type Small = Int where 0 <= it <= 4
+type Streak { name: Small, price: Small, gap: Small, ended: u8, count: Small, raise_at: Small }
+
+test "the rules hold for tangled histories" (streaks: List<Streak>, start: u16, pace: Small) {
+  today = day("2027-01-07") + start
+  var history = List<Transaction>()
+  for streak in streaks.first_items(12) {
+    name = ["Gym", "GYM LEEDS", "Gym York", "Power", "Powers"][streak.name]
+    for i in 0..=streak.count * 2 {
+      on = today - streak.ended % 50 - i * [14, 28, 61, 122, 730][streak.gap] / 2
+      cents = [-999, 999, 1099, 1299, 5000][streak.price]
+        + if i < streak.raise_at { 100 } else { 0 }
+      add(edit history, "any", on, name, cents)
+    }
+  }
+
+  _ = play(history, today, [9, 31, 90, 400, 4000][pace], 4000)
+}
+
+data Bill { merchant: Str, rhythm: Rhythm, cents: Int, varies: Bool = false }
+
+const bills: List<Bill> = [
+  Bill { merchant: "Veg Box", rhythm: :weekly, cents: 1800 },
+  Bill { merchant: "Netflix.com", rhythm: :monthly, cents: 1549 },
+  Bill { merchant: "Oak Lettings", rhythm: :monthly, cents: 95000 },
+  Bill { merchant: "Northern Power", rhythm: :monthly, cents: 6000, varies: true },
+  Bill { merchant: "Apple.com/bill", rhythm: :monthly, cents: 299 },
+  Bill { merchant: "Apple.com/bill", rhythm: :monthly, cents: 1099 },
+  Bill { merchant: "Amazon", rhythm: :monthly, cents: 1499 },
+  Bill { merchant: "Home Cover", rhythm: :yearly, cents: 31000 },
+]
+
+const life_days = 1200
+
+// The bill has a weekend habit and one price rise, and one charge in ten is a day late.
+fn add_bill(edit history: List<Transaction>, edit rng: Rng, tag: Str, bill: Bill, today: Int) {
+  habit = rng.below(3)
+  raised_on = today - rng.below(400)
+  anchor = calendar.date_of(today - rng.below(60))
+  for turn in -200..10 {
+    date = match bill.rhythm {
+      :weekly => anchor.plus_days(turn * 7)
+      :monthly => anchor.plus_months(turn)
+      :yearly => anchor.plus_months(turn * 12)
+    }
+
+    due = date else panic("the date is in range")
+    var on: Int = due.day_number()
+    if due.weekday() >= 6 { on += [0, 8 - due.weekday(), 5 - due.weekday()][habit] }
+    if due.weekday() < 5 and rng.below(10) == 0 { on += 1 }
+    if on > today or on <= today - life_days { continue }
+
+    price = if on < raised_on { bill.cents * 9 / 10 } else { bill.cents }
+    cents = price + if bill.varies { rng.below(price) } else { 0 }
+    add(edit history, tag, on, "{bill.merchant} {1000 + rng.below(9000)}", cents)
+  }
+}
+
+fn add_shopping(edit history: List<Transaction>, edit rng: Rng, today: Int) {
+  // These are visited this many days in a hundred, and have this many prices.
+  regulars = [
+    ("Cafe", 50, 30),
+    ("Bus", 35, 2),
+    ("Grocer", 20, 9000),
+    ("Amazon", 15, 5000),
+    ("Fuel", 7, 3000),
+  ]
+  for on in today - life_days + 1..=today {
+    for (merchant, visits, prices) in regulars {
+      if rng.below(100) < visits {
+        add(edit history, "shopping", on, merchant, 250 + rng.below(prices))
+      }
+    }
+
+    if rng.below(4) == 0 {
+      shop = rng.below(100)
+      merchant = "X{shop}"
+      add(edit history, "shopping", on, merchant, 500 + rng.below(8000))
+    }
+  }
+}
+
+fn Series.has_any(self, tag: Str) -> Bool { @evidence.any(each => each.id.starts_with("{tag}/")) }
+
+fn Series.has_only(self, tag: Str) -> Bool { @evidence.all(each => each.id.starts_with("{tag}/")) }
+
+test "every bill is found among a customer's shopping, and little else is" {
+  set_time_limit(120s)
+
+  // In these, a new price first came a day late among shopping, so the bill is shown as overdue.
+  overdue_seeds = [217, 221]
+  var invented = 0
+  for seed in List.filled_by(50, i => i) + overdue_seeds {
+    var rng = random.new(seed), history = List<Transaction>()
+    today = day("2027-01-07") + rng.below(1500)
+    for number, bill in bills { add_bill(edit history, edit rng, "{number}", bill, today) }
+    add_shopping(edit history, edit rng, today)
+
+    found = play(history, today, 90, life_days)
+    for number, bill in bills {
+      [series] = found.filter(each => each.has_any("{number}")) else panic("not one series")
+      expect series.rhythm == bill.rhythm and series.has_only("{number}")
+      expect series.overdue == (bill.merchant == "Amazon" and overdue_seeds.has(seed))
+    }
+
+    invented += found.size - bills.size
+  }
+
+  // Random visits do sometimes keep to a rhythm. These customers have about 1,800 each.
+  expect invented <= 10
+}
