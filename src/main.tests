@@ -1,7 +1,7 @@
 // These tests run the real main on a simulated network and clock, so a wait takes no time and a
 // race can be repeated.
 import tasks
-import server/scenarios { checkpoint, close, send_sigterm, write_bytes }
+import server/scenarios { checkpoint, close, send_sigterm, wait, write_bytes }
 
 fn with_server(scenario: fn()) {
   scenarios.run(main, settings: ["--listen", "127.0.0.1:8090"], scenario)
@@ -149,6 +149,22 @@ test "a late page can't reach another history" with scenarios {
   })
 }
 
+test "a call whose page never comes is ended after a minute, and the others go on" with scenarios {
+  with_server(() => {
+    open_gym("site", 1, "ann")
+    wait(30s)
+    open_gym("site", 2, "bob")
+    wait(25s)
+    expect receive("site").is_empty()
+    wait(5s)
+    expect is_error(receive("site"), 1, "timed_out")
+    finish_gym("site", 2, "bob")
+
+    wait(5m)
+    open_gym("site", 3, "cy")
+  })
+}
+
 test "a transaction that's sent twice is refused" with scenarios {
   with_server(() => {
     twice = transaction("t1", "2026-10-30", "Gym", 100)
@@ -179,9 +195,10 @@ test "a line that names no call closes the connection" with scenarios {
   })
 }
 
-test "a shutdown tells an idle client, and doesn't wait for it" with scenarios {
+test "a shutdown tells the client, and doesn't wait for its pages" with scenarios {
   with_server(() => {
     _ = send("site", open(1, "2026-10-01", false, []))
+    if each(false, true) { open_gym("site", 2, "ann") }
     since = checkpoint()
     send_sigterm()
     expect since.exit_codes() == [0]

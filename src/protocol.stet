@@ -58,6 +58,8 @@ pub type ErrorCode =
   | reused_call
   | unknown_call
   | canceled
+  | timed_out
+  | too_large
   | line_too_long
   | busy
   | shutting_down

@@ -3,28 +3,39 @@ import ./call { Call }
 import ./history { BadPage }
 import ./protocol { CallNumber, Cancel, Error, ErrorCode, Open, Page, Reply, Request }
 
+// A connection lasts, so a call that the website forgot mustn't hold its memory forever.
+const page_timeout = 60s
+
+pub data Quotas {
+  waiting_calls: Int = 1000,
+  transactions_per_call: Int = 50_000,
+  transactions: Int = 200_000,  // in all of a connection's calls together
+}
+
+// A call that has asked for a page.
+data Waiting { call: Call, deadline: MonotonicTime }
+
 pub type Switchboard {
-  waiting: Map<CallNumber, Call> = Map(),  // the calls that have asked for a page
+  quotas: Quotas,
+  waiting: Map<CallNumber, Waiting> = Map(),
 
   // No number is used twice, so a page that comes late can't land in a newer call's history.
   highest_number: Int = 0,
 }
 
-pub fn Switchboard.new() -> Switchboard { Switchboard {} }
+pub fn Switchboard.new(quotas: Quotas = Quotas {}) -> Switchboard { Switchboard { quotas } }
 
-pub fn Switchboard.handle(edit self, request: Request) -> List<Reply> {
+pub fn Switchboard.handle(edit self, request: Request, now: MonotonicTime) -> List<Reply> {
   match request {
-    :open(open) => @open(open)
+    :open(open) => @open(open, now)
     :page(page) => {
-      call = @waiting.swap_remove(page.call)
+      waiting = @waiting.swap_remove(page.call)
         else return [@end(page.call, :unknown_call, "that call isn't waiting for a page")]
-      @advance(call, page)
+      @advance(take waiting.call, page, now)
     }
     // A call may have ended while its cancel was on the way, and then needs no other ending.
-    :cancel(Cancel { call }) => if @waiting.has(call) {
-      [@end(call, :canceled, "the call was canceled")]
-    } else {
-      []
+    :cancel(Cancel { call }) => {
+      if @waiting.has(call) { [@end(call, :canceled, "the call was canceled")] } else { [] }
     }
   }
 }
@@ -35,7 +46,16 @@ pub fn Switchboard.end(edit self, call: CallNumber, code: ErrorCode, message: St
   :error(Error { call, code, message })
 }
 
-fn Switchboard.open(edit self, open: Open) -> List<Reply> {
+pub fn Switchboard.next_deadline(self) -> MonotonicTime? {
+  @waiting.map((_, waiting) => waiting.deadline).min()
+}
+
+pub fn Switchboard.end_late_calls(edit self, now: MonotonicTime) -> List<Reply> {
+  late = @waiting.keys().filter(call => @waiting[call].deadline <= now)
+  late.map(call => @end(call, :timed_out, "no page came within {page_timeout}"))
+}
+
+fn Switchboard.open(edit self, open: Open, now: MonotonicTime) -> List<Reply> {
   if open.call <= @highest_number {
     return [@end(open.call, :reused_call, "a new call's number has to be over {@highest_number}")]
   }
@@ -48,14 +68,33 @@ fn Switchboard.open(edit self, open: Open) -> List<Reply> {
     transactions: open.transactions,
   }
 
-  @advance(Call.new(open.call, open.today), page)
+  @advance(Call.new(open.call, open.today), page, now)
 }
 
-fn Switchboard.advance(edit self, take call: Call, page: Page) -> List<Reply> {
+// `call` isn't among the waiting calls, and goes back there only if it asks for another page.
+fn Switchboard.advance(edit self, take call: Call, page: Page, now: MonotonicTime) -> List<Reply> {
+  size = call.history.transactions.size + page.transactions.size
+  if size > @quotas.transactions_per_call {
+    message = "a call may have {@quotas.transactions_per_call} transactions"
+    return [@end(call.number, :too_large, message)]
+  }
+
+  if not @has_room_for(size) {
+    return [@end(call.number, :busy, "this connection's waiting calls have used up its quota")]
+  }
+
   replies = call.add_page(page) catch BadPage(bad) {
     return [@end(call.number, :bad_page, bad.reason)]
   }
 
-  if replies.last() is some(:need_page(_)) { @waiting[call.number] = call }
+  if replies.last() is some(:need_page(_)) {
+    @waiting[call.number] = Waiting { call, deadline: now + page_timeout }
+  }
+
   replies
+}
+
+fn Switchboard.has_room_for(self, transactions: Int) -> Bool {
+  held = @waiting.map((_, waiting) => waiting.call.history.transactions.size).sum()
+  @waiting.size < @quotas.waiting_calls and held + transactions <= @quotas.transactions
 }

@@ -14,10 +14,12 @@ pub const options: listener.Options = listener.Options {
   limits: tasks.Limits { cpu: :per_slice(10s), memory: 512 << 20 },
 }
 
+const never_woken = tasks.Notify.new()
+
 pub fn handle_connection(edit connection: listener.Connection) {
   var switchboard = Switchboard.new()
   loop {
-    connection.mark_idle()  // A shutdown doesn't wait for a connection that is between requests.
+    wait_for_request(edit connection, edit switchboard)
     request = protocol.parse_request(connection.read_line(max_line_size)) catch Error(error) {
       // A line that names no call closes the connection, since it may be some other protocol.
       call = error.call else return send(edit connection, [:error(error)])
@@ -25,8 +27,21 @@ pub fn handle_connection(edit connection: listener.Connection) {
       continue
     }
 
-    send(edit connection, switchboard.handle(request))
+    send(edit connection, switchboard.handle(request, Clock.monotonic()))
     _ = tasks.yield_now()  // so that a long queue of requests doesn't hold up other connections
+  }
+}
+
+// Ends each call whose page is late, until a request begins to arrive or no call is left waiting.
+fn wait_for_request(edit connection: listener.Connection, edit switchboard: Switchboard) {
+  loop {
+    late = switchboard.end_late_calls(Clock.monotonic())
+    if not late.is_empty() { send(edit connection, late) }
+
+    connection.mark_idle()  // A shutdown doesn't wait for a connection that is between requests.
+    deadline = switchboard.next_deadline() else return
+    woken_by = connection.wait_for_input_or(never_woken, deadline - Clock.monotonic(), () => false)
+    if woken_by is :input { return }
   }
 }
 
