@@ -1,8 +1,12 @@
 // One call: it searches the history after each page, and says what to send back.
+import tasks
 import ./calendar
 import ./history { BadPage, History }
 import ./protocol { BankDate, CallNumber, Done, NeedPage, Page, Reply, Series }
 import ./runs { Run }
+
+// These are several times what the largest history takes.
+const search_limits = tasks.Limits { cpu: :total(10s), memory: 256 << 20 }
 
 pub type Call {
   pub readonly number: CallNumber,
@@ -15,9 +19,11 @@ pub fn Call.new(number: CallNumber, today: BankDate) -> Call {
 }
 
 // Returns the series that this page settles, and then `need_page` or `done`.
-pub fn Call.add_page(edit self, page: Page) -> List<Reply> fails BadPage {
+pub fn Call.add_page(edit self, page: Page) -> List<Reply> fails BadPage | tasks.StopReport {
   @history.add_page(page.since, page.transactions)
-  findings = @history.search(has_older: page.more)
+
+  // Other connections are served meanwhile, and a search that goes wrong ends only its own call.
+  findings = tasks.isolated_yielding(search_limits, forever, () => @history.search(page.more))
 
   // Each search starts afresh, since older charges can explain newer ones. So it finds again the
   // series that were sent after an earlier page.

@@ -3,6 +3,10 @@ import ./calendar { Day, Rhythm, Window }
 import ./evidence { is_similar_price }
 import ./runs { Charge, Payment, Run, within }
 
+// Among more charges than this, one that looks like a change of price is likely to be chance. It
+// also keeps the search from taking quadratic time.
+const max_rival_charges = 500
+
 // A merchant's charges that aren't in a pattern yet, oldest first.
 pub type Pool {
   all: List<Charge>,
@@ -64,11 +68,9 @@ fn Pool.earlier_payment(self, run: Run) -> Payment? {
     last: run.cycle.window(turn + 1).first - 1,
   }
 
-  charge = try within(@all, run.cycle.window(turn - 1))
+  charge = try @similar_charges(run.cycle.window(turn - 1), oldest.cents)
     .filter(each => {
-      is_similar_price(each.cents, oldest.cents)
-        and @has(each)
-        and within(@at_price(each.cents), afterward).is_empty()
+      within(@at_price(each.cents), afterward).is_empty()
         and not within(@at_price(each.cents), before_that).is_empty()
     })
     .min_by(each => (each.cents - oldest.cents).abs())
@@ -80,12 +82,17 @@ fn Pool.earlier_payment(self, run: Run) -> Payment? {
 pub fn Pool.add_new_price(self, edit run: Run) {
   Payment { turn, charge: newest } = run.newest()
   window = run.cycle.window(turn + 1)
-  similar = within(@all, Window { first: newest.day + 1, last: window.last })
-    .filter(each => is_similar_price(each.cents, newest.cents) and @has(each))
+  similar = @similar_charges(Window { first: newest.day + 1, last: window.last }, newest.cents)
   next_day = run.next_day()
   charge = similar
       .filter(each => each.day == next_day or (similar.size == 1 and each.day >= window.first))
       .min_by(each => (each.cents - newest.cents).abs())
     else return
   run.payments.insert(0, Payment { turn: turn + 1, charge })
+}
+
+fn Pool.similar_charges(self, window: Window, cents: Int) -> List<Charge> {
+  rivals = within(@all, window)
+  if rivals.size > max_rival_charges { return [] }
+  rivals.filter(charge => is_similar_price(charge.cents, cents) and @has(charge))
 }

@@ -60,6 +60,7 @@ pub type ErrorCode =
   | canceled
   | timed_out
   | too_large
+  | search_failed
   | line_too_long
   | busy
   | shutting_down

@@ -1,4 +1,5 @@
 // The calls on one connection. Connections share nothing, so each has a switchboard of its own.
+import tasks
 import ./call { Call }
 import ./history { BadPage }
 import ./protocol { CallNumber, Cancel, Error, ErrorCode, Open, Page, Reply, Request }
@@ -83,8 +84,13 @@ fn Switchboard.advance(edit self, take call: Call, page: Page, now: MonotonicTim
     return [@end(call.number, :busy, "this connection's waiting calls have used up its quota")]
   }
 
-  replies = call.add_page(page) catch BadPage(bad) {
-    return [@end(call.number, :bad_page, bad.reason)]
+  replies = call.add_page(page) catch e {
+    return match e {
+      BadPage(bad) => [@end(call.number, :bad_page, bad.reason)]
+      tasks.StopReport(stop) => [
+        @end(call.number, :search_failed, "the search was stopped: {stop}"),
+      ]
+    }
   }
 
   if replies.last() is some(:need_page(_)) {

@@ -1,0 +1,122 @@
+// Tries the built server on real sockets, with the largest inputs that its limits allow.
+//
+// It's started with the program's path in PROGRAM and a free port in PORT.
+import exec
+import net
+import settings
+import tasks
+import server/listener { Connection }
+
+const max_line_size = 4 << 20
+
+fn main() {
+  program = Env.get("PROGRAM") else panic("PROGRAM isn't set")
+  port = settings.port("PORT") else panic("PORT isn't set")
+  command = exec.any_program(program, ["--listen", "127.0.0.1:{port}"])
+  :started(server) = exec.start(command, exec.Start { output: :pipe, error: :inherit })
+    else panic("the server didn't start")
+  if Exec.stream(server, :output)?.next() is none { panic("the server didn't start") }
+
+  with_connection(port, site => largest_histories(edit site))
+  with_connection(port, site => fullest_connection(edit site))
+  with_connection(port, site => overlong_line(edit site))
+  _ = tasks.map_index(4, _ => with_connection(port, site => many_calls(edit site)))
+
+  if exec.stop(server, :term, 10s) is not :exited(0) { panic("the server didn't stop cleanly") }
+}
+
+fn with_connection(port: net.Port, use: fn(edit Connection) fails listener.EndReason) {
+  socket = net.connect("127.0.0.1", port)
+  var site = listener.wrap_outgoing(socket.id(), 60s)
+  use(edit site)
+}
+
+fn transaction(id: Str, date: Str, merchant: Str, cents: Int) -> Text {
+  "\{\"id\":\"{id}\",\"date\":\"{date}\",\"merchant\":\"{merchant}\",\"cents\":{cents}}"
+}
+
+fn request(kind: Str, call: Int, since: Str, more: Bool, transactions: [Text]) -> Text {
+  "\{\"type\":\"{kind}\",\"call\":{call},\"today\":\"2027-01-07\",\"since\":\"{since}\","
+    + "\"more\":{more},\"transactions\":[{transactions.join(",")}]}\n"
+}
+
+// Reads the next reply, which has to contain `part`.
+fn receive(edit site: Connection, part: Str) {
+  reply = site.read_line(2 * max_line_size).utf8_lossy()
+  if not reply.contains(part) { panic("expected {part}, but got {reply.first_bytes(200)}") }
+}
+
+// Returns a name that isn't similar to that of any other number.
+fn merchant(number: Int) -> Text {
+  letters = number.zero_pad(6).bytes.map(digit => "{Char(digit - '0' + 'a')}".repeat(3))
+  letters.join("")
+}
+
+// 50,000 transactions, as thousands of merchants' bills and then as one merchant's.
+fn largest_histories(edit site: Connection) {
+  dates = ["2026-10-15", "2026-11-15", "2026-12-15"]
+  for call in 1..=2 {
+    transactions = List.filled_by(50_000, i => {
+      transaction("{i}", dates[i % 3], merchant(if call == 1 { i / 3 } else { 0 }), 100 + i / 3)
+    })
+
+    site.send(request("open", call, "2026-10-01", false, transactions))
+    for _ in 0..50_000 / 3 { receive(edit site, `"rhythm":"monthly"`) }
+    receive(edit site, `"type":"done"`)
+  }
+}
+
+// Four calls wait with 50,000 transactions each, whose ids and names are as long as they may be.
+fn fullest_connection(edit site: Connection) {
+  for call in 1..=4 {
+    for page in 0..5 {
+      date = "2026-12-{20 - page}"
+      transactions = List.filled_by(10_000, i => {
+        number = page * 10_000 + i
+        transaction(number.zero_pad(100), date, merchant(number).pad_end(200, 'z'), 999)
+      })
+
+      site.send(request(if page == 0 { "open" } else { "page" }, call, date, true, transactions))
+      receive(edit site, `"type":"need_page"`)
+    }
+  }
+
+  one_more = [transaction("extra", "2026-12-01", "Gym", 999)]
+  site.send(request("open", 5, "2026-12-01", true, one_more))
+  receive(edit site, `"call":5,"code":"busy"`)
+  site.send(request("page", 1, "2026-12-01", true, one_more))
+  receive(edit site, `"call":1,"code":"too_large"`)
+}
+
+fn overlong_line(edit site: Connection) {
+  line = request("open", 1, "2026-10-01", false, []).trim_end()
+  site.send("{line.pad_end(max_line_size)}\n")
+  receive(edit site, `"type":"done"`)
+  site.send("{line.pad_end(max_line_size + 1)}\n")
+  receive(edit site, `"code":"line_too_long"`)
+}
+
+// A thousand calls wait at once, and their pages come in the opposite order.
+fn many_calls(edit site: Connection) {
+  for call in 1..=1000 {
+    recent = ["2026-11-14", "2026-12-14"].map(date => transaction(date, date, "Gym", call))
+    site.send(request("open", call, "2026-11-01", true, recent))
+  }
+
+  for call in 1..=1000 {
+    receive(edit site, "\"type\":\"need_page\",\"call\":{call},")
+  }
+
+  for call in reverse 1..1001 {
+    older = [transaction("older", "2026-10-14", "Gym", call)]
+    site.send(request("page", call, "2026-10-01", true, older))
+  }
+
+  for call in reverse 1..1001 {
+    receive(
+      edit site,
+      "\"call\":{call},\"merchant\":\"Gym\",\"rhythm\":\"monthly\",\"cents\":{call},",
+    )
+    receive(edit site, "\"type\":\"done\",\"call\":{call},")
+  }
+}
