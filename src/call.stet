@@ -1,6 +1,6 @@
 // One call: it searches the history after each page, and says what to send back.
 import tasks
-import ./calendar
+import ./calendar { Day }
 import ./history { BadPage, History }
 import ./protocol { BankDate, CallNumber, Done, NeedPage, Page, Reply, Series }
 import ./runs { Run }
@@ -23,19 +23,25 @@ pub fn Call.add_page(edit self, page: Page) -> List<Reply> fails BadPage | tasks
   @history.add_page(page.since, page.transactions)
 
   // Other connections are served meanwhile, and a search that goes wrong ends only its own call.
-  findings = tasks.isolated_yielding(search_limits, forever, () => @history.search(page.more))
+  patterns = tasks.isolated_yielding(search_limits, forever, () => @history.search(page.more))
 
-  // Each search starts afresh, since older charges can explain newer ones. So it finds again the
-  // series that were sent after an earlier page.
-  var replies = List<Reply>()
-  for run in findings.series {
-    positions = run.positions()
+  var replies = List<Reply>(), back_to: Day? = none
+  for pattern in patterns {
+    // Each search starts afresh, since older charges can explain newer ones. So it finds again the
+    // series that were sent after an earlier page.
+    positions = pattern.run.positions()
     if positions.any(position => @reported.has(position)) { continue }
-    @reported.extend(positions)
-    replies.push(:series(describe(@number, @history, run)))
+
+    match pattern.verdict {
+      :series => {
+        @reported.extend(positions)
+        replies.push(:series(describe(@number, @history, pattern.run)))
+      }
+      :needs_history(day) => back_to = min(day, back_to else day)
+    }
   }
 
-  replies.push(match findings.back_to {
+  replies.push(match back_to {
     some(day) =>
       :need_page(NeedPage { call: @number, before: @history.since, back_to: calendar.date_of(day) })
     none => :done(Done { call: @number, since: @history.since })

@@ -2,7 +2,7 @@
 import random { Rng }
 import ./calendar { Rhythm }
 import ./protocol { Transaction }
-import ./samples { day }
+import ./samples { charge, date, day }
 
 // Sends a history in pages of `page_days`, for as long as they're asked for. Returns the series,
 // once it has checked the rules that hold for any history.
@@ -93,13 +93,13 @@ fn add_bill(edit history: List<Transaction>, edit rng: Rng, tag: Str, bill: Bill
   raised_on = today - rng.below(400)
   anchor = calendar.date_of(today - rng.below(60))
   for turn in -200..10 {
-    date = match bill.rhythm {
+    moved = match bill.rhythm {
       :weekly => anchor.plus_days(turn * 7)
       :monthly => anchor.plus_months(turn)
       :yearly => anchor.plus_months(turn * 12)
     }
 
-    due = date else panic("the date is in range")
+    due = moved else panic("the date is in range")
     var on: Int = due.day_number()
     if due.weekday() >= 6 { on += [0, 8 - due.weekday(), 5 - due.weekday()][habit] }
     if due.weekday() < 5 and rng.below(10) == 0 { on += 1 }
@@ -163,4 +163,17 @@ test "every bill is found among a customer's shopping, and little else is" {
 
   // Random visits do sometimes keep to a rhythm. These customers have about 1,800 each.
   expect invented <= 10
+}
+
+test "a series that was sent doesn't ask for pages when older charges cast doubt on it" {
+  var call = Call.new(1, date("2027-01-07"))
+  recent = ["2026-10-15", "2026-11-16", "2026-12-15"].map(on => charge(on, on))
+    + ["2026-11-20", "2026-12-20"].map(on => charge(on, on, "Music"))
+  first = Page { call: 1, since: date("2026-10-01"), more: true, transactions: recent }
+  expect call.add_page(first) is [:series(_), :need_page(_)]
+
+  // The gym now has a skipped month and an early charge. The music began in November.
+  older = [charge("august", "2026-08-13")]
+  second = Page { call: 1, since: date("2026-08-01"), more: true, transactions: older }
+  expect call.add_page(second) is [:done(_)]
 }

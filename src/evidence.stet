@@ -17,17 +17,18 @@ table charges_needed(rhythm: Rhythm, doubts: Int) -> Int {
 // A year of monthly charges nearly always has a weekend, and has a month of each length.
 const charges_to_settle_next_day = 12
 
-pub type Verdict = series | needs_history(back_to: Day) | chance
+pub type Verdict = series | needs_history(back_to: Day)
 
-// `is_crowded` says that the run was picked out from among other charges.
-pub fn judge(fit: Fit, is_crowded: Bool, period: Period) -> Verdict {
+// Returns none if the run could be chance. `is_crowded` says that it was picked out from among
+// other charges.
+pub fn judge(fit: Fit, is_crowded: Bool, period: Period) -> Verdict? {
   run = fit.run
   needed = charges_needed(run.rhythm(), count_doubts(run, is_crowded))
   has_enough = run.size() >= needed
-  if has_enough and not keeps_time(run) { return :chance }
+  if has_enough and not keeps_time(run) { return none }
 
   // Shopping has many pairs of charges a year apart, and the weakest aren't worth years of pages.
-  if not has_enough and run.rhythm() is :yearly and (is_crowded or needed > 3) { return :chance }
+  if not has_enough and run.rhythm() is :yearly and (is_crowded or needed > 3) { return none }
 
   is_unsettled = fit.is_next_day_in_doubt
     and run.rhythm() is :monthly
@@ -36,7 +37,7 @@ pub fn judge(fit: Fit, is_crowded: Bool, period: Period) -> Verdict {
     return :needs_history(back_to)
   }
 
-  if has_enough { :series } else { :chance }
+  if has_enough { :series } else { none }
 }
 
 fn count_doubts(run: Run, is_crowded: Bool) -> Int {

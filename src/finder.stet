@@ -8,31 +8,22 @@ import ./runs { Charge, Period, Run }
 // A charge, and its merchant's plain name.
 pub data NamedCharge { name: Text, charge: Charge }
 
-// `back_to` is the earliest day that an undecided pattern needs, if there's any such pattern.
-pub data Findings { series: List<Run> = [], back_to: Day? = none }
-
 // A run that's a series, or may turn out to be one.
-data Pattern { run: Run, verdict: Verdict }
+pub data Pattern { run: Run, verdict: Verdict }
 
 // One merchant may have this many series at the same price. Charges that it takes more to explain
 // are a habit, like a coffee on each weekday.
 const max_alike_series = 3
 
-pub fn find(charges: [NamedCharge], period: Period) -> Findings {
+pub fn find(charges: [NamedCharge], period: Period) -> List<Pattern> {
   groups = merchants.group(charges.map(named => named.name))
   in_order = charges.sorted_by(named => (named.charge.day, named.charge.cents))
-  var findings = Findings {}
+  var patterns = List<Pattern>()
   for _, merchant in in_order.group_by(named => groups[named.name]) {
-    for pattern in merchant_patterns(merchant, period) {
-      match pattern.verdict {
-        :series => findings.series.push(pattern.run)
-        :needs_history(day) => findings.back_to = min(day, findings.back_to else day)
-        :chance => panic("a run that's chance isn't a pattern")
-      }
-    }
+    patterns.append(merchant_patterns(merchant, period))
   }
 
-  findings
+  patterns
 }
 
 // Tries the simplest explanation first, and gives each later one the charges that are left.
@@ -111,8 +102,8 @@ fn candidates(charges: [Charge], period: Period, has_crowd: fn(Run) -> Bool) -> 
   var patterns = List<Pattern>()
   for rhythm in Rhythm.all {
     fit = runs.best_fit(rhythm, charges, period.today) else continue
-    verdict = evidence.judge(fit, has_crowd(fit.run), period)
-    if verdict is not :chance { patterns.push(Pattern { run: fit.run, verdict }) }
+    verdict = evidence.judge(fit, has_crowd(fit.run), period) else continue
+    patterns.push(Pattern { run: fit.run, verdict })
   }
 
   patterns

@@ -30,7 +30,7 @@ fn summary(run: Run) -> Text {
 }
 
 fn series_in(charges: [NamedCharge], today: Int = day("2027-01-07")) -> List<Text> {
-  find(charges, whole_history(today)).series.map(run => summary(run)).sorted()
+  find(charges, whole_history(today)).map(pattern => summary(pattern.run)).sorted()
 }
 
 fn whole_history(today: Int) -> Period {
@@ -151,7 +151,11 @@ test "a charge every day, or every two or four weeks, isn't taken for a series" 
 // Says how far back the finder wants to read, when it has seen the days from `since` on.
 fn wanted(since: Str, lines: Str) -> Text {
   period = Period { since: day(since), today: day("2027-01-07"), has_older: true }
-  "{calendar.date_of(find(statement(lines), period).back_to else return "nothing")}"
+  days = find(statement(lines), period).filter_map(pattern => {
+    if pattern.verdict is :needs_history(back_to) { back_to } else { none }
+  })
+
+  "{calendar.date_of(days.min() else return "nothing")}"
 }
 
 test "a short pattern asks for its previous turn" {
@@ -205,7 +209,8 @@ test "a monthly bill stays one series through every February, weekend and price 
       }
 
       today = charges[count - 1].charge.day
-      [run] = find(charges, whole_history(today)).series else panic("not one series")
+      [Pattern { run, verdict: :series }] =
+        find(charges, whole_history(today)) else panic("not one series")
       expect run.size() == count and run.rhythm() == :monthly
       if count == 14 {
         expect run.next_day() == charged_in(months[start + count], day_of_month, habit)

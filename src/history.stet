@@ -1,6 +1,6 @@
 // One customer's transactions, as far back as they've been sent.
 import time
-import ./finder { Findings, NamedCharge }
+import ./finder { NamedCharge, Pattern }
 import ./merchants
 import ./protocol { BankDate, Transaction }
 import ./runs { Charge, Period }
@@ -49,7 +49,7 @@ pub fn History.add_page(edit self, since: BankDate, page: [Transaction]) fails B
   @since = since
 }
 
-pub fn History.search(self, has_older: Bool) -> Findings {
+pub fn History.search(self, has_older: Bool) -> List<Pattern> {
   period = Period { since: @since.day_number(), today: @today.day_number(), has_older }
   finder.find(@charges, period)
 }

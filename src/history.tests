@@ -29,5 +29,5 @@ test "refunds and income make no series" {
   var history = History.new(date("2026-12-31"))
   page = ["2026-10-15", "2026-11-15", "2026-12-15"].map(on => charge(on, on, cents: cents))
   history.add_page(date("2026-10-01"), page)
-  expect history.search(has_older: false).series.size == if cents > 0 { 1 } else { 0 }
+  expect history.search(has_older: false).size == if cents > 0 { 1 } else { 0 }
 }
