@@ -57,6 +57,12 @@ pub fn Cycle.due(self, turn: Int) -> Day {
   }
 }
 
+// A bill for the end of the month falls due on the last day of every month, however long it is.
+pub proof fn month_end_is_kept(year: time.Year, month: time.Month) {
+  claim date_of(Cycle.monthly(31).due(year * 12 + month - 1))
+    == time.Date { year, month, day: time.days_in_month(year, month) }
+}
+
 fn date_in_month(year: time.Year, month: time.Month, day: time.Day) -> time.Date {
   time.Date { year, month, day: min(day, time.days_in_month(year, month)) }
 }
@@ -66,6 +72,9 @@ pub data Window { first: Day, last: Day }
 
 // Returns the days on which a charge counts as this turn's payment.
 pub fn Cycle.window(self, turn: Int) -> Window {
+  // A charge that a weekend moves still counts.
+  claim every habit: WeekendHabit { result.first <= habit.charge_day(@due(turn)) <= result.last }
+
   due = @due(turn)
   var first = due, last = due
   for _ in 0..@rhythm().slack {

@@ -2,7 +2,9 @@
 import tasks
 import ./calendar { Day }
 import ./history { BadPage, History }
-import ./protocol { BankDate, CallNumber, Done, NeedPage, Page, Reply, Series }
+import ./protocol {
+  BankDate, CallNumber, Done, NeedPage, Page, Reply, Series, Transaction, share_no_evidence,
+}
 import ./runs { Run }
 
 // These are several times what the largest history takes.
@@ -11,7 +13,8 @@ const search_limits = tasks.Limits { cpu: :total(10s), memory: 256 << 20 }
 pub type Call {
   pub readonly number: CallNumber,
   pub readonly history: History,
-  reported: Set<Size> = Set(),  // the positions of the transactions that are in a series already
+  // the ids of the transactions that are in a series already
+  pub readonly reported: Set<Text> = Set(),
 }
 
 pub fn Call.new(number: CallNumber, today: BankDate) -> Call {
@@ -20,6 +23,33 @@ pub fn Call.new(number: CallNumber, today: BankDate) -> Call {
 
 // Returns the series that this page settles, and then `need_page` or `done`.
 pub fn Call.add_page(edit self, page: Page) -> List<Reply> fails BadPage | tasks.StopReport {
+  claim @number == old @number
+  claim if succeeds {
+    @history.transactions == old @history.transactions + page.transactions
+  }
+
+  claim if succeeds {
+    every reply in result { reply.is_for(@number) }
+  }
+
+  // Every series has evidence, and all of it comes from this call's history.
+  claim if succeeds {
+    every reply in result {
+      (reply is not :series(_) or reply.evidence().size > 0)
+        and every each in reply.evidence() { @history.transactions.has(each) }
+    }
+  }
+
+  // No transaction is in two series, whether they follow the same page or different ones.
+  claim if succeeds { share_no_evidence(result) }
+  claim if succeeds {
+    every reply in result {
+      every each in reply.evidence() { not (old @reported).has(each.id) and @reported.has(each.id) }
+    }
+  }
+
+  claim @reported.has_all(old @reported)
+
   @history.add_page(page.since, page.transactions)
 
   // Other connections are served meanwhile, and a search that goes wrong ends only its own call.
@@ -27,15 +57,22 @@ pub fn Call.add_page(edit self, page: Page) -> List<Reply> fails BadPage | tasks
 
   var replies = List<Reply>(), back_to: Day? = none
   for pattern in patterns {
+    invariant share_no_evidence(replies)
+    invariant every reply in replies {
+      every each in reply.evidence() { not (old @reported).has(each.id) and @reported.has(each.id) }
+    }
+
+    invariant @reported.has_all(old @reported)
+
     // Each search starts afresh, since older charges can explain newer ones. So it finds again the
     // series that were sent after an earlier page.
-    positions = pattern.run.positions()
-    if positions.any(position => @reported.has(position)) { continue }
+    series = describe(@number, @history, pattern.run)
+    if series.evidence.any(each => @reported.has(each.id)) { continue }
 
     match pattern.verdict {
       :series => {
-        @reported.extend(positions)
-        replies.push(:series(describe(@number, @history, pattern.run)))
+        @mark_reported(series.evidence)
+        replies.push(:series(series))
       }
       :needs_history(day) => back_to = min(day, back_to else day)
     }
@@ -48,6 +85,13 @@ pub fn Call.add_page(edit self, page: Page) -> List<Reply> fails BadPage | tasks
   })
 
   replies
+}
+
+fn Call.mark_reported(edit self, evidence: [Transaction]) {
+  claim every each in evidence { @reported.has(each.id) }
+  claim @reported.has_all(old @reported)
+
+  for each in evidence { @reported.add(each.id) }
 }
 
 fn describe(call: CallNumber, history: History, run: Run) -> Series {

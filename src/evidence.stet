@@ -22,6 +22,9 @@ pub type Verdict = series | needs_history(back_to: Day)
 // Returns none if the run could be chance. `is_crowded` says that it was picked out from among
 // other charges.
 pub fn judge(fit: Fit, is_crowded: Bool, period: Period) -> Verdict? {
+  // It only asks for days that the caller has, and hasn't sent yet.
+  claim if result is some(:needs_history(back_to)) { period.has_older and back_to < period.since }
+
   run = fit.run
   needed = charges_needed(run.rhythm(), count_doubts(run, is_crowded))
   has_enough = run.size() >= needed

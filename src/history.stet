@@ -23,6 +23,12 @@ pub fn History.new(today: BankDate) -> History {
 
 // Adds the transactions from `since` up to the days that are covered already.
 pub fn History.add_page(edit self, since: BankDate, page: [Transaction]) fails BadPage {
+  claim if succeeds {
+    @transactions == old @transactions + page and @since < old @since
+  }
+
+  claim if fails { identical(self, old self) }
+
   if since >= @since { fail BadPage { reason: "since has to be before {@since}" } }
 
   var page_ids = Set<Text>()

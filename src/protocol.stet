@@ -82,3 +82,35 @@ pub fn parse_request(line: [u8]) -> Request fails Error {
 }
 
 pub fn Reply.line(self) -> Text { "{json.encode(self)}\n" }
+
+pub spec fn Request.call(self) -> Int {
+  match self {
+    :open(open) => open.call
+    :page(page) => page.call
+    :cancel(cancel) => cancel.call
+  }
+}
+
+pub spec fn Reply.is_for(self, call: Int) -> Bool {
+  match self {
+    :series(series) => series.call == call
+    :need_page(need) => need.call == call
+    :done(done) => done.call == call
+    :error(error) => error.call is some(number) and number == call
+  }
+}
+
+pub spec fn Reply.evidence(self) -> [Transaction] {
+  if self is :series(series) { series.evidence } else { [] }
+}
+
+// No transaction is in the evidence of two of these replies.
+pub spec fn share_no_evidence(replies: [Reply]) -> Bool {
+  every j in 0..replies.size {
+    every i in 0..j {
+      every a in replies[i].evidence() {
+        every b in replies[j].evidence() { a.id != b.id }
+      }
+    }
+  }
+}

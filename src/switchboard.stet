@@ -2,7 +2,9 @@
 import tasks
 import ./call { Call }
 import ./history { BadPage }
-import ./protocol { CallNumber, Cancel, Error, ErrorCode, Open, Page, Reply, Request }
+import ./protocol {
+  CallNumber, Cancel, Error, ErrorCode, Open, Page, Reply, Request, Transaction, share_no_evidence,
+}
 
 // A connection lasts, so a call that the website forgot mustn't hold its memory forever.
 const page_timeout = 60s
@@ -23,10 +25,58 @@ pub type Switchboard {
   // No number is used twice, so a page that comes late can't land in a newer call's history.
   highest_number: Int = 0,
 }
+  claim every number, each in @waiting { each.call.number == number and number <= @highest_number }
+
+// All that the caller has sent for the request's call, including the request itself.
+spec fn Switchboard.sent_with(self, request: Request) -> [Transaction] {
+  match request {
+    :open(open) => open.transactions
+    :page(page) => {
+      waiting = @waiting.get(page.call) else return []
+      waiting.call.history.transactions + page.transactions
+    }
+    :cancel(_) => []
+  }
+}
+
+spec fn Switchboard.has_reported(self, call: Int, id: Text) -> Bool {
+  @waiting.get(call) is some(waiting) and waiting.call.reported.has(id)
+}
 
 pub fn Switchboard.new(quotas: Quotas = Quotas {}) -> Switchboard { Switchboard { quotas } }
 
 pub fn Switchboard.handle(edit self, request: Request, now: MonotonicTime) -> List<Reply> {
+  // Histories are never mixed. A request leaves every other call alone, and what's sent back or
+  // kept for its own call comes only from that call's pages.
+  spec own = request.call()
+  spec sent = (old self).sent_with(request)
+  claim every other: CallNumber {
+    other == own or identical(@waiting.get(other), (old @waiting).get(other))
+  }
+
+  claim every reply in result {
+    reply.is_for(own) and every each in reply.evidence() { sent.has(each) }
+  }
+
+  claim if @waiting.get(own) is some(waiting) { waiting.call.history.transactions == sent }
+
+  // A call that has ended never starts again.
+  claim @highest_number >= old @highest_number
+  claim if own <= old @highest_number and not (old @waiting).has(own) { not @waiting.has(own) }
+
+  // No transaction is in two series, since a call remembers its evidence until it ends.
+  claim share_no_evidence(result)
+  claim every reply in result {
+    every each in reply.evidence() {
+      not (old self).has_reported(own, each.id)
+        and (@has_reported(own, each.id) or not @waiting.has(own))
+    }
+  }
+
+  claim every id: Text {
+    if (old self).has_reported(own, id) and @waiting.has(own) { @has_reported(own, id) }
+  }
+
   match request {
     :open(open) => @open(open, now)
     :page(page) => {
@@ -43,6 +93,11 @@ pub fn Switchboard.handle(edit self, request: Request, now: MonotonicTime) -> Li
 
 // Ends a call with an error, and forgets its history.
 pub fn Switchboard.end(edit self, call: CallNumber, code: ErrorCode, message: Str) -> Reply {
+  claim result.is_for(call) and not @waiting.has(call)
+  claim every other: CallNumber {
+    other == call or identical(@waiting.get(other), (old @waiting).get(other))
+  }
+
   _ = @waiting.swap_remove(call)
   :error(Error { call, code, message })
 }
@@ -74,6 +129,8 @@ fn Switchboard.open(edit self, open: Open, now: MonotonicTime) -> List<Reply> {
 
 // `call` isn't among the waiting calls, and goes back there only if it asks for another page.
 fn Switchboard.advance(edit self, take call: Call, page: Page, now: MonotonicTime) -> List<Reply> {
+  proved require call.number <= @highest_number
+
   size = call.history.transactions.size + page.transactions.size
   if size > @quotas.transactions_per_call {
     message = "a call may have {@quotas.transactions_per_call} transactions"
