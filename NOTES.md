@@ -18,3 +18,28 @@
 5. A weekend or a new price doesn't split my subscription, and its next date comes after its last
    charge.
 6. My older pages are only asked for when a pattern needs them, and the asking comes to an end.
+
+## Other rules
+- Refunds and income (zero or negative `cents`) are accepted and ignored. A history has one currency.
+- Names are compared without case, accents, punctuation, reference numbers, month names, filler such
+  as "Ltd" or "POS", or a payment service's prefix such as "PAYPAL *". They're one merchant if one
+  begins with the other (whole words, or ten letters or more), or if they're one typo apart and
+  have six letters in common.
+- A charge may be 1 (weekly), 2 (monthly) or 5 (yearly) working days from its due date. Bank holidays
+  aren't known, so this allowance covers them, and a next date may fall on one.
+- A next date on a weekend stays there, or moves to Friday or Monday, as that series has done before.
+  If a monthly series of under 12 charges leaves its next date open, older pages are asked for first.
+- A series takes 4 weekly, 3 monthly or 2 yearly charges. It takes up to 6, 8 or 4 if there are
+  several reasons for doubt: dates that are off, prices that vary, a skipped payment, or other
+  purchases at that merchant. Three in four weekly charges have to be on the very day.
+- A weekly or monthly series may skip about one payment in five, but never two in a row.
+- An unpaid series is `overdue` until about 10 days (weekly) or 35 days after its due date, and is
+  then taken to be canceled.
+- Evidence is what had been read when the series was sent, and may not reach back to its start.
+- A merchant may have several series, and up to three at one price.
+- Among other purchases under the same name, a subscription is known by its fixed price. A new price
+  there has to be within a factor of 1.5 of the old one. If its first charge is also off its day and
+  among similar purchases, the series shows as overdue until the second.
+- A yearly bill among other purchases under the same name doesn't ask for older pages.
+- Fortnightly, four-weekly and quarterly bills aren't reported. A half-yearly one is two yearly series.
+- A bill that moves to another day of the month starts again as a new pattern.

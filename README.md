@@ -1,3 +1,91 @@
 # Recurring Charge Finder
 
-A TCP server that finds subscriptions and regular bills in transaction histories. SPEC.md has the brief.
+A TCP server that finds subscriptions and regular bills in transaction histories. The website sends
+a customer's recent transactions. The server streams back each weekly, monthly or yearly series with
+its next date and its evidence, and asks for older pages only while a pattern is undecided.
+
+    stet build
+    tmp/main --listen 127.0.0.1:9000
+
+It saves nothing, and has no sign-in or TLS, so listen only where the website can reach it.
+
+## Try it
+
+Each message is one line of JSON. In bash, this opens a call with two months of rent, and answers
+the server's request for a third:
+
+```bash
+exec 3<>/dev/tcp/127.0.0.1/9000
+echo '{"type":"open","call":1,"today":"2027-03-05","since":"2027-01-01","more":true,"transactions":[{"id":"t3","date":"2027-02-28","merchant":"OAK LETTINGS FEB","cents":98000},{"id":"t2","date":"2027-01-31","merchant":"OAK LETTINGS JAN","cents":95000}]}' >&3
+head -n 1 <&3
+echo '{"type":"page","call":1,"since":"2026-12-01","more":true,"transactions":[{"id":"t1","date":"2026-12-31","merchant":"Oak Lettings Ltd","cents":95000}]}' >&3
+head -n 2 <&3
+```
+```
+{"type":"need_page","call":1,"before":"2027-01-01","back_to":"2026-12-29"}
+{"type":"series","call":1,"merchant":"OAK LETTINGS FEB","rhythm":"monthly","cents":98000,"next_date":"2027-03-31","overdue":false,"evidence":[{"id":"t3","date":"2027-02-28","merchant":"OAK LETTINGS FEB","cents":98000},{"id":"t2","date":"2027-01-31","merchant":"OAK LETTINGS JAN","cents":95000},{"id":"t1","date":"2026-12-31","merchant":"Oak Lettings Ltd","cents":95000}]}
+{"type":"done","call":1,"since":"2026-12-01"}
+```
+
+## The protocol
+
+One connection carries many calls at once, one for each history. Every message has a `type` and the
+number of its `call`. The website chooses the numbers, and each new one has to be higher than the
+last on that connection. Unknown fields are ignored.
+
+| The website sends | Fields | Meaning |
+|-|-|-|
+| `open` | `today`, `since`, `more`, `transactions` | Starts a call with every transaction from `since` to `today`. `more` says whether there are older ones |
+| `page` | `since`, `more`, `transactions` | Answers `need_page` with every transaction from `since` to the day before `before`. It covers at least one day, and may be empty |
+| `cancel` | | Ends the call. It's ignored if the call has ended already |
+
+A transaction has an `id` that's unique in its history, a `date`, a `merchant` and `cents`, which is
+positive for money paid out. A page's transactions may be in any order.
+
+| The server sends | Fields | Meaning |
+|-|-|-|
+| `series` | `merchant`, `rhythm`, `cents`, `next_date`, `overdue`, `evidence` | A series, which is final. `rhythm` is `weekly`, `monthly` or `yearly`. `evidence` is newest first, and `merchant` and `cents` are the newest charge's. `overdue` means that the charge for `next_date` should have come by now |
+| `need_page` | `before`, `back_to` | Asks for the days before `before`. The page may stop short of `back_to` or go past it |
+| `done` | `since` | Ends the call, whose history was read back to `since` |
+| `error` | `code`, `message` | Ends the call. With no `call`, it ends the connection |
+
+| `code` | Cause |
+|-|-|
+| `bad_message` | The line isn't a request, or a field is out of range. Dates are in the years 1900 to 2999, amounts within 10^12 cents, ids 1 to 100 bytes and names 1 to 200 |
+| `bad_page` | An id is repeated, a date is outside the page, or the page covers no days |
+| `reused_call`, `unknown_call` | An `open`'s number isn't high enough, or a `page`'s call isn't waiting |
+| `canceled`, `timed_out` | The call was canceled, or its page didn't come within a minute |
+| `too_large`, `line_too_long` | A call has over 50,000 transactions, or a line is over 4 MiB |
+| `busy` | The connection has 1,000 waiting calls, or would hold over 200,000 transactions, or the server is full. Try again later |
+| `search_failed` | The search hit a bug, or took over 10 s or 256 MiB. 50,000 transactions normally take about a second |
+| `shutting_down` | The server is stopping. Open the unfinished calls again on a new connection |
+
+A connection is closed after ten idle minutes. One that's filled to its limits takes about 350 MB.
+NOTES.md says what counts as a series.
+
+## What's proved, and what's tested
+
+Proved, for any requests on a connection:
+- No transaction is in two series of a call, even across pages. That's checked before each series is
+  sent, and the proof shows that the check can't be missed.
+- Every series has evidence, and each piece of it is a transaction that was sent in that same call.
+- A request changes no other call, and its replies carry its own call's number. A call that has
+  ended never starts again.
+- A bill for the end of the month falls due on the last day of every month. A charge that a weekend
+  moves to Friday or Monday is still within the days that count for its due date.
+- A pattern only wants days that haven't been sent, and only if the website has older ones.
+
+Only tested:
+- That the right series are found: grouping names, following a bill through February, weekends and
+  price changes, and its next date. Monthly bills are tried from every month of 30 years.
+- That `need_page` is sent just when a pattern wants it, and that the asking ends.
+- Reading and writing the JSON, keeping connections apart, the limits, timeouts and shutdown.
+
+Finding series is a judgment, and can be wrong. In tests with made-up customers who shop at random,
+every real bill is found, and about one customer in eight also gets a series that's coincidence.
+
+## The code
+
+In src/, `talk` serves a connection, `switchboard` keeps its calls apart, `call` decides what to
+send, and `history` checks pages. `finder` searches a history. It uses `merchants` to group names,
+`runs` and `calendar` to follow rhythms, `prices` for changes of price, and `evidence` to judge.

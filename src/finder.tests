@@ -218,3 +218,10 @@ test "a monthly bill stays one series through every February, weekend and price 
     }
   }
 }
+
+test "a quarterly bill isn't reported, and a half-yearly one is two yearly series" {
+  half_yearly = "Water: 2025-04-15 2025-10-15 2026-04-15 2026-10-15"
+  expect found(half_yearly)
+    == ["2 yearly at 999, next 2027-04-15", "2 yearly at 999, next 2027-10-15"]
+  expect found("{half_yearly} 2025-01-15 2025-07-15 2026-01-15 2026-07-15").is_empty()
+}
