@@ -3,54 +3,7 @@ import random { Rng }
 import ./calendar { Rhythm }
 import ./protocol { Transaction }
 import ./samples { charge, date, day }
-
-// Sends a history in pages of `page_days`, for as long as they're asked for. Returns the series,
-// once it has checked the rules that hold for any history.
-fn play(
-  transactions: [Transaction],
-  today: Int,
-  page_days: Int,
-  history_days: Int,
-) -> List<Series> {
-  var call = Call.new(1, calendar.date_of(today)), found = List<Series>(), before = today + 1
-  loop {
-    since = before - page_days
-    page = Page {
-      call: 1,
-      since: calendar.date_of(since),
-      more: since > today - history_days,
-      transactions: transactions.filter(each => since <= each.date.day_number() < before),
-    }
-
-    replies = call.add_page(page)
-    for reply in replies[..replies.size - 1] {
-      :series(series) = reply else panic("only the last reply may be something else")
-      found.push(series)
-    }
-
-    :need_page(asked) = replies[replies.size - 1] else break
-    expect page.more and asked.back_to < asked.before and asked.before == page.since
-
-    // Three yearly charges, of which the newest may be 13 months old, are the most that's needed.
-    expect today - asked.back_to.day_number() < 3 * 366 + 50
-    before = since
-  }
-
-  evidence = found.flat_map(series => series.evidence)
-  expect Set.of(evidence.map(each => each.id)).size == evidence.size
-  expect evidence.all(each => transactions.has(each))
-  for series in found {
-    expect series.evidence.size >= 2
-    expect series.evidence.all(each => each.cents > 0 and each.date < series.next_date)
-  }
-
-  found
-}
-
-fn add(edit history: List<Transaction>, tag: Str, on: Int, merchant: Str, cents: Int) {
-  id = "{tag}/{history.size}"
-  history.push(Transaction { id, date: calendar.date_of(on), merchant, cents })
-}
+import ./website { add, pages_of, play }
 
 // With few names, prices and gaps, the streaks often collide.
 type Small = Int where 0 <= it <= 4
@@ -69,7 +22,7 @@ test "the rules hold for tangled histories" (streaks: List<Streak>, start: u16, 
     }
   }
 
-  _ = play(history, today, [9, 31, 90, 400, 4000][pace], 4000)
+  _ = play(history, today, pages_of([9, 31, 90, 400, 4000][pace]), 4000)
 }
 
 data Bill { merchant: Str, rhythm: Rhythm, cents: Int, varies: Bool = false }
@@ -151,7 +104,7 @@ test "every bill is found among a customer's shopping, and little else is" {
     for number, bill in bills { add_bill(edit history, edit rng, "{number}", bill, today) }
     add_shopping(edit history, edit rng, today)
 
-    found = play(history, today, 90, life_days)
+    found = play(history, today, pages_of(90), life_days)
     for number, bill in bills {
       [series] = found.filter(each => each.has_any("{number}")) else panic("not one series")
       expect series.rhythm == bill.rhythm and series.has_only("{number}")

@@ -1,6 +1,6 @@
 import time
 import ./calendar { Cycle, WeekendHabit }
-import ./samples { day }
+import ./samples { charged_in, day }
 
 // Each line has a merchant and then its charges, as in "Gym: 2026-11-02 2026-12-02=3200". A charge
 // with no price has that of the one before it, or 999.
@@ -180,20 +180,6 @@ test "nothing is asked for a pattern that's settled, broken or missing" {
   expect wanted("2025-11-01", "Sofa Shop: 2026-11-18\nOld Shop: 2025-11-20") == "nothing"
   expect wanted("2026-10-01", "Corner Shop: 2026-10-20=420 2026-11-07=1310 2026-12-29=275")
     == "nothing"
-}
-
-// This works out the dates by itself, and calls nothing of calendar's.
-fn charged_in(month: time.YearMonth, day_of_month: Int, habit: WeekendHabit) -> Int {
-  due = month.first_day().with_day(day_of_month)
-  shift = match (habit, due.weekday()) {
-    (:monday_after, 6) => 2
-    (:monday_after, 7) => 1
-    (:friday_before, 6) => -1
-    (:friday_before, 7) => -2
-    else => 0
-  }
-
-  due.day_number() + shift
 }
 
 // The calendar repeats every 28 years, and 2100 isn't a leap year.

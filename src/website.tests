@@ -1,0 +1,59 @@
+// Plays the website's part in a call, for the tests.
+import ./calendar
+import ./call { Call }
+import ./protocol { Page, Series, Transaction }
+
+// How many days the first page has, and each later one. With no `later_days`, a page reaches back
+// just as far as was asked.
+pub data Paging { first_days: Int, later_days: Int? = none }
+
+pub fn pages_of(days: Int) -> Paging { Paging { first_days: days, later_days: days } }
+
+// Sends a history in pages, for as long as they're asked for. Returns the series,
+// once it has checked the rules that hold for any history.
+pub fn play(
+  transactions: [Transaction],
+  today: Int,
+  paging: Paging,
+  history_days: Int,
+) -> List<Series> {
+  var call = Call.new(1, calendar.date_of(today)), found = List<Series>(), before = today + 1
+  var since = before - paging.first_days
+  loop {
+    page = Page {
+      call: 1,
+      since: calendar.date_of(since),
+      more: since > today - history_days,
+      transactions: transactions.filter(each => since <= each.date.day_number() < before),
+    }
+
+    replies = call.add_page(page)
+    for reply in replies[..replies.size - 1] {
+      :series(series) = reply else panic("only the last reply may be something else")
+      found.push(series)
+    }
+
+    :need_page(asked) = replies[replies.size - 1] else break
+    expect page.more and asked.back_to < asked.before and asked.before == page.since
+
+    // Three yearly charges, of which the newest may be 13 months old, are the most that's needed.
+    expect today - asked.back_to.day_number() < 3 * 366 + 50
+    before = since
+    since = if paging.later_days is some(days) { before - days } else { asked.back_to.day_number() }
+  }
+
+  evidence = found.flat_map(series => series.evidence)
+  expect Set.of(evidence.map(each => each.id)).size == evidence.size
+  expect evidence.all(each => transactions.has(each))
+  for series in found {
+    expect series.evidence.size >= 2
+    expect series.evidence.all(each => each.cents > 0 and each.date < series.next_date)
+  }
+
+  found
+}
+
+pub fn add(edit history: List<Transaction>, tag: Str, on: Int, merchant: Str, cents: Int) {
+  id = "{tag}/{history.size}"
+  history.push(Transaction { id, date: calendar.date_of(on), merchant, cents })
+}
