@@ -40,6 +40,7 @@
 - Among other purchases under the same name, a subscription is known by its fixed price. A new price
   there has to be within a factor of 1.5 of the old one. If its first charge is also off its day and
   among similar purchases, the series shows as overdue until the second.
-- A yearly bill among other purchases under the same name doesn't ask for older pages.
+- A yearly bill among other purchases under the same name doesn't ask for older pages, unless they
+  are all half a year apart.
 - Fortnightly, four-weekly and quarterly bills aren't reported. A half-yearly one is two yearly series.
 - A bill that moves to another day of the month starts again as a new pattern.

@@ -15,6 +15,9 @@ pub data Pattern { run: Run, verdict: Verdict }
 // are a habit, like a coffee on each weekday.
 const max_alike_series = 3
 
+// Three years are the most that's read for a yearly bill.
+const max_half_yearly_charges = 6
+
 pub fn find(charges: [NamedCharge], period: Period) -> List<Pattern> {
   groups = merchants.group(charges.map(named => named.name))
   in_order = charges.sorted_by(named => (named.charge.day, named.charge.cents))
@@ -33,6 +36,7 @@ fn merchant_patterns(merchant: [NamedCharge], period: Period) -> List<Pattern> {
   search.try_each_price()
   search.try_each_name(merchant)
   search.try_any_price(search.pool.charges())
+  if half_yearly_hint(search.pool.charges(), period) is some(pattern) { search.keep(pattern) }
   search.patterns
 }
 
@@ -96,6 +100,23 @@ fn patterns_in(charges: [Charge], period: Period, is_picked_out: Bool) -> List<P
   // One stray is allowed for about every four payments.
   patterns.filter(pattern => count_since(pattern.start(), strays) <= (pattern.run.size() + 1) / 4)
 }
+
+// A half-yearly bill is two yearly series, and until both are settled, each makes the other look
+// like shopping. So charges that are all half a year apart ask for the one before them.
+fn half_yearly_hint(charges: [Charge], period: Period) -> Pattern? {
+  if not 2 <= charges.size < max_half_yearly_charges { return none }
+  for i in 1..charges.size {
+    if not is_half_a_year(charges[i].day - charges[i - 1].day) { return none }
+  }
+
+  // The charge before the oldest would belong with the second oldest.
+  every_other = List.filled_by(charges.size / 2, i => charges[2 * i + 1])
+  fit = try runs.best_fit(:yearly, every_other, period.today)
+  Pattern { run: fit.run, verdict: :needs_history(try fit.run.unread_back_to(period)) }
+}
+
+// Each of the two charges may be a week from its due date.
+fn is_half_a_year(days: Int) -> Bool { 181 - 14 <= days <= 184 + 14 }
 
 // Returns each rhythm's best run, shortest rhythm first, unless it could be chance.
 fn candidates(charges: [Charge], period: Period, has_crowd: fn(Run) -> Bool) -> List<Pattern> {

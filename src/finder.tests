@@ -167,6 +167,18 @@ test "a short pattern asks for its previous turn" {
   expect wanted("2026-10-01", "Gym: 2026-11-16 2026-12-16") == "2026-09-14"
 }
 
+test "charges that are half a year apart ask for the one before them, for up to three years" {
+  expect wanted("2026-04-01", "Water: 2026-04-15 2026-10-15") == "2025-10-08"
+  expect wanted("2025-10-01", "Water: 2025-10-15 2026-04-15 2026-10-15") == "2025-04-08"
+  expect wanted("2025-10-01", "Water: 2026-04-15 2026-10-15") == "nothing"
+  expect wanted("2026-04-01", "Water: 2026-05-15 2026-10-15") == "nothing"
+
+  // These vary so much that three years of them aren't enough.
+  five = "2024-10-11=100 2025-04-11=200 2025-10-16=400 2026-04-16=800 2026-10-20=1600"
+  expect wanted("2024-10-01", "Water: {five}") == "2024-04-04"
+  expect wanted("2024-04-01", "Water: 2024-04-08=50 {five}") == "nothing"
+}
+
 test "a series asks for more if its next date hangs on a weekend habit that it hasn't shown" {
   recent = "2026-09-09 2026-10-09 2026-11-09 2026-12-09"
   expect wanted("2026-09-01", "Gym: {recent}") == "2026-08-06"

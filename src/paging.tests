@@ -1,8 +1,8 @@
 // These send the same history in pages of many sizes, and expect the same bills from each.
 import time
 import ./calendar { WeekendHabit }
-import ./protocol { Transaction }
-import ./samples { charged_in }
+import ./protocol { Series, Transaction }
+import ./samples { charge, charged_in, day }
 import ./website { Paging, add, pages_of, play }
 
 const history_days = 1500
@@ -70,4 +70,66 @@ test "a page may end on any day around the end of February" {
     expect series.evidence.size >= 3 and series.evidence == history[..series.evidence.size]
     expect series.next_date.day_number() == charged_in(months[15], 31, habit)
   }
+}
+
+fn summaries(found: [Series]) -> List<Text> {
+  found.map(series => "{series.rhythm.name} at {series.cents}, next {series.next_date}").sorted()
+}
+
+test "a half-yearly bill is two yearly series, if the first page has one of its charges" {
+  water =
+    ["2025-04-15", "2025-10-15", "2026-04-15", "2026-10-15"].map(on => charge(on, on, "Water"))
+  paging = Paging {
+    first_days: each(90, 396, history_days),
+    later_days: each(none, 1, 30, 90, 396),
+  }
+
+  expect summaries(play(water, day("2027-01-07"), paging, history_days))
+    == ["yearly at 999, next 2027-04-15", "yearly at 999, next 2027-10-15"]
+}
+
+// `rise` is added to the price each time.
+data Bill { months_apart: Int = 1, due_day: Int, cents: Int = 999, rise: Int = 0 }
+
+// One merchant's bills, which all fall due in `months[last]`, as they've been charged by `today`.
+fn charges_for(
+  bills: [Bill],
+  habit: WeekendHabit,
+  months: [time.YearMonth],
+  last: Int,
+  today: Int,
+) -> List<Transaction> {
+  var history = List<Transaction>()
+  for number, bill in bills {
+    for i, month in months {
+      on = charged_in(month, bill.due_day, habit)
+      if (last - i) % bill.months_apart == 0 and today - history_days < on <= today {
+        add(edit history, "{number}", on, "Water", bill.cents + i * bill.rise)
+      }
+    }
+  }
+
+  history
+}
+
+// Tries the bills from the end of each month of two years.
+fn expect_series_count(bills: [Bill], count: Int) {
+  habit = each(WeekendHabit.all)
+  months = months_from(2022, 8 * 12)
+  for last in 60..84 {
+    today = months[last].last_day().day_number()
+    history = charges_for(bills, habit, months, last, today)
+    for paging in pagings {
+      found = play(history, today, paging, history_days)
+      if found.size != count { panic("{summaries(found)} in {months[last]}, with {paging}") }
+    }
+  }
+}
+
+test "a half-yearly bill is found in any pages, even if its price varies" {
+  expect_series_count([Bill { months_apart: 6, due_day: 15, rise: each(0, 7) }], 2)
+}
+
+test "a quarterly bill isn't found in any pages" {
+  expect_series_count([Bill { months_apart: 3, due_day: 15 }], 0)
 }
