@@ -36,7 +36,8 @@
 - An unpaid series is `overdue` until about 10 days (weekly) or 35 days after its due date, and is
   then taken to be canceled.
 - Evidence is what had been read when the series was sent, and may not reach back to its start.
-- A merchant may have several series, and up to three at one price.
+- A merchant may have several series, and up to three at one price. So up to three recent charges
+  there ask for the month before them.
 - Among other purchases under the same name, a subscription is known by its fixed price. A new price
   there has to be within a factor of 1.5 of the old one. If its first charge is also off its day and
   among similar purchases, the series shows as overdue until the second.

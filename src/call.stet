@@ -6,6 +6,7 @@ import ./protocol {
   BankDate, CallNumber, Done, NeedPage, Page, Reply, Series, Transaction, share_no_evidence,
 }
 import ./runs { Run }
+import ./sent { Sent }
 
 // These are several times what the largest history takes.
 const search_limits = tasks.Limits { cpu: :total(10s), memory: 256 << 20 }
@@ -15,6 +16,7 @@ pub type Call {
   pub readonly history: History,
   // the ids of the transactions that are in a series already
   pub readonly reported: Set<Text> = Set(),
+  sent: Sent = Sent.new(),
 }
 
 pub fn Call.new(number: CallNumber, today: BankDate) -> Call {
@@ -53,7 +55,8 @@ pub fn Call.add_page(edit self, page: Page) -> List<Reply> fails BadPage | tasks
   @history.add_page(page.since, page.transactions)
 
   // Other connections are served meanwhile, and a search that goes wrong ends only its own call.
-  patterns = tasks.isolated_yielding(search_limits, forever, () => @history.search(page.more))
+  patterns =
+    tasks.isolated_yielding(search_limits, forever, () => @history.search(page.more, @sent))
 
   var replies = List<Reply>(), back_to: Day? = none
   for pattern in patterns {
@@ -64,14 +67,13 @@ pub fn Call.add_page(edit self, page: Page) -> List<Reply> fails BadPage | tasks
 
     invariant @reported.has_all(old @reported)
 
-    // Each search starts afresh, since older charges can explain newer ones. So it finds again the
-    // series that were sent after an earlier page.
     series = describe(@number, @history, pattern.run)
     if series.evidence.any(each => @reported.has(each.id)) { continue }
 
     match pattern.verdict {
       :series => {
         @mark_reported(series.evidence)
+        @sent.add(pattern.run)
         replies.push(:series(series))
       }
       :needs_history(day) => back_to = min(day, back_to else day)

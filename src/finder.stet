@@ -4,6 +4,7 @@ import ./evidence { Verdict }
 import ./merchants
 import ./prices { Pool }
 import ./runs { Charge, Period, Run }
+import ./sent { Sent }
 
 // A charge, and its merchant's plain name.
 pub data NamedCharge { name: Text, charge: Charge }
@@ -18,15 +19,34 @@ const max_alike_series = 3
 // Three years are the most that's read for a yearly bill.
 const max_half_yearly_charges = 6
 
-pub fn find(charges: [NamedCharge], period: Period) -> List<Pattern> {
+// Returns the patterns other than the series that were sent already.
+pub fn find(charges: [NamedCharge], period: Period, sent: Sent = Sent.new()) -> List<Pattern> {
   groups = merchants.group(charges.map(named => named.name))
   in_order = charges.sorted_by(named => (named.charge.day, named.charge.cents))
   var patterns = List<Pattern>()
   for _, merchant in in_order.group_by(named => groups[named.name]) {
-    patterns.append(merchant_patterns(merchant, period))
+    patterns.append(unsent_patterns(merchant, period, sent))
   }
 
   patterns
+}
+
+// Each search starts afresh, since older charges can explain newer ones. So it finds again the
+// series that were sent after an earlier page, and those are left out.
+fn unsent_patterns(merchant: [NamedCharge], period: Period, sent: Sent) -> List<Pattern> {
+  var patterns = merchant_patterns(merchant, period)
+  if not patterns.any(pattern => sent.is_split_by(pattern.run)) {
+    patterns.retain(pattern => not sent.overlaps(pattern.run))
+    return patterns
+  }
+
+  // A pattern that has only part of a sent series may be another bill, which mustn't be lost.
+  continued = Set.of(patterns.flat_map(pattern => sent.continuation(pattern.run)))
+  rest = merchant.filter(named => {
+    not sent.has(named.charge.position) and not continued.has(named.charge.position)
+  })
+
+  merchant_patterns(rest, period)
 }
 
 // Tries the simplest explanation first, and gives each later one the charges that are left.
@@ -87,11 +107,7 @@ fn patterns_in(charges: [Charge], period: Period, is_picked_out: Bool) -> List<P
   while patterns.size < max_alike_series {
     found = candidates(strays, period, run => is_picked_out or is_crowded(run, charges))
 
-    // One charge only hints at a pattern if it stands alone.
-    pattern = found
-        .filter(each => each.run.size() > 1 or charges.size == 1)
-        .min_by(each => -each.run.size())
-      else break
+    pattern = found.min_by(each => -each.run.size()) else break
     positions = Set.of(pattern.run.positions())
     strays.retain(charge => not positions.has(charge.position))
     patterns.push(pattern)

@@ -167,6 +167,13 @@ test "a short pattern asks for its previous turn" {
   expect wanted("2026-10-01", "Gym: 2026-11-16 2026-12-16") == "2026-09-14"
 }
 
+test "up to three recent charges at a merchant ask for the month before them" {
+  three = "Apple: 2026-12-10=299 2026-12-11=1099 2026-12-14=499"
+  expect wanted("2026-12-08", three) == "2026-11-04"
+  expect wanted("2026-11-04", three) == "nothing"
+  expect wanted("2026-12-08", "{three} 2026-12-15=150") == "nothing"
+}
+
 test "charges that are half a year apart ask for the one before them, for up to three years" {
   expect wanted("2026-04-01", "Water: 2026-04-15 2026-10-15") == "2025-10-08"
   expect wanted("2025-10-01", "Water: 2025-10-15 2026-04-15 2026-10-15") == "2025-04-08"

@@ -4,6 +4,7 @@ import ./finder { NamedCharge, Pattern }
 import ./merchants
 import ./protocol { BankDate, Transaction }
 import ./runs { Charge, Period }
+import ./sent { Sent }
 
 // It has every transaction from `since` to `today`.
 pub type History {
@@ -55,7 +56,7 @@ pub fn History.add_page(edit self, since: BankDate, page: [Transaction]) fails B
   @since = since
 }
 
-pub fn History.search(self, has_older: Bool) -> List<Pattern> {
+pub fn History.search(self, has_older: Bool, sent: Sent = Sent.new()) -> List<Pattern> {
   period = Period { since: @since.day_number(), today: @today.day_number(), has_older }
-  finder.find(@charges, period)
+  finder.find(@charges, period, sent)
 }

@@ -133,3 +133,33 @@ test "a half-yearly bill is found in any pages, even if its price varies" {
 test "a quarterly bill isn't found in any pages" {
   expect_series_count([Bill { months_apart: 3, due_day: 15 }], 0)
 }
+
+test "a merchant's monthly bills are found from a first page that has each of them only once" {
+  expect_series_count([Bill { due_day: 5, cents: 299 }, Bill { due_day: each(5, 21) }], 2)
+  expect_series_count([Bill { due_day: 5 }, Bill { due_day: 5 }, Bill { due_day: 21 }], 3)
+}
+
+test "a bill isn't lost when a later search swaps its charges with those of one that was sent" {
+  // Both were charged on Monday, April 12. The first page only settles the one for the 11th.
+  history = [
+    "2027-05-12", "2027-05-11", "2027-04-12", "2027-04-12", "2027-03-12", "2027-03-11",
+    "2027-02-12", "2027-02-11", "2027-01-12", "2027-01-11", "2026-12-14", "2026-12-11",
+  ]
+  charges = List.filled_by(history.size, i => charge("{i}", history[i], "Mobile"))
+  paging = Paging { first_days: 90, later_days: each(none, 10, 90) }
+  expect summaries(play(charges, day("2027-05-23"), paging, history_days))
+    == ["monthly at 999, next 2027-06-11", "monthly at 999, next 2027-06-14"]
+}
+
+test "bills at one price that are days apart are all found in any pages" {
+  expect_series_count([Bill { due_day: 11 }, Bill { due_day: each(12, 13, 14) }], 2)
+  expect_series_count([Bill { due_day: 7 }, Bill { due_day: 8 }, Bill { due_day: 9 }], 3)
+}
+
+test "bills whose only charge was moved into the next month ask far enough back" {
+  // June 30 was a Saturday.
+  dates = ["2029-07-02", "2029-05-30", "2029-04-30", "2029-03-30", "2029-02-28"]
+  history = ["a", "b"].flat_map(phone => dates.map(on => charge("{phone}/{on}", on, "Mobile")))
+  expect summaries(play(history, day("2029-07-18"), Paging { first_days: 35 }, history_days))
+    == List.filled(2, "monthly at 999, next 2029-07-30")
+}

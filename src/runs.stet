@@ -41,7 +41,10 @@ pub fn Run.total_days_off(self) -> Int { @payments.sum(payment => @days_off(paym
 // If the run may go on into pages that haven't been read, returns how far back to read to find out.
 pub fn Run.unread_back_to(self, period: Period) -> Day? {
   if not period.has_older { return none }
-  previous = @cycle.window(@oldest().turn - 1).first
+
+  // One charge doesn't show its day of the month, since a weekend may have moved it.
+  margin = if @size() == 1 and @rhythm() is :monthly { 2 } else { 0 }
+  previous = @cycle.window(@oldest().turn - 1).first - margin
   if previous < period.since { return previous }
 
   before_skip = @cycle.window(@oldest().turn - 2).first
