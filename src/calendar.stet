@@ -4,6 +4,8 @@ import time
 // A date, as a number of days since 1970-01-01.
 pub type Day = Int
 
+const first_monday = -3  // the Monday of the week of 1970-01-01
+
 pub fn date_of(day: Day) -> time.Date { time.Date.from_day_number(day) }
 
 // From 1 for Monday to 7 for Sunday.
@@ -49,7 +51,46 @@ pub fn Cycle.turn_at(self, day: Day) -> Int {
   }
 }
 
+// The day on which a turn falls due, as claims state it.
+pub spec fn Cycle.due_day(self, turn: Int) -> Int {
+  match self {
+    :weekly(day) => first_monday + turn * 7 + day - 1
+    :monthly(day) => day_in_month(turn.floor_div(12), turn.floor_mod(12) + 1, day)
+    :yearly(month, day) => day_in_month(turn, month, day)
+  }
+}
+
+spec fn day_in_month(year: Int, month: Int, day: Int) -> Int {
+  time.day_number(year, month, min(day, time.month_length(year, month)))
+    - time.day_number(1970, 1, 1)
+}
+
+// Whether a charge on `day` is within the rhythm's slack of this turn's due date.
+pub spec fn Cycle.allows(self, turn: Int, day: Int) -> Bool {
+  due = @due_day(turn)
+  working_days_until(max(day, due)) - working_days_until(min(day, due) + 1) < @rhythm().slack
+}
+
+// Counts the working days from `first_monday` up to the day before `day`.
+spec fn working_days_until(day: Int) -> Int {
+  (day - first_monday).floor_div(7) * 5 + min((day - first_monday).floor_mod(7), 5)
+}
+
+// No charge could pay for two turns, and an earlier turn's charge comes first.
+pub proof fn turns_are_in_order(
+  cycle: Cycle,
+  turn: Int,
+  day: Int,
+  later_turn: Int,
+  later_day: Int,
+) {
+  require cycle.allows(turn, day), cycle.allows(later_turn, later_day), turn < later_turn
+  claim day < later_day
+}
+
 pub fn Cycle.due(self, turn: Int) -> Day {
+  claim result == @due_day(turn)
+
   match self {
     :weekly(day) => turn * 7 + day - 4
     :monthly(day) => date_in_month(turn / 12, turn % 12 + 1, day).day_number()
@@ -72,12 +113,19 @@ pub data Window { first: Day, last: Day }
 
 // Returns the days on which a charge counts as this turn's payment.
 pub fn Cycle.window(self, turn: Int) -> Window {
+  claim every day: Day { (result.first <= day <= result.last) == @allows(turn, day) }
+
   // A charge that a weekend moves still counts.
   claim every habit: WeekendHabit { result.first <= habit.charge_day(@due(turn)) <= result.last }
 
   due = @due(turn)
   var first = due, last = due
-  for _ in 0..@rhythm().slack {
+  for step in 0..@rhythm().slack {
+    invariant if step == 0 { first == due } else { not is_weekend(first) and first < due }
+    invariant if step == 0 { last == due } else { not is_weekend(last) and last > due }
+    invariant working_days_until(due) - working_days_until(first) == step
+    invariant working_days_until(last + 1) - working_days_until(due + 1) == step
+
     first = working_day_before(first)
     last = working_day_after(last)
   }

@@ -3,11 +3,17 @@ import ./calendar { Day, Rhythm }
 import ./evidence { Verdict }
 import ./merchants
 import ./prices { Pool }
-import ./runs { Charge, Period, Run }
+import ./runs { Charge, Period, Run, in_date_order }
 import ./sent { Sent }
 
 // A charge, and its merchant's plain name.
 pub data NamedCharge { name: Text, charge: Charge }
+
+spec fn is_oldest_first(charges: [NamedCharge]) -> Bool {
+  every j in 0..charges.size {
+    every i in 0..j { charges[i].charge.day <= charges[j].charge.day }
+  }
+}
 
 // A run that's a series, or may turn out to be one.
 pub data Pattern { run: Run, verdict: Verdict }
@@ -34,6 +40,8 @@ pub fn find(charges: [NamedCharge], period: Period, sent: Sent = Sent.new()) -> 
 // Each search starts afresh, since older charges can explain newer ones. So it finds again the
 // series that were sent after an earlier page, and those are left out.
 fn unsent_patterns(merchant: [NamedCharge], period: Period, sent: Sent) -> List<Pattern> {
+  proved require is_oldest_first(merchant)
+
   var patterns = merchant_patterns(merchant, period)
   if not patterns.any(pattern => sent.is_split_by(pattern.run)) {
     patterns.retain(pattern => not sent.overlaps(pattern.run))
@@ -51,6 +59,8 @@ fn unsent_patterns(merchant: [NamedCharge], period: Period, sent: Sent) -> List<
 
 // Tries the simplest explanation first, and gives each later one the charges that are left.
 fn merchant_patterns(merchant: [NamedCharge], period: Period) -> List<Pattern> {
+  proved require is_oldest_first(merchant)
+
   var search = Search { period, pool: Pool.new(merchant.map(named => named.charge)) }
   if only_pattern(search.pool.charges(), period) is some(pattern) { search.keep(pattern) }
   search.try_each_price()
@@ -85,17 +95,28 @@ fn Search.try_each_price(edit self) {
 
 // A longer name picks out a bill that varies, such as "Shell Energy" from fuel at "Shell".
 fn Search.try_each_name(edit self, merchant: [NamedCharge]) {
-  by_name = merchant.filter(named => @pool.has(named.charge)).group_by(named => named.name)
+  proved require is_oldest_first(merchant)
+
+  left = merchant.filter(named => @pool.has(named.charge))
+  prove is_oldest_first(left)
+  by_name = left.group_by(named => named.name)
   if by_name.size < 2 { return }
-  for _, same_name in by_name { @try_any_price(same_name.map(named => named.charge)) }
+  for _, same_name in by_name {
+    prove is_oldest_first(same_name)
+    @try_any_price(same_name.map(named => named.charge))
+  }
 }
 
 fn Search.try_any_price(edit self, charges: [Charge]) {
+  proved require in_date_order(charges)
+
   for pattern in patterns_in(charges, @period, is_picked_out: false) { @keep(pattern) }
 }
 
 // Finds a pattern that has all of a merchant's charges since it began, whatever their prices.
 fn only_pattern(charges: [Charge], period: Period) -> Pattern? {
+  proved require in_date_order(charges)
+
   candidates(charges, period, run => is_crowded(run, charges))
     .filter(pattern => count_since(pattern.start(), charges) == pattern.run.size())
     .min_by(pattern => -pattern.run.size())
@@ -103,6 +124,8 @@ fn only_pattern(charges: [Charge], period: Period) -> Pattern? {
 
 // Finds a few patterns that together leave hardly any of the charges unexplained.
 fn patterns_in(charges: [Charge], period: Period, is_picked_out: Bool) -> List<Pattern> {
+  proved require in_date_order(charges)
+
   var patterns = List<Pattern>(), strays = copy charges
   while patterns.size < max_alike_series {
     found = candidates(strays, period, run => is_picked_out or is_crowded(run, charges))
@@ -120,6 +143,8 @@ fn patterns_in(charges: [Charge], period: Period, is_picked_out: Bool) -> List<P
 // A half-yearly bill is two yearly series, and until both are settled, each makes the other look
 // like shopping. So charges that are all half a year apart ask for the one before them.
 fn half_yearly_hint(charges: [Charge], period: Period) -> Pattern? {
+  proved require in_date_order(charges)
+
   if not 2 <= charges.size < max_half_yearly_charges { return none }
   for i in 1..charges.size {
     if not is_half_a_year(charges[i].day - charges[i - 1].day) { return none }
@@ -136,6 +161,8 @@ fn is_half_a_year(days: Int) -> Bool { 181 - 14 <= days <= 184 + 14 }
 
 // Returns each rhythm's best run, shortest rhythm first, unless it could be chance.
 fn candidates(charges: [Charge], period: Period, has_crowd: fn(Run) -> Bool) -> List<Pattern> {
+  proved require in_date_order(charges)
+
   var patterns = List<Pattern>()
   for rhythm in Rhythm.all {
     fit = runs.best_fit(rhythm, charges, period.today) else continue

@@ -1,7 +1,7 @@
 // Follows a subscription across a change of price, at a merchant that has other charges too.
 import ./calendar { Day, Rhythm, Window }
 import ./evidence { is_similar_price }
-import ./runs { Charge, Payment, Run, within }
+import ./runs { Charge, Payment, Run, in_date_order, within }
 
 // Among more charges than this, one that looks like a change of price is likely to be chance. It
 // also keeps the search from taking quadratic time.
@@ -13,15 +13,23 @@ pub type Pool {
   removed: Set<Size> = Set(),  // by position, since `all` may be too long to shorten each time
   by_price: Map<Int, List<Charge>>,
 }
+  claim in_date_order(@all)
+  claim every _, same_price in @by_price { in_date_order(same_price) }
 
 pub fn Pool.new(take charges: List<Charge>) -> Pool {
+  proved require in_date_order(charges)
+
   by_price = charges.group_by(charge => charge.cents)
   Pool { all: charges, by_price }
 }
 
 pub fn Pool.has(self, charge: Charge) -> Bool { not @removed.has(charge.position) }
 
-pub fn Pool.charges(self) -> List<Charge> { @all.filter(charge => @has(charge)) }
+pub fn Pool.charges(self) -> List<Charge> {
+  claim in_date_order(result)
+
+  @all.filter(charge => @has(charge))
+}
 
 // Returns the prices, starting with the one that was charged last. A subscription's new price then
 // gets to claim the charges at its old one.
@@ -42,6 +50,8 @@ pub fn Pool.remove(edit self, run: Run) {
 
 // Returns the charges at this price, and those of the same subscription at its earlier prices.
 pub fn Pool.with_earlier_prices(self, cents: Int, today: Day) -> List<Charge> {
+  claim in_date_order(result)
+
   same_price = @at_price(cents)
   var run = copy Rhythm.all
       .filter_map(rhythm => runs.best_fit(rhythm, same_price, today)?.run)
@@ -50,7 +60,7 @@ pub fn Pool.with_earlier_prices(self, cents: Int, today: Day) -> List<Charge> {
   if run.size() < 2 { return same_price }
 
   while @earlier_payment(run) is some(payment) {
-    run.payments.push(payment)
+    run.add_older(payment)
     run.extend_back(@at_price(payment.charge.cents))
   }
 
@@ -61,6 +71,10 @@ pub fn Pool.with_earlier_prices(self, cents: Int, today: Day) -> List<Charge> {
 // An earlier price was charged twice running, and stopped just as the run began. If it went on,
 // it belongs to another subscription.
 fn Pool.earlier_payment(self, run: Run) -> Payment? {
+  claim if result is some(payment) {
+    payment.turn == run.oldest().turn - 1 and payment.is_on_time(run.cycle)
+  }
+
   Payment { turn, charge: oldest } = run.oldest()
   before_that = run.cycle.window(turn - 2)
   afterward = Window {
@@ -88,10 +102,12 @@ pub fn Pool.add_new_price(self, edit run: Run) {
       .filter(each => each.day == next_day or (similar.size == 1 and each.day >= window.first))
       .min_by(each => (each.cents - newest.cents).abs())
     else return
-  run.payments.insert(0, Payment { turn: turn + 1, charge })
+  run.add_newer(Payment { turn: turn + 1, charge })
 }
 
 fn Pool.similar_charges(self, window: Window, cents: Int) -> List<Charge> {
+  claim every charge in result { window.first <= charge.day <= window.last }
+
   rivals = within(@all, window)
   if rivals.size > max_rival_charges { return [] }
   rivals.filter(charge => is_similar_price(charge.cents, cents) and @has(charge))

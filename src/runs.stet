@@ -10,8 +10,38 @@ pub data Period { since: Day, today: Day, has_older: Bool }
 pub data Payment { turn: Int, charge: Charge }
 
 // Charges that keep to a cycle, one for each turn, newest first.
-pub data Run { cycle: Cycle, habit: WeekendHabit = :same_day, payments: List<Payment> }
-  where not payments.is_empty()
+pub type Run {
+  pub readonly cycle: Cycle,
+  pub readonly habit: WeekendHabit = :same_day,
+  pub readonly payments: List<Payment>,
+} where not payments.is_empty()
+  claim every payment in @payments { payment.is_on_time(@cycle) }
+  claim every i in 1..@payments.size { @payments[i].is_just_before(@payments[i - 1], @cycle) }
+
+pub spec fn Payment.is_on_time(self, cycle: Cycle) -> Bool { cycle.allows(@turn, @charge.day) }
+
+// One turn may be skipped between them, unless the turns are years.
+pub spec fn Payment.is_just_before(self, later: Payment, cycle: Cycle) -> Bool {
+  later.turn == @turn + 1 or (later.turn == @turn + 2 and cycle is not :yearly(_, _))
+}
+
+pub spec fn in_date_order(charges: [Charge]) -> Bool {
+  every j in 0..charges.size {
+    every i in 0..j { charges[i].day <= charges[j].day }
+  }
+}
+
+pub fn Run.add_older(edit self, payment: Payment) {
+  proved require payment.is_on_time(@cycle) and payment.is_just_before(@oldest(), @cycle)
+
+  @payments.push(payment)
+}
+
+pub fn Run.add_newer(edit self, payment: Payment) {
+  proved require payment.is_on_time(@cycle) and @newest().is_just_before(payment, @cycle)
+
+  @payments.insert(0, payment)
+}
 
 pub fn Run.size(self) -> Int { @payments.size }
 
@@ -23,7 +53,16 @@ pub fn Run.oldest(self) -> Payment { @payments[@payments.size - 1] }
 
 pub fn Run.positions(self) -> List<Size> { @payments.map(payment => payment.charge.position) }
 
-pub fn Run.next_day(self) -> Day { @habit.charge_day(@cycle.due(@newest().turn + 1)) }
+pub fn Run.next_day(self) -> Day {
+  // It's in the turn after the last charge's, and never on or before that charge.
+  claim @cycle.allows(@newest().turn + 1, result)
+  claim result > @newest().charge.day
+
+  turn = @newest().turn
+  day = @habit.charge_day(@cycle.due(turn + 1))
+  proof calendar.turns_are_in_order(@cycle, turn, @newest().charge.day, turn + 1, day)
+  day
+}
 
 pub fn Run.is_overdue(self, today: Day) -> Bool { @cycle.window(@newest().turn + 1).last < today }
 
@@ -51,8 +90,12 @@ pub fn Run.unread_back_to(self, period: Period) -> Day? {
   if @size() > 1 and @may_skip() and before_skip < period.since { before_skip } else { none }
 }
 
-// Here and below, `charges` are in order of date, oldest first.
 pub fn within(charges: [Charge], window: Window) -> [Charge] {
+  proved require in_date_order(charges)
+  claim every charge in result {
+    charges.has(charge) and window.first <= charge.day <= window.last
+  }
+
   rest = charges[charges.partition_point(charge => charge.day < window.first)..]
   rest[..rest.partition_point(charge => charge.day <= window.last)]
 }
@@ -60,12 +103,14 @@ pub fn within(charges: [Charge], window: Window) -> [Charge] {
 // Adds older payments for as long as the cycle holds. Where a turn has several charges, it takes
 // the one that's nearest in price, so that two bills from one merchant stay apart.
 pub fn Run.extend_back(edit self, charges: [Charge]) {
+  proved require in_date_order(charges)
+
   loop {
     Payment { turn, charge: later } = @oldest()
     if payment_for(@cycle, turn - 1, charges, later.cents) is some(payment) {
-      @payments.push(payment)
+      @add_older(payment)
     } else if @may_skip() and payment_for(@cycle, turn - 2, charges, later.cents) is some(payment) {
-      @payments.push(payment)
+      @add_older(payment)
     } else {
       return
     }
@@ -73,6 +118,9 @@ pub fn Run.extend_back(edit self, charges: [Charge]) {
 }
 
 fn payment_for(cycle: Cycle, turn: Int, charges: [Charge], price: Int?) -> Payment? {
+  proved require in_date_order(charges)
+  claim if result is some(payment) { payment.turn == turn and payment.is_on_time(cycle) }
+
   due = cycle.due(turn)
   charge = try within(charges, cycle.window(turn)).min_by(charge => {
     ((charge.cents - (price else charge.cents)).abs(), (charge.day - due).abs())
@@ -83,6 +131,8 @@ fn payment_for(cycle: Cycle, turn: Int, charges: [Charge], price: Int?) -> Payme
 
 // Returns none unless the cycle was paid recently enough to be still going.
 fn follow(cycle: Cycle, charges: [Charge], today: Day) -> Run? {
+  proved require in_date_order(charges)
+
   var turn = cycle.turn_at(today) + 1  // The next turn may have been paid early.
   while cycle.due(turn + 1) + cycle.rhythm().grace >= today {
     if payment_for(cycle, turn, charges, none) is some(payment) {
@@ -105,6 +155,8 @@ pub data Fit { run: Run, is_next_day_in_doubt: Bool }
 const seed_charges = 3
 
 pub fn best_fit(rhythm: Rhythm, charges: [Charge], today: Day) -> Fit? {
+  proved require in_date_order(charges)
+
   cycles = charges.last_items(seed_charges).flat_map(seed => calendar.cycles_near(rhythm, seed.day))
   readings = Set.of(cycles)
     .keys()
