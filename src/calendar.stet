@@ -88,6 +88,26 @@ pub proof fn turns_are_in_order(
   claim day < later_day
 }
 
+pub spec fn Cycle.longest_turn(self) -> Int {
+  match self {
+    :weekly(_) => 7
+    :monthly(_) => 31
+    :yearly(_, _) => 366
+  }
+}
+
+pub proof fn turns_are_close(cycle: Cycle, turn: Int, later_turn: Int) {
+  require turn <= later_turn, cycle is :weekly(_) or turn >= 0
+  decreases later_turn - turn
+  claim cycle.due_day(later_turn) - cycle.due_day(turn)
+    <= cycle.longest_turn() * (later_turn - turn)
+
+  if turn < later_turn {
+    prove cycle.due_day(turn + 1) - cycle.due_day(turn) <= cycle.longest_turn() by { cases cycle }
+    turns_are_close(cycle, turn + 1, later_turn)
+  }
+}
+
 pub fn Cycle.due(self, turn: Int) -> Day {
   claim result == @due_day(turn)
 
@@ -114,6 +134,7 @@ pub data Window { first: Day, last: Day }
 // Returns the days on which a charge counts as this turn's payment.
 pub fn Cycle.window(self, turn: Int) -> Window {
   claim every day: Day { (result.first <= day <= result.last) == @allows(turn, day) }
+  claim result.first >= @due_day(turn) - 7 and (self is :weekly(_) or turn >= 0)
 
   // A charge that a weekend moves still counts.
   claim every habit: WeekendHabit { result.first <= habit.charge_day(@due(turn)) <= result.last }
@@ -164,6 +185,8 @@ pub fn WeekendHabit.charge_day(self, due: Day) -> Day {
 // Returns the cycles that a charge on `day` suggests: those that fall due within two days of it, as
 // a weekend can move it that far.
 pub fn cycles_near(rhythm: Rhythm, day: Day) -> List<Cycle> {
+  claim every cycle in result { cycle.rhythm() == rhythm }
+
   var cycles = List<Cycle>()
   for due in day - 2..=day + 2 {
     date = date_of(due)

@@ -3,7 +3,8 @@ import tasks
 import ./calendar { Day }
 import ./history { BadPage, History }
 import ./protocol {
-  BankDate, CallNumber, Done, NeedPage, Page, Reply, Series, Transaction, share_no_evidence,
+  BankDate, CallNumber, Done, NeedPage, Page, Reply, Series, Transaction, is_whole_answer,
+  share_no_evidence,
 }
 import ./runs { Run }
 import ./sent { Sent }
@@ -34,6 +35,24 @@ pub fn Call.add_page(edit self, page: Page) -> List<Reply> fails BadPage | tasks
     every reply in result { reply.is_for(@number) }
   }
 
+  // A page gets one closing reply, which asks only for days that the caller has and hasn't sent.
+  claim if succeeds { is_whole_answer(result) }
+  claim if succeeds {
+    every reply in result {
+      reply is not :error(_) and reply.follows_page(page.since, page.more)
+    }
+  }
+
+  // So the asking ends, since each page begins earlier, and none is wanted beyond a limit.
+  claim if succeeds {
+    every reply in result { reply.asks_within_limit(@history.today) }
+  }
+
+  claim @history.today == old @history.today
+  claim if succeeds {
+    @history.since == page.since and page.since < old @history.since
+  }
+
   // Every series has evidence, and all of it comes from this call's history.
   claim if succeeds {
     every reply in result {
@@ -60,6 +79,8 @@ pub fn Call.add_page(edit self, page: Page) -> List<Reply> fails BadPage | tasks
 
   var replies = List<Reply>(), back_to: Day? = none
   for pattern in patterns {
+    invariant every reply in replies { reply is :series(_) }
+    invariant if back_to is some(day) { @history.period(page.more).may_ask_for(day) }
     invariant share_no_evidence(replies)
     invariant every reply in replies {
       every each in reply.evidence() { not (old @reported).has(each.id) and @reported.has(each.id) }

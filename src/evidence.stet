@@ -19,11 +19,27 @@ const charges_to_settle_next_day = 12
 
 pub type Verdict = series | needs_history(back_to: Day)
 
+// A series has repeated often enough, and any other pattern asks only for what it may.
+pub spec fn Verdict.is_fair(self, run: Run, period: Period) -> Bool {
+  match self {
+    :series => run.size() >= fewest_charges(run.rhythm())
+    :needs_history(back_to) => period.may_ask_for(back_to)
+  }
+}
+
+pub spec fn fewest_charges(rhythm: Rhythm) -> Int {
+  match rhythm {
+    :weekly => 4
+    :monthly => 3
+    :yearly => 2
+  }
+}
+
 // Returns none if the run could be chance. `is_crowded` says that it was picked out from among
 // other charges.
 pub fn judge(fit: Fit, is_crowded: Bool, period: Period) -> Verdict? {
-  // It only asks for days that the caller has, and hasn't sent yet.
-  claim if result is some(:needs_history(back_to)) { period.has_older and back_to < period.since }
+  proved require fit.run.is_going(period.today)
+  claim if result is some(verdict) { verdict.is_fair(fit.run, period) }
 
   run = fit.run
   needed = charges_needed(run.rhythm(), count_doubts(run, is_crowded))

@@ -18,15 +18,16 @@ spec fn is_oldest_first(charges: [NamedCharge]) -> Bool {
 // A run that's a series, or may turn out to be one.
 pub data Pattern { run: Run, verdict: Verdict }
 
+pub spec fn Pattern.is_fair(self, period: Period) -> Bool { @verdict.is_fair(@run, period) }
+
 // One merchant may have this many series at the same price. Charges that it takes more to explain
 // are a habit, like a coffee on each weekday.
 const max_alike_series = 3
 
-// Three years are the most that's read for a yearly bill.
-const max_half_yearly_charges = 6
-
 // Returns the patterns other than the series that were sent already.
 pub fn find(charges: [NamedCharge], period: Period, sent: Sent = Sent.new()) -> List<Pattern> {
+  claim every pattern in result { pattern.is_fair(period) }
+
   groups = merchants.group(charges.map(named => named.name))
   in_order = charges.sorted_by(named => (named.charge.day, named.charge.cents))
   var patterns = List<Pattern>()
@@ -41,6 +42,7 @@ pub fn find(charges: [NamedCharge], period: Period, sent: Sent = Sent.new()) -> 
 // series that were sent after an earlier page, and those are left out.
 fn unsent_patterns(merchant: [NamedCharge], period: Period, sent: Sent) -> List<Pattern> {
   proved require is_oldest_first(merchant)
+  claim every pattern in result { pattern.is_fair(period) }
 
   var patterns = merchant_patterns(merchant, period)
   if not patterns.any(pattern => sent.is_split_by(pattern.run)) {
@@ -60,6 +62,7 @@ fn unsent_patterns(merchant: [NamedCharge], period: Period, sent: Sent) -> List<
 // Tries the simplest explanation first, and gives each later one the charges that are left.
 fn merchant_patterns(merchant: [NamedCharge], period: Period) -> List<Pattern> {
   proved require is_oldest_first(merchant)
+  claim every pattern in result { pattern.is_fair(period) }
 
   var search = Search { period, pool: Pool.new(merchant.map(named => named.charge)) }
   if only_pattern(search.pool.charges(), period) is some(pattern) { search.keep(pattern) }
@@ -71,8 +74,11 @@ fn merchant_patterns(merchant: [NamedCharge], period: Period) -> List<Pattern> {
 }
 
 type Search { period: Period, pool: Pool, patterns: List<Pattern> = [] }
+  claim every pattern in @patterns { pattern.is_fair(@period) }
 
 fn Search.keep(edit self, take pattern: Pattern) {
+  proved require pattern.is_fair(@period)
+
   @pool.remove(pattern.run)
   @patterns.push(pattern)
 }
@@ -84,13 +90,15 @@ fn Search.try_each_price(edit self) {
     charges = @pool.with_earlier_prices(cents, @period.today)
     first_new = @patterns.size
     for pattern in patterns_in(charges, @period, is_picked_out: true) { @keep(pattern) }
-    for edit pattern in @patterns[first_new..] {
-      if pattern.verdict is :series {
-        @pool.add_new_price(edit pattern.run)
-        @pool.remove(pattern.run)
-      }
-    }
+    for at in first_new..@patterns.size { @add_new_price(at) }
   }
+}
+
+fn Search.add_new_price(edit self, at: Size) {
+  edit pattern = @patterns[at]
+  if pattern.verdict is not :series { return }
+  @pool.add_new_price(edit pattern.run)
+  @pool.remove(pattern.run)
 }
 
 // A longer name picks out a bill that varies, such as "Shell Energy" from fuel at "Shell".
@@ -116,6 +124,7 @@ fn Search.try_any_price(edit self, charges: [Charge]) {
 // Finds a pattern that has all of a merchant's charges since it began, whatever their prices.
 fn only_pattern(charges: [Charge], period: Period) -> Pattern? {
   proved require in_date_order(charges)
+  claim if result is some(pattern) { pattern.is_fair(period) }
 
   candidates(charges, period, run => is_crowded(run, charges))
     .filter(pattern => count_since(pattern.start(), charges) == pattern.run.size())
@@ -125,6 +134,7 @@ fn only_pattern(charges: [Charge], period: Period) -> Pattern? {
 // Finds a few patterns that together leave hardly any of the charges unexplained.
 fn patterns_in(charges: [Charge], period: Period, is_picked_out: Bool) -> List<Pattern> {
   proved require in_date_order(charges)
+  claim every pattern in result { pattern.is_fair(period) }
 
   var patterns = List<Pattern>(), strays = copy charges
   while patterns.size < max_alike_series {
@@ -144,8 +154,9 @@ fn patterns_in(charges: [Charge], period: Period, is_picked_out: Bool) -> List<P
 // like shopping. So charges that are all half a year apart ask for the one before them.
 fn half_yearly_hint(charges: [Charge], period: Period) -> Pattern? {
   proved require in_date_order(charges)
+  claim if result is some(pattern) { pattern.is_fair(period) }
 
-  if not 2 <= charges.size < max_half_yearly_charges { return none }
+  if charges.size < 2 { return none }
   for i in 1..charges.size {
     if not is_half_a_year(charges[i].day - charges[i - 1].day) { return none }
   }
@@ -153,6 +164,7 @@ fn half_yearly_hint(charges: [Charge], period: Period) -> Pattern? {
   // The charge before the oldest would belong with the second oldest.
   every_other = List.filled_by(charges.size / 2, i => charges[2 * i + 1])
   fit = try runs.best_fit(:yearly, every_other, period.today)
+  if fit.run.size() >= 3 { return none }  // No yearly bill is read back further than that.
   Pattern { run: fit.run, verdict: :needs_history(try fit.run.unread_back_to(period)) }
 }
 
@@ -162,6 +174,7 @@ fn is_half_a_year(days: Int) -> Bool { 181 - 14 <= days <= 184 + 14 }
 // Returns each rhythm's best run, shortest rhythm first, unless it could be chance.
 fn candidates(charges: [Charge], period: Period, has_crowd: fn(Run) -> Bool) -> List<Pattern> {
   proved require in_date_order(charges)
+  claim every pattern in result { pattern.is_fair(period) }
 
   var patterns = List<Pattern>()
   for rhythm in Rhythm.all {

@@ -25,9 +25,10 @@ pub fn History.new(today: BankDate) -> History {
 // Adds the transactions from `since` up to the days that are covered already.
 pub fn History.add_page(edit self, since: BankDate, page: [Transaction]) fails BadPage {
   claim if succeeds {
-    @transactions == old @transactions + page and @since < old @since
+    @transactions == old @transactions + page and @since == since and since < old @since
   }
 
+  claim @today == old @today
   claim if fails { identical(self, old self) }
 
   if since >= @since { fail BadPage { reason: "since has to be before {@since}" } }
@@ -57,6 +58,11 @@ pub fn History.add_page(edit self, since: BankDate, page: [Transaction]) fails B
 }
 
 pub fn History.search(self, has_older: Bool, sent: Sent = Sent.new()) -> List<Pattern> {
-  period = Period { since: @since.day_number(), today: @today.day_number(), has_older }
-  finder.find(@charges, period, sent)
+  claim every pattern in result { pattern.is_fair(@period(has_older)) }
+
+  finder.find(@charges, @period(has_older), sent)
+}
+
+pub fn History.period(self, has_older: Bool) -> Period {
+  Period { since: @since.day_number(), today: @today.day_number(), has_older }
 }

@@ -94,6 +94,8 @@ fn Pool.earlier_payment(self, run: Run) -> Payment? {
 // Adds the first charge at a new price to a series. That price hasn't been repeated yet, so the
 // charge has to be on the very day, or else the only one like it since the last payment.
 pub fn Pool.add_new_price(self, edit run: Run) {
+  claim run.cycle == old run.cycle and run.size() >= (old run).size()
+
   Payment { turn, charge: newest } = run.newest()
   window = run.cycle.window(turn + 1)
   similar = @similar_charges(Window { first: newest.day + 1, last: window.last }, newest.cents)

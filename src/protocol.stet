@@ -2,6 +2,7 @@
 import json { Json }
 import time
 import ./calendar { Rhythm }
+import ./runs { max_days_back }
 
 pub const max_line_size = 4 << 20
 
@@ -97,6 +98,30 @@ pub spec fn Reply.is_for(self, call: Int) -> Bool {
     :need_page(need) => need.call == call
     :done(done) => done.call == call
     :error(error) => error.call is some(number) and number == call
+  }
+}
+
+// Any number of series, and then exactly one reply that ends the call or asks for a page.
+pub spec fn is_whole_answer(replies: [Reply]) -> Bool {
+  replies.size > 0 and every i, reply in replies { (reply is :series(_)) == (i < replies.size - 1) }
+}
+
+pub spec fn asks_for_page(replies: [Reply]) -> Bool { replies.last() is some(:need_page(_)) }
+
+// A reply to a page that began on `since` asks only for earlier days, and only if there are `more`.
+pub spec fn Reply.follows_page(self, since: time.Date, more: Bool) -> Bool {
+  match self {
+    :need_page(need) => more and need.before == since and need.back_to < since
+    :done(done) => done.since == since
+    :series(_) | :error(_) => true
+  }
+}
+
+pub spec fn Reply.asks_within_limit(self, today: time.Date) -> Bool {
+  if self is :need_page(need) {
+    today.day_number() - need.back_to.day_number() <= max_days_back
+  } else {
+    true
   }
 }
 

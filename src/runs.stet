@@ -7,6 +7,15 @@ pub data Charge { position: Size, day: Day, cents: Int }
 // The days that a history covers so far, and whether the caller has any before them.
 pub data Period { since: Day, today: Day, has_older: Bool }
 
+// Three years, and the time for which a yearly bill may be overdue or early.
+pub const max_days_back = 1140
+
+// A request for the days back to `day` is for some that the caller has and hasn't sent. The limit
+// on it brings the asking to an end, however long the history is.
+pub spec fn Period.may_ask_for(self, day: Int) -> Bool {
+  @has_older and @today - max_days_back <= day < @since
+}
+
 pub data Payment { turn: Int, charge: Charge }
 
 // Charges that keep to a cycle, one for each turn, newest first.
@@ -17,6 +26,8 @@ pub type Run {
 } where not payments.is_empty()
   claim every payment in @payments { payment.is_on_time(@cycle) }
   claim every i in 1..@payments.size { @payments[i].is_just_before(@payments[i - 1], @cycle) }
+  claim @payments[0].turn - @payments[@payments.size - 1].turn
+    <= (@payments.size - 1) * if @cycle is :yearly(_, _) { 1 } else { 2 }
 
 pub spec fn Payment.is_on_time(self, cycle: Cycle) -> Bool { cycle.allows(@turn, @charge.day) }
 
@@ -66,6 +77,11 @@ pub fn Run.next_day(self) -> Day {
 
 pub fn Run.is_overdue(self, today: Day) -> Bool { @cycle.window(@newest().turn + 1).last < today }
 
+// It hasn't gone unpaid for so long that it's taken to be canceled.
+pub spec fn Run.is_going(self, today: Int) -> Bool {
+  @cycle.due_day(@newest().turn + 1) + @rhythm().grace >= today
+}
+
 pub fn Run.skipped_turns(self) -> Int { @newest().turn - @oldest().turn + 1 - @size() }
 
 // Skips have to be rare, or a fortnightly bill would pass for a weekly one.
@@ -79,14 +95,19 @@ pub fn Run.total_days_off(self) -> Int { @payments.sum(payment => @days_off(paym
 
 // If the run may go on into pages that haven't been read, returns how far back to read to find out.
 pub fn Run.unread_back_to(self, period: Period) -> Day? {
+  proved require @is_going(period.today) and @size() < if @rhythm() is :yearly { 3 } else { 12 }
+  claim if result is some(day) { period.may_ask_for(day) }
+
   if not period.has_older { return none }
 
   // One charge doesn't show its day of the month, since a weekend may have moved it.
   margin = if @size() == 1 and @rhythm() is :monthly { 2 } else { 0 }
   previous = @cycle.window(@oldest().turn - 1).first - margin
+  proof calendar.turns_are_close(@cycle, @oldest().turn - 1, @newest().turn + 1)
   if previous < period.since { return previous }
 
   before_skip = @cycle.window(@oldest().turn - 2).first
+  proof calendar.turns_are_close(@cycle, @oldest().turn - 2, @newest().turn + 1)
   if @size() > 1 and @may_skip() and before_skip < period.since { before_skip } else { none }
 }
 
@@ -104,6 +125,7 @@ pub fn within(charges: [Charge], window: Window) -> [Charge] {
 // the one that's nearest in price, so that two bills from one merchant stay apart.
 pub fn Run.extend_back(edit self, charges: [Charge]) {
   proved require in_date_order(charges)
+  claim @cycle == old @cycle and @newest() == (old self).newest()
 
   loop {
     Payment { turn, charge: later } = @oldest()
@@ -132,6 +154,7 @@ fn payment_for(cycle: Cycle, turn: Int, charges: [Charge], price: Int?) -> Payme
 // Returns none unless the cycle was paid recently enough to be still going.
 fn follow(cycle: Cycle, charges: [Charge], today: Day) -> Run? {
   proved require in_date_order(charges)
+  claim if result is some(run) { run.cycle == cycle and run.is_going(today) }
 
   var turn = cycle.turn_at(today) + 1  // The next turn may have been paid early.
   while cycle.due(turn + 1) + cycle.rhythm().grace >= today {
@@ -156,12 +179,13 @@ const seed_charges = 3
 
 pub fn best_fit(rhythm: Rhythm, charges: [Charge], today: Day) -> Fit? {
   proved require in_date_order(charges)
+  claim if result is some(fit) { fit.run.rhythm() == rhythm and fit.run.is_going(today) }
 
   cycles = charges.last_items(seed_charges).flat_map(seed => calendar.cycles_near(rhythm, seed.day))
-  readings = Set.of(cycles)
-    .keys()
-    .filter_map(cycle => follow(cycle, charges, today))
-    .flat_map(run => WeekendHabit.all.map(habit => Run { ..run, habit }))
+  followed = Set.of(cycles).keys().filter_map(cycle => follow(cycle, charges, today))
+  prove every run in followed { run.rhythm() == rhythm and run.is_going(today) }
+  readings = followed.flat_map(run => WeekendHabit.all.map(habit => Run { ..run, habit }))
+  prove every run in readings { run.rhythm() == rhythm and run.is_going(today) }
 
   // A tie goes to the plainest habit and then the latest date, so that charges on the 30th of
   // short months are read as the last day of each month.

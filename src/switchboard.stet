@@ -3,7 +3,8 @@ import tasks
 import ./call { Call }
 import ./history { BadPage }
 import ./protocol {
-  CallNumber, Cancel, Error, ErrorCode, Open, Page, Reply, Request, Transaction, share_no_evidence,
+  BankDate, CallNumber, Cancel, Error, ErrorCode, Open, Page, Reply, Request, Transaction,
+  asks_for_page, is_whole_answer, share_no_evidence,
 }
 
 // A connection lasts, so a call that the website forgot mustn't hold its memory forever.
@@ -43,6 +44,10 @@ spec fn Switchboard.has_reported(self, call: Int, id: Text) -> Bool {
   @waiting.get(call) is some(waiting) and waiting.call.reported.has(id)
 }
 
+spec fn answers_page(replies: [Reply], since: BankDate, more: Bool) -> Bool {
+  is_whole_answer(replies) and every reply in replies { reply.follows_page(since, more) }
+}
+
 pub fn Switchboard.new(quotas: Quotas = Quotas {}) -> Switchboard { Switchboard { quotas } }
 
 pub fn Switchboard.handle(edit self, request: Request, now: MonotonicTime) -> List<Reply> {
@@ -59,6 +64,15 @@ pub fn Switchboard.handle(edit self, request: Request, now: MonotonicTime) -> Li
   }
 
   claim if @waiting.get(own) is some(waiting) { waiting.call.history.transactions == sent }
+
+  // Each page gets exactly one closing reply, and its call goes on just if that's `need_page`.
+  claim match request {
+    :open(open) => answers_page(result, open.since, open.more)
+    :page(page) => answers_page(result, page.since, page.more)
+    :cancel(_) => if (old @waiting).has(own) { result is [:error(_)] } else { result.is_empty() }
+  }
+
+  claim @waiting.has(own) == asks_for_page(result)
 
   // A call that has ended never starts again.
   claim @highest_number >= old @highest_number
@@ -93,6 +107,7 @@ pub fn Switchboard.handle(edit self, request: Request, now: MonotonicTime) -> Li
 
 // Ends a call with an error, and forgets its history.
 pub fn Switchboard.end(edit self, call: CallNumber, code: ErrorCode, message: Str) -> Reply {
+  claim result is :error(error) and error.code == code
   claim result.is_for(call) and not @waiting.has(call)
   claim every other: CallNumber {
     other == call or identical(@waiting.get(other), (old @waiting).get(other))
