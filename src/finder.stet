@@ -15,10 +15,29 @@ spec fn is_oldest_first(charges: [NamedCharge]) -> Bool {
   }
 }
 
+pub spec fn have_own_positions(charges: [NamedCharge]) -> Bool {
+  every a in charges {
+    every b in charges { a.charge.position != b.charge.position or a == b }
+  }
+}
+
 // A run that's a series, or may turn out to be one.
 pub data Pattern { run: Run, verdict: Verdict }
 
 pub spec fn Pattern.is_fair(self, period: Period) -> Bool { @verdict.is_fair(@run, period) }
+
+// No charge is in two of the patterns.
+pub spec fn are_apart(patterns: [Pattern]) -> Bool {
+  every j in 0..patterns.size {
+    every i in 0..j { patterns[i].run.is_apart_from(patterns[j].run) }
+  }
+}
+
+pub spec fn Pattern.is_among(self, charges: [NamedCharge]) -> Bool {
+  every payment in @run.payments {
+    any named in charges { named.charge == payment.charge }
+  }
+}
 
 // One merchant may have this many series at the same price. Charges that it takes more to explain
 // are a habit, like a coffee on each weekday.
@@ -26,22 +45,56 @@ const max_alike_series = 3
 
 // Returns the patterns other than the series that were sent already.
 pub fn find(charges: [NamedCharge], period: Period, sent: Sent = Sent.new()) -> List<Pattern> {
+  proved require have_own_positions(charges)
+  claim are_apart(result)
+  claim every pattern in result { pattern.is_among(charges) and not sent.overlaps(pattern.run) }
   claim every pattern in result { pattern.is_fair(period) }
 
-  groups = merchants.group(charges.map(named => named.name))
-  in_order = charges.sorted_by(named => (named.charge.day, named.charge.cents))
+  groups = by_merchant(charges, merchant_numbers(charges))
   var patterns = List<Pattern>()
-  for _, merchant in in_order.group_by(named => groups[named.name]) {
+  for _, merchant in groups {
+    invariant are_apart(patterns)
+    invariant every pattern in patterns {
+      pattern.is_fair(period)
+        and not sent.overlaps(pattern.run)
+        and any number, done in groups { not _rest.has(number) and pattern.is_among(done) }
+    }
+
     patterns.append(unsent_patterns(merchant, period, sent))
   }
 
   patterns
 }
 
+pub fn merchant_numbers(charges: [NamedCharge]) -> Map<Text, Int> {
+  claim every named in charges { result.has(named.name) }
+
+  merchants.group(charges.map(named => named.name))
+}
+
+fn by_merchant(charges: [NamedCharge], numbers: Map<Text, Int>) -> Map<Int, List<NamedCharge>> {
+  proved require every named in charges { numbers.has(named.name) }
+  claim every _, merchant in result { is_oldest_first(merchant) }
+  claim every number, merchant in result {
+    every named in merchant { charges.has(named) and numbers.get(named.name) == number }
+  }
+
+  in_order = charges.sorted_by(named => (named.charge.day, named.charge.cents))
+  prove is_oldest_first(in_order)
+  prove every named in in_order { charges.has(named) }
+  in_order.group_by(named => numbers[named.name])
+}
+
 // Each search starts afresh, since older charges can explain newer ones. So it finds again the
 // series that were sent after an earlier page, and those are left out.
 fn unsent_patterns(merchant: [NamedCharge], period: Period, sent: Sent) -> List<Pattern> {
   proved require is_oldest_first(merchant)
+  proved require have_own_positions(merchant)
+  claim are_apart(result)
+  claim every pattern in result {
+    pattern.is_among(merchant) and not sent.overlaps(pattern.run)
+  }
+
   claim every pattern in result { pattern.is_fair(period) }
 
   var patterns = merchant_patterns(merchant, period)
@@ -62,22 +115,34 @@ fn unsent_patterns(merchant: [NamedCharge], period: Period, sent: Sent) -> List<
 // Tries the simplest explanation first, and gives each later one the charges that are left.
 fn merchant_patterns(merchant: [NamedCharge], period: Period) -> List<Pattern> {
   proved require is_oldest_first(merchant)
+  proved require have_own_positions(merchant)
+  claim are_apart(result)
+  claim every pattern in result { pattern.is_among(merchant) }
   claim every pattern in result { pattern.is_fair(period) }
 
   var search = Search { period, pool: Pool.new(merchant.map(named => named.charge)) }
   if only_pattern(search.pool.charges(), period) is some(pattern) { search.keep(pattern) }
   search.try_each_price()
   search.try_each_name(merchant)
-  search.try_any_price(search.pool.charges())
+  search.try_charges(search.pool.charges())
   if half_yearly_hint(search.pool.charges(), period) is some(pattern) { search.keep(pattern) }
   search.patterns
 }
 
 type Search { period: Period, pool: Pool, patterns: List<Pattern> = [] }
-  claim every pattern in @patterns { pattern.is_fair(@period) }
+  claim every pattern in @patterns {
+    pattern.is_fair(@period) and @pool.has_given_out(pattern.run)
+  }
+  claim are_apart(@patterns)
 
 fn Search.keep(edit self, take pattern: Pattern) {
   proved require pattern.is_fair(@period)
+  proved require @pool.holds_all_of(pattern.run)
+  claim @pool.all == old @pool.all and @period == old @period
+  claim every charge: Charge {
+    @pool.has(charge)
+      == ((old @pool).has(charge) and not (old pattern).run.positions().has(charge.position))
+  }
 
   @pool.remove(pattern.run)
   @patterns.push(pattern)
@@ -85,16 +150,20 @@ fn Search.keep(edit self, take pattern: Pattern) {
 
 // A fixed price picks a subscription out from other purchases.
 fn Search.try_each_price(edit self) {
+  claim @pool.all == old @pool.all and @period == old @period
+
   for cents in @pool.prices() {
     if @pool.at_price(cents).size < 2 { continue }
     charges = @pool.with_earlier_prices(cents, @period.today)
     first_new = @patterns.size
-    for pattern in patterns_in(charges, @period, is_picked_out: true) { @keep(pattern) }
+    @try_charges(charges, is_picked_out: true)
     for at in first_new..@patterns.size { @add_new_price(at) }
   }
 }
 
 fn Search.add_new_price(edit self, at: Size) {
+  claim @pool.all == old @pool.all and @period == old @period
+
   edit pattern = @patterns[at]
   if pattern.verdict is not :series { return }
   @pool.add_new_price(edit pattern.run)
@@ -104,26 +173,51 @@ fn Search.add_new_price(edit self, at: Size) {
 // A longer name picks out a bill that varies, such as "Shell Energy" from fuel at "Shell".
 fn Search.try_each_name(edit self, merchant: [NamedCharge]) {
   proved require is_oldest_first(merchant)
+  proved require have_own_positions(merchant)
+  proved require every named in merchant { @pool.all.has(named.charge) }
+  claim @pool.all == old @pool.all and @period == old @period
 
   left = merchant.filter(named => @pool.has(named.charge))
   prove is_oldest_first(left)
   by_name = left.group_by(named => named.name)
   if by_name.size < 2 { return }
+  prove every name, same_name in by_name {
+    every named in same_name {
+      merchant.has(named) and named.name == name and @pool.holds(named.charge)
+    }
+  }
+
   for _, same_name in by_name {
+    invariant @pool.all == old @pool.all and @period == old @period
+    invariant every name, waiting in by_name {
+      not _rest.has(name) or every named in waiting { @pool.holds(named.charge) }
+    }
+
     prove is_oldest_first(same_name)
-    @try_any_price(same_name.map(named => named.charge))
+    @try_charges(same_name.map(named => named.charge))
   }
 }
 
-fn Search.try_any_price(edit self, charges: [Charge]) {
+fn Search.try_charges(edit self, charges: [Charge], is_picked_out: Bool = false) {
   proved require in_date_order(charges)
+  proved require every charge in charges { @pool.holds(charge) }
+  claim @pool.all == old @pool.all and @period == old @period
+  claim @pool.has_lost_only(charges, old @pool)
 
-  for pattern in patterns_in(charges, @period, is_picked_out: false) { @keep(pattern) }
+  found = patterns_in(charges, @period, is_picked_out)
+  for at, pattern in found {
+    invariant @pool.all == old @pool.all and @period == old @period
+    invariant every i in at..found.size { @pool.holds_all_of(found[i].run) }
+    invariant @pool.has_lost_only(charges, old @pool)
+
+    @keep(pattern)
+  }
 }
 
 // Finds a pattern that has all of a merchant's charges since it began, whatever their prices.
 fn only_pattern(charges: [Charge], period: Period) -> Pattern? {
   proved require in_date_order(charges)
+  claim if result is some(pattern) { pattern.run.is_among(charges) }
   claim if result is some(pattern) { pattern.is_fair(period) }
 
   candidates(charges, period, run => is_crowded(run, charges))
@@ -134,10 +228,22 @@ fn only_pattern(charges: [Charge], period: Period) -> Pattern? {
 // Finds a few patterns that together leave hardly any of the charges unexplained.
 fn patterns_in(charges: [Charge], period: Period, is_picked_out: Bool) -> List<Pattern> {
   proved require in_date_order(charges)
+  claim are_apart(result)
+  claim every pattern in result { pattern.run.is_among(charges) }
   claim every pattern in result { pattern.is_fair(period) }
 
   var patterns = List<Pattern>(), strays = copy charges
   while patterns.size < max_alike_series {
+    invariant are_apart(patterns) and in_date_order(strays)
+    invariant every stray in strays { charges.has(stray) }
+    invariant every pattern in patterns {
+      pattern.is_fair(period)
+        and pattern.run.is_among(charges)
+        and every payment in pattern.run.payments {
+          every stray in strays { stray.position != payment.charge.position }
+        }
+    }
+
     found = candidates(strays, period, run => is_picked_out or is_crowded(run, charges))
 
     pattern = found.min_by(each => -each.run.size()) else break
@@ -154,6 +260,7 @@ fn patterns_in(charges: [Charge], period: Period, is_picked_out: Bool) -> List<P
 // like shopping. So charges that are all half a year apart ask for the one before them.
 fn half_yearly_hint(charges: [Charge], period: Period) -> Pattern? {
   proved require in_date_order(charges)
+  claim if result is some(pattern) { pattern.run.is_among(charges) }
   claim if result is some(pattern) { pattern.is_fair(period) }
 
   if charges.size < 2 { return none }
@@ -174,6 +281,7 @@ fn is_half_a_year(days: Int) -> Bool { 181 - 14 <= days <= 184 + 14 }
 // Returns each rhythm's best run, shortest rhythm first, unless it could be chance.
 fn candidates(charges: [Charge], period: Period, has_crowd: fn(Run) -> Bool) -> List<Pattern> {
   proved require in_date_order(charges)
+  claim every pattern in result { pattern.run.is_among(charges) }
   claim every pattern in result { pattern.is_fair(period) }
 
   var patterns = List<Pattern>()

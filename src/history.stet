@@ -14,6 +14,8 @@ pub type History {
   ids: Set<Text> = Set(),
   charges: List<NamedCharge> = [],
 }
+  claim finder.have_own_positions(@charges)
+  claim every named in @charges { named.charge.position < @transactions.size }
 
 pub data BadPage { reason: Text }
 
@@ -46,6 +48,9 @@ pub fn History.add_page(edit self, since: BankDate, page: [Transaction]) fails B
 
   // Refunds and income aren't bills.
   for at, transaction in page {
+    invariant finder.have_own_positions(@charges)
+    invariant every named in @charges { named.charge.position < @transactions.size + at }
+
     if transaction.cents <= 0 { continue }
     position = @transactions.size + at
     charge = Charge { position, day: transaction.date.day_number(), cents: transaction.cents }
@@ -58,6 +63,8 @@ pub fn History.add_page(edit self, since: BankDate, page: [Transaction]) fails B
 }
 
 pub fn History.search(self, has_older: Bool, sent: Sent = Sent.new()) -> List<Pattern> {
+  claim finder.are_apart(result)
+  claim every pattern in result { not sent.overlaps(pattern.run) }
   claim every pattern in result { pattern.is_fair(@period(has_older)) }
 
   finder.find(@charges, @period(has_older), sent)

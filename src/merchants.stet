@@ -67,8 +67,11 @@ fn without_reference(word: Str) -> Str {
 // Takes plain names, and returns a number for each that's the same for similar names. Their order
 // makes no difference to which are grouped.
 pub fn group(names: [Text]) -> Map<Text, Int> {
+  claim every name in names { result.has(name) }
+
   // Short names go first, so that "netflix" is there for "netflix los gatos" to find.
   ordered = Set.of(names).keys().sorted_by(name => (name.size, name[..]))
+  prove every name in names { ordered.has(name) }
   var groups = graph.UnionFind.new()
   var by_letters = Map<Text, Size>(), by_misspelling = Map<Text, Size>()
   for number, name in ordered {
@@ -82,7 +85,12 @@ pub fn group(names: [Text]) -> Map<Text, Int> {
   }
 
   var numbers = Map<Text, Int>()
-  for number, name in ordered { numbers[name] = groups.find(number) }
+  for number, name in ordered {
+    invariant every done in ordered[..number] { numbers.has(done) }
+
+    numbers[name] = groups.find(number)
+  }
+
   numbers
 }
 

@@ -1,7 +1,7 @@
 // Follows a subscription across a change of price, at a merchant that has other charges too.
 import ./calendar { Day, Rhythm, Window }
 import ./evidence { is_similar_price }
-import ./runs { Charge, Payment, Run, in_date_order, within }
+import ./runs { Charge, Payment, Run, have_own_positions, in_date_order, within }
 
 // Among more charges than this, one that looks like a change of price is likely to be chance. It
 // also keeps the search from taking quadratic time.
@@ -9,15 +9,41 @@ const max_rival_charges = 500
 
 // A merchant's charges that aren't in a pattern yet, oldest first.
 pub type Pool {
-  all: List<Charge>,
+  pub readonly all: List<Charge>,
   removed: Set<Size> = Set(),  // by position, since `all` may be too long to shorten each time
   by_price: Map<Int, List<Charge>>,
 }
   claim in_date_order(@all)
   claim every _, same_price in @by_price { in_date_order(same_price) }
+  claim have_own_positions(@all)
+  claim every cents, same_price in @by_price {
+    every charge in same_price {
+      charge.cents == cents and @all.has(charge) and not @removed.has(charge.position)
+    }
+  }
+
+pub spec fn Pool.holds(self, charge: Charge) -> Bool { @all.has(charge) and @has(charge) }
+
+pub spec fn Pool.holds_all_of(self, run: Run) -> Bool {
+  every payment in run.payments { @holds(payment.charge) }
+}
+
+pub spec fn Pool.has_given_out(self, run: Run) -> Bool {
+  every payment in run.payments { @all.has(payment.charge) and not @has(payment.charge) }
+}
+
+pub spec fn Pool.has_lost_only(self, charges: [Charge], before: Pool) -> Bool {
+  every charge in before.all {
+    not before.has(charge)
+      or @has(charge)
+      or any lost in charges { lost.position == charge.position }
+  }
+}
 
 pub fn Pool.new(take charges: List<Charge>) -> Pool {
   proved require in_date_order(charges)
+  proved require have_own_positions(charges)
+  claim result.all == old charges
 
   by_price = charges.group_by(charge => charge.cents)
   Pool { all: charges, by_price }
@@ -26,6 +52,7 @@ pub fn Pool.new(take charges: List<Charge>) -> Pool {
 pub fn Pool.has(self, charge: Charge) -> Bool { not @removed.has(charge.position) }
 
 pub fn Pool.charges(self) -> List<Charge> {
+  claim every charge in result { @holds(charge) }
   claim in_date_order(result)
 
   @all.filter(charge => @has(charge))
@@ -37,11 +64,36 @@ pub fn Pool.prices(self) -> List<Int> {
   Set.of(@charges().reversed().map(charge => charge.cents)).keys()
 }
 
-pub fn Pool.at_price(self, cents: Int) -> [Charge] { @by_price.get(cents) else [] }
+pub fn Pool.at_price(self, cents: Int) -> [Charge] {
+  claim in_date_order(result)
+  claim every charge in result { @holds(charge) }
+
+  @by_price.get(cents) else []
+}
 
 pub fn Pool.remove(edit self, run: Run) {
+  proved require run.is_among(@all)
+  claim @all == old @all
+  claim every charge: Charge {
+    @has(charge) == ((old self).has(charge) and not run.positions().has(charge.position))
+  }
+
   @removed.extend(run.positions())
-  for cents in Set.of(run.payments.map(payment => payment.charge.cents)) {
+  prices = Set.of(run.payments.map(payment => payment.charge.cents)).keys()
+  prove every payment in run.payments { prices.has(payment.charge.cents) }
+  prove every charge in @all {
+    not run.positions().has(charge.position) or prices.has(charge.cents)
+  }
+
+  for at, cents in prices {
+    invariant every price, same_price in @by_price {
+      in_date_order(same_price) and every charge in same_price {
+        charge.cents == price
+          and @all.has(charge)
+          and (prices[at..].has(price) or not @removed.has(charge.position))
+      }
+    }
+
     if edit @by_price.get(cents) is some(same_price) {
       same_price.retain(charge => not @removed.has(charge.position))
     }
@@ -50,17 +102,18 @@ pub fn Pool.remove(edit self, run: Run) {
 
 // Returns the charges at this price, and those of the same subscription at its earlier prices.
 pub fn Pool.with_earlier_prices(self, cents: Int, today: Day) -> List<Charge> {
+  claim every charge in result { @holds(charge) }
   claim in_date_order(result)
 
   same_price = @at_price(cents)
-  var run = copy Rhythm.all
-      .filter_map(rhythm => runs.best_fit(rhythm, same_price, today)?.run)
-      .min_by(each => -each.size())
-    else return same_price
+  var run = longest_run(same_price, today) else return same_price
   if run.size() < 2 { return same_price }
 
   while @earlier_payment(run) is some(payment) {
+    invariant @holds_all_of(run)
+
     run.add_older(payment)
+    prove @holds_all_of(run)
     run.extend_back(@at_price(payment.charge.cents))
   }
 
@@ -68,11 +121,25 @@ pub fn Pool.with_earlier_prices(self, cents: Int, today: Day) -> List<Charge> {
   (earlier + same_price).sorted_by(charge => charge.day)
 }
 
+fn longest_run(charges: [Charge], today: Day) -> Run? {
+  proved require in_date_order(charges)
+  claim if result is some(run) { run.is_among(charges) }
+
+  var found = List<Run>()
+  for rhythm in Rhythm.all {
+    if runs.best_fit(rhythm, charges, today) is some(fit) { found.push(fit.run) }
+  }
+
+  found.min_by(run => -run.size())
+}
+
 // An earlier price was charged twice running, and stopped just as the run began. If it went on,
 // it belongs to another subscription.
 fn Pool.earlier_payment(self, run: Run) -> Payment? {
   claim if result is some(payment) {
-    payment.turn == run.oldest().turn - 1 and payment.is_on_time(run.cycle)
+    payment.turn == run.oldest().turn - 1
+      and payment.is_on_time(run.cycle)
+      and @holds(payment.charge)
   }
 
   Payment { turn, charge: oldest } = run.oldest()
@@ -94,6 +161,7 @@ fn Pool.earlier_payment(self, run: Run) -> Payment? {
 // Adds the first charge at a new price to a series. That price hasn't been repeated yet, so the
 // charge has to be on the very day, or else the only one like it since the last payment.
 pub fn Pool.add_new_price(self, edit run: Run) {
+  claim every payment in run.payments { (old run).payments.has(payment) or @holds(payment.charge) }
   claim run.cycle == old run.cycle and run.size() >= (old run).size()
 
   Payment { turn, charge: newest } = run.newest()
@@ -108,7 +176,7 @@ pub fn Pool.add_new_price(self, edit run: Run) {
 }
 
 fn Pool.similar_charges(self, window: Window, cents: Int) -> List<Charge> {
-  claim every charge in result { window.first <= charge.day <= window.last }
+  claim every charge in result { @holds(charge) and window.first <= charge.day <= window.last }
 
   rivals = within(@all, window)
   if rivals.size > max_rival_charges { return [] }

@@ -42,8 +42,26 @@ pub spec fn in_date_order(charges: [Charge]) -> Bool {
   }
 }
 
+// No two different charges have the same position.
+pub spec fn have_own_positions(charges: [Charge]) -> Bool {
+  every a in charges {
+    every b in charges { a.position != b.position or a == b }
+  }
+}
+
+pub spec fn Run.is_among(self, charges: [Charge]) -> Bool {
+  every payment in @payments { charges.has(payment.charge) }
+}
+
+pub spec fn Run.is_apart_from(self, other: Run) -> Bool {
+  every a in @payments {
+    every b in other.payments { a.charge.position != b.charge.position }
+  }
+}
+
 pub fn Run.add_older(edit self, payment: Payment) {
   proved require payment.is_on_time(@cycle) and payment.is_just_before(@oldest(), @cycle)
+  claim @cycle == old @cycle and @payments == old @payments + [payment]
 
   @payments.push(payment)
 }
@@ -125,6 +143,7 @@ pub fn within(charges: [Charge], window: Window) -> [Charge] {
 // the one that's nearest in price, so that two bills from one merchant stay apart.
 pub fn Run.extend_back(edit self, charges: [Charge]) {
   proved require in_date_order(charges)
+  claim every payment in @payments { (old @payments).has(payment) or charges.has(payment.charge) }
   claim @cycle == old @cycle and @newest() == (old self).newest()
 
   loop {
@@ -141,6 +160,7 @@ pub fn Run.extend_back(edit self, charges: [Charge]) {
 
 fn payment_for(cycle: Cycle, turn: Int, charges: [Charge], price: Int?) -> Payment? {
   proved require in_date_order(charges)
+  claim if result is some(payment) { charges.has(payment.charge) }
   claim if result is some(payment) { payment.turn == turn and payment.is_on_time(cycle) }
 
   due = cycle.due(turn)
@@ -154,6 +174,7 @@ fn payment_for(cycle: Cycle, turn: Int, charges: [Charge], price: Int?) -> Payme
 // Returns none unless the cycle was paid recently enough to be still going.
 fn follow(cycle: Cycle, charges: [Charge], today: Day) -> Run? {
   proved require in_date_order(charges)
+  claim if result is some(run) { run.is_among(charges) }
   claim if result is some(run) { run.cycle == cycle and run.is_going(today) }
 
   var turn = cycle.turn_at(today) + 1  // The next turn may have been paid early.
@@ -179,13 +200,25 @@ const seed_charges = 3
 
 pub fn best_fit(rhythm: Rhythm, charges: [Charge], today: Day) -> Fit? {
   proved require in_date_order(charges)
+  claim if result is some(fit) { fit.run.is_among(charges) }
   claim if result is some(fit) { fit.run.rhythm() == rhythm and fit.run.is_going(today) }
 
   cycles = charges.last_items(seed_charges).flat_map(seed => calendar.cycles_near(rhythm, seed.day))
-  followed = Set.of(cycles).keys().filter_map(cycle => follow(cycle, charges, today))
-  prove every run in followed { run.rhythm() == rhythm and run.is_going(today) }
-  readings = followed.flat_map(run => WeekendHabit.all.map(habit => Run { ..run, habit }))
-  prove every run in readings { run.rhythm() == rhythm and run.is_going(today) }
+  var readings = List<Run>()
+  for cycle in Set.of(cycles).keys() {
+    invariant every run in readings {
+      run.rhythm() == rhythm and run.is_going(today) and run.is_among(charges)
+    }
+
+    run = follow(cycle, charges, today) else continue
+    for habit in WeekendHabit.all {
+      invariant every each in readings {
+        each.rhythm() == rhythm and each.is_going(today) and each.is_among(charges)
+      }
+
+      readings.push(Run { ..run, habit })
+    }
+  }
 
   // A tie goes to the plainest habit and then the latest date, so that charges on the 30th of
   // short months are read as the last day of each month.

@@ -11,6 +11,10 @@ pub fn Sent.new() -> Sent { Sent {} }
 pub fn Sent.has(self, position: Size) -> Bool { @by_position.has(position) }
 
 pub fn Sent.add(edit self, run: Run) {
+  claim every position: Size {
+    @has(position) == ((old self).has(position) or run.positions().has(position))
+  }
+
   series = SentSeries { oldest: run.oldest().charge.position, size: run.size() }
   for payment in run.payments { @by_position[payment.charge.position] = series }
 }
