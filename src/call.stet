@@ -1,10 +1,11 @@
 // One call: it searches the history after each page, and says what to send back.
 import tasks
 import ./calendar { Day }
+import ./finder { Pattern }
 import ./history { BadPage, History }
 import ./protocol {
-  BankDate, CallNumber, Done, NeedPage, Page, Reply, Series, Transaction, is_whole_answer,
-  share_no_evidence,
+  BankDate, CallNumber, Done, NeedPage, Page, Reply, Series, Transaction, asks_for_page,
+  is_whole_answer, share_no_evidence,
 }
 import ./runs { Run }
 import ./sent { Sent }
@@ -15,9 +16,12 @@ const search_limits = tasks.Limits { cpu: :total(10s), memory: 256 << 20 }
 pub type Call {
   pub readonly number: CallNumber,
   pub readonly history: History,
-  // the ids of the transactions that are in a series already
-  pub readonly reported: Set<Text> = Set(),
   sent: Sent = Sent.new(),
+}
+
+// Whether the transaction is in a series already.
+pub spec fn Call.has_reported(self, id: Text) -> Bool {
+  any position, each in @history.transactions { each.id == id and @sent.has(position) }
 }
 
 pub fn Call.new(number: CallNumber, today: BankDate) -> Call {
@@ -65,11 +69,23 @@ pub fn Call.add_page(edit self, page: Page) -> List<Reply> fails BadPage | tasks
   claim if succeeds { share_no_evidence(result) }
   claim if succeeds {
     every reply in result {
-      every each in reply.evidence() { not (old @reported).has(each.id) and @reported.has(each.id) }
+      every each in reply.evidence() {
+        not (old self).has_reported(each.id) and @has_reported(each.id)
+      }
     }
   }
 
-  claim @reported.has_all(old @reported)
+  claim every id: Text { not (old self).has_reported(id) or @has_reported(id) }
+
+  // Nothing that the search finds is dropped, and a page is asked for just if a pattern needs it.
+  claim if succeeds {
+    any History.search(_, has_older, _) returned patterns {
+      has_older == page.more and are_reported_in(patterns, result, @history)
+    }
+  }
+
+  // A good page is never refused.
+  claim (fails BadPage) == not (old @history).is_next_page(page.since, page.transactions)
 
   @history.add_page(page.since, page.transactions)
 
@@ -77,47 +93,81 @@ pub fn Call.add_page(edit self, page: Page) -> List<Reply> fails BadPage | tasks
   patterns =
     tasks.isolated_yielding(search_limits, forever, () => @history.search(page.more, @sent))
 
-  var replies = List<Reply>(), back_to: Day? = none
-  for pattern in patterns {
-    invariant every reply in replies { reply is :series(_) }
-    invariant if back_to is some(day) { @history.period(page.more).may_ask_for(day) }
-    invariant share_no_evidence(replies)
-    invariant every reply in replies {
-      every each in reply.evidence() { not (old @reported).has(each.id) and @reported.has(each.id) }
-    }
-
-    invariant @reported.has_all(old @reported)
-
-    series = describe(@number, @history, pattern.run)
-    if series.evidence.any(each => @reported.has(each.id)) { continue }
-
-    match pattern.verdict {
-      :series => {
-        @mark_reported(series.evidence)
-        @sent.add(pattern.run)
-        replies.push(:series(series))
-      }
-      :needs_history(day) => back_to = min(day, back_to else day)
-    }
-  }
-
-  replies.push(match back_to {
-    some(day) =>
-      :need_page(NeedPage { call: @number, before: @history.since, back_to: calendar.date_of(day) })
-    none => :done(Done { call: @number, since: @history.since })
-  })
-
+  replies = @report(settled_among(patterns)) + [@closing_reply(patterns, page.more)]
+  prove are_reported_in(patterns, replies, @history)
   replies
 }
 
-fn Call.mark_reported(edit self, evidence: [Transaction]) {
-  claim every each in evidence { @reported.has(each.id) }
-  claim @reported.has_all(old @reported)
+// There's a series for each pattern that's settled, in order, and then the closing reply.
+spec fn are_reported_in(patterns: [Pattern], replies: [Reply], history: History) -> Bool {
+  settled = patterns.filter(pattern => pattern.verdict is :series)
+  replies.size == settled.size + 1
+    and (every i, pattern in settled { lists(replies[i].evidence(), pattern.run, history) })
+    and asks_for_page(replies) == any pattern in patterns { pattern.verdict is :needs_history(_) }
+}
 
-  for each in evidence { @reported.add(each.id) }
+spec fn lists(evidence: [Transaction], run: Run, history: History) -> Bool {
+  evidence.size == run.size() and every i, payment in run.payments {
+    history.transactions.get(payment.charge.position) == evidence[i]
+  }
+}
+
+fn settled_among(patterns: [Pattern]) -> List<Pattern> {
+  claim result == patterns.filter(pattern => pattern.verdict is :series)
+  claim every pattern in result { patterns.has(pattern) and pattern.verdict is :series }
+  claim if finder.are_apart(patterns) { finder.are_apart(result) }
+
+  patterns.filter(pattern => pattern.verdict is :series)
+}
+
+fn Call.report(edit self, settled: [Pattern]) -> List<Reply> {
+  proved require finder.are_apart(settled)
+  proved require every pattern in settled { not @sent.overlaps(pattern.run) }
+  claim @number == old @number and identical(@history, old @history)
+  claim result.size == settled.size
+  claim every i, reply in result {
+    reply is :series(series)
+      and series.call == @number
+      and lists(series.evidence, settled[i].run, @history)
+  }
+
+  claim share_no_evidence(result)
+  claim every reply in result {
+    every each in reply.evidence() {
+      not (old self).has_reported(each.id) and @has_reported(each.id)
+    }
+  }
+
+  claim every id: Text { not (old self).has_reported(id) or @has_reported(id) }
+
+  for at, pattern in settled {
+    invariant every position: Size { not (old @sent).has(position) or @sent.has(position) }
+    invariant every done in settled[..at] {
+      every payment in done.run.payments { @sent.has(payment.charge.position) }
+    }
+
+    @sent.add(pattern.run)
+  }
+
+  settled.map(pattern => :series(describe(@number, @history, pattern.run)))
+}
+
+fn Call.closing_reply(self, patterns: [Pattern], more: Bool) -> Reply {
+  proved require every pattern in patterns { pattern.is_fair(@history.period(more)) }
+  claim result.is_for(@number) and result is :need_page(_) | :done(_)
+  claim result.follows_page(@history.since, more) and result.asks_within_limit(@history.today)
+  claim (result is :need_page(_))
+    == any pattern in patterns { pattern.verdict is :needs_history(_) }
+
+  wanted =
+    patterns.filter_map(pattern => if pattern.verdict is :needs_history(day) { day } else { none })
+  back_to = wanted.min() else return :done(Done { call: @number, since: @history.since })
+  :need_page(NeedPage { call: @number, before: @history.since, back_to: calendar.date_of(back_to) })
 }
 
 fn describe(call: CallNumber, history: History, run: Run) -> Series {
+  claim result.call == call and lists(result.evidence, run, history)
+
   evidence = run.payments.map(payment => history.transactions[payment.charge.position])
   Series {
     call,

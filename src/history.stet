@@ -3,7 +3,7 @@ import time
 import ./finder { NamedCharge, Pattern }
 import ./merchants
 import ./protocol { BankDate, Transaction }
-import ./runs { Charge, Period }
+import ./runs { Charge, Period, Run }
 import ./sent { Sent }
 
 // It has every transaction from `since` to `today`.
@@ -15,7 +15,26 @@ pub type History {
   charges: List<NamedCharge> = [],
 }
   claim finder.have_own_positions(@charges)
-  claim every named in @charges { named.charge.position < @transactions.size }
+  claim every named in @charges { is_entry_in(named.charge, @transactions) }
+  claim @transactions.all_distinct(each => each.id)
+  claim every id: Text {
+    @ids.has(id) == any each in @transactions { each.id == id }
+  }
+
+// The charge is money paid out, with the date and the amount of the transaction that it stands for.
+pub spec fn is_entry_in(charge: Charge, transactions: [Transaction]) -> Bool {
+  transactions.get(charge.position) is some(each)
+    and each.date.day_number() == charge.day
+    and each.cents == charge.cents
+    and each.cents > 0
+}
+
+// The page covers new days, has nothing outside them, and repeats no id.
+pub spec fn History.is_next_page(self, since: time.Date, page: [Transaction]) -> Bool {
+  since < @since and page.all_distinct(each => each.id) and every each in page {
+    since <= each.date < @since and every known in @transactions { known.id != each.id }
+  }
+}
 
 pub data BadPage { reason: Text }
 
@@ -26,6 +45,7 @@ pub fn History.new(today: BankDate) -> History {
 
 // Adds the transactions from `since` up to the days that are covered already.
 pub fn History.add_page(edit self, since: BankDate, page: [Transaction]) fails BadPage {
+  claim succeeds == (old self).is_next_page(since, page)
   claim if succeeds {
     @transactions == old @transactions + page and @since == since and since < old @since
   }
@@ -36,7 +56,12 @@ pub fn History.add_page(edit self, since: BankDate, page: [Transaction]) fails B
   if since >= @since { fail BadPage { reason: "since has to be before {@since}" } }
 
   var page_ids = Set<Text>()
-  for transaction in page {
+  for at, transaction in page {
+    invariant @is_next_page(since, page[..at])
+    invariant every id: Text {
+      page_ids.has(id) == any each in page[..at] { each.id == id }
+    }
+
     if transaction.date < since or transaction.date >= @since {
       fail BadPage { reason: "{transaction.id} has to be from {since} on, and before {@since}" }
     }
@@ -49,7 +74,10 @@ pub fn History.add_page(edit self, since: BankDate, page: [Transaction]) fails B
   // Refunds and income aren't bills.
   for at, transaction in page {
     invariant finder.have_own_positions(@charges)
-    invariant every named in @charges { named.charge.position < @transactions.size + at }
+    invariant every named in @charges {
+      named.charge.position < @transactions.size + at
+        and is_entry_in(named.charge, @transactions + page)
+    }
 
     if transaction.cents <= 0 { continue }
     position = @transactions.size + at
@@ -64,10 +92,14 @@ pub fn History.add_page(edit self, since: BankDate, page: [Transaction]) fails B
 
 pub fn History.search(self, has_older: Bool, sent: Sent = Sent.new()) -> List<Pattern> {
   claim finder.are_apart(result)
-  claim every pattern in result { not sent.overlaps(pattern.run) }
+  claim every pattern in result { @has(pattern.run) and not sent.overlaps(pattern.run) }
   claim every pattern in result { pattern.is_fair(@period(has_older)) }
 
   finder.find(@charges, @period(has_older), sent)
+}
+
+pub spec fn History.has(self, run: Run) -> Bool {
+  every payment in run.payments { is_entry_in(payment.charge, @transactions) }
 }
 
 pub fn History.period(self, has_older: Bool) -> Period {

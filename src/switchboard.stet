@@ -41,7 +41,7 @@ spec fn Switchboard.sent_with(self, request: Request) -> [Transaction] {
 }
 
 spec fn Switchboard.has_reported(self, call: Int, id: Text) -> Bool {
-  @waiting.get(call) is some(waiting) and waiting.call.reported.has(id)
+  @waiting.get(call) is some(waiting) and waiting.call.has_reported(id)
 }
 
 spec fn answers_page(replies: [Reply], since: BankDate, more: Bool) -> Bool {
