@@ -1,6 +1,7 @@
 // One call: it searches the history after each page, and says what to send back.
 import tasks
 import ./calendar { Day }
+import ./evidence { fewest_charges }
 import ./finder { Pattern }
 import ./history { BadPage, History }
 import ./protocol {
@@ -65,6 +66,15 @@ pub fn Call.add_page(edit self, page: Page) -> List<Reply> fails BadPage | tasks
     }
   }
 
+  // Its evidence bears it out, and was paid to one merchant.
+  claim if succeeds {
+    every reply in result { reply.is_borne_out() }
+  }
+
+  claim if succeeds {
+    every reply in result { @history.is_one_merchant(reply.evidence()) }
+  }
+
   // No transaction is in two series, whether they follow the same page or different ones.
   claim if succeeds { share_no_evidence(result) }
   claim if succeeds {
@@ -123,6 +133,16 @@ fn settled_among(patterns: [Pattern]) -> List<Pattern> {
 fn Call.report(edit self, settled: [Pattern]) -> List<Reply> {
   proved require finder.are_apart(settled)
   proved require every pattern in settled { not @sent.overlaps(pattern.run) }
+  proved require every pattern in settled {
+    @history.has(pattern.run)
+      and @history.is_paid_to_one_merchant(pattern.run)
+      and pattern.run.size() >= fewest_charges(pattern.run.rhythm())
+  }
+
+  claim every reply in result {
+    reply.is_borne_out() and @history.is_one_merchant(reply.evidence())
+  }
+
   claim @number == old @number and identical(@history, old @history)
   claim result.size == settled.size
   claim every i, reply in result {
@@ -166,10 +186,13 @@ fn Call.closing_reply(self, patterns: [Pattern], more: Bool) -> Reply {
 }
 
 fn describe(call: CallNumber, history: History, run: Run) -> Series {
+  proved require history.has(run) and run.size() >= fewest_charges(run.rhythm())
+  claim if history.is_paid_to_one_merchant(run) { history.is_one_merchant(result.evidence) }
+  claim result.is_borne_out()
   claim result.call == call and lists(result.evidence, run, history)
 
   evidence = run.payments.map(payment => history.transactions[payment.charge.position])
-  Series {
+  series = Series {
     call,
     merchant: evidence[0].merchant,
     rhythm: run.rhythm(),
@@ -178,4 +201,8 @@ fn describe(call: CallNumber, history: History, run: Run) -> Series {
     overdue: run.is_overdue(history.today.day_number()),
     evidence,
   }
+
+  proof runs.is_newest_first(run)
+  prove series.has_dates_of(run)
+  series
 }

@@ -39,6 +39,24 @@ pub spec fn Pattern.is_among(self, charges: [NamedCharge]) -> Bool {
   }
 }
 
+// `numbers` gives the same number to the names of all its charges.
+pub spec fn Pattern.is_at_one_merchant(
+  self,
+  charges: [NamedCharge],
+  numbers: Map<Text, Int>,
+) -> Bool {
+  every payment in @run.payments {
+    any named in charges {
+      any newest in charges {
+        named.charge == payment.charge
+          and newest.charge == @run.newest().charge
+          and numbers.has(named.name)
+          and numbers.get(named.name) == numbers.get(newest.name)
+      }
+    }
+  }
+}
+
 // One merchant may have this many series at the same price. Charges that it takes more to explain
 // are a habit, like a coffee on each weekday.
 const max_alike_series = 3
@@ -46,11 +64,17 @@ const max_alike_series = 3
 // Returns the patterns other than the series that were sent already.
 pub fn find(charges: [NamedCharge], period: Period, sent: Sent = Sent.new()) -> List<Pattern> {
   proved require have_own_positions(charges)
+  claim merchant_numbers(charges) returns _
+  claim every pattern in result {
+    pattern.is_at_one_merchant(charges, merchant_numbers(charges))
+  }
+
   claim are_apart(result)
   claim every pattern in result { pattern.is_among(charges) and not sent.overlaps(pattern.run) }
   claim every pattern in result { pattern.is_fair(period) }
 
-  groups = by_merchant(charges, merchant_numbers(charges))
+  numbers = merchant_numbers(charges)
+  groups = by_merchant(charges, numbers)
   var patterns = List<Pattern>()
   for _, merchant in groups {
     invariant are_apart(patterns)
@@ -60,9 +84,15 @@ pub fn find(charges: [NamedCharge], period: Period, sent: Sent = Sent.new()) -> 
         and any number, done in groups { not _rest.has(number) and pattern.is_among(done) }
     }
 
-    patterns.append(unsent_patterns(merchant, period, sent))
+    found = unsent_patterns(merchant, period, sent)
+    prove every earlier in patterns {
+      every pattern in found { earlier.run.is_apart_from(pattern.run) }
+    }
+
+    patterns.append(found)
   }
 
+  prove every pattern in patterns { pattern.is_at_one_merchant(charges, numbers) }
   patterns
 }
 

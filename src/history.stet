@@ -16,6 +16,7 @@ pub type History {
 }
   claim finder.have_own_positions(@charges)
   claim every named in @charges { is_entry_in(named.charge, @transactions) }
+  claim every named in @charges { is_named_in(named, @transactions) }
   claim @transactions.all_distinct(each => each.id)
   claim every id: Text {
     @ids.has(id) == any each in @transactions { each.id == id }
@@ -27,6 +28,37 @@ pub spec fn is_entry_in(charge: Charge, transactions: [Transaction]) -> Bool {
     and each.date.day_number() == charge.day
     and each.cents == charge.cents
     and each.cents > 0
+}
+
+spec fn is_named_in(named: NamedCharge, transactions: [Transaction]) -> Bool {
+  transactions.get(named.charge.position) is some(each)
+    and merchants.plain_name(each.merchant) returns _
+    and merchants.plain_name(each.merchant) == named.name
+}
+
+// Which of the groups that `merchants` makes of this history's names the transaction is in.
+pub spec fn History.merchant_of(self, transaction: Transaction) -> Int? {
+  if finder.merchant_numbers(@charges) returns _
+      and merchants.plain_name(transaction.merchant) returns _ {
+    finder.merchant_numbers(@charges).get(merchants.plain_name(transaction.merchant))
+  } else {
+    none
+  }
+}
+
+pub spec fn History.is_one_merchant(self, evidence: [Transaction]) -> Bool {
+  every each in evidence {
+    @merchant_of(each) is not none and @merchant_of(each) == @merchant_of(evidence[0])
+  }
+}
+
+pub spec fn History.is_paid_to_one_merchant(self, run: Run) -> Bool {
+  every payment in run.payments {
+    @transactions.get(payment.charge.position) is some(each)
+      and @transactions.get(run.newest().charge.position) is some(newest)
+      and @merchant_of(each) is not none
+      and @merchant_of(each) == @merchant_of(newest)
+  }
 }
 
 // The page covers new days, has nothing outside them, and repeats no id.
@@ -77,6 +109,7 @@ pub fn History.add_page(edit self, since: BankDate, page: [Transaction]) fails B
     invariant every named in @charges {
       named.charge.position < @transactions.size + at
         and is_entry_in(named.charge, @transactions + page)
+        and is_named_in(named, @transactions + page)
     }
 
     if transaction.cents <= 0 { continue }
@@ -91,11 +124,18 @@ pub fn History.add_page(edit self, since: BankDate, page: [Transaction]) fails B
 }
 
 pub fn History.search(self, has_older: Bool, sent: Sent = Sent.new()) -> List<Pattern> {
+  claim every pattern in result { @is_paid_to_one_merchant(pattern.run) }
   claim finder.are_apart(result)
   claim every pattern in result { @has(pattern.run) and not sent.overlaps(pattern.run) }
   claim every pattern in result { pattern.is_fair(@period(has_older)) }
 
-  finder.find(@charges, @period(has_older), sent)
+  patterns = finder.find(@charges, @period(has_older), sent)
+  prove every named in @charges {
+    @transactions.get(named.charge.position) is some(each)
+      and @merchant_of(each) == finder.merchant_numbers(@charges).get(named.name)
+  }
+
+  patterns
 }
 
 pub spec fn History.has(self, run: Run) -> Bool {

@@ -2,7 +2,8 @@
 import json { Json }
 import time
 import ./calendar { Rhythm }
-import ./runs { max_days_back }
+import ./evidence { fewest_charges }
+import ./runs { Run, max_days_back }
 
 pub const max_line_size = 4 << 20
 
@@ -127,6 +128,29 @@ pub spec fn Reply.asks_within_limit(self, today: time.Date) -> Bool {
 
 pub spec fn Reply.evidence(self) -> [Transaction] {
   if self is :series(series) { series.evidence } else { [] }
+}
+
+// The evidence is enough payments, each listed once and newest first, and the next date follows it.
+pub spec fn Series.is_borne_out(self) -> Bool {
+  @evidence.size >= fewest_charges(@rhythm)
+    and @merchant == @evidence[0].merchant
+    and @cents == @evidence[0].cents
+    and @evidence.all_distinct(each => each.id)
+    and (every each in @evidence { each.cents > 0 and each.date < @next_date })
+    and (every i in 1..@evidence.size { @evidence[i].date < @evidence[i - 1].date })
+    and any run: Run { @has_dates_of(run) }
+}
+
+// By Run's claims, each of those dates is then on time in a turn of its own.
+pub spec fn Series.has_dates_of(self, run: Run) -> Bool {
+  run.rhythm() == @rhythm
+    and run.size() == @evidence.size
+    and (every i, each in @evidence { run.payments[i].charge.day == each.date.day_number() })
+    and run.cycle.allows(run.newest().turn + 1, @next_date.day_number())
+}
+
+pub spec fn Reply.is_borne_out(self) -> Bool {
+  self is not :series(series) or series.is_borne_out()
 }
 
 // No transaction is in the evidence of two of these replies.

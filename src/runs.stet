@@ -72,6 +72,28 @@ pub fn Run.add_newer(edit self, payment: Payment) {
   @payments.insert(0, payment)
 }
 
+pub proof fn is_newest_first(run: Run) {
+  claim every j in 0..run.size() {
+    every i in 0..j { run.payments[j].charge.day < run.payments[i].charge.day }
+  }
+
+  prove every j in 0..run.size() {
+    every i in 0..j { run.payments[j].charge.day < run.payments[i].charge.day }
+  } by {
+    is_paid_before(run, i, j)
+  }
+}
+
+proof fn is_paid_before(run: Run, newer: Int, older: Int) {
+  require 0 <= newer < older < run.size()
+  decreases older
+  claim run.payments[older].charge.day < run.payments[newer].charge.day
+
+  (a, b) = (run.payments[older], run.payments[older - 1])
+  calendar.turns_are_in_order(run.cycle, a.turn, a.charge.day, b.turn, b.charge.day)
+  if newer < older - 1 { is_paid_before(run, newer, older - 1) }
+}
+
 pub fn Run.size(self) -> Int { @payments.size }
 
 pub fn Run.rhythm(self) -> Rhythm { @cycle.rhythm() }

@@ -65,6 +65,8 @@ pub fn Switchboard.handle(edit self, request: Request, now: MonotonicTime) -> Li
 
   claim if @waiting.get(own) is some(waiting) { waiting.call.history.transactions == sent }
 
+  claim every reply in result { reply.is_borne_out() }
+
   // Each page gets exactly one closing reply, and its call goes on just if that's `need_page`.
   claim match request {
     :open(open) => answers_page(result, open.since, open.more)
