@@ -12,7 +12,7 @@ import ./runs { Run }
 import ./sent { Sent }
 
 // These are several times what the largest history takes.
-const search_limits = tasks.Limits { cpu: :total(10s), memory: 256 << 20 }
+pub const search_limits: tasks.Limits = tasks.Limits { cpu: :total(10s), memory: 256 << 20 }
 
 pub type Call {
   pub readonly number: CallNumber,
@@ -30,7 +30,8 @@ pub fn Call.new(number: CallNumber, today: BankDate) -> Call {
 }
 
 // Returns the series that this page settles, and then `need_page` or `done`.
-pub fn Call.add_page(edit self, page: Page) -> List<Reply> fails BadPage | tasks.StopReport {
+pub fn Call.add_page(edit self, page: Page, limits: tasks.Limits = search_limits) -> List<Reply>
+    fails BadPage | tasks.StopReport {
   claim @number == old @number
   claim if succeeds {
     @history.transactions == old @history.transactions + page.transactions
@@ -100,8 +101,7 @@ pub fn Call.add_page(edit self, page: Page) -> List<Reply> fails BadPage | tasks
   @history.add_page(page.since, page.transactions)
 
   // Other connections are served meanwhile, and a search that goes wrong ends only its own call.
-  patterns =
-    tasks.isolated_yielding(search_limits, forever, () => @history.search(page.more, @sent))
+  patterns = tasks.isolated_yielding(limits, forever, () => @history.search(page.more, @sent))
 
   replies = @report(settled_among(patterns)) + [@closing_reply(patterns, page.more)]
   prove are_reported_in(patterns, replies, @history)

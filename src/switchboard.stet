@@ -1,6 +1,6 @@
 // The calls on one connection. Connections share nothing, so each has a switchboard of its own.
 import tasks
-import ./call { Call }
+import ./call { Call, search_limits }
 import ./history { BadPage }
 import ./protocol {
   BankDate, CallNumber, Cancel, Error, ErrorCode, Open, Page, Reply, Request, Transaction,
@@ -14,6 +14,7 @@ pub data Quotas {
   waiting_calls: Int = 1000,
   transactions_per_call: Int = 50_000,
   transactions: Int = 200_000,  // in all of a connection's calls together
+  search: tasks.Limits = search_limits,
 }
 
 // A call that has asked for a page.
@@ -42,6 +43,46 @@ spec fn Switchboard.sent_with(self, request: Request) -> [Transaction] {
 
 spec fn Switchboard.has_reported(self, call: Int, id: Text) -> Bool {
   @waiting.get(call) is some(waiting) and waiting.call.has_reported(id)
+}
+
+spec fn Switchboard.may_refuse(self, request: Request, code: ErrorCode) -> Bool {
+  size = @sent_with(request).size
+  match code {
+    :reused_call => request is :open(open) and open.call <= @highest_number
+    :unknown_call => request is :page(page) and not @waiting.has(page.call)
+    :canceled => request is :cancel(_)
+    :bad_page => not @has_good_page(request)
+    :too_large => size > @quotas.transactions_per_call
+    :busy => @is_full_for(request)
+    :search_failed => request is not :cancel(_)
+    :bad_message | :timed_out | :line_too_long | :shutting_down => false
+  }
+}
+
+spec fn Switchboard.has_good_page(self, request: Request) -> Bool {
+  match request {
+    :open(open) => open.since <= open.today
+      and open.transactions.all_distinct(each => each.id)
+      and every each in open.transactions { open.since <= each.date <= open.today }
+    :page(page) => @waiting.get(page.call) is some(waiting)
+      and waiting.call.history.is_next_page(page.since, page.transactions)
+    :cancel(_) => true
+  }
+}
+
+spec fn Switchboard.is_full_for(self, request: Request) -> Bool {
+  held = @held()
+  match request {
+    :open(open) =>
+      @waiting.size >= @quotas.waiting_calls or held + open.transactions.size > @quotas.transactions
+    :page(page) =>
+      @waiting.size > @quotas.waiting_calls or held + page.transactions.size > @quotas.transactions
+    :cancel(_) => false
+  }
+}
+
+spec fn Switchboard.held(self) -> Int {
+  @waiting.entry_list().sum(entry => entry.value.call.history.transactions.size)
 }
 
 spec fn answers_page(replies: [Reply], since: BankDate, more: Bool) -> Bool {
@@ -76,6 +117,11 @@ pub fn Switchboard.handle(edit self, request: Request, now: MonotonicTime) -> Li
 
   claim @waiting.has(own) == asks_for_page(result)
 
+  // A request is refused only for the reason that its error gives, and then gets no series.
+  claim if result.last() is some(:error(error)) {
+    result.size == 1 and (old self).may_refuse(request, error.code)
+  }
+
   // A call that has ended never starts again.
   claim @highest_number >= old @highest_number
   claim if own <= old @highest_number and not (old @waiting).has(own) { not @waiting.has(own) }
@@ -98,6 +144,7 @@ pub fn Switchboard.handle(edit self, request: Request, now: MonotonicTime) -> Li
     :page(page) => {
       waiting = @waiting.swap_remove(page.call)
         else return [@end(page.call, :unknown_call, "that call isn't waiting for a page")]
+      prove @held() + waiting.call.history.transactions.size == (old self).held()
       @advance(take waiting.call, page, now)
     }
     // A call may have ended while its cancel was on the way, and then needs no other ending.
@@ -158,7 +205,7 @@ fn Switchboard.advance(edit self, take call: Call, page: Page, now: MonotonicTim
     return [@end(call.number, :busy, "this connection's waiting calls have used up its quota")]
   }
 
-  replies = call.add_page(page) catch e {
+  replies = call.add_page(page, @quotas.search) catch e {
     return match e {
       BadPage(bad) => [@end(call.number, :bad_page, bad.reason)]
       tasks.StopReport(stop) => [
@@ -175,6 +222,9 @@ fn Switchboard.advance(edit self, take call: Call, page: Page, now: MonotonicTim
 }
 
 fn Switchboard.has_room_for(self, transactions: Int) -> Bool {
+  claim result
+    == (@waiting.size < @quotas.waiting_calls and @held() + transactions <= @quotas.transactions)
+
   held = @waiting.map((_, waiting) => waiting.call.history.transactions.size).sum()
   @waiting.size < @quotas.waiting_calls and held + transactions <= @quotas.transactions
 }

@@ -1,3 +1,4 @@
+import sim
 import ./protocol { Transaction }
 import ./samples { charge, date }
 
@@ -56,4 +57,21 @@ test "transactions are counted over a call's pages, and over a connection's call
   expect switchboard.try_open(4, 3) == "need_page"
   expect switchboard.try_page(2, 1) == "too_large"
   expect switchboard.try_page(4, 2) == "done"
+}
+
+test "a search that's stopped ends only its own call, and frees its room" {
+  sim.allow_panics(1)
+  search = tasks.Limits { memory: 256 << 10 }
+  var switchboard = Switchboard.new(Quotas { waiting_calls: 2, search })
+  expect switchboard.try_open(1, 1) == "need_page"
+  expect switchboard.try_open(2, 1) == "need_page"
+
+  purchases = List.filled_by(10_000, i => charge("{i}", "2026-11-01", "Shop", 1 + i))
+  page = Page { call: 2, since: date("2026-11-01"), more: true, transactions: purchases }
+  expect switchboard.handle(:page(page), Clock.monotonic())
+    is [:error(Error { call: some(2), code: :search_failed, .. })]
+
+  expect switchboard.try_page(2, 1) == "unknown_call"
+  expect switchboard.try_open(3, 1) == "need_page"
+  expect switchboard.try_page(1, 1) == "done"
 }
