@@ -116,6 +116,7 @@ pub fn Switchboard.handle(edit self, request: Request, now: MonotonicTime) -> Li
   }
 
   claim @waiting.has(own) == asks_for_page(result)
+  claim if @waiting.get(own) is some(waiting) { waiting.deadline == now + 60s }
 
   // A request is refused only for the reason that its error gives, and then gets no series.
   claim if result.last() is some(:error(error)) {
@@ -167,10 +168,53 @@ pub fn Switchboard.end(edit self, call: CallNumber, code: ErrorCode, message: St
 }
 
 pub fn Switchboard.next_deadline(self) -> MonotonicTime? {
+  claim every _, waiting in @waiting { result is some(first) and first <= waiting.deadline }
+
   @waiting.map((_, waiting) => waiting.deadline).min()
 }
 
+pub fn Switchboard.postpone_deadlines(edit self, delay: Duration) {
+  claim every call: CallNumber {
+    match (old @waiting).get(call) {
+      some(before) => @waiting.get(call) is some(waiting)
+        and identical(waiting.call, before.call)
+        and waiting.deadline == before.deadline + delay
+      none => not @waiting.has(call)
+    }
+  }
+
+  claim @highest_number == old @highest_number
+
+  for _, edit waiting in @waiting { waiting.deadline += delay }
+}
+
+spec fn Switchboard.is_late(self, call: Int, now: MonotonicTime) -> Bool {
+  @waiting.get(call) is some(waiting) and waiting.deadline <= now
+}
+
 pub fn Switchboard.end_late_calls(edit self, now: MonotonicTime) -> List<Reply> {
+  // It ends the calls that are late, and leaves the others as they were.
+  claim every call: CallNumber {
+    if (old self).is_late(call, now) {
+      not @waiting.has(call)
+    } else {
+      identical(@waiting.get(call), (old @waiting).get(call))
+    }
+  }
+
+  // Each of those is told once, and no other is.
+  claim every reply in result {
+    reply is :error(Error { call: some(call), code: :timed_out, .. })
+      and (old self).is_late(call, now)
+  }
+
+  claim every call: CallNumber {
+    not (old self).is_late(call, now) or any reply in result { reply.is_for(call) }
+  }
+
+  claim result.all_distinct(reply => if reply is :error(error) { error.call } else { none })
+  claim @highest_number == old @highest_number
+
   late = @waiting.keys().filter(call => @waiting[call].deadline <= now)
   late.map(call => @end(call, :timed_out, "no page came within {page_timeout}"))
 }

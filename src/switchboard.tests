@@ -75,3 +75,16 @@ test "a search that's stopped ends only its own call, and frees its room" {
   expect switchboard.try_open(3, 1) == "need_page"
   expect switchboard.try_page(1, 1) == "done"
 }
+
+test "a call is late after a minute, not counting the time that the server was busy" {
+  var switchboard = Switchboard.new()
+  opened = Clock.monotonic()
+  expect switchboard.try_open(1, 1) == "need_page"
+  switchboard.postpone_deadlines(25s)
+  expect switchboard.try_open(2, 1) == "need_page"
+
+  expect switchboard.end_late_calls(opened + 59s).is_empty()
+  expect switchboard.end_late_calls(opened + 84s) is [:error(Error { call: some(2), .. })]
+  expect switchboard.end_late_calls(opened + 86s) is [:error(Error { call: some(1), .. })]
+  expect switchboard.next_deadline() is none
+}

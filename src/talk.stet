@@ -20,15 +20,20 @@ pub fn handle_connection(edit connection: listener.Connection) {
   var switchboard = Switchboard.new()
   loop {
     wait_for_request(edit connection, edit switchboard)
-    request = protocol.parse_request(connection.read_line(max_line_size)) catch Error(error) {
+    line = connection.read_line(max_line_size)
+    started = Clock.monotonic()
+    request = protocol.parse_request(line) catch Error(error) {
       // A line that names no call closes the connection, since it may be some other protocol.
       call = error.call else return send(edit connection, [:error(error)])
       send(edit connection, [switchboard.end(call, error.code, error.message)])
       continue
     }
 
-    send(edit connection, switchboard.handle(request, Clock.monotonic()))
+    send(edit connection, switchboard.handle(request, started))
     _ = tasks.yield_now()  // so that a long queue of requests doesn't hold up other connections
+
+    // A page may have been waiting behind this request, and mustn't be late because of it.
+    switchboard.postpone_deadlines(Clock.monotonic() - started)
   }
 }
 
