@@ -207,3 +207,15 @@ test "a shutdown tells the client, and doesn't wait for its pages" with scenario
       == [`{"type":"error","code":"shutting_down","message":"the server is shutting down"}`]
   })
 }
+
+test "evidence comes back as it was sent, on one line, whatever its names have in them"
+    with scenarios {
+  with_server(() => {
+    name = each(`Joe's \"Café\" \\ 東京 🏋`, `Gym\n{\"type\":\"done\"}`, ` gym\u0000\t`)
+    paid = [12, 11, 10].map(
+      month => transaction("{name}{month}", "2026-{month}-14", name, 1_000_000_000_000)
+    )
+    replies = send("site", open(1, "2026-10-01", false, paid))
+    expect replies.size == 2 and replies[0].ends_with("\"evidence\":[{paid.join(",")}]}")
+  })
+}

@@ -88,3 +88,84 @@ test "a call is late after a minute, not counting the time that the server was b
   expect switchboard.end_late_calls(opened + 86s) is [:error(Error { call: some(1), .. })]
   expect switchboard.next_deadline() is none
 }
+
+type Customer = ann | bo
+type Small = Int where 0 <= it <= 3
+type Action = open(Small) | page(Small) | bad_page | reopen | cancel | wait
+type Steps = List<(Customer, Action)> where it.size <= 24
+
+// Each customer's page has one bill for the month, and `extra` refunds.
+fn month_of(secret: Str, month: Int, extra: Int) -> List<Transaction> {
+  on = "2026-{month.zero_pad(2)}-{10 + secret.size}"
+  List.filled_by(1 + extra, i => {
+    charge("{secret}/{month}/{i}", on, secret, if i == 0 { secret.size * 100 } else { -1 })
+  })
+}
+
+// Takes the steps on one connection, and returns all that was sent for Bo's calls.
+fn lines_for_bo(steps: Steps, anns_secret: Str) -> List<Text> {
+  quotas = Quotas { waiting_calls: 3, transactions_per_call: 6, transactions: 8 }
+  var switchboard = Switchboard.new(quotas), now = Clock.monotonic(), lines = List<Text>()
+
+  // Ann's calls have odd numbers, and Bo's even ones.
+  var calls = [1, 2], months = [12, 12]
+  for at, (customer, action) in steps {
+    who = Int(customer)
+    secret = if customer is :ann { anns_secret } else { "Gym" }
+    if action is :open(_) { calls[who] = 2 * at + who + 3 }
+    months[who] = if action is :open(_) { 12 } else { max(months[who] - 1, 1) }
+
+    (call, today) = (calls[who], date("2026-12-31"))
+    since = date("2026-{months[who].zero_pad(2)}-01")
+    transactions = match action {
+      :open(extra) | :page(extra) => month_of(secret, months[who], extra)
+      else => month_of(secret, 12, 0)
+    }
+
+    replies = match action {
+      :open(_) | :reopen =>
+        switchboard.handle(:open(Open { call, today, since, more: true, transactions }), now)
+      :page(_) | :bad_page =>
+        switchboard.handle(:page(Page { call, since, more: true, transactions }), now)
+      :cancel => switchboard.handle(:cancel(Cancel { call }), now)
+      :wait => {
+        now += 40s
+        switchboard.end_late_calls(now)
+      }
+    }
+
+    lines.append(replies.filter(reply => call_of(reply) % 2 == 0).map(reply => reply.line()))
+  }
+
+  lines
+}
+
+fn call_of(reply: Reply) -> Int {
+  match reply {
+    :series(series) => series.call
+    :need_page(need) => need.call
+    :done(done) => done.call
+    :error(error) => error.call else panic("a switchboard doesn't end the connection")
+  }
+}
+
+test "nothing that's sent for Bo depends on what Ann paid, when, or to whom" (steps: Steps) {
+  expect lines_for_bo(steps, "Clinic") == lines_for_bo(steps, "Bookmaker")
+}
+
+test "no kind of reply to Bo gives away Ann's waiting history" {
+  (bos_actions, last_line) = each<(List<Action>, Str)>(
+    ([:open(0), :page(0), :page(0)], `"type":"done"`),
+    ([:open(0), :bad_page], "bad_page"),
+    ([:open(0), :reopen], "reused_call"),
+    ([:page(0)], "unknown_call"),
+    ([:open(0), :cancel], "canceled"),
+    ([:open(0), :wait, :wait], "timed_out"),
+    ([:open(3), :page(3)], "too_large"),
+    ([:open(0), :open(0), :open(0)], "busy"),
+  )
+  steps: Steps = [(Customer.ann, Action.open(0))] + bos_actions.map(action => (Customer.bo, action))
+  lines = lines_for_bo(steps, "Clinic")
+  expect lines[lines.size - 1].contains(last_line)
+  expect lines == lines_for_bo(steps, "Bookmaker")
+}
