@@ -3,7 +3,7 @@ import random { Rng }
 import ./calendar { Rhythm }
 import ./protocol { Transaction }
 import ./samples { charge, date, day }
-import ./website { add, pages_of, play }
+import ./website { Paging, add, pages_of, play }
 
 // With few names, prices and gaps, the streaks often collide.
 type Small = Int where 0 <= it <= 4
@@ -116,6 +116,29 @@ test "every bill is found among a customer's shopping, and little else is" {
 
   // Random visits do sometimes keep to a rhythm. These customers have about 1,800 each.
   expect invented <= 10
+}
+
+test "a customer's bills are the same in other pages" {
+  set_time_limit(120s)
+  for seed in 100..110 {
+    var rng = random.new(seed), history = List<Transaction>()
+    today = day("2027-01-07") + rng.below(1500)
+    for number, bill in bills { add_bill(edit history, edit rng, "{number}", bill, today) }
+    add_shopping(edit history, edit rng, today)
+
+    for paging in [
+      Paging { first_days: 95 },
+      Paging { first_days: 400, later_days: 120 },
+      pages_of(life_days),
+    ] {
+      found = play(history, today, paging, life_days)
+      for number, bill in bills {
+        [series] = found.filter(each => each.has_any("{number}"))
+          else panic("{bill.merchant} isn't one series for {seed}, with {paging}")
+        expect series.rhythm == bill.rhythm and series.has_only("{number}")
+      }
+    }
+  }
 }
 
 test "a series that was sent doesn't ask for pages when older charges cast doubt on it" {

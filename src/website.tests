@@ -48,9 +48,23 @@ pub fn play(
   for series in found {
     expect series.evidence.size >= 2
     expect series.evidence.all(each => each.cents > 0 and each.date < series.next_date)
+    expect keeps_its_rhythm(series)
+    expect not series.overdue or series.next_date.day_number() < today
   }
 
   found
+}
+
+// Counts plain days, so that it shares nothing with the calendar or with the claims about it.
+fn keeps_its_rhythm(series: Series) -> Bool {
+  gaps = match series.rhythm {
+    :weekly => (3, 18)
+    :monthly => (22, 70)
+    :yearly => (351, 380)
+  }
+
+  days = [series.next_date.day_number()] + series.evidence.map(each => each.date.day_number())
+  List.filled_by(days.size - 1, i => days[i] - days[i + 1]).all(gap => gaps.0 <= gap <= gaps.1)
 }
 
 pub fn add(edit history: List<Transaction>, tag: Str, on: Int, merchant: Str, cents: Int) {
