@@ -8,6 +8,9 @@
 - **Should the server look for yearly bills that the first page shows no sign of?** It doesn't,
   since it may only ask when a pattern needs evidence. A caller who wants all of them should open
   with 13 months.
+- **May calls on one connection share a quota?** They do, to bound its memory, and that's an
+  exception to rule 3: a call can be refused as `busy` because others are still waiting. Only the
+  website sees that, and it can open the call again.
 - **Should canceled subscriptions be listed?** They have no next date, so they aren't.
 
 ## Rules that must always hold

@@ -215,7 +215,9 @@ pub fn Switchboard.end_late_calls(edit self, now: MonotonicTime) -> List<Reply> 
   claim result.all_distinct(reply => if reply is :error(error) { error.call } else { none })
   claim @highest_number == old @highest_number
 
-  late = @waiting.keys().filter(call => @waiting[call].deadline <= now)
+  // The map's own order depends on which other calls have come and gone.
+  late = @waiting.keys().filter(call => @waiting[call].deadline <= now).sorted()
+  prove every call: CallNumber { late.has(call) == @is_late(call, now) }
   late.map(call => @end(call, :timed_out, "no page came within {page_timeout}"))
 }
 

@@ -89,6 +89,13 @@ test "a call is late after a minute, not counting the time that the server was b
   expect switchboard.next_deadline() is none
 }
 
+test "late calls are ended in order of their numbers, whichever others ended before" {
+  var switchboard = Switchboard.new()
+  for call in 1..=3 { expect switchboard.try_open(call, 1) == "need_page" }
+  expect switchboard.try_page(1, 1) == "done"
+  expect switchboard.end_late_calls(Clock.monotonic() + 2m).map(reply => call_of(reply)) == [2, 3]
+}
+
 type Customer = ann | bo
 type Small = Int where 0 <= it <= 3
 type Action = open(Small) | page(Small) | bad_page | reopen | cancel | wait
@@ -102,9 +109,10 @@ fn month_of(secret: Str, month: Int, extra: Int) -> List<Transaction> {
   })
 }
 
+const tight: Quotas = Quotas { waiting_calls: 3, transactions_per_call: 6, transactions: 8 }
+
 // Takes the steps on one connection, and returns all that was sent for Bo's calls.
-fn lines_for_bo(steps: Steps, anns_secret: Str) -> List<Text> {
-  quotas = Quotas { waiting_calls: 3, transactions_per_call: 6, transactions: 8 }
+fn lines_for_bo(steps: Steps, anns_secret: Str, quotas: Quotas = tight) -> List<Text> {
   var switchboard = Switchboard.new(quotas), now = Clock.monotonic(), lines = List<Text>()
 
   // Ann's calls have odd numbers, and Bo's even ones.
@@ -150,7 +158,29 @@ fn call_of(reply: Reply) -> Int {
 }
 
 test "nothing that's sent for Bo depends on what Ann paid, when, or to whom" (steps: Steps) {
-  expect lines_for_bo(steps, "Clinic") == lines_for_bo(steps, "Bookmaker")
+  roomy = Quotas { transactions_per_call: 6 }
+  expect lines_for_bo(steps, "Clinic", roomy) == lines_for_bo(steps, "Bookmaker", roomy)
+
+  // On a full connection, the two may part ways only where just one of them is told `busy`.
+  (clinic, bookmaker) = (lines_for_bo(steps, "Clinic"), lines_for_bo(steps, "Bookmaker"))
+  for i in 0..max(clinic.size, bookmaker.size) {
+    if is_busy(clinic.get(i) else "") != is_busy(bookmaker.get(i) else "") { break }
+    expect clinic.get(i) == bookmaker.get(i)
+  }
+}
+
+fn is_busy(line: Str) -> Bool { line.contains(`"code":"busy"`) }
+
+test "calls share their connection's quota, so one that needs more pages can make another busy" {
+  steps: Steps = [
+    (:ann, :open(2)),
+    (:bo, :open(2)),
+    (:ann, :page(0)),
+    (:ann, :page(0)),
+    (:bo, :page(0)),
+  ]
+  expect is_busy(lines_for_bo(steps, "Clinic")[1])
+  expect not is_busy(lines_for_bo(steps, "Bookmaker")[1])
 }
 
 test "no kind of reply to Bo gives away Ann's waiting history" {
