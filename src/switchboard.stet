@@ -108,6 +108,9 @@ pub fn Switchboard.handle(edit self, request: Request, now: MonotonicTime) -> Li
 
   claim every reply in result { reply.is_borne_out() }
 
+  // What its call answers is passed on whole.
+  claim every Call.add_page returned replies { result == replies }
+
   // Each page gets exactly one closing reply, and its call goes on just if that's `need_page`.
   claim match request {
     :open(open) => answers_page(result, open.since, open.more)
