@@ -112,31 +112,42 @@ fn charges_for(
   history
 }
 
-// Tries the bills from the end of each month of two years.
-fn expect_series_count(bills: [Bill], count: Int) {
+// Tries the bills from the end of each month of two years. `next` says how many months later each
+// series is next due, and on which day.
+fn expect_series(bills: [Bill], next: [(Int, Int)]) {
   habit = each(WeekendHabit.all)
   months = months_from(2022, 8 * 12)
   for last in 60..84 {
     today = months[last].last_day().day_number()
     history = charges_for(bills, habit, months, last, today)
+    due = next.map(((later, due_day)) => charged_in(months[last + later], due_day, :same_day))
     for paging in pagings {
       found = play(history, today, paging, history_days)
-      if found.size != count { panic("{summaries(found)} in {months[last]}, with {paging}") }
+
+      // A few charges may not show the due day or the weekend habit, so each may be two days off.
+      days = found.map(series => series.next_date.day_number()).sorted()
+      is_right = days.size == due.size
+        and List.filled_by(due.size, i => (days[i] - due[i]).abs()).all(off => off <= 4)
+      if not is_right { panic("{summaries(found)} in {months[last]}, with {paging}") }
     }
   }
 }
 
+fn expect_monthly_series(bills: [Bill]) {
+  expect_series(bills, bills.map(bill => (1, bill.due_day)))
+}
+
 test "a half-yearly bill is found in any pages, even if its price varies" {
-  expect_series_count([Bill { months_apart: 6, due_day: 15, rise: each(0, 7) }], 2)
+  expect_series([Bill { months_apart: 6, due_day: 15, rise: each(0, 7) }], [(6, 15), (12, 15)])
 }
 
 test "a quarterly bill isn't found in any pages" {
-  expect_series_count([Bill { months_apart: 3, due_day: 15 }], 0)
+  expect_series([Bill { months_apart: 3, due_day: 15 }], [])
 }
 
 test "a merchant's monthly bills are found from a first page that has each of them only once" {
-  expect_series_count([Bill { due_day: 5, cents: 299 }, Bill { due_day: each(5, 21) }], 2)
-  expect_series_count([Bill { due_day: 5 }, Bill { due_day: 5 }, Bill { due_day: 21 }], 3)
+  expect_monthly_series([Bill { due_day: 5, cents: 299 }, Bill { due_day: each(5, 21) }])
+  expect_monthly_series([Bill { due_day: 5 }, Bill { due_day: 5 }, Bill { due_day: 21 }])
 }
 
 test "a bill isn't lost when a later search swaps its charges with those of one that was sent" {
@@ -152,8 +163,8 @@ test "a bill isn't lost when a later search swaps its charges with those of one 
 }
 
 test "bills at one price that are days apart are all found in any pages" {
-  expect_series_count([Bill { due_day: 11 }, Bill { due_day: each(12, 13, 14) }], 2)
-  expect_series_count([Bill { due_day: 7 }, Bill { due_day: 8 }, Bill { due_day: 9 }], 3)
+  expect_monthly_series([Bill { due_day: 11 }, Bill { due_day: each(12, 13, 14) }])
+  expect_monthly_series([Bill { due_day: 7 }, Bill { due_day: 8 }, Bill { due_day: 9 }])
 }
 
 test "bills whose only charge was moved into the next month ask far enough back" {
