@@ -8,6 +8,11 @@
 - **Should the server look for yearly bills that the first page shows no sign of?** It doesn't,
   since it may only ask when a pattern needs evidence. A caller who wants all of them should open
   with 13 months.
+- **How much may the paging change what's found?** A series is final once it's sent, and shopping
+  mustn't ask for pages, so it can't be ruled out. With a first page of under three months, a bill
+  among other purchases, or beside another bill and with a skipped payment, can be missed. Two yearly
+  bills at one merchant can be missed unless they're half a year apart or the first page has two
+  years. A series that's sent on few charges may have a next date that's a few days off.
 - **May calls on one connection share a quota?** They do, to bound its memory, and that's an
   exception to rule 3: a call can be refused as `busy` because others are still waiting. Only the
   website sees that, and it can open the call again.
@@ -40,7 +45,7 @@
   then taken to be canceled.
 - Evidence is what had been read when the series was sent, and may not reach back to its start.
 - A merchant may have several series, and up to three at one price. So up to three recent charges
-  there ask for the month before them.
+  there, or at one price there, ask for the month before them.
 - Among other purchases under the same name, a subscription is known by its fixed price. A new price
   there has to be within a factor of 1.5 of the old one. If its first charge is also off its day and
   among similar purchases, the series shows as overdue until the second.

@@ -54,7 +54,7 @@ positive for money paid out. A page's transactions may be in any order.
 | `bad_message` | The line isn't a request, or a field is out of range. Dates are in the years 1900 to 2999, amounts within 10^12 cents, ids 1 to 100 bytes and names 1 to 200 |
 | `bad_page` | An id is repeated, a date is outside the page, or the page covers no days |
 | `reused_call`, `unknown_call` | An `open`'s number isn't high enough, or a `page`'s call isn't waiting |
-| `canceled`, `timed_out` | The call was canceled, or its page didn't come within a minute |
+| `canceled`, `timed_out` | The call was canceled, or its page didn't come within a minute. Time that the server spends on that connection's other requests doesn't count |
 | `too_large`, `line_too_long` | A call has over 50,000 transactions, or a line is over 4 MiB |
 | `busy` | The connection has 1,000 waiting calls, or would hold over 200,000 transactions, or the server is full. Try again later |
 | `search_failed` | The search hit a bug, or took over 10 s or 256 MiB. 50,000 transactions normally take about a second |
@@ -66,20 +66,43 @@ NOTES.md says what counts as a series.
 ## What's proved, and what's tested
 
 Proved, for any requests on a connection:
-- No transaction is in two series of a call, even across pages. That's checked before each series is
-  sent, and the proof shows that the check can't be missed.
-- Every series has evidence, and each piece of it is a transaction that was sent in that same call.
-- A request changes no other call, and its replies carry its own call's number. A call that has
-  ended never starts again.
+- No transaction is in two series of a call, even across pages, or twice in one. The search itself
+  never gives a charge to two patterns, and every series that it returns is sent.
+- Each piece of evidence is a transaction that was sent in that same call, and is money paid out. A
+  series has at least 4 weekly, 3 monthly or 2 yearly pieces, newest first, and has the newest one's
+  merchant and price. Each is within the allowed working days of a due date of its own, in the
+  rhythm that's reported. Two payments in a row are never skipped, and a yearly one never is.
+- A series' names are all in one group of merchants. Which names are grouped is only tested.
+- The next date is after the last charge, and within the allowed working days of the next due date.
 - A bill for the end of the month falls due on the last day of every month. A charge that a weekend
   moves to Friday or Monday is still within the days that count for its due date.
-- A pattern only wants days that haven't been sent, and only if the website has older ones.
+- Each `open` or `page` gets exactly one `need_page`, `done` or `error`, after any series.
+  `need_page` is sent just when the search returns an undecided pattern. It's only sent if `more` is
+  true, only for days that haven't been sent, and never for more than 1,140 days before `today`.
+  Each page has to begin earlier than the last, so the asking ends.
+- A request changes no other call's history, and its replies carry its own call's number. A call
+  that was opened and has ended never starts again.
+- A request that can be read is refused only for the cause that its code gives, apart from
+  `search_failed`, which a proof can't rule out.
+- A call's deadline is a minute after its last request. A timeout ends just the calls whose deadline
+  has come, tells each of them once, and leaves the rest as they were.
+
+The proofs start from a request that has been read, and stop at the replies before they're written.
+They don't say that the search finds anything, or that it never panics. A panic in it is checked for
+on every call, as are its time and memory, and ends that call with `search_failed`.
 
 Only tested:
-- That the right series are found: grouping names, following a bill through February, weekends and
-  price changes, and its next date. Monthly bills are tried from every month of 30 years.
-- That `need_page` is sent just when a pattern wants it, and that the asking ends.
-- Reading and writing the JSON, keeping connections apart, the limits, timeouts and shutdown.
+- That the right series are found and the right patterns ask for pages: grouping names, following a
+  bill through February, weekends and price changes, its exact next date, and `overdue`. Monthly
+  bills are tried from every month of 30 years, and month-end ones in pages through each February.
+- That the same bills are found however a history is paged, within the limits that NOTES.md gives.
+  That includes not losing a bill whose charges a later search mixes up with a sent series'.
+- That no reply or refusal depends on another call's history, apart from whether it's `busy`.
+- Reading and writing the JSON, keeping connections apart, enforcing the limits, `search_failed`,
+  when deadlines are looked at and postponed, and shutdown.
+
+slow/long_searches.stet takes over a minute, so run it by hand, as its top says. It shows searches
+running out of time on the built program, while another call's page waits and is still accepted.
 
 Finding series is a judgment, and can be wrong. In tests with made-up customers who shop at random,
 every real bill is found, and about one customer in eight also gets a series that's coincidence.
@@ -89,3 +112,4 @@ every real bill is found, and about one customer in eight also gets a series tha
 In src/, `talk` serves a connection, `switchboard` keeps its calls apart, `call` decides what to
 send, and `history` checks pages. `finder` searches a history. It uses `merchants` to group names,
 `runs` and `calendar` to follow rhythms, `prices` for changes of price, and `evidence` to judge.
+`sent` remembers the series that a call has sent, so that later searches leave them out.
