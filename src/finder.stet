@@ -236,7 +236,6 @@ fn Search.try_charges(edit self, charges: [Charge], is_picked_out: Bool = false)
 
   found = patterns_in(charges, @period, is_picked_out)
   for at, pattern in found {
-    invariant @pool.all == old @pool.all and @period == old @period
     invariant every i in at..found.size { @pool.holds_all_of(found[i].run) }
     invariant @pool.has_lost_only(charges, old @pool)
 

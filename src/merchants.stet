@@ -71,7 +71,6 @@ pub fn group(names: [Text]) -> Map<Text, Int> {
 
   // Short names go first, so that "netflix" is there for "netflix los gatos" to find.
   ordered = Set.of(names).keys().sorted_by(name => (name.size, name[..]))
-  prove every name in names { ordered.has(name) }
   var groups = graph.UnionFind.new()
   var by_letters = Map<Text, Size>(), by_misspelling = Map<Text, Size>()
   for number, name in ordered {

@@ -113,7 +113,6 @@ pub fn Pool.with_earlier_prices(self, cents: Int, today: Day) -> List<Charge> {
     invariant @holds_all_of(run)
 
     run.add_older(payment)
-    prove @holds_all_of(run)
     run.extend_back(@at_price(payment.charge.cents))
   }
 

@@ -143,10 +143,14 @@ pub fn Run.unread_back_to(self, period: Period) -> Day? {
   // One charge doesn't show its day of the month, since a weekend may have moved it.
   margin = if @size() == 1 and @rhythm() is :monthly { 2 } else { 0 }
   previous = @cycle.window(@oldest().turn - 1).first - margin
+
+  // A short run spans few turns, so one more turn back is still within `max_days_back`.
   proof calendar.turns_are_close(@cycle, @oldest().turn - 1, @newest().turn + 1)
   if previous < period.since { return previous }
 
   before_skip = @cycle.window(@oldest().turn - 2).first
+
+  // So are two, for the rhythms that may skip.
   proof calendar.turns_are_close(@cycle, @oldest().turn - 2, @newest().turn + 1)
   if @size() > 1 and @may_skip() and before_skip < period.since { before_skip } else { none }
 }
