@@ -179,6 +179,13 @@ fn Call.closing_reply(self, patterns: [Pattern], more: Bool) -> Reply {
   claim (result is :need_page(_))
     == any pattern in patterns { pattern.verdict is :needs_history(_) }
 
+  // A page that reaches `back_to` has all that any pattern wants.
+  claim if result is :need_page(need) {
+    every pattern in patterns {
+      pattern.verdict is not :needs_history(day) or need.back_to.day_number() <= day
+    }
+  }
+
   wanted =
     patterns.filter_map(pattern => if pattern.verdict is :needs_history(day) { day } else { none })
   back_to = wanted.min() else return :done(Done { call: @number, since: @history.since })

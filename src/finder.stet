@@ -274,7 +274,6 @@ fn patterns_in(charges: [Charge], period: Period, is_picked_out: Bool) -> List<P
     }
 
     found = candidates(strays, period, run => is_picked_out or is_crowded(run, charges))
-
     pattern = found.min_by(each => -each.run.size()) else break
     positions = Set.of(pattern.run.positions())
     strays.retain(charge => not positions.has(charge.position))

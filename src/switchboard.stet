@@ -119,6 +119,10 @@ pub fn Switchboard.handle(edit self, request: Request, now: MonotonicTime) -> Li
   }
 
   claim @waiting.has(own) == asks_for_page(result)
+  claim if result.last() is some(:need_page(need)) {
+    @waiting.get(own) is some(waiting) and waiting.call.history.since == need.before
+  }
+
   claim if @waiting.get(own) is some(waiting) { waiting.deadline == now + 60s }
 
   // A request is refused only for the reason that its error gives, and then gets no series.
