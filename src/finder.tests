@@ -122,6 +122,22 @@ test "a new subscription doesn't take over the charges of an older one" {
     == ["3 monthly at 1099, next 2027-02-07", "6 monthly at 999, next 2027-01-08"]
 }
 
+test "a subscription isn't lost when its new price is another's old one" {
+  expect found("""
+    Apple: 2026-07-03=1099 2026-08-03 2026-09-03 2026-10-03 2026-11-03=1199 2026-12-03 2027-01-03
+    Apple: 2026-07-15=999 2026-08-15 2026-09-15 2026-10-15=1099 2026-11-15 2026-12-15
+    """)
+    == ["6 monthly at 1099, next 2027-01-15", "7 monthly at 1199, next 2027-02-03"]
+}
+
+test "one purchase doesn't hide a subscription's steep new price" {
+  expect found("""
+    Music: 2026-08-15=499 2026-09-15 2026-10-15 2026-11-15 2026-12-15=1299
+    Music: 2026-11-02=3000
+    """)
+    == ["5 monthly at 1299, next 2027-01-15"]
+}
+
 test "a canceled monthly bill doesn't come back as a yearly one" {
   var charges = List<NamedCharge>()
   for on in 0..30 {
