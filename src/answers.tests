@@ -1,0 +1,107 @@
+// These make up one merchant's charges from bills that are known, and expect just those bills back.
+import time
+import ./calendar { Rhythm }
+import ./protocol { Transaction }
+import ./samples { charged_in, day }
+import ./website { Paging, add, play }
+
+const history_days = 1500
+
+const pagings: List<Paging> = [
+  Paging { first_days: 95 },
+  Paging { first_days: 400, later_days: 30 },
+  Paging { first_days: history_days },
+]
+
+// The days of a bill's charges, newest first. A weekly one's `due_day` is a weekday.
+fn charge_days(rhythm: Rhythm, due_day: Int, today: Int, count: Int) -> List<Int> {
+  if rhythm is :weekly {
+    newest = today - (calendar.date_of(today).weekday() - due_day).floor_mod(7)
+    return List.filled_by(count, i => newest - 7 * i)
+  }
+
+  date = calendar.date_of(today)
+  this_month = time.YearMonth { year: date.year, month: date.month }
+  days = List.filled_by(count + 1, i => {
+    charged_in(this_month.plus_months(-i) else panic("it's in range"), due_day, :monday_after)
+  })
+
+  days.filter(on => on <= today)[..count]
+}
+
+// `price` is told how many of the bill's charges came later.
+fn bill(tag: Str, days: [Int], price: fn(Int) -> Int) -> List<Transaction> {
+  var charges = List<Transaction>()
+  for i, on in days { add(edit charges, tag, on, "Acme", price(i)) }
+  charges
+}
+
+// Each bill has to be one series that's paid up, whose evidence is its latest charges and no
+// others. Nothing else may be reported.
+fn expect_bills(
+  rhythm: Rhythm,
+  bills: [List<Transaction>],
+  others: [Transaction],
+  today: Int,
+  ways: [Paging] = pagings,
+) {
+  history = bills.flat_map(charges => charges) + others
+  for paging in ways {
+    found = play(history, today, paging, history_days)
+    is_right = found.size == bills.size and bills.all(charges => found.any(series => {
+      series.rhythm == rhythm
+        and not series.overdue
+        and series.evidence == charges.first_items(series.evidence.size)
+    }))
+
+    if not is_right {
+      summaries = found.map(each => "{each.rhythm.name} at {each.cents}, next {each.next_date}")
+      panic("{summaries} on {calendar.date_of(today)}, with {paging}")
+    }
+  }
+}
+
+// Each is an old price and a new one.
+const price_changes: List<(Int, Int)> = [
+  (999, 999),
+  (999, 1099),
+  (1099, 1199),
+  (1099, 999),
+  (99, 999),
+  (999, 2999),
+]
+
+fn changing(tag: Str, days: [Int], change: (Int, Int), new_charges: Int) -> List<Transaction> {
+  bill(tag, days, later => if later < new_charges { change.1 } else { change.0 })
+}
+
+test "a bill beside a purchase is found whole, whatever its price does" {
+  (rhythm, due_day) = each<(Rhythm, Int)>((:weekly, 2), (:monthly, 3), (:monthly, 31))
+  today = day(each("2027-01-07", "2027-03-20"))
+  days = charge_days(rhythm, due_day, today, 26)
+  for change in price_changes {
+    for new_charges in 1..=5 {
+      for after in 1..=3 {
+        purchase = bill("other", [(days[after] + days[after - 1]) / 2], _ => 4500)
+        expect_bills(rhythm, [changing("a", days, change, new_charges)], purchase, today)
+      }
+    }
+  }
+}
+
+test "two bills at one merchant are found whole, whatever their prices do" {
+  set_time_limit(120s)
+  (rhythm, one_day, other_day) = each<(Rhythm, Int, Int)>((:weekly, 2, 5), (:monthly, 3, 15))
+  today = day("2027-01-07")
+  for one in price_changes {
+    for other in price_changes {
+      for new_charges in 1..=4 {
+        bills = [
+          changing("a", charge_days(rhythm, one_day, today, 16), one, new_charges),
+          changing("b", charge_days(rhythm, other_day, today, 16), other, new_charges),
+        ]
+        expect_bills(rhythm, bills, [], today)
+      }
+    }
+  }
+}
