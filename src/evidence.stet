@@ -83,6 +83,21 @@ fn has_varying_price(run: Run) -> Bool {
   changes * 2 >= run.size()
 }
 
+// A charge that's off its day, at a price unlike its neighbors', may well be a purchase.
+pub fn count_likely_payments(run: Run) -> Int {
+  var count = 0
+  for i, payment in run.payments {
+    has_likely_price = [i - 1, i + 1].any(next_to => {
+      run.payments.get(next_to) is some(other)
+        and is_similar_price(payment.charge.cents, other.charge.cents)
+    })
+
+    if has_likely_price or run.days_off(payment) == 0 { count += 1 }
+  }
+
+  count
+}
+
 // Whether the higher price is at most half as much again as the lower.
 pub fn is_similar_price(a: Int, b: Int) -> Bool { max(a, b) * 2 <= min(a, b) * 3 }
 

@@ -152,11 +152,16 @@ fn merchant_patterns(merchant: [NamedCharge], period: Period) -> List<Pattern> {
 
   var search = Search { period, pool: Pool.new(merchant.map(named => named.charge)) }
   if only_pattern(search.pool.charges(), period) is some(pattern) { search.keep(pattern) }
-  search.try_each_price()
-  search.try_each_name(merchant)
-  search.try_charges(search.pool.charges())
-  if half_yearly_hint(search.pool.charges(), period) is some(pattern) { search.keep(pattern) }
-  search.patterns
+
+  // Prices tell bills apart from shopping, but may also cut up bills whose dates alone are plain.
+  var dates_first = copy search
+  dates_first.try_charges(dates_first.pool.charges())
+  has_plain_dates = dates_first.patterns.size > search.patterns.size
+
+  search.finish(merchant)
+  if not has_plain_dates { return search.patterns }
+  dates_first.finish(merchant)
+  if dates_first.merit() > search.merit() { dates_first.patterns } else { search.patterns }
 }
 
 type Search { period: Period, pool: Pool, patterns: List<Pattern> = [] }
@@ -176,6 +181,24 @@ fn Search.keep(edit self, take pattern: Pattern) {
 
   @pool.remove(pattern.run)
   @patterns.push(pattern)
+}
+
+// It's better to have more likely payments in series, and then to have fewer series.
+fn Search.merit(self) -> (Int, Int) {
+  series = @patterns.filter(pattern => pattern.verdict is :series)
+  (series.sum(each => evidence.count_likely_payments(each.run)), -series.size)
+}
+
+fn Search.finish(edit self, merchant: [NamedCharge]) {
+  proved require is_oldest_first(merchant)
+  proved require have_own_positions(merchant)
+  proved require every named in merchant { @pool.all.has(named.charge) }
+  claim @pool.all == old @pool.all and @period == old @period
+
+  @try_each_price()
+  @try_each_name(merchant)
+  @try_charges(@pool.charges())
+  if half_yearly_hint(@pool.charges(), @period) is some(pattern) { @keep(pattern) }
 }
 
 // A fixed price picks a subscription out from other purchases.

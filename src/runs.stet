@@ -205,7 +205,8 @@ fn follow(cycle: Cycle, charges: [Charge], today: Day) -> Run? {
 
   var turn = cycle.turn_at(today) + 1  // The next turn may have been paid early.
   while cycle.due(turn + 1) + cycle.rhythm().grace >= today {
-    if payment_for(cycle, turn, charges, none) is some(payment) {
+    usual_price = payment_for(cycle, turn - 1, charges, none)?.charge.cents
+    if payment_for(cycle, turn, charges, usual_price) is some(payment) {
       var run = Run { cycle, payments: [payment] }
       run.extend_back(charges)
       return run
