@@ -87,6 +87,16 @@ test "two phones that are billed alike on the same day are two series" {
   expect found("{phone}\n{phone}") == List.filled(2, "3 monthly at 999, next 2027-01-15")
 }
 
+test "a lesson on Tuesdays and one on Fridays are two series" {
+  var charges = List<NamedCharge>()
+  for on in day("2026-09-29")..=day("2027-01-01") {
+    if calendar.weekday(on) is 2 | 5 { add(edit charges, "Tutor", on, 3000) }
+  }
+
+  expect series_in(charges, day("2027-01-04"))
+    == ["14 weekly at 3000, next 2027-01-05", "14 weekly at 3000, next 2027-01-08"]
+}
+
 test "a charge that's taken twice by mistake is left out" {
   expect found("Gym: 2026-10-15 2026-11-15 2026-11-15 2026-12-15")
     == ["3 monthly at 999, next 2027-01-15"]

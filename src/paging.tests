@@ -174,3 +174,14 @@ test "bills whose only charge was moved into the next month ask far enough back"
   expect summaries(play(history, day("2029-07-18"), Paging { first_days: 35 }, history_days))
     == List.filled(2, "monthly at 999, next 2029-07-30")
 }
+
+test "a weekly bill isn't lost because its latest charges were a day late" {
+  thursday = day("2028-05-04")
+  var history = List<Transaction>()
+  for weeks in 0..60 {
+    add(edit history, "veg", thursday - 7 * weeks + if weeks is 1 | 2 { 1 } else { 0 }, "Veg", 999)
+  }
+
+  expect summaries(play(history, thursday, Paging { first_days: 35 }, history_days))
+    == ["weekly at 999, next 2028-05-11"]
+}
