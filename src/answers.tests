@@ -105,3 +105,29 @@ test "two bills at one merchant are found whole, whatever their prices do" {
     }
   }
 }
+
+test "two weekly bills are found on any weekdays that aren't neighbors" {
+  (one_day, other_day) = each((1, 3), (1, 4), (2, 4), (2, 5), (3, 5), (2, 6), (3, 7))
+  for today in day("2027-01-04")..day("2027-01-11") {
+    for one_count in 15..=17 {
+      bills = [
+        bill("a", charge_days(:weekly, one_day, today, one_count), _ => 999),
+        bill("b", charge_days(:weekly, other_day, today, 16), _ => 999),
+      ]
+      expect_bills(:weekly, bills, [], today)
+    }
+  }
+}
+
+test "a weekly bill is found from any first page, whichever of its latest charges were late" {
+  set_time_limit(120s)
+  today = day("2027-01-08")
+  on_time = charge_days(:weekly, 2, today, 40)
+  ways = [7, 21, 28, 35, 49, 95].map(first_days => Paging { first_days })
+
+  // Each bit says whether one of the latest six charges came a day late.
+  for late in 0..64 {
+    days = List.filled_by(40, i => on_time[i] + if i < 6 { (late >> i) & 1 } else { 0 })
+    expect_bills(:weekly, [bill("a", days, _ => 999)], [], today, ways)
+  }
+}
