@@ -17,6 +17,9 @@ table charges_needed(rhythm: Rhythm, doubts: Int) -> Int {
 // A year of monthly charges nearly always has a weekend, and has a month of each length.
 const charges_to_settle_next_day = 12
 
+// Half a year of weekly charges shows whether the late ones were exceptions.
+const charges_to_settle_weekday = 26
+
 pub type Verdict = series | needs_history(back_to: Day)
 
 // A series has repeated often enough, and any other pattern asks only for what it may.
@@ -44,7 +47,10 @@ pub fn judge(fit: Fit, is_crowded: Bool, period: Period) -> Verdict? {
   run = fit.run
   needed = charges_needed(run.rhythm(), count_doubts(run, is_crowded))
   has_enough = run.size() >= needed
-  if has_enough and not keeps_time(run) { return none }
+  if has_enough and not keeps_time(run) {
+    if not may_yet_keep_time(run) { return none }
+    return :needs_history(try run.unread_back_to(period))
+  }
 
   // Shopping has many pairs of charges a year apart, and the weakest aren't worth years of pages.
   if not has_enough and run.rhythm() is :yearly and (is_crowded or needed > 3) { return none }
@@ -105,10 +111,17 @@ pub fn is_similar_price(a: Int, b: Int) -> Bool { max(a, b) * 2 <= min(a, b) * 3
 fn keeps_time(run: Run) -> Bool {
   match run.rhythm() {
     // A weekly window covers about half of the week, so most charges have to be on the very day.
-    :weekly => run.payments.count(payment => run.days_off(payment) == 0) * 4 >= run.size() * 3
+    :weekly => run.count_on_the_day() * 4 >= run.size() * 3
     // A bill that comes every two or four weeks looks monthly until it drifts away.
     :monthly =>
       run.payments.any(payment => { (run.newest().charge.day - payment.charge.day) % 14 != 0 })
     :yearly => true
   }
+}
+
+// Holidays come in clusters, so older charges may make up for a weekly run's late ones.
+fn may_yet_keep_time(run: Run) -> Bool {
+  run.rhythm() is :weekly
+    and run.size() < charges_to_settle_weekday
+    and run.count_on_the_day() * 2 >= run.size()
 }

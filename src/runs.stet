@@ -133,9 +133,11 @@ pub fn Run.days_off(self, payment: Payment) -> Int {
 
 pub fn Run.total_days_off(self) -> Int { @payments.sum(payment => @days_off(payment)) }
 
+pub fn Run.count_on_the_day(self) -> Int { @payments.count(payment => @days_off(payment) == 0) }
+
 // If the run may go on into pages that haven't been read, returns how far back to read to find out.
 pub fn Run.unread_back_to(self, period: Period) -> Day? {
-  proved require @is_going(period.today) and @size() < if @rhythm() is :yearly { 3 } else { 12 }
+  proved require @is_going(period.today) and @size() < if @rhythm() is :yearly { 3 } else { 26 }
   claim if result is some(day) { period.may_ask_for(day) }
 
   if not period.has_older { return none }
@@ -247,10 +249,12 @@ pub fn best_fit(rhythm: Rhythm, charges: [Charge], today: Day) -> Fit? {
     }
   }
 
+  // A week is so short that the day between two bills can gather more charges than either's own.
   // A tie goes to the plainest habit and then the latest date, so that charges on the 30th of
   // short months are read as the last day of each month.
   best = try readings.min_by(run => {
-    (-run.size(), run.total_days_off(), Int(run.habit), -run.next_day())
+    punctual = if rhythm is :weekly { run.count_on_the_day() } else { 0 }
+    (-punctual, -run.size(), run.total_days_off(), Int(run.habit), -run.next_day())
   })
 
   days_off = best.total_days_off()
