@@ -97,6 +97,16 @@ test "a lesson on Tuesdays and one on Fridays are two series" {
     == ["14 weekly at 3000, next 2027-01-05", "14 weekly at 3000, next 2027-01-08"]
 }
 
+test "Monday's lesson isn't taken for Tuesday's, paid early" {
+  expect series_in(
+    statement("""
+      Tutor: 2026-12-14 2026-12-21 2026-12-28 2027-01-04
+      Tutor: 2026-12-01 2026-12-08 2026-12-15 2026-12-22 2026-12-29
+      """),
+    day("2027-01-04"),
+  ) == ["4 weekly at 999, next 2027-01-11", "5 weekly at 999, next 2027-01-05"]
+}
+
 test "a charge that's taken twice by mistake is left out" {
   expect found("Gym: 2026-10-15 2026-11-15 2026-11-15 2026-12-15")
     == ["3 monthly at 999, next 2027-01-15"]
