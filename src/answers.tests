@@ -1,6 +1,6 @@
 // These make up one merchant's charges from bills that are known, and expect just those bills back.
 import time
-import ./calendar { Rhythm }
+import ./calendar { Rhythm, WeekendHabit }
 import ./protocol { Transaction }
 import ./samples { charged_in, day }
 import ./website { Paging, add, play }
@@ -14,7 +14,13 @@ const pagings: List<Paging> = [
 ]
 
 // The days of a bill's charges, newest first. A weekly one's `due_day` is a weekday.
-fn charge_days(rhythm: Rhythm, due_day: Int, today: Int, count: Int) -> List<Int> {
+fn charge_days(
+  rhythm: Rhythm,
+  due_day: Int,
+  today: Int,
+  count: Int,
+  habit: WeekendHabit = :monday_after,
+) -> List<Int> {
   if rhythm is :weekly {
     newest = today - (calendar.date_of(today).weekday() - due_day).floor_mod(7)
     return List.filled_by(count, i => newest - 7 * i)
@@ -23,7 +29,7 @@ fn charge_days(rhythm: Rhythm, due_day: Int, today: Int, count: Int) -> List<Int
   date = calendar.date_of(today)
   this_month = time.YearMonth { year: date.year, month: date.month }
   days = List.filled_by(count + 1, i => {
-    charged_in(this_month.plus_months(-i) else panic("it's in range"), due_day, :monday_after)
+    charged_in(this_month.plus_months(-i) else panic("it's in range"), due_day, habit)
   })
 
   days.filter(on => on <= today)[..count]
@@ -106,8 +112,9 @@ test "two bills at one merchant are found whole, whatever their prices do" {
   }
 }
 
-test "two weekly bills are found on any weekdays that aren't neighbors" {
-  (one_day, other_day) = each((1, 3), (1, 4), (2, 4), (2, 5), (3, 5), (2, 6), (3, 7))
+test "two weekly bills are found on any two weekdays, from any day" {
+  (one_day, other_day) = (each(1..8), each(1..8))
+  if one_day >= other_day { return }
   for today in day("2027-01-04")..day("2027-01-11") {
     for one_count in 15..=17 {
       bills = [
@@ -129,5 +136,17 @@ test "a weekly bill is found from any first page, whichever of its latest charge
   for late in 0..64 {
     days = List.filled_by(40, i => on_time[i] + if i < 6 { (late >> i) & 1 } else { 0 })
     expect_bills(:weekly, [bill("a", days, _ => 999)], [], today, ways)
+  }
+}
+
+test "two monthly bills that are days apart are found from any day" {
+  set_time_limit(120s)
+  other_day = each(12, 13, 14)
+  for today in day("2027-01-01")..day("2027-05-01") {
+    bills = [
+      bill("a", charge_days(:monthly, 11, today, 8, :same_day), _ => 999),
+      bill("b", charge_days(:monthly, other_day, today, 8, :same_day), _ => 999),
+    ]
+    expect_bills(:monthly, bills, [], today, [Paging { first_days: 400 }])
   }
 }
