@@ -208,7 +208,8 @@ fn follow(cycle: Cycle, charges: [Charge], today: Day) -> Run? {
   var turn = cycle.turn_at(today) + 1  // The next turn may have been paid early.
   while cycle.due(turn + 1) + cycle.rhythm().grace >= today {
     usual_price = payment_for(cycle, turn - 1, charges, none)?.charge.cents
-    if payment_for(cycle, turn, charges, usual_price) is some(payment) {
+    if payment_for(cycle, turn, charges, usual_price) is some(payment)
+        and not is_for_earlier_bill(payment, cycle, charges, today) {
       var run = Run { cycle, payments: [payment] }
       run.extend_back(charges)
       return run
@@ -218,6 +219,25 @@ fn follow(cycle: Cycle, charges: [Charge], today: Day) -> Run? {
   }
 
   none
+}
+
+// A charge that looks early is another bill's, if one like it also came before the last payment and
+// this turn's own may still come.
+fn is_for_earlier_bill(payment: Payment, cycle: Cycle, charges: [Charge], today: Day) -> Bool {
+  proved require in_date_order(charges)
+
+  Payment { turn, charge } = payment
+  days_early = cycle.due(turn) - charge.day
+  window = cycle.window(turn)
+  if days_early <= 0 or window.last < today or within(charges, window).size > 1 { return false }
+
+  previous = payment_for(cycle, turn - 1, charges, charge.cents) else return false
+  before_that = Window {
+    first: min(cycle.window(turn - 1).first, cycle.due(turn - 1) - days_early),
+    last: previous.charge.day - 1,
+  }
+
+  within(charges, before_that).any(other => other.cents == charge.cents)
 }
 
 // The run that suits some charges best. If another reading of the same charges is just as good
