@@ -167,6 +167,20 @@ test "a canceled monthly bill doesn't come back as a yearly one" {
   expect series_in(charges).is_empty()
 }
 
+test "a canceled bill that twice cost the same, a year apart, isn't a yearly one" {
+  var charges = List<NamedCharge>()
+  for on in 0..24 {
+    add(
+      edit charges,
+      "Power",
+      Cycle.monthly(15).due(2024 * 12 + 6 + on),
+      if on is 9 | 21 { 4900 } else { 5000 + on },
+    )
+  }
+
+  expect series_in(charges).is_empty()
+}
+
 test "too few charges, different merchants and a canceled bill aren't series" {
   expect found("Gym: 2026-11-02 2026-12-02").is_empty()
   expect found("City Gym: 2026-10-15 2026-12-15\nCity Water: 2026-11-15").is_empty()
