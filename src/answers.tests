@@ -156,3 +156,17 @@ test "two monthly bills that are days apart are found from any day" {
     expect_bills(:monthly, bills, [], today, [Paging { first_days: 400 }], are_alike: true)
   }
 }
+
+test "a bill whose prices come round again is one series, and none once it's canceled" {
+  (rhythm, count) = each<(Rhythm, Int)>((:weekly, 130), (:monthly, 30))
+  today = day("2027-01-07")
+  for prices in [2, 3, 4, 6, 12, 13, 26, 52] {
+    going = bill("a", charge_days(rhythm, 3, today, count), later => 5000 + later % prices)
+    expect_bills(rhythm, [going], bill("other", [today - 19], _ => 300), today)
+
+    for days_since in [80, 150, 300] {
+      days = charge_days(rhythm, 3, today - days_since, count)
+      expect_bills(rhythm, [], bill("a", days, later => 5000 + later % prices), today)
+    }
+  }
+}
