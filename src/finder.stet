@@ -195,10 +195,23 @@ fn Search.finish(edit self, merchant: [NamedCharge]) {
   proved require every named in merchant { @pool.all.has(named.charge) }
   claim @pool.all == old @pool.all and @period == old @period
 
+  @set_aside_canceled()
   @try_each_price()
   @try_each_name(merchant)
   @try_charges(@pool.charges())
   if half_yearly_hint(@pool.charges(), @period) is some(pattern) { @keep(pattern) }
+}
+
+// Two of a canceled bill's charges that cost the same, a year apart, would pass for a yearly bill.
+fn Search.set_aside_canceled(edit self) {
+  claim @pool.all == old @pool.all and @period == old @period
+
+  charges = @pool.charges()
+  last = charges.last() else return
+  back_then = Period { since: @period.since, today: last.day, has_older: false }
+  for pattern in patterns_in(charges, back_then, false) {
+    if pattern.run.is_canceled(@period.today) { @pool.remove(pattern.run) }
+  }
 }
 
 // A fixed price picks a subscription out from other purchases.

@@ -122,6 +122,12 @@ pub spec fn Run.is_going(self, today: Int) -> Bool {
   @cycle.due_day(@newest().turn + 1) + @rhythm().grace >= today
 }
 
+pub fn Run.is_canceled(self, today: Day) -> Bool {
+  claim result == not @is_going(today)
+
+  @cycle.due(@newest().turn + 1) + @rhythm().grace < today
+}
+
 pub fn Run.skipped_turns(self) -> Int { @newest().turn - @oldest().turn + 1 - @size() }
 
 // Skips have to be rare, or a fortnightly bill would pass for a weekly one.
