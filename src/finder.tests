@@ -198,6 +198,21 @@ test "a charge every day, or every two or four weeks, isn't taken for a series" 
   }
 }
 
+test "a four-weekly bill isn't monthly when its latest charge is a day late" {
+  gym = "Gym: 2030-06-18 2030-07-16 2030-08-13 2030-09-10 2030-10-08 2030-11-06"
+  expect series_in(statement(gym), day("2030-11-08")).is_empty()
+}
+
+test "a bill that comes every 30 days isn't overdue when it has been paid" {
+  mobile = """
+    Mobile: 2026-09-17 2026-10-16 2026-11-16 2026-12-16 2027-01-15 2027-02-12 2027-03-16
+    Mobile: 2027-04-15 2027-05-14 2027-06-14 2027-07-15 2027-08-13 2027-09-10
+    """
+  [Pattern { run, .. }] =
+    find(statement(mobile), whole_history(day("2027-10-09"))) else panic("not one series")
+  expect run.newest().charge.day == day("2027-09-10")
+}
+
 // Says how far back the finder wants to read, when it has seen the days from `since` on.
 fn wanted(since: Str, lines: Str) -> Text {
   period = Period { since: day(since), today: day("2027-01-07"), has_older: true }
