@@ -170,3 +170,23 @@ test "a bill whose prices come round again is one series, and none once it's can
     }
   }
 }
+
+test "a bill every two or four weeks isn't reported, whichever of its latest charges were late" {
+  gap = each(14, 28)
+  for newest in day("2027-01-04")..day("2028-01-04") by 11 {
+    if calendar.weekday(newest) >= 5 { continue }
+    for late in 0..16 {
+      days = List.filled_by(20, i => newest - gap * i + if i < 4 { (late >> i) & 1 } else { 0 })
+      expect_bills(:monthly, [], bill("a", days, _ => 999), newest + 2)
+    }
+  }
+}
+
+test "a bill every 30 or 31 days is one monthly series that has its latest charge" {
+  gap = each(30, 31)
+  habit = each(WeekendHabit.all)
+  for newest in day("2027-01-01")..day("2028-01-01") by 3 {
+    days = List.filled_by(30, i => habit.charge_day(newest - gap * i))
+    expect_bills(:monthly, [bill("a", days, _ => 999)], [], newest + 20)
+  }
+}
