@@ -182,11 +182,18 @@ test "a bill every two or four weeks isn't reported, whichever of its latest cha
   }
 }
 
-test "a bill every 30 or 31 days is one monthly series that has its latest charge" {
-  gap = each(30, 31)
+test "a bill every 30 days is one monthly series that has its latest charges" {
   habit = each(WeekendHabit.all)
   for newest in day("2027-01-01")..day("2028-01-01") by 3 {
-    days = List.filled_by(30, i => habit.charge_day(newest - gap * i))
-    expect_bills(:monthly, [bill("a", days, _ => 999)], [], newest + 20)
+    days = List.filled_by(30, i => habit.charge_day(newest - 30 * i))
+    charges = bill("a", days, _ => 999)
+    for paging in pagings {
+      [series] = play(charges, newest + 20, paging, history_days) else panic("not one series")
+      expect series.rhythm == :monthly and not series.overdue
+
+      // Older charges may be too far from its present day of the month.
+      latest = series.evidence.first_items(6)
+      expect latest == charges[..latest.size]
+    }
   }
 }

@@ -47,6 +47,7 @@ pub fn judge(fit: Fit, is_crowded: Bool, period: Period) -> Verdict? {
   run = fit.run
   needed = charges_needed(run.rhythm(), count_doubts(run, is_crowded))
   has_enough = run.size() >= needed
+  if has_enough and fit.four_weekly is :yes { return none }
   if has_enough and not keeps_time(run) {
     if not may_yet_keep_time(run) { return none }
     return :needs_history(try run.unread_back_to(period))
@@ -55,7 +56,7 @@ pub fn judge(fit: Fit, is_crowded: Bool, period: Period) -> Verdict? {
   // Shopping has many pairs of charges a year apart, and the weakest aren't worth years of pages.
   if not has_enough and run.rhythm() is :yearly and (is_crowded or needed > 3) { return none }
 
-  is_unsettled = fit.is_next_day_in_doubt
+  is_unsettled = (fit.is_next_day_in_doubt or fit.four_weekly is :maybe)
     and run.rhythm() is :monthly
     and run.size() < charges_to_settle_next_day
   if (not has_enough or is_unsettled) and run.unread_back_to(period) is some(back_to) {

@@ -248,7 +248,11 @@ fn is_for_earlier_bill(payment: Payment, cycle: Cycle, charges: [Charge], today:
 
 // The run that suits some charges best. If another reading of the same charges is just as good
 // and has a different next date, `is_next_day_in_doubt` is set.
-pub data Fit { run: Run, is_next_day_in_doubt: Bool }
+pub data Fit { run: Run, is_next_day_in_doubt: Bool, four_weekly: FourWeekly }
+
+// Whether a monthly run is really part of a bill that comes every four weeks. It may be if its
+// charges are about that far apart, and it is if another came four weeks before them.
+pub type FourWeekly = no | maybe | yes
 
 // Cycles are taken from this many of the newest charges, as the very newest may be a stray.
 const seed_charges = 3
@@ -275,14 +279,7 @@ pub fn best_fit(rhythm: Rhythm, charges: [Charge], today: Day) -> Fit? {
     }
   }
 
-  // A week is so short that the day between two bills can gather more charges than either's own.
-  // A tie goes to the plainest habit and then the latest date, so that charges on the 30th of
-  // short months are read as the last day of each month.
-  best = try readings.min_by(run => {
-    punctual = if rhythm is :weekly { run.count_on_the_day() } else { 0 }
-    (-punctual, -run.size(), run.total_days_off(), Int(run.habit), -run.next_day())
-  })
-
+  best = try readings.min_by(run => run.rank(charges))
   days_off = best.total_days_off()
   is_next_day_in_doubt = readings.any(other => {
     other.next_day() != best.next_day()
@@ -290,5 +287,43 @@ pub fn best_fit(rhythm: Rhythm, charges: [Charge], today: Day) -> Fit? {
       and other.total_days_off() == days_off
   })
 
-  Fit { run: best, is_next_day_in_doubt }
+  Fit { run: best, is_next_day_in_doubt, four_weekly: best.as_four_weekly(charges) }
+}
+
+// Lower is better. A tie goes to the plainest habit and then the latest date, so that charges on
+// the 30th of short months are read as the last day of each month.
+fn Run.rank(self, charges: [Charge]) -> (Int, Int, Int, Int, Int) {
+  before_size = match @rhythm() {
+    // A week is so short that the day between two bills can gather more charges than either's own.
+    :weekly => @count_on_the_day()
+    // A bill every 30 days slowly leaves its day, so its longest run may have ended a month ago.
+    :monthly => if @has_latest(charges) { 1 } else { 0 }
+    :yearly => 0
+  }
+
+  (-before_size, -@size(), @total_days_off(), Int(@habit), -@next_day())
+}
+
+// This many charges of a bill that drifts still fit one day of the month.
+const latest_charges = 6
+
+fn Run.has_latest(self, charges: [Charge]) -> Bool {
+  @payments.get(latest_charges - 1) is some(payment)
+    and charges.get(charges.size - latest_charges) == payment.charge
+}
+
+fn Run.as_four_weekly(self, charges: [Charge]) -> FourWeekly {
+  proved require in_date_order(charges)
+
+  if @rhythm() is not :monthly { return :no }
+  Payment { turn: month, charge: newest } = @newest()
+  weeks = Cycle.weekly(calendar.weekday(newest.day))
+  week = weeks.turn_at(newest.day)
+  for payment in @payments {
+    window = weeks.window(week - 4 * (month - payment.turn))
+    if not (window.first <= payment.charge.day <= window.last) { return :no }
+  }
+
+  before_oldest = weeks.window(week - 4 * (month - @oldest().turn + 1))
+  if within(charges, before_oldest).is_empty() { :maybe } else { :yes }
 }
