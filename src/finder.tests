@@ -112,6 +112,15 @@ test "a charge that's taken twice by mistake is left out" {
     == ["3 monthly at 999, next 2027-01-15"]
 }
 
+test "three purchases since a subscription's last charge don't hide it" {
+  var charges = statement("Apple: 2026-12-22 2026-12-28 2027-01-04")
+  for on in 0..24 {
+    add(edit charges, "Apple", Cycle.monthly(15).due(2025 * 12 + on), 999)
+  }
+
+  expect series_in(charges) == ["24 monthly at 999, next 2027-01-15"]
+}
+
 const shopping = """
   Amazon: 2026-09-02=2310 2026-09-14=1420 2026-09-27=799 2026-10-06=5600 2026-10-13=1650
   Amazon: 2026-10-29=349 2026-11-12=1275 2026-11-26=8999 2026-12-09=1599 2026-12-16=1380
