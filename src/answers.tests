@@ -197,3 +197,16 @@ test "a bill every 30 days is one monthly series that has its latest charges" {
     }
   }
 }
+
+test "a long series is found among a few strays, whichever months they're in" {
+  varies = each(false, true)
+  today = day("2027-01-10")
+  days = charge_days(:monthly, 15, today, 36)
+  for count in 1..=8 {
+    for after in 0..6 {
+      strays = bill("other", List.filled_by(count, i => days[after] + 8 + 2 * i), _ => 999)
+      going = bill("a", days, later => if varies { 5000 + later } else { 999 })
+      expect_bills(:monthly, [going], strays, today, [Paging { first_days: history_days }])
+    }
+  }
+}
