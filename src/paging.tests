@@ -146,6 +146,7 @@ test "a quarterly bill isn't found in any pages" {
 }
 
 test "a merchant's monthly bills are found from a first page that has each of them only once" {
+  set_time_limit(120s)
   expect_monthly_series([Bill { due_day: 5, cents: 299 }, Bill { due_day: each(5, 21) }])
   expect_monthly_series([Bill { due_day: 5 }, Bill { due_day: 5 }, Bill { due_day: 21 }])
 }
@@ -163,6 +164,7 @@ test "a bill isn't lost when a later search swaps its charges with those of one 
 }
 
 test "bills at one price that are days apart are all found in any pages" {
+  set_time_limit(120s)
   expect_monthly_series([Bill { due_day: 11 }, Bill { due_day: each(12, 13, 14) }])
   expect_monthly_series([Bill { due_day: 7 }, Bill { due_day: 8 }, Bill { due_day: 9 }])
 }

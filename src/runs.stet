@@ -254,15 +254,16 @@ pub data Fit { run: Run, is_next_day_in_doubt: Bool, four_weekly: FourWeekly }
 // charges are about that far apart, and it is if another came four weeks before them.
 pub type FourWeekly = no | maybe | yes
 
-// Cycles are taken from this many of the newest charges, as the very newest may be a stray.
-const seed_charges = 3
+// Cycles are taken from the newest charges, and from enough of them to get past a series' strays,
+// which are about a fifth of all. The upper limit keeps a shop's thousands of charges quick.
+fn seeds(charges: [Charge]) -> [Charge] { charges.last_items(min(3 + charges.size / 5, 16)) }
 
 pub fn best_fit(rhythm: Rhythm, charges: [Charge], today: Day) -> Fit? {
   proved require in_date_order(charges)
   claim if result is some(fit) { fit.run.is_among(charges) }
   claim if result is some(fit) { fit.run.rhythm() == rhythm and fit.run.is_going(today) }
 
-  cycles = charges.last_items(seed_charges).flat_map(seed => calendar.cycles_near(rhythm, seed.day))
+  cycles = seeds(charges).flat_map(seed => calendar.cycles_near(rhythm, seed.day))
   var readings = List<Run>()
   for cycle in Set.of(cycles).keys() {
     invariant every run in readings {
