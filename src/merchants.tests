@@ -27,6 +27,16 @@ test "names that only look alike stay apart" {
   expect group_count(["1001", "1002", "***", " "]) == 4
 }
 
+test "a reference or a month doesn't part a merchant's charges, wherever it is" {
+  names: List<Str> = each<List<Str>>(
+    ["Hulu XK4821", "Hulu QM9932", "Hulu BD1102"],
+    ["OCTOBER RENT", "NOVEMBER RENT", "DECEMBER RENT"],
+    ["4412 15OCT26 NETFLIX.COM", "4412 16NOV26 NETFLIX.COM", "4412 15DEC26 NETFLIX.COM"],
+    ["POS PAYPAL *SPOTIFY", "SPOTIFY"],
+  )
+  expect group_count(names) == 1
+}
+
 test "any names are grouped the same way in either order" (merchants: List<Text>) {
   names = merchants.map(merchant => plain_name(merchant))
   groups = group(names)
