@@ -37,6 +37,18 @@ test "a reference or a month doesn't part a merchant's charges, wherever it is" 
   expect group_count(names) == 1
 }
 
+test "what a bank adds before and after a name never changes it" {
+  name = each("Hulu", "Oak Lettings", "1Password", "O2 Mobile", "1and1 Internet", "123Reg Hosting")
+  anywhere = ["", "POS", "4412", "OCT", "December 2026", "15DEC", "15DEC26", "12/15", "K9L8M7"]
+  for first in anywhere {
+    for second in anywhere[..] + ["PAYPAL *", "SQ*"] {
+      for last in anywhere[..] + ["XK4821", "PAB123", "#0042", "Q4", "REF A1"] {
+        expect plain_name("{first} {second} {name} {last}") == name.lower_ascii()
+      }
+    }
+  }
+}
+
 test "any names are grouped the same way in either order" (merchants: List<Text>) {
   names = merchants.map(merchant => plain_name(merchant))
   groups = group(names)
