@@ -13,7 +13,7 @@ const filler: Set<Text> = word_set("""
   pos ach dd sepa direct debit card checkcard purchase payment pmt recurring autopay ref
   """)
 
-// These change with each bill, as in "RENT JAN", but may also begin a name.
+// These change with each bill, as in "RENT JAN" or "JAN RENT".
 const months: Set<Text> = word_set("""
   jan feb mar apr may jun jul aug sep sept oct nov dec
   january february march april june july august september october november december
@@ -35,7 +35,7 @@ fn word_set(words: Str) -> Set<Text> { Set.of(words.words().map(word => "{word}"
 pub fn plain_name(merchant: Str) -> Text {
   folded = text_search.fold(merchant).replace("'", "").replace("’", "")
   (before_star, after_star) = folded.cut('*')
-  if after_star is some(rest) and processors.has(before_star.trim()) {
+  if after_star is some(rest) and processors.has(identifying_words(before_star).join(" ")) {
     words = identifying_words(rest)
     if not words.is_empty() { return words.join(" ") }
   }
@@ -45,18 +45,36 @@ pub fn plain_name(merchant: Str) -> Text {
 }
 
 fn identifying_words(name: Str) -> List<Str> {
-  var kept = List<Str>()
-  for whole in unicode.split_where(name, c => not unicode.is_letter(c) and not c.is_digit()) {
-    word = without_reference(whole)
-    if word.bytes.all(byte => byte.is_digit()) or filler.has(word) { continue }
+  words = unicode
+    .split_where(name, c => not unicode.is_letter(c) and not c.is_digit())
+    .filter(word => count_digits(word) < word.size and not filler.has(without_reference(word)))
 
-    // A first word may have digits, as "1password" does. A later one that has any is a reference.
-    is_reference = word.bytes.any(byte => byte.is_digit()) or months.has(word)
-    if kept.is_empty() or not is_reference { kept.push(word) }
+  // A merchant whose whole name is a month or a code keeps it.
+  start = words.find_where(word => not is_date_or_code(without_reference(word))) else 0
+  var kept = List<Str>()
+  for word in words[start..] {
+    if kept.is_empty() or not is_later_reference(word) { kept.push(without_reference(word)) }
   }
 
   kept
 }
+
+// A name may begin with a word that has digits, as "1password" does, but not with "15dec" or
+// "k9l8m7".
+fn is_date_or_code(word: Str) -> Bool {
+  numbers = unicode.split_where(word, c => not c.is_digit()).count(part => not part.is_empty())
+  months.has(unicode.split_where(word, c => c.is_digit()).join(""))
+    or (numbers >= 2 and count_digits(word) >= 3)
+}
+
+// After the first word, any with digits is a reference, as "xk4821" is, unless a number was just
+// joined to a longer word, as in "water4821".
+fn is_later_reference(word: Str) -> Bool {
+  stem = without_reference(word)
+  months.has(stem) or count_digits(stem) > 0 or (stem != word and stem.size <= 3)
+}
+
+fn count_digits(word: Str) -> Int { word.bytes.count(byte => byte.is_digit()) }
 
 // Drops a number of three or more digits that's joined to the end of a word.
 fn without_reference(word: Str) -> Str {

@@ -4,7 +4,9 @@ expect plain_name("AMZN Mktp US*2K4LO1") == "amzn mktp"
 expect plain_name("1Password") == "1password"
 expect plain_name("O2 UK") == "o2"
 expect plain_name("PAYPAL *12345") == "paypal"
-expect plain_name("May Street Rent MAY 2026") == "may street rent"
+expect plain_name("May Street Rent MAY 2026") == "street rent"
+expect plain_name("August 1234") == "august"
+expect plain_name("City Water4821") == "city water"
 expect plain_name("東京ガス 1月分") == "東京ガス"
 expect plain_name("0042-17") == "0042-17"
 
