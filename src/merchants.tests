@@ -29,6 +29,16 @@ test "names that only look alike stay apart" {
   expect group_count(["1001", "1002", "***", " "]) == 4
 }
 
+test "payees stay apart after a long opening that they share" {
+  payees = ["ALICE SMITH", "BOB JONES", "CITY GYM"]
+  names = payees.map(payee => "ONLINE BANKING TRANSFER TO {payee}")
+  expect group_count(names.map(name => name[..])) == 3
+}
+
+test "a name joins every name that it begins with" {
+  expect group_count(["Pure", "Pure Gym Leeds", "PUREGYM"]) == 1
+}
+
 test "a reference or a month doesn't part a merchant's charges, wherever it is" {
   names: List<Str> = each<List<Str>>(
     ["Hulu XK4821", "Hulu QM9932", "Hulu BD1102"],
