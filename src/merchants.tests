@@ -67,3 +67,52 @@ test "any names are grouped the same way in either order" (merchants: List<Text>
   expect names.all(name => groups.has(name))
   expect groups == group(names.reversed())
 }
+
+// NOTES.md's rule, for one pair of plain names.
+fn are_similar(a: Str, b: Str) -> Bool {
+  begins_with(a, b) or begins_with(b, a) or with_typos(a).any(each => with_typos(b).has(each))
+}
+
+fn begins_with(name: Str, start: Str) -> Bool {
+  letters = start.replace(" ", "")
+  words = name.words().list()
+  (letters.size >= 10 and words.join("").starts_with(letters))
+    or List.filled_by(words.size, last => words[..last + 1].join("")).has(letters)
+}
+
+fn with_typos(name: Str) -> List<Text> {
+  letters = name.replace(" ", "")
+  dropped = List.filled_by(min(letters.size, 24), at => letters[..at] + letters[at + 1..])
+  (dropped + [letters]).filter(each => each.size >= 6)
+}
+
+fn expect_groups_by_rule(names: [Text]) {
+  var model = List.filled_by(names.size, i => i)
+  for i, a in names {
+    for j, b in names {
+      (kept, joined) = (model[i], model[j])
+      if are_similar(a, b) {
+        model = model.map(each => if each == joined { kept } else { each })
+      }
+    }
+  }
+
+  groups = group(names)
+  for i, a in names {
+    for j, b in names { expect (groups[a] == groups[b]) == (model[i] == model[j]) }
+  }
+}
+
+test "names are grouped just if a chain of similar names joins them" {
+  opening = each("", "to ", "online banking to ", "online banking transfer to ")
+  endings = [
+    "pure", "pur e", "pure gym", "puregym", "puregem", "pure gym leeds", "puregym le", "purely",
+    "p ure gym york", "city", "city gym", "city water", "city waterworks", "citywaterw",
+  ]
+  names = endings.map(ending => "{opening}{ending}") + ["onlne banking transfer to city"]
+  for k, c in names {
+    for j, b in names[..k] {
+      for a in names[..j] { expect_groups_by_rule([a, b, c]) }
+    }
+  }
+}
