@@ -2,6 +2,7 @@
 import graph
 import text_search
 import unicode
+import xxh
 
 // Payment services that put their own name first, as in "PAYPAL *SPOTIFY".
 const processors: Set<Text> =
@@ -19,8 +20,8 @@ const months: Set<Text> = word_set("""
   january february march april june july august september october november december
   """)
 
-// Names are compared by this many letters, since banks cut long ones short anyway.
-const max_letters = 24
+// A typo is only looked for in this many letters, since each place for one takes memory.
+const max_typo_letters = 24
 
 // A name this long can be taken for a longer one that was cut off in the middle of a word.
 const min_cut_off_letters = 10
@@ -87,16 +88,14 @@ fn without_reference(word: Str) -> Str {
 pub fn group(names: [Text]) -> Map<Text, Int> {
   claim every name in names { result.has(name) }
 
-  // Short names go first, so that "netflix" is there for "netflix los gatos" to find.
-  ordered = Set.of(names).keys().sorted_by(name => (name.size, name[..]))
+  // In this order, a name comes after all those that it begins with.
+  ordered = Set.of(names).keys().sorted_by(name => (letters_of(name), name[..]))
   var groups = graph.UnionFind.new()
-  var by_letters = Map<Text, Size>(), by_misspelling = Map<Text, Size>()
-  for number, name in ordered {
-    if find_beginning(name, by_letters) is some(shorter) { _ = groups.union(number, shorter) }
+  join_beginnings(ordered, edit groups)
 
-    letters = name.replace(" ", "").first_chars(max_letters)
-    _ = by_letters.get_or_insert(letters, number)
-    for variant in misspellings(letters) {
+  var by_misspelling = Map<u64, Size>()
+  for number, name in ordered {
+    for variant in misspellings(letters_of(name)) {
       _ = groups.union(number, by_misspelling.get_or_insert(variant, number))
     }
   }
@@ -111,31 +110,47 @@ pub fn group(names: [Text]) -> Map<Text, Int> {
   numbers
 }
 
-// Finds a name that `name` begins with.
-fn find_beginning(name: Str, by_letters: Map<Text, Size>) -> Size? {
-  var letters = "", count = 0
-  for word in name.words() {
-    for c in word.chars {
-      if count == max_letters { return none }
-      letters.push_char(c)
-      count += 1
-      if count >= min_cut_off_letters and by_letters.get(letters) is some(found) { return found }
+fn letters_of(name: Str) -> Text { name.replace(" ", "") }
+
+// Joins each name to those that it begins with, in whole words or in enough letters.
+fn join_beginnings(ordered: [Text], edit groups: graph.UnionFind) {
+  // The letters and numbers of the names that the latest one begins with, shortest first.
+  var beginnings = List<(Text, Size)>()
+  for number, name in ordered {
+    letters = letters_of(name)
+    while beginnings.last() is some((start, _)) and not letters.starts_with(start) {
+      _ = beginnings.pop()
     }
 
-    if by_letters.get(letters) is some(found) { return found }
-  }
+    too_short = letters.first_chars(min_cut_off_letters - 1).size
+    for (start, other) in beginnings {
+      if start.size > too_short or ends_a_word(name, start.size) { _ = groups.union(number, other) }
+    }
 
-  none
+    if beginnings.last()?.0 != letters { beginnings.push((letters, number)) }
+  }
 }
 
-// Two names share one of these if a letter was added, dropped, changed or swapped with the next.
-fn misspellings(letters: Str) -> List<Text> {
+// Whether one of the name's words ends after this many bytes, not counting spaces.
+fn ends_a_word(name: Str, size: Int) -> Bool {
+  var end = 0
+  for word in name.split(' ') {
+    end += word.size
+    if end >= size { break }
+  }
+
+  size > 0 and end == size
+}
+
+// Two names share one of these hashes if a letter was added, dropped, changed or swapped with the
+// next.
+fn misspellings(letters: Str) -> List<u64> {
   count = letters.char_count()
-  var variants = List<Text>()
-  if count >= min_misspelled_letters { variants.push(letters) }
+  var variants = List<u64>()
+  if count >= min_misspelled_letters { variants.push(xxh.xxh64(letters)) }
   if count > min_misspelled_letters {
-    for (at, c) in unicode.char_indices(letters) {
-      variants.push("{letters[..at]}{letters[at + c.utf8_size()..]}")
+    for (at, c) in unicode.char_indices(letters.first_chars(max_typo_letters)) {
+      variants.push(xxh.xxh64("{letters[..at]}{letters[at + c.utf8_size()..]}"))
     }
   }
 
