@@ -17,8 +17,15 @@ pub const options: listener.Options = listener.Options {
 const never_woken = tasks.Notify.new()
 
 pub fn handle_connection(edit connection: listener.Connection) {
+  // Whatever became of a line, its time is given back before any deadline is looked at again.
+  claim before wait_for_request {
+    Switchboard.postpone_deadlines.calls.size == protocol.parse_request.calls.size
+  }
+
   var switchboard = Switchboard.new()
   loop {
+    invariant Switchboard.postpone_deadlines.calls.size == protocol.parse_request.calls.size
+
     wait_for_request(edit connection, edit switchboard)
     line = connection.read_line(max_line_size)
     started = Clock.monotonic()
