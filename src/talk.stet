@@ -29,14 +29,13 @@ pub fn handle_connection(edit connection: listener.Connection) {
     wait_for_request(edit connection, edit switchboard)
     line = connection.read_line(max_line_size)
     started = Clock.monotonic()
-    request = protocol.parse_request(line) catch Error(error) {
+    replies = switchboard.handle(protocol.parse_request(line), started) catch Error(error) {
       // A line that names no call closes the connection, since it may be some other protocol.
       call = error.call else return send(edit connection, [:error(error)])
-      send(edit connection, [switchboard.end(call, error.code, error.message)])
-      continue
+      [switchboard.end(call, error.code, error.message)]
     }
 
-    send(edit connection, switchboard.handle(request, started))
+    send(edit connection, replies)
     _ = tasks.yield_now()  // so that a long queue of requests doesn't hold up other connections
 
     // A page may have been waiting behind this request, and mustn't be late because of it.
