@@ -141,9 +141,18 @@ pub fn Run.total_days_off(self) -> Int { @payments.sum(payment => @days_off(paym
 
 pub fn Run.count_on_the_day(self) -> Int { @payments.count(payment => @days_off(payment) == 0) }
 
+// A run of this many charges never asks for more.
+spec fn settled_size(rhythm: Rhythm) -> Int {
+  match rhythm {
+    :weekly => 26
+    :monthly => 12
+    :yearly => 3
+  }
+}
+
 // If the run may go on into pages that haven't been read, returns how far back to read to find out.
 pub fn Run.unread_back_to(self, period: Period) -> Day? {
-  proved require @is_going(period.today) and @size() < if @rhythm() is :yearly { 3 } else { 26 }
+  proved require @is_going(period.today) and @size() < settled_size(@rhythm())
   claim if result is some(day) { period.may_ask_for(day) }
 
   if not period.has_older { return none }
