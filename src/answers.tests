@@ -132,6 +132,15 @@ test "two weekly bills are found on any two weekdays, from any day" {
   }
 }
 
+test "neighboring weekly bills are told apart on the day that their price rises" {
+  today = day("2027-01-04")
+  bills = [
+    changing("a", charge_days(:weekly, 1, today, 15), (999, 1099), 1),
+    changing("b", charge_days(:weekly, 2, today, 16), (999, 1099), 0),
+  ]
+  expect_bills(:weekly, bills, [], today, are_alike: true)
+}
+
 test "a weekly bill is found from any first page, whichever of its latest charges were late" {
   set_time_limit(120s)
   today = day("2027-01-08")
