@@ -183,10 +183,11 @@ fn Search.keep(edit self, take pattern: Pattern) {
   @patterns.push(pattern)
 }
 
-// It's better to have more likely payments in series, and then to have fewer series.
-fn Search.merit(self) -> (Int, Int) {
+// It's better to have more likely payments in series, then fewer series, then truer dates.
+fn Search.merit(self) -> (Int, Int, Int) {
   series = @patterns.filter(pattern => pattern.verdict is :series)
-  (series.sum(each => evidence.count_likely_payments(each.run)), -series.size)
+  payments = series.sum(each => evidence.count_likely_payments(each.run))
+  (payments, -series.size, -series.sum(each => each.run.total_days_off()))
 }
 
 fn Search.finish(edit self, merchant: [NamedCharge]) {

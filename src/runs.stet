@@ -236,7 +236,7 @@ fn follow(cycle: Cycle, charges: [Charge], today: Day) -> Run? {
   none
 }
 
-// A charge that looks early is another bill's, if one like it also came before the last payment and
+// A charge that looks early is another bill's, if the last payment had a twin just before it and
 // this turn's own may still come.
 fn is_for_earlier_bill(payment: Payment, cycle: Cycle, charges: [Charge], today: Day) -> Bool {
   proved require in_date_order(charges)
@@ -252,7 +252,7 @@ fn is_for_earlier_bill(payment: Payment, cycle: Cycle, charges: [Charge], today:
     last: previous.charge.day - 1,
   }
 
-  within(charges, before_that).any(other => other.cents == charge.cents)
+  within(charges, before_that).any(other => other.cents == previous.charge.cents)
 }
 
 // The run that suits some charges best. If another reading of the same charges is just as good
