@@ -152,6 +152,7 @@ fn merchant_patterns(merchant: [NamedCharge], period: Period) -> List<Pattern> {
 
   var search = Search { period, pool: Pool.new(merchant.map(named => named.charge)) }
   if only_pattern(search.pool.charges(), period) is some(pattern) { search.keep(pattern) }
+  if search.pool.charges().is_empty() { return search.patterns }
 
   // Prices tell bills apart from shopping, but may also cut up bills whose dates alone are plain.
   var dates_first = copy search
@@ -208,8 +209,13 @@ fn Search.set_aside_canceled(edit self) {
   claim @pool.all == old @pool.all and @period == old @period
 
   charges = @pool.charges()
-  last = charges.last() else return
-  back_then = Period { since: @period.since, today: last.day, has_older: false }
+  if charges.size < 3 { return }  // too few to have been a weekly or monthly series
+  back_then = Period {
+    since: @period.since,
+    today: charges[charges.size - 1].day,
+    has_older: false,
+  }
+
   for pattern in patterns_in(charges, back_then, false) {
     if pattern.run.is_canceled(@period.today) { @pool.remove(pattern.run) }
   }
