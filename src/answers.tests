@@ -132,13 +132,18 @@ test "two weekly bills are found on any two weekdays, from any day" {
   }
 }
 
-test "neighboring weekly bills are told apart on the day that their price rises" {
-  today = day("2027-01-04")
-  bills = [
-    changing("a", charge_days(:weekly, 1, today, 15), (999, 1099), 1),
-    changing("b", charge_days(:weekly, 2, today, 16), (999, 1099), 0),
-  ]
-  expect_bills(:weekly, bills, [], today, are_alike: true)
+test "neighboring weekly bills are told apart as their price rises" {
+  (one_day, other_day) = each((1, 2), (4, 5), (5, 1))
+  for today in day("2027-01-04")..day("2027-01-11") {
+    for raised in 0..6 {
+      (one_raised, other_raised) = ((raised + 1) / 2, raised / 2)
+      bills = [
+        changing("a", charge_days(:weekly, one_day, today, 15), (999, 1099), one_raised),
+        changing("b", charge_days(:weekly, other_day, today, 16), (999, 1099), other_raised),
+      ]
+      expect_bills(:weekly, bills, [], today, are_alike: true)
+    }
+  }
 }
 
 test "a weekly bill is found from any first page, whichever of its latest charges were late" {
