@@ -182,8 +182,7 @@ pub fn within(charges: [Charge], window: Window) -> [Charge] {
   rest[..rest.partition_point(charge => charge.day <= window.last)]
 }
 
-// Adds older payments for as long as the cycle holds. Where a turn has several charges, it takes
-// the one that's nearest in price, so that two bills from one merchant stay apart.
+// Adds older payments for as long as the cycle holds.
 pub fn Run.extend_back(edit self, charges: [Charge]) {
   proved require in_date_order(charges)
   claim every payment in @payments { (old @payments).has(payment) or charges.has(payment.charge) }
@@ -201,6 +200,8 @@ pub fn Run.extend_back(edit self, charges: [Charge]) {
   }
 }
 
+// Where a turn has several charges, it takes the one that's nearest in price, so that two bills
+// from one merchant stay apart.
 fn payment_for(cycle: Cycle, turn: Int, charges: [Charge], price: Int?) -> Payment? {
   proved require in_date_order(charges)
   claim if result is some(payment) { charges.has(payment.charge) }
@@ -208,7 +209,9 @@ fn payment_for(cycle: Cycle, turn: Int, charges: [Charge], price: Int?) -> Payme
 
   due = cycle.due(turn)
   charge = try within(charges, cycle.window(turn)).min_by(charge => {
-    ((charge.cents - (price else charge.cents)).abs(), (charge.day - due).abs())
+    // The days next to a weekly bill's may well be another's, so there the day counts for more.
+    is_off_weekday = cycle is :weekly(_) and charge.day != due
+    (is_off_weekday, (charge.cents - (price else charge.cents)).abs(), (charge.day - due).abs())
   })
 
   Payment { turn, charge }
@@ -236,7 +239,7 @@ fn follow(cycle: Cycle, charges: [Charge], today: Day) -> Run? {
   none
 }
 
-// A charge that looks early is another bill's, if the last payment had a twin just before it and
+// A charge that looks early is another bill's, if one also came just before the last payment and
 // this turn's own may still come.
 fn is_for_earlier_bill(payment: Payment, cycle: Cycle, charges: [Charge], today: Day) -> Bool {
   proved require in_date_order(charges)
@@ -252,7 +255,7 @@ fn is_for_earlier_bill(payment: Payment, cycle: Cycle, charges: [Charge], today:
     last: previous.charge.day - 1,
   }
 
-  within(charges, before_that).any(other => other.cents == previous.charge.cents)
+  not within(charges, before_that).is_empty()
 }
 
 // The run that suits some charges best. If another reading of the same charges is just as good
