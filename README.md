@@ -75,7 +75,8 @@ Proved, for any requests on a connection:
 - A series' names are all in one group of merchants. Which names are grouped is only tested.
 - The next date is after the last charge, and within the allowed working days of the next due date.
 - A bill for the end of the month falls due on the last day of every month. A charge that a weekend
-  moves to Friday or Monday is still within the days that count for its due date.
+  moves to Friday or Monday is still within the days that count for its due date. Both are about
+  the calendar. Recognizing such a bill from its charges is only tested.
 - Each `open` or `page` gets exactly one `need_page`, `done` or `error`, after any series.
   `need_page` is sent just when the search returns an undecided pattern. It's only sent if `more` is
   true, only for days that haven't been sent, and never for more than 1,140 days before `today`.
@@ -86,26 +87,31 @@ Proved, for any requests on a connection:
   `search_failed`, which a proof can't rule out.
 - A call's deadline is a minute after its last request. A timeout ends just the calls whose deadline
   has come, tells each of them once, and leaves the rest as they were.
+- The deadlines are postponed once for each line, even a refused one, before they're looked at
+  again. That it's by the time that the line took is only tested.
 
-The proofs start from a request that has been read, and stop at the replies before they're written.
-They don't say that the search finds anything, or that it never panics. A panic in it is checked for
-on every call, as are its time and memory, and ends that call with `search_failed`.
+The other proofs start from a request that has been read, and stop at the replies before they're
+written. They don't say that the search finds anything, or that it never panics. A panic in it is
+checked for on every call, as are its time and memory, and ends that call with `search_failed`.
 
 Only tested:
 - That the right series are found and the right patterns ask for pages: grouping names, following a
-  bill through February, weekends and price changes, its exact next date, and `overdue`. Monthly
-  bills are tried from every month of 30 years, and month-end ones in pages through each February.
+  bill through February, weekends and price changes, its exact next date, `overdue`, and leaving
+  out canceled bills. Monthly bills are tried from every month of 30 years, and month-end ones in
+  pages through each February. src/answers.tests makes histories from known bills and expects just
+  those back, and the grouping of names is compared with a plain model of its rule.
 - That the same bills are found however a history is paged, within the limits that NOTES.md gives.
   That includes not losing a bill whose charges a later search mixes up with a sent series'.
 - That no reply or refusal depends on another call's history, apart from whether it's `busy`.
 - Reading and writing the JSON, keeping connections apart, enforcing the limits, `search_failed`,
-  when deadlines are looked at and postponed, and shutdown.
+  that deadlines are looked at on time, and shutdown.
 
-slow/long_searches.stet takes over a minute, so run it by hand, as its top says. It shows searches
-running out of time on the built program, while another call's page waits and is still accepted.
+The scripts in slow/ take over a minute each, so run them by hand, as their tops say. They keep the
+built program busy, with searches that run out of time or with lines that it refuses, while another
+call's page waits and is still accepted.
 
 Finding series is a judgment, and can be wrong. In tests with made-up customers who shop at random,
-every real bill is found, and about one customer in eight also gets a series that's coincidence.
+every real bill is found, and about one customer in six also gets a series that's coincidence.
 
 ## The code
 
