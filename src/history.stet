@@ -89,6 +89,7 @@ pub fn History.add_page(edit self, since: BankDate, page: [Transaction]) fails B
 
   var page_ids = Set<Text>()
   for at, transaction in page {
+    // The transactions so far would make a good page by themselves.
     invariant @is_next_page(since, page[..at])
     invariant every id: Text {
       page_ids.has(id) == any each in page[..at] { each.id == id }

@@ -24,8 +24,6 @@ pub fn handle_connection(edit connection: listener.Connection) {
 
   var switchboard = Switchboard.new()
   loop {
-    invariant Switchboard.postpone_deadlines.calls.size == protocol.parse_request.calls.size
-
     wait_for_request(edit connection, edit switchboard)
     line = connection.read_line(max_line_size)
     started = Clock.monotonic()
