@@ -42,6 +42,9 @@ last on that connection. Unknown fields are ignored.
 A transaction has an `id` that's unique in its history, a `date`, a `merchant` and `cents`, which is
 positive for money paid out. A page's transactions may be in any order.
 
+**Open with at least 90 days, or with 26 months to get the yearly bills.** A shorter first page may
+miss bills, since the server only asks for more when it sees a pattern.
+
 | The server sends | Fields | Meaning |
 |-|-|-|
 | `series` | `merchant`, `rhythm`, `cents`, `next_date`, `overdue`, `evidence` | A series, which is final. `rhythm` is `weekly`, `monthly` or `yearly`. `evidence` is newest first, and `merchant` and `cents` are the newest charge's. `overdue` means that the charge for `next_date` should have come by now |
