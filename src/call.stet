@@ -197,6 +197,7 @@ fn describe(call: CallNumber, history: History, run: Run) -> Series {
   claim if history.is_paid_to_one_merchant(run) { history.is_one_merchant(result.evidence) }
   claim result.is_borne_out()
   claim result.call == call and lists(result.evidence, run, history)
+  claim result.overdue == run.has_missed_next_turn(history.today.day_number())
 
   evidence = run.payments.map(payment => history.transactions[payment.charge.position])
   series = Series {

@@ -1,19 +1,12 @@
 import time
 import ./calendar { Cycle, WeekendHabit }
 import ./samples { charged_in, day }
+import ./website
 
-// Each line has a merchant and then its charges, as in "Gym: 2026-11-02 2026-12-02=3200". A charge
-// with no price has that of the one before it, or 999.
 fn statement(lines: Str) -> List<NamedCharge> {
   var charges = List<NamedCharge>()
-  for line in lines.lines() {
-    (merchant, entries) = line.cut(':')
-    var cents = 999
-    for entry in (entries else panic("no colon")).words() {
-      (date, price) = entry.cut('=')
-      if price is some(text) { cents = text.to_int() else panic("that isn't a price") }
-      add(edit charges, merchant, day(date), cents)
-    }
+  for each in website.statement(lines) {
+    add(edit charges, each.merchant, each.date.day_number(), each.cents)
   }
 
   charges

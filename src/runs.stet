@@ -115,11 +115,21 @@ pub fn Run.next_day(self) -> Day {
   day
 }
 
-pub fn Run.is_overdue(self, today: Day) -> Bool { @cycle.window(@newest().turn + 1).last < today }
+pub fn Run.is_overdue(self, today: Day) -> Bool {
+  claim result == @has_missed_next_turn(today)
 
-// It hasn't gone unpaid for so long that it's taken to be canceled.
+  @cycle.window(@newest().turn + 1).last < today
+}
+
+// Its next due date has passed, and a charge today would be too late for it.
+pub spec fn Run.has_missed_next_turn(self, today: Int) -> Bool {
+  @cycle.due_day(@newest().turn + 1) < today and not @cycle.allows(@newest().turn + 1, today)
+}
+
+// It hasn't gone unpaid for so long that it's taken to be canceled. The days are written out, so
+// that a slip in `Rhythm.grace` can't change the claims too.
 pub spec fn Run.is_going(self, today: Int) -> Bool {
-  @cycle.due_day(@newest().turn + 1) + @rhythm().grace >= today
+  today - @cycle.due_day(@newest().turn + 1) <= if @cycle is :weekly(_) { 10 } else { 35 }
 }
 
 pub fn Run.is_canceled(self, today: Day) -> Bool {

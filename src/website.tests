@@ -2,6 +2,7 @@
 import ./calendar
 import ./call { Call }
 import ./protocol { Page, Series, Transaction }
+import ./samples { day }
 
 // How many days the first page has, and each later one. With no `later_days`, a page reaches back
 // just as far as was asked.
@@ -70,4 +71,21 @@ fn keeps_its_rhythm(series: Series) -> Bool {
 pub fn add(edit history: List<Transaction>, tag: Str, on: Int, merchant: Str, cents: Int) {
   id = "{tag}/{history.size}"
   history.push(Transaction { id, date: calendar.date_of(on), merchant, cents })
+}
+
+// Each line has a merchant and then its charges, as in "Gym: 2026-11-02 2026-12-02=3200". A charge
+// with no price has that of the one before it, or 999.
+pub fn statement(lines: Str) -> List<Transaction> {
+  var history = List<Transaction>()
+  for line in lines.lines() {
+    (merchant, entries) = line.cut(':')
+    var cents = 999
+    for entry in (entries else panic("no colon")).words() {
+      (date, price) = entry.cut('=')
+      if price is some(text) { cents = text.to_int() else panic("that isn't a price") }
+      add(edit history, "line", day(date), merchant, cents)
+    }
+  }
+
+  history
 }
