@@ -32,3 +32,13 @@ test "an unpaid yearly bill is overdue after its allowed days, and is listed for
   expect answer(each("2026-11-20", "2026-12-17"), cover) == ["2 yearly, next 2026-11-12, overdue"]
   expect answer("2026-12-19", cover).is_empty()
 }
+
+test "a subscription isn't overdue when PayPal's name comes before its own, with no star" {
+  expect answer(
+    "2027-01-07",
+    """
+      Spotify: 2026-08-17=1199 2026-09-15 2026-10-15 2026-11-16
+      PAYPAL SPOTIFY: 2026-12-15=1199
+      """,
+  ) == ["5 monthly, next 2027-01-15"]
+}
