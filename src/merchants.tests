@@ -53,12 +53,18 @@ test "what a bank adds before and after a name never changes it" {
   name = each("Hulu", "Oak Lettings", "1Password", "O2 Mobile", "1and1 Internet", "123Reg Hosting")
   anywhere = ["", "POS", "4412", "OCT", "December 2026", "15DEC", "15DEC26", "12/15", "K9L8M7"]
   for first in anywhere {
-    for second in anywhere[..] + ["PAYPAL *", "SQ*"] {
+    for second in anywhere[..] + ["PAYPAL *", "PAYPAL", "PayPal:", "SQ*"] {
       for last in anywhere[..] + ["XK4821", "PAB123", "#0042", "Q4", "REF A1"] {
         expect plain_name("{first} {second} {name} {last}") == name.lower_ascii()
       }
     }
   }
+}
+
+test "PayPal is the merchant if no name follows it, and the other services need their star" {
+  reference = each("", "POS", "4412", "OCT", "15DEC26", "K9L8M7", "XK4821", "#0042")
+  expect plain_name("PAYPAL {reference}") == "paypal"
+  expect plain_name("SP Energy {reference}") == "sp energy"
 }
 
 test "any names are grouped the same way in either order" (merchants: List<Text>) {
