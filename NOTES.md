@@ -16,8 +16,9 @@ None.
 ## Other rules
 - Refunds and income (zero or negative `cents`) are accepted and ignored. A history has one currency.
 - Names are compared without case, accents, punctuation, references, dates, month names, filler such
-  as "Ltd" or "POS", or a payment service's prefix such as "PAYPAL *". A name with nothing else in
-  it is kept. So "May Street Rent" is "Street Rent", but "BT12" and "BT13" are two merchants.
+  as "Ltd" or "POS", or a payment service's prefix such as "SQ *". Only "PAYPAL" is a prefix without
+  its star too. A name with nothing else in it is kept. So "May Street Rent" is "Street Rent", but
+  "BT12" and "BT13" are two merchants.
 - Two names are one merchant if one begins with the other (whole words, or ten letters or more), or
   if dropping at most one of the first 24 letters from each leaves the same six letters or more.
   So "Tim Jones" is "Tom Jones". Names that are joined through others are one merchant too.

@@ -51,7 +51,14 @@ fn identifying_words(name: Str) -> List<Str> {
     .filter(word => count_digits(word) < word.size and not filler.has(without_reference(word)))
 
   // A merchant whose whole name is a month or a code keeps it.
-  start = words.find_where(word => not is_date_or_code(without_reference(word))) else 0
+  var start = words.find_where(word => not is_date_or_code(without_reference(word))) else 0
+
+  // Unlike the other services' names, PayPal's is a prefix even with no star.
+  if words.get(start) == "paypal"
+      and words[start + 1..].find_where(word => may_follow_paypal(word)) is some(skipped) {
+    start += 1 + skipped
+  }
+
   var kept = List<Str>()
   for word in words[start..] {
     if kept.is_empty() or not is_later_reference(word) { kept.push(without_reference(word)) }
@@ -72,7 +79,16 @@ fn is_date_or_code(word: Str) -> Bool {
 // joined to a longer word, as in "water4821".
 fn is_later_reference(word: Str) -> Bool {
   stem = without_reference(word)
-  months.has(stem) or count_digits(stem) > 0 or (stem != word and stem.size <= 3)
+  months.has(stem) or count_digits(stem) > 0 or is_lettered_number(word)
+}
+
+fn may_follow_paypal(word: Str) -> Bool {
+  not is_date_or_code(without_reference(word)) and not is_lettered_number(word)
+}
+
+fn is_lettered_number(word: Str) -> Bool {
+  stem = without_reference(word)
+  stem != word and stem.size <= 3
 }
 
 fn count_digits(word: Str) -> Int { word.bytes.count(byte => byte.is_digit()) }
