@@ -42,3 +42,15 @@ test "a subscription isn't overdue when PayPal's name comes before its own, with
       """,
   ) == ["5 monthly, next 2027-01-15"]
 }
+
+test "a charge under a short name doesn't make a bill of payments to those that begin with it" {
+  expect answer(
+    "2027-01-07",
+    """
+      CITY: 2026-03-02=300
+      CITY WATER: 2026-10-15=5000
+      CITY GYM: 2026-11-16=3000
+      CITY PARKING: 2026-12-15=800
+      """,
+  ).is_empty()
+}
