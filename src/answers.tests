@@ -224,3 +224,40 @@ test "a long series is found among a few strays, whichever months they're in" {
     }
   }
 }
+
+test "two charges in a row are one bill's just if they have the same price or alike names" {
+  // The first is like each of the others, which aren't like one another.
+  names: List<Str> = each<List<Str>>(
+    ["City", "City Water", "City Gym"],
+    ["Bartons", "Cartons", "Bartonz"],
+    ["Northern Elec", "Northern Electricity", "Northern Electrics Shop"],
+  )
+  (rhythm, due_day) = each<(Rhythm, Int)>((:weekly, 2), (:monthly, 15))
+  today = day("2027-01-07")
+  days = charge_days(rhythm, due_day, today, 12)
+
+  // With shopping, a bill has to be picked out by its price.
+  var others = List<Transaction>()
+  for i in 0..each(1, 80) {
+    add(edit others, "other", today - 420 + 5 * i, names[0], 90_000 + i)
+  }
+
+  for earlier, earlier_name in names {
+    for later, later_name in names {
+      for new_price in [999, 1099] {
+        for new_charges in 1..=4 {
+          var history = copy others
+          for on in days[..new_charges] { add(edit history, "later", on, later_name, new_price) }
+          for on in days[new_charges..] { add(edit history, "earlier", on, earlier_name, 999) }
+
+          found = play(history, today, Paging { first_days: history_days }, history_days)
+          is_joined = found.any(series => {
+            ["earlier", "later"].all(tag => series.evidence.any(each => each.id.starts_with(tag)))
+          })
+
+          expect is_joined == (new_price == 999 or earlier == later or earlier == 0 or later == 0)
+        }
+      }
+    }
+  }
+}
