@@ -3,23 +3,8 @@ import ./calendar { Day, Rhythm }
 import ./evidence { Verdict }
 import ./merchants
 import ./prices { Pool }
-import ./runs { Charge, Period, Run, in_date_order }
+import ./runs { Charge, Period, Run, have_own_positions, in_date_order }
 import ./sent { Sent }
-
-// A charge, and its merchant's plain name.
-pub data NamedCharge { name: Text, charge: Charge }
-
-spec fn is_oldest_first(charges: [NamedCharge]) -> Bool {
-  every j in 0..charges.size {
-    every i in 0..j { charges[i].charge.day <= charges[j].charge.day }
-  }
-}
-
-pub spec fn have_own_positions(charges: [NamedCharge]) -> Bool {
-  every a in charges {
-    every b in charges { a.charge.position != b.charge.position or a == b }
-  }
-}
 
 // A run that's a series, or may turn out to be one.
 pub data Pattern { run: Run, verdict: Verdict }
@@ -33,27 +18,11 @@ pub spec fn are_apart(patterns: [Pattern]) -> Bool {
   }
 }
 
-pub spec fn Pattern.is_among(self, charges: [NamedCharge]) -> Bool {
-  every payment in @run.payments {
-    any named in charges { named.charge == payment.charge }
-  }
-}
-
 // `numbers` gives the same number to the names of all its charges.
-pub spec fn Pattern.is_at_one_merchant(
-  self,
-  charges: [NamedCharge],
-  numbers: Map<Text, Int>,
-) -> Bool {
+pub spec fn Pattern.is_at_one_merchant(self, numbers: Map<Text, Int>) -> Bool {
   every payment in @run.payments {
-    any named in charges {
-      any newest in charges {
-        named.charge == payment.charge
-          and newest.charge == @run.newest().charge
-          and numbers.has(named.name)
-          and numbers.get(named.name) == numbers.get(newest.name)
-      }
-    }
+    numbers.has(payment.charge.name.value)
+      and numbers.get(payment.charge.name.value) == numbers.get(@run.newest().charge.name.value)
   }
 }
 
@@ -62,15 +31,16 @@ pub spec fn Pattern.is_at_one_merchant(
 const max_alike_series = 3
 
 // Returns the patterns other than the series that were sent already.
-pub fn find(charges: [NamedCharge], period: Period, sent: Sent = Sent.new()) -> List<Pattern> {
+pub fn find(charges: [Charge], period: Period, sent: Sent = Sent.new()) -> List<Pattern> {
   proved require have_own_positions(charges)
   claim merchant_numbers(charges) returns _
-  claim every pattern in result {
-    pattern.is_at_one_merchant(charges, merchant_numbers(charges))
-  }
+  claim every pattern in result { pattern.is_at_one_merchant(merchant_numbers(charges)) }
 
   claim are_apart(result)
-  claim every pattern in result { pattern.is_among(charges) and not sent.overlaps(pattern.run) }
+  claim every pattern in result {
+    pattern.run.is_among(charges) and not sent.overlaps(pattern.run)
+  }
+
   claim every pattern in result { pattern.is_fair(period) }
 
   numbers = merchant_numbers(charges)
@@ -81,7 +51,7 @@ pub fn find(charges: [NamedCharge], period: Period, sent: Sent = Sent.new()) -> 
     invariant every pattern in patterns {
       pattern.is_fair(period)
         and not sent.overlaps(pattern.run)
-        and any number, done in groups { not _rest.has(number) and pattern.is_among(done) }
+        and any number, done in groups { not _rest.has(number) and pattern.run.is_among(done) }
     }
 
     found = unsent_patterns(merchant, period, sent)
@@ -92,37 +62,39 @@ pub fn find(charges: [NamedCharge], period: Period, sent: Sent = Sent.new()) -> 
     patterns.append(found)
   }
 
-  prove every pattern in patterns { pattern.is_at_one_merchant(charges, numbers) }
+  prove every pattern in patterns { pattern.is_at_one_merchant(numbers) }
   patterns
 }
 
-pub fn merchant_numbers(charges: [NamedCharge]) -> Map<Text, Int> {
-  claim every named in charges { result.has(named.name) }
+pub fn merchant_numbers(charges: [Charge]) -> Map<Text, Int> {
+  claim every charge in charges { result.has(charge.name.value) }
 
-  merchants.group(charges.map(named => named.name))
+  merchants.group(charges.map(charge => charge.name.value))
 }
 
-fn by_merchant(charges: [NamedCharge], numbers: Map<Text, Int>) -> Map<Int, List<NamedCharge>> {
-  proved require every named in charges { numbers.has(named.name) }
-  claim every _, merchant in result { is_oldest_first(merchant) }
+fn by_merchant(charges: [Charge], numbers: Map<Text, Int>) -> Map<Int, List<Charge>> {
+  proved require every charge in charges { numbers.has(charge.name.value) }
+  claim every _, merchant in result { in_date_order(merchant) }
   claim every number, merchant in result {
-    every named in merchant { charges.has(named) and numbers.get(named.name) == number }
+    every charge in merchant {
+      charges.has(charge) and numbers.get(charge.name.value) == number
+    }
   }
 
-  in_order = charges.sorted_by(named => (named.charge.day, named.charge.cents))
-  prove is_oldest_first(in_order)
-  prove every named in in_order { charges.has(named) }
-  in_order.group_by(named => numbers[named.name])
+  in_order = charges.sorted_by(charge => (charge.day, charge.cents))
+  prove in_date_order(in_order)
+  prove every charge in in_order { charges.has(charge) }
+  in_order.group_by(charge => numbers[charge.name.value])
 }
 
 // Each search starts afresh, since older charges can explain newer ones. So it finds again the
 // series that were sent after an earlier page, and those are left out.
-fn unsent_patterns(merchant: [NamedCharge], period: Period, sent: Sent) -> List<Pattern> {
-  proved require is_oldest_first(merchant)
+fn unsent_patterns(merchant: [Charge], period: Period, sent: Sent) -> List<Pattern> {
+  proved require in_date_order(merchant)
   proved require have_own_positions(merchant)
   claim are_apart(result)
   claim every pattern in result {
-    pattern.is_among(merchant) and not sent.overlaps(pattern.run)
+    pattern.run.is_among(merchant) and not sent.overlaps(pattern.run)
   }
 
   claim every pattern in result { pattern.is_fair(period) }
@@ -135,22 +107,22 @@ fn unsent_patterns(merchant: [NamedCharge], period: Period, sent: Sent) -> List<
 
   // A pattern that has only part of a sent series may be another bill, which mustn't be lost.
   continued = Set.of(patterns.flat_map(pattern => sent.continuation(pattern.run)))
-  rest = merchant.filter(named => {
-    not sent.has(named.charge.position) and not continued.has(named.charge.position)
+  rest = merchant.filter(charge => {
+    not sent.has(charge.position) and not continued.has(charge.position)
   })
 
   merchant_patterns(rest, period)
 }
 
 // Tries the simplest explanation first, and gives each later one the charges that are left.
-fn merchant_patterns(merchant: [NamedCharge], period: Period) -> List<Pattern> {
-  proved require is_oldest_first(merchant)
+fn merchant_patterns(merchant: [Charge], period: Period) -> List<Pattern> {
+  proved require in_date_order(merchant)
   proved require have_own_positions(merchant)
   claim are_apart(result)
-  claim every pattern in result { pattern.is_among(merchant) }
+  claim every pattern in result { pattern.run.is_among(merchant) }
   claim every pattern in result { pattern.is_fair(period) }
 
-  var search = Search { period, pool: Pool.new(merchant.map(named => named.charge)) }
+  var search = Search { period, pool: Pool.new(merchant) }
   if only_pattern(search.pool.charges(), period) is some(pattern) { search.keep(pattern) }
   if search.pool.charges().is_empty() { return search.patterns }
 
@@ -191,10 +163,10 @@ fn Search.merit(self) -> (Int, Int, Int) {
   (payments, -series.size, -series.sum(each => each.run.total_days_off()))
 }
 
-fn Search.finish(edit self, merchant: [NamedCharge]) {
-  proved require is_oldest_first(merchant)
+fn Search.finish(edit self, merchant: [Charge]) {
+  proved require in_date_order(merchant)
   proved require have_own_positions(merchant)
-  proved require every named in merchant { @pool.all.has(named.charge) }
+  proved require every charge in merchant { @pool.all.has(charge) }
   claim @pool.all == old @pool.all and @period == old @period
 
   @set_aside_canceled()
@@ -244,30 +216,30 @@ fn Search.add_new_price(edit self, at: Size) {
 }
 
 // A longer name picks out a bill that varies, such as "Shell Energy" from fuel at "Shell".
-fn Search.try_each_name(edit self, merchant: [NamedCharge]) {
-  proved require is_oldest_first(merchant)
+fn Search.try_each_name(edit self, merchant: [Charge]) {
+  proved require in_date_order(merchant)
   proved require have_own_positions(merchant)
-  proved require every named in merchant { @pool.all.has(named.charge) }
+  proved require every charge in merchant { @pool.all.has(charge) }
   claim @pool.all == old @pool.all and @period == old @period
 
-  left = merchant.filter(named => @pool.has(named.charge))
-  prove is_oldest_first(left)
-  by_name = left.group_by(named => named.name)
+  left = merchant.filter(charge => @pool.has(charge))
+  prove in_date_order(left)
+  by_name = left.group_by(charge => charge.name.value)
   if by_name.size < 2 { return }
   prove every name, same_name in by_name {
-    every named in same_name {
-      merchant.has(named) and named.name == name and @pool.holds(named.charge)
+    every charge in same_name {
+      merchant.has(charge) and charge.name.value == name and @pool.holds(charge)
     }
   }
 
   for _, same_name in by_name {
     invariant @pool.all == old @pool.all and @period == old @period
     invariant every name, waiting in by_name {
-      not _rest.has(name) or every named in waiting { @pool.holds(named.charge) }
+      not _rest.has(name) or every charge in waiting { @pool.holds(charge) }
     }
 
-    prove is_oldest_first(same_name)
-    @try_charges(same_name.map(named => named.charge))
+    prove in_date_order(same_name)
+    @try_charges(same_name)
   }
 }
 

@@ -3,8 +3,8 @@ import ./calendar { Cycle, WeekendHabit }
 import ./samples { charged_in, day }
 import ./website
 
-fn statement(lines: Str) -> List<NamedCharge> {
-  var charges = List<NamedCharge>()
+fn statement(lines: Str) -> List<Charge> {
+  var charges = List<Charge>()
   for each in website.statement(lines) {
     add(edit charges, each.merchant, each.date.day_number(), each.cents)
   }
@@ -12,9 +12,9 @@ fn statement(lines: Str) -> List<NamedCharge> {
   charges
 }
 
-fn add(edit charges: List<NamedCharge>, merchant: Str, on: Int, cents: Int) {
-  charge = Charge { position: charges.size, day: on, cents }
-  charges.push(NamedCharge { name: merchants.plain_name(merchant), charge })
+fn add(edit charges: List<Charge>, merchant: Str, on: Int, cents: Int) {
+  name = Frozen.of(merchants.plain_name(merchant))
+  charges.push(Charge { position: charges.size, day: on, cents, name })
 }
 
 fn summary(run: Run) -> Text {
@@ -22,7 +22,7 @@ fn summary(run: Run) -> Text {
   "{run.size()} {run.rhythm().name} at {run.newest().charge.cents}, next {next}"
 }
 
-fn series_in(charges: [NamedCharge], today: Int = day("2027-01-07")) -> List<Text> {
+fn series_in(charges: [Charge], today: Int = day("2027-01-07")) -> List<Text> {
   find(charges, whole_history(today)).map(pattern => summary(pattern.run)).sorted()
 }
 
@@ -81,7 +81,7 @@ test "two phones that are billed alike on the same day are two series" {
 }
 
 test "a lesson on Tuesdays and one on Fridays are two series" {
-  var charges = List<NamedCharge>()
+  var charges = List<Charge>()
   for on in day("2026-09-29")..=day("2027-01-01") {
     if calendar.weekday(on) is 2 | 5 { add(edit charges, "Tutor", on, 3000) }
   }
@@ -161,7 +161,7 @@ test "one purchase doesn't hide a subscription's steep new price" {
 }
 
 test "a canceled monthly bill doesn't come back as a yearly one" {
-  var charges = List<NamedCharge>()
+  var charges = List<Charge>()
   for on in 0..30 {
     add(edit charges, "Gym", Cycle.monthly(15).due(2024 * 12 + on), 999)
   }
@@ -170,7 +170,7 @@ test "a canceled monthly bill doesn't come back as a yearly one" {
 }
 
 test "a canceled bill that twice cost the same, a year apart, isn't a yearly one" {
-  var charges = List<NamedCharge>()
+  var charges = List<Charge>()
   for on in 0..24 {
     add(
       edit charges,
@@ -193,7 +193,7 @@ test "a charge every day, or every two or four weeks, isn't taken for a series" 
   gap = each(1, 14, 28)
   for count in 1..30 {
     for newest in day("2026-12-10")..=day("2027-01-07") {
-      var charges = List<NamedCharge>()
+      var charges = List<Charge>()
       for i in 0..count { add(edit charges, "Shop", newest - i * gap, 450) }
       expect series_in(charges).is_empty()
     }
@@ -275,12 +275,12 @@ test "a monthly bill stays one series through every February, weekend and price 
   months = time.YearMonth { year: 2080, month: 1 }.through(time.YearMonth { year: 2110, month: 1 })
   for count in [3, 4, 14] {
     for start in 0..months.size - count {
-      var charges = List<NamedCharge>()
+      var charges = List<Charge>()
       for i, month in months[start..start + count] {
         add(edit charges, "Rent", charged_in(month, day_of_month, habit), 900 + min(i / 2, 1) * 50)
       }
 
-      today = charges[count - 1].charge.day
+      today = charges[count - 1].day
       [Pattern { run, verdict: :series }] =
         find(charges, whole_history(today)) else panic("not one series")
       expect run.size() == count and run.rhythm() == :monthly

@@ -1,6 +1,6 @@
 // One customer's transactions, as far back as they've been sent.
 import time
-import ./finder { NamedCharge, Pattern }
+import ./finder { Pattern }
 import ./merchants
 import ./protocol { BankDate, Transaction }
 import ./runs { Charge, Period, Run }
@@ -12,11 +12,11 @@ pub type History {
   pub readonly since: time.Date,
   pub readonly transactions: List<Transaction> = [],
   ids: Set<Text> = Set(),
-  charges: List<NamedCharge> = [],
+  charges: List<Charge> = [],
 }
-  claim finder.have_own_positions(@charges)
-  claim every named in @charges { is_entry_in(named.charge, @transactions) }
-  claim every named in @charges { is_named_in(named, @transactions) }
+  claim runs.have_own_positions(@charges)
+  claim every charge in @charges { is_entry_in(charge, @transactions) }
+  claim every charge in @charges { is_named_in(charge, @transactions) }
   claim @transactions.all_distinct(each => each.id)
   claim every id: Text {
     @ids.has(id) == any each in @transactions { each.id == id }
@@ -30,10 +30,10 @@ pub spec fn is_entry_in(charge: Charge, transactions: [Transaction]) -> Bool {
     and each.cents > 0
 }
 
-spec fn is_named_in(named: NamedCharge, transactions: [Transaction]) -> Bool {
-  transactions.get(named.charge.position) is some(each)
+spec fn is_named_in(charge: Charge, transactions: [Transaction]) -> Bool {
+  transactions.get(charge.position) is some(each)
     and merchants.plain_name(each.merchant) returns _
-    and merchants.plain_name(each.merchant) == named.name
+    and merchants.plain_name(each.merchant) == charge.name.value
 }
 
 // Which of the groups that `merchants` makes of this history's names the transaction is in.
@@ -106,17 +106,18 @@ pub fn History.add_page(edit self, since: BankDate, page: [Transaction]) fails B
 
   // Refunds and income aren't bills.
   for at, transaction in page {
-    invariant finder.have_own_positions(@charges)
-    invariant every named in @charges {
-      named.charge.position < @transactions.size + at
-        and is_entry_in(named.charge, @transactions + page)
-        and is_named_in(named, @transactions + page)
+    invariant runs.have_own_positions(@charges)
+    invariant every charge in @charges {
+      charge.position < @transactions.size + at
+        and is_entry_in(charge, @transactions + page)
+        and is_named_in(charge, @transactions + page)
     }
 
     if transaction.cents <= 0 { continue }
     position = @transactions.size + at
-    charge = Charge { position, day: transaction.date.day_number(), cents: transaction.cents }
-    @charges.push(NamedCharge { name: merchants.plain_name(transaction.merchant), charge })
+    day = transaction.date.day_number()
+    name = Frozen.of(merchants.plain_name(transaction.merchant))
+    @charges.push(Charge { position, day, cents: transaction.cents, name })
   }
 
   @transactions.extend(page)
@@ -131,9 +132,9 @@ pub fn History.search(self, has_older: Bool, sent: Sent = Sent.new()) -> List<Pa
   claim every pattern in result { pattern.is_fair(@period(has_older)) }
 
   patterns = finder.find(@charges, @period(has_older), sent)
-  prove every named in @charges {
-    @transactions.get(named.charge.position) is some(each)
-      and @merchant_of(each) == finder.merchant_numbers(@charges).get(named.name)
+  prove every charge in @charges {
+    @transactions.get(charge.position) is some(each)
+      and @merchant_of(each) == finder.merchant_numbers(@charges).get(charge.name.value)
   }
 
   patterns

@@ -1,8 +1,9 @@
 // Follows a cycle back through some charges, to find those that keep to it.
 import ./calendar { Cycle, Day, Rhythm, WeekendHabit, Window }
 
-// Money that was paid out. `position` says which of the history's transactions it is.
-pub data Charge { position: Size, day: Day, cents: Int }
+// Money that was paid out. `position` says which of the history's transactions it is, and `name` is
+// its merchant's plain name.
+pub data Charge { position: Size, day: Day, cents: Int, name: Frozen<Text> }
 
 // The days that a history covers so far, and whether the caller has any before them.
 pub data Period { since: Day, today: Day, has_older: Bool }

@@ -2,7 +2,8 @@ import ./samples { day }
 
 fn charges_on(dates: Str) -> List<Charge> {
   days = dates.words().map(date => day(date))
-  List.filled_by(days.size, position => Charge { position, day: days[position], cents: 999 })
+  name = Frozen<Text>.of("gym")
+  List.filled_by(days.size, position => Charge { position, day: days[position], cents: 999, name })
 }
 
 fn fit(rhythm: Rhythm, dates: Str, today: Str) -> Fit {
