@@ -22,6 +22,8 @@ None.
 - Two names are one merchant if one begins with the other (whole words, or ten letters or more), or
   if dropping at most one of the first 24 letters from each leaves the same six letters or more.
   So "Tim Jones" is "Tom Jones". Names that are joined through others are one merchant too.
+- Two charges in a row in a series have the same price, or names that are alike without the help of
+  a third. So a bill starts afresh if it changes to an unlike name just as its price changes.
 - A charge may be 1 (weekly), 2 (monthly) or 5 (yearly) working days from its due date. Bank holidays
   aren't known, so this allowance covers them, and a next date may fall on one.
 - A next date on a weekend stays there, or moves to Friday or Monday, as that series has done before.

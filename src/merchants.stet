@@ -138,13 +138,17 @@ fn join_beginnings(ordered: [Text], edit groups: graph.UnionFind) {
       _ = beginnings.pop()
     }
 
-    too_short = letters.first_chars(min_cut_off_letters - 1).size
     for (start, other) in beginnings {
-      if start.size > too_short or ends_a_word(name, start.size) { _ = groups.union(number, other) }
+      if may_be_cut_to(name, start) { _ = groups.union(number, other) }
     }
 
     if beginnings.last()?.0 != letters { beginnings.push((letters, number)) }
   }
+}
+
+// Takes some letters that the name begins with.
+fn may_be_cut_to(name: Str, start: Str) -> Bool {
+  start.size > start.first_chars(min_cut_off_letters - 1).size or ends_a_word(name, start.size)
 }
 
 // Whether one of the name's words ends after this many bytes, not counting spaces.
@@ -171,4 +175,31 @@ fn misspellings(letters: Str) -> List<u64> {
   }
 
   variants
+}
+
+// Whether `group` would join these two plain names without the help of a third.
+pub fn are_alike(a: Str, b: Str) -> Bool {
+  if a == b { return true }
+  (x, y) = (letters_of(a), letters_of(b))
+  if x.starts_with(y) and may_be_cut_to(a, y) { return true }
+  if y.starts_with(x) and may_be_cut_to(b, x) { return true }
+  is_typo(x, y) or is_typo(y, x)
+}
+
+// Whether the two share one of their `misspellings`, which are too slow to list for each pair. It's
+// false if the first is the shorter.
+fn is_typo(first: Str, second: Str) -> Bool {
+  added = first.char_count() - second.char_count()
+  if added is not 0 | 1 or first.char_count() <= min_misspelled_letters { return false }
+
+  // They differ only in `b[start..end]`, and the part of `a` that stands for it.
+  (a, b) = (first.char_list(), second.char_list())
+  var start = 0, end = b.size
+  while end > 0 and a[end - 1 + added] == b[end - 1] { end -= 1 }
+  while start < end and a[start] == b[start] { start += 1 }
+  if start == end and added == 0 { return true }
+
+  end + added <= max_typo_letters
+    and (a[start + 1..end + added] == b[start..end - 1 + added]
+      or (added == 0 and a[start..end - 1] == b[start + 1..end]))
 }

@@ -96,6 +96,7 @@ fn expect_groups_by_rule(names: [Text]) {
   var model = List.filled_by(names.size, i => i)
   for i, a in names {
     for j, b in names {
+      expect are_alike(a, b) == are_similar(a, b)
       (kept, joined) = (model[i], model[j])
       if are_similar(a, b) {
         model = model.map(each => if each == joined { kept } else { each })
@@ -119,6 +120,18 @@ test "names are grouped just if a chain of similar names joins them" {
   for k, c in names {
     for j, b in names[..k] {
       for a in names[..j] { expect_groups_by_rule([a, b, c]) }
+    }
+  }
+}
+
+test "two names are alike just if they're one merchant by themselves" {
+  opening = each("", "éé", "a long opening of letters")
+  var names = List<Text>()
+  for number in 8..128 { names.push("{opening}{number.to_radix(2, 1)[1..]}") }
+  for a in names {
+    for b in names {
+      groups = group([a, b])
+      expect are_alike(a, b) == (groups[a] == groups[b])
     }
   }
 }

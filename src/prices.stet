@@ -1,7 +1,7 @@
 // Follows a subscription across a change of price, at a merchant that has other charges too.
 import ./calendar { Day, Rhythm, Window }
 import ./evidence { is_similar_price }
-import ./runs { Charge, Payment, Run, have_own_positions, in_date_order, within }
+import ./runs { Charge, Payment, Run, have_own_positions, in_date_order, may_be_neighbors, within }
 
 // Among more charges than this, one that looks like a change of price is likely to be chance. It
 // also keeps the search from taking quadratic time.
@@ -137,6 +137,7 @@ fn longest_run(charges: [Charge], today: Day) -> Run? {
 fn Pool.earlier_payment(self, run: Run) -> Payment? {
   claim if result is some(payment) {
     payment.turn == run.oldest().turn - 1
+      and payment.is_just_before(run.oldest(), run.cycle)
       and payment.is_on_time(run.cycle)
       and @holds(payment.charge)
   }
@@ -152,6 +153,7 @@ fn Pool.earlier_payment(self, run: Run) -> Payment? {
     .filter(each => {
       within(@at_price(each.cents), afterward).is_empty()
         and not within(@at_price(each.cents), before_that).is_empty()
+        and may_be_neighbors(each, oldest)
     })
     .min_by(each => (each.cents - oldest.cents).abs())
   Payment { turn: turn - 1, charge }
@@ -169,6 +171,7 @@ pub fn Pool.add_new_price(self, edit run: Run) {
   next_day = run.next_day()
   charge = similar
       .filter(each => each.day == next_day or (similar.size == 1 and each.day >= window.first))
+      .filter(each => may_be_neighbors(newest, each))
       .min_by(each => (each.cents - newest.cents).abs())
     else return
   run.add_newer(Payment { turn: turn + 1, charge })

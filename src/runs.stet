@@ -1,9 +1,24 @@
 // Follows a cycle back through some charges, to find those that keep to it.
 import ./calendar { Cycle, Day, Rhythm, WeekendHabit, Window }
+import ./merchants
 
 // Money that was paid out. `position` says which of the history's transactions it is, and `name` is
 // its merchant's plain name.
 pub data Charge { position: Size, day: Day, cents: Int, name: Frozen<Text> }
+
+// Whether two charges at one merchant may be next to each other in a series. A short name such as
+// "City" can join unrelated ones in a merchant, so the price or the names themselves have to match.
+pub fn may_be_neighbors(earlier: Charge, later: Charge) -> Bool {
+  claim result == match_in_price_or_name(earlier, later)
+
+  earlier.cents == later.cents or merchants.are_alike(earlier.name.value, later.name.value)
+}
+
+pub spec fn match_in_price_or_name(a: Charge, b: Charge) -> Bool {
+  a.cents == b.cents
+    or (merchants.are_alike(a.name.value, b.name.value) returns _
+      and merchants.are_alike(a.name.value, b.name.value))
+}
 
 // The days that a history covers so far, and whether the caller has any before them.
 pub data Period { since: Day, today: Day, has_older: Bool }
@@ -34,7 +49,8 @@ pub spec fn Payment.is_on_time(self, cycle: Cycle) -> Bool { cycle.allows(@turn,
 
 // One turn may be skipped between them, unless the turns are years.
 pub spec fn Payment.is_just_before(self, later: Payment, cycle: Cycle) -> Bool {
-  later.turn == @turn + 1 or (later.turn == @turn + 2 and cycle is not :yearly(_, _))
+  (later.turn == @turn + 1 or (later.turn == @turn + 2 and cycle is not :yearly(_, _)))
+    and match_in_price_or_name(@charge, later.charge)
 }
 
 pub spec fn in_date_order(charges: [Charge]) -> Bool {
@@ -201,9 +217,9 @@ pub fn Run.extend_back(edit self, charges: [Charge]) {
 
   loop {
     Payment { turn, charge: later } = @oldest()
-    if payment_for(@cycle, turn - 1, charges, later.cents) is some(payment) {
+    if payment_before(@cycle, turn - 1, charges, later) is some(payment) {
       @add_older(payment)
-    } else if @may_skip() and payment_for(@cycle, turn - 2, charges, later.cents) is some(payment) {
+    } else if @may_skip() and payment_before(@cycle, turn - 2, charges, later) is some(payment) {
       @add_older(payment)
     } else {
       return
@@ -211,21 +227,41 @@ pub fn Run.extend_back(edit self, charges: [Charge]) {
   }
 }
 
-// Where a turn has several charges, it takes the one that's nearest in price, so that two bills
-// from one merchant stay apart.
-fn payment_for(cycle: Cycle, turn: Int, charges: [Charge], price: Int?) -> Payment? {
+// Returns the turn's payment in a run that goes on with `later`.
+fn payment_before(cycle: Cycle, turn: Int, charges: [Charge], later: Charge) -> Payment? {
   proved require in_date_order(charges)
-  claim if result is some(payment) { charges.has(payment.charge) }
+  claim if result is some(payment) {
+    charges.has(payment.charge)
+      and payment.turn == turn
+      and payment.is_on_time(cycle)
+      and match_in_price_or_name(payment.charge, later)
+  }
+
+  payment_for(cycle, turn, charges, later.cents, charge => may_be_neighbors(charge, later))
+}
+
+// Where several of a turn's charges fit, it takes the one that's nearest in price, so that two
+// bills from one merchant stay apart.
+fn payment_for(
+  cycle: Cycle,
+  turn: Int,
+  charges: [Charge],
+  price: Int?,
+  fits: fn(Charge) -> Bool,
+) -> Payment? {
+  proved require in_date_order(charges)
+  claim if result is some(payment) { charges.has(payment.charge) and fits(payment.charge) }
   claim if result is some(payment) { payment.turn == turn and payment.is_on_time(cycle) }
 
   due = cycle.due(turn)
   charge = try within(charges, cycle.window(turn)).min_by(charge => {
     // The days next to a weekly bill's may well be another's, so there the day counts for more.
     is_off_weekday = cycle is :weekly(_) and charge.day != due
-    (is_off_weekday, (charge.cents - (price else charge.cents)).abs(), (charge.day - due).abs())
+    price_change = (charge.cents - (price else charge.cents)).abs()
+    (not fits(charge), is_off_weekday, price_change, (charge.day - due).abs())
   })
 
-  Payment { turn, charge }
+  if fits(charge) { Payment { turn, charge } } else { none }
 }
 
 // Returns none unless the cycle was paid recently enough to be still going.
@@ -236,8 +272,8 @@ fn follow(cycle: Cycle, charges: [Charge], today: Day) -> Run? {
 
   var turn = cycle.turn_at(today) + 1  // The next turn may have been paid early.
   while cycle.due(turn + 1) + cycle.rhythm().grace >= today {
-    usual_price = payment_for(cycle, turn - 1, charges, none)?.charge.cents
-    if payment_for(cycle, turn, charges, usual_price) is some(payment)
+    usual_price = payment_for(cycle, turn - 1, charges, none, _ => true)?.charge.cents
+    if payment_for(cycle, turn, charges, usual_price, _ => true) is some(payment)
         and not is_for_earlier_bill(payment, cycle, charges, today) {
       var run = Run { cycle, payments: [payment] }
       run.extend_back(charges)
@@ -260,7 +296,7 @@ fn is_for_earlier_bill(payment: Payment, cycle: Cycle, charges: [Charge], today:
   window = cycle.window(turn)
   if days_early <= 0 or window.last < today or within(charges, window).size > 1 { return false }
 
-  previous = payment_for(cycle, turn - 1, charges, charge.cents) else return false
+  previous = payment_before(cycle, turn - 1, charges, charge) else return false
   before_that = Window {
     first: min(cycle.window(turn - 1).first, cycle.due(turn - 1) - days_early),
     last: previous.charge.day - 1,
