@@ -1,4 +1,5 @@
 // These send customers' statements through a call, and expect exact answers.
+import ./calendar
 import ./protocol { Series, Transaction }
 import ./samples { day }
 import ./website { Paging, play, statement }
@@ -53,4 +54,28 @@ test "a charge under a short name doesn't make a bill of payments to those that 
       CITY PARKING: 2026-12-15=800
       """,
   ).is_empty()
+}
+
+// The same from a first page of 90 days, whose evidence may be shorter.
+fn expect_answer(today: Str, lines: Str, expected: [Text]) {
+  expect answer(today, lines) == expected
+  outlooks = series_on(today, lines).map(series => series.outlook()).sorted()
+  for paging in [Paging { first_days: 90 }, Paging { first_days: 90, later_days: 10 }] {
+    expect series_on(today, lines, paging).map(series => series.outlook()).sorted() == outlooks
+  }
+}
+
+test "a family's four phone lines are four series" {
+  line = "EE: 2026-07-15=1500 2026-08-17 2026-09-15 2026-10-15 2026-11-16 2026-12-15\n"
+  expect_answer("2027-01-07", line.repeat(4), List.filled(4, "6 monthly, next 2027-01-15"))
+}
+
+test "two coffees on every weekday are no series" {
+  var coffees = ""
+  for on in day("2026-07-01")..day("2027-01-01") {
+    date = calendar.date_of(on)
+    if date.weekday() <= 5 { coffees.add("Pret: {date}=320 {date}\n") }
+  }
+
+  expect_answer("2027-01-07", coffees, [])
 }
