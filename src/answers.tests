@@ -261,3 +261,49 @@ test "two charges in a row are one bill's just if they have the same price or al
     }
   }
 }
+
+test "up to ten monthly bills at one price are found if they come together" {
+  set_time_limit(120s)
+  lines = each(1..12)
+  today = day("2027-01-07")
+  for due_day in [1, 15, 31] {
+    days = charge_days(:monthly, due_day, today, 8)
+    for new_charges in 0..4 {
+      // Every other line was added later.
+      history = List.filled_by(lines, i => i).flat_map(line => {
+        changing("{line}", days[..8 - line % 2 * 3], (1500, 1650), new_charges)
+      })
+
+      for paging in pagings + [Paging { first_days: 40 }] {
+        found = play(history, today, paging, history_days)
+        expect found.size == if lines <= 10 { lines } else { 0 }
+        expect found.all(each => each.rhythm == :monthly and not each.overdue)
+      }
+    }
+  }
+}
+
+test "four bills at one price aren't found if they're weekly, or on different days" {
+  today = day("2027-01-07")
+  (rhythm, due_days) = each<(Rhythm, List<Int>)>(
+    (:weekly, [2, 2, 2, 2]),
+    (:weekly, [2, 2, 5, 5]),
+    (:monthly, [2, 11, 19, 28]),
+  )
+  var history = List<Transaction>()
+  for i, due_day in due_days {
+    history.append(bill("{i}", charge_days(rhythm, due_day, today, 8), _ => 999))
+  }
+
+  expect_bills(rhythm, [], history, today)
+}
+
+test "bills that come together count as one toward the limit of three" {
+  today = day("2027-01-07")
+  var history = List<Transaction>()
+  for i, due_day in [3, 15, 15, 15, 15, 24] {
+    history.append(bill("{i}", charge_days(:monthly, due_day, today, 8), _ => 999))
+  }
+
+  expect play(history, today, each(pagings), history_days).size == 6
+}
