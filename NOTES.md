@@ -40,6 +40,8 @@ None.
 - Evidence is what had been read when the series was sent, and may not reach back to its start.
 - A merchant may have several series, and up to three at one price. So up to three recent charges
   there, or at one price there, ask for the month before them.
+- Monthly series at one price that come on the same dates count as one toward those three, up to ten
+  series in all. One of them may have begun later, or have missed a payment.
 - Two bills at one price that are a day or so apart may swap their oldest evidence. A purchase just
   before a bill's charge can be taken for that payment until the charge comes.
 - A bill's price may change by any amount if its merchant has few other charges. Among many, a

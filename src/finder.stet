@@ -30,6 +30,10 @@ pub spec fn Pattern.is_at_one_merchant(self, numbers: Map<Text, Int>) -> Bool {
 // are a habit, like a coffee on each weekday.
 const max_alike_series = 3
 
+// Monthly series that come together, like a family's phone lines, count as one toward that. This is
+// the limit on them all.
+const max_series_together = 10
+
 // Returns the patterns other than the series that were sent already.
 pub fn find(charges: [Charge], period: Period, sent: Sent = Sent.new()) -> List<Pattern> {
   proved require have_own_positions(charges)
@@ -277,7 +281,7 @@ fn patterns_in(charges: [Charge], period: Period, is_picked_out: Bool) -> List<P
   claim every pattern in result { pattern.is_fair(period) }
 
   var patterns = List<Pattern>(), strays = copy charges
-  while patterns.size < max_alike_series {
+  while patterns.size < max_series_together {
     invariant are_apart(patterns) and in_date_order(strays)
     invariant every stray in strays { charges.has(stray) }
     invariant every pattern in patterns {
@@ -290,6 +294,7 @@ fn patterns_in(charges: [Charge], period: Period, is_picked_out: Bool) -> List<P
 
     found = candidates(strays, period, run => is_picked_out or is_crowded(run, charges))
     pattern = found.min_by(each => -each.run.size()) else break
+    if not has_room_for(pattern.run, patterns) { break }
     positions = Set.of(pattern.run.positions())
     strays.retain(charge => not positions.has(charge.position))
     patterns.push(pattern)
@@ -297,6 +302,15 @@ fn patterns_in(charges: [Charge], period: Period, is_picked_out: Bool) -> List<P
 
   // One stray is allowed for about every four payments.
   patterns.filter(pattern => count_since(pattern.start(), strays) <= (pattern.run.size() + 1) / 4)
+}
+
+fn has_room_for(run: Run, patterns: [Pattern]) -> Bool {
+  var separate = 0
+  for i, pattern in patterns {
+    if not patterns[..i].any(other => pattern.run.comes_with(other.run)) { separate += 1 }
+  }
+
+  separate < max_alike_series or patterns.any(other => run.comes_with(other.run))
 }
 
 // A half-yearly bill is two yearly series, and until both are settled, each makes the other look

@@ -168,6 +168,15 @@ pub fn Run.total_days_off(self) -> Int { @payments.sum(payment => @days_off(paym
 
 pub fn Run.count_on_the_day(self) -> Int { @payments.count(payment => @days_off(payment) == 0) }
 
+// Whether both are monthly, and the other was charged on each of this one's dates, and at its price
+// on the latest.
+pub fn Run.comes_with(self, other: Run) -> Bool {
+  if @rhythm() is not :monthly or other.rhythm() is not :monthly { return false }
+  prices = Map.of(other.payments, payment => (payment.charge.day, payment.charge.cents))
+  prices.get(@newest().charge.day) == @newest().charge.cents
+    and @payments.all(payment => prices.has(payment.charge.day))
+}
+
 // A run of this many charges never asks for more.
 spec fn settled_size(rhythm: Rhythm) -> Int {
   match rhythm {
