@@ -79,3 +79,24 @@ test "two coffees on every weekday are no series" {
 
   expect_answer("2027-01-07", coffees, [])
 }
+
+// It's due on the 3rd, and a weekend moves it to Monday.
+const vodafone =
+  "Vodafone: 2026-05-04=3000 2026-06-03 2026-07-03 2026-08-03 2026-09-03 2026-10-05 2026-11-03"
+
+test "a late payment is evidence, and the next date stays on the usual day" {
+  expect_answer("2026-12-12", "{vodafone} 2026-12-10", ["8 monthly, next 2027-01-04"])
+  expect_answer("2027-01-07", "{vodafone} 2026-12-10 2027-01-04", ["9 monthly, next 2027-02-03"])
+}
+
+test "two payments on another day move the bill to that day" {
+  expect_answer("2027-01-25", "{vodafone} 2026-12-21 2027-01-21", ["9 monthly, next 2027-02-22"])
+}
+
+test "a charge at another price doesn't pay a bill, and nor does an extra one" {
+  expect_answer("2026-12-12", "{vodafone} 2026-12-10=1200", ["7 monthly, next 2026-12-03, overdue"])
+
+  extra = "{vodafone} 2026-11-20 2026-12-03"
+  expect_answer("2026-12-12", extra, ["8 monthly, next 2027-01-04"])
+  expect series_on("2026-12-12", extra)[0].evidence.all(each => "{each.date}" != "2026-11-20")
+}
