@@ -76,6 +76,11 @@ spec fn working_days_until(day: Int) -> Int {
   (day - first_monday).floor_div(7) * 5 + min((day - first_monday).floor_mod(7), 5)
 }
 
+// Whether `day` comes before all the days that count for this turn.
+pub spec fn Cycle.is_too_early(self, turn: Int, day: Int) -> Bool {
+  day < @due_day(turn) and not @allows(turn, day)
+}
+
 // No charge could pay for two turns, and an earlier turn's charge comes first.
 pub proof fn turns_are_in_order(
   cycle: Cycle,
@@ -84,28 +89,9 @@ pub proof fn turns_are_in_order(
   later_turn: Int,
   later_day: Int,
 ) {
-  require cycle.allows(turn, day), cycle.allows(later_turn, later_day), turn < later_turn
+  require cycle.allows(turn, day) or cycle.is_too_early(turn + 1, day)
+  require cycle.allows(later_turn, later_day), turn < later_turn
   claim day < later_day
-}
-
-pub spec fn Cycle.longest_turn(self) -> Int {
-  match self {
-    :weekly(_) => 7
-    :monthly(_) => 31
-    :yearly(_, _) => 366
-  }
-}
-
-pub proof fn turns_are_close(cycle: Cycle, turn: Int, later_turn: Int) {
-  require turn <= later_turn, cycle is :weekly(_) or turn >= 0
-  decreases later_turn - turn
-  claim cycle.due_day(later_turn) - cycle.due_day(turn)
-    <= cycle.longest_turn() * (later_turn - turn)
-
-  if turn < later_turn {
-    prove cycle.due_day(turn + 1) - cycle.due_day(turn) <= cycle.longest_turn() by { cases cycle }
-    turns_are_close(cycle, turn + 1, later_turn)
-  }
 }
 
 pub fn Cycle.due(self, turn: Int) -> Day {
@@ -152,6 +138,19 @@ pub fn Cycle.window(self, turn: Int) -> Window {
   }
 
   Window { first, last }
+}
+
+// Returns the turn that a charge on `day` is on time for.
+pub fn Cycle.turn_paid_on(self, day: Day) -> Int? {
+  claim if result is some(turn) { @allows(turn, day) }
+
+  nearest = @turn_at(day)
+  for turn in [nearest, nearest - 1, nearest + 1] {
+    window = @window(turn)
+    if window.first <= day <= window.last { return turn }
+  }
+
+  none
 }
 
 fn working_day_before(day: Day) -> Day {

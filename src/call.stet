@@ -1,8 +1,8 @@
 // One call: it searches the history after each page, and says what to send back.
 import tasks
 import ./calendar { Day }
-import ./evidence { fewest_charges }
-import ./finder { Pattern }
+import ./evidence { Pattern, fewest_charges }
+import ./finder
 import ./history { BadPage, History }
 import ./protocol {
   BankDate, CallNumber, Done, NeedPage, Page, Reply, Series, Transaction, asks_for_page,

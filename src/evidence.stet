@@ -30,6 +30,16 @@ pub spec fn Verdict.is_fair(self, run: Run, period: Period) -> Bool {
   }
 }
 
+// A run that's a series, or may turn out to be one.
+pub data Pattern { run: Run, verdict: Verdict }
+
+pub spec fn Pattern.is_fair(self, period: Period) -> Bool { @verdict.is_fair(@run, period) }
+
+// An undecided pattern stands on the guess that it began earlier, so it's judged from there.
+pub fn Pattern.start(self) -> Day {
+  if @verdict is :needs_history(back_to) { back_to } else { @run.oldest().charge.day }
+}
+
 pub spec fn fewest_charges(rhythm: Rhythm) -> Int {
   match rhythm {
     :weekly => 4
@@ -41,12 +51,12 @@ pub spec fn fewest_charges(rhythm: Rhythm) -> Int {
 // Returns none if the run could be chance. `is_crowded` says that it was picked out from among
 // other charges.
 pub fn judge(fit: Fit, is_crowded: Bool, period: Period) -> Verdict? {
-  proved require fit.run.is_going(period.today)
   claim if result is some(verdict) { verdict.is_fair(fit.run, period) }
 
-  run = fit.run
-  needed = charges_needed(run.rhythm(), count_doubts(run, is_crowded))
-  has_enough = run.size() >= needed
+  // A run can only move to another day once it's a series.
+  run = fit.run.before_moves()
+  needed = charges_needed_by(run, is_crowded)
+  has_enough = run.count_on_time() >= needed
   if has_enough and fit.four_weekly is :yes { return none }
   if has_enough and not keeps_time(run) {
     if not may_yet_keep_time(run) { return none }
@@ -58,7 +68,7 @@ pub fn judge(fit: Fit, is_crowded: Bool, period: Period) -> Verdict? {
 
   is_unsettled = (fit.is_next_day_in_doubt or fit.four_weekly is :maybe)
     and run.rhythm() is :monthly
-    and run.size() < charges_to_settle_next_day
+    and fit.run.size() < charges_to_settle_next_day
   if (not has_enough or is_unsettled) and run.unread_back_to(period) is some(back_to) {
     return :needs_history(back_to)
   }
@@ -66,10 +76,15 @@ pub fn judge(fit: Fit, is_crowded: Bool, period: Period) -> Verdict? {
   if has_enough { :series } else { none }
 }
 
+// Only the charges that came on time count toward this.
+pub fn charges_needed_by(run: Run, is_crowded: Bool) -> Int {
+  charges_needed(run.rhythm(), count_doubts(run, is_crowded))
+}
+
 fn count_doubts(run: Run, is_crowded: Bool) -> Int {
-  days_off = run.total_days_off()
+  days_off = run.days_off_on_time()
   is_off_day = days_off > if is_crowded { 0 } else { 1 }  // A holiday can explain one day.
-  is_often_off = days_off > run.size()
+  is_often_off = days_off > run.count_on_time()
   has_skipped = run.skipped_turns() > 0
 
   // A bill that follows the seasons may double within months, but not from year to year.
@@ -87,7 +102,7 @@ fn has_varying_price(run: Run) -> Bool {
     if run.payments[i].charge.cents != run.payments[i - 1].charge.cents { changes += 1 }
   }
 
-  changes * 2 >= run.size()
+  changes * 2 >= run.count_on_time()
 }
 
 // A charge that's off its day, at a price unlike its neighbors', may well be a purchase.
@@ -114,8 +129,9 @@ fn keeps_time(run: Run) -> Bool {
     // A weekly window covers about half of the week, so most charges have to be on the very day.
     :weekly => run.count_on_the_day() * 4 >= run.size() * 3
     // A bill that comes every two or four weeks looks monthly until it drifts away.
-    :monthly =>
-      run.payments.any(payment => { (run.newest().charge.day - payment.charge.day) % 14 != 0 })
+    :monthly => run.payments.any(payment => {
+      payment.timing is :on_time and (payment.charge.day - run.oldest().charge.day) % 14 != 0
+    })
     :yearly => true
   }
 }

@@ -1,15 +1,10 @@
 // Finds the series in a history.
 import ./calendar { Day, Rhythm }
-import ./evidence { Verdict }
+import ./evidence { Pattern }
 import ./merchants
 import ./prices { Pool }
 import ./runs { Charge, Period, Run, have_own_positions, in_date_order }
 import ./sent { Sent }
-
-// A run that's a series, or may turn out to be one.
-pub data Pattern { run: Run, verdict: Verdict }
-
-pub spec fn Pattern.is_fair(self, period: Period) -> Bool { @verdict.is_fair(@run, period) }
 
 // No charge is in two of the patterns.
 pub spec fn are_apart(patterns: [Pattern]) -> Bool {
@@ -19,10 +14,10 @@ pub spec fn are_apart(patterns: [Pattern]) -> Bool {
 }
 
 // `numbers` gives the same number to the names of all its charges.
-pub spec fn Pattern.is_at_one_merchant(self, numbers: Map<Text, Int>) -> Bool {
-  every payment in @run.payments {
+pub spec fn is_at_one_merchant(run: Run, numbers: Map<Text, Int>) -> Bool {
+  every payment in run.payments {
     numbers.has(payment.charge.name.value)
-      and numbers.get(payment.charge.name.value) == numbers.get(@run.newest().charge.name.value)
+      and numbers.get(payment.charge.name.value) == numbers.get(run.newest().charge.name.value)
   }
 }
 
@@ -38,7 +33,7 @@ const max_series_together = 10
 pub fn find(charges: [Charge], period: Period, sent: Sent = Sent.new()) -> List<Pattern> {
   proved require have_own_positions(charges)
   claim merchant_numbers(charges) returns _
-  claim every pattern in result { pattern.is_at_one_merchant(merchant_numbers(charges)) }
+  claim every pattern in result { is_at_one_merchant(pattern.run, merchant_numbers(charges)) }
 
   claim are_apart(result)
   claim every pattern in result {
@@ -66,7 +61,7 @@ pub fn find(charges: [Charge], period: Period, sent: Sent = Sent.new()) -> List<
     patterns.append(found)
   }
 
-  prove every pattern in patterns { pattern.is_at_one_merchant(numbers) }
+  prove every pattern in patterns { is_at_one_merchant(pattern.run, numbers) }
   patterns
 }
 
@@ -355,11 +350,6 @@ fn candidates(charges: [Charge], period: Period, has_crowd: fn(Run) -> Bool) -> 
 fn is_crowded(run: Run, charges: [Charge]) -> Bool {
   if run.rhythm() is :yearly { return charges.size > run.size() }
   count_since(run.oldest().charge.day, charges) > run.size()
-}
-
-// An undecided pattern stands on the guess that it began earlier, so it's judged from there.
-fn Pattern.start(self) -> Day {
-  if @verdict is :needs_history(back_to) { back_to } else { @run.oldest().charge.day }
 }
 
 fn count_since(start: Day, charges: [Charge]) -> Int {

@@ -1,6 +1,7 @@
 // One customer's transactions, as far back as they've been sent.
 import time
-import ./finder { Pattern }
+import ./evidence { Pattern }
+import ./finder
 import ./merchants
 import ./protocol { BankDate, Transaction }
 import ./runs { Charge, Period, Run }

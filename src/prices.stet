@@ -136,37 +136,36 @@ fn longest_run(charges: [Charge], today: Day) -> Run? {
 // it belongs to another subscription.
 fn Pool.earlier_payment(self, run: Run) -> Payment? {
   claim if result is some(payment) {
-    payment.turn == run.oldest().turn - 1
-      and payment.is_just_before(run.oldest(), run.cycle)
-      and payment.is_on_time(run.cycle)
+    payment.is_just_before(run.oldest())
+      and payment.is_on_time(run.oldest().cycle)
       and @holds(payment.charge)
   }
 
-  Payment { turn, charge: oldest } = run.oldest()
-  before_that = run.cycle.window(turn - 2)
+  Payment { cycle, turn, charge: oldest, .. } = run.oldest()
+  before_that = cycle.window(turn - 2)
   afterward = Window {
-    first: run.cycle.window(turn - 1).last + 1,
-    last: run.cycle.window(turn + 1).first - 1,
+    first: cycle.window(turn - 1).last + 1,
+    last: cycle.window(turn + 1).first - 1,
   }
 
-  charge = try @similar_charges(run.cycle.window(turn - 1), oldest.cents)
+  charge = try @similar_charges(cycle.window(turn - 1), oldest.cents)
     .filter(each => {
       within(@at_price(each.cents), afterward).is_empty()
         and not within(@at_price(each.cents), before_that).is_empty()
         and may_be_neighbors(each, oldest)
     })
     .min_by(each => (each.cents - oldest.cents).abs())
-  Payment { turn: turn - 1, charge }
+  Payment { cycle, turn: turn - 1, charge }
 }
 
 // Adds the first charge at a new price to a series. That price hasn't been repeated yet, so the
 // charge has to be on the very day, or else the only one like it since the last payment.
 pub fn Pool.add_new_price(self, edit run: Run) {
   claim every payment in run.payments { (old run).payments.has(payment) or @holds(payment.charge) }
-  claim run.cycle == old run.cycle and run.size() >= (old run).size()
+  claim run.cycle() == (old run).cycle() and run.size() >= (old run).size()
 
-  Payment { turn, charge: newest } = run.newest()
-  window = run.cycle.window(turn + 1)
+  Payment { cycle, turn, charge: newest, .. } = run.newest()
+  window = cycle.window(turn + 1)
   similar = @similar_charges(Window { first: newest.day + 1, last: window.last }, newest.cents)
   next_day = run.next_day()
   charge = similar
@@ -174,7 +173,7 @@ pub fn Pool.add_new_price(self, edit run: Run) {
       .filter(each => may_be_neighbors(newest, each))
       .min_by(each => (each.cents - newest.cents).abs())
     else return
-  run.add_newer(Payment { turn: turn + 1, charge })
+  run.add_newer(Payment { cycle, turn: turn + 1, charge })
 }
 
 fn Pool.similar_charges(self, window: Window, cents: Int) -> List<Charge> {

@@ -146,7 +146,7 @@ pub spec fn Series.has_dates_of(self, run: Run) -> Bool {
   run.rhythm() == @rhythm
     and run.size() == @evidence.size
     and (every i, each in @evidence { run.payments[i].charge.day == each.date.day_number() })
-    and run.cycle.allows(run.newest().turn + 1, @next_date.day_number())
+    and run.cycle().allows(run.newest().turn + 1, @next_date.day_number())
 }
 
 pub spec fn Reply.is_borne_out(self) -> Bool {

@@ -32,25 +32,56 @@ pub spec fn Period.may_ask_for(self, day: Int) -> Bool {
   @has_older and @today - max_days_back <= day < @since
 }
 
-pub data Payment { turn: Int, charge: Charge }
+// Returns `day` if it can be asked for.
+pub fn Period.unread(self, day: Day) -> Day? {
+  claim result == if @may_ask_for(day) { day } else { none }
+
+  if @has_older and @today - max_days_back <= day < @since { day } else { none }
+}
+
+// - `on_time` is within its due date's allowed days.
+// - `other_day` stands in for a monthly charge that didn't come on time.
+// - `moved` is the second in a row to do that, and begins a new cycle that both are on time for.
+pub type Timing = on_time | other_day | moved
+
+pub data Payment { cycle: Cycle, turn: Int, charge: Charge, timing: Timing = :on_time }
 
 // Charges that keep to a cycle, one for each turn, newest first.
-pub type Run {
-  pub readonly cycle: Cycle,
-  pub readonly habit: WeekendHabit = :same_day,
-  pub readonly payments: List<Payment>,
-} where not payments.is_empty()
-  claim every payment in @payments { payment.is_on_time(@cycle) }
-  claim every i in 1..@payments.size { @payments[i].is_just_before(@payments[i - 1], @cycle) }
-  claim @payments[0].turn - @payments[@payments.size - 1].turn
-    <= (@payments.size - 1) * if @cycle is :yearly(_, _) { 1 } else { 2 }
+pub type Run { pub readonly habit: WeekendHabit = :same_day, pub readonly payments: List<Payment> }
+  where not payments.is_empty()
+  claim every payment in @payments {
+    payment.is_in_its_turn() and payment.cycle.rhythm() == @payments[0].cycle.rhythm()
+  }
+  claim every i in 1..@payments.size { @payments[i].is_just_before(@payments[i - 1]) }
 
-pub spec fn Payment.is_on_time(self, cycle: Cycle) -> Bool { cycle.allows(@turn, @charge.day) }
+pub spec fn Payment.is_in_its_turn(self) -> Bool {
+  if @timing is :other_day {
+    @cycle.is_too_early(@turn + 1, @charge.day)
+  } else {
+    @cycle.allows(@turn, @charge.day)
+  }
+}
 
-// One turn may be skipped between them, unless the turns are years.
-pub spec fn Payment.is_just_before(self, later: Payment, cycle: Cycle) -> Bool {
-  (later.turn == @turn + 1 or (later.turn == @turn + 2 and cycle is not :yearly(_, _)))
-    and match_in_price_or_name(@charge, later.charge)
+pub spec fn Payment.is_on_time(self, cycle: Cycle) -> Bool {
+  @cycle == cycle and @timing is :on_time and @is_in_its_turn()
+}
+
+pub spec fn Payment.is_just_before(self, later: Payment) -> Bool {
+  // One turn may be skipped between them, unless the turns are years.
+  is_next_turn = later.cycle == @cycle
+    and (later.turn == @turn + 1 or (later.turn == @turn + 2 and @cycle is not :yearly(_, _)))
+  may_stand_in = @cycle is :monthly(_)
+    and later.cycle is :monthly(_)
+    and later.charge.cents == @charge.cents
+    and later.charge.day > @charge.day
+  match later.timing {
+    :on_time => is_next_turn and match_in_price_or_name(@charge, later.charge)
+    :other_day => is_next_turn and may_stand_in and @timing is not :other_day
+    :moved => may_stand_in
+      and @timing is :other_day
+      and (later.cycle.allows(later.turn - 1, @charge.day)
+        or later.cycle.allows(later.turn - 2, @charge.day))
+  }
 }
 
 pub spec fn in_date_order(charges: [Charge]) -> Bool {
@@ -76,17 +107,34 @@ pub spec fn Run.is_apart_from(self, other: Run) -> Bool {
   }
 }
 
+pub fn Run.new(take payment: Payment) -> Run {
+  proved require payment.is_in_its_turn()
+  claim result.payments == [old payment]
+
+  Run { payments: [payment] }
+}
+
 pub fn Run.add_older(edit self, payment: Payment) {
-  proved require payment.is_on_time(@cycle) and payment.is_just_before(@oldest(), @cycle)
-  claim @cycle == old @cycle and @payments == old @payments + [payment]
+  proved require payment.is_in_its_turn() and payment.is_just_before(@oldest())
+  claim @payments == old @payments + [payment]
 
   @payments.push(payment)
 }
 
 pub fn Run.add_newer(edit self, payment: Payment) {
-  proved require payment.is_on_time(@cycle) and @newest().is_just_before(payment, @cycle)
+  proved require payment.is_in_its_turn() and @newest().is_just_before(payment)
 
   @payments.insert(0, payment)
+}
+
+pub fn Run.with_habit(take self, habit: WeekendHabit) -> Run { Run { ..self, habit } }
+
+// Returns the part of the run from before it first moved to another day.
+pub fn Run.before_moves(self) -> Run {
+  claim result.rhythm() == @rhythm() and result.size() <= @size()
+
+  moved = @payments[..@size() - 1].find_last_where(each => each.timing is :moved) else return self
+  Run { habit: @habit, payments: @payments[moved + 1..] }
 }
 
 pub proof fn is_newest_first(run: Run) {
@@ -107,52 +155,60 @@ proof fn is_paid_before(run: Run, newer: Int, older: Int) {
   claim run.payments[older].charge.day < run.payments[newer].charge.day
 
   (a, b) = (run.payments[older], run.payments[older - 1])
-  calendar.turns_are_in_order(run.cycle, a.turn, a.charge.day, b.turn, b.charge.day)
+  if b.timing is :on_time {
+    calendar.turns_are_in_order(a.cycle, a.turn, a.charge.day, b.turn, b.charge.day)
+  }
+
   if newer < older - 1 { is_paid_before(run, newer, older - 1) }
 }
 
 pub fn Run.size(self) -> Int { @payments.size }
 
-pub fn Run.rhythm(self) -> Rhythm { @cycle.rhythm() }
+pub fn Run.count_on_time(self) -> Int { @payments.count(payment => payment.timing is :on_time) }
 
-pub fn Run.newest(self) -> Payment { @payments[0] }
+// The cycle that it keeps to now.
+pub fn Run.cycle(self) -> Cycle { @payments[0].cycle }
 
-pub fn Run.oldest(self) -> Payment { @payments[@payments.size - 1] }
+pub fn Run.rhythm(self) -> Rhythm { @cycle().rhythm() }
+
+pub fn Run.newest(self) -> read Payment { @payments[0] }
+
+pub fn Run.oldest(self) -> read Payment { @payments[@payments.size - 1] }
 
 pub fn Run.positions(self) -> List<Size> { @payments.map(payment => payment.charge.position) }
 
 pub fn Run.next_day(self) -> Day {
   // It's in the turn after the last charge's, and never on or before that charge.
-  claim @cycle.allows(@newest().turn + 1, result)
+  claim @cycle().allows(@newest().turn + 1, result)
   claim result > @newest().charge.day
 
   turn = @newest().turn
-  day = @habit.charge_day(@cycle.due(turn + 1))
-  proof calendar.turns_are_in_order(@cycle, turn, @newest().charge.day, turn + 1, day)
+  day = @habit.charge_day(@cycle().due(turn + 1))
+  proof calendar.turns_are_in_order(@cycle(), turn, @newest().charge.day, turn + 1, day)
   day
 }
 
 pub fn Run.is_overdue(self, today: Day) -> Bool {
   claim result == @has_missed_next_turn(today)
 
-  @cycle.window(@newest().turn + 1).last < today
+  @cycle().window(@newest().turn + 1).last < today
 }
 
 // Its next due date has passed, and a charge today would be too late for it.
 pub spec fn Run.has_missed_next_turn(self, today: Int) -> Bool {
-  @cycle.due_day(@newest().turn + 1) < today and not @cycle.allows(@newest().turn + 1, today)
+  @cycle().due_day(@newest().turn + 1) < today and not @cycle().allows(@newest().turn + 1, today)
 }
 
 // It hasn't gone unpaid for so long that it's taken to be canceled. The days are written out, so
 // that a slip in `Rhythm.grace` can't change the claims too.
 pub spec fn Run.is_going(self, today: Int) -> Bool {
-  today - @cycle.due_day(@newest().turn + 1) <= if @cycle is :weekly(_) { 10 } else { 35 }
+  today - @cycle().due_day(@newest().turn + 1) <= if @cycle() is :weekly(_) { 10 } else { 35 }
 }
 
 pub fn Run.is_canceled(self, today: Day) -> Bool {
   claim result == not @is_going(today)
 
-  @cycle.due(@newest().turn + 1) + @rhythm().grace < today
+  @cycle().due(@newest().turn + 1) + @rhythm().grace < today
 }
 
 pub fn Run.skipped_turns(self) -> Int { @newest().turn - @oldest().turn + 1 - @size() }
@@ -161,51 +217,40 @@ pub fn Run.skipped_turns(self) -> Int { @newest().turn - @oldest().turn + 1 - @s
 pub fn Run.may_skip(self) -> Bool { @rhythm() is not :yearly and @skipped_turns() * 4 < @size() }
 
 pub fn Run.days_off(self, payment: Payment) -> Int {
-  (payment.charge.day - @habit.charge_day(@cycle.due(payment.turn))).abs()
+  (payment.charge.day - @habit.charge_day(payment.cycle.due(payment.turn))).abs()
 }
 
 pub fn Run.total_days_off(self) -> Int { @payments.sum(payment => @days_off(payment)) }
 
+// The same, but for the payments that were made on other days.
+pub fn Run.days_off_on_time(self) -> Int {
+  @payments.sum(payment => if payment.timing is :on_time { @days_off(payment) } else { 0 })
+}
+
 pub fn Run.count_on_the_day(self) -> Int { @payments.count(payment => @days_off(payment) == 0) }
 
-// Whether both are monthly, and the other was charged on each of this one's dates, and at its price
-// on the latest.
+// Whether both are monthly, and the other was charged whenever this one was paid on time, and at
+// its price the last time.
 pub fn Run.comes_with(self, other: Run) -> Bool {
   if @rhythm() is not :monthly or other.rhythm() is not :monthly { return false }
   prices = Map.of(other.payments, payment => (payment.charge.day, payment.charge.cents))
-  prices.get(@newest().charge.day) == @newest().charge.cents
-    and @payments.all(payment => prices.has(payment.charge.day))
-}
-
-// A run of this many charges never asks for more.
-spec fn settled_size(rhythm: Rhythm) -> Int {
-  match rhythm {
-    :weekly => 26
-    :monthly => 12
-    :yearly => 3
-  }
+  on_time = @payments.filter(payment => payment.timing is :on_time)
+  on_time.first() is some(latest)
+    and prices.get(latest.charge.day) == latest.charge.cents
+    and on_time.all(payment => prices.has(payment.charge.day))
 }
 
 // If the run may go on into pages that haven't been read, returns how far back to read to find out.
 pub fn Run.unread_back_to(self, period: Period) -> Day? {
-  proved require @is_going(period.today) and @size() < settled_size(@rhythm())
   claim if result is some(day) { period.may_ask_for(day) }
 
   if not period.has_older { return none }
+  Payment { cycle, turn, .. } = @oldest()
 
   // One charge doesn't show its day of the month, since a weekend may have moved it.
-  margin = if @size() == 1 and @rhythm() is :monthly { 2 } else { 0 }
-  previous = @cycle.window(@oldest().turn - 1).first - margin
-
-  // A short run spans few turns, so one more turn back is still within `max_days_back`.
-  proof calendar.turns_are_close(@cycle, @oldest().turn - 1, @newest().turn + 1)
-  if previous < period.since { return previous }
-
-  before_skip = @cycle.window(@oldest().turn - 2).first
-
-  // So are two, for the rhythms that may skip.
-  proof calendar.turns_are_close(@cycle, @oldest().turn - 2, @newest().turn + 1)
-  if @size() > 1 and @may_skip() and before_skip < period.since { before_skip } else { none }
+  margin = if @count_on_time() == 1 and @rhythm() is :monthly { 2 } else { 0 }
+  if period.unread(cycle.window(turn - 1).first - margin) is some(previous) { return previous }
+  if @size() > 1 and @may_skip() { period.unread(cycle.window(turn - 2).first) } else { none }
 }
 
 pub fn within(charges: [Charge], window: Window) -> [Charge] {
@@ -220,15 +265,16 @@ pub fn within(charges: [Charge], window: Window) -> [Charge] {
 
 // Adds older payments for as long as the cycle holds.
 pub fn Run.extend_back(edit self, charges: [Charge]) {
-  proved require in_date_order(charges)
+  proved require in_date_order(charges) and @oldest().timing is :on_time
+  claim @oldest().timing is :on_time
   claim every payment in @payments { (old @payments).has(payment) or charges.has(payment.charge) }
-  claim @cycle == old @cycle and @newest() == (old self).newest()
+  claim @newest() == (old self).newest()
 
   loop {
-    Payment { turn, charge: later } = @oldest()
-    if payment_before(@cycle, turn - 1, charges, later) is some(payment) {
+    Payment { cycle, turn, charge: later, .. } = @oldest()
+    if payment_before(cycle, turn - 1, charges, later) is some(payment) {
       @add_older(payment)
-    } else if @may_skip() and payment_before(@cycle, turn - 2, charges, later) is some(payment) {
+    } else if @may_skip() and payment_before(cycle, turn - 2, charges, later) is some(payment) {
       @add_older(payment)
     } else {
       return
@@ -251,7 +297,7 @@ fn payment_before(cycle: Cycle, turn: Int, charges: [Charge], later: Charge) -> 
 
 // Where several of a turn's charges fit, it takes the one that's nearest in price, so that two
 // bills from one merchant stay apart.
-fn payment_for(
+pub fn payment_for(
   cycle: Cycle,
   turn: Int,
   charges: [Charge],
@@ -270,21 +316,21 @@ fn payment_for(
     (not fits(charge), is_off_weekday, price_change, (charge.day - due).abs())
   })
 
-  if fits(charge) { Payment { turn, charge } } else { none }
+  if fits(charge) { Payment { cycle, turn, charge } } else { none }
 }
 
 // Returns none unless the cycle was paid recently enough to be still going.
 fn follow(cycle: Cycle, charges: [Charge], today: Day) -> Run? {
   proved require in_date_order(charges)
   claim if result is some(run) { run.is_among(charges) }
-  claim if result is some(run) { run.cycle == cycle and run.is_going(today) }
+  claim if result is some(run) { run.cycle() == cycle and run.is_going(today) }
 
   var turn = cycle.turn_at(today) + 1  // The next turn may have been paid early.
   while cycle.due(turn + 1) + cycle.rhythm().grace >= today {
     usual_price = payment_for(cycle, turn - 1, charges, none, _ => true)?.charge.cents
     if payment_for(cycle, turn, charges, usual_price, _ => true) is some(payment)
         and not is_for_earlier_bill(payment, cycle, charges, today) {
-      var run = Run { cycle, payments: [payment] }
+      var run = Run.new(payment)
       run.extend_back(charges)
       return run
     }
@@ -300,7 +346,7 @@ fn follow(cycle: Cycle, charges: [Charge], today: Day) -> Run? {
 fn is_for_earlier_bill(payment: Payment, cycle: Cycle, charges: [Charge], today: Day) -> Bool {
   proved require in_date_order(charges)
 
-  Payment { turn, charge } = payment
+  Payment { turn, charge, .. } = payment
   days_early = cycle.due(turn) - charge.day
   window = cycle.window(turn)
   if days_early <= 0 or window.last < today or within(charges, window).size > 1 { return false }
@@ -348,15 +394,23 @@ pub fn best_fit(rhythm: Rhythm, charges: [Charge], today: Day) -> Fit? {
     }
   }
 
-  best = try readings.min_by(run => run.rank(charges))
-  days_off = best.total_days_off()
+  Fit.new(try readings.min_by(run => run.rank(charges)), readings, charges)
+}
+
+// Takes the best of some readings of the charges.
+pub fn Fit.new(best: Run, readings: [Run], charges: [Charge]) -> Fit {
+  proved require in_date_order(charges)
+  claim result.run == best
+
+  days_off = best.days_off_on_time()
   is_next_day_in_doubt = readings.any(other => {
-    other.next_day() != best.next_day()
-      and other.payments == best.payments
-      and other.total_days_off() == days_off
+    other.size() == best.size()
+      and other.next_day() != best.next_day()
+      and other.days_off_on_time() == days_off
+      and other.positions() == best.positions()
   })
 
-  Fit { run: best, is_next_day_in_doubt, four_weekly: best.as_four_weekly(charges) }
+  Fit { run: best, is_next_day_in_doubt, four_weekly: best.before_moves().as_four_weekly(charges) }
 }
 
 // Lower is better. A tie goes to the plainest habit and then the latest date, so that charges on
@@ -385,10 +439,12 @@ fn Run.as_four_weekly(self, charges: [Charge]) -> FourWeekly {
   proved require in_date_order(charges)
 
   if @rhythm() is not :monthly { return :no }
-  Payment { turn: month, charge: newest } = @newest()
+  Payment { turn: month, charge: newest, .. } =
+    @payments.first_where(payment => payment.timing is :on_time) else return :no
   weeks = Cycle.weekly(calendar.weekday(newest.day))
   week = weeks.turn_at(newest.day)
   for payment in @payments {
+    if payment.timing is not :on_time { continue }
     window = weeks.window(week - 4 * (month - payment.turn))
     if not (window.first <= payment.charge.day <= window.last) { return :no }
   }

@@ -10,6 +10,11 @@ fn fit(rhythm: Rhythm, dates: Str, today: Str) -> Fit {
   best_fit(rhythm, charges_on(dates), day(today)) else panic("nothing fits")
 }
 
+fn payment(day_of_month: Int, month: Int, date: Str, timing: Timing) -> Payment {
+  turn = 2026 * 12 + month - 1
+  Payment { cycle: :monthly(day_of_month), turn, charge: charges_on(date)[0], timing }
+}
+
 fn Fit.summary(self) -> Text { "{@run.size()}, next {calendar.date_of(@run.next_day())}" }
 
 test "each rhythm is followed to its next date" {
@@ -48,4 +53,15 @@ test "an unpaid bill is overdue, and later is taken to be canceled" {
   expect not run.is_overdue(day("2026-12-17"))
   expect run.is_overdue(day("2026-12-18"))
   expect best_fit(:monthly, charges_on(dates), day("2027-01-23")) is none
+}
+
+test "a payment on another day leaves the next date alone, and a move changes it" {
+  var run = Run.new(payment(3, 6, "2026-06-03", :on_time))
+  run.add_newer(payment(3, 7, "2026-07-21", :other_day))
+  expect run.next_day() == day("2026-08-03") and not run.is_overdue(day("2026-07-22"))
+
+  before = copy run
+  run.add_newer(payment(21, 8, "2026-08-21", :moved))
+  expect run.next_day() == day("2026-09-21")
+  expect run.before_moves() == before and run.count_on_time() == 1
 }
