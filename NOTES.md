@@ -12,6 +12,8 @@ None.
 5. A weekend or a new price doesn't split my subscription, and its next date comes after its last
    charge.
 6. My older pages are only asked for when a pattern needs them, and the asking comes to an end.
+7. A monthly bill that I paid once on another day, at its usual price, stays one series, and that
+   payment isn't shown as overdue.
 
 ## Other rules
 - Refunds and income (zero or negative `cents`) are accepted and ignored. A history has one currency.
@@ -35,6 +37,13 @@ None.
   asked for, up to 26 charges. So they are for monthly charges that are about four weeks apart.
 - A weekly or monthly series may skip about one payment in five, but never two in a row. After two
   months off, a bill starts afresh, and is missing until its third new charge.
+- Once a monthly due date's allowed days have passed with no charge, it's paid by the first charge
+  since the last payment's day that has that payment's merchant and price, is in no other series, and
+  comes before the following due date's allowed days. It's evidence, but doesn't count toward the
+  charges that a series takes. The next date stays on the usual day.
+- Two such payments in a row move the series, if they're both within the allowed days of one day of
+  the month. Otherwise the second isn't a payment.
+- A few charges at one price ask for older pages if they may be such a bill.
 - An unpaid series is `overdue` until about 10 days (weekly) or 35 days after its due date, and is
   then taken to be canceled. Canceled subscriptions aren't listed.
 - Evidence is what had been read when the series was sent, and may not reach back to its start.

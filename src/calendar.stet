@@ -11,7 +11,7 @@ pub fn date_of(day: Day) -> time.Date { time.Date.from_day_number(day) }
 // From 1 for Monday to 7 for Sunday.
 pub fn weekday(day: Day) -> Int { (day + 3).floor_mod(7) + 1 }
 
-fn is_weekend(day: Day) -> Bool { weekday(day) >= 6 }
+pub fn is_weekend(day: Day) -> Bool { weekday(day) >= 6 }
 
 // - `slack` is how many working days early or late a charge may be, which covers bank holidays and
 //   slow card payments.

@@ -1,7 +1,9 @@
 // Finds the series in a history.
 import ./calendar { Day, Rhythm }
 import ./evidence { Pattern }
+import ./leftovers { count_since, has_few_strays, left_by, stands_out }
 import ./merchants
+import ./other_days { Source }
 import ./prices { Pool }
 import ./runs { Charge, Period, Run, have_own_positions, in_date_order }
 import ./sent { Sent }
@@ -187,8 +189,16 @@ fn Search.set_aside_canceled(edit self) {
     has_older: false,
   }
 
-  for pattern in patterns_in(charges, back_then, false) {
-    if pattern.run.is_canceled(@period.today) { @pool.remove(pattern.run) }
+  found = on_time_patterns(charges, back_then, false)
+  strays = left_by(found, charges)
+  for pattern in found {
+    if not pattern.run.is_canceled(@period.today) or not has_few_strays(pattern, strays) {
+      continue
+    }
+
+    // A payment on another day may have kept it going.
+    source = Source { charges, period: @period, is_picked_out: false }
+    if source.reread(pattern) is none { @pool.remove(pattern.run) }
   }
 }
 
@@ -263,13 +273,115 @@ fn only_pattern(charges: [Charge], period: Period) -> Pattern? {
   claim if result is some(pattern) { pattern.run.is_among(charges) }
   claim if result is some(pattern) { pattern.is_fair(period) }
 
-  candidates(charges, period, run => is_crowded(run, charges))
+  only = try candidates(charges, period, run => is_crowded(run, charges))
     .filter(pattern => count_since(pattern.start(), charges) == pattern.run.size())
     .min_by(pattern => -pattern.run.size())
+  Source { charges, period, is_picked_out: false }.reread(only) else only
 }
 
 // Finds a few patterns that together leave hardly any of the charges unexplained.
 fn patterns_in(charges: [Charge], period: Period, is_picked_out: Bool) -> List<Pattern> {
+  proved require in_date_order(charges)
+  claim are_sound(result, charges, period)
+
+  var patterns = on_time_patterns(charges, period, is_picked_out)
+  strays = left_by(patterns, charges)
+  sure = patterns.filter(pattern => has_few_strays(pattern, strays))
+  if not may_have_other_days(charges, strays, period.today) { return sure }
+
+  patterns.retain(pattern => has_few_strays(pattern, strays) or may_be_bill(pattern, charges))
+
+  all = Source { charges, period, is_picked_out }
+  add_other_days(edit patterns, all)
+  add_hidden_bills(edit patterns, all)
+  convincing(patterns, sure, all)
+}
+
+// Offers the strays to each pattern, starting with the one that fell due first.
+fn add_other_days(edit patterns: List<Pattern>, all: Source) {
+  proved require in_date_order(all.charges) and are_sound(patterns, all.charges, all.period)
+  claim are_sound(patterns, all.charges, all.period)
+
+  for known in patterns.sorted_by(pattern => pattern.run.next_day()) {
+    invariant are_sound(patterns, all.charges, all.period)
+
+    // One that ended before this one began may be the same bill, before it moved.
+    others = patterns.filter(each => each != known and not each.run.may_have_become(known.run))
+    found = Source { ..all, charges: left_by(others, all.charges) }.reread(known) else continue
+    patterns.retain(each => each != known and not each.run.overlaps(found.run))
+    patterns.push(found)
+  }
+}
+
+// Adds the bills that can only be seen with their payments on other days.
+fn add_hidden_bills(edit patterns: List<Pattern>, all: Source) {
+  proved require in_date_order(all.charges) and are_sound(patterns, all.charges, all.period)
+  claim are_sound(patterns, all.charges, all.period)
+
+  while patterns.size < max_series_together {
+    invariant are_sound(patterns, all.charges, all.period)
+
+    strays = left_by(patterns, all.charges)
+    if strays.size < 2 { return }
+    source = Source {
+      ..all,
+      charges: strays,
+      is_picked_out: all.is_picked_out or patterns.size > 0,
+    }
+
+    found = source.find() else return
+    if not found.run.has_other_days() and source.loose_ends(found).is_empty() { return }
+    if not has_room_for(found.run, patterns) { return }
+    patterns.push(found)
+  }
+}
+
+// Returns the patterns that stand out from the charges, or that grew from one that's `sure`.
+fn convincing(patterns: [Pattern], sure: [Pattern], all: Source) -> List<Pattern> {
+  proved require in_date_order(all.charges) and are_apart(patterns)
+  claim are_apart(result) and every pattern in result { patterns.has(pattern) }
+
+  var kept = copy patterns
+  loop {
+    // A series is final, so it can't rest on a pattern that has been dropped.
+    rest = kept.filter(pattern => {
+      sure.any(each => pattern.run.has_day(each.run.newest().charge.day))
+        or stands_out(pattern, if pattern.verdict is :series { kept[..] } else { patterns }, all)
+    })
+
+    if rest.size == kept.size { return rest }
+    kept = rest
+  }
+}
+
+// A payment on another day repeats a price. And monthly bills are charged at most four times in 90
+// days, so they can't explain a place that's visited far more often.
+fn may_have_other_days(charges: [Charge], strays: [Charge], today: Day) -> Bool {
+  recent = strays.last_items(count_since(today - 90, strays))
+  Set.of(recent.map(charge => charge.day)).size <= 4 * max_alike_series
+    and Set.of(charges.map(charge => charge.cents)).size < charges.size
+}
+
+// Whether a pattern that has too many strays may be a bill even so, if those are late payments.
+fn may_be_bill(pattern: Pattern, charges: [Charge]) -> Bool {
+  proved require in_date_order(charges)
+
+  run = pattern.run
+  match run.rhythm() {
+    :weekly => pattern.verdict is :series
+    :monthly => run.size() > 1
+    // A monthly bill that has moved looks like several yearly ones.
+    :yearly => not other_days.comes_monthly(run.oldest().charge.day, [1, 2, 3], charges, _ => true)
+  }
+}
+
+spec fn are_sound(patterns: [Pattern], charges: [Charge], period: Period) -> Bool {
+  are_apart(patterns)
+    and every pattern in patterns { pattern.run.is_among(charges) and pattern.is_fair(period) }
+}
+
+// Picks as many patterns as a merchant may have at one price, longest first.
+fn on_time_patterns(charges: [Charge], period: Period, is_picked_out: Bool) -> List<Pattern> {
   proved require in_date_order(charges)
   claim are_apart(result)
   claim every pattern in result { pattern.run.is_among(charges) }
@@ -295,8 +407,7 @@ fn patterns_in(charges: [Charge], period: Period, is_picked_out: Bool) -> List<P
     patterns.push(pattern)
   }
 
-  // One stray is allowed for about every four payments.
-  patterns.filter(pattern => count_since(pattern.start(), strays) <= (pattern.run.size() + 1) / 4)
+  patterns
 }
 
 fn has_room_for(run: Run, patterns: [Pattern]) -> Bool {
@@ -350,8 +461,4 @@ fn candidates(charges: [Charge], period: Period, has_crowd: fn(Run) -> Bool) -> 
 fn is_crowded(run: Run, charges: [Charge]) -> Bool {
   if run.rhythm() is :yearly { return charges.size > run.size() }
   count_since(run.oldest().charge.day, charges) > run.size()
-}
-
-fn count_since(start: Day, charges: [Charge]) -> Int {
-  charges.size - charges.partition_point(charge => charge.day < start)
 }

@@ -43,10 +43,10 @@ fn charges_on(days: [Int], tag: Str = "bill") -> List<Transaction> {
   history
 }
 
-// A purchase every five days, each at its own price.
-fn shopping(count: Int) -> List<Transaction> {
+// A purchase every five days, each at its own price, from five months before `month`.
+fn shopping(count: Int, month: Int) -> List<Transaction> {
   var history = List<Transaction>()
-  start = Bill { due_day: 1 }.charged(0)
+  start = Bill { due_day: 1 }.charged(month - 5)
   for i in 0..count {
     add(edit history, "shopping", start + 5 * i, "Acme", 100 + 7 * i)
   }
@@ -54,15 +54,20 @@ fn shopping(count: Int) -> List<Transaction> {
   history
 }
 
-// The bill's charges, which are oldest first, have to be one series that's next due on `next`.
-fn expect_paid(bill: [Transaction], others: [Transaction], today: Int, next: Int) {
+// The bill's charges, which are oldest first, have to be one series that's next due on one of
+// the days in `next`.
+fn expect_paid(bill: [Transaction], others: [Transaction], today: Int, next: [Int]) {
   for first_days in [history_days, 90] {
+    // A single charge can't be told from shopping, which mustn't ask for pages.
+    shown = bill.count(each => each.date.day_number() > today - first_days)
+    if shown == 1 and not others.is_empty() { continue }
+
     found = play(bill + others, today, Paging { first_days }, history_days)
       .filter(series => series.evidence.any(each => bill.has(each)))
     is_right = found is [series]
       and series.rhythm == :monthly
       and not series.overdue
-      and series.next_date.day_number() == next
+      and next.has(series.next_date.day_number())
       and series.evidence == bill.reversed().first_items(series.evidence.size)
       and (first_days == 90 or series.evidence.size == bill.size)
     if not is_right {
@@ -76,13 +81,14 @@ fn expect_paid(bill: [Transaction], others: [Transaction], today: Int, next: Int
 test "a bill that's paid once on any other day stays one paid series, then and afterward" {
   set_time_limit(120s)
   bill = Bill { due_day: each(3, 15, 31), habit: each(WeekendHabit.all) }
-  (month, others) = (each(10, 25), shopping(each(0, 200)))
+  month = each(10, 25)
+  others = shopping(each(0, 60), month)
   for on in bill.other_days(month) {
     for later in 0..=3 {
       days = bill.days(0, month) + [on] + bill.days(month + 1, month + 1 + later)
       next = month + 1 + later
       for today in [max(days[days.size - 1], bill.edge(month, 1) + 1), bill.edge(next, 1)] {
-        expect_paid(charges_on(days), others, today, bill.charged(next))
+        expect_paid(charges_on(days), others, today, [bill.charged(next)])
       }
     }
   }
@@ -91,16 +97,27 @@ test "a bill that's paid once on any other day stays one paid series, then and a
 test "a bill that moves to any other day stays one paid series" {
   set_time_limit(120s)
   before = Bill { due_day: each(3, 15, 31), habit: each(WeekendHabit.all) }
-  (month, others) = (each(10, 28), shopping(each(0, 220)))
+  month = each(10, 28)
+  others = shopping(each(0, 75), month)
   for due_day in 1..=31 {
     after = Bill { ..before, due_day }
     for first in month - 1..=month + 1 {
       is_move = [0, 1].all(i => before.other_days(month + i).has(after.charged(first + i)))
-      if not is_move { continue }
+      is_on_time = after.days(first, first + 3).any(on => {
+        [month, month + 1].any(due => before.edge(due, -1) <= on <= before.edge(due, 1))
+      })
+
+      if not is_move or is_on_time { continue }
       for count in 2..=5 {
         days = before.days(0, month) + after.days(first, first + count)
         today = max(days[days.size - 1], before.edge(month + 1, 1) + 1)
-        expect_paid(charges_on(days), others, today, after.charged(first + count))
+
+        // Weekends and short months can give several due days the same few charges.
+        next = List
+          .filled_by(31, i => Bill { ..before, due_day: i + 1 })
+          .filter(each => each.days(first, first + count) == days[month..])
+          .map(each => each.charged(first + count))
+        expect_paid(charges_on(days), others, today, next)
       }
     }
   }

@@ -127,7 +127,39 @@ pub fn Run.add_newer(edit self, payment: Payment) {
   @payments.insert(0, payment)
 }
 
-pub fn Run.with_habit(take self, habit: WeekendHabit) -> Run { Run { ..self, habit } }
+// Monthly payments that follow one another, oldest first.
+pub spec fn is_chain(payments: [Payment]) -> Bool {
+  payments.size > 0
+    and (every each in payments { each.is_in_its_turn() and each.cycle is :monthly(_) })
+    and every i in 1..payments.size { payments[i - 1].is_just_before(payments[i]) }
+}
+
+// Returns the end of a chain, back to where it has skipped too many turns.
+pub fn Run.ending(chain: [Payment]) -> Run {
+  proved require is_chain(chain)
+  claim every payment in result.payments { chain.has(payment) }
+
+  var start = chain.size - 1, skipped = 0
+  for at in reverse 0..chain.size - 1 {
+    later = chain[at + 1]
+    if later.timing is not :moved and later.turn == chain[at].turn + 2 {
+      if not has_room_to_skip(skipped, chain.size - 1 - at) { break }
+      skipped += 1
+    }
+
+    if chain[at].timing is :on_time { start = at }
+  }
+
+  Run { payments: chain[start..].reversed() }
+}
+
+pub fn Run.with_habit(self, habit: WeekendHabit) -> Run { Run { ..self, habit } }
+
+pub fn Run.with_each_habit(self) -> List<Run> {
+  claim every run in result { run.payments == @payments }
+
+  WeekendHabit.all.map(habit => @with_habit(habit))
+}
 
 // Returns the part of the run from before it first moved to another day.
 pub fn Run.before_moves(self) -> Run {
@@ -165,6 +197,16 @@ proof fn is_paid_before(run: Run, newer: Int, older: Int) {
 pub fn Run.size(self) -> Int { @payments.size }
 
 pub fn Run.count_on_time(self) -> Int { @payments.count(payment => payment.timing is :on_time) }
+
+// Three in four of the charges that came on time were on the very day.
+pub fn Run.is_punctual(self) -> Bool {
+  exact = @payments.count(payment => payment.timing is :on_time and @days_off(payment) == 0)
+  exact * 4 >= @count_on_time() * 3
+}
+
+pub fn Run.has_other_days(self) -> Bool { @count_on_time() < @size() }
+
+pub fn Run.has_day(self, day: Day) -> Bool { @payments.any(payment => payment.charge.day == day) }
 
 // The cycle that it keeps to now.
 pub fn Run.cycle(self) -> Cycle { @payments[0].cycle }
@@ -214,7 +256,11 @@ pub fn Run.is_canceled(self, today: Day) -> Bool {
 pub fn Run.skipped_turns(self) -> Int { @newest().turn - @oldest().turn + 1 - @size() }
 
 // Skips have to be rare, or a fortnightly bill would pass for a weekly one.
-pub fn Run.may_skip(self) -> Bool { @rhythm() is not :yearly and @skipped_turns() * 4 < @size() }
+fn has_room_to_skip(skipped: Int, size: Int) -> Bool { skipped * 4 < size }
+
+pub fn Run.may_skip(self) -> Bool {
+  @rhythm() is not :yearly and has_room_to_skip(@skipped_turns(), @size())
+}
 
 pub fn Run.days_off(self, payment: Payment) -> Int {
   (payment.charge.day - @habit.charge_day(payment.cycle.due(payment.turn))).abs()
@@ -238,6 +284,17 @@ pub fn Run.comes_with(self, other: Run) -> Bool {
   on_time.first() is some(latest)
     and prices.get(latest.charge.day) == latest.charge.cents
     and on_time.all(payment => prices.has(payment.charge.day))
+}
+
+pub fn Run.may_have_become(self, other: Run) -> Bool {
+  @rhythm() is :monthly and @newest().charge.day < other.oldest().charge.day
+}
+
+pub fn Run.overlaps(self, other: Run) -> Bool {
+  claim result or @is_apart_from(other)
+
+  positions = Set.of(other.positions())
+  @payments.any(payment => positions.has(payment.charge.position))
 }
 
 // If the run may go on into pages that haven't been read, returns how far back to read to find out.
@@ -297,7 +354,7 @@ fn payment_before(cycle: Cycle, turn: Int, charges: [Charge], later: Charge) -> 
 
 // Where several of a turn's charges fit, it takes the one that's nearest in price, so that two
 // bills from one merchant stay apart.
-pub fn payment_for(
+fn payment_for(
   cycle: Cycle,
   turn: Int,
   charges: [Charge],
@@ -385,13 +442,7 @@ pub fn best_fit(rhythm: Rhythm, charges: [Charge], today: Day) -> Fit? {
     }
 
     run = follow(cycle, charges, today) else continue
-    for habit in WeekendHabit.all {
-      invariant every each in readings {
-        each.rhythm() == rhythm and each.is_going(today) and each.is_among(charges)
-      }
-
-      readings.push(Run { ..run, habit })
-    }
+    readings.append(run.with_each_habit())
   }
 
   Fit.new(try readings.min_by(run => run.rank(charges)), readings, charges)
@@ -403,7 +454,7 @@ pub fn Fit.new(best: Run, readings: [Run], charges: [Charge]) -> Fit {
   claim result.run == best
 
   days_off = best.days_off_on_time()
-  is_next_day_in_doubt = readings.any(other => {
+  is_next_day_in_doubt = best.is_new_day_unclear() or readings.any(other => {
     other.size() == best.size()
       and other.next_day() != best.next_day()
       and other.days_off_on_time() == days_off
@@ -411,6 +462,15 @@ pub fn Fit.new(best: Run, readings: [Run], charges: [Charge]) -> Fit {
   })
 
   Fit { run: best, is_next_day_in_doubt, four_weekly: best.before_moves().as_four_weekly(charges) }
+}
+
+// A weekend may have hidden the day that it moved to, and it hadn't shown its habit before.
+fn Run.is_new_day_unclear(self) -> Bool {
+  moved = @payments.find_where(payment => payment.timing is :moved) else return false
+  since = @payments.first_items(moved + 2)
+  cycle = @cycle()
+  since.any(each => cycle.due(cycle.turn_at(each.charge.day)) != each.charge.day)
+    and not @payments[since.size..].any(each => calendar.is_weekend(each.cycle.due(each.turn)))
 }
 
 // Lower is better. A tie goes to the plainest habit and then the latest date, so that charges on

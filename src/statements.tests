@@ -100,3 +100,69 @@ test "a charge at another price doesn't pay a bill, and nor does an extra one" {
   expect_answer("2026-12-12", extra, ["8 monthly, next 2027-01-04"])
   expect series_on("2026-12-12", extra)[0].evidence.all(each => "{each.date}" != "2026-11-20")
 }
+
+test "an early charge only pays a bill once the allowed days have passed" {
+  early = "{vodafone} 2026-11-20"
+  expect_answer("2026-12-07", early, ["7 monthly, next 2026-12-03"])
+  expect_answer("2026-12-08", early, ["8 monthly, next 2027-01-04"])
+  expect_answer("2027-01-20", early, ["8 monthly, next 2027-01-04, overdue"])
+  expect_answer("2027-02-12", early, [])
+}
+
+test "the first charge since the last payment is the one that pays" {
+  [series] =
+    series_on("2026-12-20", "{vodafone} 2026-12-10 2026-12-17") else panic("not one series")
+  expect series.evidence.size == 8 and "{series.evidence[0].date}" == "2026-12-10"
+}
+
+test "a second charge in a row on yet another day isn't a payment" {
+  twice = "{vodafone} 2026-12-10 2027-01-21"
+  expect_answer("2027-01-25", twice, ["8 monthly, next 2027-01-04, overdue"])
+  expect_answer("2027-02-20", twice, [])
+  expect_answer("2027-02-20", "{twice} 2027-02-03", ["9 monthly, next 2027-03-03"])
+}
+
+test "payments on other days don't count toward a series' charges" {
+  expect_answer("2026-12-12", "Gym: 2026-10-05 2026-11-03 2026-12-10", [])
+  expect_answer("2027-01-25", "Gym: 2026-10-05 2026-11-03 2026-12-21 2027-01-21", [])
+
+  three = "Gym: 2026-09-03 2026-10-05 2026-11-03"
+  expect_answer("2026-12-12", "{three} 2026-12-10", ["4 monthly, next 2027-01-04"])
+  expect_answer("2027-01-25", "{three} 2026-12-21 2027-01-21", ["5 monthly, next 2027-02-22"])
+}
+
+test "a bill that has moved can be paid late, and move again" {
+  moved = "{vodafone} 2026-12-21 2027-01-21"
+  expect_answer("2027-03-10", "{moved} 2027-03-08", ["10 monthly, next 2027-03-22"])
+  expect_answer("2027-04-10", "{moved} 2027-03-08 2027-04-08", ["11 monthly, next 2027-05-10"])
+}
+
+test "a bill isn't paid by another series' charge" {
+  other = "Vodafone: 2026-07-20=3000 2026-08-18 2026-09-18 2026-10-19 2026-11-18"
+  expect_answer("2026-12-12", "{other}\n{vodafone}", [
+    "5 monthly, next 2026-12-18",
+    "7 monthly, next 2026-12-03, overdue",
+  ])
+  expect_answer("2026-12-12", "{other}\n{vodafone} 2026-12-10", [
+    "5 monthly, next 2026-12-18",
+    "8 monthly, next 2027-01-04",
+  ])
+
+  moved = "2026-12-28 2027-01-28"
+  expect answer("2027-02-01", "{other} {moved}\n{vodafone} {moved}")
+    == ["7 monthly, next 2027-03-01", "9 monthly, next 2027-03-01"]
+
+  yearly = "Vodafone: 2025-11-18=3000 2026-11-18"
+  expect answer("2026-12-12", "{yearly}\n{vodafone}")
+    == ["2 yearly, next 2027-11-18", "7 monthly, next 2026-12-03, overdue"]
+  expect answer("2026-12-12", "{yearly}\n{vodafone} 2026-12-10")
+    == ["2 yearly, next 2027-11-18", "8 monthly, next 2027-01-04"]
+}
+
+test "each late charge pays for just one of a family's lines" {
+  paid = each(0..5)
+  lines = "{vodafone} 2026-12-10\n".repeat(paid) + "{vodafone}\n".repeat(4 - paid)
+  expected = List<Text>.filled(4 - paid, "7 monthly, next 2026-12-03, overdue")
+    + List<Text>.filled(paid, "8 monthly, next 2027-01-04")
+  expect_answer("2026-12-12", lines, expected)
+}

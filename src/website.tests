@@ -58,14 +58,29 @@ pub fn play(
 
 // Counts plain days, so that it shares nothing with the calendar or with the claims about it.
 fn keeps_its_rhythm(series: Series) -> Bool {
-  gaps = match series.rhythm {
+  (least, most) = match series.rhythm {
     :weekly => (3, 18)
     :monthly => (22, 70)
     :yearly => (351, 380)
   }
 
   days = [series.next_date.day_number()] + series.evidence.map(each => each.date.day_number())
-  List.filled_by(days.size - 1, i => days[i] - days[i + 1]).all(gap => gaps.0 <= gap <= gaps.1)
+  for i in 1..days.size {
+    is_usual = least <= days[i - 1] - days[i] <= most
+
+    // A monthly payment at the last one's price may be anywhere between its neighbors. One of them
+    // may have moved to its day, and a month may be skipped on either side.
+    is_by_other_day = series.rhythm is :monthly and [i - 1, i].any(at => {
+      0 < at < series.evidence.size
+        and series.evidence[at - 1].cents == series.evidence[at].cents
+        and days[at - 1] > days[at] > days[at + 1]
+        and least < days[at - 1] - days[at + 1] <= 2 * most
+    })
+
+    if not is_usual and not is_by_other_day { return false }
+  }
+
+  true
 }
 
 pub fn add(edit history: List<Transaction>, tag: Str, on: Int, merchant: Str, cents: Int) {
