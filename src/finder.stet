@@ -206,13 +206,50 @@ fn Search.set_aside_canceled(edit self) {
 fn Search.try_each_price(edit self) {
   claim @pool.all == old @pool.all and @period == old @period
 
+  // Payments on other days come last, since one may be another subscription's first at a new price.
+  var waiting = Set<Int>()
   for cents in @pool.prices() {
-    if @pool.at_price(cents).size < 2 { continue }
-    charges = @pool.with_earlier_prices(cents, @period.today)
-    first_new = @patterns.size
-    @try_charges(charges, is_picked_out: true)
-    for at in first_new..@patterns.size { @add_new_price(at) }
+    if waiting.has(cents) { continue }
+    found = @patterns_at(cents)
+    if found.any(pattern => pattern.run.has_other_days()) {
+      waiting.add(cents)
+      waiting.extend(found.flat_map(pattern => pattern.run.prices()))
+    } else {
+      @keep_with_new_prices(found)
+    }
   }
+
+  for cents in waiting { @keep_with_new_prices(@patterns_at(cents)) }
+}
+
+fn Search.patterns_at(self, cents: Int) -> List<Pattern> {
+  claim are_apart(result)
+  claim every pattern in result { pattern.is_fair(@period) and @pool.holds_all_of(pattern.run) }
+
+  if @pool.at_price(cents).size < 2 { return [] }
+  if @pool.with_earlier_monthly_prices(cents) is some(charges) {
+    found = patterns_in(charges, @period, true)
+    if found.any(pattern => pattern.run.has_other_days()) { return found }
+  }
+
+  found = patterns_in(@pool.with_earlier_prices(cents, @period.today), @period, true)
+  if found.is_empty() and @pool.new_price_hint(cents, @period) is some(hint) { return [hint] }
+  found
+}
+
+fn Search.keep_with_new_prices(edit self, found: [Pattern]) {
+  proved require are_apart(found)
+  proved require every each in found { each.is_fair(@period) and @pool.holds_all_of(each.run) }
+  claim @pool.all == old @pool.all and @period == old @period
+
+  first_new = @patterns.size
+  for at, pattern in found {
+    invariant every i in at..found.size { @pool.holds_all_of(found[i].run) }
+
+    @keep(pattern)
+  }
+
+  for at in first_new..@patterns.size { @add_new_price(at) }
 }
 
 fn Search.add_new_price(edit self, at: Size) {
@@ -252,13 +289,13 @@ fn Search.try_each_name(edit self, merchant: [Charge]) {
   }
 }
 
-fn Search.try_charges(edit self, charges: [Charge], is_picked_out: Bool = false) {
+fn Search.try_charges(edit self, charges: [Charge]) {
   proved require in_date_order(charges)
   proved require every charge in charges { @pool.holds(charge) }
   claim @pool.all == old @pool.all and @period == old @period
   claim @pool.has_lost_only(charges, old @pool)
 
-  found = patterns_in(charges, @period, is_picked_out)
+  found = patterns_in(charges, @period, false)
   for at, pattern in found {
     invariant every i in at..found.size { @pool.holds_all_of(found[i].run) }
     invariant @pool.has_lost_only(charges, old @pool)

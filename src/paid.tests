@@ -122,3 +122,21 @@ test "a bill that moves to any other day stays one paid series" {
     }
   }
 }
+
+test "a rise in price near a payment on another day doesn't split the bill" {
+  set_time_limit(120s)
+  (bill, month) = (Bill { due_day: 3 }, 23)
+  others = shopping(each(0, 60), month)
+  for on in [-15, 7, 18].map(days => bill.charged(month) + days) {
+    for later in 0..=3 {
+      days = bill.days(0, month) + [on] + bill.days(month + 1, month + 1 + later)
+      today = max(days[days.size - 1], bill.edge(month, 1)) + 1
+      for raised in month - 3..days.size {
+        if raised == month { continue }  // That payment has to be at the usual price.
+        var charges = charges_on(days)
+        for edit each in charges[..raised] { each.cents = 2800 }
+        expect_paid(charges, others, today, [bill.charged(month + 1 + later)])
+      }
+    }
+  }
+}

@@ -1,7 +1,10 @@
 // Follows a subscription across a change of price, at a merchant that has other charges too.
-import ./calendar { Day, Rhythm, Window }
-import ./evidence { is_similar_price }
-import ./runs { Charge, Payment, Run, have_own_positions, in_date_order, may_be_neighbors, within }
+import ./calendar { Cycle, Day, Rhythm, Window }
+import ./evidence { Pattern, is_similar_price }
+import ./other_days { comes_monthly }
+import ./runs {
+  Charge, Fit, Payment, Period, Run, have_own_positions, in_date_order, may_be_neighbors, within,
+}
 
 // Among more charges than this, one that looks like a change of price is likely to be chance. It
 // also keeps the search from taking quadratic time.
@@ -79,7 +82,7 @@ pub fn Pool.remove(edit self, run: Run) {
   }
 
   @removed.extend(run.positions())
-  prices = Set.of(run.payments.map(payment => payment.charge.cents)).keys()
+  prices = Set.of(run.prices()).keys()
   prove every payment in run.payments { prices.has(payment.charge.cents) }
   prove every charge in @all {
     not run.positions().has(charge.position) or prices.has(charge.cents)
@@ -118,6 +121,63 @@ pub fn Pool.with_earlier_prices(self, cents: Int, today: Day) -> List<Charge> {
 
   earlier = run.payments.map(payment => payment.charge).filter(charge => charge.cents != cents)
   (earlier + same_price).sorted_by(charge => charge.day)
+}
+
+// The same for a monthly bill whose payments on other days break its run. It takes every charge at
+// each earlier price, and returns none if there's no such price.
+pub fn Pool.with_earlier_monthly_prices(self, cents: Int) -> List<Charge>? {
+  claim if result is some(charges) {
+    in_date_order(charges) and every each in charges { @holds(each) }
+  }
+
+  var earlier = List<Charge>(), price = cents
+  while @price_before(price) is some(before) {
+    invariant every each in earlier { @holds(each) }
+
+    earlier.extend(@at_price(before))
+    price = before
+  }
+
+  if earlier.is_empty() {
+    none
+  } else {
+    (earlier + @at_price(cents)).sorted_by(charge => charge.day)
+  }
+}
+
+// A bill's first charge at a price is on its usual day. The price before came monthly on that day,
+// and had stopped by then.
+fn Pool.price_before(self, cents: Int) -> Int? {
+  first = try @at_price(cents).first()
+  @prices_ending_before(first)
+    .filter(price => comes_monthly(first.day, [-1, -2, -3], @at_price(price), _ => true))
+    .min_by(price => (price - cents).abs())
+}
+
+// Returns the similar prices that were charged one or two months before, and not since `first`.
+fn Pool.prices_ending_before(self, first: Charge) -> List<Int> {
+  cycle = Cycle.monthly(calendar.date_of(first.day).day)
+  turn = cycle.turn_at(first.day)
+  [1, 2]
+    .flat_map(back => @similar_charges(cycle.window(turn - back), first.cents))
+    .map(charge => charge.cents)
+    .filter(price => @at_price(price).last() is some(last) and last.day < first.day)
+}
+
+// Two monthly charges may be at a new price. If one of the last payments at the old price was on
+// another day, it takes a third month before them to find it.
+pub fn Pool.new_price_hint(self, cents: Int, period: Period) -> Pattern? {
+  claim if result is some(hint) { hint.is_fair(period) and @holds_all_of(hint.run) }
+
+  charges = @at_price(cents)
+  if not period.has_older or charges.size != 2 { return none }
+  Fit { run, .. } = try runs.best_fit(:monthly, charges, period.today)
+  if run.size() < 2 or run.skipped_turns() > 0 or @prices_ending_before(charges[0]).is_empty() {
+    return none
+  }
+
+  back_to = try period.unread(run.cycle().window(run.oldest().turn - 3).first)
+  Pattern { run, verdict: :needs_history(back_to) }
 }
 
 fn longest_run(charges: [Charge], today: Day) -> Run? {

@@ -219,6 +219,8 @@ pub fn Run.oldest(self) -> read Payment { @payments[@payments.size - 1] }
 
 pub fn Run.positions(self) -> List<Size> { @payments.map(payment => payment.charge.position) }
 
+pub fn Run.prices(self) -> List<Int> { @payments.map(payment => payment.charge.cents) }
+
 pub fn Run.next_day(self) -> Day {
   // It's in the turn after the last charge's, and never on or before that charge.
   claim @cycle().allows(@newest().turn + 1, result)

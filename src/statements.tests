@@ -166,3 +166,9 @@ test "each late charge pays for just one of a family's lines" {
     + List<Text>.filled(paid, "8 monthly, next 2027-01-04")
   expect_answer("2026-12-12", lines, expected)
 }
+
+test "another subscription's first charge at a new price doesn't pay a bill at that price" {
+  other = "Vodafone: 2026-08-18=2800 2026-09-18 2026-10-19 2026-11-18 2026-12-18=3000"
+  expect answer("2026-12-20", "{other}\n{vodafone}")
+    == ["5 monthly, next 2027-01-18", "7 monthly, next 2026-12-03, overdue"]
+}
