@@ -169,7 +169,15 @@ fn Call.report(edit self, settled: [Pattern]) -> List<Reply> {
     @sent.add(pattern.run)
   }
 
-  settled.map(pattern => :series(describe(@number, @history, pattern.run)))
+  replies = settled.map(pattern => Reply.series(describe(@number, @history, pattern.run)))
+  proof apart_runs_share_no_evidence(settled, replies, @history)
+  replies
+}
+
+proof fn apart_runs_share_no_evidence(patterns: [Pattern], replies: [Reply], history: History) {
+  require finder.are_apart(patterns) and replies.size == patterns.size
+  require every i, reply in replies { lists(reply.evidence(), patterns[i].run, history) }
+  claim share_no_evidence(replies)
 }
 
 fn Call.closing_reply(self, patterns: [Pattern], more: Bool) -> Reply {
@@ -211,6 +219,6 @@ fn describe(call: CallNumber, history: History, run: Run) -> Series {
   }
 
   proof runs.is_newest_first(run)
-  prove series.has_dates_of(run)
+  prove series.has_charges_of(run)
   series
 }

@@ -22,10 +22,10 @@ const charges_to_settle_weekday = 26
 
 pub type Verdict = series | needs_history(back_to: Day)
 
-// A series has repeated often enough, and any other pattern asks only for what it may.
+// A series has come on time often enough, and any other pattern asks only for what it may.
 pub spec fn Verdict.is_fair(self, run: Run, period: Period) -> Bool {
   match self {
-    :series => run.size() >= fewest_charges(run.rhythm())
+    :series => run.size() >= run.count_on_time() >= fewest_charges(run.rhythm())
     :needs_history(back_to) => period.may_ask_for(back_to)
   }
 }

@@ -321,6 +321,7 @@ fn patterns_in(charges: [Charge], period: Period, is_picked_out: Bool) -> List<P
   proved require in_date_order(charges)
   claim are_sound(result, charges, period)
 
+  // Charges that are on time go first, so that none is taken for another bill's late payment.
   var patterns = on_time_patterns(charges, period, is_picked_out)
   strays = left_by(patterns, charges)
   sure = patterns.filter(pattern => has_few_strays(pattern, strays))
@@ -380,14 +381,17 @@ fn convincing(patterns: [Pattern], sure: [Pattern], all: Source) -> List<Pattern
 
   var kept = copy patterns
   loop {
+    invariant are_apart(kept) and every pattern in kept { patterns.has(pattern) }
+
     // A series is final, so it can't rest on a pattern that has been dropped.
-    rest = kept.filter(pattern => {
-      sure.any(each => pattern.run.has_day(each.run.newest().charge.day))
-        or stands_out(pattern, if pattern.verdict is :series { kept[..] } else { patterns }, all)
+    weak = kept.filter(pattern => {
+      beside = if pattern.verdict is :series { kept[..] } else { patterns }
+      not sure.any(each => pattern.run.has_day(each.run.newest().charge.day))
+        and not stands_out(pattern, beside, all)
     })
 
-    if rest.size == kept.size { return rest }
-    kept = rest
+    if weak.is_empty() { return kept }
+    kept.retain(pattern => not weak.has(pattern))
   }
 }
 

@@ -142,7 +142,9 @@ pub fn History.search(self, has_older: Bool, sent: Sent = Sent.new()) -> List<Pa
 }
 
 pub spec fn History.has(self, run: Run) -> Bool {
-  every payment in run.payments { is_entry_in(payment.charge, @transactions) }
+  every payment in run.payments {
+    is_entry_in(payment.charge, @transactions) and is_named_in(payment.charge, @transactions)
+  }
 }
 
 pub fn History.period(self, has_older: Bool) -> Period {

@@ -56,6 +56,8 @@ pub fn stands_out(pattern: Pattern, patterns: [Pattern], all: Source) -> Bool {
 
   // Exceptions count as strays among shopping, unless there's one and all else is in order.
   if all.is_picked_out { return count == 0 and exceptions == 1 }
+
+  // Elsewhere one is free, and so are all if there are no strays. Too many aren't worth more pages.
   if is_series {
     count == 0 or (excess == 1 and exceptions > 0)
   } else {

@@ -3,8 +3,8 @@ import ./calendar { Cycle, Day, WeekendHabit, Window }
 import ./evidence { Pattern, Verdict }
 import ./runs { Charge, Fit, Payment, Period, Run, in_date_order, may_be_neighbors, within }
 
-// Charges at one merchant that no other pattern has. `is_picked_out` says that they were chosen by
-// their price.
+// Charges at one merchant that no other pattern has. `is_picked_out` says that they were chosen
+// from among others, as by their price.
 pub data Source { charges: [Charge], period: Period, is_picked_out: Bool }
 
 // Returns the monthly pattern that suits the charges best.
@@ -33,7 +33,7 @@ pub fn Source.reread(self, pattern: Pattern) -> Pattern? {
     })
 
     if pattern.verdict is not :series or known.days_off_on_time() < 2 { return none }
-    return Pattern { run: known, verdict: :needs_history(try @before_earlier_payments(rest)) }
+    return Pattern { run: fit.run, verdict: :needs_history(try @before_earlier_payments(rest)) }
   }
 
   found = try @judge(fit)
@@ -61,7 +61,7 @@ fn Source.best_of(self, readings: [Run]) -> Fit? {
 }
 
 // Lower is better. True dates come before size, or a cycle that's a day off would win by turning a
-// spare charge into a payment.
+// spare charge into a payment. A tie goes to the run that began first, since it can ask for pages.
 fn rank(run: Run) -> (Int, Int, Int, Int, Int, Int, Int) {
   (
     -closeness(run),
@@ -97,6 +97,7 @@ fn Source.judge(self, fit: Fit) -> Pattern? {
   if is_known and drifts(fit) { none } else { Pattern { run: fit.run, verdict } }
 }
 
+// No monthly bill stays within three days of a four-week rhythm for this many charges.
 const charges_to_show_drift = 7
 
 // A bill that comes every two or four weeks would pass for a monthly one that keeps moving.
@@ -166,7 +167,10 @@ fn Source.follow(self, first: Payment) -> List<Payment> {
   if @judge(Fit.new(before, [], @charges)) is none { return payments }
 
   while @best_move(payments[payments.size - 1].charge, moves, before.habit) is some(move) {
-    payments.push(move)
+    invariant @is_chain(payments)
+    invariant every each in moves { @may_follow(payments[payments.size - 1], each) }
+
+    @extend(edit payments, move)
     moves = @follow_until_move(edit payments)
   }
 
@@ -179,31 +183,55 @@ spec fn Source.is_chain(self, payments: [Payment]) -> Bool {
 
 // Adds the payments on the present cycle. If a move ends them, returns the ways to read it.
 fn Source.follow_until_move(self, edit payments: List<Payment>) -> List<Payment> {
-  loop {
-    last = payments[payments.size - 1]
-    var next: Payment? = none
-    for turn in last.turn + 1..=last.turn + 2 {
-      next = @on_time_after(last, turn)
-      if next is none and @stand_in(payments, turn) is some(charge) {
-        if last.timing is :other_day {
-          moves = moves_to(last.charge, charge)
-          if not moves.is_empty() { return moves }
-        } else {
-          next = Payment { cycle: last.cycle, turn, charge, timing: :other_day }
-        }
-      }
+  proved require in_date_order(@charges) and @is_chain(payments)
+  claim @is_chain(payments)
+  claim every move in result { @may_follow(payments[payments.size - 1], move) }
 
-      if next is not none { break }
+  var turn = payments[payments.size - 1].turn + 1
+  loop {
+    invariant @is_chain(payments) and turn > payments[payments.size - 1].turn
+
+    last = payments[payments.size - 1]
+    if turn > last.turn + 2 { return [] }
+    if @on_time_after(last, turn) is some(payment) {
+      @extend(edit payments, payment)
+    } else if @stand_in(payments, turn) is some(charge) {
+      if last.timing is :other_day {
+        moves = moves_to(last.charge, charge)
+        if not moves.is_empty() { return moves }
+      } else {
+        @extend(edit payments, Payment { cycle: last.cycle, turn, charge, timing: :other_day })
+      }
     }
 
-    payments.push(next else return [])
+    turn += 1
   }
+}
+
+spec fn Source.may_follow(self, last: Payment, next: Payment) -> Bool {
+  last.is_just_before(next)
+    and next.is_in_its_turn()
+    and next.cycle is :monthly(_)
+    and @charges.has(next.charge)
+}
+
+fn Source.extend(self, edit payments: List<Payment>, take next: Payment) {
+  proved require @is_chain(payments) and @may_follow(payments[payments.size - 1], next)
+  claim @is_chain(payments) and payments[payments.size - 1] == old next
+
+  payments.push(next)
 }
 
 // Of the turn's charges that are nearest in price, it takes the first. Another may be the next
 // turn's payment.
 fn Source.on_time_after(self, last: Payment, turn: Int) -> Payment? {
   proved require in_date_order(@charges)
+  claim if result is some(next) {
+    next.turn == turn
+      and next.is_on_time(last.cycle)
+      and @charges.has(next.charge)
+      and runs.match_in_price_or_name(last.charge, next.charge)
+  }
 
   charge = try within(@charges, last.cycle.window(turn))
     .filter(each => may_be_neighbors(last.charge, each))
@@ -213,21 +241,28 @@ fn Source.on_time_after(self, last: Payment, turn: Int) -> Payment? {
 
 // Returns the charge that pays for a turn that has none in its allowed days, once they've passed.
 fn Source.stand_in(self, payments: [Payment], turn: Int) -> Charge? {
-  proved require in_date_order(@charges)
+  proved require in_date_order(@charges) and payments.size > 0
+  claim if result is some(charge) {
+    previous = payments[payments.size - 1]
+    @charges.has(charge)
+      and charge.cents == previous.charge.cents
+      and charge.day > previous.charge.day
+      and previous.cycle.is_too_early(turn + 1, charge.day)
+  }
 
   Payment { cycle, charge: last, .. } = payments[payments.size - 1]
   if cycle.window(turn).last >= @period.today { return none }
   days = Window { first: last.day + 1, last: cycle.window(turn + 1).first - 1 }
-  @at_price(last.cents, days)
-    .first_where(charge => not @is_another_bills(charge, payments.last_items(4)))
+  @at_price(last.cents, days).first_where(charge => not @is_another_bills(charge, payments))
 }
 
 // A bill that has just moved has no pattern yet, so its charges are known by those before them.
 fn Source.is_another_bills(self, charge: Charge, own: [Payment]) -> Bool {
   proved require in_date_order(@charges)
 
+  recent = own.last_items(4)  // enough for those three months
   comes_monthly(charge.day, [-1, -2, -3], @charges, other => {
-    other.cents == charge.cents and not own.any(payment => payment.charge.day == other.day)
+    other.cents == charge.cents and not recent.any(payment => payment.charge.day == other.day)
   })
 }
 
@@ -242,6 +277,15 @@ pub fn comes_monthly(day: Day, months: [Int], charges: [Charge], fits: fn(Charge
 
 // Returns `second` as a payment of each cycle that both charges are on time for.
 fn moves_to(first: Charge, second: Charge) -> List<Payment> {
+  claim every move in result {
+    move.charge == second
+      and move.timing is :moved
+      and move.cycle is :monthly(_)
+      and move.is_in_its_turn()
+      and (move.cycle.allows(move.turn - 1, first.day)
+        or move.cycle.allows(move.turn - 2, first.day))
+  }
+
   cycles = [first.day, second.day].flat_map(day => calendar.cycles_near(:monthly, day))
   Set.of(cycles).keys().filter_map(cycle => {
     turn = try cycle.turn_paid_on(second.day)
@@ -253,12 +297,13 @@ fn moves_to(first: Charge, second: Charge) -> List<Payment> {
 // Two charges may not show the new day exactly, so the ones that follow them help to choose it, and
 // then the weekend habit that the bill had before.
 fn Source.best_move(self, first: Charge, moves: [Payment], habit: WeekendHabit) -> Payment? {
+  proved require in_date_order(@charges) and @charges.has(first)
+  proved require every move in moves { move.cycle is :monthly(_) }
+  claim if result is some(move) { moves.has(move) }
+
   moves.min_by(move => {
     turn = move.cycle.turn_paid_on(first.day) else panic("both charges of a move are on time")
-    var payments: List<Payment> = [
-      Payment { cycle: move.cycle, turn, charge: first },
-      Payment { ..move, timing: :on_time },
-    ]
+    var payments: List<Payment> = [Payment { cycle: move.cycle, turn, charge: first }]
     _ = @follow_until_move(edit payments)
     run = Run.ending(payments)
     (-closeness(with_best_habit(run)), rank(run.with_habit(habit)))
@@ -293,7 +338,7 @@ fn Source.before_earlier_payments(self, run: Run) -> Day? {
 }
 
 // Returns the charges that the pattern doesn't have, but that may still be its bill's: those that
-// wait for older pages, and one since its last payment.
+// wait for older pages, one since its last payment, and any second in a row on another day.
 pub fn Source.loose_ends(self, pattern: Pattern) -> List<Charge> {
   proved require in_date_order(@charges)
 
@@ -319,6 +364,9 @@ pub fn Source.loose_ends(self, pattern: Pattern) -> List<Charge> {
 // Returns one charge for each day, since any others are for bills that come together with this one.
 fn Source.at_price(self, cents: Int, days: Window) -> List<Charge> {
   proved require in_date_order(@charges)
+  claim every charge in result {
+    @charges.has(charge) and charge.cents == cents and days.first <= charge.day <= days.last
+  }
 
   var found = within(@charges, days).filter(charge => charge.cents == cents)
   found.dedup_by(charge => charge.day)

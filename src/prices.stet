@@ -113,7 +113,7 @@ pub fn Pool.with_earlier_prices(self, cents: Int, today: Day) -> List<Charge> {
   if run.size() < 2 { return same_price }
 
   while @earlier_payment(run) is some(payment) {
-    invariant @holds_all_of(run)
+    invariant @holds_all_of(run) and run.oldest().timing is :on_time
 
     run.add_older(payment)
     run.extend_back(@at_price(payment.charge.cents))
@@ -182,7 +182,7 @@ pub fn Pool.new_price_hint(self, cents: Int, period: Period) -> Pattern? {
 
 fn longest_run(charges: [Charge], today: Day) -> Run? {
   proved require in_date_order(charges)
-  claim if result is some(run) { run.is_among(charges) }
+  claim if result is some(run) { run.is_among(charges) and run.oldest().timing is :on_time }
 
   var found = List<Run>()
   for rhythm in Rhythm.all {
@@ -195,6 +195,7 @@ fn longest_run(charges: [Charge], today: Day) -> Run? {
 // An earlier price was charged twice running, and stopped just as the run began. If it went on,
 // it belongs to another subscription.
 fn Pool.earlier_payment(self, run: Run) -> Payment? {
+  proved require run.oldest().timing is :on_time
   claim if result is some(payment) {
     payment.is_just_before(run.oldest())
       and payment.is_on_time(run.oldest().cycle)
@@ -212,9 +213,10 @@ fn Pool.earlier_payment(self, run: Run) -> Payment? {
     .filter(each => {
       within(@at_price(each.cents), afterward).is_empty()
         and not within(@at_price(each.cents), before_that).is_empty()
-        and may_be_neighbors(each, oldest)
     })
+    .filter(each => may_be_neighbors(each, oldest))
     .min_by(each => (each.cents - oldest.cents).abs())
+  prove runs.match_in_price_or_name(charge, oldest)
   Payment { cycle, turn: turn - 1, charge }
 }
 

@@ -138,14 +138,17 @@ pub spec fn Series.is_borne_out(self) -> Bool {
     and @evidence.all_distinct(each => each.id)
     and (every each in @evidence { each.cents > 0 and each.date < @next_date })
     and (every i in 1..@evidence.size { @evidence[i].date < @evidence[i - 1].date })
-    and any run: Run { @has_dates_of(run) }
+    and any run: Run { @has_charges_of(run) }
 }
 
-// By Run's claims, each of those dates is then on time in a turn of its own.
-pub spec fn Series.has_dates_of(self, run: Run) -> Bool {
+// By Run's claims, each of those charges then pays for a turn of its own.
+pub spec fn Series.has_charges_of(self, run: Run) -> Bool {
   run.rhythm() == @rhythm
     and run.size() == @evidence.size
-    and (every i, each in @evidence { run.payments[i].charge.day == each.date.day_number() })
+    and (every i, each in @evidence {
+      run.payments[i].charge.day == each.date.day_number()
+        and run.payments[i].charge.cents == each.cents
+    })
     and run.cycle().allows(run.newest().turn + 1, @next_date.day_number())
 }
 

@@ -163,7 +163,7 @@ pub fn Run.with_each_habit(self) -> List<Run> {
 
 // Returns the part of the run from before it first moved to another day.
 pub fn Run.before_moves(self) -> Run {
-  claim result.rhythm() == @rhythm() and result.size() <= @size()
+  claim result.rhythm() == @rhythm() and result.count_on_time() <= @count_on_time()
 
   moved = @payments[..@size() - 1].find_last_where(each => each.timing is :moved) else return self
   Run { habit: @habit, payments: @payments[moved + 1..] }
@@ -381,7 +381,7 @@ fn payment_for(
 // Returns none unless the cycle was paid recently enough to be still going.
 fn follow(cycle: Cycle, charges: [Charge], today: Day) -> Run? {
   proved require in_date_order(charges)
-  claim if result is some(run) { run.is_among(charges) }
+  claim if result is some(run) { run.is_among(charges) and run.oldest().timing is :on_time }
   claim if result is some(run) { run.cycle() == cycle and run.is_going(today) }
 
   var turn = cycle.turn_at(today) + 1  // The next turn may have been paid early.
@@ -433,14 +433,20 @@ fn seeds(charges: [Charge]) -> [Charge] { charges.last_items(min(3 + charges.siz
 
 pub fn best_fit(rhythm: Rhythm, charges: [Charge], today: Day) -> Fit? {
   proved require in_date_order(charges)
-  claim if result is some(fit) { fit.run.is_among(charges) }
+  claim if result is some(fit) {
+    fit.run.is_among(charges) and fit.run.oldest().timing is :on_time
+  }
+
   claim if result is some(fit) { fit.run.rhythm() == rhythm and fit.run.is_going(today) }
 
   cycles = seeds(charges).flat_map(seed => calendar.cycles_near(rhythm, seed.day))
   var readings = List<Run>()
   for cycle in Set.of(cycles).keys() {
     invariant every run in readings {
-      run.rhythm() == rhythm and run.is_going(today) and run.is_among(charges)
+      run.rhythm() == rhythm
+        and run.is_going(today)
+        and run.is_among(charges)
+        and run.oldest().timing is :on_time
     }
 
     run = follow(cycle, charges, today) else continue
