@@ -25,6 +25,27 @@ test "the rules hold for tangled histories" (streaks: List<Streak>, start: u16, 
   _ = play(history, today, pages_of([9, 31, 90, 400, 4000][pace]), 4000)
 }
 
+test "the rules hold for a monthly bill that's paid on any days" (
+  delays: List<u8>,
+  start: u16,
+  pace: Small,
+) {
+  today = day("2027-01-07") + start
+  var history = List<Transaction>()
+  for month, delay in delays.first_items(24) + [0, 0, 0] {
+    due = calendar.date_of(today - 30).plus_months(-month) else panic("the date is in range")
+    add(
+      edit history,
+      "bill",
+      due.day_number() + if delay % 2 == 0 { 0 } else { Int(delay) % 60 - 30 },
+      "Gym",
+      999,
+    )
+  }
+
+  _ = play(history, today, pages_of([9, 31, 90, 400, 4000][pace]), 4000)
+}
+
 data Bill { merchant: Str, rhythm: Rhythm, cents: Int, varies: Bool = false }
 
 const bills: List<Bill> = [

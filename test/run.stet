@@ -5,6 +5,7 @@ import exec
 import net
 import settings
 import tasks
+import time
 import server/listener { Connection }
 
 const max_line_size = 4 << 20
@@ -18,6 +19,7 @@ fn main() {
   if Exec.stream(server, :output)?.next() is none { panic("the server didn't start") }
 
   with_connection(port, site => largest_histories(edit site))
+  with_connection(port, site => most_moves(edit site))
   with_connection(port, site => fullest_connection(edit site))
   with_connection(port, site => overlong_line(edit site))
   _ = tasks.map_index(4, _ => with_connection(port, site => many_calls(edit site)))
@@ -64,6 +66,19 @@ fn largest_histories(edit site: Connection) {
     for _ in 0..50_000 / 3 { receive(edit site, `"rhythm":"monthly"`) }
     receive(edit site, `"type":"done"`)
   }
+}
+
+// 50,000 transactions, as 40 bills that come every 30 days for a century, and so keep moving.
+fn most_moves(edit site: Connection) {
+  today = time.Date { year: 2027, month: 1, day: 7 }
+  transactions = List.filled_by(50_000, i => {
+    date = today.plus_days(-30 * (i / 40)) else panic("too long ago")
+    transaction("{i}", "{date}", "Gym", 100 + i % 40)
+  })
+
+  site.send(request("open", 1, "1900-01-01", false, transactions))
+  for _ in 0..40 { receive(edit site, `"rhythm":"monthly"`) }
+  receive(edit site, `"type":"done"`)
 }
 
 // Four calls wait with 50,000 transactions each, whose ids and names are as long as they may be.
