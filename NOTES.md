@@ -7,7 +7,8 @@ None.
 1. None of my transactions is counted in two series.
 2. Every series shows me the transactions that it rests on, just as I sent them.
 3. I never see anything from someone else's history, and their call can't change mine. The one
-   exception is `busy`: calls on a connection share a quota, so mine can be refused while others wait.
+   exception is `busy`: calls on a connection share a quota, so mine can be refused while others
+   wait.
 4. A bill that I pay on the last day of each month stays one series through February.
 5. A weekend or a new price doesn't split my subscription, and its next date comes after its last
    charge.
@@ -38,12 +39,17 @@ None.
 - A weekly or monthly series may skip about one payment in five, but never two in a row. After two
   months off, a bill starts afresh, and is missing until its third new charge.
 - Once a monthly due date's allowed days have passed with no charge, it's paid by the first charge
-  since the last payment's day that has that payment's merchant and price, is in no other series, and
-  comes before the following due date's allowed days. It's evidence, but doesn't count toward the
-  charges that a series takes. The next date stays on the usual day.
+  since the last payment's day that has that payment's merchant and price, is in no other series,
+  and comes before the following due date's allowed days. It's evidence, but doesn't count toward
+  the charges that a series takes. The next date stays on the usual day.
 - Two such payments in a row move the series, if they're both within the allowed days of one day of
   the month. Otherwise the second isn't a payment.
-- A few charges at one price ask for older pages if they may be such a bill.
+- A few charges at one price ask for older pages if they may be such a bill. A 90-day page can still
+  miss it if it looks like shopping there: it has just one charge among purchases, no two at one
+  price, or, among purchases, a second odd day or a new price as well.
+- Among purchases, a bill that's on other days more than about one month in five can be missed.
+- An odd payment in another bill's allowed days, at its price, is taken for that bill's. Two that
+  are a year apart can be taken for a yearly series.
 - An unpaid series is `overdue` until about 10 days (weekly) or 35 days after its due date, and is
   then taken to be canceled. Canceled subscriptions aren't listed.
 - Evidence is what had been read when the series was sent, and may not reach back to its start.
@@ -60,11 +66,11 @@ None.
 - A yearly bill among other purchases under the same name doesn't ask for older pages, unless they
   are all half a year apart.
 - Fortnightly, four-weekly and quarterly bills aren't reported. A half-yearly one is two yearly series.
-- A bill every 30 or 31 days is monthly. Its older evidence may have gaps, its next date may be a few
-  days off, and about one in twenty bills of 31 days is missed.
+- A bill every 30 or 31 days is monthly. Its older evidence may have gaps, its next date may be a
+  few days off, and about one in a hundred bills of 31 days is missed.
 - A charge that stands alone at its merchant asks for the year before it, so a history with one-off
-  purchases is usually read back about two years. Shopping asks for nothing, and neither does a yearly
-  bill of which the pages so far have no trace.
+  purchases is usually read back about two years. Shopping asks for nothing, and neither does a
+  yearly bill of which the pages so far have no trace.
 - A short first page may miss bills. Under 90 days, that's a bill among other purchases, or beside
   another bill and with a skipped payment. Under 26 months, it's a yearly bill, though 13 are enough
   if it's the one charge at its merchant. A series that's sent on few charges may have a next date

@@ -60,11 +60,25 @@ miss bills, since the server only asks for more when it sees a pattern.
 | `canceled`, `timed_out` | The call was canceled, or its page didn't come within a minute. Time that the server spends on that connection's other requests doesn't count |
 | `too_large`, `line_too_long` | A call has over 50,000 transactions, or a line is over 4 MiB |
 | `busy` | The connection has 1,000 waiting calls, or would hold over 200,000 transactions, or the server is full. Try again later |
-| `search_failed` | The search hit a bug, or took over 10 s or 256 MiB. 50,000 transactions normally take about a second |
+| `search_failed` | The search hit a bug, or took over 10 s or 256 MiB. 50,000 transactions normally take a second or two |
 | `shutting_down` | The server is stopping. Open the unfinished calls again on a new connection |
 
 A connection is closed after ten idle minutes. One that's filled to its limits takes about 350 MB.
 NOTES.md says what counts as a series.
+
+## A monthly bill that's paid on another day
+
+Once a due date's allowed days have passed with no charge, another charge at the same merchant and
+price can pay for it. One such payment leaves the next date on the usual day, and two in a row on
+one day of the month move the series to that day. NOTES.md has the exact rule.
+
+Its limit is that one charge can't show whether it was a retry, a move or a purchase. So:
+- A bill that has moved keeps its old next date until the second payment counts, and shows as
+  overdue between its old day and its new one in that month.
+- An early payment isn't evidence until the due date's allowed days have passed.
+- A purchase at just the bill's price hides a missed payment, or keeps a canceled bill listed for
+  another month.
+- A bill that's paid on two different odd days in a row shows as overdue for the second.
 
 ## What's proved, and what's tested
 
@@ -72,10 +86,16 @@ Proved, for any requests on a connection:
 - No transaction is in two series of a call, even across pages, or twice in one. The search itself
   never gives a charge to two patterns, and every series that it returns is sent.
 - Each piece of evidence is a transaction that was sent in that same call, and is money paid out. A
-  series has at least 4 weekly, 3 monthly or 2 yearly pieces, newest first, and has the newest one's
-  merchant and price. Each is within the allowed working days of a due date of its own, in the
-  rhythm that's reported. Two payments in a row are never skipped, and a yearly one never is.
-- A series' names are all in one group of merchants. Which names are grouped is only tested.
+  series has at least 4 weekly, 3 monthly or 2 yearly pieces that came on time. They're newest
+  first, and it has the newest one's merchant and price.
+- Each piece is within the allowed working days of a due date of its own, in the rhythm that's
+  reported, unless it's a monthly payment on another day. That has the price of the payment before
+  it, and comes before the following due date's allowed days. There are only two in a row if both
+  fit one day of the month, and a series changes its due day in no other way. Between moves, two
+  payments in a row are never skipped, and a yearly one never is.
+- A series' names are all in one group of merchants, and two charges in a row have the same price or
+  alike names. Which names are grouped, and which are alike, is only tested.
+- A series is `overdue` just if its next due date's allowed days have passed.
 - The next date is after the last charge, and within the allowed working days of the next due date.
 - A bill for the end of the month falls due on the last day of every month. A charge that a weekend
   moves to Friday or Monday is still within the days that count for its due date. Both are about
@@ -99,10 +119,14 @@ checked for on every call, as are its time and memory, and ends that call with `
 
 Only tested:
 - That the right series are found and the right patterns ask for pages: grouping names, following a
-  bill through February, weekends and price changes, its exact next date, `overdue`, and leaving
-  out canceled bills. Monthly bills are tried from every month of 30 years, and month-end ones in
-  pages through each February. src/answers.tests makes histories from known bills and expects just
-  those back, and the grouping of names is compared with a plain model of its rule.
+  bill through February, weekends and price changes, its exact next date, and leaving out canceled
+  bills. Monthly bills are tried from every month of 30 years, and month-end ones in pages through
+  each February. src/answers.tests makes histories from known bills and expects just those back, and
+  the grouping of names is compared with a plain model of its rule.
+- That a payment on another day is found and keeps the bill paid, that it's the first such charge,
+  that it waits for the allowed days to pass, and that a bill only moves once it has enough charges.
+  src/paid.tests pays bills on every other day and moves them to every other day, from whole
+  histories and from 90 days. The limits of three and ten series at one price are only tested too.
 - That the same bills are found however a history is paged, within the limits that NOTES.md gives.
   That includes not losing a bill whose charges a later search mixes up with a sent series'.
 - That no reply or refusal depends on another call's history, apart from whether it's `busy`.
@@ -120,5 +144,6 @@ every real bill is found, and about one customer in six also gets a series that'
 
 In src/, `talk` serves a connection, `switchboard` keeps its calls apart, `call` decides what to
 send, and `history` checks pages. `finder` searches a history. It uses `merchants` to group names,
-`runs` and `calendar` to follow rhythms, `prices` for changes of price, and `evidence` to judge.
+`runs` and `calendar` to follow rhythms, `other_days` for payments off a bill's day, `prices` for
+changes of price, and `evidence` and `leftovers` to judge.
 `sent` remembers the series that a call has sent, so that later searches leave them out.
