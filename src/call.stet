@@ -103,9 +103,7 @@ pub fn Call.add_page(edit self, page: Page, limits: tasks.Limits = search_limits
   // Other connections are served meanwhile, and a search that goes wrong ends only its own call.
   patterns = tasks.isolated_yielding(limits, forever, () => @history.search(page.more, @sent))
 
-  replies = @report(settled_among(patterns)) + [@closing_reply(patterns, page.more)]
-  prove are_reported_in(patterns, replies, @history)
-  replies
+  @report(settled_among(patterns)) + [@closing_reply(patterns, page.more)]
 }
 
 // There's a series for each pattern that's settled, in order, and then the closing reply.

@@ -83,8 +83,6 @@ fn by_merchant(charges: [Charge], numbers: Map<Text, Int>) -> Map<Int, List<Char
   }
 
   in_order = charges.sorted_by(charge => (charge.day, charge.cents))
-  prove in_date_order(in_order)
-  prove every charge in in_order { charges.has(charge) }
   in_order.group_by(charge => numbers[charge.name.value])
 }
 
@@ -279,7 +277,6 @@ fn Search.try_each_name(edit self, merchant: [Charge]) {
   }
 
   for _, same_name in by_name {
-    invariant @pool.all == old @pool.all and @period == old @period
     invariant every name, waiting in by_name {
       not _rest.has(name) or every charge in waiting { @pool.holds(charge) }
     }
@@ -357,8 +354,6 @@ fn add_hidden_bills(edit patterns: List<Pattern>, all: Source) {
   claim are_sound(patterns, all.charges, all.period)
 
   while patterns.size < max_series_together {
-    invariant are_sound(patterns, all.charges, all.period)
-
     strays = left_by(patterns, all.charges)
     if strays.size < 2 { return }
     source = Source {

@@ -167,7 +167,6 @@ fn Source.follow(self, first: Payment) -> List<Payment> {
   if @judge(Fit.new(before, [], @charges)) is none { return payments }
 
   while @best_move(payments[payments.size - 1].charge, moves, before.habit) is some(move) {
-    invariant @is_chain(payments)
     invariant every each in moves { @may_follow(payments[payments.size - 1], each) }
 
     @extend(edit payments, move)

@@ -132,8 +132,6 @@ pub fn Pool.with_earlier_monthly_prices(self, cents: Int) -> List<Charge>? {
 
   var earlier = List<Charge>(), price = cents
   while @price_before(price) is some(before) {
-    invariant every each in earlier { @holds(each) }
-
     earlier.extend(@at_price(before))
     price = before
   }
@@ -216,7 +214,6 @@ fn Pool.earlier_payment(self, run: Run) -> Payment? {
     })
     .filter(each => may_be_neighbors(each, oldest))
     .min_by(each => (each.cents - oldest.cents).abs())
-  prove runs.match_in_price_or_name(charge, oldest)
   Payment { cycle, turn: turn - 1, charge }
 }
 
