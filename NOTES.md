@@ -15,6 +15,10 @@ None.
 6. My older pages are only asked for when a pattern needs them, and the asking comes to an end.
 7. A monthly bill that I paid once on another day, at its usual price, stays one series, and that
    payment isn't shown as overdue.
+8. With extra rhythms on, a bill that keeps to one of the eight rhythms at one price is one series,
+   never several at a longer rhythm.
+9. With extra rhythms on, a bill that I canceled isn't listed once its days on the list are over, at
+   its own rhythm or at another.
 
 ## Other rules
 - Refunds and income (zero or negative `cents`) are accepted and ignored. A history has one currency.
@@ -65,7 +69,8 @@ None.
   as overdue at its old price at first. A yearly one whose price has risen can be missed there.
 - A yearly bill among other purchases under the same name doesn't ask for older pages, unless they
   are all half a year apart.
-- Fortnightly, four-weekly and quarterly bills aren't reported. A half-yearly one is two yearly series.
+- Without extra rhythms, fortnightly, four-weekly, two-monthly and quarterly bills aren't reported,
+  and a half-yearly one is two yearly series.
 - A bill every 30 or 31 days is monthly. Its older evidence may have gaps, its next date may be a
   few days off, and about one in a hundred bills of 31 days is missed.
 - A charge that stands alone at its merchant asks for the year before it, so a history with one-off
@@ -75,3 +80,25 @@ None.
   another bill and with a skipped payment. Under 26 months, it's a yearly bill, though 13 are enough
   if it's the one charge at its merchant. A series that's sent on few charges may have a next date
   that's a few days off.
+
+## Other rules, for a call that has `extra_rhythms`
+| Rhythm | Falls due every | Working days allowed | Fewest charges | Days listed after an unpaid due date |
+|-|-|-|-|-|
+| `fortnightly` | 14 days | 1 | 4 | 17 |
+| `four_weekly` | 28 days | 1 | 4 | 35 |
+| `two_monthly` | 2 months | 2 | 3 | 35 |
+| `quarterly` | 3 months | 3 | 3 | 35 |
+| `half_yearly` | 6 months | 5 | 3 | 35 |
+
+- The first two follow the weekly rules for the very day and for skipping. The other three keep a day
+  of the month, or a shorter month's last day, and never skip.
+- Several reasons for doubt call for up to twice the fewest charges.
+- Payments on other days, and ten bills that come together, are monthly only.
+- The reading that explains the most charges wins, and then the one with the fewest series. But two
+  bills that take turns, each at a fixed price of its own, are two series.
+- Charges that make both a four-weekly and a monthly series are four-weekly, if older pages can't
+  settle it.
+- A bill that's alone at its merchant, with a charge in a first page of 90 days, asks for older pages
+  until it gives the same series as from the whole history.
+- Among other purchases, the whole history shows a bill that has a fixed price and twice the fewest
+  charges.
