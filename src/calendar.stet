@@ -16,48 +16,88 @@ pub fn is_weekend(day: Day) -> Bool { weekday(day) >= 6 }
 // - `slack` is how many working days early or late a charge may be, which covers bank holidays and
 //   slow card payments.
 // - `grace` is how many days after an unpaid due date a bill is taken to have been canceled.
-pub table Rhythm | slack: Int | grace: Int {
-  weekly         | 1          | 10
-  monthly        | 2          | 35
-  yearly         | 5          | 35
+// - `reach` is how many days from a charge its due date is looked for. A weekend can move it by
+//   two.
+pub table Rhythm | slack: Int | grace: Int | reach: Int {
+  weekly         | 1          | 10         | 2
+  fortnightly    | 1          | 17         | 2
+  four_weekly    | 1          | 35         | 2
+  monthly        | 2          | 35         | 2
+  two_monthly    | 2          | 35         | 4
+  quarterly      | 3          | 35         | 5
+  half_yearly    | 5          | 35         | 7
+  yearly         | 5          | 35         | 2
 }
+
+// The rhythms that every website knows. The others are called extra.
+pub const usual_rhythms: List<Rhythm> = [:weekly, :monthly, :yearly]
+
+pub fn Rhythm.is_extra(self) -> Bool { self is not :weekly | :monthly | :yearly }
+
+pub fn Rhythm.is_in_weeks(self) -> Bool { self is :weekly | :fortnightly | :four_weekly }
+
+pub fn Rhythm.allows_skips(self) -> Bool { @is_in_weeks() or self is :monthly }
 
 // The dates on which a bill falls due. A month that's too short for `day` uses its last day, so
 // `monthly(31)` is the last day of every month.
 //
-// A cycle's weeks, months or years are numbered in order, and each is called a turn.
+// A cycle's weeks, months or other periods are numbered in order, and each is called a turn. An
+// `offset` is how many days or months of a turn come before the one in which it falls due.
 pub type Cycle =
   | weekly(weekday: Int)
+  | fortnightly(offset: Int)
+  | four_weekly(offset: Int)
   | monthly(day: time.Day)
+  | two_monthly(offset: Int, day: time.Day)
+  | quarterly(offset: Int, day: time.Day)
+  | half_yearly(offset: Int, day: time.Day)
   | yearly(month: time.Month, day: time.Day)
 
 pub fn Cycle.rhythm(self) -> Rhythm {
   match self {
     :weekly(_) => :weekly
+    :fortnightly(_) => :fortnightly
+    :four_weekly(_) => :four_weekly
     :monthly(_) => :monthly
+    :two_monthly(_, _) => :two_monthly
+    :quarterly(_, _) => :quarterly
+    :half_yearly(_, _) => :half_yearly
     :yearly(_, _) => :yearly
   }
 }
 
-// Returns the turn of the week, month or year that `day` is in.
+// Returns the turn that `day` is in.
 pub fn Cycle.turn_at(self, day: Day) -> Int {
   match self {
     :weekly(_) => (day + 3).floor_div(7)
-    :monthly(_) => {
-      date = date_of(day)
-      date.year * 12 + date.month - 1
-    }
+    :fortnightly(_) => (day + 3).floor_div(14)
+    :four_weekly(_) => (day + 3).floor_div(28)
+    :monthly(_) => month_number(date_of(day))
+    :two_monthly(_, _) => month_number(date_of(day)) / 2
+    :quarterly(_, _) => month_number(date_of(day)) / 3
+    :half_yearly(_, _) => month_number(date_of(day)) / 6
     :yearly(_, _) => date_of(day).year
   }
 }
+
+fn month_number(date: time.Date) -> Int { date.year * 12 + date.month - 1 }
 
 // The day on which a turn falls due, as claims state it.
 pub spec fn Cycle.due_day(self, turn: Int) -> Int {
   match self {
     :weekly(day) => first_monday + turn * 7 + day - 1
-    :monthly(day) => day_in_month(turn.floor_div(12), turn.floor_mod(12) + 1, day)
+    :fortnightly(offset) => first_monday + turn * 14 + offset
+    :four_weekly(offset) => first_monday + turn * 28 + offset
+    :monthly(day) => day_in_numbered_month(turn, day)
+    :two_monthly(offset, day) => day_in_numbered_month(turn * 2 + offset, day)
+    :quarterly(offset, day) => day_in_numbered_month(turn * 3 + offset, day)
+    :half_yearly(offset, day) => day_in_numbered_month(turn * 6 + offset, day)
     :yearly(month, day) => day_in_month(turn, month, day)
   }
+}
+
+spec fn day_in_numbered_month(number: Int, day: Int) -> Int {
+  day_in_month(number.floor_div(12), number.floor_mod(12) + 1, day)
 }
 
 spec fn day_in_month(year: Int, month: Int, day: Int) -> Int {
@@ -99,9 +139,18 @@ pub fn Cycle.due(self, turn: Int) -> Day {
 
   match self {
     :weekly(day) => turn * 7 + day - 4
-    :monthly(day) => date_in_month(turn / 12, turn % 12 + 1, day).day_number()
+    :fortnightly(offset) => turn * 14 + offset - 3
+    :four_weekly(offset) => turn * 28 + offset - 3
+    :monthly(day) => due_in_month(turn, day)
+    :two_monthly(offset, day) => due_in_month(turn * 2 + offset, day)
+    :quarterly(offset, day) => due_in_month(turn * 3 + offset, day)
+    :half_yearly(offset, day) => due_in_month(turn * 6 + offset, day)
     :yearly(month, day) => date_in_month(turn, month, day).day_number()
   }
+}
+
+fn due_in_month(number: Int, day: time.Day) -> Day {
+  date_in_month(number / 12, number % 12 + 1, day).day_number()
 }
 
 // A bill for the end of the month falls due on the last day of every month, however long it is.
@@ -120,7 +169,8 @@ pub data Window { first: Day, last: Day }
 // Returns the days on which a charge counts as this turn's payment.
 pub fn Cycle.window(self, turn: Int) -> Window {
   claim every day: Day { (result.first <= day <= result.last) == @allows(turn, day) }
-  claim result.first >= @due_day(turn) - 7 and (self is :weekly(_) or turn >= 0)
+  claim result.first >= @due_day(turn) - 7
+  claim if self is :monthly(_) | :yearly(_, _) { turn >= 0 }
 
   // A charge that a weekend moves still counts.
   claim every habit: WeekendHabit { result.first <= habit.charge_day(@due(turn)) <= result.last }
@@ -181,13 +231,12 @@ pub fn WeekendHabit.charge_day(self, due: Day) -> Day {
   }
 }
 
-// Returns the cycles that a charge on `day` suggests: those that fall due within two days of it, as
-// a weekend can move it that far.
+// Returns the cycles that a charge on `day` suggests: those that fall due within reach of it.
 pub fn cycles_near(rhythm: Rhythm, day: Day) -> List<Cycle> {
   claim every cycle in result { cycle.rhythm() == rhythm }
 
   var cycles = List<Cycle>()
-  for due in day - 2..=day + 2 {
+  for due in day - rhythm.reach..=day + rhythm.reach {
     date = date_of(due)
 
     // A short month's last day also stands for the days that it lacks.
@@ -195,7 +244,12 @@ pub fn cycles_near(rhythm: Rhythm, day: Day) -> List<Cycle> {
     for day_of_month in date.day..=(if is_month_end { 31 } else { date.day }) {
       cycles.push_unique(match rhythm {
         :weekly => :weekly(weekday(due))
+        :fortnightly => :fortnightly((due + 3).floor_mod(14))
+        :four_weekly => :four_weekly((due + 3).floor_mod(28))
         :monthly => :monthly(day_of_month)
+        :two_monthly => :two_monthly((date.month - 1) % 2, day_of_month)
+        :quarterly => :quarterly((date.month - 1) % 3, day_of_month)
+        :half_yearly => :half_yearly((date.month - 1) % 6, day_of_month)
         :yearly => :yearly(date.month, day_of_month)
       })
     }

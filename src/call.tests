@@ -69,7 +69,12 @@ fn add_bill(edit history: List<Transaction>, edit rng: Rng, tag: Str, bill: Bill
   for turn in -200..10 {
     moved = match bill.rhythm {
       :weekly => anchor.plus_days(turn * 7)
+      :fortnightly => anchor.plus_days(turn * 14)
+      :four_weekly => anchor.plus_days(turn * 28)
       :monthly => anchor.plus_months(turn)
+      :two_monthly => anchor.plus_months(turn * 2)
+      :quarterly => anchor.plus_months(turn * 3)
+      :half_yearly => anchor.plus_months(turn * 6)
       :yearly => anchor.plus_months(turn * 12)
     }
 

@@ -4,14 +4,20 @@ import ./runs { Fit, Period, Run }
 
 // How many charges make a series. Few will do, unless there are several reasons for doubt.
 table charges_needed(rhythm: Rhythm, doubts: Int) -> Int {
-  :weekly  | 0..=1 => 4
-  :weekly  | _     => 6
-  :monthly | 0..=1 => 3
-  :monthly | 2     => 5
-  :monthly | _     => 8
-  :yearly  | 0..=1 => 2
-  :yearly  | 2..=3 => 3
-  :yearly  | _     => 4
+  :weekly or :fortnightly or :four_weekly | 0..=1 => 4
+  :weekly or :fortnightly or :four_weekly | _     => 6
+  :monthly                                | 0..=1 => 3
+  :monthly                                | 2     => 5
+  :monthly                                | _     => 8
+  :two_monthly or :quarterly              | 0..=1 => 3
+  :two_monthly or :quarterly              | 2     => 5
+  :two_monthly or :quarterly              | _     => 6
+  :half_yearly                            | 0..=1 => 3
+  :half_yearly                            | 2..=3 => 4
+  :half_yearly                            | _     => 6
+  :yearly                                 | 0..=1 => 2
+  :yearly                                 | 2..=3 => 3
+  :yearly                                 | _     => 4
 }
 
 // A year of monthly charges nearly always has a weekend, and has a month of each length.
@@ -42,8 +48,8 @@ pub fn Pattern.start(self) -> Day {
 
 pub spec fn fewest_charges(rhythm: Rhythm) -> Int {
   match rhythm {
-    :weekly => 4
-    :monthly => 3
+    :weekly | :fortnightly | :four_weekly => 4
+    :monthly | :two_monthly | :quarterly | :half_yearly => 3
     :yearly => 2
   }
 }
@@ -127,18 +133,18 @@ pub fn is_similar_price(a: Int, b: Int) -> Bool { max(a, b) * 2 <= min(a, b) * 3
 fn keeps_time(run: Run) -> Bool {
   match run.rhythm() {
     // A weekly window covers about half of the week, so most charges have to be on the very day.
-    :weekly => run.count_on_the_day() * 4 >= run.size() * 3
+    :weekly | :fortnightly | :four_weekly => run.count_on_the_day() * 4 >= run.size() * 3
     // A bill that comes every two or four weeks looks monthly until it drifts away.
     :monthly => run.payments.any(payment => {
       payment.timing is :on_time and (payment.charge.day - run.oldest().charge.day) % 14 != 0
     })
-    :yearly => true
+    :two_monthly | :quarterly | :half_yearly | :yearly => true
   }
 }
 
 // Holidays come in clusters, so older charges may make up for a weekly run's late ones.
 fn may_yet_keep_time(run: Run) -> Bool {
-  run.rhythm() is :weekly
+  run.rhythm().is_in_weeks()
     and run.size() < charges_to_settle_weekday
     and run.count_on_the_day() * 2 >= run.size()
 }

@@ -1,5 +1,5 @@
 // Finds the series in a history.
-import ./calendar { Day, Rhythm }
+import ./calendar { Day }
 import ./evidence { Pattern }
 import ./leftovers { count_since, has_few_strays, left_by, stands_out }
 import ./merchants
@@ -404,7 +404,8 @@ fn may_be_bill(pattern: Pattern, charges: [Charge]) -> Bool {
 
   run = pattern.run
   match run.rhythm() {
-    :weekly => pattern.verdict is :series
+    :weekly | :fortnightly | :four_weekly | :two_monthly | :quarterly | :half_yearly =>
+      pattern.verdict is :series
     :monthly => run.size() > 1
     // A monthly bill that has moved looks like several yearly ones.
     :yearly => not other_days.comes_monthly(run.oldest().charge.day, [1, 2, 3], charges, _ => true)
@@ -484,7 +485,7 @@ fn candidates(charges: [Charge], period: Period, has_crowd: fn(Run) -> Bool) -> 
   claim every pattern in result { pattern.is_fair(period) }
 
   var patterns = List<Pattern>()
-  for rhythm in Rhythm.all {
+  for rhythm in calendar.usual_rhythms {
     fit = runs.best_fit(rhythm, charges, period.today) else continue
     verdict = evidence.judge(fit, has_crowd(fit.run), period) else continue
     patterns.push(Pattern { run: fit.run, verdict })

@@ -1,5 +1,5 @@
 // Follows a subscription across a change of price, at a merchant that has other charges too.
-import ./calendar { Cycle, Day, Rhythm, Window }
+import ./calendar { Cycle, Day, Window }
 import ./evidence { Pattern, is_similar_price }
 import ./other_days { comes_monthly }
 import ./runs {
@@ -183,7 +183,7 @@ fn longest_run(charges: [Charge], today: Day) -> Run? {
   claim if result is some(run) { run.is_among(charges) and run.oldest().timing is :on_time }
 
   var found = List<Run>()
-  for rhythm in Rhythm.all {
+  for rhythm in calendar.usual_rhythms {
     if runs.best_fit(rhythm, charges, today) is some(fit) { found.push(fit.run) }
   }
 

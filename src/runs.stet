@@ -67,9 +67,10 @@ pub spec fn Payment.is_on_time(self, cycle: Cycle) -> Bool {
 }
 
 pub spec fn Payment.is_just_before(self, later: Payment) -> Bool {
-  // One turn may be skipped between them, unless the turns are years.
-  is_next_turn = later.cycle == @cycle
-    and (later.turn == @turn + 1 or (later.turn == @turn + 2 and @cycle is not :yearly(_, _)))
+  // One turn may be skipped between them, unless the turns are longer than a month.
+  may_skip = @cycle is :weekly(_) | :fortnightly(_) | :four_weekly(_) | :monthly(_)
+  is_next_turn =
+    later.cycle == @cycle and (later.turn == @turn + 1 or (later.turn == @turn + 2 and may_skip))
   may_stand_in = @cycle is :monthly(_)
     and later.cycle is :monthly(_)
     and later.charge.cents == @charge.cents
@@ -243,10 +244,18 @@ pub spec fn Run.has_missed_next_turn(self, today: Int) -> Bool {
   @cycle().due_day(@newest().turn + 1) < today and not @cycle().allows(@newest().turn + 1, today)
 }
 
-// It hasn't gone unpaid for so long that it's taken to be canceled. The days are written out, so
-// that a slip in `Rhythm.grace` can't change the claims too.
+// It hasn't gone unpaid for so long that it's taken to be canceled.
 pub spec fn Run.is_going(self, today: Int) -> Bool {
-  today - @cycle().due_day(@newest().turn + 1) <= if @cycle() is :weekly(_) { 10 } else { 35 }
+  today - @cycle().due_day(@newest().turn + 1) <= days_listed(@rhythm())
+}
+
+// These are written out, so that a slip in `Rhythm.grace` can't change the claims too.
+pub spec fn days_listed(rhythm: Rhythm) -> Int {
+  match rhythm {
+    :weekly => 10
+    :fortnightly => 17
+    :four_weekly | :monthly | :two_monthly | :quarterly | :half_yearly | :yearly => 35
+  }
 }
 
 pub fn Run.is_canceled(self, today: Day) -> Bool {
@@ -261,7 +270,7 @@ pub fn Run.skipped_turns(self) -> Int { @newest().turn - @oldest().turn + 1 - @s
 fn has_room_to_skip(skipped: Int, size: Int) -> Bool { skipped * 4 < size }
 
 pub fn Run.may_skip(self) -> Bool {
-  @rhythm() is not :yearly and has_room_to_skip(@skipped_turns(), @size())
+  @rhythm().allows_skips() and has_room_to_skip(@skipped_turns(), @size())
 }
 
 pub fn Run.days_off(self, payment: Payment) -> Int {
@@ -370,7 +379,7 @@ fn payment_for(
   due = cycle.due(turn)
   charge = try within(charges, cycle.window(turn)).min_by(charge => {
     // The days next to a weekly bill's may well be another's, so there the day counts for more.
-    is_off_weekday = cycle is :weekly(_) and charge.day != due
+    is_off_weekday = cycle.rhythm().is_in_weeks() and charge.day != due
     price_change = (charge.cents - (price else charge.cents)).abs()
     (not fits(charge), is_off_weekday, price_change, (charge.day - due).abs())
   })
@@ -486,10 +495,10 @@ fn Run.is_new_day_unclear(self) -> Bool {
 fn Run.rank(self, charges: [Charge]) -> (Int, Int, Int, Int, Int) {
   before_size = match @rhythm() {
     // A week is so short that the day between two bills can gather more charges than either's own.
-    :weekly => @count_on_the_day()
+    :weekly | :fortnightly | :four_weekly => @count_on_the_day()
     // A bill every 30 days slowly leaves its day, so its longest run may have ended a month ago.
     :monthly => if @has_latest(charges) { 1 } else { 0 }
-    :yearly => 0
+    :two_monthly | :quarterly | :half_yearly | :yearly => 0
   }
 
   (-before_size, -@size(), @total_days_off(), Int(@habit), -@next_day())

@@ -26,6 +26,32 @@ test "each rhythm is followed to its next date" {
     == "4, next 2028-02-29"
 }
 
+test "each extra rhythm is followed to its next date" {
+  expect fit(:fortnightly, "2026-11-20 2026-12-04 2026-12-18", "2026-12-20").summary()
+    == "3, next 2027-01-01"
+  expect fit(:four_weekly, "2026-10-27 2026-11-24 2026-12-22", "2027-01-07").summary()
+    == "3, next 2027-01-19"
+  expect fit(:two_monthly, "2026-08-17 2026-10-15 2026-12-15", "2027-01-07").summary()
+    == "3, next 2027-02-15"
+  expect fit(:quarterly, "2026-08-31 2026-11-30 2027-02-28", "2027-03-05").summary()
+    == "3, next 2027-05-31"
+  expect fit(:half_yearly, "2025-10-15 2026-04-15 2026-10-15", "2027-01-07").summary()
+    == "3, next 2027-04-15"
+}
+
+test "a due date is found when every charge is as far from it as it may be" {
+  expect fit(:quarterly, "2026-04-20 2026-07-10 2026-10-20", "2026-11-01").run.size() == 3
+  expect fit(:half_yearly, "2025-10-22 2026-04-08 2026-10-22", "2026-11-01").run.size() == 3
+}
+
+test "of the extra rhythms, only those in weeks may skip a turn" {
+  expect fit(:fortnightly, "2026-11-06 2026-12-04 2026-12-18", "2026-12-20").run.size() == 3
+  expect fit(:four_weekly, "2026-09-29 2026-11-24 2026-12-22", "2027-01-07").run.size() == 3
+  expect fit(:two_monthly, "2026-06-15 2026-10-15 2026-12-15", "2027-01-07").run.size() == 2
+  expect fit(:quarterly, "2026-01-15 2026-07-15 2026-10-15", "2027-01-07").run.size() == 2
+  expect fit(:half_yearly, "2025-04-15 2026-04-15 2026-10-15", "2027-01-07").run.size() == 2
+}
+
 test "a merchant's weekend habit is carried forward" {
   // The 9th is a Sunday in August 2026, and a Saturday in January 2027.
   rest = "2026-09-09 2026-10-09 2026-11-09 2026-12-09"

@@ -60,7 +60,12 @@ pub fn play(
 fn keeps_its_rhythm(series: Series) -> Bool {
   (least, most) = match series.rhythm {
     :weekly => (3, 18)
+    :fortnightly => (10, 32)
+    :four_weekly => (24, 60)
     :monthly => (22, 70)
+    :two_monthly => (51, 70)
+    :quarterly => (79, 102)
+    :half_yearly => (167, 198)
     :yearly => (351, 380)
   }
 
