@@ -25,8 +25,8 @@ pub spec fn Call.has_reported(self, id: Text) -> Bool {
   any position, each in @history.transactions { each.id == id and @sent.has(position) }
 }
 
-pub fn Call.new(number: CallNumber, today: BankDate) -> Call {
-  Call { number, history: History.new(today) }
+pub fn Call.new(number: CallNumber, today: BankDate, has_extra_rhythms: Bool = false) -> Call {
+  Call { number, history: History.new(today, has_extra_rhythms) }
 }
 
 // Returns the series that this page settles, and then `need_page` or `done`.

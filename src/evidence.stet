@@ -72,6 +72,9 @@ pub fn judge(fit: Fit, is_crowded: Bool, period: Period) -> Verdict? {
   // Shopping has many pairs of charges a year apart, and the weakest aren't worth years of pages.
   if not has_enough and run.rhythm() is :yearly and (is_crowded or needed > 3) { return none }
 
+  // A lone charge asks for a year, which covers the extra rhythms. A pair among others is shopping.
+  if run.rhythm().is_extra() and run.size() < if is_crowded { 3 } else { 2 } { return none }
+
   is_unsettled = (fit.is_next_day_in_doubt or fit.four_weekly is :maybe)
     and run.rhythm() is :monthly
     and fit.run.size() < charges_to_settle_next_day

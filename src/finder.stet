@@ -5,6 +5,7 @@ import ./leftovers { count_since, has_few_strays, left_by, stands_out }
 import ./merchants
 import ./other_days { Source }
 import ./prices { Pool }
+import ./readings
 import ./runs { Charge, Period, Run, have_own_positions, in_date_order }
 import ./sent { Sent }
 
@@ -113,7 +114,7 @@ fn unsent_patterns(merchant: [Charge], period: Period, sent: Sent) -> List<Patte
   merchant_patterns(rest, period)
 }
 
-// Tries the simplest explanation first, and gives each later one the charges that are left.
+// With extra rhythms, the usual reading stands wherever one with all the rhythms is no better.
 fn merchant_patterns(merchant: [Charge], period: Period) -> List<Pattern> {
   proved require in_date_order(merchant)
   proved require have_own_positions(merchant)
@@ -121,8 +122,29 @@ fn merchant_patterns(merchant: [Charge], period: Period) -> List<Pattern> {
   claim every pattern in result { pattern.run.is_among(merchant) }
   claim every pattern in result { pattern.is_fair(period) }
 
+  usual = read_charges(merchant, Period { ..period, has_extra_rhythms: false })
+  if not period.has_extra_rhythms { return usual }
+
+  open = left_by(usual.filter(pattern => readings.is_plain(pattern)), merchant)
+  readings.better_of(usual, read_charges(open, period))
+}
+
+// Tries the simplest explanation first, and gives each later one the charges that are left.
+fn read_charges(merchant: [Charge], period: Period) -> List<Pattern> {
+  proved require in_date_order(merchant)
+  proved require have_own_positions(merchant)
+  claim are_apart(result)
+  claim every pattern in result { pattern.run.is_among(merchant) }
+  claim every pattern in result { pattern.is_fair(period) }
+
   var search = Search { period, pool: Pool.new(merchant) }
-  if only_pattern(search.pool.charges(), period) is some(pattern) { search.keep(pattern) }
+
+  // With extra rhythms, the latest charges of two bills can easily pass for those of one.
+  if only_pattern(search.pool.charges(), period) is some(pattern)
+      and (not period.has_extra_rhythms or pattern.run.size() == merchant.size) {
+    search.keep(pattern)
+  }
+
   if search.pool.charges().is_empty() { return search.patterns }
 
   // Prices tell bills apart from shopping, but may also cut up bills whose dates alone are plain.
@@ -181,12 +203,7 @@ fn Search.set_aside_canceled(edit self) {
 
   charges = @pool.charges()
   if charges.size < 3 { return }  // too few to have been a weekly or monthly series
-  back_then = Period {
-    since: @period.since,
-    today: charges[charges.size - 1].day,
-    has_older: false,
-  }
-
+  back_then = Period { ..@period, today: charges[charges.size - 1].day, has_older: false }
   found = on_time_patterns(charges, back_then, false)
   strays = left_by(found, charges)
   for pattern in found {
@@ -230,7 +247,7 @@ fn Search.patterns_at(self, cents: Int) -> List<Pattern> {
     if found.any(pattern => pattern.run.has_other_days()) { return found }
   }
 
-  found = patterns_in(@pool.with_earlier_prices(cents, @period.today), @period, true)
+  found = patterns_in(@pool.with_earlier_prices(cents, @period), @period, true)
   if found.is_empty() and @pool.new_price_hint(cents, @period) is some(hint) { return [hint] }
   found
 }
@@ -456,8 +473,9 @@ fn has_room_for(run: Run, patterns: [Pattern]) -> Bool {
   separate < max_alike_series or patterns.any(other => run.comes_with(other.run))
 }
 
-// A half-yearly bill is two yearly series, and until both are settled, each makes the other look
-// like shopping. So charges that are all half a year apart ask for the one before them.
+// In the usual rhythms, a half-yearly bill is two yearly series. Until both are settled, each makes
+// the other look like shopping. So charges that are all half a year apart ask for the one before
+// them.
 fn half_yearly_hint(charges: [Charge], period: Period) -> Pattern? {
   proved require in_date_order(charges)
   claim if result is some(pattern) { pattern.run.is_among(charges) }
@@ -485,7 +503,7 @@ fn candidates(charges: [Charge], period: Period, has_crowd: fn(Run) -> Bool) -> 
   claim every pattern in result { pattern.is_fair(period) }
 
   var patterns = List<Pattern>()
-  for rhythm in calendar.usual_rhythms {
+  for rhythm in period.rhythms() {
     fit = runs.best_fit(rhythm, charges, period.today) else continue
     verdict = evidence.judge(fit, has_crowd(fit.run), period) else continue
     patterns.push(Pattern { run: fit.run, verdict })

@@ -11,6 +11,7 @@ import ./sent { Sent }
 pub type History {
   pub readonly today: BankDate,
   pub readonly since: time.Date,
+  pub readonly has_extra_rhythms: Bool,
   pub readonly transactions: List<Transaction> = [],
   ids: Set<Text> = Set(),
   charges: List<Charge> = [],
@@ -72,8 +73,9 @@ pub spec fn History.is_next_page(self, since: time.Date, page: [Transaction]) ->
 pub data BadPage { reason: Text }
 
 // Returns a history that covers no days yet, so that its first page runs up to and includes today.
-pub fn History.new(today: BankDate) -> History {
-  History { today, since: today.plus_days(1) else panic("a bank date isn't the last date") }
+pub fn History.new(today: BankDate, has_extra_rhythms: Bool = false) -> History {
+  since = today.plus_days(1) else panic("a bank date isn't the last date")
+  History { today, since, has_extra_rhythms }
 }
 
 // Adds the transactions from `since` up to the days that are covered already.
@@ -148,5 +150,10 @@ pub spec fn History.has(self, run: Run) -> Bool {
 }
 
 pub fn History.period(self, has_older: Bool) -> Period {
-  Period { since: @since.day_number(), today: @today.day_number(), has_older }
+  Period {
+    since: @since.day_number(),
+    today: @today.day_number(),
+    has_older,
+    has_extra_rhythms: @has_extra_rhythms,
+  }
 }

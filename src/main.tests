@@ -118,6 +118,49 @@ test "calls on one connection keep their own histories" with scenarios {
   })
 }
 
+fn with_extra_rhythms(open_line: Str, value: Str) -> Text {
+  open_line.replace(`"today":`, "\"extra_rhythms\":{value},\"today\":")
+}
+
+test "extra rhythms last for the call that asked for them, and no other" with scenarios {
+  with_server(() => {
+    tax = ["2026-10-15", "2026-04-15", "2025-10-15", "2025-04-15"].map(
+      on => transaction(on, on, "Car Tax", 9900)
+    )
+    expect send("site", with_extra_rhythms(open(1, "2026-10-10", true, tax[..1]), "true"))
+      == [need_page(1, "2026-10-10", "2025-10-08")]
+    expect send("site", open(2, "2026-10-10", true, tax[..1]))
+      == [need_page(2, "2026-10-10", "2025-10-08")]
+    third = with_extra_rhythms(open(3, "2026-10-10", true, tax[..1]), `"yes"`)
+    expect is_error(send("site", third), 3, "bad_message")
+
+    without = send("site", page(2, "2025-01-01", false, tax[1..]))
+    expect without.size == 3 and without[..2].all(line => line.contains(`"rhythm":"yearly"`))
+    expect send("site", page(1, "2025-01-01", false, tax[1..])) == [
+      `{"type":"series","call":1,"merchant":"Car Tax","rhythm":"half_yearly","cents":9900,`
+        + `"next_date":"2027-04-15","overdue":false,"evidence":[`
+        + "{tax.join(",")}]}",
+      done(1, "2025-01-01"),
+    ]
+  })
+}
+
+test "extra_rhythms has to be true or false" with scenarios {
+  with_server(() => {
+    paid = ["2026-11-06", "2026-11-20", "2026-12-04", "2026-12-18"].map(
+      on => transaction(on, on, "Oak Mortgage", 62000)
+    )
+    bad = each("null", "1", "0", `"true"`, "[]", "\{}")
+    expect is_error(
+      send("site", with_extra_rhythms(open(1, "2026-10-01", false, paid), bad)),
+      1,
+      "bad_message",
+    )
+    expect send("site", with_extra_rhythms(open(2, "2026-10-01", false, paid), "false"))
+      == [done(2, "2026-10-01")]
+  })
+}
+
 test "connections that use the same call numbers at once keep their own histories" with scenarios {
   with_server(() => {
     _ = simulate(only: [], () => tasks.map(["ann", "bob", "cy"], customer => {

@@ -1,5 +1,5 @@
 // Follows a subscription across a change of price, at a merchant that has other charges too.
-import ./calendar { Cycle, Day, Window }
+import ./calendar { Cycle, Window }
 import ./evidence { Pattern, is_similar_price }
 import ./other_days { comes_monthly }
 import ./runs {
@@ -104,12 +104,12 @@ pub fn Pool.remove(edit self, run: Run) {
 }
 
 // Returns the charges at this price, and those of the same subscription at its earlier prices.
-pub fn Pool.with_earlier_prices(self, cents: Int, today: Day) -> List<Charge> {
+pub fn Pool.with_earlier_prices(self, cents: Int, period: Period) -> List<Charge> {
   claim every charge in result { @holds(charge) }
   claim in_date_order(result)
 
   same_price = @at_price(cents)
-  var run = longest_run(same_price, today) else return same_price
+  var run = longest_run(same_price, period) else return same_price
   if run.size() < 2 { return same_price }
 
   while @earlier_payment(run) is some(payment) {
@@ -178,13 +178,13 @@ pub fn Pool.new_price_hint(self, cents: Int, period: Period) -> Pattern? {
   Pattern { run, verdict: :needs_history(back_to) }
 }
 
-fn longest_run(charges: [Charge], today: Day) -> Run? {
+fn longest_run(charges: [Charge], period: Period) -> Run? {
   proved require in_date_order(charges)
   claim if result is some(run) { run.is_among(charges) and run.oldest().timing is :on_time }
 
   var found = List<Run>()
-  for rhythm in calendar.usual_rhythms {
-    if runs.best_fit(rhythm, charges, today) is some(fit) { found.push(fit.run) }
+  for rhythm in period.rhythms() {
+    if runs.best_fit(rhythm, charges, period.today) is some(fit) { found.push(fit.run) }
   }
 
   found.min_by(run => -run.size())

@@ -20,13 +20,14 @@ pub type BankDate = time.Date where 1900 <= it.year <= 2999, "must be in the yea
 pub data Transaction { id: TransactionId, date: BankDate, merchant: MerchantName, cents: Cents }
 
 // Starts a call with every transaction from `since` to `today`. `more` says if there are older
-// ones.
+// ones, and `extra_rhythms` that the website knows all eight rhythms.
 pub data Open {
   call: CallNumber,
   today: BankDate,
   since: BankDate,
   more: Bool,
   transactions: List<Transaction>,
+  extra_rhythms: Bool = false,
 }
 
 // Answers `need_page` with every transaction from `since` up to where the last page began.

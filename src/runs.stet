@@ -20,8 +20,16 @@ pub spec fn match_in_price_or_name(a: Charge, b: Charge) -> Bool {
       and merchants.are_alike(a.name.value, b.name.value))
 }
 
-// The days that a history covers so far, and whether the caller has any before them.
-pub data Period { since: Day, today: Day, has_older: Bool }
+// The days that a history covers so far, whether the caller has any before them, and whether it
+// knows the extra rhythms.
+pub data Period { since: Day, today: Day, has_older: Bool, has_extra_rhythms: Bool = false }
+
+// Returns the rhythms to look for, shortest first.
+pub fn Period.rhythms(self) -> [Rhythm] {
+  claim every rhythm in result { @has_extra_rhythms or not rhythm.is_extra() }
+
+  if @has_extra_rhythms { Rhythm.all } else { calendar.usual_rhythms }
+}
 
 // Three years, and the time for which a yearly bill may be overdue or early.
 pub const max_days_back = 1140
@@ -379,7 +387,7 @@ fn payment_for(
   due = cycle.due(turn)
   charge = try within(charges, cycle.window(turn)).min_by(charge => {
     // The days next to a weekly bill's may well be another's, so there the day counts for more.
-    is_off_weekday = cycle.rhythm().is_in_weeks() and charge.day != due
+    is_off_weekday = cycle is :weekly(_) and charge.day != due
     price_change = (charge.cents - (price else charge.cents)).abs()
     (not fits(charge), is_off_weekday, price_change, (charge.day - due).abs())
   })

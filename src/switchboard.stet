@@ -241,7 +241,7 @@ fn Switchboard.open(edit self, open: Open, now: MonotonicTime) -> List<Reply> {
     transactions: open.transactions,
   }
 
-  @advance(Call.new(open.call, open.today), page, now)
+  @advance(Call.new(open.call, open.today, open.extra_rhythms), page, now)
 }
 
 // `call` isn't among the waiting calls, and goes back there only if it asks for another page.

@@ -17,8 +17,10 @@ pub fn play(
   today: Int,
   paging: Paging,
   history_days: Int,
+  extra_rhythms: Bool = false,
 ) -> List<Series> {
-  var call = Call.new(1, calendar.date_of(today)), found = List<Series>(), before = today + 1
+  var call = Call.new(1, calendar.date_of(today), extra_rhythms)
+  var found = List<Series>(), before = today + 1
   var since = before - paging.first_days
   loop {
     page = Page {
@@ -48,6 +50,7 @@ pub fn play(
   expect evidence.all(each => transactions.has(each))
   for series in found {
     expect series.evidence.size >= 2
+    expect extra_rhythms or series.rhythm is :weekly | :monthly | :yearly
     expect series.evidence.all(each => each.cents > 0 and each.date < series.next_date)
     expect keeps_its_rhythm(series)
     expect not series.overdue or series.next_date.day_number() < today

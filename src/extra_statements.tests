@@ -1,0 +1,108 @@
+// These send customers' statements through a call that has extra rhythms, and expect exact answers.
+import ./protocol { Series }
+import ./samples { day }
+import ./website { Paging, play, statement }
+
+const history_days = 1500
+const whole: Paging = Paging { first_days: history_days }
+
+fn series_on(today: Str, lines: Str, paging: Paging = whole, extra: Bool = true) -> List<Series> {
+  play(statement(lines), day(today), paging, history_days, extra)
+}
+
+fn Series.outlook(self) -> Text {
+  "{@rhythm.name} at {@cents}, next {@next_date}{if @overdue { ", overdue" } else { "" }}"
+}
+
+// Each series of the whole history, with the number of its charges.
+fn answer(today: Str, lines: Str, extra: Bool = true) -> List<Text> {
+  found = series_on(today, lines, whole, extra)
+  found.map(series => "{series.evidence.size} {series.outlook()}").sorted()
+}
+
+// The same from a first page of 90 days, whose evidence may be shorter.
+fn expect_answer(today: Str, lines: Str, expected: [Text]) {
+  expect answer(today, lines) == expected
+  outlooks = series_on(today, lines).map(series => series.outlook()).sorted()
+  for paging in [Paging { first_days: 90 }, Paging { first_days: 90, later_days: 10 }] {
+    expect series_on(today, lines, paging).map(series => series.outlook()).sorted() == outlooks
+  }
+}
+
+const mortgage = "Oak Mortgage: 2026-11-06=62000 2026-11-20 2026-12-04 2026-12-18"
+
+test "a fortnightly bill is listed if it's asked for, and is overdue after its allowed day" {
+  paid = "4 fortnightly at 62000, next 2027-01-01"
+  expect answer(each("2026-12-20", "2027-01-04"), mortgage) == [paid]
+  expect answer(each("2027-01-05", "2027-01-18"), mortgage) == ["{paid}, overdue"]
+  expect answer("2026-12-20", mortgage, extra: false).is_empty()
+}
+
+test "a four-weekly bill is followed to a new price" {
+  gym = "Pure Gym: 2026-08-04=2400 2026-09-01 2026-09-29 2026-10-27 2026-11-24 2026-12-22=2600"
+  expect_answer("2027-01-07", gym, ["6 four_weekly at 2600, next 2027-01-19"])
+}
+
+test "quarterly and two-monthly bills keep their day through short months and weekends" {
+  water = "Thames Water: 2026-05-31=9000 2026-08-31=9650 2026-11-30=8800 2027-02-28=9100"
+  expect_answer("2027-03-05", water, ["4 quarterly at 9100, next 2027-05-31"])
+
+  eir = "Eir: 2026-02-16=7000 2026-04-15 2026-06-15 2026-08-17 2026-10-15 2026-12-15"
+  expect_answer("2027-01-07", eir, ["6 two_monthly at 7000, next 2027-02-15"])
+}
+
+const licence = "TV Licence: 2026-03-10=4400 2026-06-10 2026-09-10"
+
+test "an unpaid quarterly bill is overdue after its allowed days" {
+  expect answer("2026-12-15", licence) == ["3 quarterly at 4400, next 2026-12-10"]
+  expect answer(each("2026-12-16", "2027-01-14"), licence)
+    == ["3 quarterly at 4400, next 2026-12-10, overdue"]
+}
+
+test "a half-yearly bill is one series, and two yearly ones without extra rhythms" {
+  tax = "Car Tax: 2025-04-15=9900 2025-10-15 2026-04-15 2026-10-15"
+  expect_answer("2027-01-07", tax, ["4 half_yearly at 9900, next 2027-04-15"])
+  expect answer("2027-01-07", tax, extra: false)
+    == ["2 yearly at 9900, next 2027-04-15", "2 yearly at 9900, next 2027-10-15"]
+}
+
+const netflix = """
+  Netflix: 2026-01-15=1549 2026-02-15 2026-03-15 2026-04-15 2026-05-15
+  Netflix: 2026-06-15=1549 2026-07-15 2026-08-15 2026-09-15 2026-10-15
+  """
+
+const veg_box = """
+  Veg Box: 2026-09-15=1800 2026-09-22 2026-09-29 2026-10-06 2026-10-13 2026-10-20
+  Veg Box: 2026-10-27=1800 2026-11-03 2026-11-10 2026-11-17 2026-11-24 2026-12-01
+  """
+
+test "a monthly or weekly bill isn't several at a longer rhythm" {
+  expect_answer("2026-10-20", netflix, ["10 monthly at 1549, next 2026-11-15"])
+  expect_answer("2026-12-03", veg_box, ["12 weekly at 1800, next 2026-12-08"])
+}
+
+test "payments on the 1st and the 15th are two monthly series, even when they're 14 days apart" {
+  loan = """
+    Loan: 2026-10-01=20000 2026-11-01 2026-12-01 2027-01-01 2027-02-01 2027-03-01
+    Loan: 2026-10-15=20000 2026-11-15 2026-12-15 2027-01-15 2027-02-15 2027-03-15
+    """
+  expect_answer("2027-03-20", loan, [
+    "6 monthly at 20000, next 2027-04-01",
+    "6 monthly at 20000, next 2027-04-15",
+  ])
+}
+
+test "charges that make both a four-weekly and a monthly series are four-weekly" {
+  gym = "Gym: 2027-01-05 2027-02-02 2027-03-02 2027-03-31"
+  expect answer("2027-04-02", gym, extra: false) is [found] and found.starts_with("4 monthly")
+  expect_answer("2027-04-02", gym, ["4 four_weekly at 999, next 2027-04-27"])
+}
+
+test "two quarterly bills a month apart aren't a monthly one that skips" {
+  bills = """
+    Power: 2025-10-15 2026-01-15 2026-04-15 2026-07-15 2026-10-15
+    Power: 2025-11-15 2026-02-15 2026-05-15 2026-08-15 2026-11-15
+    """
+  expect answer("2026-11-20", bills)
+    == ["5 quarterly at 999, next 2027-01-15", "5 quarterly at 999, next 2027-02-15"]
+}

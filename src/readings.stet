@@ -1,0 +1,74 @@
+// Chooses between two readings of a merchant's charges, with and without the extra rhythms.
+import graph
+import ./evidence { Pattern }
+import ./finder { are_apart }
+import ./runs { Run }
+
+// Wherever the two readings' patterns share charges, it takes those of the better one.
+pub fn better_of(usual: [Pattern], wider: [Pattern]) -> List<Pattern> {
+  proved require are_apart(usual) and are_apart(wider)
+  claim are_apart(result)
+  claim every pattern in result { usual.has(pattern) or wider.has(pattern) }
+
+  winners = winners_among(wider, usual)
+  taken = Set.of(winners.flat_map(pattern => pattern.run.positions()))
+  usual.filter(pattern => not pattern.run.payments.any(each => taken.has(each.charge.position)))
+    + winners
+}
+
+// Patterns that share charges, directly or through others, are in one contest.
+fn winners_among(wider: [Pattern], usual: [Pattern]) -> List<Pattern> {
+  proved require are_apart(wider)
+  claim are_apart(result) and every pattern in result { wider.has(pattern) }
+
+  var contests = graph.UnionFind.new()
+  for pattern in usual + wider {
+    for position in pattern.run.positions() { _ = contests.union(position, key(pattern)) }
+  }
+
+  usual_sides = usual.group_by(pattern => contests.find(key(pattern)))
+  won = Set.of(
+    wider
+      .group_by(pattern => contests.find(key(pattern)))
+      .filter_map((contest, side) => {
+        if merit(side) > merit(usual_sides.get(contest) else []) { side } else { none }
+      })
+      .flat_map(side => side.map(pattern => key(pattern)))
+  )
+
+  wider.filter(pattern => won.has(key(pattern)))
+}
+
+fn key(pattern: Pattern) -> Size { pattern.run.newest().charge.position }
+
+// It's better to explain more charges, then to have fewer series, and then to be four-weekly and
+// not monthly. An undecided pattern counts, so that no rival is sent before its pages are read.
+fn merit(patterns: [Pattern]) -> (Int, Int, Int) {
+  (
+    patterns.sum(pattern => pattern.run.size()),
+    -patterns.size,
+    patterns.count(pattern => pattern.run.rhythm() is :four_weekly),
+  )
+}
+
+// This many payments in a row can't be two or three bills at longer rhythms that fall together.
+const plain_payments = 4
+
+// Whether it's plain from its latest payments that a series is weekly or monthly, whatever its
+// older charges were.
+pub fn is_plain(pattern: Pattern) -> Bool {
+  latest = pattern.run.payments.first_items(plain_payments)
+  if pattern.verdict is not :series or latest.size < plain_payments { return false }
+  (newest, oldest) = (latest[0], latest[latest.size - 1])
+  is_plain_rhythm = match pattern.run.rhythm() {
+    :weekly => true
+    // Four-weekly is 4 days off at most.
+    :monthly => newest.charge.day - oldest.charge.day > 3 * 28 + 4
+    else => false
+  }
+
+  is_plain_rhythm
+    and latest.all(payment => payment.timing is :on_time)
+    and newest.turn - oldest.turn == latest.size - 1
+    and latest.chunks_by(payment => payment.charge.cents).size <= 2
+}
