@@ -126,7 +126,7 @@ fn merchant_patterns(merchant: [Charge], period: Period) -> List<Pattern> {
   if not period.has_extra_rhythms { return usual }
 
   open = left_by(usual.filter(pattern => readings.is_plain(pattern)), merchant)
-  readings.better_of(usual, read_charges(open, period))
+  readings.better_of(usual, read_charges(open, period), open)
 }
 
 // Tries the simplest explanation first, and gives each later one the charges that are left.
@@ -461,6 +461,10 @@ fn on_time_patterns(charges: [Charge], period: Period, is_picked_out: Bool) -> L
     patterns.push(pattern)
   }
 
+  if period.has_extra_rhythms and patterns.size > 1 {
+    return leftovers.without_parts(patterns, charges)
+  }
+
   patterns
 }
 
@@ -504,7 +508,13 @@ fn candidates(charges: [Charge], period: Period, has_crowd: fn(Run) -> Bool) -> 
 
   var patterns = List<Pattern>()
   for rhythm in period.rhythms() {
-    fit = runs.best_fit(rhythm, charges, period.today) else continue
+    best = runs.best_fit(rhythm, charges, period.today) else continue
+    fit = if period.has_extra_rhythms {
+      leftovers.own_part(best, charges) else continue
+    } else {
+      best
+    }
+
     verdict = evidence.judge(fit, has_crowd(fit.run), period) else continue
     patterns.push(Pattern { run: fit.run, verdict })
   }

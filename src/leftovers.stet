@@ -1,8 +1,9 @@
 // Judges patterns by the charges that they leave unexplained, which are called strays.
-import ./calendar { Day }
+import ./calendar { Day, Rhythm, Window }
 import ./evidence { Pattern }
+import ./finder { are_apart }
 import ./other_days { Source }
-import ./runs { Charge, in_date_order }
+import ./runs { Charge, Fit, Payment, Run, in_date_order, within }
 
 // Returns the charges that none of the patterns has.
 pub fn left_by(patterns: [Pattern], charges: [Charge]) -> List<Charge> {
@@ -67,4 +68,84 @@ pub fn stands_out(pattern: Pattern, patterns: [Pattern], all: Source) -> Bool {
 
 fn are_together(a: Pattern, b: Pattern) -> Bool {
   a == b or a.run.comes_with(b.run) or b.run.comes_with(a.run)
+}
+
+// Every second or third charge of a bill keeps to a longer rhythm too. Such a run only counts from
+// where the charges between its own have stopped, as when a weekly bill has become fortnightly.
+pub fn own_part(fit: Fit, charges: [Charge]) -> Fit? {
+  proved require in_date_order(charges)
+  claim if result is some(part) { part.run.is_end_of(fit.run) }
+
+  run = fit.run
+  if divisions(run.rhythm()).is_empty() { return fit }
+  size = count_own_payments(run, charges)
+  count = count_since(run.payments[size - 1].charge.day, charges)
+  if size < run.size() {
+    return if count == size { Fit { ..fit, run: run.latest(size) } } else { none }
+  }
+
+  // No three series could explain four times its charges.
+  if count > 4 * size { none } else { fit }
+}
+
+pub fn is_part_of_another(run: Run, charges: [Charge]) -> Bool {
+  proved require in_date_order(charges)
+
+  count_own_payments(run, charges) < run.size()
+}
+
+// Counts back to where charges came at a shorter rhythm for two of the run's turns in a row.
+fn count_own_payments(run: Run, charges: [Charge]) -> Int {
+  proved require in_date_order(charges)
+  claim 1 <= result <= run.size()
+
+  if divisions(run.rhythm()).is_empty() { return run.size() }
+  for size in 1..run.size() - 1 {
+    if run.payments[size - 1..size + 1].all(payment => is_gap_filled(run, payment, charges)) {
+      return size
+    }
+  }
+
+  run.size()
+}
+
+// A run can look like a bill's own once the other parts of that bill have gone to other patterns.
+pub fn without_parts(patterns: [Pattern], charges: [Charge]) -> List<Pattern> {
+  proved require in_date_order(charges)
+  claim every pattern in result { patterns.has(pattern) }
+  claim if are_apart(patterns) { are_apart(result) }
+
+  patterns.filter(pattern => {
+    shorter = patterns.filter(each => Int(each.run.rhythm()) < Int(pattern.run.rhythm()))
+    not is_part_of_another(pattern.run, left_by(shorter, charges))
+  })
+}
+
+// How many turns of a shorter rhythm make one of this.
+fn divisions(rhythm: Rhythm) -> List<Int> {
+  match rhythm {
+    :weekly | :monthly => []
+    :fortnightly | :four_weekly | :two_monthly | :yearly => [2]
+    :quarterly => [3]
+    :half_yearly => [2, 3]
+  }
+}
+
+// Whether charges came at a shorter rhythm in the turn before this payment.
+fn is_gap_filled(run: Run, payment: Payment, charges: [Charge]) -> Bool {
+  proved require in_date_order(charges)
+
+  (start, end) = (payment.cycle.due(payment.turn - 1), payment.cycle.due(payment.turn))
+  divisions(run.rhythm()).any(parts => {
+    List.filled_by(parts - 1, i => start + (end - start) * (i + 1) / parts).all(due => {
+      // Months differ in length, and a weekend can move a charge.
+      days = if run.rhythm().is_in_weeks() {
+        Window { first: run.habit.charge_day(due), last: run.habit.charge_day(due) }
+      } else {
+        Window { first: due - 4, last: due + 4 }
+      }
+
+      not within(charges, days).is_empty()
+    })
+  })
 }

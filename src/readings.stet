@@ -2,23 +2,24 @@
 import graph
 import ./evidence { Pattern }
 import ./finder { are_apart }
-import ./runs { Run }
+import ./leftovers { is_part_of_another }
+import ./runs { Charge, Run, in_date_order }
 
 // Wherever the two readings' patterns share charges, it takes those of the better one.
-pub fn better_of(usual: [Pattern], wider: [Pattern]) -> List<Pattern> {
-  proved require are_apart(usual) and are_apart(wider)
+pub fn better_of(usual: [Pattern], wider: [Pattern], charges: [Charge]) -> List<Pattern> {
+  proved require are_apart(usual) and are_apart(wider) and in_date_order(charges)
   claim are_apart(result)
   claim every pattern in result { usual.has(pattern) or wider.has(pattern) }
 
-  winners = winners_among(wider, usual)
+  winners = winners_among(wider, usual, charges)
   taken = Set.of(winners.flat_map(pattern => pattern.run.positions()))
   usual.filter(pattern => not pattern.run.payments.any(each => taken.has(each.charge.position)))
     + winners
 }
 
 // Patterns that share charges, directly or through others, are in one contest.
-fn winners_among(wider: [Pattern], usual: [Pattern]) -> List<Pattern> {
-  proved require are_apart(wider)
+fn winners_among(wider: [Pattern], usual: [Pattern], charges: [Charge]) -> List<Pattern> {
+  proved require are_apart(wider) and in_date_order(charges)
   claim are_apart(result) and every pattern in result { wider.has(pattern) }
 
   var contests = graph.UnionFind.new()
@@ -31,7 +32,8 @@ fn winners_among(wider: [Pattern], usual: [Pattern]) -> List<Pattern> {
     wider
       .group_by(pattern => contests.find(key(pattern)))
       .filter_map((contest, side) => {
-        if merit(side) > merit(usual_sides.get(contest) else []) { side } else { none }
+        rivals = usual_sides.get(contest) else return side
+        if merit(side, charges) > merit(rivals, charges) { side } else { none }
       })
       .flat_map(side => side.map(pattern => key(pattern)))
   )
@@ -43,12 +45,21 @@ fn key(pattern: Pattern) -> Size { pattern.run.newest().charge.position }
 
 // It's better to explain more charges, then to have fewer series, and then to be four-weekly and
 // not monthly. An undecided pattern counts, so that no rival is sent before its pages are read.
-fn merit(patterns: [Pattern]) -> (Int, Int, Int) {
+fn merit(patterns: [Pattern], charges: [Charge]) -> (Int, Int, Int) {
+  proved require in_date_order(charges)
+
   (
-    patterns.sum(pattern => pattern.run.size()),
+    patterns.sum(pattern => count_explained(pattern.run, charges)),
     -patterns.size,
     patterns.count(pattern => pattern.run.rhythm() is :four_weekly),
   )
+}
+
+fn count_explained(run: Run, charges: [Charge]) -> Int {
+  proved require in_date_order(charges)
+
+  // Yearly runs reach across a payment that a more frequent bill has missed.
+  if run.rhythm() is :yearly and is_part_of_another(run, charges) { 0 } else { run.size() }
 }
 
 // This many payments in a row can't be two or three bills at longer rhythms that fall together.

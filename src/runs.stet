@@ -170,6 +170,17 @@ pub fn Run.with_each_habit(self) -> List<Run> {
   WeekendHabit.all.map(habit => @with_habit(habit))
 }
 
+pub fn Run.latest(self, count: Int) -> Run {
+  require 1 <= count <= @size()
+  claim result.is_end_of(self)
+
+  Run { habit: @habit, payments: @payments[..count] }
+}
+
+pub spec fn Run.is_end_of(self, whole: Run) -> Bool {
+  @newest() == whole.newest() and every payment in @payments { whole.payments.has(payment) }
+}
+
 // Returns the part of the run from before it first moved to another day.
 pub fn Run.before_moves(self) -> Run {
   claim result.rhythm() == @rhythm() and result.count_on_time() <= @count_on_time()

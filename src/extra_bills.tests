@@ -1,0 +1,147 @@
+// These make up bills at all eight rhythms, and expect just those back from a call that asks.
+import time
+import ./calendar { Rhythm, WeekendHabit }
+import ./protocol { Series, Transaction }
+import ./samples { charged_in, date, day }
+import ./website { Paging, add, play }
+
+const history_days = 3000
+const whole: Paging = Paging { first_days: history_days }
+
+// The ticket's rules, written out apart from the program's.
+data Terms { days: Int = 0, months: Int = 0, fewest: Int }
+
+table terms(rhythm: Rhythm) -> Terms {
+  :weekly      => Terms { days: 7, fewest: 4 }
+  :fortnightly => Terms { days: 14, fewest: 4 }
+  :four_weekly => Terms { days: 28, fewest: 4 }
+  :monthly     => Terms { months: 1, fewest: 3 }
+  :two_monthly => Terms { months: 2, fewest: 3 }
+  :quarterly   => Terms { months: 3, fewest: 3 }
+  :half_yearly => Terms { months: 6, fewest: 3 }
+  :yearly      => Terms { months: 12, fewest: 2 }
+}
+
+// Its turn 0 falls due on `start`, and the earlier ones are negative.
+data Bill { rhythm: Rhythm, start: Int, habit: WeekendHabit = :monday_after }
+
+fn Bill.charged(self, turn: Int) -> Int {
+  Terms { days, months, .. } = terms(@rhythm)
+  due = calendar.date_of(@start + days * turn)
+  month = time.YearMonth { year: due.year, month: due.month }
+  charged_in(month.plus_months(months * turn) else panic("it's in range"), due.day, @habit)
+}
+
+// Its charges up to turn 0, newest first. `price` is told how many of them came later.
+fn Bill.charges(self, count: Int, price: fn(Int) -> Int) -> List<Transaction> {
+  var charges = List<Transaction>()
+  for i in 0..count {
+    add(edit charges, "{@start}", @charged(-i), "Acme", price(i))
+  }
+
+  charges
+}
+
+fn series_in(history: [Transaction], today: Int, paging: Paging = whole) -> List<Series> {
+  play(history, today, paging, history_days, extra_rhythms: true)
+}
+
+fn summaries(found: [Series]) -> List<Text> {
+  found.map(each => "{each.rhythm.name} at {each.cents}, next {each.next_date}").sorted()
+}
+
+// Each bill's charges have to be one series at its rhythm, and nothing else may be reported.
+fn expect_bills(bills: [(Rhythm, List<Transaction>)], others: [Transaction], today: Int) {
+  found = series_in(bills.flat_map(((_, charges)) => charges) + others, today)
+  is_right = found.size == bills.size and bills.all(((rhythm, charges)) => {
+    found.any(series => series.rhythm == rhythm and series.evidence == charges)
+  })
+
+  if not is_right { panic("{summaries(found)} on {calendar.date_of(today)}") }
+}
+
+// These have every weekday, and the starts and ends of long and short months.
+fn starts() -> List<Int> {
+  List.filled_by(34, i => day("2027-01-01") + 11 * i) + [day("2027-08-31")]
+}
+
+test "a bill at any rhythm is one series, from its fewest charges on, whatever its price does" {
+  set_time_limit(120s)
+  (rhythm, habit) = (each(Rhythm.all), each(WeekendHabit.all))
+  fewest = terms(rhythm).fewest
+  for start in starts() {
+    bill = Bill { rhythm, start, habit }
+    for today in [bill.charged(0), bill.charged(1) - 1] {
+      expect series_in(bill.charges(fewest - 1, _ => 999), today).all(each => each.rhythm != rhythm)
+      for count in [fewest, fewest + 1, 2 * fewest, 4 * fewest] {
+        expect_bills([(rhythm, bill.charges(count, _ => 999))], [], today)
+        expect_bills([(rhythm, bill.charges(count, later => 999 - min(later, 1) * 100))], [], today)
+        expect_bills([(rhythm, bill.charges(count, later => 999 + later % 3))], [], today)
+      }
+    }
+  }
+}
+
+test "a bill that stops for two turns starts afresh, and isn't several at a longer rhythm" {
+  rhythm = each(Rhythm.all[..7])
+  fewest = terms(rhythm).fewest
+  for start in starts().first_items(10) {
+    bill = Bill { rhythm, start }
+    charges = bill.charges(15, _ => 999)
+    for since in fewest..fewest + 3 {
+      expect_bills([(rhythm, charges[..since])], charges[since + 2..], bill.charged(0))
+    }
+  }
+}
+
+test "a bill that never skips starts afresh when it misses a payment" {
+  bill = Bill {
+    rhythm: each<Rhythm>(:two_monthly, :quarterly, :half_yearly),
+    start: each(starts()[..10]),
+  }
+
+  charges = bill.charges(each(11, 15), _ => 999)
+  for since in 3..6 {
+    expect_bills([(bill.rhythm, charges[..since])], charges[since + 1..], bill.charged(0))
+  }
+}
+
+test "a monthly bill with two charges that are three days off isn't three quarterly ones" {
+  bill = Bill { rhythm: :monthly, start: day("2027-06-15"), habit: :same_day }
+  var charges = bill.charges(12, later => 5000 + 10 * later)
+  charges[2].date = date("2027-04-20")
+  charges[6].date = date("2026-12-10")
+  usual = play(charges, bill.charged(0), whole, history_days)
+  expect usual is [Series { rhythm: :monthly, .. }] and series_in(charges, bill.charged(0)) == usual
+}
+
+test "a bill that has changed to a longer rhythm is one series at that rhythm" {
+  (before, after) = each<(Rhythm, Rhythm)>(
+    (:weekly, :fortnightly),
+    (:fortnightly, :four_weekly),
+    (:monthly, :two_monthly),
+    (:monthly, :quarterly),
+    (:quarterly, :half_yearly),
+  )
+  bill = Bill { rhythm: after, start: day("2027-06-15") }
+  count = terms(after).fewest + each(1, 4)
+  changed = Bill { ..bill, habit: :same_day }.charged(1 - count)
+  earlier = Bill { rhythm: before, start: changed }.charges(12, _ => 999)[1..]
+  expect_bills([(after, bill.charges(count, _ => 999))], earlier, bill.charged(0))
+}
+
+test "three bills at one price are found, but not four, even if two of them come together" {
+  rhythm = each<Rhythm>(:two_monthly, :quarterly, :half_yearly)
+  bills = [0, 18, 38, 38].map(days => Bill { rhythm, start: day("2027-05-03") + days })
+  today = day("2027-06-20")
+  expect_bills(bills[..3].map(bill => (rhythm, bill.charges(6, _ => 999))), [], today)
+
+  var history = List<Transaction>()
+  for bill in bills {
+    for charge in bill.charges(6, _ => 999) {
+      add(edit history, "bill", charge.date.day_number(), "Acme", 999)
+    }
+  }
+
+  expect_bills([], history, today)
+}
