@@ -31,9 +31,13 @@ pub type Verdict = series | needs_history(back_to: Day)
 // A series has come on time often enough, and any other pattern asks only for what it may.
 pub spec fn Verdict.is_fair(self, run: Run, period: Period) -> Bool {
   match self {
-    :series => run.size() >= run.count_on_time() >= fewest_charges(run.rhythm())
+    :series => has_fewest_charges(run)
     :needs_history(back_to) => period.may_ask_for(back_to)
   }
+}
+
+pub spec fn has_fewest_charges(run: Run) -> Bool {
+  run.size() >= run.count_on_time() >= fewest_charges(run.rhythm())
 }
 
 // A run that's a series, or may turn out to be one.
@@ -83,6 +87,13 @@ pub fn judge(fit: Fit, is_crowded: Bool, period: Period) -> Verdict? {
   }
 
   if has_enough { :series } else { none }
+}
+
+// Whether it would be a series if there were no reason for doubt.
+pub fn may_be_series(run: Run) -> Bool {
+  claim if result { has_fewest_charges(run) }
+
+  run.count_on_time() >= charges_needed(run.rhythm(), 0) and keeps_time(run)
 }
 
 // Only the charges that came on time count toward this.

@@ -145,3 +145,30 @@ test "three bills at one price are found, but not four, even if two of them come
 
   expect_bills([], history, today)
 }
+
+test "two bills that take turns are two series at their own prices, and one at the same price" {
+  (rhythm, together) = each<(Rhythm, Rhythm)>(
+    (:fortnightly, :weekly),
+    (:four_weekly, :fortnightly),
+    (:two_monthly, :monthly),
+    (:half_yearly, :quarterly),
+    (:yearly, :half_yearly),
+  )
+  for start in starts().first_items(10) {
+    both = Bill { rhythm: together, start }
+    today = both.charged(0)
+    for count in [terms(rhythm).fewest, 8] {
+      expect_bills([(together, both.charges(2 * count, _ => 999))], [], today)
+
+      // With enough charges, the first bill's price has risen too.
+      charges = both.charges(2 * count, later => {
+        if later % 2 == 1 { 2500 } else if later < 8 { 999 } else { 899 }
+      })
+
+      halves = [0, 1].map(half => (rhythm, List.filled_by(count, i => charges[2 * i + half])))
+      expect_bills(halves, [], today)
+      paged = series_in(charges, today, Paging { first_days: 90 })
+      expect paged.size == 2 and paged.all(each => each.rhythm == rhythm)
+    }
+  }
+}

@@ -106,3 +106,23 @@ test "two quarterly bills a month apart aren't a monthly one that skips" {
   expect answer("2026-11-20", bills)
     == ["5 quarterly at 999, next 2027-01-15", "5 quarterly at 999, next 2027-02-15"]
 }
+
+test "two yearly bills that take turns, each at its own price, stay two series" {
+  bills = "Car Tax: 2025-04-15=31000 2025-10-15=52000 2026-04-15=31000 2026-10-15=52000"
+  expect_answer("2027-01-07", bills, [
+    "2 yearly at 31000, next 2027-04-15",
+    "2 yearly at 52000, next 2027-10-15",
+  ])
+
+  seasons = "Water: 2025-04-15=31000 2025-10-15=52000 2026-04-15=33000 2026-10-15=49000"
+  expect_answer("2027-01-07", seasons, ["4 half_yearly at 49000, next 2027-04-15"])
+}
+
+test "a monthly bill whose price goes to and fro is one series until it could be two" {
+  bill = "Power: 2026-08-10=100 2026-09-10=200 2026-10-10=100 2026-11-10=200 2026-12-10=100"
+  expect_answer("2026-12-20", bill, ["5 monthly at 100, next 2027-01-10"])
+  expect_answer("2027-01-20", "{bill} 2027-01-10=200", [
+    "3 two_monthly at 100, next 2027-02-10",
+    "3 two_monthly at 200, next 2027-03-10",
+  ])
+}

@@ -8,6 +8,7 @@ import ./prices { Pool }
 import ./readings
 import ./runs { Charge, Period, Run, have_own_positions, in_date_order }
 import ./sent { Sent }
+import ./taking_turns
 
 // No charge is in two of the patterns.
 pub spec fn are_apart(patterns: [Pattern]) -> Bool {
@@ -126,7 +127,7 @@ fn merchant_patterns(merchant: [Charge], period: Period) -> List<Pattern> {
   if not period.has_extra_rhythms { return usual }
 
   open = left_by(usual.filter(pattern => readings.is_plain(pattern)), merchant)
-  readings.better_of(usual, read_charges(open, period), open)
+  taking_turns.split(readings.better_of(usual, read_charges(open, period), open), period)
 }
 
 // Tries the simplest explanation first, and gives each later one the charges that are left.

@@ -181,6 +181,27 @@ pub spec fn Run.is_end_of(self, whole: Run) -> Bool {
   @newest() == whole.newest() and every payment in @payments { whole.payments.has(payment) }
 }
 
+pub spec fn Run.is_within(self, whole: Run) -> Bool {
+  every part in @payments {
+    any payment in whole.payments { payment.charge == part.charge }
+  }
+}
+
+// Returns the charges for its even turns if `parity` is 0, and for its odd ones if it's 1.
+pub fn Run.every_other_turn(self, parity: Int) -> List<Charge> {
+  claim in_date_order(result)
+  claim every charge in result {
+    any payment in @payments {
+      payment.charge == charge and payment.turn.floor_mod(2) == parity
+    }
+  }
+
+  @payments
+    .filter(payment => payment.turn.floor_mod(2) == parity)
+    .map(payment => payment.charge)
+    .sorted_by(charge => charge.day)
+}
+
 // Returns the part of the run from before it first moved to another day.
 pub fn Run.before_moves(self) -> Run {
   claim result.rhythm() == @rhythm() and result.count_on_time() <= @count_on_time()
