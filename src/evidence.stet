@@ -89,11 +89,11 @@ pub fn judge(fit: Fit, is_crowded: Bool, period: Period) -> Verdict? {
   if has_enough { :series } else { none }
 }
 
-// Whether it would be a series if there were no reason for doubt.
-pub fn may_be_series(run: Run) -> Bool {
-  claim if result { has_fewest_charges(run) }
+// Whether it has the charges that a series takes if there's no reason for doubt.
+pub fn has_enough_charges(run: Run) -> Bool {
+  claim result == has_fewest_charges(run)
 
-  run.count_on_time() >= charges_needed(run.rhythm(), 0) and keeps_time(run)
+  run.count_on_time() >= charges_needed(run.rhythm(), 0)
 }
 
 // Only the charges that came on time count toward this.
@@ -144,7 +144,7 @@ pub fn count_likely_payments(run: Run) -> Int {
 pub fn is_similar_price(a: Int, b: Int) -> Bool { max(a, b) * 2 <= min(a, b) * 3 }
 
 // Rules out charges that fall in a cycle's windows without really keeping to it.
-fn keeps_time(run: Run) -> Bool {
+pub fn keeps_time(run: Run) -> Bool {
   match run.rhythm() {
     // A weekly window covers about half of the week, so most charges have to be on the very day.
     :weekly | :fortnightly | :four_weekly => run.count_on_the_day() * 4 >= run.size() * 3

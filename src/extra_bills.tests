@@ -5,15 +5,15 @@ import ./protocol { Series, Transaction }
 import ./samples { charged_in, date, day }
 import ./website { Paging, add, play }
 
-const history_days = 3000
+const history_days = 4000
 const whole: Paging = Paging { first_days: history_days }
 
 // The ticket's rules, written out apart from the program's.
-data Terms { days: Int = 0, months: Int = 0, fewest: Int }
+data Terms { days: Int = 0, months: Int = 0, fewest: Int, listed: Int = 35 }
 
 table terms(rhythm: Rhythm) -> Terms {
-  :weekly      => Terms { days: 7, fewest: 4 }
-  :fortnightly => Terms { days: 14, fewest: 4 }
+  :weekly      => Terms { days: 7, fewest: 4, listed: 10 }
+  :fortnightly => Terms { days: 14, fewest: 4, listed: 17 }
   :four_weekly => Terms { days: 28, fewest: 4 }
   :monthly     => Terms { months: 1, fewest: 3 }
   :two_monthly => Terms { months: 2, fewest: 3 }
@@ -169,6 +169,44 @@ test "two bills that take turns are two series at their own prices, and one at t
       expect_bills(halves, [], today)
       paged = series_in(charges, today, Paging { first_days: 90 })
       expect paged.size == 2 and paged.all(each => each.rhythm == rhythm)
+    }
+  }
+}
+
+// A purchase every five days from `start` back, each at its own price, which is unlike the bills'.
+fn shopping(start: Int, count: Int) -> List<Transaction> {
+  var history = List<Transaction>()
+  for i in 0..count {
+    add(edit history, "shopping", start - 5 * i, "Acme", 5000 + 7 * i)
+  }
+
+  history
+}
+
+test "a canceled bill is listed until its days are over, and then at no rhythm" {
+  set_time_limit(120s)
+  rhythm = each(Rhythm.all)
+  Terms { fewest, listed, .. } = terms(rhythm)
+  (prices, purchases) = each((1, 0), (1, 1), (1, 100), (4, 0), (12, 1))
+  for start in starts().first_items(if purchases > 1 { 2 } else { 7 }) {
+    bill = Bill { rhythm, start, habit: :same_day }
+    last_listed = bill.charged(1) + listed
+
+    // A lone purchase on the bill's next days would be a payment at a new price.
+    others = shopping(if purchases == 1 { bill.charged(0) - 4 } else { last_listed }, purchases)
+    for count in [fewest, fewest + 1, fewest + 2, fewest + 3, 4 * fewest - 1] {
+      // A price that varies and a purchase are two reasons for doubt.
+      if prices > 1 and purchases > 0 and count < 2 * fewest { continue }
+      charges = bill.charges(count, later => 999 + later % prices)
+      expect_bills([(rhythm, charges)], others, last_listed)
+      for today in [1, 2, 4, 10, 30, 80, 200].map(days => last_listed + days) {
+        for paging in [whole, Paging { first_days: 90 }] {
+          found = series_in(charges + others, today, paging)
+          if not found.is_empty() {
+            panic("{summaries(found)} on {calendar.date_of(today)} from {count}")
+          }
+        }
+      }
     }
   }
 }

@@ -35,6 +35,7 @@ test "a fortnightly bill is listed if it's asked for, and is overdue after its a
   paid = "4 fortnightly at 62000, next 2027-01-01"
   expect answer(each("2026-12-20", "2027-01-04"), mortgage) == [paid]
   expect answer(each("2027-01-05", "2027-01-18"), mortgage) == ["{paid}, overdue"]
+  expect answer("2027-01-19", mortgage).is_empty()
   expect answer("2026-12-20", mortgage, extra: false).is_empty()
 }
 
@@ -53,10 +54,11 @@ test "quarterly and two-monthly bills keep their day through short months and we
 
 const licence = "TV Licence: 2026-03-10=4400 2026-06-10 2026-09-10"
 
-test "an unpaid quarterly bill is overdue after its allowed days" {
+test "an unpaid quarterly bill is overdue after its allowed days, and is listed for 35 days" {
   expect answer("2026-12-15", licence) == ["3 quarterly at 4400, next 2026-12-10"]
   expect answer(each("2026-12-16", "2027-01-14"), licence)
     == ["3 quarterly at 4400, next 2026-12-10, overdue"]
+  expect answer("2027-01-15", licence).is_empty()
 }
 
 test "a half-yearly bill is one series, and two yearly ones without extra rhythms" {
@@ -76,9 +78,11 @@ const veg_box = """
   Veg Box: 2026-10-27=1800 2026-11-03 2026-11-10 2026-11-17 2026-11-24 2026-12-01
   """
 
-test "a monthly or weekly bill isn't several at a longer rhythm" {
+test "a monthly or weekly bill isn't several at a longer rhythm, even once it's canceled" {
   expect_answer("2026-10-20", netflix, ["10 monthly at 1549, next 2026-11-15"])
+  expect_answer("2027-01-07", netflix, [])
   expect_answer("2026-12-03", veg_box, ["12 weekly at 1800, next 2026-12-08"])
+  expect_answer("2026-12-20", veg_box, [])
 }
 
 test "payments on the 1st and the 15th are two monthly series, even when they're 14 days apart" {
@@ -125,4 +129,21 @@ test "a monthly bill whose price goes to and fro is one series until it could be
     "3 two_monthly at 100, next 2027-02-10",
     "3 two_monthly at 200, next 2027-03-10",
   ])
+}
+
+test "a quarterly bill that has become monthly is monthly" {
+  quarters = "Water: 2024-09-15 2024-12-15 2025-03-15 2025-06-15 2025-09-15 2025-12-15 2026-03-15"
+  expect_answer("2026-12-20", "{quarters} 2026-06-15 2026-09-15 2026-10-15 2026-11-15 2026-12-15", [
+    "4 monthly at 999, next 2027-01-15",
+  ])
+}
+
+test "an overdue bill whose last charge was at a new price isn't taken for a canceled one" {
+  bill = "Music: 2027-08-23=999 2027-10-21 2027-11-22 2027-12-21 2028-01-21=1099"
+  expect_answer("2028-03-16", bill, ["5 monthly at 1099, next 2028-02-21, overdue"])
+}
+
+test "a canceled bill doesn't come back with a purchase that fits a longer rhythm" {
+  water = "Water: 2025-04-15 2025-07-15 2025-10-15 2026-01-15 2026-04-15 2026-07-15"
+  expect answer("2027-05-01", "{water} 2027-04-15=77777").is_empty()
 }

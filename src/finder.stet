@@ -1,5 +1,6 @@
 // Finds the series in a history.
 import ./calendar { Day }
+import ./canceled
 import ./evidence { Pattern }
 import ./leftovers { count_since, has_few_strays, left_by, stands_out }
 import ./merchants
@@ -27,7 +28,7 @@ pub spec fn is_at_one_merchant(run: Run, numbers: Map<Text, Int>) -> Bool {
 
 // One merchant may have this many series at the same price. Charges that it takes more to explain
 // are a habit, like a coffee on each weekday.
-const max_alike_series = 3
+pub const max_alike_series = 3
 
 // Monthly series that come together, like a family's phone lines, count as one toward that. This is
 // the limit on them all.
@@ -127,7 +128,8 @@ fn merchant_patterns(merchant: [Charge], period: Period) -> List<Pattern> {
   if not period.has_extra_rhythms { return usual }
 
   open = left_by(usual.filter(pattern => readings.is_plain(pattern)), merchant)
-  taking_turns.split(readings.better_of(usual, read_charges(open, period), open), period)
+  best = readings.better_of(usual, read_charges(open, period), open)
+  canceled.without_remains(taking_turns.split(best, period), merchant, period)
 }
 
 // Tries the simplest explanation first, and gives each later one the charges that are left.
@@ -332,7 +334,7 @@ fn only_pattern(charges: [Charge], period: Period) -> Pattern? {
 }
 
 // Finds a few patterns that together leave hardly any of the charges unexplained.
-fn patterns_in(charges: [Charge], period: Period, is_picked_out: Bool) -> List<Pattern> {
+pub fn patterns_in(charges: [Charge], period: Period, is_picked_out: Bool) -> List<Pattern> {
   proved require in_date_order(charges)
   claim are_sound(result, charges, period)
 
@@ -463,7 +465,7 @@ fn on_time_patterns(charges: [Charge], period: Period, is_picked_out: Bool) -> L
   }
 
   if period.has_extra_rhythms and patterns.size > 1 {
-    return leftovers.without_parts(patterns, charges)
+    return leftovers.held_back(leftovers.without_parts(patterns, charges), charges, period)
   }
 
   patterns

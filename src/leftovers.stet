@@ -3,7 +3,7 @@ import ./calendar { Day, Rhythm, Window }
 import ./evidence { Pattern }
 import ./finder { are_apart }
 import ./other_days { Source }
-import ./runs { Charge, Fit, Payment, Run, in_date_order, within }
+import ./runs { Charge, Fit, Payment, Period, Run, in_date_order, within }
 
 // Returns the charges that none of the patterns has.
 pub fn left_by(patterns: [Pattern], charges: [Charge]) -> List<Charge> {
@@ -118,6 +118,20 @@ pub fn without_parts(patterns: [Pattern], charges: [Charge]) -> List<Pattern> {
   patterns.filter(pattern => {
     shorter = patterns.filter(each => Int(each.run.rhythm()) < Int(pattern.run.rhythm()))
     not is_part_of_another(pattern.run, left_by(shorter, charges))
+  })
+}
+
+// A series is final, so it waits if it needs undecided patterns to explain its strays.
+pub fn held_back(patterns: [Pattern], charges: [Charge], period: Period) -> List<Pattern> {
+  proved require in_date_order(charges) and every each in patterns { each.is_fair(period) }
+  claim result.size == patterns.size
+  claim every i, each in result { each.run == patterns[i].run and each.is_fair(period) }
+
+  undecided = patterns.first_where(each => each.verdict is not :series) else return patterns
+  strays = left_by(patterns.filter(each => each.verdict is :series), charges)
+  patterns.map(pattern => {
+    is_held = pattern.verdict is :series and not has_few_strays(pattern, strays)
+    if is_held { Pattern { ..pattern, verdict: undecided.verdict } } else { pattern }
   })
 }
 

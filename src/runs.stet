@@ -262,6 +262,12 @@ pub fn Run.positions(self) -> List<Size> { @payments.map(payment => payment.char
 
 pub fn Run.prices(self) -> List<Int> { @payments.map(payment => payment.charge.cents) }
 
+// Counts the payments at a price that only they have, if most of the run's prices are repeated.
+pub fn Run.count_odd_prices(self) -> Int {
+  odd = @prices().group_by(cents => cents).count((_, same) => same.size == 1)
+  if odd * 2 < @size() { odd } else { 0 }
+}
+
 pub fn Run.next_day(self) -> Day {
   // It's in the turn after the last charge's, and never on or before that charge.
   claim @cycle().allows(@newest().turn + 1, result)

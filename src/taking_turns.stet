@@ -65,7 +65,12 @@ fn whole_fit(charges: [Charge], rhythms: [Rhythm]) -> Fit? {
   last = try charges.last()
   for rhythm in rhythms {
     fit = runs.best_fit(rhythm, charges, last.day) else continue
-    if fit.run.size() == charges.size and evidence.may_be_series(fit.run) { return fit }
+    run = fit.run
+    if run.size() == charges.size
+        and evidence.has_enough_charges(run)
+        and evidence.keeps_time(run) {
+      return fit
+    }
   }
 
   none

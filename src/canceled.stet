@@ -1,0 +1,122 @@
+// A bill that has been canceled can linger, as a run that's due a day or two later, or as some of
+// its charges at a longer rhythm. This finds it by reading the charges as they stood back then.
+import ./calendar { Day, Window }
+import ./evidence { Pattern }
+import ./finder { are_apart, max_alike_series }
+import ./readings
+import ./runs { Charge, Payment, Period, Run, in_date_order, within }
+import ./taking_turns
+
+// No two cycles that allow the same charge are due further apart than this.
+const max_days_between_cycles = 14
+
+// Leaves out the series that are only what's left of a canceled bill.
+pub fn without_remains(patterns: [Pattern], merchant: [Charge], period: Period) -> List<Pattern> {
+  proved require are_apart(patterns) and in_date_order(merchant) and period.has_extra_rhythms
+  claim are_apart(result) and every pattern in result { patterns.has(pattern) }
+
+  suspects = patterns
+    .filter(pattern => {
+      pattern.verdict is :series
+        and (is_nearly_canceled(pattern.run, period.today) or not readings.is_plain(pattern))
+    })
+    .sorted_by(pattern => -pattern.run.newest().charge.day)
+  if suspects.is_empty() { return patterns }
+
+  by_price = merchant.group_by(charge => charge.cents)
+  var owners = Map<Size, Size>()
+  for at, pattern in patterns {
+    if pattern.verdict is not :series { continue }
+    for position in pattern.run.positions() { owners[position] = at }
+  }
+
+  var remains = Set<Size>()
+  for number, Pattern { run, .. } in suspects {
+    if remains.has(run.newest().charge.position) { continue }
+    var groups: List<List<Charge>> = [
+      Set.of(run.prices())
+        .keys()
+        .flat_map(cents => by_price[cents])
+        .sorted_by(charge => charge.day),
+    ]
+
+    // A bill whose price varies only shows by its dates, and so beside few other series.
+    if number < max_alike_series {
+      names = Set.of(run.payments.map(payment => payment.charge.name))
+      groups.push_unique(merchant.filter(charge => names.has(charge.name)))
+      groups.push_unique(merchant)
+    }
+
+    for bill in groups.flat_map(group => canceled_with(run, group, period)) {
+      remains.extend(remains_of(bill.run, patterns, owners))
+    }
+  }
+
+  patterns.filter(pattern => not remains.has(pattern.run.newest().charge.position))
+}
+
+fn is_nearly_canceled(run: Run, today: Day) -> Bool {
+  run.is_canceled(today + max_days_between_cycles)
+}
+
+// Returns the bills that the charges made when the run was last paid, and that have been canceled
+// since.
+fn canceled_with(run: Run, charges: [Charge], period: Period) -> List<Pattern> {
+  proved require in_date_order(charges) and period.has_extra_rhythms
+
+  if not is_nearly_canceled(run, period.today) and not may_be_part(run, charges) { return [] }
+
+  // A last charge at a new price may have been a purchase.
+  has_new_price = run.payments[0].charge.cents != run.payments[1].charge.cents
+  run.payments[..if has_new_price { 2 } else { 1 }]
+    .flat_map(payment => bills_after(payment, charges, period))
+    .filter(pattern => pattern.run.is_canceled(period.today))
+}
+
+fn bills_after(payment: Payment, charges: [Charge], period: Period) -> List<Pattern> {
+  proved require in_date_order(charges) and period.has_extra_rhythms
+
+  // A payment on another day only counts once the allowed days have passed.
+  counted = max(payment.charge.day, payment.cycle.window(payment.turn).last + 1)
+  back_then = Period { ..period, today: min(counted, period.today), has_older: false }
+  known = within(charges, Window { first: period.since, last: back_then.today })
+  bills = taking_turns.split(finder.patterns_in(known, back_then, false), back_then)
+  if not period.has_older { return bills }
+
+  // A bill in weeks is undecided if its last charges were late, and is no less canceled for that.
+  undecided = finder.patterns_in(known, Period { ..back_then, has_older: true }, false)
+    .filter(pattern => {
+      pattern.run.rhythm().is_in_weeks()
+        and evidence.has_enough_charges(pattern.run)
+        and not pattern.run.is_punctual()
+    })
+
+  bills + undecided
+}
+
+// Whether other charges came between the run's latest, but no more than weekly bills could explain.
+fn may_be_part(run: Run, charges: [Charge]) -> Bool {
+  proved require in_date_order(charges)
+
+  latest = run.payments.first_items(3)
+  days = Window { first: latest[latest.size - 1].charge.day, last: latest[0].charge.day }
+  weeks = (days.last - days.first) / 7 + 1
+  latest.size < within(charges, days).size <= latest.size + max_alike_series * weeks
+}
+
+// Returns the positions in the series that are mostly the bill's, unless the series that it
+// overlaps explain more than it does. `owners` says which series each position is in.
+fn remains_of(bill: Run, patterns: [Pattern], owners: Map<Size, Size>) -> List<Size> {
+  shared = bill.positions().filter_map(position => owners.get(position)).group_by(at => at)
+  explained = shared.keys().sum(at => {
+    // A purchase may have lengthened a run, but only at another rhythm. At its own it's a new
+    // price.
+    run = patterns[at].run
+    run.size() - if run.rhythm() == bill.rhythm() { 0 } else { run.count_odd_prices() }
+  })
+
+  if explained > bill.size() { return [] }
+  shared
+    .filter_map((at, held) => if held.size * 2 >= patterns[at].run.size() { at } else { none })
+    .flat_map(at => patterns[at].run.positions())
+}
