@@ -69,7 +69,7 @@ pub fn judge(fit: Fit, is_crowded: Bool, period: Period) -> Verdict? {
   has_enough = run.count_on_time() >= needed
   if has_enough and fit.four_weekly is :yes { return none }
   if has_enough and not keeps_time(run) {
-    if not may_yet_keep_time(run) { return none }
+    if not may_yet_keep_time(run, is_crowded) { return none }
     return :needs_history(try run.unread_back_to(period))
   }
 
@@ -79,14 +79,45 @@ pub fn judge(fit: Fit, is_crowded: Bool, period: Period) -> Verdict? {
   // A lone charge asks for a year, which covers the extra rhythms. A pair among others is shopping.
   if run.rhythm().is_extra() and run.size() < if is_crowded { 3 } else { 2 } { return none }
 
-  is_unsettled = (fit.is_next_day_in_doubt or fit.four_weekly is :maybe)
-    and run.rhythm() is :monthly
-    and fit.run.size() < charges_to_settle_next_day
-  if (not has_enough or is_unsettled) and run.unread_back_to(period) is some(back_to) {
+  if (not has_enough or is_unsettled(fit)) and run.unread_back_to(period) is some(back_to) {
+    return :needs_history(back_to)
+  }
+
+  if has_enough and monthly_rival_back_to(run, period) is some(back_to) {
     return :needs_history(back_to)
   }
 
   if has_enough { :series } else { none }
+}
+
+// Whether older charges may change the next date or the rhythm of a run that has enough.
+fn is_unsettled(fit: Fit) -> Bool {
+  is_short = fit.run.size() < charges_to_settle_next_day
+  match fit.run.rhythm() {
+    :weekly | :yearly => false
+    :monthly => is_short and (fit.is_next_day_in_doubt or fit.four_weekly is :maybe)
+    :fortnightly | :four_weekly | :two_monthly | :quarterly | :half_yearly =>
+      fit.is_next_day_in_doubt or (is_short and fit.run.days_off_on_time() > 0)
+  }
+}
+
+// A few four-weekly charges may be a monthly bill's, and a few fortnightly ones two monthly bills'.
+// If so, returns how far back to read to find out.
+fn monthly_rival_back_to(run: Run, period: Period) -> Day? {
+  claim if result is some(day) { period.may_ask_for(day) }
+
+  if not period.has_older or run.rhythm() is not :fortnightly | :four_weekly { return none }
+  bills = if run.rhythm() is :fortnightly { 2 } else { 1 }
+  var wanted = List<Day>()
+  for bill in 0..bills {
+    charges = run.charges_in_turns(bill, bills)
+    last = charges.last() else continue
+    Fit { run: rival, .. } = try runs.best_fit(:monthly, charges, last.day)
+    if rival.size() < charges.size { return none }
+    if rival.unread_back_to(period) is some(day) { wanted.push(day) }
+  }
+
+  wanted.min()
 }
 
 // Whether it has the charges that a series takes if there's no reason for doubt.
@@ -157,7 +188,9 @@ pub fn keeps_time(run: Run) -> Bool {
 }
 
 // Holidays come in clusters, so older charges may make up for a weekly run's late ones.
-fn may_yet_keep_time(run: Run) -> Bool {
+fn may_yet_keep_time(run: Run, is_crowded: Bool) -> Bool {
+  // Shopping doesn't stay within a day of every second or fourth week, with nothing between.
+  if run.rhythm() is :fortnightly | :four_weekly and not is_crowded { return true }
   run.rhythm().is_in_weeks()
     and run.size() < charges_to_settle_weekday
     and run.count_on_the_day() * 2 >= run.size()

@@ -8,6 +8,14 @@ import ./website { Paging, add, play }
 const history_days = 4000
 const whole: Paging = Paging { first_days: history_days }
 
+const extra_rhythms: List<Rhythm> = [
+  :fortnightly,
+  :four_weekly,
+  :two_monthly,
+  :quarterly,
+  :half_yearly,
+]
+
 // The ticket's rules, written out apart from the program's.
 data Terms { days: Int = 0, months: Int = 0, fewest: Int, listed: Int = 35 }
 
@@ -206,6 +214,65 @@ test "a canceled bill is listed until its days are over, and then at no rhythm" 
             panic("{summaries(found)} on {calendar.date_of(today)} from {count}")
           }
         }
+      }
+    }
+  }
+}
+
+// The first page has 90 days.
+const pagings: List<Paging> = [Paging { first_days: 90 }, Paging { first_days: 90, later_days: 45 }]
+
+fn expect_same_in_pages(history: [Transaction], today: Int) {
+  expected = summaries(series_in(history, today))
+  expect not expected.is_empty()
+  for paging in pagings {
+    expect summaries(series_in(history, today, paging)) == expected
+  }
+}
+
+test "a lone bill with a charge in the first page is the same series as from the whole history" {
+  set_time_limit(120s)
+  (rhythm, habit) = (each(extra_rhythms), each(WeekendHabit.all))
+  for start in starts() {
+    bill = Bill { rhythm, start, habit }
+    for today in [bill.charged(0), min(bill.charged(1) - 1, bill.charged(0) + 89)] {
+      expect_same_in_pages(bill.charges(terms(rhythm).fewest, _ => 999), today)
+      expect_same_in_pages(bill.charges(6, later => 5000 + 700 * later), today)
+    }
+  }
+}
+
+test "a lone bill is the same series in pages, whichever of its latest charges were late" {
+  set_time_limit(120s)
+  rhythm = each(extra_rhythms)
+  bill = Bill { rhythm, start: day("2027-06-15") }
+  count = if terms(rhythm).days > 0 { 16 } else { 6 }
+
+  // Each bit says whether one of the latest four charges came a day late. If all that a series
+  // takes did, it couldn't be told from one that's due a day later.
+  for late in 0..16 {
+    if late == 15 or (late == 7 and terms(rhythm).fewest == 3) { continue }
+    var charges = bill.charges(count, _ => 999)
+    for i in 0..4 {
+      charges[i].date = calendar.date_of(bill.charged(-i) + ((late >> i) & 1))
+    }
+
+    expect_same_in_pages(charges, bill.charged(0) + 1)
+  }
+}
+
+test "bills on the 1st and the 15th are two monthly series from any first page" {
+  set_time_limit(120s)
+  habit = each(WeekendHabit.all)
+  for year in [2026, 2027, 2028, 2029] {
+    history = ["01", "15"].flat_map(due_day => {
+      Bill { rhythm: :monthly, start: day("{year}-05-{due_day}"), habit }.charges(14, _ => 999)
+    })
+
+    for today in day("{year}-03-01")..day("{year}-05-01") by 5 {
+      for first_days in [50, 65, 90, history_days] {
+        found = series_in(history, today, Paging { first_days })
+        expect found.size == 2 and found.all(each => each.rhythm == :monthly)
       }
     }
   }

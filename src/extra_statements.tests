@@ -147,3 +147,16 @@ test "a canceled bill doesn't come back with a purchase that fits a longer rhyth
   water = "Water: 2025-04-15 2025-07-15 2025-10-15 2026-01-15 2026-04-15 2026-07-15"
   expect answer("2027-05-01", "{water} 2027-04-15=77777").is_empty()
 }
+
+test "older pages show that four charges which are four weeks apart were a monthly bill's" {
+  latest = "2027-01-12 2027-02-09 2027-03-09 2027-04-06"
+  expect_answer("2027-04-10", "Gym: {latest}", ["4 four_weekly at 999, next 2027-05-04"])
+  expect_answer("2027-04-10", "Gym: 2026-10-08 2026-11-09 2026-12-08 {latest}", [
+    "7 monthly at 999, next 2027-05-10",
+  ])
+}
+
+test "a bill whose latest charges were late asks far enough back for an early one" {
+  water = "Water: 2025-01-31 2025-04-28 2025-08-01 2025-10-30 2026-02-02 2026-05-06"
+  expect_answer("2026-05-19", water, ["6 quarterly at 999, next 2026-08-01"])
+}

@@ -187,17 +187,18 @@ pub spec fn Run.is_within(self, whole: Run) -> Bool {
   }
 }
 
-// Returns the charges for its even turns if `parity` is 0, and for its odd ones if it's 1.
-pub fn Run.every_other_turn(self, parity: Int) -> List<Charge> {
+// Returns the charges for every `step`th turn, counting from `first`, which is less than `step`.
+pub fn Run.charges_in_turns(self, first: Int, step: Int) -> List<Charge> {
+  require step > 0
   claim in_date_order(result)
   claim every charge in result {
     any payment in @payments {
-      payment.charge == charge and payment.turn.floor_mod(2) == parity
+      payment.charge == charge and payment.turn.floor_mod(step) == first
     }
   }
 
   @payments
-    .filter(payment => payment.turn.floor_mod(2) == parity)
+    .filter(payment => payment.turn.floor_mod(step) == first)
     .map(payment => payment.charge)
     .sorted_by(charge => charge.day)
 }
@@ -360,6 +361,12 @@ pub fn Run.unread_back_to(self, period: Period) -> Day? {
 
   if not period.has_older { return none }
   Payment { cycle, turn, .. } = @oldest()
+
+  // Older charges may show that it's due a few days earlier.
+  if @rhythm().is_extra()
+      and period.unread(cycle.window(turn - 1).first - @rhythm().reach) is some(previous) {
+    return previous
+  }
 
   // One charge doesn't show its day of the month, since a weekend may have moved it.
   margin = if @count_on_time() == 1 and @rhythm() is :monthly { 2 } else { 0 }

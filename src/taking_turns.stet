@@ -24,7 +24,7 @@ fn bills_in(pattern: Pattern, period: Period) -> List<Pattern> {
   run = pattern.run
   rhythms = half_as_often(run.rhythm())
   if rhythms.is_empty() or run.size() < 3 { return [pattern] }
-  (even, odd) = (run.every_other_turn(0), run.every_other_turn(1))
+  (even, odd) = (run.charges_in_turns(0, 2), run.charges_in_turns(1, 2))
   if not have_own_prices(even, odd) { return [pattern] }
   if whole_fit(even, rhythms) is some(one) and whole_fit(odd, rhythms) is some(other) {
     return [one, other].filter_map(fit => still_going(fit, period))
