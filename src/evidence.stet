@@ -3,7 +3,7 @@ import ./calendar { Day, Rhythm }
 import ./runs { Fit, Period, Run }
 
 // How many charges make a series. Few will do, unless there are several reasons for doubt.
-table charges_needed(rhythm: Rhythm, doubts: Int) -> Int {
+pub table charges_needed(rhythm: Rhythm, doubts: Int) -> Int {
   :weekly or :fortnightly or :four_weekly | 0..=1 => 4
   :weekly or :fortnightly or :four_weekly | _     => 6
   :monthly                                | 0..=1 => 3
@@ -147,7 +147,7 @@ fn count_doubts(run: Run, is_crowded: Bool) -> Int {
 }
 
 // One change among three charges is a new price, but among two it may be an unrelated purchase.
-fn has_varying_price(run: Run) -> Bool {
+pub fn has_varying_price(run: Run) -> Bool {
   var changes = 0
   for i in 1..run.size() {
     if run.payments[i].charge.cents != run.payments[i - 1].charge.cents { changes += 1 }

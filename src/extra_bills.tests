@@ -277,3 +277,17 @@ test "bills on the 1st and the 15th are two monthly series from any first page" 
     }
   }
 }
+
+test "a bill at a fixed price is found among purchases, and is followed to a new price" {
+  set_time_limit(120s)
+  rhythm = each(extra_rhythms)
+  count = 2 * terms(rhythm).fewest
+  for start in starts().first_items(12) {
+    bill = Bill { rhythm, start }
+    today = bill.charged(0) + 3
+    for new_charges in 0..4 {
+      charges = bill.charges(count, later => if later < new_charges { 1099 } else { 999 })
+      expect_bills([(rhythm, charges)], shopping(today, 200), today)
+    }
+  }
+}

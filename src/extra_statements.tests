@@ -160,3 +160,18 @@ test "a bill whose latest charges were late asks far enough back for an early on
   water = "Water: 2025-01-31 2025-04-28 2025-08-01 2025-10-30 2026-02-02 2026-05-06"
   expect_answer("2026-05-19", water, ["6 quarterly at 999, next 2026-08-01"])
 }
+
+test "a purchase that fits doesn't make a monthly series of a four-weekly bill" {
+  gym = "Gym: 2027-07-09 2027-08-06 2027-09-03 2027-10-01"
+  expect answer("2027-10-05", "{gym}\nGym: 2027-05-07=77777")
+    == ["4 four_weekly at 999, next 2027-10-29"]
+}
+
+test "purchases between a bill's latest charges don't make it a monthly one that varies" {
+  lines = """
+    Acme: 2025-11-07=2380 2026-02-05 2026-05-11 2026-08-10 2026-11-09 2027-02-09
+    Acme: 2026-06-04=2849 2026-09-10=387 2026-12-08=5048 2027-01-12=566
+    """
+  expect answer("2027-02-27", lines, extra: false) is [found] and found.contains("monthly")
+  expect answer("2027-02-27", lines) == ["6 quarterly at 2380, next 2027-05-10"]
+}

@@ -158,6 +158,10 @@ fn read_charges(merchant: [Charge], period: Period) -> List<Pattern> {
   search.finish(merchant)
   if not has_plain_dates { return search.patterns }
   dates_first.finish(merchant)
+  if period.has_extra_rhythms and readings.cuts_up_a_bill(dates_first.patterns, search.patterns) {
+    return search.patterns
+  }
+
   if dates_first.merit() > search.merit() { dates_first.patterns } else { search.patterns }
 }
 

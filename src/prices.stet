@@ -109,18 +109,13 @@ pub fn Pool.with_earlier_prices(self, cents: Int, period: Period) -> List<Charge
   claim in_date_order(result)
 
   same_price = @at_price(cents)
-  var run = longest_run(same_price, period) else return same_price
-  if run.size() < 2 { return same_price }
-
-  while @earlier_payment(run) is some(payment) {
-    invariant @holds_all_of(run) and run.oldest().timing is :on_time
-
-    run.add_older(payment)
-    run.extend_back(@at_price(payment.charge.cents))
-  }
-
+  run = @longest_run(same_price, period) else return same_price
   earlier = run.payments.map(payment => payment.charge).filter(charge => charge.cents != cents)
-  (earlier + same_price).sorted_by(charge => charge.day)
+  if earlier.is_empty() {
+    same_price
+  } else {
+    (earlier + same_price).sorted_by(charge => charge.day)
+  }
 }
 
 // The same for a monthly bill whose payments on other days break its run. It takes every charge at
@@ -178,16 +173,37 @@ pub fn Pool.new_price_hint(self, cents: Int, period: Period) -> Pattern? {
   Pattern { run, verdict: :needs_history(back_to) }
 }
 
-fn longest_run(charges: [Charge], period: Period) -> Run? {
-  proved require in_date_order(charges)
-  claim if result is some(run) { run.is_among(charges) and run.oldest().timing is :on_time }
+// Returns the longest run among some charges at one price, with its payments at earlier prices.
+fn Pool.longest_run(self, charges: [Charge], period: Period) -> Run? {
+  proved require in_date_order(charges) and every charge in charges { @holds(charge) }
+  claim if result is some(run) { @holds_all_of(run) }
 
   var found = List<Run>()
   for rhythm in period.rhythms() {
     if runs.best_fit(rhythm, charges, period.today) is some(fit) { found.push(fit.run) }
   }
 
-  found.min_by(run => -run.size())
+  longest = try found.map(run => run.size()).max()
+  if longest < 2 { return none }
+  found.retain(run => run.size() == longest)
+
+  // Two charges may fit several of the eight rhythms, and then only the earlier ones can tell.
+  if not period.has_extra_rhythms { found.truncate(1) }
+  found.map(run => @extended_back(run)).min_by(run => -run.size())
+}
+
+fn Pool.extended_back(self, take run: Run) -> Run {
+  proved require @holds_all_of(run) and run.oldest().timing is :on_time
+  claim @holds_all_of(result)
+
+  while @earlier_payment(run) is some(payment) {
+    invariant @holds_all_of(run) and run.oldest().timing is :on_time
+
+    run.add_older(payment)
+    run.extend_back(@at_price(payment.charge.cents))
+  }
+
+  run
 }
 
 // An earlier price was charged twice running, and stopped just as the run began. If it went on,

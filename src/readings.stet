@@ -33,7 +33,7 @@ fn winners_among(wider: [Pattern], usual: [Pattern], charges: [Charge]) -> List<
       .group_by(pattern => contests.find(key(pattern)))
       .filter_map((contest, side) => {
         rivals = usual_sides.get(contest) else return side
-        if merit(side, charges) > merit(rivals, charges) { side } else { none }
+        if beats(side, rivals, charges) { side } else { none }
       })
       .flat_map(side => side.map(pattern => key(pattern)))
   )
@@ -42,6 +42,35 @@ fn winners_among(wider: [Pattern], usual: [Pattern], charges: [Charge]) -> List<
 }
 
 fn key(pattern: Pattern) -> Size { pattern.run.newest().charge.position }
+
+fn beats(side: [Pattern], rivals: [Pattern], charges: [Charge]) -> Bool {
+  proved require in_date_order(charges)
+
+  if cuts_up_a_bill(side, rivals) { return false }
+  cuts_up_a_bill(rivals, side) or merit(side, charges) > merit(rivals, charges)
+}
+
+// Whether one of the patterns mixes purchases with some, but not all, of the charges that the other
+// reading knows as an infrequent bill at a fixed price.
+pub fn cuts_up_a_bill(patterns: [Pattern], other: [Pattern]) -> Bool {
+  var mixed = Map<Size, Size>()
+  for pattern in patterns {
+    if not evidence.has_varying_price(pattern.run) { continue }
+    for position in pattern.run.positions() { mixed[position] = key(pattern) }
+  }
+
+  not mixed.is_empty() and other.any(bill => {
+    is_sure(bill) and Set.of(bill.run.positions().map(position => mixed.get(position))).size > 1
+  })
+}
+
+fn is_sure(bill: Pattern) -> Bool {
+  run = bill.run
+  bill.verdict is :series
+    and run.rhythm() is not :weekly | :monthly
+    and run.size() >= 2 * evidence.charges_needed(run.rhythm(), 0)
+    and Set.of(run.prices()).size == 1
+}
 
 // It's better to explain more charges, then to have fewer series, and then to be four-weekly and
 // not monthly. An undecided pattern counts, so that no rival is sent before its pages are read.
@@ -59,7 +88,10 @@ fn count_explained(run: Run, charges: [Charge]) -> Int {
   proved require in_date_order(charges)
 
   // Yearly runs reach across a payment that a more frequent bill has missed.
-  if run.rhythm() is :yearly and is_part_of_another(run, charges) { 0 } else { run.size() }
+  if run.rhythm() is :yearly and is_part_of_another(run, charges) { return 0 }
+
+  // A purchase that happens to fit mustn't tip the balance against a bill at a fixed price.
+  run.size() - run.count_odd_prices()
 }
 
 // This many payments in a row can't be two or three bills at longer rhythms that fall together.
