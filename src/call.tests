@@ -7,28 +7,35 @@ import ./website { Paging, add, pages_of, play }
 
 // With few names, prices and gaps, the streaks often collide.
 type Small = Int where 0 <= it <= 4
-type Streak { name: Small, price: Small, gap: Small, ended: u8, count: Small, raise_at: Small }
+type Gap = Int where 0 <= it <= 7
+type Streak { name: Small, price: Small, gap: Gap, ended: u8, count: Small, raise_at: Small }
 
-test "the rules hold for tangled histories" (streaks: List<Streak>, start: u16, pace: Small) {
+test "the rules hold for tangled histories" (
+  streaks: List<Streak>,
+  start: u16,
+  pace: Small,
+  extra_rhythms: Bool,
+) {
   today = day("2027-01-07") + start
   var history = List<Transaction>()
   for streak in streaks.first_items(12) {
     name = ["Gym", "GYM LEEDS", "Gym York", "Power", "Powers"][streak.name]
     for i in 0..=streak.count * 2 {
-      on = today - streak.ended % 50 - i * [14, 28, 61, 122, 730][streak.gap] / 2
+      on = today - streak.ended % 50 - i * [14, 28, 56, 61, 122, 183, 365, 730][streak.gap] / 2
       cents = [-999, 999, 1099, 1299, 5000][streak.price]
         + if i < streak.raise_at { 100 } else { 0 }
       add(edit history, "any", on, name, cents)
     }
   }
 
-  _ = play(history, today, pages_of([9, 31, 90, 400, 4000][pace]), 4000)
+  _ = play(history, today, pages_of([9, 31, 90, 400, 4000][pace]), 4000, extra_rhythms)
 }
 
 test "the rules hold for a monthly bill that's paid on any days" (
   delays: List<u8>,
   start: u16,
   pace: Small,
+  extra_rhythms: Bool,
 ) {
   today = day("2027-01-07") + start
   var history = List<Transaction>()
@@ -43,7 +50,7 @@ test "the rules hold for a monthly bill that's paid on any days" (
     )
   }
 
-  _ = play(history, today, pages_of([9, 31, 90, 400, 4000][pace]), 4000)
+  _ = play(history, today, pages_of([9, 31, 90, 400, 4000][pace]), 4000, extra_rhythms)
 }
 
 data Bill { merchant: Str, rhythm: Rhythm, cents: Int, varies: Bool = false }
@@ -164,6 +171,64 @@ test "a customer's bills are the same in other pages" {
         expect series.rhythm == bill.rhythm and series.has_only("{number}")
       }
     }
+  }
+}
+
+const extra_bills: List<Bill> = [
+  Bill { merchant: "Oak Mortgage", rhythm: :fortnightly, cents: 62000 },
+  Bill { merchant: "Pure Gym", rhythm: :four_weekly, cents: 2400 },
+  Bill { merchant: "Eir", rhythm: :two_monthly, cents: 7000 },
+  Bill { merchant: "Thames Water", rhythm: :quarterly, cents: 9000, varies: true },
+  Bill { merchant: "Car Tax", rhythm: :half_yearly, cents: 9900 },
+]
+
+test "with extra rhythms, a customer keeps their bills and gains the others, and little else" {
+  set_time_limit(120s)
+  var invented = 0, invented_without = 0
+  for seed in 200..220 {
+    var rng = random.new(seed), history = List<Transaction>()
+    today = day("2027-01-07") + rng.below(1500)
+    for number, bill in bills + extra_bills {
+      add_bill(edit history, edit rng, "{number}", bill, today)
+    }
+
+    add_shopping(edit history, edit rng, today)
+    paging = pages_of(if seed % 4 == 0 { 90 } else { life_days })
+    without = play(history, today, paging, life_days)
+    found = play(history, today, paging, life_days, extra_rhythms: true)
+    for number, bill in bills + extra_bills {
+      [series] = found.filter(each => each.has_any("{number}")) else panic("not one series")
+      expect series.rhythm == bill.rhythm and series.has_only("{number}")
+
+      // Its evidence depends on how many pages had been read.
+      is_known = without.any(each => {
+        Series { ..each, evidence: each.evidence[..2] }
+          == Series { ..series, evidence: series.evidence[..2] }
+      })
+
+      expect is_known == (number < bills.size)
+    }
+
+    invented += found.count(series => series.has_any("shopping"))
+    invented_without += without.count(series => series.has_any("shopping"))
+  }
+
+  expect invented * 2 <= invented_without * 3
+}
+
+test "shopping asks for no more with extra rhythms than without" {
+  today = date("2027-01-07")
+  for seed in 0..40 {
+    var rng = random.new(seed), history = List<Transaction>()
+    add_shopping(edit history, edit rng, today.day_number())
+    since = date("2026-10-10")
+    transactions = history.filter(each => each.date >= since and not each.merchant.starts_with("X"))
+    replies = [false, true].map(extra_rhythms => {
+      var call = Call.new(1, today, extra_rhythms)
+      call.add_page(Page { call: 1, since, more: true, transactions })
+    })
+
+    expect replies[0] == replies[1]
   }
 }
 

@@ -76,8 +76,13 @@ pub fn judge(fit: Fit, is_crowded: Bool, period: Period) -> Verdict? {
   // Shopping has many pairs of charges a year apart, and the weakest aren't worth years of pages.
   if not has_enough and run.rhythm() is :yearly and (is_crowded or needed > 3) { return none }
 
-  // A lone charge asks for a year, which covers the extra rhythms. A pair among others is shopping.
-  if run.rhythm().is_extra() and run.size() < if is_crowded { 3 } else { 2 } { return none }
+  // A lone charge asks for a year, which covers the extra rhythms. Among other charges, it takes
+  // three on the very day to tell one of those from shopping.
+  if not has_enough
+      and run.rhythm().is_extra()
+      and (run.size() == 1 or (is_crowded and run.count_on_the_day() < 3)) {
+    return none
+  }
 
   if (not has_enough or is_unsettled(fit)) and run.unread_back_to(period) is some(back_to) {
     return :needs_history(back_to)

@@ -128,7 +128,11 @@ fn merchant_patterns(merchant: [Charge], period: Period) -> List<Pattern> {
   if not period.has_extra_rhythms { return usual }
 
   open = left_by(usual.filter(pattern => readings.is_plain(pattern)), merchant)
-  best = readings.better_of(usual, read_charges(open, period), open)
+  var wider = read_charges(open, period)
+
+  // With no extra rhythm in it, it would only be a second chance to see a bill in shopping.
+  if not wider.any(pattern => pattern.run.rhythm().is_extra()) { wider.clear() }
+  best = readings.better_of(usual, wider, open)
   canceled.without_remains(taking_turns.split(best, period), merchant, period)
 }
 
@@ -460,7 +464,8 @@ fn on_time_patterns(charges: [Charge], period: Period, is_picked_out: Bool) -> L
         }
     }
 
-    found = candidates(strays, period, run => is_picked_out or is_crowded(run, charges))
+    var found = candidates(strays, period, run => is_picked_out or is_crowded(run, charges))
+    if is_picked_out { found.retain(each => not is_common_price(each.run, charges)) }
     pattern = found.min_by(each => -each.run.size()) else break
     if not has_room_for(pattern.run, patterns) { break }
     positions = Set.of(pattern.run.positions())
@@ -529,8 +534,18 @@ fn candidates(charges: [Charge], period: Period, has_crowd: fn(Run) -> Bool) -> 
   patterns
 }
 
-// Any two visits to a shop may be a year apart, so for a yearly run even earlier charges count.
+// A few visits to a shop may be any months apart, so for such a run even earlier charges count.
 fn is_crowded(run: Run, charges: [Charge]) -> Bool {
-  if run.rhythm() is :yearly { return charges.size > run.size() }
+  if run.rhythm() is :two_monthly | :quarterly | :half_yearly | :yearly {
+    return charges.size > run.size()
+  }
+
   count_since(run.oldest().charge.day, charges) > run.size()
+}
+
+// A price that's also paid at other times doesn't pick out a short run at an extra rhythm.
+fn is_common_price(run: Run, same_price: [Charge]) -> Bool {
+  run.rhythm().is_extra()
+    and run.size() <= evidence.charges_needed(run.rhythm(), 0)
+    and same_price.size > run.size()
 }
