@@ -175,3 +175,12 @@ test "purchases between a bill's latest charges don't make it a monthly one that
   expect answer("2027-02-27", lines, extra: false) is [found] and found.contains("monthly")
   expect answer("2027-02-27", lines) == ["6 quarterly at 2380, next 2027-05-10"]
 }
+
+test "a monthly bill doesn't take a quarterly one's charge for its first" {
+  lines = """
+    Acme: 2026-03-25=3000 2026-04-27 2026-05-25 2026-06-25 2026-07-27 2026-08-25
+    Acme: 2025-01-24=7000 2025-04-24 2025-07-24 2025-10-24 2026-01-26 2026-04-24 2026-07-24
+    """
+  expect answer("2026-09-05", lines)
+    == ["6 monthly at 3000, next 2026-09-25", "7 quarterly at 7000, next 2026-10-26"]
+}

@@ -124,9 +124,10 @@ fn merchant_patterns(merchant: [Charge], period: Period) -> List<Pattern> {
   claim every pattern in result { pattern.run.is_among(merchant) }
   claim every pattern in result { pattern.is_fair(period) }
 
-  usual = read_charges(merchant, Period { ..period, has_extra_rhythms: false })
-  if not period.has_extra_rhythms { return usual }
+  found = read_charges(merchant, Period { ..period, has_extra_rhythms: false })
+  if not period.has_extra_rhythms { return found }
 
+  usual = readings.without_borrowed(found, merchant)
   open = left_by(usual.filter(pattern => readings.is_plain(pattern)), merchant)
   var wider = read_charges(open, period)
 

@@ -1,6 +1,6 @@
 // Chooses between two readings of a merchant's charges, with and without the extra rhythms.
 import graph
-import ./evidence { Pattern }
+import ./evidence { Pattern, has_fewest_charges }
 import ./finder { are_apart }
 import ./leftovers { is_part_of_another }
 import ./runs { Charge, Run, in_date_order }
@@ -114,4 +114,25 @@ pub fn is_plain(pattern: Pattern) -> Bool {
     and latest.all(payment => payment.timing is :on_time)
     and newest.turn - oldest.turn == latest.size - 1
     and latest.chunks_by(payment => payment.charge.cents).size <= 2
+}
+
+// A plain series can reach back past its start, to a charge of another bill at that merchant. It
+// gives that up, if it has no other at that price and the merchant has several.
+pub fn without_borrowed(patterns: [Pattern], merchant: [Charge]) -> List<Pattern> {
+  claim result.size == patterns.size
+  claim every i, each in result {
+    each.run.is_end_of(patterns[i].run)
+      and each.verdict == patterns[i].verdict
+      and (not has_fewest_charges(patterns[i].run) or has_fewest_charges(each.run))
+  }
+
+  var counts = Map<Int, Int>()
+  for charge in merchant { counts.increment(charge.cents) }
+  patterns.map(pattern => {
+    if not is_plain(pattern) { return pattern }
+    cents = pattern.run.oldest().charge.cents
+    if counts[cents] < 3 or pattern.run.prices().count(each => each == cents) > 1 { return pattern }
+    rest = pattern.run.latest(pattern.run.size() - 1)
+    if evidence.has_enough_charges(rest) { Pattern { ..pattern, run: rest } } else { pattern }
+  })
 }
