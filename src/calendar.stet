@@ -18,15 +18,16 @@ pub fn is_weekend(day: Day) -> Bool { weekday(day) >= 6 }
 // - `grace` is how many days after an unpaid due date a bill is taken to have been canceled.
 // - `reach` is how many days from a charge its due date is looked for. A weekend can move it by
 //   two.
-pub table Rhythm | slack: Int | grace: Int | reach: Int {
-  weekly         | 1          | 10         | 2
-  fortnightly    | 1          | 17         | 2
-  four_weekly    | 1          | 35         | 2
-  monthly        | 2          | 35         | 2
-  two_monthly    | 2          | 35         | 4
-  quarterly      | 3          | 35         | 5
-  half_yearly    | 5          | 35         | 7
-  yearly         | 5          | 35         | 2
+// - `days` is how long a turn is on average, rounded down.
+pub table Rhythm | slack: Int | grace: Int | reach: Int | days: Int {
+  weekly         | 1          | 10         | 2          | 7
+  fortnightly    | 1          | 17         | 2          | 14
+  four_weekly    | 1          | 35         | 2          | 28
+  monthly        | 2          | 35         | 2          | 30
+  two_monthly    | 2          | 35         | 4          | 60
+  quarterly      | 3          | 35         | 5          | 91
+  half_yearly    | 5          | 35         | 7          | 182
+  yearly         | 5          | 35         | 2          | 365
 }
 
 // The rhythms that every website knows. The others are called extra.

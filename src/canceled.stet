@@ -98,10 +98,11 @@ fn bills_after(payment: Payment, charges: [Charge], period: Period) -> List<Patt
 fn may_be_part(run: Run, charges: [Charge]) -> Bool {
   proved require in_date_order(charges)
 
-  latest = run.payments.first_items(3)
+  latest = run.payments.first_items(4)
   days = Window { first: latest[latest.size - 1].charge.day, last: latest[0].charge.day }
   weeks = (days.last - days.first) / 7 + 1
-  latest.size < within(charges, days).size <= latest.size + max_alike_series * weeks
+  between = within(charges, days).size - latest.size
+  run.rhythm() is not :weekly and latest.size / 2 <= between <= max_alike_series * weeks
 }
 
 // Returns the positions in the series that are mostly the bill's, unless the series that it

@@ -2,6 +2,7 @@
 import ./calendar { Day }
 import ./canceled
 import ./evidence { Pattern }
+import ./glance
 import ./leftovers { count_since, has_few_strays, left_by, stands_out }
 import ./merchants
 import ./other_days { Source }
@@ -129,7 +130,7 @@ fn merchant_patterns(merchant: [Charge], period: Period) -> List<Pattern> {
 
   usual = readings.without_borrowed(found, merchant)
   open = left_by(usual.filter(pattern => readings.is_plain(pattern)), merchant)
-  var wider = read_charges(open, period)
+  var wider = read_widely(open, period)
 
   // With no extra rhythm in it, it would only be a second chance to see a bill in shopping.
   if not wider.any(pattern => pattern.run.rhythm().is_extra()) { wider.clear() }
@@ -146,13 +147,7 @@ fn read_charges(merchant: [Charge], period: Period) -> List<Pattern> {
   claim every pattern in result { pattern.is_fair(period) }
 
   var search = Search { period, pool: Pool.new(merchant) }
-
-  // With extra rhythms, the latest charges of two bills can easily pass for those of one.
-  if only_pattern(search.pool.charges(), period) is some(pattern)
-      and (not period.has_extra_rhythms or pattern.run.size() == merchant.size) {
-    search.keep(pattern)
-  }
-
+  if only_pattern(search.pool.charges(), period) is some(pattern) { search.keep(pattern) }
   if search.pool.charges().is_empty() { return search.patterns }
 
   // Prices tell bills apart from shopping, but may also cut up bills whose dates alone are plain.
@@ -163,11 +158,35 @@ fn read_charges(merchant: [Charge], period: Period) -> List<Pattern> {
   search.finish(merchant)
   if not has_plain_dates { return search.patterns }
   dates_first.finish(merchant)
-  if period.has_extra_rhythms and readings.cuts_up_a_bill(dates_first.patterns, search.patterns) {
-    return search.patterns
+  if dates_first.merit() > search.merit() { dates_first.patterns } else { search.patterns }
+}
+
+// The same with all eight rhythms, wherever an extra one may fit. It doesn't start from the latest
+// charges alone, since those of two bills can easily pass for one's.
+fn read_widely(merchant: [Charge], period: Period) -> List<Pattern> {
+  proved require in_date_order(merchant)
+  proved require have_own_positions(merchant)
+  claim are_apart(result)
+  claim every pattern in result { pattern.run.is_among(merchant) }
+  claim every pattern in result { pattern.is_fair(period) }
+
+  if merchant.size < 2 { return [] }
+  var search = Search { period, pool: Pool.new(merchant) }
+  var dates_first = copy search
+  dates_first.try_charges(dates_first.pool.charges())
+  if dates_first.patterns is [only] and only.run.size() >= merchant.size - 1 {
+    return dates_first.patterns
   }
 
-  if dates_first.merit() > search.merit() { dates_first.patterns } else { search.patterns }
+  search.pick_out(merchant)
+  if search.patterns.is_empty() { return dates_first.patterns }
+  search.try_charges(search.pool.charges())
+  if dates_first.patterns.is_empty() { return search.patterns }
+  dates_first.pick_out(merchant)
+  dates_first.try_charges(dates_first.pool.charges())
+  is_better = dates_first.merit() > search.merit()
+    and not readings.cuts_up_a_bill(dates_first.patterns, search.patterns)
+  if is_better { dates_first.patterns } else { search.patterns }
 }
 
 type Search { period: Period, pool: Pool, patterns: List<Pattern> = [] }
@@ -203,10 +222,26 @@ fn Search.finish(edit self, merchant: [Charge]) {
   claim @pool.all == old @pool.all and @period == old @period
 
   @set_aside_canceled()
-  @try_each_price()
-  @try_each_name(merchant)
+  @pick_out(merchant)
   @try_charges(@pool.charges())
   if half_yearly_hint(@pool.charges(), @period) is some(pattern) { @keep(pattern) }
+}
+
+fn Search.pick_out(edit self, merchant: [Charge]) {
+  proved require in_date_order(merchant)
+  proved require have_own_positions(merchant)
+  proved require every charge in merchant { @pool.all.has(charge) }
+  claim @pool.all == old @pool.all and @period == old @period
+
+  @try_each_price()
+  @try_each_name(merchant)
+}
+
+// The usual reading has been made already, so one with all the rhythms needn't repeat it.
+fn Search.may_pass_over(self, charges: [Charge]) -> Bool {
+  proved require in_date_order(charges)
+
+  @period.has_extra_rhythms and not glance.may_have_extra_rhythm(charges, @period.today)
 }
 
 // Two of a canceled bill's charges that cost the same, a year apart, would pass for a yearly bill.
@@ -253,7 +288,7 @@ fn Search.patterns_at(self, cents: Int) -> List<Pattern> {
   claim are_apart(result)
   claim every pattern in result { pattern.is_fair(@period) and @pool.holds_all_of(pattern.run) }
 
-  if @pool.at_price(cents).size < 2 { return [] }
+  if @pool.at_price(cents).size < 2 or @may_pass_over(@pool.at_price(cents)) { return [] }
   if @pool.with_earlier_monthly_prices(cents) is some(charges) {
     found = patterns_in(charges, @period, true)
     if found.any(pattern => pattern.run.has_other_days()) { return found }
@@ -321,6 +356,7 @@ fn Search.try_charges(edit self, charges: [Charge]) {
   claim @pool.all == old @pool.all and @period == old @period
   claim @pool.has_lost_only(charges, old @pool)
 
+  if @patterns.is_empty() and @may_pass_over(charges) { return }
   found = patterns_in(charges, @period, false)
   for at, pattern in found {
     invariant every i in at..found.size { @pool.holds_all_of(found[i].run) }
@@ -336,9 +372,12 @@ fn only_pattern(charges: [Charge], period: Period) -> Pattern? {
   claim if result is some(pattern) { pattern.run.is_among(charges) }
   claim if result is some(pattern) { pattern.is_fair(period) }
 
-  only = try candidates(charges, period, run => is_crowded(run, charges))
-    .filter(pattern => count_since(pattern.start(), charges) == pattern.run.size())
-    .min_by(pattern => -pattern.run.size())
+  only = try longest_pattern(
+    charges,
+    period,
+    run => is_crowded(run, charges),
+    pattern => count_since(pattern.start(), charges) == pattern.run.size(),
+  )
   Source { charges, period, is_picked_out: false }.reread(only) else only
 }
 
@@ -465,9 +504,13 @@ fn on_time_patterns(charges: [Charge], period: Period, is_picked_out: Bool) -> L
         }
     }
 
-    var found = candidates(strays, period, run => is_picked_out or is_crowded(run, charges))
-    if is_picked_out { found.retain(each => not is_common_price(each.run, charges)) }
-    pattern = found.min_by(each => -each.run.size()) else break
+    longest = longest_pattern(
+      strays,
+      period,
+      run => is_picked_out or is_crowded(run, charges),
+      each => not (is_picked_out and is_common_price(each.run, charges)),
+    )
+    pattern = longest else break
     if not has_room_for(pattern.run, patterns) { break }
     positions = Set.of(pattern.run.positions())
     strays.retain(charge => not positions.has(charge.position))
@@ -513,26 +556,33 @@ fn half_yearly_hint(charges: [Charge], period: Period) -> Pattern? {
 // Each of the two charges may be a week from its due date.
 fn is_half_a_year(days: Int) -> Bool { 181 - 14 <= days <= 184 + 14 }
 
-// Returns each rhythm's best run, shortest rhythm first, unless it could be chance.
-fn candidates(charges: [Charge], period: Period, has_crowd: fn(Run) -> Bool) -> List<Pattern> {
+// Returns the longest of each rhythm's best runs that `fits` and isn't chance. A tie goes to the
+// shorter rhythm.
+fn longest_pattern(
+  charges: [Charge],
+  period: Period,
+  has_crowd: fn(Run) -> Bool,
+  fits: fn(Pattern) -> Bool,
+) -> Pattern? {
   proved require in_date_order(charges)
-  claim every pattern in result { pattern.run.is_among(charges) }
-  claim every pattern in result { pattern.is_fair(period) }
+  claim if result is some(pattern) { pattern.run.is_among(charges) and pattern.is_fair(period) }
 
-  var patterns = List<Pattern>()
+  var longest: Pattern? = none
   for rhythm in period.rhythms() {
-    best = runs.best_fit(rhythm, charges, period.today) else continue
-    fit = if period.has_extra_rhythms {
-      leftovers.own_part(best, charges) else continue
-    } else {
-      best
-    }
+    invariant if longest is some(each) { each.run.is_among(charges) and each.is_fair(period) }
 
+    size = longest?.run.size() else 0
+    if not glance.may_outdo(size, rhythm, charges) { break }
+    if not glance.may_keep_to(rhythm, charges, period.today) { continue }
+    var fit = runs.best_fit(rhythm, charges, period.today) else continue
+    if period.has_extra_rhythms { fit = leftovers.own_part(fit, charges) else continue }
+    if fit.run.size() <= size { continue }
     verdict = evidence.judge(fit, has_crowd(fit.run), period) else continue
-    patterns.push(Pattern { run: fit.run, verdict })
+    pattern = Pattern { run: take fit.run, verdict }
+    if fits(pattern) { longest = pattern }
   }
 
-  patterns
+  longest
 }
 
 // A few visits to a shop may be any months apart, so for such a run even earlier charges count.

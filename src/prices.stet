@@ -1,6 +1,7 @@
 // Follows a subscription across a change of price, at a merchant that has other charges too.
 import ./calendar { Cycle, Window }
 import ./evidence { Pattern, is_similar_price }
+import ./glance
 import ./other_days { comes_monthly }
 import ./runs {
   Charge, Fit, Payment, Period, Run, have_own_positions, in_date_order, may_be_neighbors, within,
@@ -180,6 +181,9 @@ fn Pool.longest_run(self, charges: [Charge], period: Period) -> Run? {
 
   var found = List<Run>()
   for rhythm in period.rhythms() {
+    size = found.map(run => run.size()).max() else 2
+    if not glance.may_outdo(size - 1, rhythm, charges) { break }
+    if not glance.may_keep_to(rhythm, charges, period.today) { continue }
     if runs.best_fit(rhythm, charges, period.today) is some(fit) { found.push(fit.run) }
   }
 

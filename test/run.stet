@@ -20,6 +20,7 @@ fn main() {
 
   with_connection(port, site => largest_histories(edit site))
   with_connection(port, site => most_moves(edit site))
+  with_connection(port, site => most_extra_bills(edit site))
   with_connection(port, site => fullest_connection(edit site))
   with_connection(port, site => overlong_line(edit site))
   _ = tasks.map_index(4, _ => with_connection(port, site => many_calls(edit site)))
@@ -79,6 +80,21 @@ fn most_moves(edit site: Connection) {
   site.send(request("open", 1, "1900-01-01", false, transactions))
   for _ in 0..40 { receive(edit site, `"rhythm":"monthly"`) }
   receive(edit site, `"type":"done"`)
+}
+
+// 50,000 transactions, as half-yearly bills at thousands of merchants and then at one.
+fn most_extra_bills(edit site: Connection) {
+  dates = ["2025-04-15", "2025-10-15", "2026-04-15", "2026-10-15"]
+  for call in 1..=2 {
+    transactions = List.filled_by(50_000, i => {
+      transaction("{i}", dates[i % 4], merchant(if call == 1 { i / 4 } else { 0 }), 100 + i / 4)
+    })
+
+    open = request("open", call, "2024-01-01", false, transactions)
+    site.send(open.replace(`"today":`, `"extra_rhythms":true,"today":`))
+    for _ in 0..50_000 / 4 { receive(edit site, `"rhythm":"half_yearly"`) }
+    receive(edit site, `"type":"done"`)
+  }
 }
 
 // Four calls wait with 50,000 transactions each, whose ids and names are as long as they may be.
