@@ -170,7 +170,7 @@ pub data Window { first: Day, last: Day }
 // Returns the days on which a charge counts as this turn's payment.
 pub fn Cycle.window(self, turn: Int) -> Window {
   claim every day: Day { (result.first <= day <= result.last) == @allows(turn, day) }
-  claim result.first >= @due_day(turn) - 7
+  claim @due_day(turn) - 7 <= result.first <= @due_day(turn)
   claim if self is :monthly(_) | :yearly(_, _) { turn >= 0 }
 
   // A charge that a weekend moves still counts.

@@ -55,6 +55,7 @@ pub fn Call.add_page(edit self, page: Page, limits: tasks.Limits = search_limits
   }
 
   claim @history.today == old @history.today
+  claim @history.has_extra_rhythms == old @history.has_extra_rhythms
   claim if succeeds {
     @history.since == page.since and page.since < old @history.since
   }
@@ -74,6 +75,14 @@ pub fn Call.add_page(edit self, page: Page, limits: tasks.Limits = search_limits
 
   claim if succeeds {
     every reply in result { @history.is_one_merchant(reply.evidence()) }
+  }
+
+  // It's still within its days on the list, and only has an extra rhythm if the call asked for
+  // those.
+  claim if succeeds {
+    every reply in result {
+      reply.may_be_listed(@history.today, @history.has_extra_rhythms)
+    }
   }
 
   // No transaction is in two series, whether they follow the same page or different ones.
@@ -135,6 +144,11 @@ fn Call.report(edit self, settled: [Pattern]) -> List<Reply> {
     @history.has(pattern.run)
       and @history.is_paid_to_one_merchant(pattern.run)
       and pattern.run.size() >= fewest_charges(pattern.run.rhythm())
+      and pattern.run.may_be_listed(@history.period(false))
+  }
+
+  claim every reply in result {
+    reply.may_be_listed(@history.today, @history.has_extra_rhythms)
   }
 
   claim every reply in result {
@@ -201,7 +215,9 @@ fn Call.closing_reply(self, patterns: [Pattern], more: Bool) -> Reply {
 fn describe(call: CallNumber, history: History, run: Run) -> Series {
   proved require history.has(run) and run.size() >= fewest_charges(run.rhythm())
   claim if history.is_paid_to_one_merchant(run) { history.is_one_merchant(result.evidence) }
-  claim result.is_borne_out()
+  proved require run.is_going(history.today.day_number())
+  claim result.is_borne_out() and result.is_going(history.today.day_number())
+  claim result.rhythm == run.rhythm()
   claim result.call == call and lists(result.evidence, run, history)
   claim result.overdue == run.has_missed_next_turn(history.today.day_number())
 

@@ -80,7 +80,8 @@ fn bills_after(payment: Payment, charges: [Charge], period: Period) -> List<Patt
   counted = max(payment.charge.day, payment.cycle.window(payment.turn).last + 1)
   back_then = Period { ..period, today: min(counted, period.today), has_older: false }
   known = within(charges, Window { first: period.since, last: back_then.today })
-  bills = taking_turns.split(finder.patterns_in(known, back_then, false), back_then)
+  bills = finder.patterns_in(known, back_then, false)
+    .flat_map(pattern => taking_turns.bills_in(pattern, back_then))
   if not period.has_older { return bills }
 
   // A bill in weeks is undecided if its last charges were late, and is no less canceled for that.

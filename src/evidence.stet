@@ -43,7 +43,9 @@ pub spec fn has_fewest_charges(run: Run) -> Bool {
 // A run that's a series, or may turn out to be one.
 pub data Pattern { run: Run, verdict: Verdict }
 
-pub spec fn Pattern.is_fair(self, period: Period) -> Bool { @verdict.is_fair(@run, period) }
+pub spec fn Pattern.is_fair(self, period: Period) -> Bool {
+  @verdict.is_fair(@run, period) and @run.may_be_listed(period)
+}
 
 // An undecided pattern stands on the guess that it began earlier, so it's judged from there.
 pub fn Pattern.start(self) -> Day {

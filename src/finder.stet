@@ -129,13 +129,20 @@ fn merchant_patterns(merchant: [Charge], period: Period) -> List<Pattern> {
   if not period.has_extra_rhythms { return found }
 
   usual = readings.without_borrowed(found, merchant)
+  prove every each in usual { each.run.is_among(merchant) }
+  prove are_sound(usual, merchant, period)
   open = left_by(usual.filter(pattern => readings.is_plain(pattern)), merchant)
   var wider = read_widely(open, period)
 
   // With no extra rhythm in it, it would only be a second chance to see a bill in shopping.
   if not wider.any(pattern => pattern.run.rhythm().is_extra()) { wider.clear() }
+  prove are_sound(wider, merchant, period)
   best = readings.better_of(usual, wider, open)
-  canceled.without_remains(taking_turns.split(best, period), merchant, period)
+  prove are_sound(best, merchant, period)
+  prove every each in best { each.run.has_own_positions() }
+  bills = taking_turns.split(best, period)
+  prove are_sound(bills, merchant, period)
+  canceled.without_remains(bills, merchant, period)
 }
 
 // Tries the simplest explanation first, and gives each later one the charges that are left.

@@ -85,7 +85,7 @@ pub fn History.add_page(edit self, since: BankDate, page: [Transaction]) fails B
     @transactions == old @transactions + page and @since == since and since < old @since
   }
 
-  claim @today == old @today
+  claim @today == old @today and @has_extra_rhythms == old @has_extra_rhythms
   claim if fails { identical(self, old self) }
 
   if since >= @since { fail BadPage { reason: "since has to be before {@since}" } }

@@ -115,10 +115,12 @@ pub fn without_parts(patterns: [Pattern], charges: [Charge]) -> List<Pattern> {
   claim every pattern in result { patterns.has(pattern) }
   claim if are_apart(patterns) { are_apart(result) }
 
-  patterns.filter(pattern => {
+  parts = patterns.filter(pattern => {
     shorter = patterns.filter(each => Int(each.run.rhythm()) < Int(pattern.run.rhythm()))
-    not is_part_of_another(pattern.run, left_by(shorter, charges))
+    is_part_of_another(pattern.run, left_by(shorter, charges))
   })
+
+  patterns.filter(pattern => not parts.has(pattern))
 }
 
 // A series is final, so it waits if it needs undecided patterns to explain its strays.

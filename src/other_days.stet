@@ -88,7 +88,9 @@ fn closeness(run: Run) -> Int {
 
 fn Source.judge(self, fit: Fit) -> Pattern? {
   proved require in_date_order(@charges)
-  claim if result is some(found) { found.run == fit.run and found.is_fair(@period) }
+  claim if result is some(found) {
+    found.run == fit.run and found.verdict.is_fair(found.run, @period)
+  }
 
   is_crowded = @is_crowded(fit.run.before_moves())
   verdict = evidence.judge(fit, is_crowded, @period)
@@ -126,7 +128,7 @@ const starts_per_bill = 4
 // Returns every run that's still going, with each weekend habit.
 fn Source.readings(self) -> List<Run> {
   proved require in_date_order(@charges)
-  claim every run in result { run.is_among(@charges) }
+  claim every run in result { run.is_among(@charges) and run.may_be_listed(@period) }
 
   var readings = List<Run>(), followed = Set<(Cycle, Int)>(), passed = Set<Day>()
   for at, charge in @charges {

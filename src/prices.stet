@@ -181,6 +181,8 @@ fn Pool.longest_run(self, charges: [Charge], period: Period) -> Run? {
 
   var found = List<Run>()
   for rhythm in period.rhythms() {
+    invariant every run in found { @holds_all_of(run) and run.oldest().timing is :on_time }
+
     size = found.map(run => run.size()).max() else 2
     if not glance.may_outdo(size - 1, rhythm, charges) { break }
     if not glance.may_keep_to(rhythm, charges, period.today) { continue }
@@ -242,6 +244,7 @@ fn Pool.earlier_payment(self, run: Run) -> Payment? {
 pub fn Pool.add_new_price(self, edit run: Run) {
   claim every payment in run.payments { (old run).payments.has(payment) or @holds(payment.charge) }
   claim run.cycle() == (old run).cycle() and run.size() >= (old run).size()
+  claim every today: Int { not (old run).is_going(today) or run.is_going(today) }
 
   Payment { cycle, turn, charge: newest, .. } = run.newest()
   window = cycle.window(turn + 1)

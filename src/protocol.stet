@@ -3,7 +3,7 @@ import json { Json }
 import time
 import ./calendar { Rhythm }
 import ./evidence { fewest_charges }
-import ./runs { Run, max_days_back }
+import ./runs { Run, days_listed, max_days_back }
 
 pub const max_line_size = 4 << 20
 
@@ -151,6 +151,20 @@ pub spec fn Series.has_charges_of(self, run: Run) -> Bool {
         and run.payments[i].charge.cents == each.cents
     })
     and run.cycle().allows(run.newest().turn + 1, @next_date.day_number())
+}
+
+// Its next due date is still within its days on the list. A weekend can move `next_date` by two
+// days.
+pub spec fn Series.is_going(self, today: Int) -> Bool {
+  today - @next_date.day_number() <= days_listed(@rhythm) + 2
+    and any run: Run { @has_charges_of(run) and run.is_going(today) }
+}
+
+// A series hasn't been canceled, and has a rhythm that the website knows.
+pub spec fn Reply.may_be_listed(self, today: time.Date, extra_rhythms: Bool) -> Bool {
+  self is not :series(series)
+    or (series.is_going(today.day_number())
+      and (extra_rhythms or series.rhythm is :weekly | :monthly | :yearly))
 }
 
 pub spec fn Reply.is_borne_out(self) -> Bool {

@@ -110,6 +110,14 @@ pub spec fn Run.is_among(self, charges: [Charge]) -> Bool {
   every payment in @payments { charges.has(payment.charge) }
 }
 
+pub spec fn Run.has_own_positions(self) -> Bool {
+  every a in @payments {
+    every b in @payments {
+      a.charge.position != b.charge.position or a.charge == b.charge
+    }
+  }
+}
+
 pub spec fn Run.is_apart_from(self, other: Run) -> Bool {
   every a in @payments {
     every b in other.payments { a.charge.position != b.charge.position }
@@ -273,6 +281,7 @@ pub fn Run.next_day(self) -> Day {
   // It's in the turn after the last charge's, and never on or before that charge.
   claim @cycle().allows(@newest().turn + 1, result)
   claim result > @newest().charge.day
+  claim -2 <= result - @cycle().due_day(@newest().turn + 1) <= 2
 
   turn = @newest().turn
   day = @habit.charge_day(@cycle().due(turn + 1))
@@ -294,6 +303,11 @@ pub spec fn Run.has_missed_next_turn(self, today: Int) -> Bool {
 // It hasn't gone unpaid for so long that it's taken to be canceled.
 pub spec fn Run.is_going(self, today: Int) -> Bool {
   today - @cycle().due_day(@newest().turn + 1) <= days_listed(@rhythm())
+}
+
+pub spec fn Run.may_be_listed(self, period: Period) -> Bool {
+  @is_going(period.today)
+    and (period.has_extra_rhythms or @rhythm() is :weekly | :monthly | :yearly)
 }
 
 // These are written out, so that a slip in `Rhythm.grace` can't change the claims too.

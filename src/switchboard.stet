@@ -41,6 +41,18 @@ spec fn Switchboard.sent_with(self, request: Request) -> [Transaction] {
   }
 }
 
+// The `today` and the `extra_rhythms` that the request's call was opened with.
+spec fn Switchboard.terms_for(self, request: Request) -> (BankDate, Bool)? {
+  match request {
+    :open(open) => (open.today, open.extra_rhythms)
+    :page(page) => {
+      waiting = try @waiting.get(page.call)
+      (waiting.call.history.today, waiting.call.history.has_extra_rhythms)
+    }
+    :cancel(_) => none
+  }
+}
+
 spec fn Switchboard.has_reported(self, call: Int, id: Text) -> Bool {
   @waiting.get(call) is some(waiting) and waiting.call.has_reported(id)
 }
@@ -107,6 +119,18 @@ pub fn Switchboard.handle(edit self, request: Request, now: MonotonicTime) -> Li
   claim if @waiting.get(own) is some(waiting) { waiting.call.history.transactions == sent }
 
   claim every reply in result { reply.is_borne_out() }
+
+  // No series is past its days on the list. A call keeps the date and the rhythms that it opened
+  // with.
+  claim every reply in result {
+    (old self).terms_for(request) is not some((today, extra)) or reply.may_be_listed(today, extra)
+  }
+
+  claim if @waiting.get(own) is some(waiting) {
+    (old self).terms_for(request) is some((today, extra))
+      and waiting.call.history.today == today
+      and waiting.call.history.has_extra_rhythms == extra
+  }
 
   // What its call answers is passed on whole.
   claim every Call.add_page returned replies { result == replies }

@@ -8,17 +8,33 @@ import ./runs { Charge, Fit, Period, in_date_order }
 pub fn split(patterns: [Pattern], period: Period) -> List<Pattern> {
   proved require are_apart(patterns) and every each in patterns { each.is_fair(period) }
   proved require period.has_extra_rhythms
+    and every each in patterns { each.run.has_own_positions() }
   claim are_apart(result)
   claim every bill in result {
     bill.is_fair(period) and any each in patterns { bill.run.is_within(each.run) }
   }
 
-  patterns.flat_map(pattern => bills_in(pattern, period))
+  var bills = List<Pattern>()
+  for at, pattern in patterns {
+    invariant are_apart(bills)
+    invariant every bill in bills {
+      bill.is_fair(period) and any i in 0..at { bill.run.is_within(patterns[i].run) }
+    }
+
+    found = bills_in(pattern, period)
+    prove every earlier in bills {
+      every bill in found { earlier.run.is_apart_from(bill.run) }
+    }
+
+    bills.append(found)
+  }
+
+  bills
 }
 
-fn bills_in(pattern: Pattern, period: Period) -> List<Pattern> {
+pub fn bills_in(pattern: Pattern, period: Period) -> List<Pattern> {
   proved require pattern.is_fair(period) and period.has_extra_rhythms
-  claim are_apart(result)
+  claim if pattern.run.has_own_positions() { are_apart(result) }
   claim every bill in result { bill.is_fair(period) and bill.run.is_within(pattern.run) }
 
   run = pattern.run
@@ -27,7 +43,12 @@ fn bills_in(pattern: Pattern, period: Period) -> List<Pattern> {
   (even, odd) = (run.charges_in_turns(0, 2), run.charges_in_turns(1, 2))
   if not have_own_prices(even, odd) { return [pattern] }
   if whole_fit(even, rhythms) is some(one) and whole_fit(odd, rhythms) is some(other) {
-    return [one, other].filter_map(fit => still_going(fit, period))
+    prove one.run.is_within(run) and other.run.is_within(run)
+    prove if run.has_own_positions() { one.run.is_apart_from(other.run) }
+    var bills = List<Pattern>()
+    if still_going(one, period) is some(bill) { bills.push(bill) }
+    if still_going(other, period) is some(bill) { bills.push(bill) }
+    return bills
   }
 
   // Older charges may make a series of each.
@@ -47,6 +68,12 @@ fn half_as_often(rhythm: Rhythm) -> List<Rhythm> {
 }
 
 fn have_own_prices(one: [Charge], other: [Charge]) -> Bool {
+  claim if result {
+    every a in one {
+      every b in other { a.cents != b.cents }
+    }
+  }
+
   prices = Set.of(one.map(charge => charge.cents))
   has_fixed_price(one) and has_fixed_price(other) and not other.any(each => prices.has(each.cents))
 }
