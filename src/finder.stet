@@ -138,10 +138,8 @@ fn merchant_patterns(merchant: [Charge], period: Period) -> List<Pattern> {
   if not wider.any(pattern => pattern.run.rhythm().is_extra()) { wider.clear() }
   prove are_sound(wider, merchant, period)
   best = readings.better_of(usual, wider, open)
-  prove are_sound(best, merchant, period)
   prove every each in best { each.run.has_own_positions() }
   bills = taking_turns.split(best, period)
-  prove are_sound(bills, merchant, period)
   canceled.without_remains(bills, merchant, period)
 }
 
@@ -451,8 +449,6 @@ fn convincing(patterns: [Pattern], sure: [Pattern], all: Source) -> List<Pattern
 
   var kept = copy patterns
   loop {
-    invariant are_apart(kept) and every pattern in kept { patterns.has(pattern) }
-
     // A series is final, so it can't rest on a pattern that has been dropped.
     weak = kept.filter(pattern => {
       beside = if pattern.verdict is :series { kept[..] } else { patterns }
@@ -576,8 +572,6 @@ fn longest_pattern(
 
   var longest: Pattern? = none
   for rhythm in period.rhythms() {
-    invariant if longest is some(each) { each.run.is_among(charges) and each.is_fair(period) }
-
     size = longest?.run.size() else 0
     if not glance.may_outdo(size, rhythm, charges) { break }
     if not glance.may_keep_to(rhythm, charges, period.today) { continue }

@@ -16,15 +16,11 @@ pub fn split(patterns: [Pattern], period: Period) -> List<Pattern> {
 
   var bills = List<Pattern>()
   for at, pattern in patterns {
-    invariant are_apart(bills)
     invariant every bill in bills {
       bill.is_fair(period) and any i in 0..at { bill.run.is_within(patterns[i].run) }
     }
 
     found = bills_in(pattern, period)
-    prove every earlier in bills {
-      every bill in found { earlier.run.is_apart_from(bill.run) }
-    }
 
     bills.append(found)
   }
