@@ -85,14 +85,12 @@ fn bills_after(payment: Payment, charges: [Charge], period: Period) -> List<Patt
   if not period.has_older { return bills }
 
   // A bill in weeks is undecided if its last charges were late, and is no less canceled for that.
-  undecided = finder.patterns_in(known, Period { ..back_then, has_older: true }, false)
-    .filter(pattern => {
-      pattern.run.rhythm().is_in_weeks()
-        and evidence.has_enough_charges(pattern.run)
-        and not pattern.run.is_punctual()
-    })
-
-  bills + undecided
+  [only] =
+    finder.patterns_in(known, Period { ..back_then, has_older: true }, false) else return bills
+  run = only.run
+  is_late =
+    run.rhythm().is_in_weeks() and evidence.has_enough_charges(run) and not run.is_punctual()
+  if is_late and run.size() == known.size { bills + [only] } else { bills }
 }
 
 // Whether other charges came between the run's latest, but no more than weekly bills could explain.

@@ -17,17 +17,17 @@ const extra_rhythms: List<Rhythm> = [
 ]
 
 // The ticket's rules, written out apart from the program's.
-data Terms { days: Int = 0, months: Int = 0, fewest: Int, listed: Int = 35 }
+data Terms { days: Int = 0, months: Int = 0, allowed: Int, fewest: Int, listed: Int = 35 }
 
 table terms(rhythm: Rhythm) -> Terms {
-  :weekly      => Terms { days: 7, fewest: 4, listed: 10 }
-  :fortnightly => Terms { days: 14, fewest: 4, listed: 17 }
-  :four_weekly => Terms { days: 28, fewest: 4 }
-  :monthly     => Terms { months: 1, fewest: 3 }
-  :two_monthly => Terms { months: 2, fewest: 3 }
-  :quarterly   => Terms { months: 3, fewest: 3 }
-  :half_yearly => Terms { months: 6, fewest: 3 }
-  :yearly      => Terms { months: 12, fewest: 2 }
+  :weekly      => Terms { days: 7, allowed: 1, fewest: 4, listed: 10 }
+  :fortnightly => Terms { days: 14, allowed: 1, fewest: 4, listed: 17 }
+  :four_weekly => Terms { days: 28, allowed: 1, fewest: 4 }
+  :monthly     => Terms { months: 1, allowed: 2, fewest: 3 }
+  :two_monthly => Terms { months: 2, allowed: 2, fewest: 3 }
+  :quarterly   => Terms { months: 3, allowed: 3, fewest: 3 }
+  :half_yearly => Terms { months: 6, allowed: 5, fewest: 3 }
+  :yearly      => Terms { months: 12, allowed: 5, fewest: 2 }
 }
 
 // Its turn 0 falls due on `start`, and the earlier ones are negative.
@@ -288,6 +288,41 @@ test "a bill at a fixed price is found among purchases, and is followed to a new
     for new_charges in 0..4 {
       charges = bill.charges(count, later => if later < new_charges { 1099 } else { 999 })
       expect_bills([(rhythm, charges)], shopping(today, 200), today)
+    }
+  }
+}
+
+test "a bill is overdue once its allowed working days have passed" {
+  rhythm = each(extra_rhythms)
+  for start in starts().first_items(7) {
+    bill = Bill { rhythm, start, habit: :same_day }
+    var last_allowed = bill.charged(1), working_days = 0
+    while working_days < terms(rhythm).allowed {
+      last_allowed += 1
+      if calendar.date_of(last_allowed).weekday() <= 5 { working_days += 1 }
+    }
+
+    expect series_in(bill.charges(8, _ => 999), last_allowed) is [Series { overdue: false, .. }]
+    expect series_in(bill.charges(8, _ => 999), last_allowed + 1) is [Series { overdue: true, .. }]
+  }
+}
+
+test "the first pages that README.md gives are long enough, even on a bill's last day on the list" {
+  set_time_limit(120s)
+  (rhythm, alone, among_purchases) = each<(Rhythm, Int, Int)>(
+    (:fortnightly, 35, 90),
+    (:four_weekly, 70, 130),
+    (:two_monthly, 105, 230),
+    (:quarterly, 135, 320),
+    (:half_yearly, 230, 600),
+  )
+  for start in starts().first_items(7) {
+    bill = Bill { rhythm, start, habit: :same_day }
+    today = bill.charged(1) + terms(rhythm).listed
+    for (first_days, purchases) in [(alone, 0), (among_purchases, 150)] {
+      history = bill.charges(8, _ => 999) + shopping(today, purchases)
+      expect series_in(history, today, Paging { first_days }) is [series]
+        and series.rhythm == rhythm
     }
   }
 }

@@ -184,3 +184,18 @@ test "a monthly bill doesn't take a quarterly one's charge for its first" {
   expect answer("2026-09-05", lines)
     == ["6 monthly at 3000, next 2026-09-25", "7 quarterly at 7000, next 2026-10-26"]
 }
+
+test "two bills at their own prices aren't a monthly one that has all but one of their charges" {
+  lines = """
+    Acme: 2027-05-31=3000 2027-07-29 2027-09-29 2027-11-29 2028-01-31 2028-03-29
+    Acme: 2027-07-05=7000 2027-09-03 2027-11-03 2028-01-03 2028-03-03 2028-05-03
+    """
+  expect answer("2028-05-21", lines)
+    == ["6 two_monthly at 3000, next 2028-05-29", "6 two_monthly at 7000, next 2028-07-03"]
+}
+
+test "a canceled fortnightly bill whose last charges were off their day isn't a four-weekly one" {
+  latest = "2029-01-21 2029-02-02 2029-02-18 2029-03-04 2029-03-19 2029-04-01 2029-04-15"
+  earlier = "2028-10-15 2028-10-29 2028-11-12 2028-11-26 2028-12-10 2028-12-24 2029-01-05"
+  expect_answer("2029-05-21", "Gym: {earlier} {latest}", [])
+}

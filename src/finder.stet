@@ -179,7 +179,7 @@ fn read_widely(merchant: [Charge], period: Period) -> List<Pattern> {
   var search = Search { period, pool: Pool.new(merchant) }
   var dates_first = copy search
   dates_first.try_charges(dates_first.pool.charges())
-  if dates_first.patterns is [only] and only.run.size() >= merchant.size - 1 {
+  if dates_first.patterns is [only] and only.run.size() == merchant.size {
     return dates_first.patterns
   }
 
