@@ -1,7 +1,10 @@
 # Notes
 
 ## Open questions
-None.
+- The ticket for extra rhythms wants a lone bill to be the same series in pages as from the whole
+  history, and keeps the limit of 1,140 days. They clash if only a charge from before that shows the
+  bill's weekend habit or due day. The whole history then uses it, so the next dates can differ by a
+  few days. Should it be ignored there too?
 
 ## Rules that must always hold
 1. None of my transactions is counted in two series.
@@ -55,7 +58,8 @@ None.
 - An odd payment in another bill's allowed days, at its price, is taken for that bill's. Two that
   are a year apart can be taken for a yearly series.
 - An unpaid series is `overdue` until about 10 days (weekly) or 35 days after its due date, and is
-  then taken to be canceled. Canceled subscriptions aren't listed.
+  then taken to be canceled. With extra rhythms, it's exactly that many. Canceled subscriptions
+  aren't listed.
 - Evidence is what had been read when the series was sent, and may not reach back to its start.
 - A merchant may have several series, and up to three at one price. So up to three recent charges
   there, or at one price there, ask for the month before them.
@@ -92,13 +96,28 @@ None.
 
 - The first two follow the weekly rules for the very day and for skipping. The other three keep a day
   of the month, or a shorter month's last day, and never skip.
-- Several reasons for doubt call for up to twice the fewest charges.
+- With two reasons for doubt, a series takes 6 charges if it's in weeks, 5 if it's two-monthly or
+  quarterly, and 4 if it's half-yearly. With more, it takes up to 6. For the last three rhythms, an
+  earlier purchase at that merchant is a reason too.
 - Payments on other days, and ten bills that come together, are monthly only.
 - The reading that explains the most charges wins, and then the one with the fewest series. But two
-  bills that take turns, each at a fixed price of its own, are two series.
+  bills that take turns, each at a fixed price of its own, are two series, once each has its fewest
+  charges. A price is still fixed if it changes for fewer than half of the charges.
+- A charge at a price that's unlike the rest of a fixed-price series' doesn't count as explained. A
+  series whose price varies can't take some of the charges of one that has a single price and twice
+  its fewest charges, unless that one is weekly or monthly.
+- A bill that changes to a longer rhythm is a new series, once it has that rhythm's fewest charges.
 - Charges that make both a four-weekly and a monthly series are four-weekly, if older pages can't
   settle it.
 - A bill that's alone at its merchant, with a charge in a first page of 90 days, asks for older pages
   until it gives the same series as from the whole history.
 - Among other purchases, the whole history shows a bill that has a fixed price and twice the fewest
   charges.
+  If its price is also paid at other times, it takes more than the fewest.
+- Among purchases, a bill that comes every two months or less often is missing after a rise in price,
+  from 35 days after the first charge at the new price until the second.
+- Two charges that are alone at their merchant, and an extra rhythm's turn apart, ask for the one
+  before them. Among other charges, it takes three on the very day.
+- A series at an extra rhythm asks for older pages while its next date is open, or while it has under
+  12 charges and one was off its day. So does one whose charges may be monthly bills', and one whose
+  price goes to and fro.

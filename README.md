@@ -2,7 +2,8 @@
 
 A TCP server that finds subscriptions and regular bills in transaction histories. The website sends
 a customer's recent transactions. The server streams back each weekly, monthly or yearly series with
-its next date and its evidence, and asks for older pages only while a pattern is undecided.
+its next date and its evidence, and asks for older pages only while a pattern is undecided. A call
+can ask for five more rhythms, from fortnightly to half-yearly.
 
     stet build
     tmp/main --listen 127.0.0.1:9000
@@ -35,7 +36,7 @@ last on that connection. Unknown fields are ignored.
 
 | The website sends | Fields | Meaning |
 |-|-|-|
-| `open` | `today`, `since`, `more`, `transactions` | Starts a call with every transaction from `since` to `today`. `more` says whether there are older ones |
+| `open` | `today`, `since`, `more`, `transactions`, `extra_rhythms` | Starts a call with every transaction from `since` to `today`. `more` says whether there are older ones. `extra_rhythms` is `true` or `false`, lasts for the call, and is false if it's left out |
 | `page` | `since`, `more`, `transactions` | Answers `need_page` with every transaction from `since` to the day before `before`. It covers at least one day, and may be empty |
 | `cancel` | | Ends the call. It's ignored if the call has ended already |
 
@@ -47,7 +48,7 @@ miss bills, since the server only asks for more when it sees a pattern.
 
 | The server sends | Fields | Meaning |
 |-|-|-|
-| `series` | `merchant`, `rhythm`, `cents`, `next_date`, `overdue`, `evidence` | A series, which is final. `rhythm` is `weekly`, `monthly` or `yearly`. `evidence` is newest first, and `merchant` and `cents` are the newest charge's. `overdue` means that the charge for `next_date` should have come by now |
+| `series` | `merchant`, `rhythm`, `cents`, `next_date`, `overdue`, `evidence` | A series, which is final. `rhythm` is `weekly`, `monthly` or `yearly`, or an extra one if the call asked for those. `evidence` is newest first, and `merchant` and `cents` are the newest charge's. `overdue` means that the charge for `next_date` should have come by now |
 | `need_page` | `before`, `back_to` | Asks for the days before `before`. The page may stop short of `back_to` or go past it |
 | `done` | `since` | Ends the call, whose history was read back to `since` |
 | `error` | `code`, `message` | Ends the call. With no `call`, it ends the connection |
@@ -80,22 +81,64 @@ Its limit is that one charge can't show whether it was a retry, a move or a purc
   another month.
 - A bill that's paid on two different odd days in a row shows as overdue for the second.
 
+## Extra rhythms
+
+With `"extra_rhythms":true`, a series may also have one of these rhythms. NOTES.md has their rules.
+The table gives the days that a first page needs, to find a bill for as long as it's listed.
+
+| `rhythm` | Falls due every | Alone at its merchant | Among purchases, at a fixed price |
+|-|-|-|-|
+| `fortnightly` | 14 days | 35 | 90 |
+| `four_weekly` | 28 days | 70 | 130 |
+| `two_monthly` | 2 months | 105 | 230 |
+| `quarterly` | 3 months | 135 | 320 |
+| `half_yearly` | 6 months | 230 | 600 |
+
+A lone bill needs one charge in the first page, and asks for the rest. Beside purchases or another
+bill, it needs three that came on the very day, or else up to twice its fewest charges. A search
+with extra rhythms takes up to about twice as long.
+
+Charges can often be read in several ways. The reading that explains the most of them wins, and then
+the one with the fewest series. Those are guesses, with these limits:
+- Two bills at one price that take turns are one series that comes twice as often. So are two whose
+  prices vary, and three or more that take turns at any prices.
+- One bill whose price goes to and fro between two amounts is two series, once each amount has
+  enough charges. Until then, two bills that take turns are shown as one.
+- A monthly bill whose few charges happen to be four weeks apart is four-weekly, and two on the 1st
+  and the 15th that began in February are fortnightly, until later charges show otherwise. A
+  four-weekly bill that's too often off its day can pass as monthly.
+- A bill that misses a payment where it may not, or is paid far off its day, starts afresh. Until it
+  has enough new charges it's missing. With a short history, what's left of it can explain more as
+  half-yearly or yearly series, and is then shown as those.
+- A weekly or monthly series stands if its latest four payments came in a row, at one price or two,
+  even if a longer rhythm would explain more of the older ones.
+- A purchase on a bill's due date can be taken for a payment at a new price, which keeps a canceled
+  bill listed for another turn. Purchases that fall between a bill's charges can make it look like a
+  more frequent one that varies.
+- Older pages go back 1,140 days at most, and stop once a series is settled. So the whole history
+  can give a next date that's a few days different, if only its oldest charges show the due day or
+  the weekend habit. It can also judge differently whether enough charges were on the very day.
+
 ## What's proved, and what's tested
 
 Proved, for any requests on a connection:
 - No transaction is in two series of a call, even across pages, or twice in one. The search itself
   never gives a charge to two patterns, and every series that it returns is sent.
 - Each piece of evidence is a transaction that was sent in that same call, and is money paid out. A
-  series has at least 4 weekly, 3 monthly or 2 yearly pieces that came on time. They're newest
-  first, and it has the newest one's merchant and price.
+  series has at least 4 pieces that came on time if its rhythm is in weeks, 3 if it's in months, and
+  2 if it's yearly. They're newest first, and it has the newest one's merchant and price.
 - Each piece is within the allowed working days of a due date of its own, in the rhythm that's
   reported, unless it's a monthly payment on another day. That has the price of the payment before
   it, and comes before the following due date's allowed days. There are only two in a row if both
   fit one day of the month, and a series changes its due day in no other way. Between moves, two
-  payments in a row are never skipped, and a yearly one never is.
+  payments in a row are never skipped, and none is at a rhythm that's longer than a month.
 - A series' names are all in one group of merchants, and two charges in a row have the same price or
   alike names. Which names are grouped, and which are alike, is only tested.
 - A series is `overdue` just if its next due date's allowed days have passed.
+- Every series that's sent, and every pattern that asks for a page, is within its days on the list.
+  Its next due date is at most 10 days ago if it's weekly, 17 if it's fortnightly, and otherwise 35.
+  That's by its own rhythm and due day. Choosing those is only tested.
+- A series only has an extra rhythm if its call was opened with `extra_rhythms`.
 - The next date is after the last charge, and within the allowed working days of the next due date.
 - A bill for the end of the month falls due on the last day of every month. A charge that a weekend
   moves to Friday or Monday is still within the days that count for its due date. Both are about
@@ -127,6 +170,10 @@ Only tested:
   that it waits for the allowed days to pass, and that a bill only moves once it has enough charges.
   src/paid.tests pays bills on every other day and moves them to every other day, from whole
   histories and from 90 days. The limits of three and ten series at one price are only tested too.
+- That with extra rhythms a bill is one series at its own rhythm, that a canceled one doesn't come
+  back at another, and which reading wins. src/extra_bills.tests makes bills at all eight rhythms:
+  going, paused, canceled, taking turns, among purchases and in pages. It also checks each extra
+  rhythm's allowed days, which the proofs take from the program's own table.
 - That the same bills are found however a history is paged, within the limits that NOTES.md gives.
   That includes not losing a bill whose charges a later search mixes up with a sent series'.
 - That no reply or refusal depends on another call's history, apart from whether it's `busy`.
@@ -139,6 +186,7 @@ call's page waits and is still accepted.
 
 Finding series is a judgment, and can be wrong. In tests with made-up customers who shop at random,
 every real bill is found, and about one customer in six also gets a series that's coincidence.
+Extra rhythms add about a tenth to those.
 
 ## The code
 
@@ -146,4 +194,7 @@ In src/, `talk` serves a connection, `switchboard` keeps its calls apart, `call`
 send, and `history` checks pages. `finder` searches a history. It uses `merchants` to group names,
 `runs` and `calendar` to follow rhythms, `other_days` for payments off a bill's day, `prices` for
 changes of price, and `evidence` and `leftovers` to judge.
+With extra rhythms, `readings` chooses between a merchant's readings with and without them,
+`taking_turns` splits two bills that look like one, and `canceled` drops what's left of a canceled
+one. `glance` rules rhythms out quickly.
 `sent` remembers the series that a call has sent, so that later searches leave them out.
