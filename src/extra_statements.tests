@@ -199,3 +199,8 @@ test "a canceled fortnightly bill whose last charges were off their day isn't a 
   earlier = "2028-10-15 2028-10-29 2028-11-12 2028-11-26 2028-12-10 2028-12-24 2029-01-05"
   expect_answer("2029-05-21", "Gym: {earlier} {latest}", [])
 }
+
+test "a bill at an extra rhythm is found beside a canceled one that was paid more recently" {
+  tax = "Netflix: 2025-02-03=9900 2025-08-04 2026-02-03 2026-08-03"
+  expect answer("2027-01-20", "{netflix}\n{tax}") == ["4 half_yearly at 9900, next 2027-02-03"]
+}

@@ -13,15 +13,14 @@ const max_recent_charges = 24
 pub fn may_keep_to(rhythm: Rhythm, charges: [Charge], today: Day) -> Bool {
   proved require in_date_order(charges)
 
-  recent =
-    within(charges, Window { first: today - rhythm.grace - rhythm.days - margin, last: today })
-  if not rhythm.is_extra() { return not recent.is_empty() }
+  latest = recent(rhythm, charges, today)
+  if not rhythm.is_extra() { return not latest.is_empty() }
 
   // A pair only counts if it's alone.
   wanted = if charges.size == 2 { 1 } else { 2 }
   turns = if rhythm.allows_skips() { wanted + 1 } else { wanted }
   off = if rhythm.is_in_weeks() { 4 } else { 2 * rhythm.reach + 4 }
-  recent.size <= max_recent_charges and recent.any(newest => {
+  latest.size <= max_recent_charges and latest.any(newest => {
     var found = 0
     for back in 1..=turns {
       due = newest.day - back * rhythm.days
@@ -35,7 +34,33 @@ pub fn may_keep_to(rhythm: Rhythm, charges: [Charge], today: Day) -> Bool {
 pub fn may_have_extra_rhythm(charges: [Charge], today: Day) -> Bool {
   proved require in_date_order(charges)
 
-  charges.size > 1 and Rhythm.all.any(each => each.is_extra() and may_keep_to(each, charges, today))
+  charges.size > 1
+    and Rhythm.all.any(each => each.is_extra() and may_keep_to(each, charges, today))
+    and not Rhythm.all.any(each => has_ended(each, charges, today))
+}
+
+// This many charges in a row at a shorter rhythm leave no longer one a run of its own among them.
+const charges_to_show_an_end = 7
+
+// Whether the charges end with those of a bill at this rhythm that has been canceled.
+fn has_ended(rhythm: Rhythm, charges: [Charge], today: Day) -> Bool {
+  proved require in_date_order(charges)
+
+  if charges.size < charges_to_show_an_end or not recent(rhythm, charges, today).is_empty() {
+    return false
+  }
+
+  last = charges.last_items(charges_to_show_an_end)
+  List
+    .filled_by(last.size - 1, i => last[i + 1].day - last[i].day)
+    .all(gap => (gap - rhythm.days).abs() <= 3)
+}
+
+// Returns the charges that may be the last of a series that's still going.
+fn recent(rhythm: Rhythm, charges: [Charge], today: Day) -> [Charge] {
+  proved require in_date_order(charges)
+
+  within(charges, Window { first: today - rhythm.grace - rhythm.days - margin, last: today })
 }
 
 // Whether the charges span enough days to have a run at this rhythm with more than `size` payments.
