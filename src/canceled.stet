@@ -64,21 +64,31 @@ fn is_nearly_canceled(run: Run, today: Day) -> Bool {
 fn canceled_with(run: Run, charges: [Charge], period: Period) -> List<Pattern> {
   proved require in_date_order(charges) and period.has_extra_rhythms
 
-  if not is_nearly_canceled(run, period.today) and not may_be_part(run, charges) { return [] }
+  is_part = may_be_part(run, charges)
+  if not is_part and not is_nearly_canceled(run, period.today) { return [] }
 
-  // A last charge at a new price may have been a purchase.
-  has_new_price = run.payments[0].charge.cents != run.payments[1].charge.cents
-  run.payments[..if has_new_price { 2 } else { 1 }]
-    .flat_map(payment => bills_after(payment, charges, period))
+  // A last charge at a new price may have been a purchase, and a bill that the run is part of may
+  // have gone on after it.
+  var days: List<Day> = [day_counted(run.newest())]
+  if run.payments[0].charge.cents != run.payments[1].charge.cents {
+    days.push(day_counted(run.payments[1]))
+  }
+
+  if is_part and charges.last() is some(last) and last.day > days[0] { days.push(last.day) }
+  days
+    .flat_map(day => bills_on(min(day, period.today), charges, period))
     .filter(pattern => pattern.run.is_canceled(period.today))
 }
 
-fn bills_after(payment: Payment, charges: [Charge], period: Period) -> List<Pattern> {
+// A payment on another day only counts once the allowed days have passed.
+fn day_counted(payment: Payment) -> Day {
+  max(payment.charge.day, payment.cycle.window(payment.turn).last + 1)
+}
+
+fn bills_on(day: Day, charges: [Charge], period: Period) -> List<Pattern> {
   proved require in_date_order(charges) and period.has_extra_rhythms
 
-  // A payment on another day only counts once the allowed days have passed.
-  counted = max(payment.charge.day, payment.cycle.window(payment.turn).last + 1)
-  back_then = Period { ..period, today: min(counted, period.today), has_older: false }
+  back_then = Period { ..period, today: day, has_older: false }
   known = within(charges, Window { first: period.since, last: back_then.today })
   bills = finder.patterns_in(known, back_then, false)
     .flat_map(pattern => taking_turns.bills_in(pattern, back_then))

@@ -204,3 +204,12 @@ test "a bill at an extra rhythm is found beside a canceled one that was paid mor
   tax = "Netflix: 2025-02-03=9900 2025-08-04 2026-02-03 2026-08-03"
   expect answer("2027-01-20", "{netflix}\n{tax}") == ["4 half_yearly at 9900, next 2027-02-03"]
 }
+
+test "a canceled quarterly bill that twice cost the same, a year apart, isn't a yearly one" {
+  water = """
+    Water: 2026-02-18=3091 2026-05-18=3054 2026-08-19=3017 2026-11-18=3128
+    Water: 2027-02-18=3091 2027-05-14=3054 2027-08-23=3017
+    Water: 2027-01-06=77777
+    """
+  expect answer("2028-01-10", water).is_empty()
+}
