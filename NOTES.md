@@ -1,10 +1,9 @@
 # Notes
 
 ## Open questions
-- The ticket for extra rhythms wants a lone bill to be the same series in pages as from the whole
-  history, and keeps the limit of 1,140 days. They clash if only a charge from before that shows the
-  bill's weekend habit or due day. The whole history then uses it, so the next dates can differ by a
-  few days. Should it be ignored there too?
+- With `holiday_shift` of `earlier`, the nearest open day can be the day of the last charge, as when
+  a weekly bill's bank is shut for a whole week. Rule 5 forbids that next date, and rule 10 forbids
+  the holiday. So the date then moves later, to the first open day. Is that what such a bank does?
 
 ## Rules that must always hold
 1. None of my transactions is counted in two series.
@@ -22,6 +21,8 @@
    never several at a longer rhythm.
 9. With extra rhythms on, a bill that I canceled isn't listed once its days on the list are over, at
    its own rhythm or at another.
+10. A bill that has only been paid on days when my bank is open never has a holiday as its next date.
+11. Holidays never change which series I'm shown, or their evidence.
 
 ## Other rules
 - Refunds and income (zero or negative `cents`) are accepted and ignored. A history has one currency.
@@ -34,10 +35,17 @@
   So "Tim Jones" is "Tom Jones". Names that are joined through others are one merchant too.
 - Two charges in a row in a series have the same price, or names that are alike without the help of
   a third. So a bill starts afresh if it changes to an unlike name just as its price changes.
-- A charge may be 1 (weekly), 2 (monthly) or 5 (yearly) working days from its due date. Bank holidays
-  aren't known, so this allowance covers them, and a next date may fall on one.
+- A charge may be 1 (weekly), 2 (monthly) or 5 (yearly) working days from its due date. A bank
+  holiday counts as a working day there, so this allowance has to cover it.
 - A next date on a weekend stays there, or moves to Friday or Monday, as that series has done before.
   If a monthly series of under 12 charges leaves its next date open, older pages are asked for first.
+- If that date is one of the call's `holidays`, it moves to the nearest day that isn't closed, in the
+  direction of `holiday_shift`, at every rhythm. A closed day is a Saturday, a Sunday or a holiday.
+  It moves later if every day since the last charge is closed.
+- A series with a charge on a closed day in its evidence keeps its date, even on a holiday.
+- A series is never `overdue` on or before its next date. Moving that date earlier doesn't make it
+  overdue any sooner.
+- Holidays play no part in finding series, in their days on the list, or in asking for pages.
 - A series takes 4 weekly, 3 monthly or 2 yearly charges. It takes up to 6, 8 or 4 if there are
   several reasons for doubt: dates that are off, prices that vary, a skipped payment, or other
   purchases at that merchant.
@@ -61,6 +69,8 @@
   then taken to be canceled. With extra rhythms, it's exactly that many. Canceled subscriptions
   aren't listed.
 - Evidence is what had been read when the series was sent, and may not reach back to its start.
+- A whole history may use charges from over 1,140 days ago, which are never asked for. So its next
+  dates can be a few days from those that pages give.
 - A merchant may have several series, and up to three at one price. So up to three recent charges
   there, or at one price there, ask for the month before them.
 - Monthly series at one price that come on the same dates count as one toward those three, up to ten
