@@ -4,6 +4,7 @@ import ./calendar { Day }
 import ./evidence { Pattern, fewest_charges }
 import ./finder
 import ./history { BadPage, History }
+import ./holidays { Holidays }
 import ./protocol {
   BankDate, CallNumber, Done, NeedPage, Page, Reply, Series, Transaction, asks_for_page,
   is_whole_answer, share_no_evidence,
@@ -17,6 +18,7 @@ pub const search_limits: tasks.Limits = tasks.Limits { cpu: :total(10s), memory:
 pub type Call {
   pub readonly number: CallNumber,
   pub readonly history: History,
+  pub readonly holidays: Holidays,  // They're kept out of `history`, so no search can see them.
   sent: Sent = Sent.new(),
 }
 
@@ -25,8 +27,13 @@ pub spec fn Call.has_reported(self, id: Text) -> Bool {
   any position, each in @history.transactions { each.id == id and @sent.has(position) }
 }
 
-pub fn Call.new(number: CallNumber, today: BankDate, has_extra_rhythms: Bool = false) -> Call {
-  Call { number, history: History.new(today, has_extra_rhythms) }
+pub fn Call.new(
+  number: CallNumber,
+  today: BankDate,
+  has_extra_rhythms: Bool = false,
+  take holidays: Holidays = Holidays {},
+) -> Call {
+  Call { number, history: History.new(today, has_extra_rhythms), holidays }
 }
 
 // Returns the series that this page settles, and then `need_page` or `done`.
@@ -181,7 +188,8 @@ fn Call.report(edit self, settled: [Pattern]) -> List<Reply> {
     @sent.add(pattern.run)
   }
 
-  replies = settled.map(pattern => Reply.series(describe(@number, @history, pattern.run)))
+  replies =
+    settled.map(pattern => Reply.series(describe(@number, @history, @holidays, pattern.run)))
   proof apart_runs_share_no_evidence(settled, replies, @history)
   replies
 }
@@ -212,23 +220,26 @@ fn Call.closing_reply(self, patterns: [Pattern], more: Bool) -> Reply {
   :need_page(NeedPage { call: @number, before: @history.since, back_to: calendar.date_of(back_to) })
 }
 
-fn describe(call: CallNumber, history: History, run: Run) -> Series {
+fn describe(call: CallNumber, history: History, holidays: Holidays, run: Run) -> Series {
   proved require history.has(run) and run.size() >= fewest_charges(run.rhythm())
   claim if history.is_paid_to_one_merchant(run) { history.is_one_merchant(result.evidence) }
   proved require run.is_going(history.today.day_number())
   claim result.is_borne_out() and result.is_going(history.today.day_number())
   claim result.rhythm == run.rhythm()
   claim result.call == call and lists(result.evidence, run, history)
-  claim result.overdue == run.has_missed_next_turn(history.today.day_number())
+  claim result.overdue
+    == (run.has_missed_next_turn(history.today.day_number()) and result.next_date < history.today)
 
   evidence = run.payments.map(payment => history.transactions[payment.charge.position])
+  today = history.today.day_number()
+  next_day = holidays.next_day(run)
   series = Series {
     call,
     merchant: evidence[0].merchant,
     rhythm: run.rhythm(),
     cents: evidence[0].cents,
-    next_date: calendar.date_of(run.next_day()),
-    overdue: run.is_overdue(history.today.day_number()),
+    next_date: calendar.date_of(next_day),
+    overdue: run.is_overdue(today) and next_day < today,
     evidence,
   }
 

@@ -1,7 +1,8 @@
 // Plays the website's part in a call, for the tests.
 import ./calendar
 import ./call { Call }
-import ./protocol { Page, Series, Transaction }
+import ./holidays { Holidays }
+import ./protocol { Page, Reply, Series, Transaction }
 import ./samples { day }
 
 // How many days the first page has, and each later one. With no `later_days`, a page reaches back
@@ -10,17 +11,17 @@ pub data Paging { first_days: Int, later_days: Int? = none }
 
 pub fn pages_of(days: Int) -> Paging { Paging { first_days: days, later_days: days } }
 
-// Sends a history in pages, for as long as they're asked for. Returns the series,
-// once it has checked the rules that hold for any history.
-pub fn play(
+// Sends a history in pages, for as long as they're asked for, and returns every reply.
+pub fn replies_to(
   transactions: [Transaction],
   today: Int,
   paging: Paging,
   history_days: Int,
   extra_rhythms: Bool = false,
-) -> List<Series> {
-  var call = Call.new(1, calendar.date_of(today), extra_rhythms)
-  var found = List<Series>(), before = today + 1
+  holidays: Holidays = Holidays {},
+) -> List<Reply> {
+  var call = Call.new(1, calendar.date_of(today), extra_rhythms, holidays)
+  var all = List<Reply>(), before = today + 1
   var since = before - paging.first_days
   loop {
     page = Page {
@@ -31,12 +32,10 @@ pub fn play(
     }
 
     replies = call.add_page(page)
-    for reply in replies[..replies.size - 1] {
-      :series(series) = reply else panic("only the last reply may be something else")
-      found.push(series)
-    }
+    expect replies[..replies.size - 1].all(reply => reply is :series(_))
+    all.extend(replies)
 
-    :need_page(asked) = replies[replies.size - 1] else break
+    :need_page(asked) = replies[replies.size - 1] else return all
     expect page.more and asked.back_to < asked.before and asked.before == page.since
 
     // Three yearly charges, of which the newest may be 13 months old, are the most that's needed.
@@ -44,7 +43,22 @@ pub fn play(
     before = since
     since = if paging.later_days is some(days) { before - days } else { asked.back_to.day_number() }
   }
+}
 
+pub fn series_in(replies: [Reply]) -> List<Series> {
+  replies.filter_map(reply => if reply is :series(series) { series } else { none })
+}
+
+// Returns the series of a call with no holidays, once it has checked the rules that hold for any
+// history.
+pub fn play(
+  transactions: [Transaction],
+  today: Int,
+  paging: Paging,
+  history_days: Int,
+  extra_rhythms: Bool = false,
+) -> List<Series> {
+  found = series_in(replies_to(transactions, today, paging, history_days, extra_rhythms))
   evidence = found.flat_map(series => series.evidence)
   expect Set.of(evidence.map(each => each.id)).size == evidence.size
   expect evidence.all(each => transactions.has(each))
