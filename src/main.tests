@@ -161,6 +161,98 @@ test "extra_rhythms has to be true or false" with scenarios {
   })
 }
 
+// Gives an `open` another `today`, and some more fields.
+fn on_day(open_line: Str, today: Str, fields: [Str]) -> Text {
+  members = ["\"today\":\"{today}\""] + fields.map(field => "{field}")
+  open_line.replace(`"today":"2027-01-07"`, members.join(","))
+}
+
+const christmas = `"holidays":["2026-12-25","2026-12-28","2027-01-01"]`
+
+fn new_years_days(count: Int) -> Text {
+  "\"holidays\":[{List.filled(count, `"2027-01-01"`).join(",")}]"
+}
+
+fn open_rent(call: Int, fields: [Str]) -> List<Text> {
+  paid = ["2026-09-01", "2026-10-01", "2026-11-02", "2026-12-01"].map(
+    on => transaction(on, on, "Oak Lettings", 95000)
+  )
+  send("site", on_day(open(call, "2026-09-01", false, paid), "2026-12-20", fields))
+}
+
+fn is_one_series(lines: [Text], rhythm: Str, next_date: Str) -> Bool {
+  lines.size == 2
+    and lines[0].contains("\"rhythm\":\"{rhythm}\"")
+    and lines[0].contains("\"next_date\":\"{next_date}\",\"overdue\":false")
+    and lines[1].starts_with(`{"type":"done"`)
+}
+
+test "an open may have up to 100 holidays, and a shift that's later if it's left out"
+    with scenarios {
+  with_server(() => {
+    hundred = new_years_days(100)
+    (fields, next_date) = each<(List<Str>, Str)>(
+      ([], "2027-01-01"),
+      ([`"holiday_shift":"earlier"`], "2027-01-01"),
+      ([`"holidays":[]`], "2027-01-01"),
+      ([`"holidays":[]`, `"holiday_shift":"earlier"`], "2027-01-01"),
+      ([`"holidays":["2999-12-31","1900-01-01"]`], "2027-01-01"),
+      ([christmas], "2027-01-04"),
+      ([christmas, `"holiday_shift":"later"`], "2027-01-04"),
+      ([christmas, `"holiday_shift":"earlier"`], "2026-12-31"),
+      ([hundred], "2027-01-04"),
+    )
+    expect is_one_series(open_rent(1, fields), "monthly", next_date)
+  })
+}
+
+test "any other holidays or shift end only their own call" with scenarios {
+  with_server(() => {
+    too_many = new_years_days(101)
+    bad = each<Str>(
+      `"holidays":"2027-01-01"`,
+      `"holidays":["2027-02-30"]`,
+      `"holidays":["3000-01-01"]`,
+      `"holidays":["1899-12-31"]`,
+      `"holidays":["2027-01-01T00:00:00Z"]`,
+      `"holidays":[20270101]`,
+      `"holidays":[null]`,
+      `"holidays":null`,
+      `"holidays":{}`,
+      too_many,
+      `"holiday_shift":"nearest"`,
+      `"holiday_shift":"Later"`,
+      `"holiday_shift":null`,
+      `"holiday_shift":0`,
+      `"holiday_shift":["later"]`,
+      `"holiday_shift":{"later":null}`,
+      `"holiday_shift":{"later":[]}`,
+      `"holiday_shift":{"type":"later"}`,
+    )
+    expect is_error(open_rent(1, [bad]), 1, "bad_message")
+    expect is_one_series(open_rent(2, [christmas]), "monthly", "2027-01-04")
+  })
+}
+
+test "holidays last for the call that sent them, and no other" with scenarios {
+  with_server(() => {
+    paid =
+      ["2026-09-25", "2026-06-25", "2026-03-25"].map(on => transaction(on, on, "TV Licence", 4400))
+    extra = `"extra_rhythms":true`
+    expect send("site", on_day(open(1, "2026-09-12", true, paid[..1]), "2026-12-10", [
+      extra,
+      christmas,
+    ])) == [need_page(1, "2026-09-12", "2025-09-18")]
+    expect send("site", on_day(open(2, "2026-09-12", true, paid[..1]), "2026-12-10", [extra]))
+      == [need_page(2, "2026-09-12", "2025-09-18")]
+
+    without = send("site", page(2, "2025-09-18", false, paid[1..]))
+    expect is_one_series(without, "quarterly", "2026-12-25")
+    moved = send("site", page(1, "2025-09-18", false, paid[1..]))
+    expect is_one_series(moved, "quarterly", "2026-12-29")
+  })
+}
+
 test "connections that use the same call numbers at once keep their own histories" with scenarios {
   with_server(() => {
     _ = simulate(only: [], () => tasks.map(["ann", "bob", "cy"], customer => {

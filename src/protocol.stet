@@ -3,6 +3,7 @@ import json { Json }
 import time
 import ./calendar { Rhythm }
 import ./evidence { fewest_charges }
+import ./holidays { Shift }
 import ./runs { Run, days_listed, max_days_back }
 
 pub const max_line_size = 4 << 20
@@ -16,11 +17,14 @@ pub type MerchantName = Text where 1 <= it.size <= 200
 // The margins leave room to count years back and forward from any date that's sent.
 pub type BankDate = time.Date where 1900 <= it.year <= 2999, "must be in the years 1900 to 2999"
 
+pub type HolidayList = List<BankDate> where it.size <= 100, "may have up to 100 dates"
+
 // `cents` is positive for money that was paid out.
 pub data Transaction { id: TransactionId, date: BankDate, merchant: MerchantName, cents: Cents }
 
 // Starts a call with every transaction from `since` to `today`. `more` says if there are older
-// ones, and `extra_rhythms` that the website knows all eight rhythms.
+// ones, and `extra_rhythms` that the website knows all eight rhythms. `holiday_shift` is the
+// way that the bank moves a payment off one of its `holidays`.
 pub data Open {
   call: CallNumber,
   today: BankDate,
@@ -28,6 +32,8 @@ pub data Open {
   more: Bool,
   transactions: List<Transaction>,
   extra_rhythms: Bool = false,
+  holidays: HolidayList = [],
+  holiday_shift: Shift = :later,
 }
 
 // Answers `need_page` with every transaction from `since` up to where the last page began.

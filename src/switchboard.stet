@@ -2,6 +2,7 @@
 import tasks
 import ./call { Call, search_limits }
 import ./history { BadPage }
+import ./holidays { Holidays }
 import ./protocol {
   BankDate, CallNumber, Cancel, Error, ErrorCode, Open, Page, Reply, Request, Transaction,
   asks_for_page, is_whole_answer, share_no_evidence,
@@ -265,7 +266,8 @@ fn Switchboard.open(edit self, open: Open, now: MonotonicTime) -> List<Reply> {
     transactions: open.transactions,
   }
 
-  @advance(Call.new(open.call, open.today, open.extra_rhythms), page, now)
+  holidays = Holidays.new(open.holidays, open.holiday_shift)
+  @advance(Call.new(open.call, open.today, open.extra_rhythms, holidays), page, now)
 }
 
 // `call` isn't among the waiting calls, and goes back there only if it asks for another page.

@@ -21,6 +21,7 @@ fn main() {
   with_connection(port, site => largest_histories(edit site))
   with_connection(port, site => most_moves(edit site))
   with_connection(port, site => most_extra_bills(edit site))
+  with_connection(port, site => longest_closure(edit site))
   with_connection(port, site => fullest_connection(edit site))
   with_connection(port, site => overlong_line(edit site))
   _ = tasks.map_index(4, _ => with_connection(port, site => many_calls(edit site)))
@@ -95,6 +96,25 @@ fn most_extra_bills(edit site: Connection) {
     for _ in 0..50_000 / 4 { receive(edit site, `"rhythm":"half_yearly"`) }
     receive(edit site, `"type":"done"`)
   }
+}
+
+// 50,000 transactions, as weekly bills whose bank is then shut for 100 working days. Each next date
+// finds no open day before it, and moves past them all.
+fn longest_closure(edit site: Connection) {
+  dates = ["2026-12-11", "2026-12-18", "2026-12-25", "2027-01-01"]
+  transactions = List.filled_by(50_000, i => transaction("{i}", dates[i % 4], merchant(i / 4), 999))
+  monday = time.Date { year: 2027, month: 1, day: 4 }
+  holidays = List.filled_by(100, i => {
+    "\"{monday.plus_days(i / 5 * 7 + i % 5) else panic("too far ahead")}\""
+  })
+
+  fields = "\"holidays\":[{holidays.join(",")}],\"holiday_shift\":\"earlier\",\"today\":"
+  site.send(request("open", 1, "2026-10-01", false, transactions).replace(`"today":`, fields))
+  for _ in 0..50_000 / 4 {
+    receive(edit site, `"next_date":"2027-05-24","overdue":false`)
+  }
+
+  receive(edit site, `"type":"done"`)
 }
 
 // Four calls wait with 50,000 transactions each, whose ids and names are as long as they may be.
