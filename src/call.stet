@@ -61,7 +61,7 @@ pub fn Call.add_page(edit self, page: Page, limits: tasks.Limits = search_limits
     every reply in result { reply.asks_within_limit(@history.today) }
   }
 
-  claim @history.today == old @history.today
+  claim @history.today == old @history.today and identical(@holidays, old @holidays)
   claim @history.has_extra_rhythms == old @history.has_extra_rhythms
   claim if succeeds {
     @history.since == page.since and page.since < old @history.since
@@ -84,11 +84,11 @@ pub fn Call.add_page(edit self, page: Page, limits: tasks.Limits = search_limits
     every reply in result { @history.is_one_merchant(reply.evidence()) }
   }
 
-  // It's still within its days on the list, and only has an extra rhythm if the call asked for
-  // those.
+  // It's still within its days on the list, its next date follows the call's holidays, and it only
+  // has an extra rhythm if the call asked for those.
   claim if succeeds {
     every reply in result {
-      reply.may_be_listed(@history.today, @history.has_extra_rhythms)
+      reply.may_be_listed(@history.today, @history.has_extra_rhythms, @holidays)
     }
   }
 
@@ -155,7 +155,7 @@ fn Call.report(edit self, settled: [Pattern]) -> List<Reply> {
   }
 
   claim every reply in result {
-    reply.may_be_listed(@history.today, @history.has_extra_rhythms)
+    reply.may_be_listed(@history.today, @history.has_extra_rhythms, @holidays)
   }
 
   claim every reply in result {
@@ -163,6 +163,7 @@ fn Call.report(edit self, settled: [Pattern]) -> List<Reply> {
   }
 
   claim @number == old @number and identical(@history, old @history)
+  claim identical(@holidays, old @holidays)
   claim result.size == settled.size
   claim every i, reply in result {
     reply is :series(series)
@@ -224,7 +225,9 @@ fn describe(call: CallNumber, history: History, holidays: Holidays, run: Run) ->
   proved require history.has(run) and run.size() >= fewest_charges(run.rhythm())
   claim if history.is_paid_to_one_merchant(run) { history.is_one_merchant(result.evidence) }
   proved require run.is_going(history.today.day_number())
-  claim result.is_borne_out() and result.is_going(history.today.day_number())
+  claim result.is_borne_out() and result.is_going(history.today.day_number(), holidays)
+  claim holidays.gives(run, run.next_day(), result.next_date.day_number())
+  claim result.is_payable(history.today, holidays)
   claim result.rhythm == run.rhythm()
   claim result.call == call and lists(result.evidence, run, history)
   claim result.overdue
@@ -232,6 +235,7 @@ fn describe(call: CallNumber, history: History, holidays: Holidays, run: Run) ->
 
   evidence = run.payments.map(payment => history.transactions[payment.charge.position])
   today = history.today.day_number()
+  spec usual = run.next_day()
   next_day = holidays.next_day(run)
   series = Series {
     call,
@@ -245,5 +249,6 @@ fn describe(call: CallNumber, history: History, holidays: Holidays, run: Run) ->
 
   proof runs.is_newest_first(run)
   prove series.has_charges_of(run)
+  prove series.is_due_on(usual, run, today)
   series
 }

@@ -3,7 +3,7 @@ import json { Json }
 import time
 import ./calendar { Rhythm }
 import ./evidence { fewest_charges }
-import ./holidays { Shift }
+import ./holidays { Holidays, Shift }
 import ./runs { Run, days_listed, max_days_back }
 
 pub const max_line_size = 4 << 20
@@ -156,20 +156,41 @@ pub spec fn Series.has_charges_of(self, run: Run) -> Bool {
       run.payments[i].charge.day == each.date.day_number()
         and run.payments[i].charge.cents == each.cents
     })
-    and run.cycle().allows(run.newest().turn + 1, @next_date.day_number())
 }
 
-// Its next due date is still within its days on the list. A weekend can move `next_date` by two
-// days.
-pub spec fn Series.is_going(self, today: Int) -> Bool {
-  today - @next_date.day_number() <= days_listed(@rhythm) + 2
-    and any run: Run { @has_charges_of(run) and run.is_going(today) }
+// Its next due date is still within its days on the list, and `next_date` stands for that date.
+pub spec fn Series.is_going(self, today: Int, holidays: Holidays) -> Bool {
+  any run: Run {
+    @has_charges_of(run) and run.is_going(today) and any usual: Int {
+      @is_due_on(usual, run, today) and holidays.gives(run, usual, @next_date.day_number())
+    }
+  }
 }
 
-// A series hasn't been canceled, and has a rhythm that the website knows.
-pub spec fn Reply.may_be_listed(self, today: time.Date, extra_rhythms: Bool) -> Bool {
+// With no holidays, `usual` could be its next date. A weekend can move that by two days.
+pub spec fn Series.is_due_on(self, usual: Int, run: Run, today: Int) -> Bool {
+  run.cycle().allows(run.newest().turn + 1, usual) and today - usual <= days_listed(@rhythm) + 2
+}
+
+// Nobody is told that a bill which waits for the bank goes out on a holiday, or that one is late
+// before its next date has passed.
+pub spec fn Series.is_payable(self, today: time.Date, holidays: Holidays) -> Bool {
+  waits_for_bank = every each in @evidence { holidays.is_open(each.date.day_number()) }
+  not (waits_for_bank and holidays.days.has(@next_date.day_number()))
+    and not (@overdue and today <= @next_date)
+}
+
+// A series hasn't been canceled, suits the bank's holidays, and has a rhythm that the website
+// knows.
+pub spec fn Reply.may_be_listed(
+  self,
+  today: time.Date,
+  extra_rhythms: Bool,
+  holidays: Holidays,
+) -> Bool {
   self is not :series(series)
-    or (series.is_going(today.day_number())
+    or (series.is_going(today.day_number(), holidays)
+      and series.is_payable(today, holidays)
       and (extra_rhythms or series.rhythm is :weekly | :monthly | :yearly))
 }
 

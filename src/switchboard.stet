@@ -54,6 +54,16 @@ spec fn Switchboard.terms_for(self, request: Request) -> (BankDate, Bool)? {
   }
 }
 
+// Whether those are the holidays that the request's call was opened with.
+spec fn Switchboard.has_holidays(self, request: Request, holidays: Holidays) -> Bool {
+  match request {
+    :open(open) => holidays.are(open.holidays, open.holiday_shift)
+    :page(page) =>
+      @waiting.get(page.call) is some(waiting) and identical(waiting.call.holidays, holidays)
+    :cancel(_) => false
+  }
+}
+
 spec fn Switchboard.has_reported(self, call: Int, id: Text) -> Bool {
   @waiting.get(call) is some(waiting) and waiting.call.has_reported(id)
 }
@@ -121,16 +131,20 @@ pub fn Switchboard.handle(edit self, request: Request, now: MonotonicTime) -> Li
 
   claim every reply in result { reply.is_borne_out() }
 
-  // No series is past its days on the list. A call keeps the date and the rhythms that it opened
-  // with.
+  // No series is past its days on the list. A call keeps the date, the rhythms and the holidays
+  // that it opened with.
   claim every reply in result {
-    (old self).terms_for(request) is not some((today, extra)) or reply.may_be_listed(today, extra)
+    reply is not :series(_)
+      or ((old self).terms_for(request) is some((today, extra)) and any holidays: Holidays {
+        (old self).has_holidays(request, holidays) and reply.may_be_listed(today, extra, holidays)
+      })
   }
 
   claim if @waiting.get(own) is some(waiting) {
     (old self).terms_for(request) is some((today, extra))
       and waiting.call.history.today == today
       and waiting.call.history.has_extra_rhythms == extra
+      and (old self).has_holidays(request, waiting.call.holidays)
   }
 
   // What its call answers is passed on whole.
