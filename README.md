@@ -3,7 +3,8 @@
 A TCP server that finds subscriptions and regular bills in transaction histories. The website sends
 a customer's recent transactions. The server streams back each weekly, monthly or yearly series with
 its next date and its evidence, and asks for older pages only while a pattern is undecided. A call
-can ask for five more rhythms, from fortnightly to half-yearly.
+can ask for five more rhythms, from fortnightly to half-yearly, and can have its next dates kept off
+bank holidays.
 
     stet build
     tmp/main --listen 127.0.0.1:9000
@@ -36,7 +37,7 @@ last on that connection. Unknown fields are ignored.
 
 | The website sends | Fields | Meaning |
 |-|-|-|
-| `open` | `today`, `since`, `more`, `transactions`, `extra_rhythms` | Starts a call with every transaction from `since` to `today`. `more` says whether there are older ones. `extra_rhythms` is `true` or `false`, lasts for the call, and is false if it's left out |
+| `open` | `today`, `since`, `more`, `transactions`, `extra_rhythms`, `holidays`, `holiday_shift` | Starts a call with every transaction from `since` to `today`. `more` says whether there are older ones. `extra_rhythms` is `true` or `false`, lasts for the call, and is false if it's left out. For the other two, see Bank holidays below |
 | `page` | `since`, `more`, `transactions` | Answers `need_page` with every transaction from `since` to the day before `before`. It covers at least one day, and may be empty |
 | `cancel` | | Ends the call. It's ignored if the call has ended already |
 
@@ -48,14 +49,14 @@ miss bills, since the server only asks for more when it sees a pattern.
 
 | The server sends | Fields | Meaning |
 |-|-|-|
-| `series` | `merchant`, `rhythm`, `cents`, `next_date`, `overdue`, `evidence` | A series, which is final. `rhythm` is `weekly`, `monthly` or `yearly`, or an extra one if the call asked for those. `evidence` is newest first, and `merchant` and `cents` are the newest charge's. `overdue` means that the charge for `next_date` should have come by now |
+| `series` | `merchant`, `rhythm`, `cents`, `next_date`, `overdue`, `evidence` | A series, which is final. `rhythm` is `weekly`, `monthly` or `yearly`, or an extra one if the call asked for those. `evidence` is newest first, and `merchant` and `cents` are the newest charge's. `overdue` means that the charge for `next_date` should have come by now, and is never true on or before that date |
 | `need_page` | `before`, `back_to` | Asks for the days before `before`. The page may stop short of `back_to` or go past it |
 | `done` | `since` | Ends the call, whose history was read back to `since` |
 | `error` | `code`, `message` | Ends the call. With no `call`, it ends the connection |
 
 | `code` | Cause |
 |-|-|
-| `bad_message` | The line isn't a request, or a field is out of range. Dates are in the years 1900 to 2999, amounts within 10^12 cents, ids 1 to 100 bytes and names 1 to 200 |
+| `bad_message` | The line isn't a request, or a field is out of range. Dates are in the years 1900 to 2999, amounts within 10^12 cents, ids 1 to 100 bytes and names 1 to 200. There may be 100 holidays |
 | `bad_page` | An id is repeated, a date is outside the page, or the page covers no days |
 | `reused_call`, `unknown_call` | An `open`'s number isn't high enough, or a `page`'s call isn't waiting |
 | `canceled`, `timed_out` | The call was canceled, or its page didn't come within a minute. Time that the server spends on that connection's other requests doesn't count |
@@ -119,6 +120,31 @@ the one with the fewest series. Those are guesses, with these limits:
   can give a next date that's a few days different, if only its oldest charges show the due day or
   the weekend habit. It can also judge differently whether enough charges were on the very day.
 
+## Bank holidays
+
+Two fields of `open` last for its call:
+- `holidays` is a list of up to 100 dates, and is empty if it's left out. They may be in any order,
+  repeated, or on a weekend.
+- `holiday_shift` is `later` or `earlier`, as that bank moves its payments. It's `later` if it's
+  left out.
+
+A closed day is a Saturday, a Sunday or one of the holidays. A next date that's a holiday moves in
+that direction to the nearest day that isn't closed, at every rhythm. So with
+`"holidays":["2027-01-01"]`, rent that's due on that Friday has the next date 2027-01-04, or
+2026-12-31 with `earlier`. There are two exceptions:
+- A series with a charge on a closed day in its evidence keeps its date, since it's paid whether or
+  not the bank is open. So send recent holidays as well as coming ones.
+- A next date always comes after the last charge. If no day between that charge and the holiday is
+  open, the date moves later, even with `earlier`.
+
+The limit is that holidays play no part in finding series, in their days on the list, or in asking
+for pages. So:
+- A charge that holidays pushed beyond its allowed days isn't taken to be on time, and a bill can be
+  missed because of it.
+- In a long closure, an unpaid bill can leave the list before its next date.
+- No page is asked for to look for a charge on a closed day. If only an older charge was on one, the
+  whole history keeps a date that a shorter one moves.
+
 ## What's proved, and what's tested
 
 Proved, for any requests on a connection:
@@ -134,12 +160,16 @@ Proved, for any requests on a connection:
   payments in a row are never skipped, and none is at a rhythm that's longer than a month.
 - A series' names are all in one group of merchants, and two charges in a row have the same price or
   alike names. Which names are grouped, and which are alike, is only tested.
-- A series is `overdue` just if its next due date's allowed days have passed.
+- A series is `overdue` just if its next due date's allowed days have passed, and so has its
+  `next_date`.
 - Every series that's sent, and every pattern that asks for a page, is within its days on the list.
   Its next due date is at most 10 days ago if it's weekly, 17 if it's fortnightly, and otherwise 35.
   That's by its own rhythm and due day. Choosing those is only tested.
 - A series only has an extra rhythm if its call was opened with `extra_rhythms`.
-- The next date is after the last charge, and within the allowed working days of the next due date.
+- The next date is after the last charge. Unless a holiday moves it, it's within the allowed working
+  days of the next due date.
+- A next date moves just as Bank holidays says, by the holidays and the shift that its own call was
+  opened with. It's never a holiday if all of the series' evidence is on open days.
 - A bill for the end of the month falls due on the last day of every month. A charge that a weekend
   moves to Friday or Monday is still within the days that count for its due date. Both are about
   the calendar. Recognizing such a bill from its charges is only tested.
@@ -174,6 +204,8 @@ Only tested:
   back at another, and which reading wins. src/extra_bills.tests makes bills at all eight rhythms:
   going, paused, canceled, taking turns, among purchases and in pages. It also checks each extra
   rhythm's allowed days, which the proofs take from the program's own table.
+- That holidays change nothing in a reply but `next_date` and `overdue`. The search isn't given them,
+  and src/holiday_statements.tests compares calls with and without them at all eight rhythms.
 - That the same bills are found however a history is paged, within the limits that NOTES.md gives.
   That includes not losing a bill whose charges a later search mixes up with a sent series'.
 - That no reply or refusal depends on another call's history, apart from whether it's `busy`.
@@ -198,3 +230,4 @@ With extra rhythms, `readings` chooses between a merchant's readings with and wi
 `taking_turns` splits two bills that look like one, and `canceled` drops what's left of a canceled
 one. `glance` rules rhythms out quickly.
 `sent` remembers the series that a call has sent, so that later searches leave them out.
+`holidays` moves a series' next date as it's sent.
