@@ -147,34 +147,39 @@ for pages. So:
 
 ## What's proved, and what's tested
 
-Proved, for any requests on a connection:
-- No transaction is in two series of a call, even across pages, or twice in one. The search itself
-  never gives a charge to two patterns, and every series that it returns is sent.
-- Each piece of evidence is a transaction that was sent in that same call, and is money paid out. A
-  series has at least 4 pieces that came on time if its rhythm is in weeks, 3 if it's in months, and
-  2 if it's yearly. They're newest first, and it has the newest one's merchant and price.
-- Each piece is within the allowed working days of a due date of its own, in the rhythm that's
-  reported, unless it's a monthly payment on another day. That has the price of the payment before
-  it, and comes before the following due date's allowed days. There are only two in a row if both
-  fit one day of the month, and a series changes its due day in no other way. Between moves, two
-  payments in a row are never skipped, and none is at a rhythm that's longer than a month.
-- A series' names are all in one group of merchants, and two charges in a row have the same price or
+Proved about a series' evidence, for any requests on a connection:
+- No transaction is in two series of a call, even across pages, or twice in one.
+- Each piece of evidence is a transaction that was sent in that same call, and is money paid out.
+  They're newest first, and the series has the newest one's merchant and price.
+- A series has at least 4 charges that came on time if its rhythm is in weeks, 3 if it's in months,
+  and 2 if it's yearly. On time means within the allowed working days of a due date of its own, in
+  the rhythm that's reported.
+- Any other charge is a monthly payment on another day. It has the price of the payment before it,
+  and comes before the following due date's allowed days. There are only two in a row if both fit
+  one day of the month, and a series changes its due day in no other way.
+- While a series keeps its due day, it never skips two payments in a row. At a rhythm that's longer
+  than a month, it skips none.
+- A series' names are all grouped as one merchant, and two charges in a row have the same price or
   alike names. Which names are grouped, and which are alike, is only tested.
-- A series is `overdue` just if its next due date's allowed days have passed, and so has its
-  `next_date`.
-- Every series that's sent, and every pattern that asks for a page, is within its days on the list.
-  Its next due date is at most 10 days ago if it's weekly, 17 if it's fortnightly, and otherwise 35.
-  That's by its own rhythm and due day. Choosing those is only tested.
+
+Proved about its rhythm and dates:
 - A series only has an extra rhythm if its call was opened with `extra_rhythms`.
-- The next date is after the last charge. Unless a holiday moves it, it's within the allowed working
-  days of the next due date.
-- A next date moves just as Bank holidays says, by the holidays and the shift that its own call was
-  opened with. It's never a holiday if all of the series' evidence is on open days.
-- A bill for the end of the month falls due on the last day of every month. A charge that a weekend
-  moves to Friday or Monday is still within the days that count for its due date. Both are about
-  the calendar. Recognizing such a bill from its charges is only tested.
-- Each `open` or `page` gets exactly one `need_page`, `done` or `error`, after any series.
-  `need_page` is sent just when the search returns an undecided pattern. It's only sent if `more` is
+- The next date is after the newest charge in the evidence. Unless a holiday moves it, it's within
+  the allowed working days of the next due date.
+- A next date moves just as "Bank holidays" above says, by the holidays and the shift that its own
+  call was opened with. It's never a holiday if all of the series' evidence is on open days.
+- A series is `overdue` exactly when both its `next_date` and its next due date's allowed days have
+  passed.
+- A series is only sent, and a pattern only asks for a page, while its next due date is at most 10
+  days ago if it's weekly, 17 if it's fortnightly, and otherwise 35.
+- A bill for the end of the month falls due on the last day of every month, and a charge that a
+  weekend moves to Friday or Monday is still on time. Recognizing such a bill from its charges is
+  only tested.
+
+Proved about calls:
+- Each `open` or `page` gets every new series that the search found, and then exactly one
+  `need_page`, `done` or `error`.
+- `need_page` is sent exactly when the search leaves a pattern undecided. It's only sent if `more` is
   true, only for days that haven't been sent, and never for more than 1,140 days before `today`.
   Each page has to begin earlier than the last, so the asking ends.
 - A request changes no other call's history, and its replies carry its own call's number. A call
@@ -183,14 +188,22 @@ Proved, for any requests on a connection:
   `search_failed`, which a proof can't rule out.
 - A call's deadline is a minute after its last request. A timeout ends just the calls whose deadline
   has come, tells each of them once, and leaves the rest as they were.
-- The deadlines are postponed once for each line, even a refused one, before they're looked at
-  again. That it's by the time that the line took is only tested.
+- Deadlines are postponed after each line, even a refused one, before any call is timed out. That
+  it's by the time that the line took is only tested.
 
-The other proofs start from a request that has been read, and stop at the replies before they're
-written. They don't say that the search finds anything, or that it never panics. A panic in it is
-checked for on every call, as are its time and memory, and ends that call with `search_failed`.
+What those proofs leave out:
+- They take a series as the search found it. They don't say that every bill is found, that its rhythm
+  and due day are right, or that its evidence has all of its payments and none of another bill's. So
+  they don't rule out a paid bill that's `overdue`, or a canceled one that's listed. REVIEWS.md has
+  cases of both.
+- They take each rhythm's allowed working days, and the limit of 1,140 days, from the program itself.
+  A wrong number there would still pass.
+- Apart from the one on postponing deadlines, they start from a request that has been read, and stop
+  before the replies are written.
+- They don't say that the search never panics. That's checked on every call, as are its time and
+  memory, and a failure ends that call with `search_failed`.
 
-Only tested:
+Only tested (REVIEWS.md has histories for which finding, canceling and paging go wrong):
 - That the right series are found and the right patterns ask for pages: grouping names, following a
   bill through February, weekends and price changes, its exact next date, and leaving out canceled
   bills. Monthly bills are tried from every month of 30 years, and month-end ones in pages through
@@ -203,7 +216,7 @@ Only tested:
 - That with extra rhythms a bill is one series at its own rhythm, that a canceled one doesn't come
   back at another, and which reading wins. src/extra_bills.tests makes bills at all eight rhythms:
   going, paused, canceled, taking turns, among purchases and in pages. It also checks each extra
-  rhythm's allowed days, which the proofs take from the program's own table.
+  rhythm's allowed days.
 - That holidays change nothing in a reply but `next_date` and `overdue`. The search isn't given them,
   and src/holiday_statements.tests compares calls with and without them at all eight rhythms.
 - That the same bills are found however a history is paged, within the limits that NOTES.md gives.
