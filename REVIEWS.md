@@ -89,3 +89,83 @@ README.md or NOTES.md allows each of these.
   04-07.
 - References are dropped from names, so unrelated checks make a bill. "CHECK 101" 5000 on 2026-10-15,
   "CHECK 102" 90000 on 11-16 and "CHECK 103" 1200 on 12-15 are a monthly series on 12-20.
+
+## 2027-01-08, a second look, at 647b433
+
+Tried, on the built server, what the review above didn't:
+- 31,000 histories made from known bills, each whole and from a page of 90 days, with `extra_rhythms`
+  on and off. The bills were among purchases, paid late, moved, paused, canceled or repriced, and
+  families added and dropped phone lines. These gave bugs 1, 2 and 5.
+- Names with changing references and dates, and in other scripts. These gave bugs 3 and 4.
+- 1,002 waiting calls, a connection filled with 200,000 transactions with long names, lines of 4 MiB
+  and a byte more, 3,000 calls sent unread before a half close, and lines that are cut short, deeply
+  nested or not UTF-8. Nothing was wrong.
+
+### Bugs, worst first
+The cases are sent as in the review above. Each goes wrong with `extra_rhythms` on or off.
+
+**1. When one of two bills at a merchant stops, the one that's still paid vanishes, for years.**
+NOTES.md lets a merchant have several series at one price, and only leaves out the canceled one. With
+two or more monthly bills at one price, of which some had stopped three to five months before, 1,998
+of 2,000 whole histories were wrong, and 171 from a page of 90 days.
+- "EE" 1500 on the 15th of each month from 2025-01 to 2026-12, and a second "EE" 1500 on those dates
+  up to 2026-06, seen on 2026-12-20. Right: one monthly series, next 2027-01-15, as a page of 90 days
+  gives. Got: **no series**, also from a page of 800 days. If the first line goes on being paid, the
+  whole history lacks it from 2026-09-15 until 2030-11-15. With three lines that go on, all three
+  vanish.
+- "Apple" 899 on the 8th of each month from 2026-09 to 2027-04, and on the 18th from 2026-09 to
+  2026-12, seen on 2027-04-09. Right: one monthly series, on the 8th. Got: no series, even from a
+  page of 90 days.
+- The prices needn't be the same, if they vary. "EDF" on the 8th of each month of 2026, at 9100, 9200
+  and so on to 10200, and a second "EDF" on those dates up to June, at 3100 to 3600, seen on
+  2026-12-20. Right: one monthly series at 10200, as a page of 90 days gives. Got: no series.
+- Among purchases, a new price does it too. In 2026, "Apple" has 899 on the 18th of each month, and a
+  bill on the 6th that's 899 up to August and then 1099. It has purchases of 4900 on 03-11, 2500 on
+  05-27, 7900 on 08-25 and 3500 on 10-28, and is seen on 12-20. Right: two series of 12 charges, as
+  without the last purchase. Got: only the one at 1099, with 4 charges.
+
+**2. Adding two lines hides the bill that was there already.** "EE" 1500 on the 15th of each month of
+2026, seen on 12-20. Right, in both cases: that monthly series, next 2027-01-15. It has never missed
+its day, and the new lines are too young to be series.
+- With two more charges of 1500 on 12-15, a page of 90 days gives no series. The whole history is
+  right.
+- With two more on 11-15 as well, the whole history gives no series. A page of 90 days is right.
+
+**3. Some references and dates in a name hide a bill altogether.** NOTES.md says that names are
+compared without either. Each case is 999 on 2026-10-05, 11-05 and 12-05, seen on 12-20. Right: a
+monthly series, next 2027-01-05. Got: no series.
+- "1&1 58353795", "1&1 87584706" and "1&1 71034922", or the same with "3 UK". With "O2" it's found.
+- "Netflix Mon 05 Oct", "Netflix Thu 05 Nov" and "Netflix Sat 05 Dec". Without the weekdays it's found.
+- "家賃10月分", "家賃11月分" and "家賃12月分" (rent for October, November and December).
+
+**4. Unlike names are taken for one merchant.** NOTES.md only joins short names if they're the same
+but for accents, references and the like.
+- Hindi vowels are ignored. "राम" (Ram) 1000 on 2026-10-05, "रमेश" (Ramesh) 9000 on 11-05 and "रीमा"
+  (Reema) 300 on 12-05, seen on 12-20. Right: no series, as with those names in Latin letters. Got: a
+  monthly bill to Reema, next 2027-01-05.
+- "GOOGLE *1Password" 399 on the 5th of each month from 2026-01 to 2026-09, and "GOOGLE *YouTube"
+  1299 on 10-05, seen on 10-20. Right: 1Password at 399, overdue, as "GOOGLE *Dropbox" is in its
+  place. Got: a YouTube series at 1299, which rests on the nine 1Password charges too.
+
+**5. After two months off, a bill is given a day on which it was never due.** NOTES.md says that it
+starts afresh, and is missing until its third new charge. This was 4 of 2,000 paused bills.
+- "Gym" 899 on the 27th of each month (or the Monday after a weekend) from 2024-06 to 2025-07, and on
+  2025-10-27, seen on 2025-11-05. Right: no series yet, as a page of 90 days gives. Got: a monthly
+  series that's **overdue** for 10-30, three days after it was paid.
+- "Gym" 899 on the 28th (or the Friday before) from 2026-11 to 2027-09, and from 2027-12 to 2028-04,
+  seen on 2028-05-01. Right: 5 charges, next 05-28, as a page of 90 days gives. Got: 12 charges, next
+  05-31, which is after the money goes out.
+
+### Known limits that could hurt, for the owner to decide
+README.md or NOTES.md allows each of these.
+- **A fourth subscription at one price hides all four.** "Apple" 999 on the 2nd, 9th, 17th and 26th
+  of each month of 2026 gives no series on 12-28.
+- A bill that varies is overdue after it's paid late. Take bug 1's first "EDF" bill alone, with
+  December's charge on the 15th. On 12-20 it's overdue for 12-08, and a page of 90 days gives nothing.
+- A bill with two months off each year, as council tax has, is missing from spring until its third
+  new charge. 15000 on the 1st of each month but February and March, from 2024-04, isn't listed on
+  2026-05-20.
+- A subscription that was taken and canceled twice is three yearly bills. "Now TV" 899 on the 10th of
+  March, April and May, in 2025 and 2026, gives those on 2026-09-04, even with `extra_rhythms`.
+- Filler can leave one common word of a name. "US Bank" 1000 on 2026-10-05 and 12-05, and "Bank of
+  America" 90000 on 11-05, are one monthly series on 12-20.
