@@ -1,3 +1,6 @@
+import random
+import time
+
 expect plain_name("PAYPAL *Netflix.com 866-579") == "netflix"
 expect plain_name("POS DEBIT Joe’s Café #0042") == "joes cafe"
 expect plain_name("AMZN Mktp US*2K4LO1") == "amzn mktp"
@@ -59,6 +62,72 @@ test "what a bank adds before and after a name never changes it" {
       }
     }
   }
+}
+
+// The ways that a bank may write a date with its weekday.
+fn dates_with_weekday(on: time.Date) -> List<Text> {
+  weekday =
+    "Monday Tuesday Wednesday Thursday Friday Saturday Sunday".words().list()[on.weekday() - 1]
+  month = "Jan Feb March April May June July Aug Sept Oct Nov December".words().list()[on.month - 1]
+  (dd, mm) = (on.day.zero_pad(2), on.month.zero_pad(2))
+  dates = [
+    "{dd} {month}",
+    "{month} {on.day}",
+    "{on.day} {month} {on.year}",
+    "{month} {on.day}, {on.year}",
+    "{dd}{month}",
+    "{dd}{month}26",
+    "{dd}-{month}-26",
+    "{dd}/{mm}",
+    "{mm}/{dd}/{on.year}",
+    "{on}",
+    "{on.day}th {month}",
+    "{on.day}th of {month}",
+  ]
+  [weekday, weekday[..3]].flat_map(name => dates.map(date => "{name}, {date}"))
+}
+
+test "no reference or date parts a merchant's charges, or joins them to another merchant's" {
+  names = [
+    "1&1", "3 UK", "O2", "1Password", "Netflix", "Sat Nav", "Nav Store", "The Sun",
+    "Ruby Tuesday", "Ruby Nails", "Monday.com",
+  ]
+  for seed in 0..40 {
+    var rng = random.new(seed)
+    number = 10_000_000 + rng.below(90_000_000)
+    references = [
+      "{number}",
+      "#{number % 100}",
+      "XK{number}",
+      "REF A{number % 10}",
+      "{number}/2 OCT",
+    ]
+    dates = dates_with_weekday(time.Date.from_day_number(20_000 + rng.below(1500)))
+    for name in names {
+      var written = dates.map(date => "{date} {name}")
+      for first in ["", "POS", "4412", "PAYPAL *"] {
+        for last in references[..] + dates { written.push("{first} {name} {last}") }
+      }
+
+      for date in dates {
+        (weekday, rest) = date.cut(',')
+        written.push("{name}{rest else ""} ({weekday}) {number}")
+      }
+
+      expect written.filter(each => plain_name(each) != plain_name(name)).first() == none
+    }
+
+    expect group_count(names.map(name => "{name} {number}").map(each => each[..])) == names.size
+  }
+}
+
+test "a weekday that isn't part of a date stays in the name" {
+  expect plain_name(each("05 Oct Sun Life", "Sun Life 05 Oct", "Sun 1234 Life")) == "sun life"
+  expect plain_name("Ruby Tuesday {each("12", "0042", "OCT", "OCT 2026", "866-579", "45-67")}")
+    == "ruby tuesday"
+  expect plain_name("05 Oct Ruby Tuesday") == "ruby tuesday"
+  expect plain_name(each("The Sun 05 Oct", "05 Oct Sun", "PAYPAL *SUN 05/10", "PAYPAL SUN 05/10"))
+    == "sun"
 }
 
 test "PayPal is the merchant if no name follows it, and the other services need their star" {
