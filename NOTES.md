@@ -30,6 +30,12 @@
   as "Ltd" or "POS", or a payment service's prefix such as "SQ *". Only "PAYPAL" is a prefix without
   its star too. A name with nothing else in it is kept. So "May Street Rent" is "Street Rent", but
   "BT12" and "BT13" are two merchants.
+- Single digits around "&", or one before "UK", are a name, as in "1&1" and "3 UK". Any other name
+  that's only a number isn't told from its reference, so a changing one hides that bill.
+- An English weekday is ignored if it's just before a date that has a day and a month, or just after
+  one and ends the name. It's kept if there's no other name, as in "The Sun 05 Oct".
+- Only English dates are known, so a Japanese month can hide a bill. Hindi vowel signs count as
+  accents, and a later word with a digit is a reference, so "GOOGLE *1Password" is just "Google".
 - Two names are one merchant if one begins with the other (whole words, or ten letters or more), or
   if dropping at most one of the first 24 letters from each leaves the same six letters or more.
   So "Tim Jones" is "Tom Jones". Names that are joined through others are one merchant too.

@@ -3,6 +3,7 @@ import graph
 import text_search
 import unicode
 import xxh
+import ./written_dates { months }
 
 // Payment services that put their own name first, as in "PAYPAL *SPOTIFY".
 const processors: Set<Text> =
@@ -14,12 +15,6 @@ const filler: Set<Text> = word_set("""
   pos ach dd sepa direct debit card checkcard purchase payment pmt recurring autopay ref
   """)
 
-// These change with each bill, as in "RENT JAN" or "JAN RENT".
-const months: Set<Text> = word_set("""
-  jan feb mar apr may jun jul aug sep sept oct nov dec
-  january february march april june july august september october november december
-  """)
-
 // A typo is only looked for in this many letters, since each place for one takes memory.
 const max_typo_letters = 24
 
@@ -29,7 +24,7 @@ const min_cut_off_letters = 10
 // Shorter names that differ by a letter, like "Lyft" and "Loft", are often different merchants.
 const min_misspelled_letters = 6
 
-fn word_set(words: Str) -> Set<Text> { Set.of(words.words().map(word => "{word}")) }
+pub fn word_set(words: Str) -> Set<Text> { Set.of(words.words().map(word => "{word}")) }
 
 // Returns the words that identify the merchant, in lower case and without accents. So
 // "PAYPAL *Netflix.com 866-579" becomes "netflix".
@@ -45,10 +40,8 @@ pub fn plain_name(merchant: Str) -> Text {
   if words.is_empty() { folded } else { words.join(" ") }
 }
 
-fn identifying_words(name: Str) -> List<Str> {
-  words = unicode
-    .split_where(name, c => not unicode.is_letter(c) and not c.is_digit())
-    .filter(word => count_digits(word) < word.size and not filler.has(without_reference(word)))
+fn identifying_words(name: Str) -> List<Text> {
+  words = without_dated_weekday(words_of(name)).filter(word => may_identify(word))
 
   // A merchant whose whole name is a month or a code keeps it.
   var start = words.find_where(word => not is_date_or_code(without_reference(word))) else 0
@@ -59,12 +52,71 @@ fn identifying_words(name: Str) -> List<Str> {
     start += 1 + skipped
   }
 
-  var kept = List<Str>()
+  var kept = List<Text>()
   for word in words[start..] {
     if kept.is_empty() or not is_later_reference(word) { kept.push(without_reference(word)) }
   }
 
   kept
+}
+
+fn may_identify(word: Str) -> Bool {
+  count_digits(word) < word.size and not filler.has(without_reference(word))
+}
+
+// A number by itself is a reference, so "1&1" and "3 uk" become the words "1and1" and "3uk".
+fn words_of(name: Str) -> List<Text> {
+  var words = List<Text>()
+  for side in name.split('&') {
+    parts = unicode
+      .split_where(side, c => not unicode.is_letter(c) and not c.is_digit())
+      .filter(part => not part.is_empty())
+    for at, word in parts {
+      follows_digit = words.last() is some(last) and is_one_digit(last)
+      if follows_digit and at == 0 and is_one_digit(word) {
+        words[words.size - 1].add("and{word}")
+      } else if follows_digit
+          and without_reference(word) == "uk"
+          and not is_date_then_name(words, parts[at..]) {
+        words[words.size - 1].add(word)
+      } else {
+        words.push(word)
+      }
+    }
+  }
+
+  words
+}
+
+fn is_one_digit(word: Str) -> Bool { word.size == 1 and word[0].is_digit() }
+
+// The digit in "oct 5 uk power" isn't part of the name.
+fn is_date_then_name(before: [Text], after: [Str]) -> Bool {
+  written_dates.strip_trailing(before) is not none and after.any(word => is_name(word))
+}
+
+fn is_name(word: Str) -> Bool {
+  word != "paypal" and may_identify(word) and may_follow_paypal(word)
+}
+
+// Drops a weekday along with the date that it's part of. It's part of the name if more of that
+// follows, as in "05 oct sun life", or if there's no other name, as in "the sun 05 oct".
+fn without_dated_weekday(take words: List<Text>) -> List<Text> {
+  for at, word in reverse words {
+    if not written_dates.weekdays.has(word) { continue }
+    (before, after) = (words[..at], words[at + 1..])
+    rest = if written_dates.strip_leading(after) is some(later) {
+      before + later
+    } else if after.all(each => each == "ref" or count_digits(each) > 0) {
+      (written_dates.strip_trailing(before) else continue) + after
+    } else {
+      continue
+    }
+
+    if rest.any(each => is_name(each)) { return rest }
+  }
+
+  words
 }
 
 // A name may begin with a word that has digits, as "1password" does, but not with "15dec" or

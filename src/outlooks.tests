@@ -23,6 +23,7 @@ pub fn expect_answer(today: Str, lines: Str, expected: [Text], extra_rhythms: Bo
   [all, paged] = [whole, ninety_days].map(paging => {
     play(statement(lines), day(today), paging, history_days, extra_rhythms)
   }) else panic("there are two")
+
   expect with_sizes(all) == expected
   expect paged.map(each => outlook(each)).sorted() == all.map(each => outlook(each)).sorted()
 }
