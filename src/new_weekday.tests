@@ -1,8 +1,11 @@
 // These move a bill in weeks to another weekday, and expect it to be due on that one.
+
+import random
 import ./calendar
+import ./protocol { Transaction }
 import ./outlooks { every_days, history_days, ninety_days, outlook, whole }
 import ./samples { day }
-import ./website { play, statement }
+import ./website { add, play, statement }
 
 test "a weekly bill that has moved from Monday to Friday is next due on Friday" {
   (today, next) = each(("08-16", "08-21"), ("08-30", "09-04"), ("09-13", "09-18"))
@@ -12,4 +15,34 @@ test "a weekly bill that has moved from Monday to Friday is next due on Friday" 
   found =
     play(history, day("2026-{today}"), each(whole, ninety_days), history_days, each(false, true))
   expect found.map(series => outlook(series)) == ["weekly at 1800, next 2026-{next}"]
+}
+
+test "six charges in a row on one weekday are one series that's due on it, whatever came before" {
+  set_time_limit(120s)
+  (rhythm, days) = each(("weekly", 7), ("fortnightly", 14), ("four_weekly", 28))
+  for seed in 0..400 {
+    var rng = random.new(seed), history = List<Transaction>()
+    newest = day("2027-01-01") + rng.below(1400)
+    count = 6 + rng.below(if seed % 2 == 0 { 3 } else { 25 })
+    for i in 0..count { add(edit history, "new", newest - i * days, "Acme", 1800) }
+
+    // It had up to three other days before, and some were at another price or rhythm.
+    var on = newest - (count - 1) * days
+    for _ in 0..=rng.below(3) {
+      gap = [days, days, days, 7, 14, 28, 30][rng.below(7)]
+      cents = if gap == days and rng.below(3) == 0 { 1600 } else { 1800 }
+      on += gap - 1 - rng.below(2 * days)
+      for _ in 0..=rng.below(40) {
+        on -= gap
+        add(edit history, "old", on, "Acme", cents)
+      }
+    }
+
+    today = newest + rng.below(days)
+    expected = "{rhythm} at 1800, next {calendar.date_of(newest + days)}"
+    for paging in [whole, ninety_days] {
+      found = play(history, today, paging, history_days, days > 7 or seed % 4 < 2)
+      expect (seed, found.map(series => outlook(series))) == (seed, [expected])
+    }
+  }
 }
