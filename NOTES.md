@@ -57,6 +57,8 @@
   purchases at that merchant.
 - Three in four weekly charges have to be on the very day. If at least half are, older pages are
   asked for, up to 26 charges. So they are for monthly charges that are about four weeks apart.
+- Once a merchant's latest six charges have settled a weekday, a bill there that was monthly or more
+  frequent, and stopped before they began, is taken for their past. It isn't listed as overdue.
 - A weekly or monthly series may skip about one payment in five, but never two in a row. After two
   months off, a bill starts afresh, and is missing until its third new charge.
 - Once a monthly due date's allowed days have passed with no charge, it's paid by the first charge

@@ -82,6 +82,15 @@ Its limit is that one charge can't show whether it was a retry, a move or a purc
   another month.
 - A bill that's paid on two different odd days in a row shows as overdue for the second.
 
+## A bill that changes its weekday
+
+A weekly bill that's alone at its merchant is next due on a new weekday once six charges in a row
+have come on that day at one price, whatever came before. So is a fortnightly or four-weekly one,
+with extra rhythms. Its evidence may not reach back past the change.
+
+Until the sixth charge, it may be shown on its old day or its new one, or on both. It may also be
+overdue, be missing, or be shown at another rhythm. Beside other charges, that can last longer.
+
 ## Extra rhythms
 
 With `"extra_rhythms":true`, a series may also have one of these rhythms. NOTES.md has their rules.
@@ -242,5 +251,6 @@ changes of price, and `evidence` and `leftovers` to judge.
 With extra rhythms, `readings` chooses between a merchant's readings with and without them,
 `taking_turns` splits two bills that look like one, and `canceled` drops what's left of a canceled
 one. `glance` rules rhythms out quickly.
+`new_weekday` overrules a reading that keeps a bill on its old weekday.
 `sent` remembers the series that a call has sent, so that later searches leave them out.
 `holidays` moves a series' next date as it's sent.

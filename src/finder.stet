@@ -5,6 +5,7 @@ import ./evidence { Pattern }
 import ./glance
 import ./leftovers { count_since, has_few_strays, left_by, stands_out }
 import ./merchants
+import ./new_weekday
 import ./other_days { Source }
 import ./prices { Pool }
 import ./readings
@@ -117,8 +118,16 @@ fn unsent_patterns(merchant: [Charge], period: Period, sent: Sent) -> List<Patte
   merchant_patterns(rest, period)
 }
 
-// With extra rhythms, the usual reading stands wherever one with all the rhythms is no better.
 fn merchant_patterns(merchant: [Charge], period: Period) -> List<Pattern> {
+  proved require in_date_order(merchant)
+  proved require have_own_positions(merchant)
+  claim are_sound(result, merchant, period)
+
+  new_weekday.settle(best_reading(merchant, period), merchant, period)
+}
+
+// With extra rhythms, the usual reading stands wherever one with all the rhythms is no better.
+fn best_reading(merchant: [Charge], period: Period) -> List<Pattern> {
   proved require in_date_order(merchant)
   proved require have_own_positions(merchant)
   claim are_apart(result)
@@ -483,7 +492,7 @@ fn may_be_bill(pattern: Pattern, charges: [Charge]) -> Bool {
   }
 }
 
-spec fn are_sound(patterns: [Pattern], charges: [Charge], period: Period) -> Bool {
+pub spec fn are_sound(patterns: [Pattern], charges: [Charge], period: Period) -> Bool {
   are_apart(patterns)
     and every pattern in patterns { pattern.run.is_among(charges) and pattern.is_fair(period) }
 }
