@@ -1,8 +1,9 @@
 // Helpers for tests that expect one answer from a history, however it's sent.
 import ./calendar
+import ./holidays { Holidays }
 import ./protocol { Series }
 import ./samples { date, day }
-import ./website { Paging, play, statement }
+import ./website { Paging, replies_to, series_in, statement }
 
 pub const history_days = 4000
 pub const whole: Paging = Paging { first_days: history_days }
@@ -19,9 +20,9 @@ pub fn with_sizes(found: [Series]) -> List<Text> {
 
 // `expected` has each series of the whole history, with the number of its charges. A first page of
 // 90 days has to give the same series, though their evidence may be shorter.
-pub fn expect_answer(today: Str, lines: Str, expected: [Text], extra_rhythms: Bool) {
+pub fn expect_answer(today: Str, lines: Str, expected: [Text], extra_rhythms: Bool, holidays: Holidays = Holidays {}) {
   [all, paged] = [whole, ninety_days].map(paging => {
-    play(statement(lines), day(today), paging, history_days, extra_rhythms)
+    series_in(replies_to(statement(lines), day(today), paging, history_days, extra_rhythms, holidays))
   }) else panic("there are two")
 
   expect with_sizes(all) == expected
