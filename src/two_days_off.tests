@@ -1,7 +1,13 @@
 // These pay a bill in weeks two working days off its due date, as Easter can make a bank do.
+import random
+import ./calendar
 import ./holidays { Holidays, Shift }
-import ./outlooks { every_days, expect_answer }
-import ./samples { date }
+import ./outlooks {
+  every_days, expect_answer, history_days, ninety_days, outlook, whole, with_sizes,
+}
+import ./protocol { Transaction }
+import ./samples { date, day }
+import ./website { add, play, statement }
 
 fn easter(shift: Shift = :later) -> Holidays {
   Holidays.new([date("2027-03-26"), date("2027-03-29")], shift)
@@ -55,4 +61,91 @@ test "a fortnightly or four-weekly bill that Easter delayed isn't monthly" {
   holidays = each(easter(), Holidays {})
   expect_answer(today, lines, [expected], true, holidays)
   expect_answer(today, lines, [], false, holidays)
+}
+
+// This counts by itself, and calls nothing of calendar's.
+fn plus_working_days(from: Int, count: Int) -> Int {
+  if count == 0 { return from }
+  next = from + count.sign()
+  plus_working_days(next, if (next + 3) % 7 < 5 { count - count.sign() } else { count })
+}
+
+test "a bill in weeks that's paid once two working days off stays one paid series" {
+  set_time_limit(120s)
+  (rhythm, days) = each(("weekly", 7), ("fortnightly", 14), ("four_weekly", 28))
+  (off, purchases) = (each(-2, 2), each(0, 40))
+  for seed in 0..80 {
+    var rng = random.new(seed), bill = List<Transaction>()
+    due = day("2027-01-01") + rng.below(1400)
+    count = 5 + rng.below(if seed % 2 == 0 { 3 } else { 25 })
+    odd_one = rng.below(min(count - 1, 7))
+    for i in 0..count {
+      add(
+        edit bill,
+        "bill",
+        plus_working_days(due - i * days, if i == odd_one { off } else { 0 }),
+        "Acme",
+        1800,
+      )
+    }
+
+    paid = max(bill[0].date.day_number(), plus_working_days(due, 1) + 1)
+    today = paid + rng.below(due + days - paid)
+    var history = copy bill
+    for i in 0..purchases {
+      add(edit history, "shopping", today - 2 * i, "Acme", 5000 + 7 * i)
+    }
+
+    expected = "{rhythm} at 1800, next {calendar.date_of(due + days)}"
+    for paging in [whole, ninety_days] {
+      // README.md asks for a longer first page here.
+      if paging == ninety_days and days == 28 and purchases > 0 { continue }
+      for extra_rhythms in [false, true] {
+        found = play(history, today, paging, history_days, extra_rhythms)
+        outlooks = found.map(series => outlook(series)).join(" and ")
+        expect (seed, outlooks) == (seed, if extra_rhythms or days == 7 { expected } else { "" })
+        expect paging != whole or found.all(series => series.evidence == bill)
+      }
+    }
+  }
+}
+
+fn answer(today: Str, lines: Str) -> List<Text> {
+  with_sizes(play(statement(lines), day(today), whole, history_days))
+}
+
+// These are Fridays, and the next is 03-26.
+const veg_box = "Veg Box: 2027-02-12 2027-02-19 2027-02-26 2027-03-05 2027-03-12 2027-03-19"
+
+test "an early charge only pays once the allowed days have passed, and before a late one does" {
+  expect answer("2027-03-29", "{veg_box} 2027-03-24") == ["6 weekly at 999, next 2027-03-26"]
+  expect answer("2027-03-30", "{veg_box} 2027-03-24") == ["7 weekly at 999, next 2027-04-02"]
+
+  (other, paid) = each(("2027-03-30", "2027-03-24"), ("2027-03-29", "2027-03-29"))
+  found = play(statement("{veg_box} 2027-03-24 {other}"), day("2027-03-31"), whole, history_days)
+  expect found is [series] and series.evidence.size == 7 and series.evidence[0].date == date(paid)
+}
+
+test "two due dates in a row can't be paid two working days off, but others can" {
+  expect answer("2027-04-07", "{veg_box} 2027-03-30 2027-04-06")
+    == ["7 weekly at 999, next 2027-04-02, overdue"]
+  expect answer("2027-04-14", "{veg_box} 2027-03-30 2027-04-02 2027-04-13")
+    == ["9 weekly at 999, next 2027-04-16"]
+  expect answer("2027-04-14", "{veg_box} 2027-03-30 2027-04-13")
+    == ["8 weekly at 999, next 2027-04-16"]
+}
+
+test "a charge that's two working days off doesn't count toward a series' charges" {
+  expect answer("2027-03-31", "Veg Box: 2027-03-05 2027-03-12 2027-03-19 2027-03-30").is_empty()
+}
+
+test "a bill in weeks isn't paid by another series' charge" {
+  (other, expected) = each(
+    (every_days(7, "2027-02-23", 6, 999), "6 weekly at 999, next 2027-04-06"),
+    ("2026-11-30 2026-12-30 2027-01-30 2027-02-28 2027-03-30", "5 monthly at 999, next 2027-04-30"),
+  )
+  found = answer("2027-03-31", "{veg_box} 2027-01-29 2027-02-05 {other}")
+  expect found.size == 2
+    and found.has(expected)
+    and found.has("8 weekly at 999, next 2027-03-26, overdue")
 }
