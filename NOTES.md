@@ -1,9 +1,8 @@
 # Notes
 
 ## Open questions
-- With `holiday_shift` of `earlier`, the nearest open day can be the day of the last charge, as when
-  a weekly bill's bank is shut for a whole week. Rule 5 forbids that next date, and rule 10 forbids
-  the holiday. So the date then moves later, to the first open day. Is that what such a bank does?
+- Is a Saturday or a Sunday two working days after a Thursday, or before a Tuesday? It's taken to be,
+  since the allowed days include the weekends within them too.
 
 ## Rules that must always hold
 1. None of my transactions is counted in two series.
@@ -23,6 +22,8 @@
    its own rhythm or at another.
 10. A bill that has only been paid on days when my bank is open never has a holiday as its next date.
 11. Holidays never change which series I'm shown, or their evidence.
+12. A bill in weeks that I paid once two working days off, at its usual price, stays one series at
+    its own rhythm, and that payment isn't shown as overdue.
 
 ## Other rules
 - Refunds and income (zero or negative `cents`) are accepted and ignored. A history has one currency.
@@ -55,8 +56,9 @@
 - A series takes 4 weekly, 3 monthly or 2 yearly charges. It takes up to 6, 8 or 4 if there are
   several reasons for doubt: dates that are off, prices that vary, a skipped payment, or other
   purchases at that merchant.
-- Three in four weekly charges have to be on the very day. If at least half are, older pages are
-  asked for, up to 26 charges. So they are for monthly charges that are about four weeks apart.
+- Three in four of the weekly charges that came on time have to be on the very day. If at least half
+  are, older pages are asked for, up to 26 charges. So they are for monthly charges that are about
+  four weeks apart, even if one of them is two working days off.
 - Once a merchant's latest six charges have settled a weekday, a bill there that was monthly or more
   frequent, and stopped before they began, is taken for their past. It isn't listed as overdue.
 - A weekly or monthly series may skip about one payment in five, but never two in a row. After two
@@ -117,7 +119,7 @@
 - With two reasons for doubt, a series takes 6 charges if it's in weeks, 5 if it's two-monthly or
   quarterly, and 4 if it's half-yearly. With more, it takes up to 6. For the last three rhythms, an
   earlier purchase at that merchant is a reason too.
-- Payments on other days, and ten bills that come together, are monthly only.
+- The last three have no payments on other days. Ten bills that come together are monthly only.
 - The reading that explains the most charges wins, and then the one with the fewest series. But two
   bills that take turns, each at a fixed price of its own, are two series, once each has its fewest
   charges. A price is still fixed if it changes for fewer than half of the charges.

@@ -82,6 +82,17 @@ Its limit is that one charge can't show whether it was a retry, a move or a purc
   another month.
 - A bill that's paid on two different odd days in a row shows as overdue for the second.
 
+## A bill in weeks that's paid two working days off
+
+Once a weekly, fortnightly or four-weekly due date's allowed days have passed with no charge, it's
+paid by the first charge that's two working days before or after it, has the last payment's merchant
+and price, and is in no other series. A holiday counts as a working day here, so this covers Easter
+whether or not holidays are sent. That charge is evidence, but doesn't count toward the charges that
+a series takes, and later due dates stay where they were.
+
+Two due dates in a row can't be paid so, and the second is shown as overdue. Nor can every other due
+date of a series of six charges or more, since those look like two bills that take turns.
+
 ## A bill that changes its weekday
 
 A weekly bill that's alone at its merchant is next due on a new weekday once six charges in a row
@@ -148,8 +159,8 @@ that direction to the nearest day that isn't closed, at every rhythm. So with
 
 The limit is that holidays play no part in finding series, in their days on the list, or in asking
 for pages. So:
-- A charge that holidays pushed beyond its allowed days isn't taken to be on time, and a bill can be
-  missed because of it.
+- A charge that holidays pushed beyond its allowed days only counts by the rules above for payments
+  on other days. A bill can be overdue or missed because of any other.
 - In a long closure, an unpaid bill can leave the list before its next date.
 - No page is asked for to look for a charge on a closed day. If only an older charge was on one, the
   whole history keeps a date that a shorter one moves.
@@ -251,6 +262,7 @@ changes of price, and `evidence` and `leftovers` to judge.
 With extra rhythms, `readings` chooses between a merchant's readings with and without them,
 `taking_turns` splits two bills that look like one, and `canceled` drops what's left of a canceled
 one. `glance` rules rhythms out quickly.
+`two_days_off` finds a bill in weeks that such a payment would hide.
 `new_weekday` overrules a reading that keeps a bill on its old weekday.
 `sent` remembers the series that a call has sent, so that later searches leave them out.
 `holidays` moves a series' next date as it's sent.

@@ -108,8 +108,17 @@ spec fn day_in_month(year: Int, month: Int, day: Int) -> Int {
 
 // Whether a charge on `day` is within the rhythm's slack of this turn's due date.
 pub spec fn Cycle.allows(self, turn: Int, day: Int) -> Bool {
+  @working_days_between(turn, day) < @rhythm().slack
+}
+
+// Whether `day` is two working days before or after this turn's due date.
+pub spec fn Cycle.is_two_days_off(self, turn: Int, day: Int) -> Bool {
+  @working_days_between(turn, day) == 1
+}
+
+spec fn Cycle.working_days_between(self, turn: Int, day: Int) -> Int {
   due = @due_day(turn)
-  working_days_until(max(day, due)) - working_days_until(min(day, due) + 1) < @rhythm().slack
+  working_days_until(max(day, due)) - working_days_until(min(day, due) + 1)
 }
 
 // Counts the working days from `first_monday` up to the day before `day`.
@@ -191,6 +200,14 @@ pub fn Cycle.window(self, turn: Int) -> Window {
   Window { first, last }
 }
 
+// Whether a charge on `day` misses the turn's allowed days by one working day.
+pub fn Cycle.just_misses(self, turn: Int, day: Day) -> Bool {
+  claim if @rhythm().is_in_weeks() { result == @is_two_days_off(turn, day) }
+
+  Window { first, last } = @window(turn)
+  working_day_before(first) <= day < first or last < day <= working_day_after(last)
+}
+
 // Returns the turn that a charge on `day` is on time for.
 pub fn Cycle.turn_paid_on(self, day: Day) -> Int? {
   claim if result is some(turn) { @allows(turn, day) }
@@ -257,4 +274,10 @@ pub fn cycles_near(rhythm: Rhythm, day: Day) -> List<Cycle> {
   }
 
   cycles
+}
+
+pub fn cycle_due_on(rhythm: Rhythm, day: Day) -> Cycle? {
+  claim if result is some(cycle) { cycle.rhythm() == rhythm }
+
+  cycles_near(rhythm, day).first_where(cycle => cycle.due(cycle.turn_at(day)) == day)
 }

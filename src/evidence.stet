@@ -185,7 +185,7 @@ pub fn is_similar_price(a: Int, b: Int) -> Bool { max(a, b) * 2 <= min(a, b) * 3
 pub fn keeps_time(run: Run) -> Bool {
   match run.rhythm() {
     // A weekly window covers about half of the week, so most charges have to be on the very day.
-    :weekly | :fortnightly | :four_weekly => run.count_on_the_day() * 4 >= run.size() * 3
+    :weekly | :fortnightly | :four_weekly => run.is_punctual()
     // A bill that comes every two or four weeks looks monthly until it drifts away.
     :monthly => run.payments.any(payment => {
       payment.timing is :on_time and (payment.charge.day - run.oldest().charge.day) % 14 != 0
@@ -200,5 +200,5 @@ fn may_yet_keep_time(run: Run, is_crowded: Bool) -> Bool {
   if run.rhythm() is :fortnightly | :four_weekly and not is_crowded { return true }
   run.rhythm().is_in_weeks()
     and run.size() < charges_to_settle_weekday
-    and run.count_on_the_day() * 2 >= run.size()
+    and run.count_on_the_day() * 2 >= run.count_on_time()
 }

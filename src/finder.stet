@@ -12,6 +12,7 @@ import ./readings
 import ./runs { Charge, Period, Run, have_own_positions, in_date_order }
 import ./sent { Sent }
 import ./taking_turns
+import ./two_days_off
 
 // No charge is in two of the patterns.
 pub spec fn are_apart(patterns: [Pattern]) -> Bool {
@@ -134,7 +135,8 @@ fn best_reading(merchant: [Charge], period: Period) -> List<Pattern> {
   claim every pattern in result { pattern.run.is_among(merchant) }
   claim every pattern in result { pattern.is_fair(period) }
 
-  found = read_charges(merchant, Period { ..period, has_extra_rhythms: false })
+  narrow = Period { ..period, has_extra_rhythms: false }
+  found = two_days_off.without_lookalikes(read_charges(merchant, narrow), merchant, narrow)
   if not period.has_extra_rhythms { return found }
 
   usual = readings.without_borrowed(found, merchant)
@@ -392,7 +394,8 @@ fn only_pattern(charges: [Charge], period: Period) -> Pattern? {
     run => is_crowded(run, charges),
     pattern => count_since(pattern.start(), charges) == pattern.run.size(),
   )
-  Source { charges, period, is_picked_out: false }.reread(only) else only
+  source = Source { charges, period, is_picked_out: false }
+  two_days_off.reconsider([source.reread(only) else only], source).first()
 }
 
 // Finds a few patterns that together leave hardly any of the charges unexplained.
@@ -401,14 +404,13 @@ pub fn patterns_in(charges: [Charge], period: Period, is_picked_out: Bool) -> Li
   claim are_sound(result, charges, period)
 
   // Charges that are on time go first, so that none is taken for another bill's late payment.
-  var patterns = on_time_patterns(charges, period, is_picked_out)
+  all = Source { charges, period, is_picked_out }
+  var patterns = two_days_off.reconsider(on_time_patterns(charges, period, is_picked_out), all)
   strays = left_by(patterns, charges)
   sure = patterns.filter(pattern => has_few_strays(pattern, strays))
   if not may_have_other_days(charges, strays, period.today) { return sure }
 
   patterns.retain(pattern => has_few_strays(pattern, strays) or may_be_bill(pattern, charges))
-
-  all = Source { charges, period, is_picked_out }
   add_other_days(edit patterns, all)
   add_hidden_bills(edit patterns, all)
   convincing(patterns, sure, all)

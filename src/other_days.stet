@@ -1,5 +1,6 @@
-// Reads a monthly bill's charges from the oldest on, allowing for payments on other days.
-import ./calendar { Cycle, Day, WeekendHabit, Window }
+// Reads a bill's charges from the oldest on, allowing for payments on other days. A monthly one may
+// be on any day, and one in weeks has to be two working days off.
+import ./calendar { Cycle, Day, Rhythm, WeekendHabit, Window }
 import ./evidence { Pattern, Verdict }
 import ./runs { Charge, Fit, Payment, Period, Run, in_date_order, may_be_neighbors, within }
 
@@ -15,15 +16,48 @@ pub fn Source.find(self) -> Pattern? {
   @judge(try @best_of(@readings()))
 }
 
+// Returns the cycle's latest run, if it's still going.
+pub fn Source.reading_in_weeks(self, cycle: Cycle) -> Run? {
+  proved require in_date_order(@charges) and cycle.rhythm().is_in_weeks()
+  claim if result is some(run) {
+    run.is_among(@charges) and run.rhythm() == cycle.rhythm() and run.is_going(@period.today)
+  }
+
+  var payments = List<Payment>()
+  for charge in @charges {
+    invariant payments.is_empty() or (@is_chain(payments) and payments[0].cycle == cycle)
+
+    if payments.last() is some(last) and charge.day <= last.charge.day { continue }
+    turn = cycle.turn_paid_on(charge.day) else continue
+    if payments.last()?.turn == turn { continue }
+    payments = [Payment { cycle, turn, charge }]
+    _ = @follow_until_move(edit payments)
+  }
+
+  if payments.is_empty() { return none }
+  run = Run.ending(payments)
+  if run.is_canceled(@period.today) or is_two_bills(run) { none } else { run }
+}
+
+// Charges that are off their day every other time are two bills that take turns.
+fn is_two_bills(run: Run) -> Bool { run.size() > 5 and run.count_on_time() * 2 <= run.size() + 1 }
+
 // Takes a pattern among the charges. Returns a better reading of the same bill, if it was also paid
 // on other days.
 pub fn Source.reread(self, pattern: Pattern) -> Pattern? {
   proved require in_date_order(@charges)
+  proved require @period.has_extra_rhythms or not pattern.run.rhythm().is_extra()
   claim if result is some(found) { found.run.is_among(@charges) and found.is_fair(@period) }
 
   known = pattern.run
-  if known.rhythm() is not :monthly { return none }
   if known.size() == @charges.size and known.days_off_on_time() == 0 { return none }
+  if known.rhythm().is_in_weeks() {
+    run = (try @reading_in_weeks(known.cycle())).with_habit(known.habit)
+    if not run.has_other_days() or not may_replace(run, known) { return none }
+    return @judge(Fit.new(run, [], @charges))
+  }
+
+  if known.rhythm() is not :monthly { return none }
   readings = @readings().filter(run => run.has_day(known.newest().charge.day))
   fit = try @best_of(readings.filter(run => may_replace(run, known)))
   if not fit.run.has_other_days() {
@@ -86,7 +120,7 @@ fn closeness(run: Run) -> Int {
   })
 }
 
-fn Source.judge(self, fit: Fit) -> Pattern? {
+pub fn Source.judge(self, fit: Fit) -> Pattern? {
   proved require in_date_order(@charges)
   claim if result is some(found) {
     found.run == fit.run and found.verdict.is_fair(found.run, @period)
@@ -96,7 +130,11 @@ fn Source.judge(self, fit: Fit) -> Pattern? {
   verdict = evidence.judge(fit, is_crowded, @period)
     else Verdict.needs_history(try @before_earlier_payments(fit.run))
   is_known = verdict is :series or fit.run.size() >= charges_to_show_drift
-  if is_known and drifts(fit) { none } else { Pattern { run: fit.run, verdict } }
+  if is_known and fit.run.rhythm() is :monthly and drifts(fit) {
+    none
+  } else {
+    Pattern { run: fit.run, verdict }
+  }
 }
 
 // No monthly bill stays within three days of a four-week rhythm for this many charges.
@@ -158,7 +196,7 @@ fn Source.follow(self, first: Payment) -> List<Payment> {
   proved require first.is_on_time(first.cycle)
     and first.cycle is :monthly(_)
     and @charges.has(first.charge)
-  claim @is_chain(result)
+  claim @is_chain(result) and result[0] == first
 
   var payments: List<Payment> = [first]
   var moves = @follow_until_move(edit payments)
@@ -179,13 +217,15 @@ fn Source.follow(self, first: Payment) -> List<Payment> {
 }
 
 spec fn Source.is_chain(self, payments: [Payment]) -> Bool {
-  runs.is_chain(payments) and every each in payments { @charges.has(each.charge) }
+  runs.is_chain(payments)
+    and payments[0].cycle.rhythm().allows_skips()
+    and every each in payments { @charges.has(each.charge) }
 }
 
 // Adds the payments on the present cycle. If a move ends them, returns the ways to read it.
 fn Source.follow_until_move(self, edit payments: List<Payment>) -> List<Payment> {
   proved require in_date_order(@charges) and @is_chain(payments)
-  claim @is_chain(payments)
+  claim @is_chain(payments) and payments[0] == (old payments)[0]
   claim every move in result { @may_follow(payments[payments.size - 1], move) }
 
   var turn = payments[payments.size - 1].turn + 1
@@ -197,10 +237,10 @@ fn Source.follow_until_move(self, edit payments: List<Payment>) -> List<Payment>
     if @on_time_after(last, turn) is some(payment) {
       @extend(edit payments, payment)
     } else if @stand_in(payments, turn) is some(charge) {
-      if last.timing is :other_day {
+      if last.timing is :other_day and last.cycle is :monthly(_) {
         moves = moves_to(last.charge, charge)
         if not moves.is_empty() { return moves }
-      } else {
+      } else if last.timing is not :other_day or turn > last.turn + 1 {
         @extend(edit payments, Payment { cycle: last.cycle, turn, charge, timing: :other_day })
       }
     }
@@ -212,19 +252,20 @@ fn Source.follow_until_move(self, edit payments: List<Payment>) -> List<Payment>
 spec fn Source.may_follow(self, last: Payment, next: Payment) -> Bool {
   last.is_just_before(next)
     and next.is_in_its_turn()
-    and next.cycle is :monthly(_)
+    and next.cycle.rhythm() == last.cycle.rhythm()
     and @charges.has(next.charge)
 }
 
 fn Source.extend(self, edit payments: List<Payment>, take next: Payment) {
   proved require @is_chain(payments) and @may_follow(payments[payments.size - 1], next)
   claim @is_chain(payments) and payments[payments.size - 1] == old next
+  claim payments[0] == (old payments)[0]
 
   payments.push(next)
 }
 
 // Of the turn's charges that are nearest in price, it takes the first. Another may be the next
-// turn's payment.
+// turn's payment. A bill in weeks prefers its very day.
 fn Source.on_time_after(self, last: Payment, turn: Int) -> Payment? {
   proved require in_date_order(@charges)
   claim if result is some(next) {
@@ -236,7 +277,11 @@ fn Source.on_time_after(self, last: Payment, turn: Int) -> Payment? {
 
   charge = try within(@charges, last.cycle.window(turn))
     .filter(each => may_be_neighbors(last.charge, each))
-    .min_by(each => (each.cents - last.charge.cents).abs())
+    .min_by(each => {
+      is_off_weekday = last.cycle.rhythm().is_in_weeks() and each.day != last.cycle.due(turn)
+      ((each.cents - last.charge.cents).abs(), is_off_weekday)
+    })
+
   Payment { cycle: last.cycle, turn, charge }
 }
 
@@ -249,12 +294,17 @@ fn Source.stand_in(self, payments: [Payment], turn: Int) -> Charge? {
       and charge.cents == previous.charge.cents
       and charge.day > previous.charge.day
       and previous.cycle.is_too_early(turn + 1, charge.day)
+      and (not previous.cycle.rhythm().is_in_weeks()
+        or previous.cycle.is_two_days_off(turn, charge.day))
   }
 
   Payment { cycle, charge: last, .. } = payments[payments.size - 1]
   if cycle.window(turn).last >= @period.today { return none }
   days = Window { first: last.day + 1, last: cycle.window(turn + 1).first - 1 }
-  @at_price(last.cents, days).first_where(charge => not @is_another_bills(charge, payments))
+  @at_price(last.cents, days).first_where(charge => {
+    if cycle.rhythm().is_in_weeks() { return cycle.just_misses(turn, charge.day) }
+    not @is_another_bills(charge, payments)
+  })
 }
 
 // A bill that has just moved has no pattern yet, so its charges are known by those before them.
@@ -317,13 +367,20 @@ fn with_best_habit(run: Run) -> Run {
 
 // Returns the charges just before a run that may be its payments on other days. That can't be told
 // until the payment before them is read. One may be a second in a row, which doesn't count.
-fn Source.earlier_payments(self, run: Run) -> List<Charge> {
+pub fn Source.earlier_payments(self, run: Run) -> List<Charge> {
   proved require in_date_order(@charges)
 
   Payment { cycle, turn, charge: oldest, .. } = run.oldest()
   if run.size() == 1 and cycle.window(turn - 1).first < @period.since { return [] }
   days = Window { first: @period.since, last: cycle.window(turn).first - 1 }
   earlier = @at_price(oldest.cents, days)
+  if run.rhythm().is_in_weeks() {
+    is_likely = earlier is [only]
+      and cycle.just_misses(turn - 1, only.day)
+      and (not @is_crowded(run) or run.count_on_the_day() >= 3)
+    return if is_likely { earlier } else { [] }
+  }
+
   if earlier.size <= 2 { earlier } else { [] }
 }
 
@@ -344,7 +401,7 @@ pub fn Source.loose_ends(self, pattern: Pattern) -> List<Charge> {
   proved require in_date_order(@charges)
 
   run = pattern.run
-  if run.rhythm() is not :monthly { return [] }
+  if not run.rhythm().allows_skips() { return [] }
   var ends = if pattern.verdict is :series { List<Charge>() } else { @earlier_payments(run) }
   for at, payment in run.payments {
     later = run.payments.get(at - 1)
@@ -356,7 +413,10 @@ pub fn Source.loose_ends(self, pattern: Pattern) -> List<Charge> {
 
     if not is_unpaid { continue }
     days = Window { first: payment.charge.day + 1, last: later?.charge.day else @period.today }
-    ends.extend(@at_price(payment.charge.cents, days).first_items(1))
+    if @at_price(payment.charge.cents, days).first() is some(charge)
+        and (run.rhythm() is :monthly or payment.cycle.just_misses(payment.turn + 1, charge.day)) {
+      ends.push(charge)
+    }
   }
 
   ends

@@ -20,9 +20,17 @@ pub fn with_sizes(found: [Series]) -> List<Text> {
 
 // `expected` has each series of the whole history, with the number of its charges. A first page of
 // 90 days has to give the same series, though their evidence may be shorter.
-pub fn expect_answer(today: Str, lines: Str, expected: [Text], extra_rhythms: Bool, holidays: Holidays = Holidays {}) {
+pub fn expect_answer(
+  today: Str,
+  lines: Str,
+  expected: [Text],
+  extra_rhythms: Bool,
+  holidays: Holidays = Holidays {},
+) {
   [all, paged] = [whole, ninety_days].map(paging => {
-    series_in(replies_to(statement(lines), day(today), paging, history_days, extra_rhythms, holidays))
+    series_in(
+      replies_to(statement(lines), day(today), paging, history_days, extra_rhythms, holidays)
+    )
   }) else panic("there are two")
 
   expect with_sizes(all) == expected

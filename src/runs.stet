@@ -48,7 +48,7 @@ pub fn Period.unread(self, day: Day) -> Day? {
 }
 
 // - `on_time` is within its due date's allowed days.
-// - `other_day` stands in for a monthly charge that didn't come on time.
+// - `other_day` stands in for a charge that didn't come on time, if it's monthly or in weeks.
 // - `moved` is the second in a row to do that, and begins a new cycle that both are on time for.
 pub type Timing = on_time | other_day | moved
 
@@ -65,6 +65,7 @@ pub type Run { pub readonly habit: WeekendHabit = :same_day, pub readonly paymen
 pub spec fn Payment.is_in_its_turn(self) -> Bool {
   if @timing is :other_day {
     @cycle.is_too_early(@turn + 1, @charge.day)
+      and (@cycle is :monthly(_) or @cycle.is_two_days_off(@turn, @charge.day))
   } else {
     @cycle.allows(@turn, @charge.day)
   }
@@ -79,14 +80,15 @@ pub spec fn Payment.is_just_before(self, later: Payment) -> Bool {
   may_skip = @cycle is :weekly(_) | :fortnightly(_) | :four_weekly(_) | :monthly(_)
   is_next_turn =
     later.cycle == @cycle and (later.turn == @turn + 1 or (later.turn == @turn + 2 and may_skip))
-  may_stand_in = @cycle is :monthly(_)
-    and later.cycle is :monthly(_)
-    and later.charge.cents == @charge.cents
-    and later.charge.day > @charge.day
+  may_stand_in = may_skip and later.charge.cents == @charge.cents and later.charge.day > @charge.day
   match later.timing {
     :on_time => is_next_turn and match_in_price_or_name(@charge, later.charge)
-    :other_day => is_next_turn and may_stand_in and @timing is not :other_day
+    :other_day => is_next_turn
+      and may_stand_in
+      and (@timing is not :other_day or (@cycle is not :monthly(_) and later.turn == @turn + 2))
     :moved => may_stand_in
+      and @cycle is :monthly(_)
+      and later.cycle is :monthly(_)
       and @timing is :other_day
       and (later.cycle.allows(later.turn - 1, @charge.day)
         or later.cycle.allows(later.turn - 2, @charge.day))
@@ -144,10 +146,12 @@ pub fn Run.add_newer(edit self, payment: Payment) {
   @payments.insert(0, payment)
 }
 
-// Monthly payments that follow one another, oldest first.
+// Payments at one rhythm that follow one another, oldest first.
 pub spec fn is_chain(payments: [Payment]) -> Bool {
   payments.size > 0
-    and (every each in payments { each.is_in_its_turn() and each.cycle is :monthly(_) })
+    and (every each in payments {
+      each.is_in_its_turn() and each.cycle.rhythm() == payments[0].cycle.rhythm()
+    })
     and every i in 1..payments.size { payments[i - 1].is_just_before(payments[i]) }
 }
 

@@ -99,7 +99,14 @@ fn keeps_its_rhythm(series: Series) -> Bool {
         and least < days[at - 1] - days[at + 1] <= 2 * most
     })
 
-    if not is_usual and not is_by_other_day { return false }
+    // One in weeks may be two working days off, at the last one's price.
+    is_two_days_off = series.rhythm is :weekly | :fortnightly | :four_weekly
+      and least - 2 <= days[i - 1] - days[i] <= most + 2
+      and [i - 1, i].any(
+        at => 0 < at < series.evidence.size
+          and series.evidence[at - 1].cents == series.evidence[at].cents
+      )
+    if not is_usual and not is_by_other_day and not is_two_days_off { return false }
   }
 
   true
