@@ -22,12 +22,12 @@ pub fn settle(patterns: [Pattern], merchant: [Charge], period: Period) -> List<P
   unopposed = patterns.filter(pattern => {
     run = pattern.run
     is_due_then = run.rhythm() == rhythm and run.next_day() == newest.day + rhythm.days
-    ends_before(run, latest) or (pattern.verdict is :series and is_due_then)
+    ends_by_start_of(run, latest) or (pattern.verdict is :series and is_due_then)
   })
 
   strays = left_by(unopposed, merchant).group_by(charge => charge.cents)
   kept = unopposed.filter(pattern => {
-    not ends_before(pattern.run, latest) or is_another_bill(pattern.run, strays, period)
+    not ends_by_start_of(pattern.run, latest) or is_another_bill(pattern.run, strays, period)
   })
 
   if kept.any(pattern => pattern.run.newest().charge == newest) { return kept }
@@ -47,10 +47,12 @@ fn count_in_a_row(rhythm: Rhythm, charges: [Charge]) -> Size {
   charges.size
 }
 
-fn ends_before(run: Run, charges: [Charge]) -> Bool { run.newest().charge.day < charges[0].day }
+fn ends_by_start_of(run: Run, charges: [Charge]) -> Bool {
+  run.newest().charge.day <= charges[0].day
+}
 
-// Takes a run that ended before those charges began. It's what came before them if it was frequent
-// and has stopped, or if it has only some of the charges at its price.
+// Takes a run that ended by the time that those charges began. It's what came before them if it was
+// frequent and has stopped, or if it has only some of the charges at its price.
 fn is_another_bill(run: Run, strays: Map<Int, List<Charge>>, period: Period) -> Bool {
   proved require every _, same_price in strays { in_date_order(same_price) }
 

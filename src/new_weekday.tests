@@ -46,3 +46,10 @@ test "six charges in a row on one weekday are one series that's due on it, whate
     }
   }
 }
+
+test "a bill that was last paid on the day that a weekly one began isn't taken for its past" {
+  history = statement("Acme: 2025-07-10=9500 2026-07-10 {every_days(7, "2026-07-10", 8, 9900)}")
+  found = play(history, day("2026-08-30"), whole, history_days, each(false, true))
+  expect found.map(series => outlook(series)).sorted()
+    == ["weekly at 9900, next 2026-09-04", "yearly at 9500, next 2027-07-10"]
+}
