@@ -11,6 +11,7 @@ import ./prices { Pool }
 import ./readings
 import ./runs { Charge, Period, Run, have_own_positions, in_date_order }
 import ./sent { Sent }
+import ./side_by_side
 import ./taking_turns
 import ./two_days_off
 
@@ -35,7 +36,7 @@ pub const max_alike_series = 3
 
 // Monthly series that come together, like a family's phone lines, count as one toward that. This is
 // the limit on them all.
-const max_series_together = 10
+pub const max_series_together = 10
 
 // Returns the patterns other than the series that were sent already.
 pub fn find(charges: [Charge], period: Period, sent: Sent = Sent.new()) -> List<Pattern> {
@@ -124,19 +125,19 @@ fn merchant_patterns(merchant: [Charge], period: Period) -> List<Pattern> {
   proved require have_own_positions(merchant)
   claim are_sound(result, merchant, period)
 
-  new_weekday.settle(best_reading(merchant, period), merchant, period)
+  patterns = side_by_side.untangle(best_reading(merchant, period), merchant, period)
+  new_weekday.settle(two_days_off.without_lookalikes(patterns, merchant, period), merchant, period)
 }
 
 // With extra rhythms, the usual reading stands wherever one with all the rhythms is no better.
-fn best_reading(merchant: [Charge], period: Period) -> List<Pattern> {
+pub fn best_reading(merchant: [Charge], period: Period) -> List<Pattern> {
   proved require in_date_order(merchant)
   proved require have_own_positions(merchant)
   claim are_apart(result)
   claim every pattern in result { pattern.run.is_among(merchant) }
   claim every pattern in result { pattern.is_fair(period) }
 
-  narrow = Period { ..period, has_extra_rhythms: false }
-  found = two_days_off.without_lookalikes(read_charges(merchant, narrow), merchant, narrow)
+  found = read_charges(merchant, Period { ..period, has_extra_rhythms: false })
   if not period.has_extra_rhythms { return found }
 
   usual = readings.without_borrowed(found, merchant)
@@ -294,6 +295,9 @@ fn Search.try_each_price(edit self) {
       waiting.extend(found.flat_map(pattern => pattern.run.prices()))
     } else {
       @keep_with_new_prices(found)
+
+      // Another bill may have just come to the same price.
+      if not found.is_empty() and @pool.new_price_hint(cents, @period) is some(hint) { @keep(hint) }
     }
   }
 
@@ -538,7 +542,7 @@ fn on_time_patterns(charges: [Charge], period: Period, is_picked_out: Bool) -> L
   patterns
 }
 
-fn has_room_for(run: Run, patterns: [Pattern]) -> Bool {
+pub fn has_room_for(run: Run, patterns: [Pattern]) -> Bool {
   var separate = 0
   for i, pattern in patterns {
     if not patterns[..i].any(other => pattern.run.comes_with(other.run)) { separate += 1 }
@@ -598,7 +602,7 @@ fn longest_pattern(
 }
 
 // A few visits to a shop may be any months apart, so for such a run even earlier charges count.
-fn is_crowded(run: Run, charges: [Charge]) -> Bool {
+pub fn is_crowded(run: Run, charges: [Charge]) -> Bool {
   if run.rhythm() is :two_monthly | :quarterly | :half_yearly | :yearly {
     return charges.size > run.size()
   }

@@ -18,17 +18,23 @@ pub fn may_keep_to(rhythm: Rhythm, charges: [Charge], today: Day) -> Bool {
 
   // A pair only counts if it's alone.
   wanted = if charges.size == 2 { 1 } else { 2 }
+  latest.size <= max_recent_charges
+    and latest.any(newest => follows_others(newest, rhythm, charges, wanted))
+}
+
+// Whether `wanted` of the turns just before a charge's have charges too.
+pub fn follows_others(newest: Charge, rhythm: Rhythm, charges: [Charge], wanted: Int) -> Bool {
+  proved require in_date_order(charges)
+
   turns = if rhythm.allows_skips() { wanted + 1 } else { wanted }
   off = if rhythm.is_in_weeks() { 4 } else { 2 * rhythm.reach + 4 }
-  latest.size <= max_recent_charges and latest.any(newest => {
-    var found = 0
-    for back in 1..=turns {
-      due = newest.day - back * rhythm.days
-      if not within(charges, Window { first: due - off, last: due + off }).is_empty() { found += 1 }
-    }
+  var found = 0
+  for back in 1..=turns {
+    due = newest.day - back * rhythm.days
+    if not within(charges, Window { first: due - off, last: due + off }).is_empty() { found += 1 }
+  }
 
-    found >= wanted
-  })
+  found >= wanted
 }
 
 pub fn may_have_extra_rhythm(charges: [Charge], today: Day) -> Bool {

@@ -1,5 +1,5 @@
 // Follows a bill in weeks to a new weekday, however long it had another.
-import ./calendar { Rhythm, Window }
+import ./calendar { Day, Rhythm, Window }
 import ./evidence { Pattern }
 import ./finder { are_sound }
 import ./leftovers { left_by }
@@ -25,9 +25,10 @@ pub fn settle(patterns: [Pattern], merchant: [Charge], period: Period) -> List<P
     ends_by_start_of(run, latest) or (pattern.verdict is :series and is_due_then)
   })
 
+  start = first_on_weekday(rhythm, merchant)
   strays = left_by(unopposed, merchant).group_by(charge => charge.cents)
   kept = unopposed.filter(pattern => {
-    not ends_by_start_of(pattern.run, latest) or is_another_bill(pattern.run, strays, period)
+    not ends_by_start_of(pattern.run, latest) or is_another_bill(pattern.run, start, strays, period)
   })
 
   if kept.any(pattern => pattern.run.newest().charge == newest) { return kept }
@@ -47,16 +48,27 @@ fn count_in_a_row(rhythm: Rhythm, charges: [Charge]) -> Size {
   charges.size
 }
 
+// Another bill's charges may have come between the earlier ones on the weekday.
+fn first_on_weekday(rhythm: Rhythm, charges: [Charge]) -> Day {
+  var day = charges[charges.size - 1].day
+  for charge in reverse charges {
+    if charge.day == day - rhythm.days { day = charge.day }
+  }
+
+  day
+}
+
 fn ends_by_start_of(run: Run, charges: [Charge]) -> Bool {
   run.newest().charge.day <= charges[0].day
 }
 
 // Takes a run that ended by the time that those charges began. It's what came before them if it was
-// frequent and has stopped, or if it has only some of the charges at its price.
-fn is_another_bill(run: Run, strays: Map<Int, List<Charge>>, period: Period) -> Bool {
+// frequent and had stopped by `start`, or if it has only some of the charges at its price.
+fn is_another_bill(run: Run, start: Day, strays: Map<Int, List<Charge>>, period: Period) -> Bool {
   proved require every _, same_price in strays { in_date_order(same_price) }
 
-  if run.rhythm().days <= Rhythm.monthly.days and run.is_overdue(period.today) { return false }
+  had_stopped = run.newest().charge.day < start and run.is_overdue(period.today)
+  if had_stopped and run.rhythm().days <= Rhythm.monthly.days { return false }
   same_price = strays.get(run.newest().charge.cents) else return true
   span = Window { first: run.oldest().charge.day, last: run.newest().charge.day }
   within(same_price, span).size < run.size()

@@ -1,5 +1,5 @@
 // Follows a subscription across a change of price, at a merchant that has other charges too.
-import ./calendar { Cycle, Window }
+import ./calendar { Cycle, Day, Window }
 import ./evidence { Pattern, is_similar_price }
 import ./glance
 import ./other_days { comes_monthly }
@@ -10,6 +10,9 @@ import ./runs {
 // Among more charges than this, one that looks like a change of price is likely to be chance. It
 // also keeps the search from taking quadratic time.
 const max_rival_charges = 500
+
+// Until a hint has been answered, a price that two monthly bills share has up to this many charges.
+const max_shared_charges = 8
 
 // A merchant's charges that aren't in a pattern yet, oldest first.
 pub type Pool {
@@ -163,15 +166,37 @@ fn Pool.prices_ending_before(self, first: Charge) -> List<Int> {
 pub fn Pool.new_price_hint(self, cents: Int, period: Period) -> Pattern? {
   claim if result is some(hint) { hint.is_fair(period) and @holds_all_of(hint.run) }
 
-  charges = @at_price(cents)
-  if not period.has_older or charges.size != 2 { return none }
+  if not period.has_older or @at_price(cents).size > max_shared_charges { return none }
+  var charges = copy @at_price(cents)
+  if charges.size > 3 {
+    // Another bill may have had that price already.
+    other = (try runs.best_fit(:monthly, charges, period.today)).run.positions()
+    charges.retain(charge => not other.has(charge.position))
+  }
+
+  if charges.size != 2 { return none }
   Fit { run, .. } = try runs.best_fit(:monthly, charges, period.today)
-  if run.size() < 2 or run.skipped_turns() > 0 or @prices_ending_before(charges[0]).is_empty() {
+  if run.size() < 2 or run.skipped_turns() > 0 { return none }
+  if @prices_ending_before(charges[0]).is_empty() and not @may_have_left_a_bill(run, period.today) {
     return none
   }
 
   back_to = try period.unread(run.cycle().window(run.oldest().turn - 3).first)
   Pattern { run, verdict: :needs_history(back_to) }
+}
+
+// Whether the charge before the run may have been at a price that another monthly bill still has.
+fn Pool.may_have_left_a_bill(self, run: Run, today: Day) -> Bool {
+  Payment { cycle, turn, charge: first, .. } = run.oldest()
+  if @all.size > max_rival_charges { return false }
+  within(@all, cycle.window(turn - 1))
+    .filter(before => before.cents != first.cents and is_similar_price(before.cents, first.cents))
+    .any(before => {
+      same_price = @all.filter(each => each.cents == before.cents)
+      same_price.size <= max_shared_charges
+        and runs.best_fit(:monthly, same_price, today) is some(fit)
+        and fit.run.size() >= max(same_price.size - 2, 2)
+    })
 }
 
 // Returns the longest run among some charges at one price, with its payments at earlier prices.

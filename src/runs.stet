@@ -563,7 +563,7 @@ fn Run.is_new_day_unclear(self) -> Bool {
 
 // Lower is better. A tie goes to the plainest habit and then the latest date, so that charges on
 // the 30th of short months are read as the last day of each month.
-fn Run.rank(self, charges: [Charge]) -> (Int, Int, Int, Int, Int) {
+pub fn Run.rank(self, charges: [Charge]) -> (Int, Int, Int, Int, Int) {
   before_size = match @rhythm() {
     // A week is so short that the day between two bills can gather more charges than either's own.
     :weekly | :fortnightly | :four_weekly => @count_on_the_day()

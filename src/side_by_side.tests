@@ -114,8 +114,8 @@ fn any_plan(rhythm: Every, edit rng: Rng) -> Plan {
 }
 
 // Each has its own price, which is unlike the bills'.
-fn purchases(count: Int, today: Int, edit rng: Rng) -> List<(Int, Int)> {
-  List.filled_by(count, i => (today - rng.below(400), 20_000 + i))
+fn purchases(count: Int, today: Int, days: Int, edit rng: Rng) -> List<(Int, Int)> {
+  List.filled_by(count, i => (today - rng.below(days), 20_000 + i))
 }
 
 test "whichever of a merchant's monthly bills stop, the others stay listed with all their charges" {
@@ -128,7 +128,7 @@ test "whichever of a merchant's monthly bills stop, the others stay listed with 
     going = 1 + rng.below(3)
     count = 9 + rng.below(20)
     var paid = List<Known>()
-    var others = purchases(if varies or seed % 3 > 0 { 0 } else { 60 }, today, edit rng)
+    var others = purchases(if varies or seed % 3 > 0 { 0 } else { 60 }, today, 400, edit rng)
     for line in 0..going + 1 + rng.below(2) {
       plan = Plan { ..first, start: first.start - if is_one_day { 0 } else { 6 * line } }
       until = today - if line < going { 0 } else { 75 + rng.below(120) }
@@ -159,7 +159,10 @@ test "two bills keep their charges, whenever one of them leaves or joins the oth
       plan.paid(today, 12, later => if later < new_charges { 1099 } else { 899 }),
       other.paid(today, 12, _ => other_price),
     ]
-    expect_only(paid, purchases(seed % 3 * 60, today, edit rng), today, seed)
+
+    // A purchase in the turn before a bill's first charge could be its payment at an earlier price.
+    days = today - paid[0].charges[10].0
+    expect_only(paid, purchases(seed % 3 * days / 7, today, days, edit rng), today, seed)
   }
 }
 

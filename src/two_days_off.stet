@@ -130,6 +130,8 @@ fn find(source: Source) -> Pattern? {
 
 // The wider days make it easier to see a bill in shopping, so little else may be in doubt.
 fn is_orderly(run: Run, charges: [Charge]) -> Bool {
+  exceptions = run.size() - run.count_on_time() + run.skipped_turns()
+  if exceptions > max(run.count_on_time() / 2, 2) { return false }
   is_exact = run.days_off_on_time() == 0
   has_strays = count_since(run.oldest().charge.day, charges) > run.size()
   is_long = run.count_on_time() >= evidence.charges_needed(run.rhythm(), 2)
@@ -139,6 +141,9 @@ fn is_orderly(run: Run, charges: [Charge]) -> Bool {
 // Of this many of a bill's latest charges, two came on the very day.
 const latest_charges = 5
 
+// Two working days, and a weekend between them.
+const max_days_off = 4
+
 fn likely_cycles(charges: [Charge]) -> List<Cycle> {
   claim every cycle in result { cycle.rhythm().is_in_weeks() }
 
@@ -146,7 +151,11 @@ fn likely_cycles(charges: [Charge]) -> List<Cycle> {
   var cycles = List<Cycle>()
   for rhythm in Rhythm.all {
     if not rhythm.is_in_weeks() or latest.size < 2 { continue }
-    if latest[latest.size - 1].day - latest[0].day < (latest.size - 3) * rhythm.days { continue }
+    if latest[latest.size - 1].day - latest[0].day
+        < (latest.size - 1) * rhythm.days - 2 * max_days_off {
+      continue
+    }
+
     for charge in latest {
       is_repeated =
         latest.any(other => [1, 2].any(turns => other.day == charge.day - turns * rhythm.days))
