@@ -12,6 +12,8 @@ pub data Bill { stretches: List<Run> }
 
 pub fn Bill.latest(self) -> read Run { @stretches[0] }
 
+pub fn Bill.size(self) -> Int { @stretches.sum(run => run.size()) }
+
 pub fn Bill.charges(self) -> List<Charge> {
   @stretches.flat_map(run => run.payments.map(payment => payment.charge))
 }

@@ -13,8 +13,18 @@ pub fn better_of(usual: [Pattern], wider: [Pattern], charges: [Charge]) -> List<
 
   winners = winners_among(wider, usual, charges)
   taken = Set.of(winners.flat_map(pattern => pattern.run.positions()))
-  usual.filter(pattern => not pattern.run.payments.any(each => taken.has(each.charge.position)))
-    + winners
+  prove every pattern in winners {
+    every payment in pattern.run.payments { taken.has(payment.charge.position) }
+  }
+
+  kept =
+    usual.filter(pattern => not pattern.run.payments.any(each => taken.has(each.charge.position)))
+  prove are_apart(kept)
+  prove every a in kept {
+    every b in winners { a.run.is_apart_from(b.run) }
+  }
+
+  kept + winners
 }
 
 // Patterns that share charges, directly or through others, are in one contest.

@@ -101,6 +101,15 @@ pub spec fn in_date_order(charges: [Charge]) -> Bool {
   }
 }
 
+pub fn by_price(charges: [Charge]) -> Map<Int, List<Charge>> {
+  proved require in_date_order(charges)
+  claim every _, same_price in result {
+    in_date_order(same_price) and every charge in same_price { charges.has(charge) }
+  }
+
+  charges.group_by(charge => charge.cents)
+}
+
 // No two different charges have the same position.
 pub spec fn have_own_positions(charges: [Charge]) -> Bool {
   every a in charges {

@@ -15,17 +15,13 @@ pub fn untangle(found: [Pattern], merchant: [Charge], period: Period) -> List<Pa
 
   if is_plain(found, merchant, period.today) { return found }
   known = bills.at_merchant(merchant, found, period.today)
-  is_tangled = match known {
-    [] => false
-    [only] => is_cut_up(only, found, period.today)
-    else => known.any(bill => has_changed(bill, period.today))
-      or found.any(pattern => pattern.run.next_day() <= period.today)
+  patterns = if is_tangled(known, found, period.today) {
+    read_apart(known, found, merchant, period)
+  } else {
+    copy found
   }
 
-  patterns = if is_tangled { read_apart(known, found, merchant, period) } else { copy found }
-  if not period.has_older { return patterns }
-  series = patterns.filter(pattern => pattern.verdict is :series)
-  first_apart(patterns + hints(left_by(series, merchant), known, period))
+  if period.has_older { with_hints(patterns, known, merchant, period) } else { patterns }
 }
 
 // Nothing is left over, and no pattern could have part of another.
@@ -42,6 +38,15 @@ fn is_plain(found: [Pattern], merchant: [Charge], today: Day) -> Bool {
 
 fn has_one_price(run: Run) -> Bool {
   run.payments.all(each => each.charge.cents == run.newest().charge.cents)
+}
+
+fn is_tangled(known: [Bill], found: [Pattern], today: Day) -> Bool {
+  match known {
+    [] => false
+    [only] => is_cut_up(only, found, today)
+    else => known.any(bill => has_changed(bill, today))
+      or found.any(pattern => pattern.run.next_day() <= today)
+  }
 }
 
 fn has_changed(bill: Bill, today: Day) -> Bool {
@@ -61,6 +66,11 @@ fn has_all_of(run: Run, part: Run) -> Bool {
   Set.of(run.positions()).has_all(Set.of(part.positions()))
 }
 
+// The same as `are_sound`, but they may share charges.
+spec fn are_fair(patterns: [Pattern], charges: [Charge], period: Period) -> Bool {
+  every pattern in patterns { pattern.run.is_among(charges) and pattern.is_fair(period) }
+}
+
 fn read_apart(
   known: [Bill],
   found: [Pattern],
@@ -71,54 +81,79 @@ fn read_apart(
   proved require are_sound(found, merchant, period)
   claim are_sound(result, merchant, period)
 
-  var owners = Map<Size, Size>()
-  for number, bill in known {
-    for charge in bill.charges() { owners[charge.position] = number }
-  }
-
-  by_owner = merchant
-    .filter(charge => owners.has(charge.position))
-    .group_by(charge => owners[charge.position])
-  right = found.filter(pattern => {
-    shares = pattern.run.positions()
-      .filter_map(position => owners.get(position))
-      .group_by(number => number)
-    is_whole = shares.all((number, share) => share.size == by_owner[number].size)
-    (is_whole and not pattern.run.is_overdue(period.today))
-      or shares.all((number, _) => is_left_as_read(known[number], period))
-  })
-
-  var patterns = right.filter(pattern => pattern.verdict is :series)
-  settled = Set.of(patterns.flat_map(pattern => pattern.run.positions()))
-  misread = by_owner.filter((_, own) => not settled.has(own[0].position))
-  loose =
-    merchant.filter(charge => not owners.has(charge.position) and not settled.has(charge.position))
-  for number, bill in known {
-    own = misread.get(number) else continue
-    if is_left_as_read(bill, period) { continue }
-
-    // Together they get no more work than reading the merchant once more.
-    nearby = loose.last_items(max(merchant.size, 500) / misread.size)
-    patterns.append(
-      read_bill(bill, own, left_by(patterns.last_items(max_series_together), nearby), period)
-    )
-  }
+  owners = Owners.of(known)
+  right = found.filter(pattern => owners.agree_with(pattern.run, period))
+  series = right.filter(pattern => pattern.verdict is :series)
+  apart = first_apart(with_misread(series, owners, merchant, period) + right)
 
   // The bills are a guess too, and a wrong one if a paid series' last charge is now in no pattern.
-  apart = first_apart(patterns + right)
+  if owners.have_lost_one(found, apart, period) { found } else { apart }
+}
+
+// The bill that each charge is in, as its number among those `known`.
+type Owners { known: [Bill], by_position: Map<Size, Size> }
+
+fn Owners.of(known: [Bill]) -> Owners {
+  var by_position = Map<Size, Size>()
+  for number, bill in known {
+    for charge in bill.charges() { by_position[charge.position] = number }
+  }
+
+  Owners { known, by_position }
+}
+
+fn Owners.agree_with(self, run: Run, period: Period) -> Bool {
+  shares =
+    run.positions().filter_map(position => @by_position.get(position)).group_by(number => number)
+  is_whole = shares.all((number, share) => share.size == @known[number].size())
+  (is_whole and not run.is_overdue(period.today))
+    or shares.all((number, _) => is_left_as_read(@known[number], period))
+}
+
+fn Owners.have_lost_one(self, found: [Pattern], apart: [Pattern], period: Period) -> Bool {
   kept = Set.of(apart.flat_map(pattern => pattern.run.positions()))
-  has_lost_one = found.any((Pattern { run, verdict }) => {
+  found.any((Pattern { run, verdict }) => {
     last = run.newest().charge.position
-    is_unlisted = owners.get(last) is some(number)
-      and (known[number].latest().is_canceled(period.today)
-        or (is_left_as_read(known[number], period) and run.rhythm() is not :yearly))
+    is_unlisted = @by_position.get(last) is some(number)
+      and (@known[number].latest().is_canceled(period.today)
+        or (is_left_as_read(@known[number], period) and run.rhythm() is not :yearly))
     verdict is :series
       and not run.is_overdue(period.today)
       and not kept.has(last)
       and not is_unlisted
   })
+}
 
-  if has_lost_one { found } else { apart }
+// Adds the patterns of each bill that isn't in one of the series.
+fn with_misread(
+  series: [Pattern],
+  owners: Owners,
+  merchant: [Charge],
+  period: Period,
+) -> List<Pattern> {
+  proved require in_date_order(merchant) and have_own_positions(merchant)
+  proved require are_fair(series, merchant, period)
+  claim are_fair(result, merchant, period)
+
+  settled = Set.of(series.flat_map(pattern => pattern.run.positions()))
+  by_owner = merchant.group_by(charge => owners.by_position.get(charge.position))
+  misread = by_owner.count((number, own) => number is not none and not settled.has(own[0].position))
+  loose = left_by(series, merchant).filter(charge => not owners.by_position.has(charge.position))
+  var patterns = copy series
+  for number, bill in owners.known {
+    invariant are_fair(patterns, merchant, period)
+
+    own = by_owner.get(number) else continue
+    if settled.has(own[0].position) or is_left_as_read(bill, period) { continue }
+
+    // Together they get no more work than reading the merchant once more.
+    nearby = loose.last_items(max(merchant.size, 500) / misread)
+    spare = left_by(patterns.last_items(max_series_together), nearby)
+    prove every charge in own + spare { merchant.has(charge) }
+    patterns.append(read_bill(bill, own, spare, period))
+  }
+
+  patterns
 }
 
 // A call can't be shown a bill at a rhythm that it doesn't know, however that's read.
@@ -128,11 +163,15 @@ fn is_left_as_read(bill: Bill, period: Period) -> Bool {
 
 // Reads a bill as if it were the merchant's only one. `loose` has charges that are in no bill.
 fn read_bill(bill: Bill, own: [Charge], loose: [Charge], period: Period) -> List<Pattern> {
+  proved require in_date_order(own) and have_own_positions(own + loose)
+  claim are_fair(result, own + loose, period)
+
   latest = bill.latest()
   is_canceled = latest.is_canceled(period.today)
   if is_canceled and count_since(latest.newest().charge.day + 1, loose) == 0 { return [] }
 
   found = read_as(latest, (own + loose).sorted_by(charge => (charge.day, charge.cents)), period)
+  prove are_fair(found, own + loose, period)
   if is_canceled {
     // A last charge at a price of its own is more likely a purchase.
     return found.filter(each => each.run.prices() is [a, b, ..] and evidence.is_similar_price(a, b))
@@ -146,7 +185,7 @@ fn read_bill(bill: Bill, own: [Charge], loose: [Charge], period: Period) -> List
 // Returns the patterns that go on with the stretch.
 fn read_as(stretch: Run, charges: [Charge], period: Period) -> List<Pattern> {
   proved require in_date_order(charges) and have_own_positions(charges)
-  claim every pattern in result { pattern.run.is_among(charges) and pattern.is_fair(period) }
+  claim are_fair(result, charges, period)
 
   best_reading(charges, period).filter((Pattern { run, verdict }) => {
     run.overlaps(stretch) and (verdict is not :series or run.rhythm() == stretch.rhythm())
@@ -173,16 +212,31 @@ fn first_apart(patterns: [Pattern]) -> List<Pattern> {
 }
 
 // The pages so far may have too little of a stopped bill to show it, and enough to hide a monthly
-// one beside it. Returns those that may be hidden so, which ask for more.
-fn hints(unsettled: [Charge], known: [Bill], period: Period) -> List<Pattern> {
+// one beside it. Adds those that may be hidden so, which ask for more.
+fn with_hints(
+  patterns: [Pattern],
+  known: [Bill],
+  merchant: [Charge],
+  period: Period,
+) -> List<Pattern> {
+  proved require in_date_order(merchant) and are_fair(patterns, merchant, period)
+  claim are_sound(result, merchant, period)
+
   stopped = Set.of(
     known
       .filter(bill => bill.latest().is_canceled(period.today))
       .flat_map(bill => bill.charges().map(charge => charge.position))
   )
 
-  groups = unsettled.group_by(charge => charge.cents).values() + [copy unsettled]
-  groups.flat_map(group => hints_in(group, stopped, period))
+  unsettled = left_by(patterns.filter(pattern => pattern.verdict is :series), merchant)
+  var all = copy patterns
+  for _, same_price in runs.by_price(unsettled) {
+    invariant are_fair(all, merchant, period)
+
+    all.append(hints_in(same_price, stopped, period))
+  }
+
+  first_apart(all + hints_in(unsettled, stopped, period))
 }
 
 // A monthly bill has a charge in any span of this many days.
@@ -190,29 +244,39 @@ const month = 35
 
 fn hints_in(group: [Charge], stopped: Set<Size>, period: Period) -> List<Pattern> {
   proved require in_date_order(group)
-  claim every hint in result { hint.run.is_among(group) and hint.is_fair(period) }
+  claim are_fair(result, group, period)
 
   if not has_thinned_out(group, period) { return [] }
   charges = group.filter(charge => not stopped.has(charge.position))
-  later = count_since(period.since + month, charges)
-  if count_days(charges[..charges.size - later]) > 2 * max_alike_series
-      or not charges.last_items(later).all(charge => follows_another(charge, charges)) {
-    return []
-  }
-
-  // Each has to ask, since any of them may have been sent already.
-  var going = charges.last_items(count_since(period.today - month, charges))
-    .filter_map(last => stretches.on_its_day(:monthly, last, charges))
-  if runs.best_fit(:monthly, charges, period.today) is some(fit)
-      and has_one_price(fit.run)
-      and fit.run.size() > 2 {
-    going.push(fit.run)
-  }
-
-  going.filter_map(run => {
+  if not may_be_monthly_bills(charges, period) { return [] }
+  monthly_runs(charges, period.today).filter_map(run => {
     if run.size() < 2 or run.is_canceled(period.today) { return none }
     Pattern { run, verdict: :needs_history(try run.unread_back_to(period)) }
   })
+}
+
+fn may_be_monthly_bills(charges: [Charge], period: Period) -> Bool {
+  proved require in_date_order(charges)
+
+  later = count_since(period.since + month, charges)
+  count_days(charges[..charges.size - later]) <= 2 * max_alike_series
+    and charges.last_items(later).all(charge => follows_another(charge, charges))
+}
+
+// Returns one for each of the latest charges, since any of them may have been sent already.
+fn monthly_runs(charges: [Charge], today: Day) -> List<Run> {
+  proved require in_date_order(charges)
+  claim every run in result { run.rhythm() is :monthly and run.is_among(charges) }
+
+  var found = charges.last_items(count_since(today - month, charges))
+    .filter_map(last => stretches.on_its_day(:monthly, last, charges))
+  if runs.best_fit(:monthly, charges, today) is some(fit)
+      and has_one_price(fit.run)
+      and fit.run.size() > 2 {
+    found.push(fit.run)
+  }
+
+  found
 }
 
 // Whether the last month has fewer charges than the first, and neither has more than bills would.

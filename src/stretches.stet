@@ -1,6 +1,6 @@
 // Cuts charges into stretches, which are runs that may have ended long ago. The finder only follows
 // runs that are still going, so by itself it can't tell a stopped bill's charges from shopping.
-import ./calendar { Day, Rhythm, WeekendHabit, Window }
+import ./calendar { Cycle, Day, Rhythm, WeekendHabit, Window }
 import ./evidence { is_similar_price }
 import ./finder { max_alike_series, max_series_together }
 import ./glance
@@ -180,15 +180,32 @@ pub fn on_its_day(rhythm: Rhythm, last: Charge, charges: [Charge]) -> Run? {
 
   var readings = List<Run>()
   for cycle in calendar.cycles_near(rhythm, last.day) {
-    turn = cycle.turn_paid_on(last.day) else continue
-    for habit in WeekendHabit.all {
-      if habit.charge_day(cycle.due(turn)) != last.day { continue }
-      run = Run.new(Payment { cycle, turn, charge: last }).with_habit(habit)
-      readings.push(followed_exactly(run, charges))
+    invariant every run in readings {
+      run.rhythm() == rhythm and (not charges.has(last) or run.is_among(charges))
     }
+
+    readings.append(exact_readings(cycle, last, charges))
   }
 
   readings.filter(run => run.is_punctual()).min_by(run => (-run.count_on_the_day(), run.size()))
+}
+
+// Returns a run for each weekend habit that puts the last charge on its very day.
+fn exact_readings(cycle: Cycle, last: Charge, charges: [Charge]) -> List<Run> {
+  proved require in_date_order(charges)
+  claim every run in result {
+    run.rhythm() == cycle.rhythm() and (not charges.has(last) or run.is_among(charges))
+  }
+
+  turn = cycle.turn_paid_on(last.day) else return []
+  WeekendHabit.all
+    .filter(habit => habit.charge_day(cycle.due(turn)) == last.day)
+    .map(
+      habit => followed_exactly(
+        Run.new(Payment { cycle, turn, charge: last }).with_habit(habit),
+        charges,
+      )
+    )
 }
 
 fn followed_exactly(take run: Run, charges: [Charge]) -> Run {

@@ -55,10 +55,28 @@ pub fn without_lookalikes(
   proved require in_date_order(merchant) and are_sound(patterns, merchant, period)
   claim are_sound(result, merchant, period)
 
+  if not patterns.any(pattern => may_be_lookalike(pattern)) { return patterns }
+  rivals = rival_verdicts(patterns, merchant, period)
+  kept = patterns.filter(
+    pattern => rivals.get(pattern.run.newest().charge.position) is not some(:series)
+  )
+  prove are_sound(kept, merchant, period)
+  kept.map(pattern => Pattern {
+    ..pattern,
+    verdict: rivals.get(pattern.run.newest().charge.position) else pattern.verdict,
+  })
+}
+
+// Returns the verdict on each bill in weeks, by the position of its lookalike's newest charge.
+fn rival_verdicts(patterns: [Pattern], merchant: [Charge], period: Period) -> Map<Size, Verdict> {
+  proved require in_date_order(merchant)
+  claim every _, verdict in result {
+    verdict is not :needs_history(day) or period.may_ask_for(day)
+  }
+
   suspects = patterns.filter(pattern => may_be_lookalike(pattern))
-  if suspects.is_empty() { return patterns }
   open = left_by(patterns.filter(pattern => is_firm(pattern)), merchant)
-  by_price = open.group_by(charge => charge.cents)
+  by_price = runs.by_price(open)
   by_date = find(Source { charges: open, period, is_picked_out: false })
   var rivals = Map<Size, Verdict>()
   for pattern in suspects {
@@ -73,12 +91,7 @@ pub fn without_lookalikes(
     }
   }
 
-  patterns
-    .filter(pattern => rivals.get(pattern.run.newest().charge.position) is not some(:series))
-    .map(pattern => Pattern {
-      ..pattern,
-      verdict: rivals.get(pattern.run.newest().charge.position) else pattern.verdict,
-    })
+  rivals
 }
 
 fn may_be_lookalike(pattern: Pattern) -> Bool {
