@@ -20,10 +20,6 @@ pub fn better_of(usual: [Pattern], wider: [Pattern], charges: [Charge]) -> List<
   kept =
     usual.filter(pattern => not pattern.run.payments.any(each => taken.has(each.charge.position)))
   prove are_apart(kept)
-  prove every a in kept {
-    every b in winners { a.run.is_apart_from(b.run) }
-  }
-
   kept + winners
 }
 

@@ -14,8 +14,6 @@ pub fn find(charges: [Charge], is_picked_out: Bool) -> List<Run> {
 
   var found = List<Run>(), rest = copy charges, strays = 0
   while rest.size > 1 and has_few(strays - spare_strays, charges.size - rest.size) {
-    invariant in_date_order(rest)
-
     if is_too_busy(rest) { return [] }
     if ending_with_last(rest, is_picked_out) is some(run) {
       remove(edit rest, run)

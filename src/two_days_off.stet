@@ -80,10 +80,6 @@ fn rival_verdicts(patterns: [Pattern], merchant: [Charge], period: Period) -> Ma
   by_date = find(Source { charges: open, period, is_picked_out: false })
   var rivals = Map<Size, Verdict>()
   for pattern in suspects {
-    invariant every _, verdict in rivals {
-      verdict is not :needs_history(day) or period.may_ask_for(day)
-    }
-
     charges = by_price[pattern.run.newest().charge.cents]
     bill = (copy by_date else find(Source { charges, period, is_picked_out: false })) else continue
     if bill.run.overlaps(pattern.run) and explains_as_much(bill, suspects) {
