@@ -21,6 +21,7 @@ fn main() {
   with_connection(port, site => largest_histories(edit site))
   with_connection(port, site => most_moves(edit site))
   with_connection(port, site => most_extra_bills(edit site))
+  with_connection(port, site => most_stopped_bills(edit site))
   with_connection(port, site => longest_closure(edit site))
   with_connection(port, site => fullest_connection(edit site))
   with_connection(port, site => overlong_line(edit site))
@@ -94,6 +95,25 @@ fn most_extra_bills(edit site: Connection) {
     open = request("open", call, "2024-01-01", false, transactions)
     site.send(open.replace(`"today":`, `"extra_rhythms":true,"today":`))
     for _ in 0..50_000 / 4 { receive(edit site, `"rhythm":"half_yearly"`) }
+    receive(edit site, `"type":"done"`)
+  }
+}
+
+// 50,000 transactions, as pairs of bills at one price of which one has stopped, at thousands of
+// merchants and then at one.
+fn most_stopped_bills(edit site: Connection) {
+  dates = List.filled_by(7, i => "2026-{(6 + i).zero_pad(2)}-15")
+    + List.filled_by(3, i => "2026-0{6 + i}-03")
+  for call in 1..=2 {
+    transactions = List.filled_by(50_000, i => {
+      transaction("{i}", dates[i % 10], merchant(if call == 1 { i / 10 } else { 0 }), 100 + i / 10)
+    })
+
+    site.send(request("open", call, "2026-01-01", false, transactions))
+    for _ in 0..50_000 / 10 {
+      receive(edit site, `"next_date":"2027-01-15","overdue":false`)
+    }
+
     receive(edit site, `"type":"done"`)
   }
 }
