@@ -24,6 +24,9 @@
 11. Holidays never change which series I'm shown, or their evidence.
 12. A bill in weeks that I paid once two working days off, at its usual price, stays one series at
     its own rhythm, and that payment isn't shown as overdue.
+13. A bill that I still pay doesn't leave the list because another bill at its merchant stopped.
+14. A bill that I canceled isn't kept on the list by the charges of another that has a fixed price
+    and never missed its day.
 
 ## Other rules
 - Refunds and income (zero or negative `cents`) are accepted and ignored. A history has one currency.
@@ -62,7 +65,8 @@
 - Once a merchant's latest six charges have settled a weekday, a bill there that was monthly or more
   frequent, and stopped before they began, is taken for their past. It isn't listed as overdue.
 - A weekly or monthly series may skip about one payment in five, but never two in a row. After two
-  months off, a bill starts afresh, and is missing until its third new charge.
+  months off, a bill starts afresh, and is missing until its third new charge. Rarely, one that's
+  due near a month's end is joined to its past instead, with a due day that's a few days late.
 - Once a monthly due date's allowed days have passed with no charge, it's paid by the first charge
   since the last payment's day that has that payment's merchant and price, is in no other series,
   and comes before the following due date's allowed days. It's evidence, but doesn't count toward
@@ -84,7 +88,12 @@
 - A merchant may have several series, and up to three at one price. So up to three recent charges
   there, or at one price there, ask for the month before them.
 - Monthly series at one price that come on the same dates count as one toward those three, up to ten
-  series in all. One of them may have begun later, or have missed a payment.
+  series in all. One of them may have begun later, or have missed a payment. Two that begin at once
+  can hide the one that was there, until their third charges.
+- A canceled bill doesn't count toward the three. But more than six monthly bills, or three others,
+  that ever went on at once at one price are taken for a habit.
+- If a merchant's latest month has fewer charges than the first one read, and they all look like
+  monthly bills', older pages are asked for, since one of those may have stopped.
 - Two bills at one price that are a day or so apart may swap their oldest evidence. A purchase just
   before a bill's charge can be taken for that payment until the charge comes.
 - A bill's price may change by any amount if its merchant has few other charges. Among many, a
@@ -93,6 +102,7 @@
   as overdue at its old price at first. A yearly one whose price has risen can be missed there.
 - A yearly bill among other purchases under the same name doesn't ask for older pages, unless they
   are all half a year apart.
+- A yearly bill can be lost if a monthly one at its merchant begins a month after its last charge.
 - Without extra rhythms, fortnightly, four-weekly, two-monthly and quarterly bills aren't reported,
   and a half-yearly one is two yearly series.
 - A bill every 30 or 31 days is monthly. Its older evidence may have gaps, its next date may be a
@@ -104,6 +114,7 @@
   another bill and with a skipped payment. Under 26 months, it's a yearly bill, though 13 are enough
   if it's the one charge at its merchant. A series that's sent on few charges may have a next date
   that's a few days off.
+- Without extra rhythms, even 90 days can miss a monthly bill beside a weekly one that began in them.
 
 ## Other rules, for a call that has `extra_rhythms`
 | Rhythm | Falls due every | Working days allowed | Fewest charges | Days listed after an unpaid due date |

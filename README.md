@@ -91,7 +91,8 @@ whether or not holidays are sent. That charge is evidence, but doesn't count tow
 a series takes, and later due dates stay where they were.
 
 Two due dates in a row can't be paid so, and the second is shown as overdue. Nor can every other due
-date of a series of six charges or more, since those look like two bills that take turns.
+date of a series of six charges or more, since those look like two bills that take turns. A
+four-weekly bill that has two such payments among its few charges can be missed, or pass as monthly.
 
 ## A bill that changes its weekday
 
@@ -101,6 +102,22 @@ with extra rhythms. Its evidence may not reach back past the change.
 
 Until the sixth charge, it may be shown on its old day or its new one, or on both. It may also be
 overdue, be missing, or be shown at another rhythm. Beside other charges, that can last longer.
+
+## A bill that stops beside another
+
+When a bill stops or changes its price, the others at its merchant stay listed with their own
+charges, and the stopped one leaves the list as it would alone. Bills are told apart only by their
+dates and prices, so there are limits:
+- Two whose allowed days overlap, and that have one price or both vary, can swap charges or be read
+  as one bill on either one's day. The paid one can then be missed, mostly if their rhythms differ.
+- A bill that stopped with too few charges for a series, or was often off its day, counts as
+  purchases. So may one that varies in price and comes less often than monthly. A bill that varies
+  can be missed beside those.
+- Four or more monthly bills that went on at once at one price can still hide one another, if those
+  that are left are only a few months old.
+- A purchase on a stopped bill's due date can still be taken for its payment at a new price.
+- A first page that has only the last charge or two of a stopped bill can mislead in those ways,
+  where the whole history wouldn't.
 
 ## Extra rhythms
 
@@ -174,9 +191,11 @@ Proved about a series' evidence, for any requests on a connection:
 - A series has at least 4 charges that came on time if its rhythm is in weeks, 3 if it's in months,
   and 2 if it's yearly. On time means within the allowed working days of a due date of its own, in
   the rhythm that's reported.
-- Any other charge is a monthly payment on another day. It has the price of the payment before it,
-  and comes before the following due date's allowed days. There are only two in a row if both fit
-  one day of the month, and a series changes its due day in no other way.
+- Any other charge is a payment on another day, in a series that's monthly or in weeks. It has the
+  price of the payment before it, and comes before the following due date's allowed days.
+- In weeks, such a payment is two working days from its due date, and two due dates in a row are
+  never paid so. A monthly series only has two in a row if both fit one day of the month, and a
+  series changes its due day in no other way.
 - While a series keeps its due day, it never skips two payments in a row. At a rhythm that's longer
   than a month, it skips none.
 - A series' names are all grouped as one merchant, and two charges in a row have the same price or
@@ -214,8 +233,8 @@ Proved about calls:
 What those proofs leave out:
 - They take a series as the search found it. They don't say that every bill is found, that its rhythm
   and due day are right, or that its evidence has all of its payments and none of another bill's. So
-  they don't rule out a paid bill that's `overdue`, or a canceled one that's listed. REVIEWS.md has
-  cases of both.
+  they don't rule out a paid bill that's `overdue`, or a canceled one that's listed. The limits above
+  have cases of both.
 - They take each rhythm's allowed working days, and the limit of 1,140 days, from the program itself.
   A wrong number there would still pass.
 - Apart from the one on postponing deadlines, they start from a request that has been read, and stop
@@ -223,7 +242,7 @@ What those proofs leave out:
 - They don't say that the search never panics. That's checked on every call, as are its time and
   memory, and a failure ends that call with `search_failed`.
 
-Only tested (REVIEWS.md has histories for which finding, canceling and paging go wrong):
+Only tested, within the limits that are given above and in NOTES.md:
 - That the right series are found and the right patterns ask for pages: grouping names, following a
   bill through February, weekends and price changes, its exact next date, and leaving out canceled
   bills. Monthly bills are tried from every month of 30 years, and month-end ones in pages through
@@ -233,6 +252,11 @@ Only tested (REVIEWS.md has histories for which finding, canceling and paging go
   that it waits for the allowed days to pass, and that a bill only moves once it has enough charges.
   src/paid.tests pays bills on every other day and moves them to every other day, from whole
   histories and from 90 days. The limits of three and ten series at one price are only tested too.
+- That a payment two working days off is found, and keeps a bill in weeks paid and at its own rhythm
+  (src/two_days_off.tests), and that six charges settle a new weekday (src/new_weekday.tests).
+- That a paid bill stays listed with just its own charges when another stops or changes its price,
+  and that the canceled one doesn't. src/side_by_side.tests draws such bills at random.
+- That no reference or date changes a charge's merchant (src/merchants.tests).
 - That with extra rhythms a bill is one series at its own rhythm, that a canceled one doesn't come
   back at another, and which reading wins. src/extra_bills.tests makes bills at all eight rhythms:
   going, paused, canceled, taking turns, among purchases and in pages. It also checks each extra
@@ -262,7 +286,10 @@ changes of price, and `evidence` and `leftovers` to judge.
 With extra rhythms, `readings` chooses between a merchant's readings with and without them,
 `taking_turns` splits two bills that look like one, and `canceled` drops what's left of a canceled
 one. `glance` rules rhythms out quickly.
+`side_by_side` reads a merchant's bills one at a time where some have stopped or changed. For that,
+`stretches` finds runs that may have ended, and `bills` joins them.
 `two_days_off` finds a bill in weeks that such a payment would hide.
+`written_dates` finds the dates in a name.
 `new_weekday` overrules a reading that keeps a bill on its old weekday.
 `sent` remembers the series that a call has sent, so that later searches leave them out.
 `holidays` moves a series' next date as it's sent.

@@ -1,5 +1,9 @@
 # Reviews
 
+Each describes the program at its commit. Since then, the first one's bugs 1, 3, 4 and 5, the second
+case of its bug 2 and its first limit have been fixed. So have the second one's bug 1, and its bug 3
+but for Japanese months. The owner has accepted the rest, and README.md or NOTES.md gives each limit.
+
 ## 2027-01-08, at 1fb88de
 
 Tried, on the built server:
