@@ -1,9 +1,5 @@
 # Notes
 
-## Open questions
-- Is a Saturday or a Sunday two working days after a Thursday, or before a Tuesday? It's taken to be,
-  since the allowed days include the weekends within them too.
-
 ## Rules that must always hold
 1. None of my transactions is counted in two series.
 2. Every series shows me the transactions that it rests on, just as I sent them.
@@ -23,7 +19,8 @@
 10. A bill that has only been paid on days when my bank is open never has a holiday as its next date.
 11. Holidays never change which series I'm shown, or their evidence.
 12. A bill in weeks that I paid once two working days off, at its usual price, stays one series at
-    its own rhythm, and that payment isn't shown as overdue.
+    its own rhythm, and that payment isn't shown as overdue. A Saturday or a Sunday is two working
+    days after a Thursday, and before a Tuesday.
 13. A bill that I still pay doesn't leave the list because another bill at its merchant stopped.
 14. A bill that I canceled isn't kept on the list by the charges of another that has a fixed price
     and never missed its day.
