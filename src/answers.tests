@@ -1,16 +1,15 @@
 // These make up one merchant's charges from bills that are known, and expect just those bills back.
 import time
 import ./calendar { Rhythm, WeekendHabit }
+import ./expected_series { outlooks }
 import ./protocol { Transaction }
-import ./samples { charged_in, day }
-import ./website { Paging, add, play }
-
-const history_days = 1500
+import ./samples { add, charged_in, day }
+import ./website { Paging, play, whole }
 
 const pagings: List<Paging> = [
   Paging { first_days: 95 },
   Paging { first_days: 400, later_days: 30 },
-  Paging { first_days: history_days },
+  whole,
 ]
 
 // The days of a bill's charges, newest first. A weekly one's `due_day` is a weekday.
@@ -55,7 +54,7 @@ fn expect_bills(
 ) {
   history = bills.flat_map(charges => charges) + others
   for paging in ways {
-    found = play(history, today, paging, history_days)
+    found = play(history, today, paging)
     is_right = found.size == bills.size and bills.all(charges => {
       found.any(series => {
         known = series.evidence.size - if are_alike { 1 } else { 0 }
@@ -66,8 +65,7 @@ fn expect_bills(
     })
 
     if not is_right {
-      summaries = found.map(each => "{each.rhythm.name} at {each.cents}, next {each.next_date}")
-      panic("{summaries} on {calendar.date_of(today)}, with {paging}")
+      panic("{outlooks(found)} on {calendar.date_of(today)}, with {paging}")
     }
   }
 }
@@ -202,7 +200,7 @@ test "a bill every 30 days is one monthly series that has its latest charges" {
     days = List.filled_by(30, i => habit.charge_day(newest - 30 * i))
     charges = bill("a", days, _ => 999)
     for paging in pagings {
-      [series] = play(charges, newest + 20, paging, history_days) else panic("not one series")
+      [series] = play(charges, newest + 20, paging) else panic("not one series")
       expect series.rhythm == :monthly and not series.overdue
 
       // Older charges may be too far from its present day of the month.
@@ -220,7 +218,7 @@ test "a long series is found among a few strays, whichever months they're in" {
     for after in 0..6 {
       strays = bill("other", List.filled_by(count, i => days[after] + 8 + 2 * i), _ => 999)
       going = bill("a", days, later => if varies { 5000 + later } else { 999 })
-      expect_bills(:monthly, [going], strays, today, [Paging { first_days: history_days }])
+      expect_bills(:monthly, [going], strays, today, [whole])
     }
   }
 }
@@ -250,7 +248,7 @@ test "two charges in a row are one bill's just if they have the same price or al
           for on in days[..new_charges] { add(edit history, "later", on, later_name, new_price) }
           for on in days[new_charges..] { add(edit history, "earlier", on, earlier_name, 999) }
 
-          found = play(history, today, Paging { first_days: history_days }, history_days)
+          found = play(history, today, whole)
           is_joined = found.any(series => {
             ["earlier", "later"].all(tag => series.evidence.any(each => each.id.starts_with(tag)))
           })
@@ -275,7 +273,7 @@ test "up to ten monthly bills at one price are found if they come together" {
       })
 
       for paging in pagings + [Paging { first_days: 40 }] {
-        found = play(history, today, paging, history_days)
+        found = play(history, today, paging)
         expect found.size == if lines <= 10 { lines } else { 0 }
         expect found.all(each => each.rhythm == :monthly and not each.overdue)
       }
@@ -305,5 +303,5 @@ test "bills that come together count as one toward the limit of three" {
     history.append(bill("{i}", charge_days(:monthly, due_day, today, 8), _ => 999))
   }
 
-  expect play(history, today, each(pagings), history_days).size == 6
+  expect play(history, today, each(pagings)).size == 6
 }

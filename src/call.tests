@@ -2,8 +2,8 @@
 import random { Rng }
 import ./calendar { Rhythm }
 import ./protocol { Transaction }
-import ./samples { charge, date, day }
-import ./website { Paging, add, pages_of, play }
+import ./samples { add, charge, date, day }
+import ./website { Paging, pages_of, play }
 
 // With few names, prices and gaps, the streaks often collide.
 type Small = Int where 0 <= it <= 4
@@ -28,7 +28,7 @@ test "the rules hold for tangled histories" (
     }
   }
 
-  _ = play(history, today, pages_of([9, 31, 90, 400, 4000][pace]), 4000, extra_rhythms)
+  _ = play(history, today, pages_of([9, 31, 90, 400, 4000][pace]), extra_rhythms)
 }
 
 test "the rules hold for a monthly bill that's paid on any days" (
@@ -50,7 +50,7 @@ test "the rules hold for a monthly bill that's paid on any days" (
     )
   }
 
-  _ = play(history, today, pages_of([9, 31, 90, 400, 4000][pace]), 4000, extra_rhythms)
+  _ = play(history, today, pages_of([9, 31, 90, 400, 4000][pace]), extra_rhythms)
 }
 
 data Bill { merchant: Str, rhythm: Rhythm, cents: Int, varies: Bool = false }
@@ -137,7 +137,7 @@ test "every bill is found among a customer's shopping, and little else is" {
     for number, bill in bills { add_bill(edit history, edit rng, "{number}", bill, today) }
     add_shopping(edit history, edit rng, today)
 
-    found = play(history, today, pages_of(90), life_days)
+    found = play(history, today, pages_of(90))
     for number, bill in bills {
       [series] = found.filter(each => each.has_any("{number}")) else panic("not one series")
       expect series.rhythm == bill.rhythm and series.has_only("{number}")
@@ -161,10 +161,10 @@ test "a customer's bills are the same in other pages" {
 
     for paging in [
       Paging { first_days: 95 },
-      Paging { first_days: 400, later_days: 120 },
+      Paging { first_days: 400, later_days: 120, total_days: life_days },
       pages_of(life_days),
     ] {
-      found = play(history, today, paging, life_days)
+      found = play(history, today, paging)
       for number, bill in bills {
         [series] = found.filter(each => each.has_any("{number}"))
           else panic("{bill.merchant} isn't one series for {seed}, with {paging}")
@@ -194,8 +194,8 @@ test "with extra rhythms, a customer keeps their bills and gains the others, and
 
     add_shopping(edit history, edit rng, today)
     paging = pages_of(if seed % 4 == 0 { 90 } else { life_days })
-    without = play(history, today, paging, life_days)
-    found = play(history, today, paging, life_days, extra_rhythms: true)
+    without = play(history, today, paging)
+    found = play(history, today, paging, extra_rhythms: true)
     for number, bill in bills + extra_bills {
       [series] = found.filter(each => each.has_any("{number}")) else panic("not one series")
       expect series.rhythm == bill.rhythm and series.has_only("{number}")

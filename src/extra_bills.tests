@@ -1,12 +1,10 @@
 // These make up bills at all eight rhythms, and expect just those back from a call that asks.
 import time
 import ./calendar { Rhythm, WeekendHabit }
+import ./expected_series { outlooks }
 import ./protocol { Series, Transaction }
-import ./samples { charged_in, date, day }
-import ./website { Paging, add, play }
-
-const history_days = 4000
-const whole: Paging = Paging { first_days: history_days }
+import ./samples { add, charged_in, date, day }
+import ./website { Paging, history_days, ninety_days, play, whole }
 
 const extra_rhythms: List<Rhythm> = [
   :fortnightly,
@@ -16,7 +14,7 @@ const extra_rhythms: List<Rhythm> = [
   :half_yearly,
 ]
 
-// The ticket's rules, written out apart from the program's.
+// Each rhythm's rules, written out apart from the program's.
 data Terms { days: Int = 0, months: Int = 0, allowed: Int, fewest: Int, listed: Int = 35 }
 
 table terms(rhythm: Rhythm) -> Terms {
@@ -50,22 +48,18 @@ fn Bill.charges(self, count: Int, price: fn(Int) -> Int) -> List<Transaction> {
   charges
 }
 
-fn series_in(history: [Transaction], today: Int, paging: Paging = whole) -> List<Series> {
-  play(history, today, paging, history_days, extra_rhythms: true)
-}
-
-fn summaries(found: [Series]) -> List<Text> {
-  found.map(each => "{each.rhythm.name} at {each.cents}, next {each.next_date}").sorted()
+fn play_extra(history: [Transaction], today: Int, paging: Paging = whole) -> List<Series> {
+  play(history, today, paging, extra_rhythms: true)
 }
 
 // Each bill's charges have to be one series at its rhythm, and nothing else may be reported.
 fn expect_bills(bills: [(Rhythm, List<Transaction>)], others: [Transaction], today: Int) {
-  found = series_in(bills.flat_map(((_, charges)) => charges) + others, today)
+  found = play_extra(bills.flat_map(((_, charges)) => charges) + others, today)
   is_right = found.size == bills.size and bills.all(((rhythm, charges)) => {
     found.any(series => series.rhythm == rhythm and series.evidence == charges)
   })
 
-  if not is_right { panic("{summaries(found)} on {calendar.date_of(today)}") }
+  if not is_right { panic("{outlooks(found)} on {calendar.date_of(today)}") }
 }
 
 // These have every weekday, and the starts and ends of long and short months.
@@ -80,7 +74,8 @@ test "a bill at any rhythm is one series, from its fewest charges on, whatever i
   for start in starts() {
     bill = Bill { rhythm, start, habit }
     for today in [bill.charged(0), bill.charged(1) - 1] {
-      expect series_in(bill.charges(fewest - 1, _ => 999), today).all(each => each.rhythm != rhythm)
+      expect play_extra(bill.charges(fewest - 1, _ => 999), today)
+        .all(each => each.rhythm != rhythm)
       for count in [fewest, fewest + 1, 2 * fewest, 4 * fewest] {
         expect_bills([(rhythm, bill.charges(count, _ => 999))], [], today)
         expect_bills([(rhythm, bill.charges(count, later => 999 - min(later, 1) * 100))], [], today)
@@ -119,8 +114,9 @@ test "a monthly bill with two charges that are three days off isn't three quarte
   var charges = bill.charges(12, later => 5000 + 10 * later)
   charges[2].date = date("2027-04-20")
   charges[6].date = date("2026-12-10")
-  usual = play(charges, bill.charged(0), whole, history_days)
-  expect usual is [Series { rhythm: :monthly, .. }] and series_in(charges, bill.charged(0)) == usual
+  usual = play(charges, bill.charged(0), whole)
+  expect usual is [Series { rhythm: :monthly, .. }]
+    and play_extra(charges, bill.charged(0)) == usual
 }
 
 test "a bill that has changed to a longer rhythm is one series at that rhythm" {
@@ -175,7 +171,7 @@ test "two bills that take turns are two series at their own prices, and one at t
 
       halves = [0, 1].map(half => (rhythm, List.filled_by(count, i => charges[2 * i + half])))
       expect_bills(halves, [], today)
-      paged = series_in(charges, today, Paging { first_days: 90 })
+      paged = play_extra(charges, today, ninety_days)
       expect paged.size == 2 and paged.all(each => each.rhythm == rhythm)
     }
   }
@@ -208,10 +204,10 @@ test "a canceled bill is listed until its days are over, and then at no rhythm" 
       charges = bill.charges(count, later => 999 + later % prices)
       expect_bills([(rhythm, charges)], others, last_listed)
       for today in [1, 2, 4, 10, 30, 80, 200].map(days => last_listed + days) {
-        for paging in [whole, Paging { first_days: 90 }] {
-          found = series_in(charges + others, today, paging)
+        for paging in [whole, ninety_days] {
+          found = play_extra(charges + others, today, paging)
           if not found.is_empty() {
-            panic("{summaries(found)} on {calendar.date_of(today)} from {count}")
+            panic("{outlooks(found)} on {calendar.date_of(today)} from {count}")
           }
         }
       }
@@ -220,13 +216,13 @@ test "a canceled bill is listed until its days are over, and then at no rhythm" 
 }
 
 // The first page has 90 days.
-const pagings: List<Paging> = [Paging { first_days: 90 }, Paging { first_days: 90, later_days: 45 }]
+const pagings: List<Paging> = [ninety_days, Paging { first_days: 90, later_days: 45 }]
 
 fn expect_same_in_pages(history: [Transaction], today: Int) {
-  expected = summaries(series_in(history, today))
+  expected = outlooks(play_extra(history, today))
   expect not expected.is_empty()
   for paging in pagings {
-    expect summaries(series_in(history, today, paging)) == expected
+    expect outlooks(play_extra(history, today, paging)) == expected
   }
 }
 
@@ -271,7 +267,7 @@ test "bills on the 1st and the 15th are two monthly series from any first page" 
 
     for today in day("{year}-03-01")..day("{year}-05-01") by 5 {
       for first_days in [50, 65, 90, history_days] {
-        found = series_in(history, today, Paging { first_days })
+        found = play_extra(history, today, Paging { first_days })
         expect found.size == 2 and found.all(each => each.rhythm == :monthly)
       }
     }
@@ -302,8 +298,8 @@ test "a bill is overdue once its allowed working days have passed" {
       if calendar.date_of(last_allowed).weekday() <= 5 { working_days += 1 }
     }
 
-    expect series_in(bill.charges(8, _ => 999), last_allowed) is [Series { overdue: false, .. }]
-    expect series_in(bill.charges(8, _ => 999), last_allowed + 1) is [Series { overdue: true, .. }]
+    expect play_extra(bill.charges(8, _ => 999), last_allowed) is [Series { overdue: false, .. }]
+    expect play_extra(bill.charges(8, _ => 999), last_allowed + 1) is [Series { overdue: true, .. }]
   }
 }
 
@@ -321,7 +317,7 @@ test "the first pages that README.md gives are long enough, even on a bill's las
     today = bill.charged(1) + terms(rhythm).listed
     for (first_days, purchases) in [(alone, 0), (among_purchases, 150)] {
       history = bill.charges(8, _ => 999) + shopping(today, purchases)
-      expect series_in(history, today, Paging { first_days }) is [series]
+      expect play_extra(history, today, Paging { first_days }) is [series]
         and series.rhythm == rhythm
     }
   }

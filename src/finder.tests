@@ -1,18 +1,17 @@
 import time
 import ./calendar { Cycle, WeekendHabit }
-import ./samples { charged_in, day }
-import ./website
+import ./samples { charged_in, day, statement }
 
-fn statement(lines: Str) -> List<Charge> {
+fn charges_in(lines: Str) -> List<Charge> {
   var charges = List<Charge>()
-  for each in website.statement(lines) {
-    add(edit charges, each.merchant, each.date.day_number(), each.cents)
+  for each in statement(lines) {
+    add_charge(edit charges, each.merchant, each.date.day_number(), each.cents)
   }
 
   charges
 }
 
-fn add(edit charges: List<Charge>, merchant: Str, on: Int, cents: Int) {
+fn add_charge(edit charges: List<Charge>, merchant: Str, on: Int, cents: Int) {
   name = Frozen.of(merchants.plain_name(merchant))
   charges.push(Charge { position: charges.size, day: on, cents, name })
 }
@@ -22,7 +21,7 @@ fn summary(run: Run) -> Text {
   "{run.size()} {run.rhythm().name} at {run.newest().charge.cents}, next {next}"
 }
 
-fn series_in(charges: [Charge], today: Int = day("2027-01-07")) -> List<Text> {
+fn summaries(charges: [Charge], today: Int = day("2027-01-07")) -> List<Text> {
   find(charges, whole_history(today)).map(pattern => summary(pattern.run)).sorted()
 }
 
@@ -30,7 +29,7 @@ fn whole_history(today: Int) -> Period {
   Period { since: day("1900-01-01"), today, has_older: false }
 }
 
-fn found(lines: Str) -> List<Text> { series_in(statement(lines)) }
+fn found(lines: Str) -> List<Text> { summaries(charges_in(lines)) }
 
 test "weekly, monthly and yearly series are found under similar names" {
   expect found("""
@@ -83,16 +82,16 @@ test "two phones that are billed alike on the same day are two series" {
 test "a lesson on Tuesdays and one on Fridays are two series" {
   var charges = List<Charge>()
   for on in day("2026-09-29")..=day("2027-01-01") {
-    if calendar.weekday(on) is 2 | 5 { add(edit charges, "Tutor", on, 3000) }
+    if calendar.weekday(on) is 2 | 5 { add_charge(edit charges, "Tutor", on, 3000) }
   }
 
-  expect series_in(charges, day("2027-01-04"))
+  expect summaries(charges, day("2027-01-04"))
     == ["14 weekly at 3000, next 2027-01-05", "14 weekly at 3000, next 2027-01-08"]
 }
 
 test "Monday's lesson isn't taken for Tuesday's, paid early" {
-  expect series_in(
-    statement("""
+  expect summaries(
+    charges_in("""
       Tutor: 2026-12-14 2026-12-21 2026-12-28 2027-01-04
       Tutor: 2026-12-01 2026-12-08 2026-12-15 2026-12-22 2026-12-29
       """),
@@ -106,12 +105,12 @@ test "a charge that's taken twice by mistake is left out" {
 }
 
 test "three purchases since a subscription's last charge don't hide it" {
-  var charges = statement("Apple: 2026-12-22 2026-12-28 2027-01-04")
+  var charges = charges_in("Apple: 2026-12-22 2026-12-28 2027-01-04")
   for on in 0..24 {
-    add(edit charges, "Apple", Cycle.monthly(15).due(2025 * 12 + on), 999)
+    add_charge(edit charges, "Apple", Cycle.monthly(15).due(2025 * 12 + on), 999)
   }
 
-  expect series_in(charges) == ["24 monthly at 999, next 2027-01-15"]
+  expect summaries(charges) == ["24 monthly at 999, next 2027-01-15"]
 }
 
 const shopping = """
@@ -163,16 +162,16 @@ test "one purchase doesn't hide a subscription's steep new price" {
 test "a canceled monthly bill doesn't come back as a yearly one" {
   var charges = List<Charge>()
   for on in 0..30 {
-    add(edit charges, "Gym", Cycle.monthly(15).due(2024 * 12 + on), 999)
+    add_charge(edit charges, "Gym", Cycle.monthly(15).due(2024 * 12 + on), 999)
   }
 
-  expect series_in(charges).is_empty()
+  expect summaries(charges).is_empty()
 }
 
 test "a canceled bill that twice cost the same, a year apart, isn't a yearly one" {
   var charges = List<Charge>()
   for on in 0..24 {
-    add(
+    add_charge(
       edit charges,
       "Power",
       Cycle.monthly(15).due(2024 * 12 + 6 + on),
@@ -180,7 +179,7 @@ test "a canceled bill that twice cost the same, a year apart, isn't a yearly one
     )
   }
 
-  expect series_in(charges).is_empty()
+  expect summaries(charges).is_empty()
 }
 
 test "too few charges, different merchants and a canceled bill aren't series" {
@@ -194,15 +193,15 @@ test "a charge every day, or every two or four weeks, isn't taken for a series" 
   for count in 1..30 {
     for newest in day("2026-12-10")..=day("2027-01-07") {
       var charges = List<Charge>()
-      for i in 0..count { add(edit charges, "Shop", newest - i * gap, 450) }
-      expect series_in(charges).is_empty()
+      for i in 0..count { add_charge(edit charges, "Shop", newest - i * gap, 450) }
+      expect summaries(charges).is_empty()
     }
   }
 }
 
 test "a four-weekly bill isn't monthly when its latest charge is a day late" {
   gym = "Gym: 2030-06-18 2030-07-16 2030-08-13 2030-09-10 2030-10-08 2030-11-06"
-  expect series_in(statement(gym), day("2030-11-08")).is_empty()
+  expect summaries(charges_in(gym), day("2030-11-08")).is_empty()
 }
 
 test "a bill that comes every 30 days isn't overdue when it has been paid" {
@@ -211,14 +210,14 @@ test "a bill that comes every 30 days isn't overdue when it has been paid" {
     Mobile: 2027-04-15 2027-05-14 2027-06-14 2027-07-15 2027-08-13 2027-09-10
     """
   [Pattern { run, .. }] =
-    find(statement(mobile), whole_history(day("2027-10-09"))) else panic("not one series")
+    find(charges_in(mobile), whole_history(day("2027-10-09"))) else panic("not one series")
   expect run.newest().charge.day == day("2027-09-10")
 }
 
 // Says how far back the finder wants to read, when it has seen the days from `since` on.
 fn wanted(since: Str, lines: Str) -> Text {
   period = Period { since: day(since), today: day("2027-01-07"), has_older: true }
-  days = find(statement(lines), period).filter_map(pattern => {
+  days = find(charges_in(lines), period).filter_map(pattern => {
     if pattern.verdict is :needs_history(back_to) { back_to } else { none }
   })
 
@@ -277,7 +276,12 @@ test "a monthly bill stays one series through every February, weekend and price 
     for start in 0..months.size - count {
       var charges = List<Charge>()
       for i, month in months[start..start + count] {
-        add(edit charges, "Rent", charged_in(month, day_of_month, habit), 900 + min(i / 2, 1) * 50)
+        add_charge(
+          edit charges,
+          "Rent",
+          charged_in(month, day_of_month, habit),
+          900 + min(i / 2, 1) * 50,
+        )
       }
 
       today = charges[count - 1].day

@@ -4,80 +4,76 @@ import time
 import ./calendar
 import ./holidays { Holidays, Shift }
 import ./protocol { Reply, Series, Transaction }
-import ./samples { date, day }
-import ./website { Paging, add, replies_to, series_in, statement }
-
-const history_days = 1500
-const whole: Paging = Paging { first_days: history_days }
-const ninety_days: Paging = Paging { first_days: 90 }
+import ./samples { add, date, day, statement }
+import ./website { ninety_days, replies_to, series_in, whole }
 
 // Each series' next date, which has to be the same from the whole history and from 90 days.
-fn outlook(today: Str, lines: Str, dates: Str, shift: Shift = :later) -> Text {
+fn next_dates(today: Str, lines: Str, dates: Str, shift: Shift = :later) -> Text {
   holidays = Holidays.new(dates.words().map(each => date(each)), shift)
-  outlooks = [whole, ninety_days].map(paging => {
-    replies = replies_to(statement(lines), day(today), paging, history_days, holidays: holidays)
+  answers = [whole, ninety_days].map(paging => {
+    replies = replies_to(statement(lines), day(today), paging, holidays: holidays)
     series_in(replies)
       .map(series => "{series.next_date}{if series.overdue { ", overdue" } else { "" }}")
       .join(" and ")
   })
 
-  expect outlooks[0] == outlooks[1]
-  outlooks[0]
+  expect answers[0] == answers[1]
+  answers[0]
 }
 
 const christmas = "2026-12-25 2026-12-28 2027-01-01"
 
 test "the rent doesn't go out on New Year's Day" {
   rent = "Oak Lettings: 2026-09-01=95000 2026-10-01 2026-11-02 2026-12-01"
-  expect outlook("2026-12-20", rent, "", each(Shift.all)) == "2027-01-01"
-  expect outlook("2026-12-20", rent, christmas) == "2027-01-04"
-  expect outlook("2026-12-20", rent, christmas, :earlier) == "2026-12-31"
+  expect next_dates("2026-12-20", rent, "", each(Shift.all)) == "2027-01-01"
+  expect next_dates("2026-12-20", rent, christmas) == "2027-01-04"
+  expect next_dates("2026-12-20", rent, christmas, :earlier) == "2026-12-31"
 }
 
 test "a date that a weekend has moved onto a holiday moves again" {
   gym = "Gym: 2026-08-26=3000 2026-09-28 2026-10-26 2026-11-26"
-  expect outlook("2026-12-10", gym, "") == "2026-12-28"
-  expect outlook("2026-12-10", gym, christmas) == "2026-12-29"
-  expect outlook("2026-12-10", gym, christmas, :earlier) == "2026-12-24"
+  expect next_dates("2026-12-10", gym, "") == "2026-12-28"
+  expect next_dates("2026-12-10", gym, christmas) == "2026-12-29"
+  expect next_dates("2026-12-10", gym, christmas, :earlier) == "2026-12-24"
 }
 
 test "a bill that was once paid on a Sunday keeps its date" {
   netflix = "Netflix: 2026-08-25=1549 2026-09-25 2026-10-25 2026-11-25"
-  expect outlook("2026-12-10", netflix, christmas, each(Shift.all)) == "2026-12-25"
+  expect next_dates("2026-12-10", netflix, christmas, each(Shift.all)) == "2026-12-25"
 }
 
 test "a bill that was once paid on a holiday keeps its date, if that holiday is listed" {
   spotify = "Spotify: 2026-12-01=1199 2027-01-01 2027-02-01 2027-03-01"
-  expect outlook("2027-03-10", spotify, "2027-04-01") == "2027-04-02"
-  expect outlook("2027-03-10", spotify, "2027-04-01 2027-01-01") == "2027-04-01"
+  expect next_dates("2027-03-10", spotify, "2027-04-01") == "2027-04-02"
+  expect next_dates("2027-03-10", spotify, "2027-04-01 2027-01-01") == "2027-04-01"
 }
 
 const veg_box = "Veg Box: 2027-02-12=1800 2027-02-19 2027-02-26 2027-03-05 2027-03-12 2027-03-19"
 const easter = "2027-03-26 2027-03-29"
 
 test "a bill isn't overdue until its next date and its allowed days have both passed" {
-  expect outlook("2027-03-30", veg_box, "") == "2027-03-26, overdue"
-  expect outlook("2027-03-30", veg_box, easter) == "2027-03-30"
-  expect outlook("2027-03-31", veg_box, easter) == "2027-03-30, overdue"
-  expect outlook("2027-03-29", veg_box, easter, :earlier) == "2027-03-25"
-  expect outlook("2027-03-30", veg_box, easter, :earlier) == "2027-03-25, overdue"
+  expect next_dates("2027-03-30", veg_box, "") == "2027-03-26, overdue"
+  expect next_dates("2027-03-30", veg_box, easter) == "2027-03-30"
+  expect next_dates("2027-03-31", veg_box, easter) == "2027-03-30, overdue"
+  expect next_dates("2027-03-29", veg_box, easter, :earlier) == "2027-03-25"
+  expect next_dates("2027-03-30", veg_box, easter, :earlier) == "2027-03-25, overdue"
 }
 
 test "a bill leaves the list on its usual day, even before a next date that has moved" {
   shut = List.filled_by(14, i => "{calendar.date_of(day("2027-03-26") + i)}").join(" ")
-  expect outlook("2027-04-07", veg_box, "") == "2027-03-26, overdue"
-  expect outlook("2027-04-07", veg_box, shut) == "2027-04-09"
-  expect outlook("2027-04-08", veg_box, each("", shut[..])) == ""
+  expect next_dates("2027-04-07", veg_box, "") == "2027-03-26, overdue"
+  expect next_dates("2027-04-07", veg_box, shut) == "2027-04-09"
+  expect next_dates("2027-04-08", veg_box, each("", shut[..])) == ""
 }
 
 test "a next date on a weekend only moves if that day is listed" {
   rent = "Rent: 2026-12-01 2027-01-01 2027-02-01 2027-03-01 2027-04-01"
-  expect outlook("2027-04-10", rent, "2027-05-03") == "2027-05-01"
-  expect outlook("2027-04-10", rent, "2027-05-01 2027-05-03") == "2027-05-04"
-  expect outlook("2027-04-10", rent, "2027-05-01", :earlier) == "2027-04-30"
+  expect next_dates("2027-04-10", rent, "2027-05-03") == "2027-05-01"
+  expect next_dates("2027-04-10", rent, "2027-05-01 2027-05-03") == "2027-05-04"
+  expect next_dates("2027-04-10", rent, "2027-05-01", :earlier) == "2027-04-30"
 }
 
-// The ticket's rule, on dates. It calls nothing of holidays' or calendar's.
+// README.md's rule for holidays, on dates. It calls nothing of holidays' or calendar's.
 fn with_holidays(series: Series, today: time.Date, dates: [time.Date], shift: Shift) -> Series {
   if not dates.has(series.next_date) or series.evidence.any(each => is_closed(each.date, dates)) {
     return series
@@ -131,7 +127,7 @@ test "at every rhythm, holidays change next dates and `overdue` by the rule, and
     history = bills_until(today, edit rng)
     paging = if seed % 2 == 0 { whole } else { ninety_days }
     extra_rhythms = seed % 3 > 0
-    usual = replies_to(history, today, paging, history_days, extra_rhythms)
+    usual = replies_to(history, today, paging, extra_rhythms)
 
     // The bank is shut for up to 12 days near each next date.
     var dates = List<time.Date>()
@@ -142,7 +138,7 @@ test "at every rhythm, holidays change next dates and `overdue` by the rule, and
 
     rng.shuffle(edit dates)
     holidays = Holidays.new(dates, shift)
-    replies = replies_to(history, today, paging, history_days, extra_rhythms, holidays)
+    replies = replies_to(history, today, paging, extra_rhythms, holidays)
     expect replies == usual.map(reply => {
       :series(series) = reply else return reply
       Reply.series(with_holidays(series, calendar.date_of(today), dates, shift))

@@ -1,5 +1,5 @@
 // These send bills whose names change from one charge to the next.
-import ./outlooks { expect_answer }
+import ./expected_series { expect_answer }
 
 test "a bill is found under a number with a reference, or under a name with a weekday and a date" {
   (a, b, c) = each(

@@ -1,20 +1,18 @@
 // These move a bill in weeks to another weekday, and expect it to be due on that one.
-
 import random
 import ./calendar
+import ./expected_series { outlooks }
 import ./protocol { Transaction }
-import ./outlooks { every_days, history_days, ninety_days, outlook, whole }
-import ./samples { day }
-import ./website { add, play, statement }
+import ./samples { add, day, every_days, statement }
+import ./website { ninety_days, play, whole }
 
 test "a weekly bill that has moved from Monday to Friday is next due on Friday" {
   (today, next) = each(("08-16", "08-21"), ("08-30", "09-04"), ("09-13", "09-18"))
   history = statement(
     "Veg Box: {every_days(7, "2026-01-05", 26, 1800)} {every_days(7, "2026-07-10", 10, 1800)}"
   )
-  found =
-    play(history, day("2026-{today}"), each(whole, ninety_days), history_days, each(false, true))
-  expect found.map(series => outlook(series)) == ["weekly at 1800, next 2026-{next}"]
+  found = play(history, day("2026-{today}"), each(whole, ninety_days), each(false, true))
+  expect outlooks(found) == ["weekly at 1800, next 2026-{next}"]
 }
 
 test "six charges in a row on one weekday are one series that's due on it, whatever came before" {
@@ -41,15 +39,14 @@ test "six charges in a row on one weekday are one series that's due on it, whate
     today = newest + rng.below(days)
     expected = "{rhythm} at 1800, next {calendar.date_of(newest + days)}"
     for paging in [whole, ninety_days] {
-      found = play(history, today, paging, history_days, days > 7 or seed % 4 < 2)
-      expect (seed, found.map(series => outlook(series))) == (seed, [expected])
+      found = play(history, today, paging, days > 7 or seed % 4 < 2)
+      expect (seed, outlooks(found)) == (seed, [expected])
     }
   }
 }
 
 test "a bill that was last paid on the day that a weekly one began isn't taken for its past" {
   history = statement("Acme: 2025-07-10=9500 2026-07-10 {every_days(7, "2026-07-10", 8, 9900)}")
-  found = play(history, day("2026-08-30"), whole, history_days, each(false, true))
-  expect found.map(series => outlook(series)).sorted()
-    == ["weekly at 9900, next 2026-09-04", "yearly at 9500, next 2027-07-10"]
+  found = play(history, day("2026-08-30"), whole, each(false, true))
+  expect outlooks(found) == ["weekly at 9900, next 2026-09-04", "yearly at 9500, next 2027-07-10"]
 }

@@ -1,21 +1,20 @@
 // These send the same history in pages of many sizes, and expect the same bills from each.
 import time
 import ./calendar { WeekendHabit }
+import ./expected_series { outlooks }
 import ./protocol { Series, Transaction }
-import ./samples { charge, charged_in, day }
-import ./website { Paging, add, pages_of, play }
-
-const history_days = 1500
+import ./samples { add, charge, charged_in, day }
+import ./website { Paging, history_days, ninety_days, pages_of, play, whole }
 
 // Each first page is long enough to have a monthly bill's latest charge.
 const pagings: List<Paging> = [
   Paging { first_days: 35 },
   Paging { first_days: 35, later_days: 9 },
   Paging { first_days: 65, later_days: 30 },
-  Paging { first_days: 90 },
+  ninety_days,
   Paging { first_days: 90, later_days: 90 },
   Paging { first_days: 400 },
-  Paging { first_days: history_days },
+  whole,
 ]
 
 fn months_from(year: Int, count: Int) -> List<time.YearMonth> {
@@ -49,7 +48,7 @@ test "a bill for the end of the month stays one series through every February, i
     if months[last].month > 4 { continue }
     history = rent(months, last, due_day, habit)
     for paging in pagings {
-      [series] = play(history, history[0].date.day_number(), paging, history_days)
+      [series] = play(history, history[0].date.day_number(), paging)
         else panic("not one series in {months[last]}, with {paging}")
       expect series.rhythm == :monthly and series.cents == 98000 and not series.overdue
 
@@ -66,14 +65,10 @@ test "a page may end on any day around the end of February" {
   history = rent(months, 14, 31, habit)
   today = history[0].date.day_number()
   for days in 1..70 {
-    [series] = play(history, today, pages_of(days), history_days) else panic("not one series")
+    [series] = play(history, today, pages_of(days)) else panic("not one series")
     expect series.evidence.size >= 3 and series.evidence == history[..series.evidence.size]
     expect series.next_date.day_number() == charged_in(months[15], 31, habit)
   }
-}
-
-fn summaries(found: [Series]) -> List<Text> {
-  found.map(series => "{series.rhythm.name} at {series.cents}, next {series.next_date}").sorted()
 }
 
 test "a half-yearly bill is two yearly series, if the first page has one of its charges" {
@@ -84,7 +79,7 @@ test "a half-yearly bill is two yearly series, if the first page has one of its 
     later_days: each(none, 1, 30, 90, 396),
   }
 
-  expect summaries(play(water, day("2027-01-07"), paging, history_days))
+  expect outlooks(play(water, day("2027-01-07"), paging))
     == ["yearly at 999, next 2027-04-15", "yearly at 999, next 2027-10-15"]
 }
 
@@ -103,7 +98,7 @@ fn charges_for(
   for number, bill in bills {
     for i, month in months {
       on = charged_in(month, bill.due_day, habit)
-      if (last - i) % bill.months_apart == 0 and today - history_days < on <= today {
+      if (last - i) % bill.months_apart == 0 and today - 1500 < on <= today {
         add(edit history, "{number}", on, "Water", bill.cents + i * bill.rise)
       }
     }
@@ -122,13 +117,13 @@ fn expect_series(bills: [Bill], next: [(Int, Int)]) {
     history = charges_for(bills, habit, months, last, today)
     due = next.map(((later, due_day)) => charged_in(months[last + later], due_day, :same_day))
     for paging in pagings {
-      found = play(history, today, paging, history_days)
+      found = play(history, today, paging)
 
       // A few charges may not show the due day or the weekend habit, so each may be two days off.
       days = found.map(series => series.next_date.day_number()).sorted()
       is_right = days.size == due.size
         and List.filled_by(due.size, i => (days[i] - due[i]).abs()).all(off => off <= 4)
-      if not is_right { panic("{summaries(found)} in {months[last]}, with {paging}") }
+      if not is_right { panic("{outlooks(found)} in {months[last]}, with {paging}") }
     }
   }
 }
@@ -159,7 +154,7 @@ test "a bill isn't lost when a later search swaps its charges with those of one 
   ]
   charges = List.filled_by(history.size, i => charge("{i}", history[i], "Mobile"))
   paging = Paging { first_days: 90, later_days: each(none, 10, 90) }
-  expect summaries(play(charges, day("2027-05-23"), paging, history_days))
+  expect outlooks(play(charges, day("2027-05-23"), paging))
     == ["monthly at 999, next 2027-06-11", "monthly at 999, next 2027-06-14"]
 }
 
@@ -173,7 +168,7 @@ test "bills whose only charge was moved into the next month ask far enough back"
   // June 30 was a Saturday.
   dates = ["2029-07-02", "2029-05-30", "2029-04-30", "2029-03-30", "2029-02-28"]
   history = ["a", "b"].flat_map(phone => dates.map(on => charge("{phone}/{on}", on, "Mobile")))
-  expect summaries(play(history, day("2029-07-18"), Paging { first_days: 35 }, history_days))
+  expect outlooks(play(history, day("2029-07-18"), Paging { first_days: 35 }))
     == List.filled(2, "monthly at 999, next 2029-07-30")
 }
 
@@ -184,6 +179,6 @@ test "a weekly bill isn't lost because its latest charges were a day late" {
     add(edit history, "veg", thursday - 7 * weeks + if weeks is 1 | 2 { 1 } else { 0 }, "Veg", 999)
   }
 
-  expect summaries(play(history, thursday, Paging { first_days: 35 }, history_days))
+  expect outlooks(play(history, thursday, Paging { first_days: 35 }))
     == ["weekly at 999, next 2028-05-11"]
 }

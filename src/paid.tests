@@ -1,11 +1,10 @@
 // These pay a monthly bill on every day that isn't its own, and expect it to stay one paid series.
 import time
 import ./calendar { WeekendHabit }
+import ./expected_series { with_sizes }
 import ./protocol { Transaction }
-import ./samples { charged_in }
-import ./website { Paging, add, play }
-
-const history_days = 1500
+import ./samples { add, charged_in }
+import ./website { Paging, history_days, play }
 
 // Its months are counted from January 2025.
 data Bill { due_day: Int, habit: WeekendHabit = :monday_after }
@@ -62,7 +61,7 @@ fn expect_paid(bill: [Transaction], others: [Transaction], today: Int, next: [In
     shown = bill.count(each => each.date.day_number() > today - first_days)
     if shown == 1 and not others.is_empty() { continue }
 
-    found = play(bill + others, today, Paging { first_days }, history_days)
+    found = play(bill + others, today, Paging { first_days })
       .filter(series => series.evidence.any(each => bill.has(each)))
     is_right = found is [series]
       and series.rhythm == :monthly
@@ -71,9 +70,8 @@ fn expect_paid(bill: [Transaction], others: [Transaction], today: Int, next: [In
       and series.evidence == bill.reversed().first_items(series.evidence.size)
       and (first_days == 90 or series.evidence.size == bill.size)
     if not is_right {
-      summaries = found.map(each => "{each.evidence.size}, next {each.next_date}")
       dates = bill.last_items(6).map(each => "{each.date}={each.cents}")
-      panic("{summaries} for {dates} on {calendar.date_of(today)}, from {first_days} days")
+      panic("{with_sizes(found)} for {dates} on {calendar.date_of(today)}, from {first_days} days")
     }
   }
 }

@@ -1,4 +1,4 @@
-// Helpers that the tests share.
+// Makes dates, transactions and statements, for the tests.
 import time
 import ./calendar { WeekendHabit }
 import ./protocol { Transaction }
@@ -23,4 +23,39 @@ pub fn charged_in(month: time.YearMonth, day_of_month: Int, habit: WeekendHabit)
   }
 
   due.day_number() + shift
+}
+
+pub fn add(edit history: List<Transaction>, tag: Str, on: Int, merchant: Str, cents: Int) {
+  id = "{tag}/{history.size}"
+  history.push(Transaction { id, date: calendar.date_of(on), merchant, cents })
+}
+
+// Each line has a merchant and then its charges, as in "Gym: 2026-11-02 2026-12-02=3200". A charge
+// with no price has that of the one before it, or 999.
+pub fn statement(lines: Str) -> List<Transaction> {
+  var history = List<Transaction>()
+  for line in lines.lines() {
+    (merchant, entries) = line.cut(':')
+    var cents = 999
+    for entry in (entries else panic("no colon")).words() {
+      (date, price) = entry.cut('=')
+      if price is some(text) { cents = text.to_int() else panic("that isn't a price") }
+      add(edit history, "line", day(date), merchant, cents)
+    }
+  }
+
+  history
+}
+
+// These two return dates for a statement's line. `rise` is added to the price each time.
+pub fn every_days(days: Int, first: Str, count: Int, cents: Int) -> Text {
+  List.filled_by(count, i => "{calendar.date_of(day(first) + i * days)}={cents}").join(" ")
+}
+
+pub fn every_months(months: Int, first: Str, count: Int, cents: Int, rise: Int = 0) -> Text {
+  dates = List.filled_by(count, i => {
+    "{date(first).plus_months(i * months) else panic("it's in range")}={cents + i * rise}"
+  })
+
+  dates.join(" ")
 }

@@ -2,12 +2,10 @@
 import random { Rng }
 import time
 import ./calendar { WeekendHabit }
-import ./outlooks {
-  every_days, every_months, expect_answer, history_days, ninety_days, whole, with_sizes,
-}
+import ./expected_series { expect_answer, with_sizes }
 import ./protocol { Series, Transaction }
-import ./samples { charged_in, day }
-import ./website { add, play }
+import ./samples { add, charged_in, day, every_days, every_months }
+import ./website { ninety_days, play, whole }
 
 test "a bill stays listed when another at its merchant stops" {
   extra_rhythms = each(false, true)
@@ -102,7 +100,7 @@ fn expect_only(paid: [Known], others: [(Int, Int)], today: Int, seed: Int) {
   // README.md asks for a longer first page for an extra rhythm beside another bill.
   are_usual = paid.all(bill => bill.rhythm is :weekly | :monthly)
   for paging in [whole, ninety_days].first_items(if are_usual { 2 } else { 1 }) {
-    found = play(history, today, paging, history_days, not are_usual or seed % 2 == 0)
+    found = play(history, today, paging, not are_usual or seed % 2 == 0)
     is_right = found.size == paid.size
       and paid.all(bill => found.any(series => bill.is_shown_by(series, paging == whole)))
     if not is_right { panic("{with_sizes(found)} for seed {seed}, with {paging}") }

@@ -1,13 +1,11 @@
 // These pay a bill in weeks two working days off its due date, as Easter can make a bank do.
 import random
 import ./calendar
+import ./expected_series { answer, expect_answer, outlooks, series_on }
 import ./holidays { Holidays, Shift }
-import ./outlooks {
-  every_days, expect_answer, history_days, ninety_days, outlook, whole, with_sizes,
-}
 import ./protocol { Transaction }
-import ./samples { date, day }
-import ./website { add, play, statement }
+import ./samples { add, date, day, every_days }
+import ./website { ninety_days, play, whole }
 
 fn easter(shift: Shift = :later) -> Holidays {
   Holidays.new([date("2027-03-26"), date("2027-03-29")], shift)
@@ -101,17 +99,13 @@ test "a bill in weeks that's paid once two working days off stays one paid serie
       // README.md asks for a longer first page here.
       if paging == ninety_days and days == 28 and purchases > 0 { continue }
       for extra_rhythms in [false, true] {
-        found = play(history, today, paging, history_days, extra_rhythms)
-        outlooks = found.map(series => outlook(series)).join(" and ")
-        expect (seed, outlooks) == (seed, if extra_rhythms or days == 7 { expected } else { "" })
+        found = play(history, today, paging, extra_rhythms)
+        listed = outlooks(found).join(" and ")
+        expect (seed, listed) == (seed, if extra_rhythms or days == 7 { expected } else { "" })
         expect paging != whole or found.all(series => series.evidence == bill)
       }
     }
   }
-}
-
-fn answer(today: Str, lines: Str) -> List<Text> {
-  with_sizes(play(statement(lines), day(today), whole, history_days))
 }
 
 // These are Fridays, and the next is 03-26.
@@ -122,7 +116,7 @@ test "an early charge only pays once the allowed days have passed, and before a 
   expect answer("2027-03-30", "{veg_box} 2027-03-24") == ["7 weekly at 999, next 2027-04-02"]
 
   (other, paid) = each(("2027-03-30", "2027-03-24"), ("2027-03-29", "2027-03-29"))
-  found = play(statement("{veg_box} 2027-03-24 {other}"), day("2027-03-31"), whole, history_days)
+  found = series_on("2027-03-31", "{veg_box} 2027-03-24 {other}")
   expect found is [series] and series.evidence.size == 7 and series.evidence[0].date == date(paid)
 }
 

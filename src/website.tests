@@ -3,11 +3,16 @@ import ./calendar
 import ./call { Call }
 import ./holidays { Holidays }
 import ./protocol { Page, Reply, Series, Transaction }
-import ./samples { day }
+
+// How far back the website's records go.
+pub const history_days = 4000
 
 // How many days the first page has, and each later one. With no `later_days`, a page reaches back
-// just as far as was asked.
-pub data Paging { first_days: Int, later_days: Int? = none }
+// just as far as was asked. The website says that it has more until it's past `total_days`.
+pub data Paging { first_days: Int, later_days: Int? = none, total_days: Int = history_days }
+
+pub const whole: Paging = Paging { first_days: history_days }
+pub const ninety_days: Paging = Paging { first_days: 90 }
 
 pub fn pages_of(days: Int) -> Paging { Paging { first_days: days, later_days: days } }
 
@@ -16,7 +21,6 @@ pub fn replies_to(
   transactions: [Transaction],
   today: Int,
   paging: Paging,
-  history_days: Int,
   extra_rhythms: Bool = false,
   holidays: Holidays = Holidays {},
 ) -> List<Reply> {
@@ -27,7 +31,7 @@ pub fn replies_to(
     page = Page {
       call: 1,
       since: calendar.date_of(since),
-      more: since > today - history_days,
+      more: since > today - paging.total_days,
       transactions: transactions.filter(each => since <= each.date.day_number() < before),
     }
 
@@ -49,16 +53,16 @@ pub fn series_in(replies: [Reply]) -> List<Series> {
   replies.filter_map(reply => if reply is :series(series) { series } else { none })
 }
 
-// Returns the series of a call with no holidays, once it has checked the rules that hold for any
-// history.
+// Returns the series of a call, once it has checked the rules that hold for any history. A long
+// closure can move a next date further than those allow, so that's tried with `replies_to`.
 pub fn play(
   transactions: [Transaction],
   today: Int,
-  paging: Paging,
-  history_days: Int,
+  paging: Paging = whole,
   extra_rhythms: Bool = false,
+  holidays: Holidays = Holidays {},
 ) -> List<Series> {
-  found = series_in(replies_to(transactions, today, paging, history_days, extra_rhythms))
+  found = series_in(replies_to(transactions, today, paging, extra_rhythms, holidays))
   evidence = found.flat_map(series => series.evidence)
   expect Set.of(evidence.map(each => each.id)).size == evidence.size
   expect evidence.all(each => transactions.has(each))
@@ -110,26 +114,4 @@ fn keeps_its_rhythm(series: Series) -> Bool {
   }
 
   true
-}
-
-pub fn add(edit history: List<Transaction>, tag: Str, on: Int, merchant: Str, cents: Int) {
-  id = "{tag}/{history.size}"
-  history.push(Transaction { id, date: calendar.date_of(on), merchant, cents })
-}
-
-// Each line has a merchant and then its charges, as in "Gym: 2026-11-02 2026-12-02=3200". A charge
-// with no price has that of the one before it, or 999.
-pub fn statement(lines: Str) -> List<Transaction> {
-  var history = List<Transaction>()
-  for line in lines.lines() {
-    (merchant, entries) = line.cut(':')
-    var cents = 999
-    for entry in (entries else panic("no colon")).words() {
-      (date, price) = entry.cut('=')
-      if price is some(text) { cents = text.to_int() else panic("that isn't a price") }
-      add(edit history, "line", day(date), merchant, cents)
-    }
-  }
-
-  history
 }
