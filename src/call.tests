@@ -1,7 +1,8 @@
 // These play the website's part in a call, over made-up histories.
 import random { Rng }
-import ./calendar { Rhythm }
+import ./calendar { WeekendHabit }
 import ./protocol { Transaction }
+import ./sample_bills { SampleBill }
 import ./samples { add, charge, date, day }
 import ./website { Paging, pages_of, play }
 
@@ -53,46 +54,39 @@ test "the rules hold for a monthly bill that's paid on any days" (
   _ = play(history, today, pages_of([9, 31, 90, 400, 4000][pace]), extra_rhythms)
 }
 
-data Bill { merchant: Str, rhythm: Rhythm, cents: Int, varies: Bool = false }
-
-const bills: List<Bill> = [
-  Bill { merchant: "Veg Box", rhythm: :weekly, cents: 1800 },
-  Bill { merchant: "Netflix.com", rhythm: :monthly, cents: 1549 },
-  Bill { merchant: "Oak Lettings", rhythm: :monthly, cents: 95000 },
-  Bill { merchant: "Northern Power", rhythm: :monthly, cents: 6000, varies: true },
-  Bill { merchant: "Apple.com/bill", rhythm: :monthly, cents: 299 },
-  Bill { merchant: "Apple.com/bill", rhythm: :monthly, cents: 1099 },
-  Bill { merchant: "Amazon", rhythm: :monthly, cents: 1499 },
-  Bill { merchant: "Home Cover", rhythm: :yearly, cents: 31000 },
+const bills: List<SampleBill> = [
+  SampleBill { merchant: "Veg Box", rhythm: :weekly, cents: 1800 },
+  SampleBill { merchant: "Netflix.com", rhythm: :monthly, cents: 1549 },
+  SampleBill { merchant: "Oak Lettings", rhythm: :monthly, cents: 95000 },
+  SampleBill { merchant: "Northern Power", rhythm: :monthly, cents: 6000 },
+  SampleBill { merchant: "Apple.com/bill", rhythm: :monthly, cents: 299 },
+  SampleBill { merchant: "Apple.com/bill", rhythm: :monthly, cents: 1099 },
+  SampleBill { merchant: "Amazon", rhythm: :monthly, cents: 1499 },
+  SampleBill { merchant: "Home Cover", rhythm: :yearly, cents: 31000 },
 ]
+
+const varying_merchants: List<Text> = ["Northern Power", "Thames Water"]
 
 const life_days = 1200
 
-// The bill has a weekend habit and one price rise, and one charge in ten is a day late.
-fn add_bill(edit history: List<Transaction>, edit rng: Rng, tag: Str, bill: Bill, today: Int) {
-  habit = rng.below(3)
+// The bill gets a due day, a weekend habit and one price rise, and one charge in ten is a day late.
+fn add_bill(
+  edit history: List<Transaction>,
+  edit rng: Rng,
+  tag: Str,
+  bill: SampleBill,
+  today: Int,
+) {
+  habit = WeekendHabit.all[rng.below(3)]
   raised_on = today - rng.below(400)
-  anchor = calendar.date_of(today - rng.below(60))
+  dated = SampleBill { ..bill, start: today - rng.below(60), habit }
   for turn in -200..10 {
-    moved = match bill.rhythm {
-      :weekly => anchor.plus_days(turn * 7)
-      :fortnightly => anchor.plus_days(turn * 14)
-      :four_weekly => anchor.plus_days(turn * 28)
-      :monthly => anchor.plus_months(turn)
-      :two_monthly => anchor.plus_months(turn * 2)
-      :quarterly => anchor.plus_months(turn * 3)
-      :half_yearly => anchor.plus_months(turn * 6)
-      :yearly => anchor.plus_months(turn * 12)
-    }
-
-    due = moved else panic("the date is in range")
-    var on: Int = due.day_number()
-    if due.weekday() >= 6 { on += [0, 8 - due.weekday(), 5 - due.weekday()][habit] }
-    if due.weekday() < 5 and rng.below(10) == 0 { on += 1 }
+    var on = dated.charged(turn)
+    if calendar.date_of(dated.due(turn)).weekday() < 5 and rng.below(10) == 0 { on += 1 }
     if on > today or on <= today - life_days { continue }
 
     price = if on < raised_on { bill.cents * 9 / 10 } else { bill.cents }
-    cents = price + if bill.varies { rng.below(price) } else { 0 }
+    cents = price + if varying_merchants.has(bill.merchant) { rng.below(price) } else { 0 }
     add(edit history, tag, on, "{bill.merchant} {1000 + rng.below(9000)}", cents)
   }
 }
@@ -174,12 +168,12 @@ test "a customer's bills are the same in other pages" {
   }
 }
 
-const extra_bills: List<Bill> = [
-  Bill { merchant: "Oak Mortgage", rhythm: :fortnightly, cents: 62000 },
-  Bill { merchant: "Pure Gym", rhythm: :four_weekly, cents: 2400 },
-  Bill { merchant: "Eir", rhythm: :two_monthly, cents: 7000 },
-  Bill { merchant: "Thames Water", rhythm: :quarterly, cents: 9000, varies: true },
-  Bill { merchant: "Car Tax", rhythm: :half_yearly, cents: 9900 },
+const extra_bills: List<SampleBill> = [
+  SampleBill { merchant: "Oak Mortgage", rhythm: :fortnightly, cents: 62000 },
+  SampleBill { merchant: "Pure Gym", rhythm: :four_weekly, cents: 2400 },
+  SampleBill { merchant: "Eir", rhythm: :two_monthly, cents: 7000 },
+  SampleBill { merchant: "Thames Water", rhythm: :quarterly, cents: 9000 },
+  SampleBill { merchant: "Car Tax", rhythm: :half_yearly, cents: 9900 },
 ]
 
 test "with extra rhythms, a customer keeps their bills and gains the others, and little else" {

@@ -1,9 +1,9 @@
 // These make up bills at all eight rhythms, and expect just those back from a call that asks.
-import time
 import ./calendar { Rhythm, WeekendHabit }
 import ./expected_series { outlooks }
 import ./protocol { Series, Transaction }
-import ./samples { add, charged_in, date, day }
+import ./sample_bills { SampleBill, Terms, terms }
+import ./samples { add, date, day, shopping }
 import ./website { Paging, history_days, ninety_days, play, whole }
 
 const extra_rhythms: List<Rhythm> = [
@@ -13,40 +13,6 @@ const extra_rhythms: List<Rhythm> = [
   :quarterly,
   :half_yearly,
 ]
-
-// Each rhythm's rules, written out apart from the program's.
-data Terms { days: Int = 0, months: Int = 0, allowed: Int, fewest: Int, listed: Int = 35 }
-
-table terms(rhythm: Rhythm) -> Terms {
-  :weekly      => Terms { days: 7, allowed: 1, fewest: 4, listed: 10 }
-  :fortnightly => Terms { days: 14, allowed: 1, fewest: 4, listed: 17 }
-  :four_weekly => Terms { days: 28, allowed: 1, fewest: 4 }
-  :monthly     => Terms { months: 1, allowed: 2, fewest: 3 }
-  :two_monthly => Terms { months: 2, allowed: 2, fewest: 3 }
-  :quarterly   => Terms { months: 3, allowed: 3, fewest: 3 }
-  :half_yearly => Terms { months: 6, allowed: 5, fewest: 3 }
-  :yearly      => Terms { months: 12, allowed: 5, fewest: 2 }
-}
-
-// Its turn 0 falls due on `start`, and the earlier ones are negative.
-data Bill { rhythm: Rhythm, start: Int, habit: WeekendHabit = :monday_after }
-
-fn Bill.charged(self, turn: Int) -> Int {
-  Terms { days, months, .. } = terms(@rhythm)
-  due = calendar.date_of(@start + days * turn)
-  month = time.YearMonth { year: due.year, month: due.month }
-  charged_in(month.plus_months(months * turn) else panic("it's in range"), due.day, @habit)
-}
-
-// Its charges up to turn 0, newest first. `price` is told how many of them came later.
-fn Bill.charges(self, count: Int, price: fn(Int) -> Int) -> List<Transaction> {
-  var charges = List<Transaction>()
-  for i in 0..count {
-    add(edit charges, "{@start}", @charged(-i), "Acme", price(i))
-  }
-
-  charges
-}
 
 fn play_extra(history: [Transaction], today: Int, paging: Paging = whole) -> List<Series> {
   play(history, today, paging, extra_rhythms: true)
@@ -72,14 +38,13 @@ test "a bill at any rhythm is one series, from its fewest charges on, whatever i
   (rhythm, habit) = (each(Rhythm.all), each(WeekendHabit.all))
   fewest = terms(rhythm).fewest
   for start in starts() {
-    bill = Bill { rhythm, start, habit }
+    bill = SampleBill { rhythm, start, habit }
     for today in [bill.charged(0), bill.charged(1) - 1] {
-      expect play_extra(bill.charges(fewest - 1, _ => 999), today)
-        .all(each => each.rhythm != rhythm)
+      expect play_extra(bill.charges(fewest - 1), today).all(each => each.rhythm != rhythm)
       for count in [fewest, fewest + 1, 2 * fewest, 4 * fewest] {
-        expect_bills([(rhythm, bill.charges(count, _ => 999))], [], today)
-        expect_bills([(rhythm, bill.charges(count, later => 999 - min(later, 1) * 100))], [], today)
-        expect_bills([(rhythm, bill.charges(count, later => 999 + later % 3))], [], today)
+        expect_bills([(rhythm, bill.charges(count))], [], today)
+        expect_bills([(rhythm, bill.priced(count, later => 999 - min(later, 1) * 100))], [], today)
+        expect_bills([(rhythm, bill.priced(count, later => 999 + later % 3))], [], today)
       }
     }
   }
@@ -89,8 +54,8 @@ test "a bill that stops for two turns starts afresh, and isn't several at a long
   rhythm = each(Rhythm.all[..7])
   fewest = terms(rhythm).fewest
   for start in starts().first_items(10) {
-    bill = Bill { rhythm, start }
-    charges = bill.charges(15, _ => 999)
+    bill = SampleBill { rhythm, start }
+    charges = bill.charges(15)
     for since in fewest..fewest + 3 {
       expect_bills([(rhythm, charges[..since])], charges[since + 2..], bill.charged(0))
     }
@@ -98,20 +63,20 @@ test "a bill that stops for two turns starts afresh, and isn't several at a long
 }
 
 test "a bill that never skips starts afresh when it misses a payment" {
-  bill = Bill {
+  bill = SampleBill {
     rhythm: each<Rhythm>(:two_monthly, :quarterly, :half_yearly),
     start: each(starts()[..10]),
   }
 
-  charges = bill.charges(each(11, 15), _ => 999)
+  charges = bill.charges(each(11, 15))
   for since in 3..6 {
     expect_bills([(bill.rhythm, charges[..since])], charges[since + 1..], bill.charged(0))
   }
 }
 
 test "a monthly bill with two charges that are three days off isn't three quarterly ones" {
-  bill = Bill { rhythm: :monthly, start: day("2027-06-15"), habit: :same_day }
-  var charges = bill.charges(12, later => 5000 + 10 * later)
+  bill = SampleBill { rhythm: :monthly, start: day("2027-06-15"), habit: :same_day }
+  var charges = bill.priced(12, later => 5000 + 10 * later)
   charges[2].date = date("2027-04-20")
   charges[6].date = date("2026-12-10")
   usual = play(charges, bill.charged(0), whole)
@@ -127,22 +92,22 @@ test "a bill that has changed to a longer rhythm is one series at that rhythm" {
     (:monthly, :quarterly),
     (:quarterly, :half_yearly),
   )
-  bill = Bill { rhythm: after, start: day("2027-06-15") }
+  bill = SampleBill { rhythm: after, start: day("2027-06-15") }
   count = terms(after).fewest + each(1, 4)
-  changed = Bill { ..bill, habit: :same_day }.charged(1 - count)
-  earlier = Bill { rhythm: before, start: changed }.charges(12, _ => 999)[1..]
-  expect_bills([(after, bill.charges(count, _ => 999))], earlier, bill.charged(0))
+  changed = bill.due(1 - count)
+  earlier = SampleBill { rhythm: before, start: changed }.charges(12)[1..]
+  expect_bills([(after, bill.charges(count))], earlier, bill.charged(0))
 }
 
 test "three bills at one price are found, but not four, even if two of them come together" {
   rhythm = each<Rhythm>(:two_monthly, :quarterly, :half_yearly)
-  bills = [0, 18, 38, 38].map(days => Bill { rhythm, start: day("2027-05-03") + days })
+  bills = [0, 18, 38, 38].map(days => SampleBill { rhythm, start: day("2027-05-03") + days })
   today = day("2027-06-20")
-  expect_bills(bills[..3].map(bill => (rhythm, bill.charges(6, _ => 999))), [], today)
+  expect_bills(bills[..3].map(bill => (rhythm, bill.charges(6))), [], today)
 
   var history = List<Transaction>()
   for bill in bills {
-    for charge in bill.charges(6, _ => 999) {
+    for charge in bill.charges(6) {
       add(edit history, "bill", charge.date.day_number(), "Acme", 999)
     }
   }
@@ -159,13 +124,13 @@ test "two bills that take turns are two series at their own prices, and one at t
     (:yearly, :half_yearly),
   )
   for start in starts().first_items(10) {
-    both = Bill { rhythm: together, start }
+    both = SampleBill { rhythm: together, start }
     today = both.charged(0)
     for count in [terms(rhythm).fewest, 8] {
-      expect_bills([(together, both.charges(2 * count, _ => 999))], [], today)
+      expect_bills([(together, both.charges(2 * count))], [], today)
 
       // With enough charges, the first bill's price has risen too.
-      charges = both.charges(2 * count, later => {
+      charges = both.priced(2 * count, later => {
         if later % 2 == 1 { 2500 } else if later < 8 { 999 } else { 899 }
       })
 
@@ -177,23 +142,13 @@ test "two bills that take turns are two series at their own prices, and one at t
   }
 }
 
-// A purchase every five days from `start` back, each at its own price, which is unlike the bills'.
-fn shopping(start: Int, count: Int) -> List<Transaction> {
-  var history = List<Transaction>()
-  for i in 0..count {
-    add(edit history, "shopping", start - 5 * i, "Acme", 5000 + 7 * i)
-  }
-
-  history
-}
-
 test "a canceled bill is listed until its days are over, and then at no rhythm" {
   set_time_limit(120s)
   rhythm = each(Rhythm.all)
   Terms { fewest, listed, .. } = terms(rhythm)
   (prices, purchases) = each((1, 0), (1, 1), (1, 100), (4, 0), (12, 1))
   for start in starts().first_items(if purchases > 1 { 2 } else { 7 }) {
-    bill = Bill { rhythm, start, habit: :same_day }
+    bill = SampleBill { rhythm, start, habit: :same_day }
     last_listed = bill.charged(1) + listed
 
     // A lone purchase on the bill's next days would be a payment at a new price.
@@ -201,7 +156,7 @@ test "a canceled bill is listed until its days are over, and then at no rhythm" 
     for count in [fewest, fewest + 1, fewest + 2, fewest + 3, 4 * fewest - 1] {
       // A price that varies and a purchase are two reasons for doubt.
       if prices > 1 and purchases > 0 and count < 2 * fewest { continue }
-      charges = bill.charges(count, later => 999 + later % prices)
+      charges = bill.priced(count, later => 999 + later % prices)
       expect_bills([(rhythm, charges)], others, last_listed)
       for today in [1, 2, 4, 10, 30, 80, 200].map(days => last_listed + days) {
         for paging in [whole, ninety_days] {
@@ -230,10 +185,10 @@ test "a lone bill with a charge in the first page is the same series as from the
   set_time_limit(120s)
   (rhythm, habit) = (each(extra_rhythms), each(WeekendHabit.all))
   for start in starts() {
-    bill = Bill { rhythm, start, habit }
+    bill = SampleBill { rhythm, start, habit }
     for today in [bill.charged(0), min(bill.charged(1) - 1, bill.charged(0) + 89)] {
-      expect_same_in_pages(bill.charges(terms(rhythm).fewest, _ => 999), today)
-      expect_same_in_pages(bill.charges(6, later => 5000 + 700 * later), today)
+      expect_same_in_pages(bill.charges(terms(rhythm).fewest), today)
+      expect_same_in_pages(bill.priced(6, later => 5000 + 700 * later), today)
     }
   }
 }
@@ -241,14 +196,14 @@ test "a lone bill with a charge in the first page is the same series as from the
 test "a lone bill is the same series in pages, whichever of its latest charges were late" {
   set_time_limit(120s)
   rhythm = each(extra_rhythms)
-  bill = Bill { rhythm, start: day("2027-06-15") }
+  bill = SampleBill { rhythm, start: day("2027-06-15") }
   count = if terms(rhythm).days > 0 { 16 } else { 6 }
 
   // Each bit says whether one of the latest four charges came a day late. If all that a series
   // takes did, it couldn't be told from one that's due a day later.
   for late in 0..16 {
     if late == 15 or (late == 7 and terms(rhythm).fewest == 3) { continue }
-    var charges = bill.charges(count, _ => 999)
+    var charges = bill.charges(count)
     for i in 0..4 {
       charges[i].date = calendar.date_of(bill.charged(-i) + ((late >> i) & 1))
     }
@@ -262,7 +217,7 @@ test "bills on the 1st and the 15th are two monthly series from any first page" 
   habit = each(WeekendHabit.all)
   for year in [2026, 2027, 2028, 2029] {
     history = ["01", "15"].flat_map(due_day => {
-      Bill { rhythm: :monthly, start: day("{year}-05-{due_day}"), habit }.charges(14, _ => 999)
+      SampleBill { rhythm: :monthly, start: day("{year}-05-{due_day}"), habit }.charges(14)
     })
 
     for today in day("{year}-03-01")..day("{year}-05-01") by 5 {
@@ -279,10 +234,10 @@ test "a bill at a fixed price is found among purchases, and is followed to a new
   rhythm = each(extra_rhythms)
   count = 2 * terms(rhythm).fewest
   for start in starts().first_items(12) {
-    bill = Bill { rhythm, start }
+    bill = SampleBill { rhythm, start }
     today = bill.charged(0) + 3
     for new_charges in 0..4 {
-      charges = bill.charges(count, later => if later < new_charges { 1099 } else { 999 })
+      charges = bill.priced(count, later => if later < new_charges { 1099 } else { 999 })
       expect_bills([(rhythm, charges)], shopping(today, 200), today)
     }
   }
@@ -291,15 +246,10 @@ test "a bill at a fixed price is found among purchases, and is followed to a new
 test "a bill is overdue once its allowed working days have passed" {
   rhythm = each(extra_rhythms)
   for start in starts().first_items(7) {
-    bill = Bill { rhythm, start, habit: :same_day }
-    var last_allowed = bill.charged(1), working_days = 0
-    while working_days < terms(rhythm).allowed {
-      last_allowed += 1
-      if calendar.date_of(last_allowed).weekday() <= 5 { working_days += 1 }
-    }
-
-    expect play_extra(bill.charges(8, _ => 999), last_allowed) is [Series { overdue: false, .. }]
-    expect play_extra(bill.charges(8, _ => 999), last_allowed + 1) is [Series { overdue: true, .. }]
+    bill = SampleBill { rhythm, start, habit: :same_day }
+    last_allowed = bill.last_allowed(1)
+    expect play_extra(bill.charges(8), last_allowed) is [Series { overdue: false, .. }]
+    expect play_extra(bill.charges(8), last_allowed + 1) is [Series { overdue: true, .. }]
   }
 }
 
@@ -313,10 +263,10 @@ test "the first pages that README.md gives are long enough, even on a bill's las
     (:half_yearly, 230, 600),
   )
   for start in starts().first_items(7) {
-    bill = Bill { rhythm, start, habit: :same_day }
+    bill = SampleBill { rhythm, start, habit: :same_day }
     today = bill.charged(1) + terms(rhythm).listed
     for (first_days, purchases) in [(alone, 0), (among_purchases, 150)] {
-      history = bill.charges(8, _ => 999) + shopping(today, purchases)
+      history = bill.charges(8) + shopping(today, purchases)
       expect play_extra(history, today, Paging { first_days }) is [series]
         and series.rhythm == rhythm
     }

@@ -1,10 +1,11 @@
 // These send customers' statements through a call that has holidays.
 import random { Rng }
 import time
-import ./calendar
+import ./calendar { Rhythm, WeekendHabit }
 import ./holidays { Holidays, Shift }
 import ./protocol { Reply, Series, Transaction }
-import ./samples { add, date, day, statement }
+import ./sample_bills { SampleBill, terms }
+import ./samples { date, day, statement }
 import ./website { ninety_days, replies_to, series_in, whole }
 
 // Each series' next date, which has to be the same from the whole history and from 90 days.
@@ -94,25 +95,12 @@ fn nearest_open(from: time.Date, step: Int, dates: [time.Date]) -> time.Date {
 
 // One bill at each rhythm. Some are overdue, and some are paid on weekends.
 fn bills_until(today: Int, edit rng: Rng) -> List<Transaction> {
+  merchants = ["Veg Box", "Mortgage", "Gym", "Rent", "Phone", "Water", "Car Tax", "Home Cover"]
   var history = List<Transaction>()
-  for (merchant, days, months) in [
-    ("Veg Box", 7, 0),
-    ("Mortgage", 14, 0),
-    ("Gym", 28, 0),
-    ("Rent", 0, 1),
-    ("Phone", 0, 2),
-    ("Water", 0, 3),
-    ("Car Tax", 0, 6),
-    ("Home Cover", 0, 12),
-  ] {
-    last = calendar.date_of(today - 2 - rng.below(days + months * 30 + 8))
-    waits_for_monday = rng.below(4) > 0
-    for turn in 0..6 {
-      due = last.plus_months(-turn * months)?.plus_days(-turn * days)
-        else panic("the date is in range")
-      delay = if waits_for_monday and due.weekday() >= 6 { 8 - due.weekday() } else { 0 }
-      add(edit history, merchant, due.day_number() + delay, merchant, 999)
-    }
+  for i, rhythm in Rhythm.all {
+    start = today - 2 - rng.below(terms(rhythm).days + terms(rhythm).months * 30 + 8)
+    habit: WeekendHabit = if rng.below(4) > 0 { :monday_after } else { :same_day }
+    history.append(SampleBill { rhythm, start, habit, merchant: merchants[i] }.charges(6))
   }
 
   history

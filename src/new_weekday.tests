@@ -3,6 +3,7 @@ import random
 import ./calendar
 import ./expected_series { outlooks }
 import ./protocol { Transaction }
+import ./sample_bills { terms }
 import ./samples { add, day, every_days, statement }
 import ./website { ninety_days, play, whole }
 
@@ -17,7 +18,8 @@ test "a weekly bill that has moved from Monday to Friday is next due on Friday" 
 
 test "six charges in a row on one weekday are one series that's due on it, whatever came before" {
   set_time_limit(120s)
-  (rhythm, days) = each(("weekly", 7), ("fortnightly", 14), ("four_weekly", 28))
+  rhythm = each<Rhythm>(:weekly, :fortnightly, :four_weekly)
+  days = terms(rhythm).days
   for seed in 0..400 {
     var rng = random.new(seed), history = List<Transaction>()
     newest = day("2027-01-01") + rng.below(1400)
@@ -37,7 +39,7 @@ test "six charges in a row on one weekday are one series that's due on it, whate
     }
 
     today = newest + rng.below(days)
-    expected = "{rhythm} at 1800, next {calendar.date_of(newest + days)}"
+    expected = "{rhythm.name} at 1800, next {calendar.date_of(newest + days)}"
     for paging in [whole, ninety_days] {
       found = play(history, today, paging, days > 7 or seed % 4 < 2)
       expect (seed, outlooks(found)) == (seed, [expected])

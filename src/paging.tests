@@ -3,6 +3,7 @@ import time
 import ./calendar { WeekendHabit }
 import ./expected_series { outlooks }
 import ./protocol { Series, Transaction }
+import ./sample_bills { SampleBill, monthly, terms }
 import ./samples { add, charge, charged_in, day }
 import ./website { Paging, history_days, ninety_days, pages_of, play, whole }
 
@@ -83,38 +84,34 @@ test "a half-yearly bill is two yearly series, if the first page has one of its 
     == ["yearly at 999, next 2027-04-15", "yearly at 999, next 2027-10-15"]
 }
 
-// `rise` is added to the price each time.
-data Bill { months_apart: Int = 1, due_day: Int, cents: Int = 999, rise: Int = 0 }
-
-// One merchant's bills, which all fall due in `months[last]`, as they've been charged by `today`.
-fn charges_for(
-  bills: [Bill],
-  habit: WeekendHabit,
-  months: [time.YearMonth],
-  last: Int,
-  today: Int,
-) -> List<Transaction> {
+// The charges of the bills' last 1,500 days. Their prices `rise` each month from 2022 on.
+fn charges_for(bills: [SampleBill], today: Int, rise: Int) -> List<Transaction> {
   var history = List<Transaction>()
   for number, bill in bills {
-    for i, month in months {
-      on = charged_in(month, bill.due_day, habit)
-      if (last - i) % bill.months_apart == 0 and today - 1500 < on <= today {
-        add(edit history, "{number}", on, "Water", bill.cents + i * bill.rise)
-      }
+    due = calendar.date_of(bill.start)
+    for turn in bill.last_turn(today - 1500) + 1..=bill.last_turn(today) {
+      months = (due.year - 2022) * 12 + due.month - 1 + turn * terms(bill.rhythm).months
+      add(edit history, "{number}", bill.charged(turn), bill.merchant, bill.cents + months * rise)
     }
   }
 
   history
 }
 
-// Tries the bills from the end of each month of two years. `next` says how many months later each
-// series is next due, and on which day.
-fn expect_series(bills: [Bill], next: [(Int, Int)]) {
+// Has the bills fall due in each month of two years, and tries them from its end. `next` says how
+// many months later each series is next due, and on which day.
+fn expect_series(bills: [SampleBill], next: [(Int, Int)], rise: Int = 0) {
   habit = each(WeekendHabit.all)
   months = months_from(2022, 8 * 12)
   for last in 60..84 {
     today = months[last].last_day().day_number()
-    history = charges_for(bills, habit, months, last, today)
+    due_now = bills.map(bill => SampleBill {
+      ..bill,
+      start: charged_in(months[last], day_of_month(bill), :same_day),
+      habit,
+    })
+
+    history = charges_for(due_now, today, rise)
     due = next.map(((later, due_day)) => charged_in(months[last + later], due_day, :same_day))
     for paging in pagings {
       found = play(history, today, paging)
@@ -128,22 +125,28 @@ fn expect_series(bills: [Bill], next: [(Int, Int)]) {
   }
 }
 
-fn expect_monthly_series(bills: [Bill]) {
-  expect_series(bills, bills.map(bill => (1, bill.due_day)))
+fn day_of_month(bill: SampleBill) -> Int { calendar.date_of(bill.start).day }
+
+fn expect_monthly_series(bills: [SampleBill]) {
+  expect_series(bills, bills.map(bill => (1, day_of_month(bill))))
 }
 
 test "a half-yearly bill is found in any pages, even if its price varies" {
-  expect_series([Bill { months_apart: 6, due_day: 15, rise: each(0, 7) }], [(6, 15), (12, 15)])
+  expect_series(
+    [SampleBill { ..monthly(15), rhythm: :half_yearly }],
+    [(6, 15), (12, 15)],
+    rise: each(0, 7),
+  )
 }
 
 test "a quarterly bill isn't found in any pages" {
-  expect_series([Bill { months_apart: 3, due_day: 15 }], [])
+  expect_series([SampleBill { ..monthly(15), rhythm: :quarterly }], [])
 }
 
 test "a merchant's monthly bills are found from a first page that has each of them only once" {
   set_time_limit(120s)
-  expect_monthly_series([Bill { due_day: 5, cents: 299 }, Bill { due_day: each(5, 21) }])
-  expect_monthly_series([Bill { due_day: 5 }, Bill { due_day: 5 }, Bill { due_day: 21 }])
+  expect_monthly_series([monthly(5, cents: 299), monthly(each(5, 21))])
+  expect_monthly_series([monthly(5), monthly(5), monthly(21)])
 }
 
 test "a bill isn't lost when a later search swaps its charges with those of one that was sent" {
@@ -160,8 +163,8 @@ test "a bill isn't lost when a later search swaps its charges with those of one 
 
 test "bills at one price that are days apart are all found in any pages" {
   set_time_limit(120s)
-  expect_monthly_series([Bill { due_day: 11 }, Bill { due_day: each(12, 13, 14) }])
-  expect_monthly_series([Bill { due_day: 7 }, Bill { due_day: 8 }, Bill { due_day: 9 }])
+  expect_monthly_series([monthly(11), monthly(each(12, 13, 14))])
+  expect_monthly_series([monthly(7), monthly(8), monthly(9)])
 }
 
 test "bills whose only charge was moved into the next month ask far enough back" {

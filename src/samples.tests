@@ -30,6 +30,23 @@ pub fn add(edit history: List<Transaction>, tag: Str, on: Int, merchant: Str, ce
   history.push(Transaction { id, date: calendar.date_of(on), merchant, cents })
 }
 
+// `price` is told each day's place in the list.
+pub fn charges_on(
+  tag: Str,
+  days: [Int],
+  price: fn(Int) -> Int,
+  merchant: Str = "Acme",
+) -> List<Transaction> {
+  var charges = List<Transaction>()
+  for i, on in days { add(edit charges, tag, on, merchant, price(i)) }
+  charges
+}
+
+// A purchase every `step` days from `start`, each at its own price, which is `cents` or more.
+pub fn shopping(start: Int, count: Int, step: Int = -5, cents: Int = 5000) -> List<Transaction> {
+  charges_on("shopping", List.filled_by(count, i => start + step * i), i => cents + 7 * i)
+}
+
 // Each line has a merchant and then its charges, as in "Gym: 2026-11-02 2026-12-02=3200". A charge
 // with no price has that of the one before it, or 999.
 pub fn statement(lines: Str) -> List<Transaction> {
@@ -58,4 +75,11 @@ pub fn every_months(months: Int, first: Str, count: Int, cents: Int, rise: Int =
   })
 
   dates.join(" ")
+}
+
+// This counts by itself, and calls nothing of calendar's.
+pub fn plus_working_days(from: Int, count: Int) -> Int {
+  if count == 0 { return from }
+  next = from + count.sign()
+  plus_working_days(next, if (next + 3) % 7 < 5 { count - count.sign() } else { count })
 }

@@ -1,10 +1,10 @@
 // These put several bills at one merchant, and stop or reprice some of them.
 import random { Rng }
-import time
-import ./calendar { WeekendHabit }
+import ./calendar { Rhythm, WeekendHabit }
 import ./expected_series { expect_answer, with_sizes }
 import ./protocol { Series, Transaction }
-import ./samples { add, charged_in, day, every_days, every_months }
+import ./sample_bills { SampleBill, Terms, terms }
+import ./samples { add, day, every_days, every_months }
 import ./website { ninety_days, play, whole }
 
 test "a bill stays listed when another at its merchant stops" {
@@ -49,43 +49,29 @@ test "a canceled bill doesn't come back at longer rhythms beside another" {
   expect_answer("2027-05-11", acme, ["7 two_monthly at 7900, next 2027-06-08"], true)
 }
 
-// The rhythms, written out apart from the program's.
-table Every   | days: Int | months: Int | fewest: Int | listed: Int {
-  weekly      | 7         | 0           | 4           | 10
-  monthly     | 0         | 1           | 3           | 35
-  fortnightly | 14        | 0           | 4           | 17
-  four_weekly | 28        | 0           | 4           | 35
-  two_monthly | 0         | 2           | 3           | 35
-  quarterly   | 0         | 3           | 3           | 35
-}
-
-// Its turn 0 falls due on `start`.
-data Plan { rhythm: Every, start: Int, habit: WeekendHabit }
-
-fn Plan.charged(self, turn: Int) -> Int {
-  if @rhythm.days > 0 { return @start + turn * @rhythm.days }
-  due = calendar.date_of(@start)
-  month = time.YearMonth { year: due.year, month: due.month }.plus_months(turn * @rhythm.months)
-  charged_in(month else panic("it's in range"), due.day, @habit)
-}
-
 // A bill's charges, newest first, and the day of its next.
-data Known { rhythm: Every, charges: List<(Int, Int)>, next: Int }
+data Known { rhythm: Rhythm, charges: List<(Int, Int)>, next: Int }
 
-// Its last charges up to `until`. `price` is told how many of them came later.
-fn Plan.paid(self, until: Int, count: Int, price: fn(Int) -> Int) -> Known {
-  var last = 20
-  while @charged(last) > until { last -= 1 }
-  charges = List.filled_by(count, i => (@charged(last - i), price(i)))
-  Known { rhythm: @rhythm, charges, next: @charged(last + 1) }
+// The bill's last charges up to `until`. `price` is told how many of them came later. Here a bill
+// in weeks is charged on its due date, even at a weekend.
+fn paid_until(plan: SampleBill, until: Int, count: Int, price: fn(Int) -> Int) -> Known {
+  bill = SampleBill {
+    ..plan,
+    habit: if terms(plan.rhythm).days > 0 { :same_day } else { plan.habit },
+  }
+
+  last = bill.last_turn(until)
+  charges = List.filled_by(count, i => (bill.charged(last - i), price(i)))
+  Known { rhythm: bill.rhythm, charges, next: bill.charged(last + 1) }
 }
 
 // A few charges may not show the weekend habit, so a next date may be up to three days off.
 fn Known.is_shown_by(self, series: Series, has_all: Bool) -> Bool {
   evidence = series.evidence.map(each => (Int(each.date.day_number()), Int(each.cents)))
-  series.rhythm.name == @rhythm.name
+  series.rhythm == @rhythm
     and not series.overdue
-    and (series.next_date.day_number() - @next).abs() <= (if @rhythm.days > 0 { 0 } else { 3 })
+    and (series.next_date.day_number() - @next).abs()
+      <= (if terms(@rhythm).days > 0 { 0 } else { 3 })
     and if has_all { evidence == @charges } else { evidence[..3] == @charges[..3] }
 }
 
@@ -107,8 +93,12 @@ fn expect_only(paid: [Known], others: [(Int, Int)], today: Int, seed: Int) {
   }
 }
 
-fn any_plan(rhythm: Every, edit rng: Rng) -> Plan {
-  Plan { rhythm, start: day("2027-01-01") + rng.below(1400), habit: WeekendHabit.all[rng.below(3)] }
+fn any_bill(rhythm: Rhythm, edit rng: Rng) -> SampleBill {
+  SampleBill {
+    rhythm,
+    start: day("2027-01-01") + rng.below(1400),
+    habit: WeekendHabit.all[rng.below(3)],
+  }
 }
 
 // Each has its own price, which is unlike the bills'.
@@ -121,17 +111,21 @@ test "whichever of a merchant's monthly bills stop, the others stay listed with 
   (is_one_day, varies) = (each(false, true), each(false, true))
   for seed in 0..150 {
     var rng = random.new(seed)
-    first = any_plan(:monthly, edit rng)
+    first = any_bill(:monthly, edit rng)
     today = first.start + rng.below(28)
     going = 1 + rng.below(3)
     count = 9 + rng.below(20)
     var paid = List<Known>()
     var others = purchases(if varies or seed % 3 > 0 { 0 } else { 60 }, today, 400, edit rng)
     for line in 0..going + 1 + rng.below(2) {
-      plan = Plan { ..first, start: first.start - if is_one_day { 0 } else { 6 * line } }
+      plan = SampleBill { ..first, start: first.start - if is_one_day { 0 } else { 6 * line } }
       until = today - if line < going { 0 } else { 75 + rng.below(120) }
-      bill =
-        plan.paid(until, count, later => if varies { 3000 * (line + 1) - 7 * later } else { 1500 })
+      bill = paid_until(plan, until, count, later => if varies {
+        3000 * (line + 1) - 7 * later
+      } else {
+        1500
+      })
+
       if line < going {
         paid.push(bill)
       } else {
@@ -146,16 +140,16 @@ test "whichever of a merchant's monthly bills stop, the others stay listed with 
 
 test "two bills keep their charges, whenever one of them leaves or joins the other's price" {
   set_time_limit(120s)
-  (rhythm, other_price) = (each<Every>(:weekly, :monthly), each(899, 1099))
+  (rhythm, other_price) = (each<Rhythm>(:weekly, :monthly), each(899, 1099))
   for seed in 0..100 {
     var rng = random.new(seed)
-    plan = any_plan(rhythm, edit rng)
+    plan = any_bill(rhythm, edit rng)
     today = plan.start + rng.below(28)
     new_charges = 1 + rng.below(8)
-    other = Plan { ..plan, start: plan.start - 7 * rng.below(3) - seed % 4 / 2 * 3 }
+    other = SampleBill { ..plan, start: plan.start - 7 * rng.below(3) - seed % 4 / 2 * 3 }
     paid = [
-      plan.paid(today, 12, later => if later < new_charges { 1099 } else { 899 }),
-      other.paid(today, 12, _ => other_price),
+      paid_until(plan, today, 12, later => if later < new_charges { 1099 } else { 899 }),
+      paid_until(other, today, 12, _ => other_price),
     ]
 
     // A purchase in the turn before a bill's first charge could be its payment at an earlier price.
@@ -166,26 +160,27 @@ test "two bills keep their charges, whenever one of them leaves or joins the oth
 
 test "a canceled bill is never listed beside a paid one, and they share no charges" {
   set_time_limit(120s)
-  (rhythm, canceled_rhythm) = (each(Every.all), each(Every.all))
+  rhythms = Rhythm.all.filter(rhythm => terms(rhythm).months <= 3)
+  (rhythm, canceled_rhythm) = (each(rhythms), each(rhythms))
+  Terms { days, months, fewest, listed, .. } = terms(canceled_rhythm)
   for seed in 0..60 {
     var rng = random.new(seed)
-    plan = any_plan(rhythm, edit rng)
+    plan = any_bill(rhythm, edit rng)
     today = plan.start + rng.below(28)
-    other = Plan {
+    other = SampleBill {
       ..plan,
       rhythm: canceled_rhythm,
       start: plan.start - rng.below(if seed % 3 == 0 { 90 } else { 6 }),
     }
 
-    until =
-      today - other.rhythm.days - 31 * other.rhythm.months - other.rhythm.listed - 7 - rng.below(60)
-    stopped =
-      other.paid(until, other.rhythm.fewest + rng.below(14), later => 2500 + seed % 5 / 4 * later)
+    until = today - days - 31 * months - listed - 7 - rng.below(60)
+    stopped = paid_until(other, until, fewest + rng.below(14), later => 2500 + seed % 5 / 4 * later)
 
     // They overlap, or they could be one bill that changed its price.
-    overlap =
-      plan.paid(today, 60, _ => 999).charges.count(((on, _)) => on > stopped.charges[0].0) + 1
-    paid = plan.paid(today, max(overlap, rhythm.fewest) + rng.below(6), _ => 999)
+    overlap = paid_until(plan, today, 60, _ => 999).charges
+        .count(((on, _)) => on > stopped.charges[0].0)
+      + 1
+    paid = paid_until(plan, today, max(overlap, terms(rhythm).fewest) + rng.below(6), _ => 999)
     expect_only([paid], stopped.charges, today, seed)
   }
 }

@@ -4,7 +4,8 @@ import ./calendar
 import ./expected_series { answer, expect_answer, outlooks, series_on }
 import ./holidays { Holidays, Shift }
 import ./protocol { Transaction }
-import ./samples { add, date, day, every_days }
+import ./sample_bills { terms }
+import ./samples { add, date, day, every_days, plus_working_days, shopping }
 import ./website { ninety_days, play, whole }
 
 fn easter(shift: Shift = :later) -> Holidays {
@@ -61,16 +62,10 @@ test "a fortnightly or four-weekly bill that Easter delayed isn't monthly" {
   expect_answer(today, lines, [], false, holidays)
 }
 
-// This counts by itself, and calls nothing of calendar's.
-fn plus_working_days(from: Int, count: Int) -> Int {
-  if count == 0 { return from }
-  next = from + count.sign()
-  plus_working_days(next, if (next + 3) % 7 < 5 { count - count.sign() } else { count })
-}
-
 test "a bill in weeks that's paid once two working days off stays one paid series" {
   set_time_limit(120s)
-  (rhythm, days) = each(("weekly", 7), ("fortnightly", 14), ("four_weekly", 28))
+  rhythm = each<Rhythm>(:weekly, :fortnightly, :four_weekly)
+  days = terms(rhythm).days
   (off, purchases) = (each(-2, 2), each(0, 40))
   for seed in 0..80 {
     var rng = random.new(seed), bill = List<Transaction>()
@@ -89,12 +84,8 @@ test "a bill in weeks that's paid once two working days off stays one paid serie
 
     paid = max(bill[0].date.day_number(), plus_working_days(due, 1) + 1)
     today = paid + rng.below(due + days - paid)
-    var history = copy bill
-    for i in 0..purchases {
-      add(edit history, "shopping", today - 2 * i, "Acme", 5000 + 7 * i)
-    }
-
-    expected = "{rhythm} at 1800, next {calendar.date_of(due + days)}"
+    history = bill + shopping(today, purchases, step: -2)
+    expected = "{rhythm.name} at 1800, next {calendar.date_of(due + days)}"
     for paging in [whole, ninety_days] {
       // README.md asks for a longer first page here.
       if paging == ninety_days and days == 28 and purchases > 0 { continue }

@@ -1,9 +1,9 @@
-// These make up one merchant's charges from bills that are known, and expect just those bills back.
-import time
+// These make up weekly and monthly bills at one merchant, and expect just those bills back.
 import ./calendar { Rhythm, WeekendHabit }
 import ./expected_series { outlooks }
 import ./protocol { Transaction }
-import ./samples { add, charged_in, day }
+import ./sample_bills { monthly, weekly }
+import ./samples { add, charges_on, day }
 import ./website { Paging, play, whole }
 
 const pagings: List<Paging> = [
@@ -11,35 +11,6 @@ const pagings: List<Paging> = [
   Paging { first_days: 400, later_days: 30 },
   whole,
 ]
-
-// The days of a bill's charges, newest first. A weekly one's `due_day` is a weekday.
-fn charge_days(
-  rhythm: Rhythm,
-  due_day: Int,
-  today: Int,
-  count: Int,
-  habit: WeekendHabit = :monday_after,
-) -> List<Int> {
-  if rhythm is :weekly {
-    newest = today - (calendar.date_of(today).weekday() - due_day).floor_mod(7)
-    return List.filled_by(count, i => newest - 7 * i)
-  }
-
-  date = calendar.date_of(today)
-  this_month = time.YearMonth { year: date.year, month: date.month }
-  days = List.filled_by(count + 1, i => {
-    charged_in(this_month.plus_months(-i) else panic("it's in range"), due_day, habit)
-  })
-
-  days.filter(on => on <= today)[..count]
-}
-
-// `price` is told how many of the bill's charges came later.
-fn bill(tag: Str, days: [Int], price: fn(Int) -> Int) -> List<Transaction> {
-  var charges = List<Transaction>()
-  for i, on in days { add(edit charges, tag, on, "Acme", price(i)) }
-  charges
-}
 
 // Each bill has to be one series that's paid up, whose evidence is its latest charges and no
 // others. Nothing else may be reported. If the bills `are_alike`, in price and within a few days,
@@ -81,18 +52,18 @@ const price_changes: List<(Int, Int)> = [
 ]
 
 fn changing(tag: Str, days: [Int], change: (Int, Int), new_charges: Int) -> List<Transaction> {
-  bill(tag, days, later => if later < new_charges { change.1 } else { change.0 })
+  charges_on(tag, days, later => if later < new_charges { change.1 } else { change.0 })
 }
 
 test "a bill beside a purchase is found whole, whatever its price does" {
-  (rhythm, due_day) = each<(Rhythm, Int)>((:weekly, 2), (:monthly, 3), (:monthly, 31))
+  bill = each(weekly(2), monthly(3), monthly(31))
   today = day(each("2027-01-07", "2027-03-20"))
-  days = charge_days(rhythm, due_day, today, 26)
+  days = bill.days_until(today, 26)
   for change in price_changes {
     for new_charges in 1..=5 {
       for after in 1..=3 {
-        purchase = bill("other", [(days[after] + days[after - 1]) / 2], _ => 4500)
-        expect_bills(rhythm, [changing("a", days, change, new_charges)], purchase, today)
+        purchase = charges_on("other", [(days[after] + days[after - 1]) / 2], _ => 4500)
+        expect_bills(bill.rhythm, [changing("a", days, change, new_charges)], purchase, today)
       }
     }
   }
@@ -100,16 +71,16 @@ test "a bill beside a purchase is found whole, whatever its price does" {
 
 test "two bills at one merchant are found whole, whatever their prices do" {
   set_time_limit(120s)
-  (rhythm, one_day, other_day) = each<(Rhythm, Int, Int)>((:weekly, 2, 5), (:monthly, 3, 15))
+  (a, b) = each((weekly(2), weekly(5)), (monthly(3), monthly(15)))
   today = day("2027-01-07")
   for one in price_changes {
     for other in price_changes {
       for new_charges in 1..=4 {
         bills = [
-          changing("a", charge_days(rhythm, one_day, today, 16), one, new_charges),
-          changing("b", charge_days(rhythm, other_day, today, 16), other, new_charges),
+          changing("a", a.days_until(today, 16), one, new_charges),
+          changing("b", b.days_until(today, 16), other, new_charges),
         ]
-        expect_bills(rhythm, bills, [], today)
+        expect_bills(a.rhythm, bills, [], today)
       }
     }
   }
@@ -121,8 +92,8 @@ test "two weekly bills are found on any two weekdays, from any day" {
   for today in day("2027-01-04")..day("2027-01-11") {
     for one_count in 15..=17 {
       bills = [
-        bill("a", charge_days(:weekly, one_day, today, one_count), _ => 999),
-        bill("b", charge_days(:weekly, other_day, today, 16), _ => 999),
+        charges_on("a", weekly(one_day).days_until(today, one_count), _ => 999),
+        charges_on("b", weekly(other_day).days_until(today, 16), _ => 999),
       ]
       are_alike = other_day == one_day + 1 or (one_day is 1 | 5 and other_day >= 5)
       expect_bills(:weekly, bills, [], today, are_alike: are_alike)
@@ -136,8 +107,8 @@ test "neighboring weekly bills are told apart as their price rises" {
     for raised in 0..6 {
       (one_raised, other_raised) = ((raised + 1) / 2, raised / 2)
       bills = [
-        changing("a", charge_days(:weekly, one_day, today, 15), (999, 1099), one_raised),
-        changing("b", charge_days(:weekly, other_day, today, 16), (999, 1099), other_raised),
+        changing("a", weekly(one_day).days_until(today, 15), (999, 1099), one_raised),
+        changing("b", weekly(other_day).days_until(today, 16), (999, 1099), other_raised),
       ]
       expect_bills(:weekly, bills, [], today, are_alike: true)
     }
@@ -147,13 +118,13 @@ test "neighboring weekly bills are told apart as their price rises" {
 test "a weekly bill is found from any first page, whichever of its latest charges were late" {
   set_time_limit(120s)
   today = day("2027-01-08")
-  on_time = charge_days(:weekly, 2, today, 40)
+  on_time = weekly(2).days_until(today, 40)
   ways = [7, 21, 28, 35, 49, 95].map(first_days => Paging { first_days })
 
   // Each bit says whether one of the latest six charges came a day late.
   for late in 0..64 {
     days = List.filled_by(40, i => on_time[i] + if i < 6 { (late >> i) & 1 } else { 0 })
-    expect_bills(:weekly, [bill("a", days, _ => 999)], [], today, ways)
+    expect_bills(:weekly, [charges_on("a", days, _ => 999)], [], today, ways)
   }
 }
 
@@ -162,23 +133,23 @@ test "two monthly bills that are days apart are found from any day" {
   other_day = each(12, 13, 14)
   for today in day("2027-01-01")..day("2027-05-01") {
     bills = [
-      bill("a", charge_days(:monthly, 11, today, 8, :same_day), _ => 999),
-      bill("b", charge_days(:monthly, other_day, today, 8, :same_day), _ => 999),
+      charges_on("a", monthly(11, :same_day).days_until(today, 8), _ => 999),
+      charges_on("b", monthly(other_day, :same_day).days_until(today, 8), _ => 999),
     ]
     expect_bills(:monthly, bills, [], today, [Paging { first_days: 400 }], are_alike: true)
   }
 }
 
 test "a bill whose prices come round again is one series, and none once it's canceled" {
-  (rhythm, count) = each<(Rhythm, Int)>((:weekly, 130), (:monthly, 30))
+  (bill, count) = each((weekly(3), 130), (monthly(3), 30))
   today = day("2027-01-07")
   for prices in [2, 3, 4, 6, 12, 13, 26, 52] {
-    going = bill("a", charge_days(rhythm, 3, today, count), later => 5000 + later % prices)
-    expect_bills(rhythm, [going], bill("other", [today - 19], _ => 300), today)
+    going = charges_on("a", bill.days_until(today, count), later => 5000 + later % prices)
+    expect_bills(bill.rhythm, [going], charges_on("other", [today - 19], _ => 300), today)
 
     for days_since in [80, 150, 300] {
-      days = charge_days(rhythm, 3, today - days_since, count)
-      expect_bills(rhythm, [], bill("a", days, later => 5000 + later % prices), today)
+      days = bill.days_until(today - days_since, count)
+      expect_bills(bill.rhythm, [], charges_on("a", days, later => 5000 + later % prices), today)
     }
   }
 }
@@ -189,7 +160,7 @@ test "a bill every two or four weeks isn't reported, whichever of its latest cha
     if calendar.weekday(newest) >= 5 { continue }
     for late in 0..16 {
       days = List.filled_by(20, i => newest - gap * i + if i < 4 { (late >> i) & 1 } else { 0 })
-      expect_bills(:monthly, [], bill("a", days, _ => 999), newest + 2)
+      expect_bills(:monthly, [], charges_on("a", days, _ => 999), newest + 2)
     }
   }
 }
@@ -198,7 +169,7 @@ test "a bill every 30 days is one monthly series that has its latest charges" {
   habit = each(WeekendHabit.all)
   for newest in day("2027-01-01")..day("2028-01-01") by 3 {
     days = List.filled_by(30, i => habit.charge_day(newest - 30 * i))
-    charges = bill("a", days, _ => 999)
+    charges = charges_on("a", days, _ => 999)
     for paging in pagings {
       [series] = play(charges, newest + 20, paging) else panic("not one series")
       expect series.rhythm == :monthly and not series.overdue
@@ -213,11 +184,11 @@ test "a bill every 30 days is one monthly series that has its latest charges" {
 test "a long series is found among a few strays, whichever months they're in" {
   varies = each(false, true)
   today = day("2027-01-10")
-  days = charge_days(:monthly, 15, today, 36)
+  days = monthly(15).days_until(today, 36)
   for count in 1..=8 {
     for after in 0..6 {
-      strays = bill("other", List.filled_by(count, i => days[after] + 8 + 2 * i), _ => 999)
-      going = bill("a", days, later => if varies { 5000 + later } else { 999 })
+      strays = charges_on("other", List.filled_by(count, i => days[after] + 8 + 2 * i), _ => 999)
+      going = charges_on("a", days, later => if varies { 5000 + later } else { 999 })
       expect_bills(:monthly, [going], strays, today, [whole])
     }
   }
@@ -230,9 +201,9 @@ test "two charges in a row are one bill's just if they have the same price or al
     ["Bartons", "Cartons", "Bartonz"],
     ["Northern Elec", "Northern Electricity", "Northern Electrics Shop"],
   )
-  (rhythm, due_day) = each<(Rhythm, Int)>((:weekly, 2), (:monthly, 15))
+  bill = each(weekly(2), monthly(15))
   today = day("2027-01-07")
-  days = charge_days(rhythm, due_day, today, 12)
+  days = bill.days_until(today, 12)
 
   // With shopping, a bill has to be picked out by its price.
   var others = List<Transaction>()
@@ -265,7 +236,7 @@ test "up to ten monthly bills at one price are found if they come together" {
   lines = each(1..12)
   today = day("2027-01-07")
   for due_day in [1, 15, 31] {
-    days = charge_days(:monthly, due_day, today, 8)
+    days = monthly(due_day).days_until(today, 8)
     for new_charges in 0..4 {
       // Every other line was added later.
       history = List.filled_by(lines, i => i).flat_map(line => {
@@ -283,24 +254,24 @@ test "up to ten monthly bills at one price are found if they come together" {
 
 test "four bills at one price aren't found if they're weekly, or on different days" {
   today = day("2027-01-07")
-  (rhythm, due_days) = each<(Rhythm, List<Int>)>(
-    (:weekly, [2, 2, 2, 2]),
-    (:weekly, [2, 2, 5, 5]),
-    (:monthly, [2, 11, 19, 28]),
+  bills = each(
+    [2, 2, 2, 2].map(weekday => weekly(weekday)),
+    [2, 2, 5, 5].map(weekday => weekly(weekday)),
+    [2, 11, 19, 28].map(due_day => monthly(due_day)),
   )
   var history = List<Transaction>()
-  for i, due_day in due_days {
-    history.append(bill("{i}", charge_days(rhythm, due_day, today, 8), _ => 999))
+  for i, bill in bills {
+    history.append(charges_on("{i}", bill.days_until(today, 8), _ => 999))
   }
 
-  expect_bills(rhythm, [], history, today)
+  expect_bills(bills[0].rhythm, [], history, today)
 }
 
 test "bills that come together count as one toward the limit of three" {
   today = day("2027-01-07")
   var history = List<Transaction>()
   for i, due_day in [3, 15, 15, 15, 15, 24] {
-    history.append(bill("{i}", charge_days(:monthly, due_day, today, 8), _ => 999))
+    history.append(charges_on("{i}", monthly(due_day).days_until(today, 8), _ => 999))
   }
 
   expect play(history, today, each(pagings)).size == 6
