@@ -18,3 +18,10 @@ test "different numbers aren't one merchant, and a weekday with no date is part 
   )
   expect_answer("2026-12-20", lines, [], each(false, true))
 }
+
+test "names that are a letter apart are one merchant, but short codes aren't" {
+  extra_rhythms = each(false, true)
+  jones = "Tim Jones: 2026-10-05 2026-12-05\nTom Jones: 2026-11-05"
+  expect_answer("2026-12-20", jones, ["3 monthly at 999, next 2027-01-05"], extra_rhythms)
+  expect_answer("2026-12-20", "BT12: 2026-10-05 2026-12-05\nBT13: 2026-11-05", [], extra_rhythms)
+}

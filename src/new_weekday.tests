@@ -1,10 +1,11 @@
 // These move a bill in weeks to another weekday, and expect it to be due on that one.
 import random
 import ./calendar
-import ./expected_series { outlooks }
+import ./expected_series { expect_answer, outlooks }
+import ./holidays { Holidays }
 import ./protocol { Transaction }
 import ./sample_bills { terms }
-import ./samples { add, day, every_days, statement }
+import ./samples { add, day, easter, every_days, statement }
 import ./website { ninety_days, play, whole }
 
 test "a weekly bill that has moved from Monday to Friday is next due on Friday" {
@@ -14,6 +15,13 @@ test "a weekly bill that has moved from Monday to Friday is next due on Friday" 
   )
   found = play(history, day("2026-{today}"), each(whole, ninety_days), each(false, true))
   expect outlooks(found) == ["weekly at 1800, next 2026-{next}"]
+}
+
+test "a holiday moves the next date of a bill that has changed its weekday" {
+  lines = "Veg Box: {every_days(7, "2026-10-05", 18, 1800)} {every_days(7, "2027-02-12", 6, 1800)}"
+  (holidays, next) = each((Holidays {}, "03-26"), (easter(), "03-30"), (easter(:earlier), "03-25"))
+  expected = "6 weekly at 1800, next 2027-{next}"
+  expect_answer("2027-03-22", lines, [expected], each(false, true), holidays)
 }
 
 test "six charges in a row on one weekday are one series that's due on it, whatever came before" {

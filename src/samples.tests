@@ -1,6 +1,7 @@
 // Makes dates, transactions and statements, for the tests.
 import time
 import ./calendar { WeekendHabit }
+import ./holidays { Holidays, Shift }
 import ./protocol { Transaction }
 
 pub fn date(text: Str) -> time.Date { time.Date.parse(text) else panic("that isn't a date") }
@@ -82,4 +83,9 @@ pub fn plus_working_days(from: Int, count: Int) -> Int {
   if count == 0 { return from }
   next = from + count.sign()
   plus_working_days(next, if (next + 3) % 7 < 5 { count - count.sign() } else { count })
+}
+
+// Good Friday and Easter Monday of 2027.
+pub fn easter(shift: Shift = :later) -> Holidays {
+  Holidays.new([date("2027-03-26"), date("2027-03-29")], shift)
 }

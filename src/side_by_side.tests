@@ -22,6 +22,25 @@ test "a bill stays listed when another at its merchant stops" {
   expect_answer("2026-12-20", edf, ["12 monthly at 10200, next 2027-01-08"], extra_rhythms)
 }
 
+test "a bill for the end of the month goes on through February after its twin has stopped" {
+  ee = "EE: {every_months(1, "2027-03-31", 12, 1500)} {every_months(1, "2027-03-31", 7, 1500)}"
+  expect_answer("2028-03-05", ee, ["12 monthly at 1500, next 2028-03-31"], each(false, true))
+}
+
+test "two bills whose prices vary and cross are told apart by their days" {
+  gas = """
+    British Gas: 2026-07-02=4100 2026-08-02=4400 2026-09-02=6000
+    British Gas: 2026-10-02=8000 2026-11-02=9900 2026-12-02=12000
+    British Gas: 2026-07-15=5000 2026-08-15=5100 2026-09-15=5400
+    British Gas: 2026-10-15=5900 2026-11-15=6300 2026-12-15=7000
+    """
+  expected: List<Text> = [
+    "6 monthly at 12000, next 2027-01-02",
+    "6 monthly at 7000, next 2027-01-15",
+  ]
+  expect_answer("2026-12-20", gas, expected, each(false, true))
+}
+
 test "two bills among purchases keep their charges when one leaves the price that they shared" {
   apple = """
     Apple: {every_months(1, "2026-01-18", 12, 899)}

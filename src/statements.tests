@@ -1,7 +1,7 @@
 // These send customers' statements through a call, and expect exact answers.
 import ./calendar
 import ./expected_series { answer, expect_answer, series_on }
-import ./samples { day }
+import ./samples { day, every_months }
 
 test "an unpaid weekly bill is overdue after its allowed day, and is listed for ten days" {
   veg = "Veg Box: 2026-11-10=1800 2026-11-17 2026-11-24 2026-12-01"
@@ -17,6 +17,11 @@ test "an unpaid yearly bill is overdue after its allowed days, and is listed for
   expect answer(each("2026-11-20", "2026-12-17"), cover)
     == ["2 yearly at 31000, next 2026-11-12, overdue"]
   expect answer("2026-12-19", cover).is_empty()
+}
+
+test "a refund and a charge of nothing leave a bill as it was" {
+  gym = "Gym: {every_months(1, "2026-09-15", 4, 3000)} 2026-12-16=-3000 2026-12-17=0"
+  expect_answer("2026-12-20", gym, ["4 monthly at 3000, next 2027-01-15"], each(false, true))
 }
 
 test "a subscription isn't overdue when PayPal's name comes before its own, with no star" {

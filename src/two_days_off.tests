@@ -2,15 +2,11 @@
 import random
 import ./calendar
 import ./expected_series { answer, expect_answer, outlooks, series_on }
-import ./holidays { Holidays, Shift }
+import ./holidays { Holidays }
 import ./protocol { Transaction }
 import ./sample_bills { terms }
-import ./samples { add, date, day, every_days, plus_working_days, shopping }
+import ./samples { add, date, day, easter, every_days, plus_working_days, shopping }
 import ./website { ninety_days, play, whole }
-
-fn easter(shift: Shift = :later) -> Holidays {
-  Holidays.new([date("2027-03-26"), date("2027-03-29")], shift)
-}
 
 test "a weekly bill that's paid on the date that Easter moved it to isn't overdue" {
   extra_rhythms = each(false, true)
@@ -31,6 +27,17 @@ test "a weekly bill that's paid on the date that Easter moved it to isn't overdu
     extra_rhythms,
     easter(:earlier),
   )
+}
+
+test "a Saturday or a Sunday is two working days after a Thursday, and before a Tuesday" {
+  (first, paid, today, next) = each(
+    ("2027-01-07", "2027-02-20", "2027-02-23", "2027-02-25"),
+    ("2027-01-07", "2027-02-21", "2027-02-23", "2027-02-25"),
+    ("2027-01-05", "2027-02-13", "2027-02-19", "2027-02-23"),
+    ("2027-01-05", "2027-02-14", "2027-02-19", "2027-02-23"),
+  )
+  lines = "Veg Box: {every_days(7, first, 6, 1800)} {paid}"
+  expect_answer(today, lines, ["7 weekly at 1800, next {next}"], each(false, true))
 }
 
 test "a charge at another price, or three working days off, doesn't pay a weekly bill" {
