@@ -1,54 +1,20 @@
 // Tries the built server on real sockets, with the largest inputs that its limits allow.
-//
-// It's started with the program's path in PROGRAM and a free port in PORT.
-import exec
-import net
-import settings
 import tasks
 import time
 import server/listener { Connection }
-
-const max_line_size = 4 << 20
+import ./built_server { max_line_size, receive, request, transaction, with_connection, with_server }
 
 fn main() {
-  program = Env.get("PROGRAM") else panic("PROGRAM isn't set")
-  port = settings.port("PORT") else panic("PORT isn't set")
-  command = exec.any_program(program, ["--listen", "127.0.0.1:{port}"])
-  :started(server) = exec.start(command, exec.Start { output: :pipe, error: :inherit })
-    else panic("the server didn't start")
-  if Exec.stream(server, :output)?.next() is none { panic("the server didn't start") }
-
-  with_connection(port, site => largest_histories(edit site))
-  with_connection(port, site => most_moves(edit site))
-  with_connection(port, site => most_extra_bills(edit site))
-  with_connection(port, site => most_stopped_bills(edit site))
-  with_connection(port, site => longest_closure(edit site))
-  with_connection(port, site => fullest_connection(edit site))
-  with_connection(port, site => overlong_line(edit site))
-  _ = tasks.map_index(4, _ => with_connection(port, site => many_calls(edit site)))
-
-  if exec.stop(server, :term, 10s) is not :exited(0) { panic("the server didn't stop cleanly") }
-}
-
-fn with_connection(port: net.Port, use: fn(edit Connection) fails listener.EndReason) {
-  socket = net.connect("127.0.0.1", port)
-  var site = listener.wrap_outgoing(socket.id(), 60s)
-  use(edit site)
-}
-
-fn transaction(id: Str, date: Str, merchant: Str, cents: Int) -> Text {
-  "\{\"id\":\"{id}\",\"date\":\"{date}\",\"merchant\":\"{merchant}\",\"cents\":{cents}}"
-}
-
-fn request(kind: Str, call: Int, since: Str, more: Bool, transactions: [Text]) -> Text {
-  "\{\"type\":\"{kind}\",\"call\":{call},\"today\":\"2027-01-07\",\"since\":\"{since}\","
-    + "\"more\":{more},\"transactions\":[{transactions.join(",")}]}\n"
-}
-
-// Reads the next reply, which has to contain `part`.
-fn receive(edit site: Connection, part: Str) {
-  reply = site.read_line(2 * max_line_size).utf8_lossy()
-  if not reply.contains(part) { panic("expected {part}, but got {reply.first_bytes(200)}") }
+  with_server(port => {
+    with_connection(port, site => largest_histories(edit site))
+    with_connection(port, site => most_moves(edit site))
+    with_connection(port, site => most_extra_bills(edit site))
+    with_connection(port, site => most_stopped_bills(edit site))
+    with_connection(port, site => longest_closure(edit site))
+    with_connection(port, site => fullest_connection(edit site))
+    with_connection(port, site => overlong_line(edit site))
+    _ = tasks.map_index(4, _ => with_connection(port, site => many_calls(edit site)))
+  })
 }
 
 // Returns a name that isn't similar to that of any other number.
