@@ -1,9 +1,10 @@
 // Tells a merchant's bills apart over their whole lives, whether or not they're still paid.
 import ./calendar { Day, Rhythm, WeekendHabit }
-import ./evidence { Pattern, is_similar_price }
-import ./finder { max_series_together }
-import ./leftovers { count_since }
-import ./runs { Charge, Payment, Run, in_date_order, may_be_neighbors, within }
+import ./evidence { is_similar_price }
+import ./habits { has_room_for, max_series_together }
+import ./leftovers
+import ./patterns { Pattern }
+import ./runs { Charge, Payment, Run, count_since, in_date_order, may_be_neighbors, within }
 import ./stretches
 
 // Stretches that follow one another, the latest first. Its other charges, such as a late payment or
@@ -161,7 +162,7 @@ fn few_stretches(charges: [Charge], is_picked_out: Bool, today: Day) -> List<Run
   var going = List<Pattern>()
   for run in found {
     if run.is_canceled(today) { continue }
-    if not finder.has_room_for(run, going) { return [] }
+    if not has_room_for(run, going) { return [] }
     going.push(Pattern { run, verdict: :series })
   }
 

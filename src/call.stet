@@ -1,10 +1,10 @@
 // One call: it searches the history after each page, and says what to send back.
 import tasks
 import ./calendar { Day }
-import ./evidence { Pattern, fewest_charges }
-import ./finder
+import ./evidence { fewest_charges }
 import ./history { BadPage, History }
 import ./holidays { Holidays }
+import ./patterns { Pattern, are_apart }
 import ./protocol {
   BankDate, CallNumber, Done, NeedPage, Page, Reply, Series, Transaction, asks_for_page,
   is_whole_answer, share_no_evidence,
@@ -139,13 +139,13 @@ spec fn lists(evidence: [Transaction], run: Run, history: History) -> Bool {
 fn settled_among(patterns: [Pattern]) -> List<Pattern> {
   claim result == patterns.filter(pattern => pattern.verdict is :series)
   claim every pattern in result { patterns.has(pattern) and pattern.verdict is :series }
-  claim if finder.are_apart(patterns) { finder.are_apart(result) }
+  claim if are_apart(patterns) { are_apart(result) }
 
   patterns.filter(pattern => pattern.verdict is :series)
 }
 
 fn Call.report(edit self, settled: [Pattern]) -> List<Reply> {
-  proved require finder.are_apart(settled)
+  proved require are_apart(settled)
   proved require every pattern in settled { not @sent.overlaps(pattern.run) }
   proved require every pattern in settled {
     @history.has(pattern.run)
@@ -196,7 +196,7 @@ fn Call.report(edit self, settled: [Pattern]) -> List<Reply> {
 }
 
 proof fn apart_runs_share_no_evidence(patterns: [Pattern], replies: [Reply], history: History) {
-  require finder.are_apart(patterns) and replies.size == patterns.size
+  require are_apart(patterns) and replies.size == patterns.size
   require every i, reply in replies { lists(reply.evidence(), patterns[i].run, history) }
   claim share_no_evidence(replies)
 }

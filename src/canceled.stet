@@ -1,11 +1,13 @@
 // A bill that has been canceled can linger, as a run that's due a day or two later, or as some of
 // its charges at a longer rhythm. This finds it by reading the charges as they stood back then.
 import ./calendar { Day, Window }
-import ./evidence { Pattern }
-import ./finder { are_apart, max_alike_series }
+import ./evidence
+import ./habits { max_alike_series }
+import ./patterns { Pattern, are_apart }
 import ./readings
 import ./runs { Charge, Payment, Period, Run, in_date_order, within }
 import ./taking_turns
+import ./finder
 
 // No two cycles that allow the same charge are due further apart than this.
 const max_days_between_cycles = 14

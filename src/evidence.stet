@@ -1,6 +1,6 @@
 // Decides whether a run of charges is a series, could be chance, or needs older pages to tell.
 import ./calendar { Day, Rhythm }
-import ./runs { Fit, Period, Run }
+import ./runs { Charge, Fit, Period, Run, count_since }
 
 // How many charges make a series. Few will do, unless there are several reasons for doubt.
 pub table charges_needed(rhythm: Rhythm, doubts: Int) -> Int {
@@ -38,18 +38,6 @@ pub spec fn Verdict.is_fair(self, run: Run, period: Period) -> Bool {
 
 pub spec fn has_fewest_charges(run: Run) -> Bool {
   run.size() >= run.count_on_time() >= fewest_charges(run.rhythm())
-}
-
-// A run that's a series, or may turn out to be one.
-pub data Pattern { run: Run, verdict: Verdict }
-
-pub spec fn Pattern.is_fair(self, period: Period) -> Bool {
-  @verdict.is_fair(@run, period) and @run.may_be_listed(period)
-}
-
-// An undecided pattern stands on the guess that it began earlier, so it's judged from there.
-pub fn Pattern.start(self) -> Day {
-  if @verdict is :needs_history(back_to) { back_to } else { @run.oldest().charge.day }
 }
 
 pub spec fn fewest_charges(rhythm: Rhythm) -> Int {
@@ -95,6 +83,15 @@ pub fn judge(fit: Fit, is_crowded: Bool, period: Period) -> Verdict? {
   }
 
   if has_enough { :series } else { none }
+}
+
+// A few visits to a shop may be any months apart, so for such a run even earlier charges count.
+pub fn is_crowded(run: Run, charges: [Charge]) -> Bool {
+  if run.rhythm() is :two_monthly | :quarterly | :half_yearly | :yearly {
+    return charges.size > run.size()
+  }
+
+  count_since(run.oldest().charge.day, charges) > run.size()
 }
 
 // Whether older charges may change the next date or the rhythm of a run that has enough.

@@ -1,26 +1,21 @@
 // Finds the series in a history.
 import ./calendar { Day }
 import ./canceled
-import ./evidence { Pattern }
+import ./evidence { is_crowded }
 import ./glance
-import ./leftovers { count_since, has_few_strays, left_by, stands_out }
+import ./habits { has_room_for, max_alike_series, max_series_together }
+import ./leftovers { has_few_strays, left_by, stands_out }
 import ./merchants
 import ./new_weekday
 import ./other_days { Source }
+import ./patterns { Pattern, are_apart, are_sound }
 import ./prices { Pool }
 import ./readings
-import ./runs { Charge, Period, Run, have_own_positions, in_date_order }
+import ./runs { Charge, Period, Run, count_since, have_own_positions, in_date_order }
 import ./sent { Sent }
 import ./side_by_side
 import ./taking_turns
 import ./two_days_off
-
-// No charge is in two of the patterns.
-pub spec fn are_apart(patterns: [Pattern]) -> Bool {
-  every j in 0..patterns.size {
-    every i in 0..j { patterns[i].run.is_apart_from(patterns[j].run) }
-  }
-}
 
 // `numbers` gives the same number to the names of all its charges.
 pub spec fn is_at_one_merchant(run: Run, numbers: Map<Text, Int>) -> Bool {
@@ -30,26 +25,13 @@ pub spec fn is_at_one_merchant(run: Run, numbers: Map<Text, Int>) -> Bool {
   }
 }
 
-// One merchant may have this many series at the same price. Charges that it takes more to explain
-// are a habit, like a coffee on each weekday.
-pub const max_alike_series = 3
-
-// Monthly series that come together, like a family's phone lines, count as one toward that. This is
-// the limit on them all.
-pub const max_series_together = 10
-
 // Returns the patterns other than the series that were sent already.
 pub fn find(charges: [Charge], period: Period, sent: Sent = Sent.new()) -> List<Pattern> {
   proved require have_own_positions(charges)
   claim merchant_numbers(charges) returns _
   claim every pattern in result { is_at_one_merchant(pattern.run, merchant_numbers(charges)) }
-
-  claim are_apart(result)
-  claim every pattern in result {
-    pattern.run.is_among(charges) and not sent.overlaps(pattern.run)
-  }
-
-  claim every pattern in result { pattern.is_fair(period) }
+  claim are_sound(result, charges, period)
+  claim every pattern in result { not sent.overlaps(pattern.run) }
 
   numbers = merchant_numbers(charges)
   groups = by_merchant(charges, numbers)
@@ -98,12 +80,8 @@ fn by_merchant(charges: [Charge], numbers: Map<Text, Int>) -> Map<Int, List<Char
 fn unsent_patterns(merchant: [Charge], period: Period, sent: Sent) -> List<Pattern> {
   proved require in_date_order(merchant)
   proved require have_own_positions(merchant)
-  claim are_apart(result)
-  claim every pattern in result {
-    pattern.run.is_among(merchant) and not sent.overlaps(pattern.run)
-  }
-
-  claim every pattern in result { pattern.is_fair(period) }
+  claim are_sound(result, merchant, period)
+  claim every pattern in result { not sent.overlaps(pattern.run) }
 
   var patterns = merchant_patterns(merchant, period)
   if not patterns.any(pattern => sent.is_split_by(pattern.run)) {
@@ -133,9 +111,7 @@ fn merchant_patterns(merchant: [Charge], period: Period) -> List<Pattern> {
 pub fn best_reading(merchant: [Charge], period: Period) -> List<Pattern> {
   proved require in_date_order(merchant)
   proved require have_own_positions(merchant)
-  claim are_apart(result)
-  claim every pattern in result { pattern.run.is_among(merchant) }
-  claim every pattern in result { pattern.is_fair(period) }
+  claim are_sound(result, merchant, period)
 
   found = read_charges(merchant, Period { ..period, has_extra_rhythms: false })
   if not period.has_extra_rhythms { return found }
@@ -159,9 +135,7 @@ pub fn best_reading(merchant: [Charge], period: Period) -> List<Pattern> {
 fn read_charges(merchant: [Charge], period: Period) -> List<Pattern> {
   proved require in_date_order(merchant)
   proved require have_own_positions(merchant)
-  claim are_apart(result)
-  claim every pattern in result { pattern.run.is_among(merchant) }
-  claim every pattern in result { pattern.is_fair(period) }
+  claim are_sound(result, merchant, period)
 
   var search = Search { period, pool: Pool.new(merchant) }
   if only_pattern(search.pool.charges(), period) is some(pattern) { search.keep(pattern) }
@@ -183,9 +157,7 @@ fn read_charges(merchant: [Charge], period: Period) -> List<Pattern> {
 fn read_widely(merchant: [Charge], period: Period) -> List<Pattern> {
   proved require in_date_order(merchant)
   proved require have_own_positions(merchant)
-  claim are_apart(result)
-  claim every pattern in result { pattern.run.is_among(merchant) }
-  claim every pattern in result { pattern.is_fair(period) }
+  claim are_sound(result, merchant, period)
 
   if merchant.size < 2 { return [] }
   var search = Search { period, pool: Pool.new(merchant) }
@@ -498,17 +470,10 @@ fn may_be_bill(pattern: Pattern, charges: [Charge]) -> Bool {
   }
 }
 
-pub spec fn are_sound(patterns: [Pattern], charges: [Charge], period: Period) -> Bool {
-  are_apart(patterns)
-    and every pattern in patterns { pattern.run.is_among(charges) and pattern.is_fair(period) }
-}
-
 // Picks as many patterns as a merchant may have at one price, longest first.
 fn on_time_patterns(charges: [Charge], period: Period, is_picked_out: Bool) -> List<Pattern> {
   proved require in_date_order(charges)
-  claim are_apart(result)
-  claim every pattern in result { pattern.run.is_among(charges) }
-  claim every pattern in result { pattern.is_fair(period) }
+  claim are_sound(result, charges, period)
 
   var patterns = List<Pattern>(), strays = copy charges
   while patterns.size < max_series_together {
@@ -540,15 +505,6 @@ fn on_time_patterns(charges: [Charge], period: Period, is_picked_out: Bool) -> L
   }
 
   patterns
-}
-
-pub fn has_room_for(run: Run, patterns: [Pattern]) -> Bool {
-  var separate = 0
-  for i, pattern in patterns {
-    if not patterns[..i].any(other => pattern.run.comes_with(other.run)) { separate += 1 }
-  }
-
-  separate < max_alike_series or patterns.any(other => run.comes_with(other.run))
 }
 
 // In the usual rhythms, a half-yearly bill is two yearly series. Until both are settled, each makes
@@ -599,15 +555,6 @@ fn longest_pattern(
   }
 
   longest
-}
-
-// A few visits to a shop may be any months apart, so for such a run even earlier charges count.
-pub fn is_crowded(run: Run, charges: [Charge]) -> Bool {
-  if run.rhythm() is :two_monthly | :quarterly | :half_yearly | :yearly {
-    return charges.size > run.size()
-  }
-
-  count_since(run.oldest().charge.day, charges) > run.size()
 }
 
 // A price that's also paid at other times doesn't pick out a short run at an extra rhythm.

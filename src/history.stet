@@ -1,8 +1,9 @@
 // One customer's transactions, as far back as they've been sent.
 import time
-import ./evidence { Pattern }
+import ./evidence
 import ./finder
 import ./merchants
+import ./patterns { Pattern, are_apart }
 import ./protocol { BankDate, Transaction }
 import ./runs { Charge, Period, Run }
 import ./sent { Sent }
@@ -130,7 +131,7 @@ pub fn History.add_page(edit self, since: BankDate, page: [Transaction]) fails B
 
 pub fn History.search(self, has_older: Bool, sent: Sent = Sent.new()) -> List<Pattern> {
   claim every pattern in result { @is_paid_to_one_merchant(pattern.run) }
-  claim finder.are_apart(result)
+  claim are_apart(result)
   claim every pattern in result { @has(pattern.run) and not sent.overlaps(pattern.run) }
   claim every pattern in result { pattern.is_fair(@period(has_older)) }
 

@@ -1,9 +1,9 @@
 // Judges patterns by the charges that they leave unexplained, which are called strays.
 import ./calendar { Day, Rhythm, Window }
-import ./evidence { Pattern }
-import ./finder { are_apart }
+import ./evidence
 import ./other_days { Source }
-import ./runs { Charge, Fit, Payment, Period, Run, in_date_order, within }
+import ./patterns { Pattern, are_apart }
+import ./runs { Charge, Fit, Payment, Period, Run, count_since, in_date_order, within }
 
 // Returns the charges that none of the patterns has.
 pub fn left_by(patterns: [Pattern], charges: [Charge]) -> List<Charge> {
@@ -17,10 +17,6 @@ pub fn left_by(patterns: [Pattern], charges: [Charge]) -> List<Charge> {
 
   taken = Set.of(patterns.flat_map(pattern => pattern.run.positions()))
   charges.filter(charge => not taken.has(charge.position))
-}
-
-pub fn count_since(start: Day, charges: [Charge]) -> Int {
-  charges.size - charges.partition_point(charge => charge.day < start)
 }
 
 // One stray is allowed for about every four payments that came on time.

@@ -1,8 +1,8 @@
 // Follows a bill in weeks to a new weekday, however long it had another.
 import ./calendar { Day, Rhythm }
-import ./evidence { Pattern }
-import ./finder { are_apart, are_sound }
+import ./evidence
 import ./leftovers { left_by }
+import ./patterns { Pattern, are_apart, are_sound }
 import ./runs { Charge, Period, Run, by_price, in_date_order, within }
 
 const charges_to_settle = 6

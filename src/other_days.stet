@@ -1,7 +1,8 @@
 // Reads a bill's charges from the oldest on, allowing for payments on other days. A monthly one may
 // be on any day, and one in weeks has to be two working days off.
 import ./calendar { Cycle, Day, Rhythm, WeekendHabit, Window }
-import ./evidence { Pattern, Verdict }
+import ./evidence { Verdict }
+import ./patterns { Pattern }
 import ./runs { Charge, Fit, Payment, Period, Run, in_date_order, may_be_neighbors, within }
 
 // Charges at one merchant that no other pattern has. `is_picked_out` says that they were chosen

@@ -1,8 +1,9 @@
 // Follows a subscription across a change of price, at a merchant that has other charges too.
 import ./calendar { Cycle, Day, Window }
-import ./evidence { Pattern, is_similar_price }
+import ./evidence { is_similar_price }
 import ./glance
 import ./other_days { comes_monthly }
+import ./patterns { Pattern }
 import ./runs {
   Charge, Fit, Payment, Period, Run, have_own_positions, in_date_order, may_be_neighbors, within,
 }

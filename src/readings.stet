@@ -1,8 +1,8 @@
 // Chooses between two readings of a merchant's charges, with and without the extra rhythms.
 import graph
-import ./evidence { Pattern, has_fewest_charges }
-import ./finder { are_apart }
+import ./evidence { has_fewest_charges }
 import ./leftovers { is_part_of_another }
+import ./patterns { Pattern, are_apart }
 import ./runs { Charge, Run, in_date_order }
 
 // Wherever the two readings' patterns share charges, it takes those of the better one.

@@ -411,6 +411,10 @@ pub fn within(charges: [Charge], window: Window) -> [Charge] {
   rest[..rest.partition_point(charge => charge.day <= window.last)]
 }
 
+pub fn count_since(start: Day, charges: [Charge]) -> Int {
+  charges.size - charges.partition_point(charge => charge.day < start)
+}
+
 // Adds older payments for as long as the cycle holds.
 pub fn Run.extend_back(edit self, charges: [Charge]) {
   proved require in_date_order(charges) and @oldest().timing is :on_time

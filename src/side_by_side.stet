@@ -1,10 +1,12 @@
 // Reads a merchant's bills one at a time, if reading them together has lost one or mixed them up.
 import ./bills { Bill }
 import ./calendar { Cycle, Day, Window }
-import ./evidence { Pattern }
-import ./finder { are_apart, are_sound, best_reading, max_alike_series, max_series_together }
-import ./leftovers { count_since, left_by }
-import ./runs { Charge, Period, Run, have_own_positions, in_date_order, within }
+import ./evidence
+import ./finder { best_reading }
+import ./habits { max_alike_series, max_series_together }
+import ./leftovers { left_by }
+import ./patterns { Pattern, are_apart, are_fair, are_sound }
+import ./runs { Charge, Period, Run, count_since, have_own_positions, in_date_order, within }
 import ./stretches
 
 // Takes the patterns that the charges make together, and keeps those that agree with the bills.
@@ -64,11 +66,6 @@ fn is_cut_up(bill: Bill, found: [Pattern], today: Day) -> Bool {
 
 fn has_all_of(run: Run, part: Run) -> Bool {
   Set.of(run.positions()).has_all(Set.of(part.positions()))
-}
-
-// The same as `are_sound`, but they may share charges.
-spec fn are_fair(patterns: [Pattern], charges: [Charge], period: Period) -> Bool {
-  every pattern in patterns { pattern.run.is_among(charges) and pattern.is_fair(period) }
 }
 
 fn read_apart(

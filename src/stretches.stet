@@ -2,10 +2,10 @@
 // runs that are still going, so by itself it can't tell a stopped bill's charges from shopping.
 import ./calendar { Cycle, Day, Rhythm, WeekendHabit, Window }
 import ./evidence { is_similar_price }
-import ./finder { max_alike_series, max_series_together }
 import ./glance
-import ./leftovers { count_since }
-import ./runs { Charge, Fit, Payment, Period, Run, in_date_order, within }
+import ./habits { max_alike_series, max_series_together }
+import ./leftovers
+import ./runs { Charge, Fit, Payment, Period, Run, count_since, in_date_order, within }
 
 // Returns the stretches, the latest first, as far back as they leave few strays. `is_picked_out`
 // says that the charges were chosen from among others.
@@ -284,6 +284,6 @@ fn rough_run(rhythm: Rhythm, last: Charge, charges: [Charge], is_picked_out: Boo
   })
 
   run = try readings.flat_map(each => each.with_each_habit()).min_by(each => each.rank(recent))
-  is_crowded = is_picked_out or finder.is_crowded(run, recent)
+  is_crowded = is_picked_out or evidence.is_crowded(run, recent)
   if evidence.judge(Fit.new(run, [], recent), is_crowded, back_then) is none { none } else { run }
 }

@@ -1,6 +1,7 @@
 // The calls on one connection. Connections share nothing, so each has a switchboard of its own.
 import tasks
 import ./call { Call, search_limits }
+import ./habits { has_room_for }
 import ./history { BadPage }
 import ./holidays { Holidays }
 import ./protocol {

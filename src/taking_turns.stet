@@ -1,7 +1,7 @@
 // Tells two bills that take turns, each at its own price, from one that comes twice as often.
 import ./calendar { Rhythm }
-import ./evidence { Pattern, Verdict, has_fewest_charges }
-import ./finder { are_apart }
+import ./evidence { Verdict, has_fewest_charges }
+import ./patterns { Pattern, are_apart }
 import ./runs { Charge, Fit, Period, in_date_order }
 
 // Replaces each pattern that's two bills with those of them that are still going.

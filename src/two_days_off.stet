@@ -1,11 +1,12 @@
 // Finds a bill in weeks that only shows once a payment two working days off is counted. Without
 // that payment, its charges may be too few for a series, or pass for those of a longer rhythm.
 import ./calendar { Cycle, Rhythm }
-import ./evidence { Pattern, Verdict }
-import ./finder { are_sound, max_alike_series }
-import ./leftovers { count_since, left_by, stands_out }
+import ./evidence { Verdict }
+import ./habits { max_alike_series }
+import ./leftovers { left_by, stands_out }
 import ./other_days { Source }
-import ./runs { Charge, Fit, Payment, Period, Run, in_date_order }
+import ./patterns { Pattern, are_sound }
+import ./runs { Charge, Fit, Payment, Period, Run, count_since, in_date_order }
 
 // Takes the patterns that the charges make without such payments, and lets the bill replace those
 // that are in doubt.
