@@ -3,8 +3,11 @@ import ./calendar { Day, Rhythm, WeekendHabit }
 import ./evidence { is_similar_price }
 import ./habits { has_room_for, max_series_together }
 import ./leftovers
+import ./owners { Owners }
 import ./patterns { Pattern }
-import ./runs { Charge, Payment, Run, count_since, in_date_order, may_be_neighbors, within }
+import ./runs {
+  Charge, Payment, Run, count_since, in_date_order, left_by, may_be_neighbors, within,
+}
 import ./stretches
 
 // Stretches that follow one another, the latest first. Its other charges, such as a late payment or
@@ -14,6 +17,8 @@ pub data Bill { stretches: List<Run> }
 pub fn Bill.latest(self) -> read Run { @stretches[0] }
 
 pub fn Bill.size(self) -> Int { @stretches.sum(run => run.size()) }
+
+pub fn Bill.positions(self) -> List<Size> { @stretches.flat_map(run => run.positions()) }
 
 pub fn Bill.charges(self) -> List<Charge> {
   @stretches.flat_map(run => run.payments.map(payment => payment.charge))
@@ -25,7 +30,7 @@ pub fn at_merchant(merchant: [Charge], found: [Pattern], today: Day) -> List<Bil
 
   // Those at a fixed price go first, and the rest can only be told by their dates.
   var fixed = List<Run>()
-  by_price = merchant.group_by(charge => charge.cents)
+  by_price = runs.by_price(merchant)
   for _, same_price in by_price {
     fixed.append(few_stretches(same_price, same_price.size < merchant.size, today))
   }
@@ -40,8 +45,8 @@ pub fn at_merchant(merchant: [Charge], found: [Pattern], today: Day) -> List<Bil
 
   ends = short_ends(fixed, loose)
   is_end = Set.of(ends.map(run => run.newest().charge.position))
-  left = loose.group_by(charge => charge.cents)
-  strays = left_by(ends, loose).group_by(charge => charge.cents)
+  left = runs.by_price(loose)
+  strays = runs.by_price(left_by(ends, loose))
   convincing = fixed
     .group_by(run => run.newest().charge.cents)
     .filter(
@@ -145,25 +150,17 @@ fn Spare.next_payment(self, from: Payment, step: Int, habit: WeekendHabit) -> Pa
   Payment { cycle, turn: turn + step, charge }
 }
 
-fn left_by(found: [Run], merchant: [Charge]) -> List<Charge> {
-  proved require in_date_order(merchant)
-  claim in_date_order(result)
-
-  taken = Set.of(found.flat_map(run => run.positions()))
-  merchant.filter(charge => not taken.has(charge.position))
-}
-
 // Returns none if more are still going than the finder would list.
 fn few_stretches(charges: [Charge], is_picked_out: Bool, today: Day) -> List<Run> {
   proved require in_date_order(charges)
 
   if charges.size < 2 { return [] }
   found = stretches.find(charges, is_picked_out)
-  var going = List<Pattern>()
+  var going = List<Run>()
   for run in found {
     if run.is_canceled(today) { continue }
     if not has_room_for(run, going) { return [] }
-    going.push(Pattern { run, verdict: :series })
+    going.push(run)
   }
 
   found
@@ -172,14 +169,12 @@ fn few_stretches(charges: [Charge], is_picked_out: Bool, today: Day) -> List<Run
 // A bill whose prices come round again has a stretch at each of them, within its own shorter
 // rhythm.
 fn without_repeats(fixed: [Run], by_date: [Run]) -> List<Run> {
-  var rhythms = Map<Size, Rhythm>()
-  for run in by_date.sorted_by(each => -each.rhythm().days) {
-    for position in run.positions() { rhythms[position] = run.rhythm() }
-  }
-
+  shortest_last = by_date.sorted_by(each => -each.rhythm().days)
+  owners = Owners.of(shortest_last, run => run.positions())
   fixed.filter(run => {
-    not run.positions()
-      .all(position => rhythms.get(position) is some(rhythm) and rhythm.days < run.rhythm().days)
+    not run.positions().all(position => {
+      owners.get(position) is some(at) and shortest_last[at].rhythm().days < run.rhythm().days
+    })
   })
 }
 

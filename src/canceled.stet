@@ -3,6 +3,7 @@
 import ./calendar { Day, Window }
 import ./evidence
 import ./habits { max_alike_series }
+import ./owners { Owners }
 import ./patterns { Pattern, are_apart }
 import ./readings
 import ./runs { Charge, Payment, Period, Run, in_date_order, within }
@@ -25,12 +26,9 @@ pub fn without_remains(patterns: [Pattern], merchant: [Charge], period: Period) 
     .sorted_by(pattern => -pattern.run.newest().charge.day)
   if suspects.is_empty() { return patterns }
 
-  by_price = merchant.group_by(charge => charge.cents)
-  var owners = Map<Size, Size>()
-  for at, pattern in patterns {
-    if pattern.verdict is not :series { continue }
-    for position in pattern.run.positions() { owners[position] = at }
-  }
+  by_price = runs.by_price(merchant)
+  owners =
+    Owners.of(patterns, each => if each.verdict is :series { each.run.positions() } else { [] })
 
   var remains = Set<Size>()
   for number, Pattern { run, .. } in suspects {
@@ -118,8 +116,8 @@ fn may_be_part(run: Run, charges: [Charge]) -> Bool {
 
 // Returns the positions in the series that are mostly the bill's, unless the series that it
 // overlaps explain more than it does. `owners` says which series each position is in.
-fn remains_of(bill: Run, patterns: [Pattern], owners: Map<Size, Size>) -> List<Size> {
-  shared = bill.positions().filter_map(position => owners.get(position)).group_by(at => at)
+fn remains_of(bill: Run, patterns: [Pattern], owners: Owners) -> List<Size> {
+  shared = owners.shares(bill)
   explained = shared.keys().sum(at => {
     // A purchase may have lengthened a run, but only at another rhythm. At its own it's a new
     // price.
@@ -129,6 +127,6 @@ fn remains_of(bill: Run, patterns: [Pattern], owners: Map<Size, Size>) -> List<S
 
   if explained > bill.size() { return [] }
   shared
-    .filter_map((at, held) => if held.size * 2 >= patterns[at].run.size() { at } else { none })
+    .filter_map((at, held) => if held * 2 >= patterns[at].run.size() { at } else { none })
     .flat_map(at => patterns[at].run.positions())
 }

@@ -4,14 +4,14 @@ import ./canceled
 import ./evidence { is_crowded }
 import ./glance
 import ./habits { has_room_for, max_alike_series, max_series_together }
-import ./leftovers { has_few_strays, left_by, stands_out }
+import ./leftovers { has_few_strays, stands_out }
 import ./merchants
 import ./new_weekday
 import ./other_days { Source }
 import ./patterns { Pattern, are_apart, are_sound }
 import ./prices { Pool }
 import ./readings
-import ./runs { Charge, Period, Run, count_since, have_own_positions, in_date_order }
+import ./runs { Charge, Period, Run, count_since, have_own_positions, in_date_order, left_by }
 import ./sent { Sent }
 import ./side_by_side
 import ./taking_turns

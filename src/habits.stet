@@ -1,7 +1,6 @@
 // How many series some charges may make before they're taken for a habit, like a coffee on each
 // weekday.
-import ./patterns { Pattern }
-import ./runs { Run }
+import ./runs { Run, RunLike }
 
 // One merchant may have this many series at the same price.
 pub const max_alike_series = 3
@@ -10,11 +9,11 @@ pub const max_alike_series = 3
 // the limit on them all.
 pub const max_series_together = 10
 
-pub fn has_room_for(run: Run, patterns: [Pattern]) -> Bool {
+pub fn has_room_for(run: Run, found: [any RunLike]) -> Bool {
   var separate = 0
-  for i, pattern in patterns {
-    if not patterns[..i].any(other => pattern.run.comes_with(other.run)) { separate += 1 }
+  for i, each in found {
+    if not found[..i].any(other => each.as_run().comes_with(other.as_run())) { separate += 1 }
   }
 
-  separate < max_alike_series or patterns.any(other => run.comes_with(other.run))
+  separate < max_alike_series or found.any(other => run.comes_with(other.as_run()))
 }

@@ -3,21 +3,7 @@ import ./calendar { Day, Rhythm, Window }
 import ./evidence
 import ./other_days { Source }
 import ./patterns { Pattern, are_apart }
-import ./runs { Charge, Fit, Payment, Period, Run, count_since, in_date_order, within }
-
-// Returns the charges that none of the patterns has.
-pub fn left_by(patterns: [Pattern], charges: [Charge]) -> List<Charge> {
-  proved require in_date_order(charges)
-  claim in_date_order(result)
-  claim every charge in result {
-    charges.has(charge) and every pattern in patterns {
-      every payment in pattern.run.payments { payment.charge.position != charge.position }
-    }
-  }
-
-  taken = Set.of(patterns.flat_map(pattern => pattern.run.positions()))
-  charges.filter(charge => not taken.has(charge.position))
-}
+import ./runs { Charge, Fit, Payment, Period, Run, count_since, in_date_order, left_by, within }
 
 // One stray is allowed for about every four payments that came on time.
 fn strays_allowed(pattern: Pattern) -> Int { (pattern.run.count_on_time() + 1) / 4 }

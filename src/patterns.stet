@@ -1,10 +1,14 @@
 // What the finder's passes hand to one another, and what each of them promises of it.
 import ./calendar { Day }
 import ./evidence { Verdict }
-import ./runs { Charge, Period, Run }
+import ./runs { Charge, Period, Run, RunLike }
 
 // A run that's a series, or may turn out to be one.
 pub data Pattern { run: Run, verdict: Verdict }
+
+pub Pattern is RunLike {
+  fn as_run(self) -> read Run { @run }
+}
 
 pub spec fn Pattern.is_fair(self, period: Period) -> Bool {
   @verdict.is_fair(@run, period) and @run.may_be_listed(period)

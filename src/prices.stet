@@ -53,7 +53,7 @@ pub fn Pool.new(take charges: List<Charge>) -> Pool {
   proved require have_own_positions(charges)
   claim result.all == old charges
 
-  by_price = charges.group_by(charge => charge.cents)
+  by_price = runs.by_price(charges)
   Pool { all: charges, by_price }
 }
 

@@ -2,6 +2,7 @@
 import graph
 import ./evidence { has_fewest_charges }
 import ./leftovers { is_part_of_another }
+import ./owners { Owners }
 import ./patterns { Pattern, are_apart }
 import ./runs { Charge, Run, in_date_order }
 
@@ -59,11 +60,9 @@ fn beats(side: [Pattern], rivals: [Pattern], charges: [Charge]) -> Bool {
 // Whether one of the patterns mixes purchases with some, but not all, of the charges that the other
 // reading knows as an infrequent bill at a fixed price.
 pub fn cuts_up_a_bill(patterns: [Pattern], other: [Pattern]) -> Bool {
-  var mixed = Map<Size, Size>()
-  for pattern in patterns {
-    if not evidence.has_varying_price(pattern.run) { continue }
-    for position in pattern.run.positions() { mixed[position] = key(pattern) }
-  }
+  mixed = Owners.of(patterns, (Pattern { run, .. }) => {
+    if evidence.has_varying_price(run) { run.positions() } else { [] }
+  })
 
   not mixed.is_empty() and other.any(bill => {
     is_sure(bill) and Set.of(bill.run.positions().map(position => mixed.get(position))).size > 1

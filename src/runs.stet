@@ -103,8 +103,9 @@ pub spec fn in_date_order(charges: [Charge]) -> Bool {
 
 pub fn by_price(charges: [Charge]) -> Map<Int, List<Charge>> {
   proved require in_date_order(charges)
-  claim every _, same_price in result {
-    in_date_order(same_price) and every charge in same_price { charges.has(charge) }
+  claim every cents, same_price in result {
+    in_date_order(same_price)
+      and every charge in same_price { charges.has(charge) and charge.cents == cents }
   }
 
   charges.group_by(charge => charge.cents)
@@ -413,6 +414,27 @@ pub fn within(charges: [Charge], window: Window) -> [Charge] {
 
 pub fn count_since(start: Day, charges: [Charge]) -> Int {
   charges.size - charges.partition_point(charge => charge.day < start)
+}
+
+// A run, with or without a verdict on it.
+pub trait RunLike { as_run(self) -> read Run }
+
+pub Run is RunLike {
+  fn as_run(self) -> read Run { self }
+}
+
+// Returns the charges that none of the runs has.
+pub fn left_by(found: [any RunLike], charges: [Charge]) -> List<Charge> {
+  proved require in_date_order(charges)
+  claim in_date_order(result)
+  claim every charge in result {
+    charges.has(charge) and every each in found {
+      every payment in each.as_run().payments { payment.charge.position != charge.position }
+    }
+  }
+
+  taken = Set.of(found.flat_map(each => each.as_run().positions()))
+  charges.filter(charge => not taken.has(charge.position))
 }
 
 // Adds older payments for as long as the cycle holds.

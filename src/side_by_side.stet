@@ -4,9 +4,12 @@ import ./calendar { Cycle, Day, Window }
 import ./evidence
 import ./finder { best_reading }
 import ./habits { max_alike_series, max_series_together }
-import ./leftovers { left_by }
+import ./leftovers
+import ./owners { Owners }
 import ./patterns { Pattern, are_apart, are_fair, are_sound }
-import ./runs { Charge, Period, Run, count_since, have_own_positions, in_date_order, within }
+import ./runs {
+  Charge, Period, Run, count_since, have_own_positions, in_date_order, left_by, within,
+}
 import ./stretches
 
 // Takes the patterns that the charges make together, and keeps those that agree with the bills.
@@ -78,40 +81,30 @@ fn read_apart(
   proved require are_sound(found, merchant, period)
   claim are_sound(result, merchant, period)
 
-  owners = Owners.of(known)
-  right = found.filter(pattern => owners.agree_with(pattern.run, period))
+  ledger = Ledger { known, owners: Owners.of(known, bill => bill.positions()) }
+  right = found.filter(pattern => ledger.agrees_with(pattern.run, period))
   series = right.filter(pattern => pattern.verdict is :series)
-  apart = first_apart(with_misread(series, owners, merchant, period) + right)
+  apart = first_apart(with_misread(series, ledger, merchant, period) + right)
 
   // The bills are a guess too, and a wrong one if a paid series' last charge is now in no pattern.
-  if owners.have_lost_one(found, apart, period) { found } else { apart }
+  if ledger.has_lost_one(found, apart, period) { found } else { apart }
 }
 
-// The bill that each charge is in, as its number among those `known`.
-type Owners { known: [Bill], by_position: Map<Size, Size> }
+// A merchant's bills, and which of them has each charge.
+type Ledger { known: [Bill], owners: Owners }
 
-fn Owners.of(known: [Bill]) -> Owners {
-  var by_position = Map<Size, Size>()
-  for number, bill in known {
-    for charge in bill.charges() { by_position[charge.position] = number }
-  }
-
-  Owners { known, by_position }
-}
-
-fn Owners.agree_with(self, run: Run, period: Period) -> Bool {
-  shares =
-    run.positions().filter_map(position => @by_position.get(position)).group_by(number => number)
-  is_whole = shares.all((number, share) => share.size == @known[number].size())
+fn Ledger.agrees_with(self, run: Run, period: Period) -> Bool {
+  shares = @owners.shares(run)
+  is_whole = shares.all((number, share) => share == @known[number].size())
   (is_whole and not run.is_overdue(period.today))
     or shares.all((number, _) => is_left_as_read(@known[number], period))
 }
 
-fn Owners.have_lost_one(self, found: [Pattern], apart: [Pattern], period: Period) -> Bool {
+fn Ledger.has_lost_one(self, found: [Pattern], apart: [Pattern], period: Period) -> Bool {
   kept = Set.of(apart.flat_map(pattern => pattern.run.positions()))
   found.any((Pattern { run, verdict }) => {
     last = run.newest().charge.position
-    is_unlisted = @by_position.get(last) is some(number)
+    is_unlisted = @owners.get(last) is some(number)
       and (@known[number].latest().is_canceled(period.today)
         or (is_left_as_read(@known[number], period) and run.rhythm() is not :yearly))
     verdict is :series
@@ -124,7 +117,7 @@ fn Owners.have_lost_one(self, found: [Pattern], apart: [Pattern], period: Period
 // Adds the patterns of each bill that isn't in one of the series.
 fn with_misread(
   series: [Pattern],
-  owners: Owners,
+  ledger: Ledger,
   merchant: [Charge],
   period: Period,
 ) -> List<Pattern> {
@@ -133,11 +126,11 @@ fn with_misread(
   claim are_fair(result, merchant, period)
 
   settled = Set.of(series.flat_map(pattern => pattern.run.positions()))
-  by_owner = merchant.group_by(charge => owners.by_position.get(charge.position))
+  by_owner = merchant.group_by(charge => ledger.owners.get(charge.position))
   misread = by_owner.count((number, own) => number is not none and not settled.has(own[0].position))
-  loose = left_by(series, merchant).filter(charge => not owners.by_position.has(charge.position))
+  loose = left_by(series, merchant).filter(charge => ledger.owners.get(charge.position) is none)
   var patterns = copy series
-  for number, bill in owners.known {
+  for number, bill in ledger.known {
     invariant are_fair(patterns, merchant, period)
 
     own = by_owner.get(number) else continue
@@ -220,9 +213,7 @@ fn with_hints(
   claim are_sound(result, merchant, period)
 
   stopped = Set.of(
-    known
-      .filter(bill => bill.latest().is_canceled(period.today))
-      .flat_map(bill => bill.charges().map(charge => charge.position))
+    known.filter(bill => bill.latest().is_canceled(period.today)).flat_map(bill => bill.positions())
   )
 
   unsettled = left_by(patterns.filter(pattern => pattern.verdict is :series), merchant)

@@ -3,10 +3,10 @@
 import ./calendar { Cycle, Rhythm }
 import ./evidence { Verdict }
 import ./habits { max_alike_series }
-import ./leftovers { left_by, stands_out }
+import ./leftovers { stands_out }
 import ./other_days { Source }
 import ./patterns { Pattern, are_sound }
-import ./runs { Charge, Fit, Payment, Period, Run, count_since, in_date_order }
+import ./runs { Charge, Fit, Payment, Period, Run, count_since, in_date_order, left_by }
 
 // Takes the patterns that the charges make without such payments, and lets the bill replace those
 // that are in doubt.
