@@ -5,17 +5,19 @@ import ./evidence { is_crowded }
 import ./glance
 import ./habits { has_room_for, max_alike_series, max_series_together }
 import ./leftovers { has_few_strays, stands_out }
+import ./lookalikes
 import ./merchants
+import ./monthly_other_days
 import ./new_weekday
-import ./other_days { Source }
+import ./other_days
 import ./patterns { Pattern, are_apart, are_sound }
 import ./prices { Pool }
 import ./readings
 import ./runs { Charge, Period, Run, count_since, have_own_positions, in_date_order, left_by }
 import ./sent { Sent }
 import ./side_by_side
+import ./source { Source }
 import ./taking_turns
-import ./two_days_off
 
 // `numbers` gives the same number to the names of all its charges.
 pub spec fn is_at_one_merchant(run: Run, numbers: Map<Text, Int>) -> Bool {
@@ -104,7 +106,7 @@ fn merchant_patterns(merchant: [Charge], period: Period) -> List<Pattern> {
   claim are_sound(result, merchant, period)
 
   patterns = side_by_side.untangle(best_reading(merchant, period), merchant, period)
-  new_weekday.settle(two_days_off.without_lookalikes(patterns, merchant, period), merchant, period)
+  new_weekday.settle(lookalikes.without_false_monthly(patterns, merchant, period), merchant, period)
 }
 
 // With extra rhythms, the usual reading stands wherever one with all the rhythms is no better.
@@ -249,7 +251,7 @@ fn Search.set_aside_canceled(edit self) {
 
     // A payment on another day may have kept it going.
     source = Source { charges, period: @period, is_picked_out: false }
-    if source.reread(pattern) is none { @pool.remove(pattern.run) }
+    if other_days.reread(pattern, source) is none { @pool.remove(pattern.run) }
   }
 }
 
@@ -371,7 +373,7 @@ fn only_pattern(charges: [Charge], period: Period) -> Pattern? {
     pattern => count_since(pattern.start(), charges) == pattern.run.size(),
   )
   source = Source { charges, period, is_picked_out: false }
-  two_days_off.reconsider([source.reread(only) else only], source).first()
+  lookalikes.with_bill_in_weeks([other_days.reread(only, source) else only], source).first()
 }
 
 // Finds a few patterns that together leave hardly any of the charges unexplained.
@@ -381,7 +383,8 @@ pub fn patterns_in(charges: [Charge], period: Period, is_picked_out: Bool) -> Li
 
   // Charges that are on time go first, so that none is taken for another bill's late payment.
   all = Source { charges, period, is_picked_out }
-  var patterns = two_days_off.reconsider(on_time_patterns(charges, period, is_picked_out), all)
+  var patterns =
+    lookalikes.with_bill_in_weeks(on_time_patterns(charges, period, is_picked_out), all)
   strays = left_by(patterns, charges)
   sure = patterns.filter(pattern => has_few_strays(pattern, strays))
   if not may_have_other_days(charges, strays, period.today) { return sure }
@@ -402,7 +405,8 @@ fn add_other_days(edit patterns: List<Pattern>, all: Source) {
 
     // One that ended before this one began may be the same bill, before it moved.
     others = patterns.filter(each => each != known and not each.run.may_have_become(known.run))
-    found = Source { ..all, charges: left_by(others, all.charges) }.reread(known) else continue
+    source = Source { ..all, charges: left_by(others, all.charges) }
+    found = other_days.reread(known, source) else continue
     patterns.retain(each => each != known and not each.run.overlaps(found.run))
     patterns.push(found)
   }
@@ -422,8 +426,8 @@ fn add_hidden_bills(edit patterns: List<Pattern>, all: Source) {
       is_picked_out: all.is_picked_out or patterns.size > 0,
     }
 
-    found = source.find() else return
-    if not found.run.has_other_days() and source.loose_ends(found).is_empty() { return }
+    found = monthly_other_days.find(source) else return
+    if not found.run.has_other_days() and other_days.loose_ends(found, source).is_empty() { return }
     if not has_room_for(found.run, patterns) { return }
     patterns.push(found)
   }
@@ -466,7 +470,8 @@ fn may_be_bill(pattern: Pattern, charges: [Charge]) -> Bool {
       pattern.verdict is :series
     :monthly => run.size() > 1
     // A monthly bill that has moved looks like several yearly ones.
-    :yearly => not other_days.comes_monthly(run.oldest().charge.day, [1, 2, 3], charges, _ => true)
+    :yearly =>
+      not monthly_other_days.comes_monthly(run.oldest().charge.day, [1, 2, 3], charges, _ => true)
   }
 }
 

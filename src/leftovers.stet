@@ -1,9 +1,10 @@
 // Judges patterns by the charges that they leave unexplained, which are called strays.
 import ./calendar { Day, Rhythm, Window }
 import ./evidence
-import ./other_days { Source }
+import ./other_days
 import ./patterns { Pattern, are_apart }
 import ./runs { Charge, Fit, Payment, Period, Run, count_since, in_date_order, left_by, within }
+import ./source { Source }
 
 // One stray is allowed for about every four payments that came on time.
 fn strays_allowed(pattern: Pattern) -> Int { (pattern.run.count_on_time() + 1) / 4 }
@@ -26,10 +27,10 @@ pub fn stands_out(pattern: Pattern, patterns: [Pattern], all: Source) -> Bool {
 
   var strays = left_by(helpers, all.charges)
   exceptions = pattern.run.payments.count(payment => payment.timing is :other_day)
-    + Source { ..all, charges: strays }.loose_ends(pattern).size
+    + other_days.loose_ends(pattern, Source { ..all, charges: strays }).size
   for each in helpers {
     if is_series and not are_together(each, pattern) { continue }
-    ends = Source { ..all, charges: strays }.loose_ends(each)
+    ends = other_days.loose_ends(each, Source { ..all, charges: strays })
     strays.retain(charge => not ends.has(charge))
   }
 

@@ -2,7 +2,7 @@
 import ./calendar { Cycle, Day, Window }
 import ./evidence { is_similar_price }
 import ./glance
-import ./other_days { comes_monthly }
+import ./monthly_other_days { comes_monthly }
 import ./patterns { Pattern }
 import ./runs {
   Charge, Fit, Payment, Period, Run, have_own_positions, in_date_order, may_be_neighbors, within,

@@ -376,6 +376,13 @@ pub fn Run.may_have_become(self, other: Run) -> Bool {
   @rhythm() is :monthly and @newest().charge.day < other.oldest().charge.day
 }
 
+// A payment that's only a few days late fits a cycle between that day and the usual one. So a run
+// with no more charges than the `known` one may still be truer, if they show a usual day.
+pub fn Run.may_replace(self, known: Run) -> Bool {
+  if @size() < known.size() { return false }
+  @size() > known.size() or not @has_other_days() or @is_punctual()
+}
+
 pub fn Run.overlaps(self, other: Run) -> Bool {
   claim result or @is_apart_from(other)
 

@@ -1,126 +1,14 @@
-// Finds a bill in weeks that only shows once a payment two working days off is counted. Without
-// that payment, its charges may be too few for a series, or pass for those of a longer rhythm.
+// The rule for a bill in weeks that's paid outside its allowed days. A charge that's two working
+// days off pays for its turn, but never for two turns in a row, and the bill keeps its day.
 import ./calendar { Cycle, Rhythm }
-import ./evidence { Verdict }
-import ./habits { max_alike_series }
-import ./leftovers { stands_out }
-import ./other_days { Source }
-import ./patterns { Pattern, are_sound }
-import ./runs { Charge, Fit, Payment, Period, Run, count_since, in_date_order, left_by }
+import ./evidence
+import ./patterns { Pattern }
+import ./runs { Charge, Fit, Payment, Run, count_since, in_date_order }
+import ./source { Source }
 
-// Takes the patterns that the charges make without such payments, and lets the bill replace those
-// that are in doubt.
-pub fn reconsider(patterns: [Pattern], all: Source) -> List<Pattern> {
-  proved require in_date_order(all.charges) and are_sound(patterns, all.charges, all.period)
-  claim are_sound(result, all.charges, all.period)
-
-  series = patterns.filter(pattern => pattern.verdict is :series)
-  rest = Source {
-    ..all,
-    charges: left_by(series.filter(each => each.run.is_punctual()), all.charges),
-  }
-
-  if rest.charges.is_empty() and series.all(each => not may_be_lookalike(each)) { return patterns }
-  bill = if find(all) is some(only) and is_alone(only, series, all) {
-    only
-  } else {
-    find(rest) else return patterns
-  }
-
-  if bill.run.rhythm().is_extra() and not all.period.has_extra_rhythms { return patterns }
-  others = patterns.filter(pattern => not pattern.run.overlaps(bill.run))
-  if others.size < max_alike_series and explains_as_much(bill, series) {
-    others + [bill]
-  } else {
-    patterns
-  }
-}
-
-// Whether the bill has every charge since it began, and none of them is from an older series that
-// it has nothing else of.
-fn is_alone(bill: Pattern, series: [Pattern], all: Source) -> Bool {
-  on_time = bill.run.payments.filter(each => each.timing is :on_time)
-  count_since(bill.run.oldest().charge.day, all.charges) == bill.run.size()
-    and series.all(other => {
-      not other.run.overlaps(bill.run) or on_time.any(each => other.run.has_day(each.charge.day))
-    })
-}
-
-// Takes a merchant's patterns at the usual rhythms. A fortnightly or four-weekly bill isn't among
-// them, so a monthly series that's made of its charges is dropped, or waits until it's decided.
-pub fn without_lookalikes(
-  patterns: [Pattern],
-  merchant: [Charge],
-  period: Period,
-) -> List<Pattern> {
-  proved require in_date_order(merchant) and are_sound(patterns, merchant, period)
-  claim are_sound(result, merchant, period)
-
-  if not patterns.any(pattern => may_be_lookalike(pattern)) { return patterns }
-  rivals = rival_verdicts(patterns, merchant, period)
-  kept = patterns.filter(
-    pattern => rivals.get(pattern.run.newest().charge.position) is not some(:series)
-  )
-  prove are_sound(kept, merchant, period)
-  kept.map(pattern => Pattern {
-    ..pattern,
-    verdict: rivals.get(pattern.run.newest().charge.position) else pattern.verdict,
-  })
-}
-
-// Returns the verdict on each bill in weeks, by the position of its lookalike's newest charge.
-fn rival_verdicts(patterns: [Pattern], merchant: [Charge], period: Period) -> Map<Size, Verdict> {
-  proved require in_date_order(merchant)
-  claim every _, verdict in result {
-    verdict is not :needs_history(day) or period.may_ask_for(day)
-  }
-
-  suspects = patterns.filter(pattern => may_be_lookalike(pattern))
-  open = left_by(patterns.filter(pattern => is_firm(pattern)), merchant)
-  by_price = runs.by_price(open)
-  by_date = find(Source { charges: open, period, is_picked_out: false })
-  var rivals = Map<Size, Verdict>()
-  for pattern in suspects {
-    charges = by_price[pattern.run.newest().charge.cents]
-    bill = (copy by_date else find(Source { charges, period, is_picked_out: false })) else continue
-    if bill.run.overlaps(pattern.run) and explains_as_much(bill, suspects) {
-      rivals[pattern.run.newest().charge.position] = bill.verdict
-    }
-  }
-
-  rivals
-}
-
-fn may_be_lookalike(pattern: Pattern) -> Bool {
-  pattern.verdict is :series and pattern.run.rhythm() is :monthly and not is_firm(pattern)
-}
-
-// A monthly series may be a bill in weeks if it's often off its day, or if two of its latest
-// charges are four or eight weeks apart.
-fn is_firm(pattern: Pattern) -> Bool {
-  run = pattern.run
-  if pattern.verdict is not :series { return false }
-  if run.rhythm() is not :monthly { return run.rhythm().is_in_weeks() }
-  days = run.payments.first_items(latest_charges).map(payment => payment.charge.day)
-  run.is_punctual() and not days.any(day => days.has(day - 28) or days.has(day - 56))
-}
-
-// Whether the bill has as many charges as the series that it overlaps. One that's two working days
-// off counts even if it's the first, and a tie takes a bill that has kept to its very day.
-fn explains_as_much(bill: Pattern, series: [Pattern]) -> Bool {
-  Payment { cycle, turn, .. } = bill.run.oldest()
-  theirs = series
-    .filter(each => each.run.overlaps(bill.run))
-    .sum(
-      each => each.run.payments.count(
-        payment => not cycle.just_misses(turn - 1, payment.charge.day)
-      )
-    )
-  bill.run.size() > theirs or (bill.run.size() == theirs and bill.run.days_off_on_time() == 0)
-}
-
-// Returns the longest pattern that has such a payment, or may have, and leaves few strays.
-fn find(source: Source) -> Pattern? {
+// Returns the likeliest bill in weeks, if it has such a payment or may have. Its rhythm may be one
+// that the call doesn't know.
+pub fn find(source: Source) -> Pattern? {
   proved require in_date_order(source.charges)
   claim if result is some(bill) {
     bill.run.is_among(source.charges)
@@ -129,13 +17,118 @@ fn find(source: Source) -> Pattern? {
   }
 
   run = try likely_cycles(source.charges)
-    .filter_map(cycle => source.reading_in_weeks(cycle))
+    .filter_map(cycle => latest_run(cycle, source))
     .min_by(each => (-each.count_on_the_day(), each.skipped_turns()))
   if not is_orderly(run, source.charges) { return none }
-  bill = try source.judge(Fit.new(run, [], source.charges))
-  may_have_one =
-    run.has_other_days() or not (source.loose_ends(bill) + source.earlier_payments(run)).is_empty()
-  if may_have_one and stands_out(bill, [bill], source) { bill } else { none }
+  bill = try pattern_of(run, source)
+  may_have_one = run.has_other_days()
+    or not (loose_ends(bill, source) + earlier_payments(run, source)).is_empty()
+  if may_have_one { bill } else { none }
+}
+
+// Returns the `known` run's bill with such payments added, if it has any.
+pub fn reread(known: Run, source: Source) -> Pattern? {
+  proved require in_date_order(source.charges) and known.rhythm().is_in_weeks()
+  proved require source.period.has_extra_rhythms or not known.rhythm().is_extra()
+  claim if result is some(found) {
+    found.run.is_among(source.charges) and found.is_fair(source.period)
+  }
+
+  run = (try latest_run(known.cycle(), source)).with_habit(known.habit)
+  if run.has_other_days() and run.may_replace(known) { pattern_of(run, source) } else { none }
+}
+
+fn pattern_of(run: Run, source: Source) -> Pattern? {
+  proved require in_date_order(source.charges)
+  claim if result is some(found) {
+    found.run == run and found.verdict.is_fair(run, source.period)
+  }
+
+  verdict = try source.judge(Fit.new(run, [], source.charges), () => earlier_payments(run, source))
+  Pattern { run, verdict }
+}
+
+// Returns the cycle's latest run, if it's still going.
+fn latest_run(cycle: Cycle, source: Source) -> Run? {
+  proved require in_date_order(source.charges) and cycle.rhythm().is_in_weeks()
+  claim if result is some(run) {
+    run.is_among(source.charges)
+      and run.rhythm() == cycle.rhythm()
+      and run.is_going(source.period.today)
+  }
+
+  var payments = List<Payment>()
+  for charge in source.charges {
+    invariant payments.is_empty() or (source.is_chain(payments) and payments[0].cycle == cycle)
+
+    if payments.last() is some(last) and charge.day <= last.charge.day { continue }
+    turn = cycle.turn_paid_on(charge.day) else continue
+    if payments.last()?.turn == turn { continue }
+    payments = payments_from(Payment { cycle, turn, charge }, source)
+  }
+
+  if payments.is_empty() { return none }
+  run = Run.ending(payments)
+  if run.is_canceled(source.period.today) or is_two_bills(run) { none } else { run }
+}
+
+// Charges that are off their day every other time are two bills that take turns.
+fn is_two_bills(run: Run) -> Bool { run.size() > 5 and run.count_on_time() * 2 <= run.size() + 1 }
+
+// Returns a bill's payments from `first` on, oldest first.
+fn payments_from(take first: Payment, source: Source) -> List<Payment> {
+  proved require in_date_order(source.charges) and source.charges.has(first.charge)
+  proved require first.is_on_time(first.cycle) and first.cycle.rhythm().is_in_weeks()
+  claim source.is_chain(result) and result[0] == old first
+
+  var turn = first.turn + 1
+  var payments: List<Payment> = [first]
+  loop {
+    invariant source.is_chain(payments) and payments[0] == old first
+    invariant turn > payments[payments.size - 1].turn
+
+    last = payments[payments.size - 1]
+    if turn > last.turn + 2 { return payments }
+    if source.on_time_after(last, turn, each => each.day == last.cycle.due(turn)) is some(payment) {
+      source.extend(edit payments, payment)
+    } else if stand_in(last, turn, source) is some(payment) {
+      source.extend(edit payments, payment)
+    }
+
+    turn += 1
+  }
+}
+
+// Returns the payment for a turn that has no charge in its allowed days.
+fn stand_in(last: Payment, turn: Int, source: Source) -> Payment? {
+  proved require in_date_order(source.charges) and last.cycle.rhythm().is_in_weeks()
+  proved require last.turn < turn <= last.turn + 2
+  claim if result is some(next) { source.may_follow(last, next) and next.turn == turn }
+
+  if last.timing is :other_day and turn == last.turn + 1 { return none }
+  charge = try source.possible_stand_ins(last, turn)
+    .first_where(each => last.cycle.just_misses(turn, each.day))
+  Payment { cycle: last.cycle, turn, charge, timing: :other_day }
+}
+
+pub fn loose_ends(pattern: Pattern, source: Source) -> List<Charge> {
+  proved require in_date_order(source.charges)
+
+  later =
+    source.uncounted(pattern.run, (last, next) => last.cycle.just_misses(last.turn + 1, next.day))
+  if pattern.verdict is :series { later } else { earlier_payments(pattern.run, source) + later }
+}
+
+// Returns the charge just before a run, if older pages may show that it's such a payment.
+fn earlier_payments(run: Run, source: Source) -> List<Charge> {
+  proved require in_date_order(source.charges)
+
+  Payment { cycle, turn, .. } = run.oldest()
+  earlier = source.same_price_before(run)
+  is_likely = earlier is [only]
+    and cycle.just_misses(turn - 1, only.day)
+    and (not source.has_others_during(run) or run.count_on_the_day() >= 3)
+  if is_likely { earlier } else { [] }
 }
 
 // The wider days make it easier to see a bill in shopping, so little else may be in doubt.
@@ -149,7 +142,7 @@ fn is_orderly(run: Run, charges: [Charge]) -> Bool {
 }
 
 // Of this many of a bill's latest charges, two came on the very day.
-const latest_charges = 5
+pub const charges_to_show_cycle = 5
 
 // Two working days, and a weekend between them.
 const max_days_off = 4
@@ -157,7 +150,7 @@ const max_days_off = 4
 fn likely_cycles(charges: [Charge]) -> List<Cycle> {
   claim every cycle in result { cycle.rhythm().is_in_weeks() }
 
-  latest = charges.last_items(latest_charges)
+  latest = charges.last_items(charges_to_show_cycle)
   var cycles = List<Cycle>()
   for rhythm in Rhythm.all {
     if not rhythm.is_in_weeks() or latest.size < 2 { continue }
