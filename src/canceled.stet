@@ -2,13 +2,13 @@
 // its charges at a longer rhythm. This finds it by reading the charges as they stood back then.
 import ./calendar { Day, Window }
 import ./evidence
+import ./groups
 import ./habits { max_alike_series }
 import ./owners { Owners }
 import ./patterns { Pattern, are_apart }
 import ./readings
 import ./runs { Charge, Payment, Period, Run, in_date_order, within }
 import ./taking_turns
-import ./finder
 
 // No two cycles that allow the same charge are due further apart than this.
 const max_days_between_cycles = 14
@@ -90,13 +90,12 @@ fn bills_on(day: Day, charges: [Charge], period: Period) -> List<Pattern> {
 
   back_then = Period { ..period, today: day, has_older: false }
   known = within(charges, Window { first: period.since, last: back_then.today })
-  bills = finder.patterns_in(known, back_then, false)
+  bills = groups.patterns_in(known, back_then)
     .flat_map(pattern => taking_turns.bills_in(pattern, back_then))
   if not period.has_older { return bills }
 
   // A bill in weeks is undecided if its last charges were late, and is no less canceled for that.
-  [only] =
-    finder.patterns_in(known, Period { ..back_then, has_older: true }, false) else return bills
+  [only] = groups.patterns_in(known, Period { ..back_then, has_older: true }) else return bills
   run = only.run
   is_late =
     run.rhythm().is_in_weeks() and evidence.has_enough_charges(run) and not run.is_punctual()

@@ -3,12 +3,14 @@ import ./calendar { Day }
 import ./canceled
 import ./evidence { is_crowded }
 import ./glance
+import ./groups
 import ./habits { has_room_for, max_alike_series, max_series_together }
 import ./leftovers { has_few_strays, stands_out }
 import ./lookalikes
 import ./merchants
 import ./monthly_other_days
 import ./new_weekday
+import ./on_time
 import ./other_days
 import ./patterns { Pattern, are_apart, are_sound }
 import ./prices { Pool }
@@ -140,7 +142,7 @@ fn read_charges(merchant: [Charge], period: Period) -> List<Pattern> {
   claim are_sound(result, merchant, period)
 
   var search = Search { period, pool: Pool.new(merchant) }
-  if only_pattern(search.pool.charges(), period) is some(pattern) { search.keep(pattern) }
+  if groups.only_pattern(search.pool.charges(), period) is some(pattern) { search.keep(pattern) }
   if search.pool.charges().is_empty() { return search.patterns }
 
   // Prices tell bills apart from shopping, but may also cut up bills whose dates alone are plain.
@@ -242,7 +244,7 @@ fn Search.set_aside_canceled(edit self) {
   charges = @pool.charges()
   if charges.size < 3 { return }  // too few to have been a weekly or monthly series
   back_then = Period { ..@period, today: charges[charges.size - 1].day, has_older: false }
-  found = on_time_patterns(charges, back_then, false)
+  found = on_time.patterns_in(charges, back_then)
   strays = left_by(found, charges)
   for pattern in found {
     if not pattern.run.is_canceled(@period.today) or not has_few_strays(pattern, strays) {
@@ -284,11 +286,12 @@ fn Search.patterns_at(self, cents: Int) -> List<Pattern> {
 
   if @pool.at_price(cents).size < 2 or @may_pass_over(@pool.at_price(cents)) { return [] }
   if @pool.with_earlier_monthly_prices(cents) is some(charges) {
-    found = patterns_in(charges, @period, true)
+    found = groups.patterns_in(charges, @period, is_picked_out: true)
     if found.any(pattern => pattern.run.has_other_days()) { return found }
   }
 
-  found = patterns_in(@pool.with_earlier_prices(cents, @period), @period, true)
+  found =
+    groups.patterns_in(@pool.with_earlier_prices(cents, @period), @period, is_picked_out: true)
   if found.is_empty() and @pool.new_price_hint(cents, @period) is some(hint) { return [hint] }
   found
 }
@@ -351,165 +354,13 @@ fn Search.try_charges(edit self, charges: [Charge]) {
   claim @pool.has_lost_only(charges, old @pool)
 
   if @patterns.is_empty() and @may_pass_over(charges) { return }
-  found = patterns_in(charges, @period, false)
+  found = groups.patterns_in(charges, @period)
   for at, pattern in found {
     invariant every i in at..found.size { @pool.holds_all_of(found[i].run) }
     invariant @pool.has_lost_only(charges, old @pool)
 
     @keep(pattern)
   }
-}
-
-// Finds a pattern that has all of a merchant's charges since it began, whatever their prices.
-fn only_pattern(charges: [Charge], period: Period) -> Pattern? {
-  proved require in_date_order(charges)
-  claim if result is some(pattern) { pattern.run.is_among(charges) }
-  claim if result is some(pattern) { pattern.is_fair(period) }
-
-  only = try longest_pattern(
-    charges,
-    period,
-    run => is_crowded(run, charges),
-    pattern => count_since(pattern.start(), charges) == pattern.run.size(),
-  )
-  source = Source { charges, period, is_picked_out: false }
-  lookalikes.with_bill_in_weeks([other_days.reread(only, source) else only], source).first()
-}
-
-// Finds a few patterns that together leave hardly any of the charges unexplained.
-pub fn patterns_in(charges: [Charge], period: Period, is_picked_out: Bool) -> List<Pattern> {
-  proved require in_date_order(charges)
-  claim are_sound(result, charges, period)
-
-  // Charges that are on time go first, so that none is taken for another bill's late payment.
-  all = Source { charges, period, is_picked_out }
-  var patterns =
-    lookalikes.with_bill_in_weeks(on_time_patterns(charges, period, is_picked_out), all)
-  strays = left_by(patterns, charges)
-  sure = patterns.filter(pattern => has_few_strays(pattern, strays))
-  if not may_have_other_days(charges, strays, period.today) { return sure }
-
-  patterns.retain(pattern => has_few_strays(pattern, strays) or may_be_bill(pattern, charges))
-  add_other_days(edit patterns, all)
-  add_hidden_bills(edit patterns, all)
-  convincing(patterns, sure, all)
-}
-
-// Offers the strays to each pattern, starting with the one that fell due first.
-fn add_other_days(edit patterns: List<Pattern>, all: Source) {
-  proved require in_date_order(all.charges) and are_sound(patterns, all.charges, all.period)
-  claim are_sound(patterns, all.charges, all.period)
-
-  for known in patterns.sorted_by(pattern => pattern.run.next_day()) {
-    invariant are_sound(patterns, all.charges, all.period)
-
-    // One that ended before this one began may be the same bill, before it moved.
-    others = patterns.filter(each => each != known and not each.run.may_have_become(known.run))
-    source = Source { ..all, charges: left_by(others, all.charges) }
-    found = other_days.reread(known, source) else continue
-    patterns.retain(each => each != known and not each.run.overlaps(found.run))
-    patterns.push(found)
-  }
-}
-
-// Adds the bills that can only be seen with their payments on other days.
-fn add_hidden_bills(edit patterns: List<Pattern>, all: Source) {
-  proved require in_date_order(all.charges) and are_sound(patterns, all.charges, all.period)
-  claim are_sound(patterns, all.charges, all.period)
-
-  while patterns.size < max_series_together {
-    strays = left_by(patterns, all.charges)
-    if strays.size < 2 { return }
-    source = Source {
-      ..all,
-      charges: strays,
-      is_picked_out: all.is_picked_out or patterns.size > 0,
-    }
-
-    found = monthly_other_days.find(source) else return
-    if not found.run.has_other_days() and other_days.loose_ends(found, source).is_empty() { return }
-    if not has_room_for(found.run, patterns) { return }
-    patterns.push(found)
-  }
-}
-
-// Returns the patterns that stand out from the charges, or that grew from one that's `sure`.
-fn convincing(patterns: [Pattern], sure: [Pattern], all: Source) -> List<Pattern> {
-  proved require in_date_order(all.charges) and are_apart(patterns)
-  claim are_apart(result) and every pattern in result { patterns.has(pattern) }
-
-  var kept = copy patterns
-  loop {
-    // A series is final, so it can't rest on a pattern that has been dropped.
-    weak = kept.filter(pattern => {
-      beside = if pattern.verdict is :series { kept[..] } else { patterns }
-      not sure.any(each => pattern.run.has_day(each.run.newest().charge.day))
-        and not stands_out(pattern, beside, all)
-    })
-
-    if weak.is_empty() { return kept }
-    kept.retain(pattern => not weak.has(pattern))
-  }
-}
-
-// A payment on another day repeats a price. And monthly bills are charged at most four times in 90
-// days, so they can't explain a place that's visited far more often.
-fn may_have_other_days(charges: [Charge], strays: [Charge], today: Day) -> Bool {
-  recent = strays.last_items(count_since(today - 90, strays))
-  Set.of(recent.map(charge => charge.day)).size <= 4 * max_alike_series
-    and Set.of(charges.map(charge => charge.cents)).size < charges.size
-}
-
-// Whether a pattern that has too many strays may be a bill even so, if those are late payments.
-fn may_be_bill(pattern: Pattern, charges: [Charge]) -> Bool {
-  proved require in_date_order(charges)
-
-  run = pattern.run
-  match run.rhythm() {
-    :weekly | :fortnightly | :four_weekly | :two_monthly | :quarterly | :half_yearly =>
-      pattern.verdict is :series
-    :monthly => run.size() > 1
-    // A monthly bill that has moved looks like several yearly ones.
-    :yearly =>
-      not monthly_other_days.comes_monthly(run.oldest().charge.day, [1, 2, 3], charges, _ => true)
-  }
-}
-
-// Picks as many patterns as a merchant may have at one price, longest first.
-fn on_time_patterns(charges: [Charge], period: Period, is_picked_out: Bool) -> List<Pattern> {
-  proved require in_date_order(charges)
-  claim are_sound(result, charges, period)
-
-  var patterns = List<Pattern>(), strays = copy charges
-  while patterns.size < max_series_together {
-    invariant are_apart(patterns) and in_date_order(strays)
-    invariant every stray in strays { charges.has(stray) }
-    invariant every pattern in patterns {
-      pattern.is_fair(period)
-        and pattern.run.is_among(charges)
-        and every payment in pattern.run.payments {
-          every stray in strays { stray.position != payment.charge.position }
-        }
-    }
-
-    longest = longest_pattern(
-      strays,
-      period,
-      run => is_picked_out or is_crowded(run, charges),
-      each => not (is_picked_out and is_common_price(each.run, charges)),
-    )
-    pattern = longest else break
-    if not has_room_for(pattern.run, patterns) { break }
-    positions = Set.of(pattern.run.positions())
-    strays.retain(charge => not positions.has(charge.position))
-    patterns.push(pattern)
-  }
-
-  if period.has_extra_rhythms and patterns.size > 1 {
-    return leftovers.held_back(leftovers.without_parts(patterns, charges), charges, period)
-  }
-
-  patterns
 }
 
 // In the usual rhythms, a half-yearly bill is two yearly series. Until both are settled, each makes
@@ -534,37 +385,3 @@ fn half_yearly_hint(charges: [Charge], period: Period) -> Pattern? {
 
 // Each of the two charges may be a week from its due date.
 fn is_half_a_year(days: Int) -> Bool { 181 - 14 <= days <= 184 + 14 }
-
-// Returns the longest of each rhythm's best runs that `fits` and isn't chance. A tie goes to the
-// shorter rhythm.
-fn longest_pattern(
-  charges: [Charge],
-  period: Period,
-  has_crowd: fn(Run) -> Bool,
-  fits: fn(Pattern) -> Bool,
-) -> Pattern? {
-  proved require in_date_order(charges)
-  claim if result is some(pattern) { pattern.run.is_among(charges) and pattern.is_fair(period) }
-
-  var longest: Pattern? = none
-  for rhythm in period.rhythms() {
-    size = longest?.run.size() else 0
-    if not glance.may_outdo(size, rhythm, charges) { break }
-    if not glance.may_keep_to(rhythm, charges, period.today) { continue }
-    var fit = runs.best_fit(rhythm, charges, period.today) else continue
-    if period.has_extra_rhythms { fit = leftovers.own_part(fit, charges) else continue }
-    if fit.run.size() <= size { continue }
-    verdict = evidence.judge(fit, has_crowd(fit.run), period) else continue
-    pattern = Pattern { run: take fit.run, verdict }
-    if fits(pattern) { longest = pattern }
-  }
-
-  longest
-}
-
-// A price that's also paid at other times doesn't pick out a short run at an extra rhythm.
-fn is_common_price(run: Run, same_price: [Charge]) -> Bool {
-  run.rhythm().is_extra()
-    and run.size() <= evidence.charges_needed(run.rhythm(), 0)
-    and same_price.size > run.size()
-}
