@@ -2,7 +2,6 @@
 import ./bills { Bill }
 import ./calendar { Cycle, Day, Window }
 import ./evidence
-import ./finder { best_reading }
 import ./habits { max_alike_series, max_series_together }
 import ./leftovers
 import ./owners { Owners }
@@ -11,6 +10,7 @@ import ./runs {
   Charge, Period, Run, count_since, have_own_positions, in_date_order, left_by, within,
 }
 import ./stretches
+import ./together
 
 // Takes the patterns that the charges make together, and keeps those that agree with the bills.
 pub fn untangle(found: [Pattern], merchant: [Charge], period: Period) -> List<Pattern> {
@@ -177,7 +177,7 @@ fn read_as(stretch: Run, charges: [Charge], period: Period) -> List<Pattern> {
   proved require in_date_order(charges) and have_own_positions(charges)
   claim are_fair(result, charges, period)
 
-  best_reading(charges, period).filter((Pattern { run, verdict }) => {
+  together.best_reading(charges, period).filter((Pattern { run, verdict }) => {
     run.overlaps(stretch) and (verdict is not :series or run.rhythm() == stretch.rhythm())
   })
 }
