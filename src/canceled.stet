@@ -21,7 +21,8 @@ pub fn without_remains(patterns: [Pattern], merchant: [Charge], period: Period) 
   suspects = patterns
     .filter(pattern => {
       pattern.verdict is :series
-        and (is_nearly_canceled(pattern.run, period.today) or not readings.is_plain(pattern))
+        and (is_nearly_canceled(pattern.run, period.today)
+          or not readings.has_plain_rhythm(pattern))
     })
     .sorted_by(pattern => -pattern.run.newest().charge.day)
   if suspects.is_empty() { return patterns }

@@ -54,7 +54,7 @@ fn beats(side: [Pattern], rivals: [Pattern], charges: [Charge]) -> Bool {
   proved require in_date_order(charges)
 
   if cuts_up_a_bill(side, rivals) { return false }
-  cuts_up_a_bill(rivals, side) or merit(side, charges) > merit(rivals, charges)
+  cuts_up_a_bill(rivals, side) or coverage(side, charges) > coverage(rivals, charges)
 }
 
 // Whether one of the patterns mixes purchases with some, but not all, of the charges that the other
@@ -79,7 +79,7 @@ fn is_sure(bill: Pattern) -> Bool {
 
 // It's better to explain more charges, then to have fewer series, and then to be four-weekly and
 // not monthly. An undecided pattern counts, so that no rival is sent before its pages are read.
-fn merit(patterns: [Pattern], charges: [Charge]) -> (Int, Int, Int) {
+fn coverage(patterns: [Pattern], charges: [Charge]) -> (Int, Int, Int) {
   proved require in_date_order(charges)
 
   (
@@ -104,7 +104,7 @@ const plain_payments = 4
 
 // Whether it's plain from its latest payments that a series is weekly or monthly, whatever its
 // older charges were.
-pub fn is_plain(pattern: Pattern) -> Bool {
+pub fn has_plain_rhythm(pattern: Pattern) -> Bool {
   latest = pattern.run.payments.first_items(plain_payments)
   if pattern.verdict is not :series or latest.size < plain_payments { return false }
   (newest, oldest) = (latest[0], latest[latest.size - 1])
@@ -134,7 +134,7 @@ pub fn without_borrowed(patterns: [Pattern], merchant: [Charge]) -> List<Pattern
   var counts = Map<Int, Int>()
   for charge in merchant { counts.increment(charge.cents) }
   patterns.map(pattern => {
-    if not is_plain(pattern) { return pattern }
+    if not has_plain_rhythm(pattern) { return pattern }
     cents = pattern.run.oldest().charge.cents
     if counts[cents] < 3 or pattern.run.prices().count(each => each == cents) > 1 { return pattern }
     rest = pattern.run.latest(pattern.run.size() - 1)

@@ -575,7 +575,7 @@ pub fn best_fit(rhythm: Rhythm, charges: [Charge], today: Day) -> Fit? {
     readings.append(run.with_each_habit())
   }
 
-  Fit.new(try readings.min_by(run => run.rank(charges)), readings, charges)
+  Fit.new(try readings.min_by(run => run.rank_by_length(charges)), readings, charges)
 }
 
 // Takes the best of some readings of the charges.
@@ -605,7 +605,7 @@ fn Run.is_new_day_unclear(self) -> Bool {
 
 // Lower is better. A tie goes to the plainest habit and then the latest date, so that charges on
 // the 30th of short months are read as the last day of each month.
-pub fn Run.rank(self, charges: [Charge]) -> (Int, Int, Int, Int, Int) {
+pub fn Run.rank_by_length(self, charges: [Charge]) -> (Int, Int, Int, Int, Int) {
   before_size = match @rhythm() {
     // A week is so short that the day between two bills can gather more charges than either's own.
     :weekly | :fortnightly | :four_weekly => @count_on_the_day()
@@ -618,11 +618,11 @@ pub fn Run.rank(self, charges: [Charge]) -> (Int, Int, Int, Int, Int) {
 }
 
 // This many charges of a bill that drifts still fit one day of the month.
-const latest_charges = 6
+const charges_before_drift = 6
 
 fn Run.has_latest(self, charges: [Charge]) -> Bool {
-  @payments.get(latest_charges - 1) is some(payment)
-    and charges.get(charges.size - latest_charges) == payment.charge
+  @payments.get(charges_before_drift - 1) is some(payment)
+    and charges.get(charges.size - charges_before_drift) == payment.charge
 }
 
 fn Run.as_four_weekly(self, charges: [Charge]) -> FourWeekly {

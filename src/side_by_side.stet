@@ -18,7 +18,7 @@ pub fn untangle(found: [Pattern], merchant: [Charge], period: Period) -> List<Pa
   proved require are_sound(found, merchant, period)
   claim are_sound(result, merchant, period)
 
-  if is_plain(found, merchant, period.today) { return found }
+  if is_all_explained(found, merchant, period.today) { return found }
   known = bills.at_merchant(merchant, found, period.today)
   patterns = if is_tangled(known, found, period.today) {
     read_apart(known, found, merchant, period)
@@ -30,7 +30,7 @@ pub fn untangle(found: [Pattern], merchant: [Charge], period: Period) -> List<Pa
 }
 
 // Nothing is left over, and no pattern could have part of another.
-fn is_plain(found: [Pattern], merchant: [Charge], today: Day) -> Bool {
+fn is_all_explained(found: [Pattern], merchant: [Charge], today: Day) -> Bool {
   if merchant.size < 3 { return true }
   if found.sum(pattern => pattern.run.size()) < merchant.size { return false }
   found.size == 1

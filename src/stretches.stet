@@ -222,7 +222,7 @@ fn followed_exactly(take run: Run, charges: [Charge]) -> Run {
       else return run
     may_be_own = charge.day == day
       or (is_similar_price(charge.cents, later.cents) and not goes_on_beside(charge, run, charges))
-    if not may_be_own or is_another_bills(charge, run, charges) { return run }
+    if not may_be_own or belongs_to_older_bill(charge, run, charges) { return run }
     run.add_older(Payment { cycle, turn: turn - 1, charge })
   }
 }
@@ -239,7 +239,7 @@ fn goes_on_beside(charge: Charge, run: Run, charges: [Charge]) -> Bool {
 
 // Where two bills come on one day and the run is the newer, the charge before it is the other's.
 // That shows as one more charge in each of the next two turns, which is nearer to it in price.
-fn is_another_bills(charge: Charge, run: Run, charges: [Charge]) -> Bool {
+fn belongs_to_older_bill(charge: Charge, run: Run, charges: [Charge]) -> Bool {
   proved require in_date_order(charges)
 
   run.payments.last_items(2).all(own => {
@@ -283,7 +283,9 @@ fn rough_run(rhythm: Rhythm, last: Charge, charges: [Charge], is_picked_out: Boo
     if evidence.has_enough_charges(run) { run } else { none }
   })
 
-  run = try readings.flat_map(each => each.with_each_habit()).min_by(each => each.rank(recent))
+  run = try readings
+    .flat_map(each => each.with_each_habit())
+    .min_by(each => each.rank_by_length(recent))
   is_crowded = is_picked_out or evidence.is_crowded(run, recent)
   if evidence.judge(Fit.new(run, [], recent), is_crowded, back_then) is none { none } else { run }
 }

@@ -29,7 +29,7 @@ fn with_extra_rhythms(found: [Pattern], merchant: [Charge], period: Period) -> L
   usual = readings.without_borrowed(found, merchant)
   prove every each in usual { each.run.is_among(merchant) }
   prove are_sound(usual, merchant, period)
-  open = left_by(usual.filter(pattern => readings.is_plain(pattern)), merchant)
+  open = left_by(usual.filter(pattern => readings.has_plain_rhythm(pattern)), merchant)
   var wider = search.at_all_rhythms(open, period)
 
   // With no extra rhythm in it, it would only be a second chance to see a bill in shopping.
