@@ -20,50 +20,79 @@ pub fn Bill.size(self) -> Int { @stretches.sum(run => run.size()) }
 
 pub fn Bill.positions(self) -> List<Size> { @stretches.flat_map(run => run.positions()) }
 
-pub fn Bill.charges(self) -> List<Charge> {
-  @stretches.flat_map(run => run.payments.map(payment => payment.charge))
-}
+pub fn Bill.charges(self) -> List<Charge> { @stretches.flat_map(run => run.charges()) }
 
-// `found` is the finder's reading of the same charges. The bill that was paid last comes first.
+// `found` is the first pass's reading of the same charges. The bill that was paid last comes first.
 pub fn at_merchant(merchant: [Charge], found: [Pattern], today: Day) -> List<Bill> {
   proved require in_date_order(merchant)
 
-  // Those at a fixed price go first, and the rest can only be told by their dates.
+  pieces = cut_up(merchant, found, today)
+  bills = joined(pieces.convincing_fixed() + pieces.varying + pieces.ends)
+  pieces.without_bare_ends(bills).filter(bill => not pieces.is_outnumbered(bill))
+}
+
+// A merchant's charges, each in the first of these that can have it.
+type Pieces {
+  fixed: List<Run>,                // stretches that have one price
+  varying: List<Run>,              // stretches that can only be told by their dates
+  ends: List<Run>,                 // a few payments just before or after a fixed stretch
+  strays: Map<Int, List<Charge>>,  // by price
+}
+
+fn cut_up(merchant: [Charge], found: [Pattern], today: Day) -> Pieces {
+  proved require in_date_order(merchant)
+
+  fixed = at_fixed_prices(merchant, found, today)
+  var rest = left_by(fixed, merchant)
+
+  // If every charge has the same price, their dates have been tried already.
+  has_one_price = merchant.all(charge => charge.cents == merchant[0].cents)
+  varying = if has_one_price { List<Run>() } else { by_date(rest, today) }
+  rest = left_by(varying, rest)
+
+  ends = short_ends(fixed, rest)
+  rest = left_by(ends, rest)
+  Pieces { fixed, varying, ends, strays: runs.by_price(rest) }
+}
+
+fn at_fixed_prices(merchant: [Charge], found: [Pattern], today: Day) -> List<Run> {
+  proved require in_date_order(merchant)
+
   var fixed = List<Run>()
   by_price = runs.by_price(merchant)
   for _, same_price in by_price {
     fixed.append(few_stretches(same_price, same_price.size < merchant.size, today))
   }
 
-  if by_price.size > 1 and fixed.any(run => run.rhythm() is not :weekly) {
-    fixed = without_repeats(fixed, by_date(merchant, today) + found.map(pattern => pattern.run))
-  }
+  // A repeat takes a second price, and a rhythm that's shorter than its own.
+  if by_price.size < 2 or fixed.all(run => run.rhythm() is :weekly) { return fixed }
+  without_repeats(fixed, by_date(merchant, today) + found.map(pattern => pattern.run))
+}
 
-  rest = left_by(fixed, merchant)
-  varying = if by_price.size > 1 { by_date(rest, today) } else { List<Run>() }
-  loose = left_by(varying, rest)
-
-  ends = short_ends(fixed, loose)
-  is_end = Set.of(ends.map(run => run.newest().charge.position))
-  left = runs.by_price(loose)
-  strays = runs.by_price(left_by(ends, loose))
-  convincing = fixed
+// The fixed stretches at one price stand or fall together, by the other charges at that price.
+fn Pieces.convincing_fixed(self) -> List<Run> {
+  at_ends = runs.by_price(@ends.flat_map(run => run.charges()).sorted_by(charge => charge.day))
+  @fixed
     .group_by(run => run.newest().charge.cents)
-    .filter(
-      (cents, group) => stretches.are_convincing(
-        group,
-        left.get(cents) else [],
-        strays.get(cents) else [],
-      )
-    )
+    .filter((cents, group) => {
+      stretches.are_convincing(group, at_ends.get(cents) else [], @strays.get(cents) else [])
+    })
     .values()
     .flat_map(group => group)
-  joined(convincing + varying + ends).filter(bill => {
-    latest = bill.latest()
-    same_price = strays.get(latest.newest().charge.cents) else []
-    bill.stretches.any(run => not is_end.has(run.newest().charge.position))
-      and count_since(latest.oldest().charge.day, same_price) <= latest.size()
-  })
+}
+
+// An end is no bill by itself, as when the stretch that it was found beside wasn't convincing.
+fn Pieces.without_bare_ends(self, take bills: List<Bill>) -> List<Bill> {
+  ends = Set.of(@ends.map(run => run.newest().charge.position))
+  bills.retain(bill => bill.stretches.any(run => not ends.has(run.newest().charge.position)))
+  bills
+}
+
+// It looks like shopping if, since its latest stretch began, most charges at its price are strays.
+fn Pieces.is_outnumbered(self, bill: Bill) -> Bool {
+  latest = bill.latest()
+  same_price = @strays.get(latest.newest().charge.cents) else []
+  count_since(latest.oldest().charge.day, same_price) > latest.size()
 }
 
 fn by_date(charges: [Charge], today: Day) -> List<Run> {
@@ -71,15 +100,15 @@ fn by_date(charges: [Charge], today: Day) -> List<Run> {
 
   found = few_stretches(charges, false, today)
   strays = left_by(found, charges)
-  if stretches.are_convincing(found, strays, strays) { found } else { [] }
+  if stretches.are_convincing(found, [], strays) { found } else { [] }
 }
 
 // A bill's first or last price may have too few charges for a stretch of its own.
-fn short_ends(found: [Run], loose: [Charge]) -> List<Run> {
-  proved require in_date_order(loose)
+fn short_ends(found: [Run], rest: [Charge]) -> List<Run> {
+  proved require in_date_order(rest)
 
   // A charge goes to the bill whose very day it's on, before one whose allowed days it's in.
-  var ends = List<Run>(), spare = Spare { charges: loose }
+  var ends = List<Run>(), spare = Spare { charges: rest }
   for may_be_off in [false, true] {
     spare.may_be_off = may_be_off
     for run in found {
@@ -150,7 +179,7 @@ fn Spare.next_payment(self, from: Payment, step: Int, habit: WeekendHabit) -> Pa
   Payment { cycle, turn: turn + step, charge }
 }
 
-// Returns none if more are still going than the finder would list.
+// Returns no stretches if more are still going than the finder would list.
 fn few_stretches(charges: [Charge], is_picked_out: Bool, today: Day) -> List<Run> {
   proved require in_date_order(charges)
 

@@ -115,7 +115,7 @@ pub fn Pool.with_earlier_prices(self, cents: Int, period: Period) -> List<Charge
 
   same_price = @at_price(cents)
   run = @longest_run(same_price, period) else return same_price
-  earlier = run.payments.map(payment => payment.charge).filter(charge => charge.cents != cents)
+  earlier = run.charges().filter(charge => charge.cents != cents)
   if earlier.is_empty() {
     same_price
   } else {

@@ -281,6 +281,8 @@ pub fn Run.newest(self) -> read Payment { @payments[0] }
 
 pub fn Run.oldest(self) -> read Payment { @payments[@payments.size - 1] }
 
+pub fn Run.charges(self) -> List<Charge> { @payments.map(payment => payment.charge) }
+
 pub fn Run.positions(self) -> List<Size> { @payments.map(payment => payment.charge.position) }
 
 pub fn Run.prices(self) -> List<Int> { @payments.map(payment => payment.charge.cents) }
@@ -421,6 +423,12 @@ pub fn within(charges: [Charge], window: Window) -> [Charge] {
 
 pub fn count_since(start: Day, charges: [Charge]) -> Int {
   charges.size - charges.partition_point(charge => charge.day < start)
+}
+
+// Returns the charges of the four weeks up to and including `last_day`, which none comes after.
+// Those have four of a weekly bill's due dates, and at most one of a monthly bill's.
+pub fn last_four_weeks(charges: [Charge], last_day: Day) -> [Charge] {
+  charges.last_items(count_since(last_day + 1 - Rhythm.four_weekly.days, charges))
 }
 
 // A run, with or without a verdict on it.

@@ -114,6 +114,11 @@ fn Ledger.has_lost_one(self, found: [Pattern], apart: [Pattern], period: Period)
   })
 }
 
+// Each misread bill is read again with a share of the charges that are in no bill. The shares add
+// up to the merchant's size, so that it's no more work than reading the merchant once more. A small
+// merchant's add up to this, which is still quick.
+const min_charges_reread = 500
+
 // Adds the patterns of each bill that isn't in one of the series.
 fn with_misread(
   series: [Pattern],
@@ -136,8 +141,7 @@ fn with_misread(
     own = by_owner.get(number) else continue
     if settled.has(own[0].position) or is_left_as_read(bill, period) { continue }
 
-    // Together they get no more work than reading the merchant once more.
-    nearby = loose.last_items(max(merchant.size, 500) / misread)
+    nearby = loose.last_items(max(merchant.size, min_charges_reread) / misread)
     spare = left_by(patterns.last_items(max_series_together), nearby)
     prove every charge in own + spare { merchant.has(charge) }
     patterns.append(read_bill(bill, own, spare, period))
@@ -268,9 +272,11 @@ fn monthly_runs(charges: [Charge], today: Day) -> List<Run> {
 }
 
 // Whether the last month has fewer charges than the first, and neither has more than bills would.
+// The first is taken to be long and the last short, so that a bill that has stopped isn't
+// overlooked.
 fn has_thinned_out(charges: [Charge], period: Period) -> Bool {
   first_month = charges.size - count_since(period.since + month, charges)
-  last_month = charges.last_items(count_since(period.today - 27, charges))
+  last_month = runs.last_four_weeks(charges, period.today)
   charges.size > 2
     and last_month.size < first_month <= 2 * max_series_together
     and count_days(last_month) <= max_alike_series

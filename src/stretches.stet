@@ -1,4 +1,4 @@
-// Cuts charges into stretches, which are runs that may have ended long ago. The finder only follows
+// Cuts charges into stretches, which are runs that may have ended long ago. The search only follows
 // runs that are still going, so by itself it can't tell a stopped bill's charges from shopping.
 import ./calendar { Cycle, Day, Rhythm, WeekendHabit, Window }
 import ./evidence { is_similar_price }
@@ -28,16 +28,27 @@ pub fn find(charges: [Charge], is_picked_out: Bool) -> List<Run> {
 }
 
 // Shopping can be cut into stretches too, but they're short and off their days, and leave strays.
-// Takes those that were found together, the charges that they `left`, and those of them that aren't
-// even at the end of any stretch.
-pub fn are_convincing(found: [Run], left: [Charge], strays: [Charge]) -> Bool {
+// So each charge on its very day is a point for the stretches that were `found` together. Each
+// that's off its day, each skipped turn and each charge that's only `at_ends` of stretches is one
+// against.
+pub fn are_convincing(found: [Run], at_ends: [Charge], strays: [Charge]) -> Bool {
   start = found.map(run => run.oldest().charge.day - days_of_lead_in).min() else return false
-
-  // Any two charges keep to some cycle, or nearly.
-  shown = found.sum(run => run.count_on_the_day() - 2)
-  flaws = found.sum(run => run.size() - run.count_on_the_day() + run.skipped_turns())
-  flaws + count_since(start, left) + 2 * count_since(start, strays) <= shown + 1
+  points_for = found.sum(run => run.count_on_the_day() - charges_by_chance)
+  points_against = found.sum(run => run.size() - run.count_on_the_day() + run.skipped_turns())
+    + count_since(start, at_ends)
+    + points_per_stray * count_since(start, strays)
+  points_against <= points_for + points_forgiven
 }
+
+// Any two charges keep to some cycle, or nearly, so they earn a stretch nothing.
+const charges_by_chance = 2
+
+// Nothing explains a stray, so it's the surest sign of shopping. One outweighs a stretch of three
+// charges, but not one of four.
+const points_per_stray = 3
+
+// A real bill may have one flaw, such as a charge that a holiday moved.
+const points_forgiven = 1
 
 // Shopping went on before its stretches as well, so strays count for this many days before them.
 const days_of_lead_in = 90
@@ -59,7 +70,7 @@ fn remove(edit charges: List<Charge>, run: Run) {
 
 // Whether the last four weeks have more charges than a few bills would make.
 fn is_too_busy(charges: [Charge]) -> Bool {
-  latest = charges.last_items(count_since(charges[charges.size - 1].day - 27, charges))
+  latest = runs.last_four_weeks(charges, charges[charges.size - 1].day)
   latest.size > 4 * max_alike_series + max_series_together
     or latest.chunks_by(charge => charge.day).size > 4 * max_alike_series
 }
@@ -81,49 +92,67 @@ fn is_habit(found: [Run]) -> Bool {
   false
 }
 
-// Returns the stretch that ends with the last charge.
+// A run that may be a stretch, as `exact_run` or `rough_run` found it.
+type Candidate { run: Run, kind: Kind }
+type Kind = exact | rough
+
+// Returns the stretch that ends with the last charge. It tries the shortest rhythm first.
 fn ending_with_last(charges: [Charge], is_picked_out: Bool) -> Run? {
   proved require in_date_order(charges)
 
   last = try charges.last()
-  var best: Run? = none, is_best_exact = false
+  var best: Candidate? = none
   for rhythm in Rhythm.all {
-    if is_best_exact and best is some(shorter) and not is_rival(rhythm, shorter) { continue }
-    if not glance.follows_others(last, rhythm, charges, if rhythm is :yearly { 1 } else { 2 }) {
-      continue
-    }
-
-    exact = exact_run(rhythm, last, charges)
-    is_exact = exact is not none
-    run = (take exact else rough_run(rhythm, last, charges, is_picked_out)) else continue
-    if is_borrowed(run, is_exact, charges) { continue }
-    if best is some(shorter) and not outdoes(run, is_exact, shorter, is_best_exact) { continue }
-
-    best = run
-    is_best_exact = is_exact
+    if best is some(shorter) and shorter.rules_out(rhythm) { continue }
+    candidate = candidate_at(rhythm, last, charges, is_picked_out) else continue
+    if candidate.is_borrowed(charges) { continue }
+    if best is some(shorter) and not candidate.outdoes(shorter) { continue }
+    best = candidate
   }
 
-  // A last charge that an exact run has to bend for may be a purchase, or another bill's.
-  run = try best
-  is_doubtful =
-    not is_best_exact and exact_run(run.rhythm(), run.payments[1].charge, charges) is not none
-  if is_doubtful { none } else { run }
+  winner = try take best
+  if winner.bends_for_last(charges) { none } else { take winner.run }
+}
+
+fn candidate_at(
+  rhythm: Rhythm,
+  last: Charge,
+  charges: [Charge],
+  is_picked_out: Bool,
+) -> Candidate? {
+  proved require in_date_order(charges)
+
+  earlier_charges = if rhythm is :yearly { 1 } else { 2 }
+  if not glance.follows_others(last, rhythm, charges, earlier_charges) { return none }
+  if exact_run(rhythm, last, charges) is some(run) { return Candidate { run, kind: :exact } }
+  Candidate { run: try rough_run(rhythm, last, charges, is_picked_out), kind: :rough }
+}
+
+fn Candidate.rules_out(self, longer: Rhythm) -> Bool {
+  @kind is :exact and not is_rival(longer, @run)
+}
+
+// A last charge that an exact run has to bend for may be a purchase, or another bill's.
+fn Candidate.bends_for_last(self, charges: [Charge]) -> Bool {
+  proved require in_date_order(charges)
+
+  @kind is :rough and exact_run(@run.rhythm(), @run.payments[1].charge, charges) is not none
 }
 
 // A stray can make a run with the charges of a more frequent bill.
-fn is_borrowed(run: Run, is_exact: Bool, charges: [Charge]) -> Bool {
+fn Candidate.is_borrowed(self, charges: [Charge]) -> Bool {
   proved require in_date_order(charges)
 
-  if leftovers.is_part_of_another(run, charges) { return true }
-  if is_exact and is_long(run) { return false }
-  earlier = run.payments[1..].first_items(2).map(payment => payment.charge)
-  if run.rhythm() is :monthly and earlier.all(charge => is_between_fortnights(charge, charges)) {
+  if leftovers.is_part_of_another(@run, charges) { return true }
+  if @kind is :exact and is_long(@run) { return false }
+  earlier = @run.payments[1..].first_items(2).map(payment => payment.charge)
+  if @run.rhythm() is :monthly and earlier.all(charge => is_between_fortnights(charge, charges)) {
     return true
   }
 
   earlier.any(charge => {
-    (not is_exact or on_day(charge.day, charges).size == 1)
-      and Rhythm.all[..Int(run.rhythm())].any(shorter => {
+    (@kind is :rough or on_day(charge.day, charges).size == 1)
+      and Rhythm.all[..Int(@run.rhythm())].any(shorter => {
         glance.follows_others(charge, shorter, charges, 2)
           and exact_run(shorter, charge, charges) is not none
       })
@@ -145,17 +174,17 @@ fn is_rival(rhythm: Rhythm, shorter: Run) -> Bool {
 
 fn is_long(run: Run) -> Bool { run.size() >= evidence.charges_needed(run.rhythm(), 2) }
 
-fn outdoes(run: Run, is_exact: Bool, shorter: Run, is_shorter_exact: Bool) -> Bool {
-  is_truer = run.count_on_the_day() > shorter.count_on_the_day()
-  is_more_exact = is_exact and not is_shorter_exact
-  if is_rival(run.rhythm(), shorter) {
+fn Candidate.outdoes(self, shorter: Candidate) -> Bool {
+  is_truer = @run.count_on_the_day() > shorter.run.count_on_the_day()
+  is_more_exact = @kind is :exact and shorter.kind is :rough
+  if is_rival(@run.rhythm(), shorter.run) {
     return is_truer
-      or (is_more_exact and is_long(run))
-      or (is_exact and shorter.rhythm() is :weekly)
+      or (is_more_exact and is_long(@run))
+      or (@kind is :exact and shorter.run.rhythm() is :weekly)
   }
 
   // Every second or third charge of a run keeps to a longer rhythm too.
-  is_part = run.payments.first_items(3).all(each => shorter.has_day(each.charge.day))
+  is_part = @run.payments.first_items(3).all(each => shorter.run.has_day(each.charge.day))
   not is_part and (is_truer or is_more_exact)
 }
 
