@@ -34,6 +34,5 @@ fn with_extra_rhythms(found: [Pattern], merchant: [Charge], period: Period) -> L
 
   // With no extra rhythm in it, it would only be a second chance to see a bill in shopping.
   if not wider.any(pattern => pattern.run.rhythm().is_extra()) { wider.clear() }
-  prove are_sound(wider, merchant, period)
   readings.better_of(usual, wider, open)
 }

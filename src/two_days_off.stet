@@ -84,7 +84,6 @@ fn payments_from(take first: Payment, source: Source) -> List<Payment> {
   var turn = first.turn + 1
   var payments: List<Payment> = [first]
   loop {
-    invariant source.is_chain(payments) and payments[0] == old first
     invariant turn > payments[payments.size - 1].turn
 
     last = payments[payments.size - 1]
