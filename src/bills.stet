@@ -11,7 +11,7 @@ import ./runs {
 import ./stretches
 
 // Stretches that follow one another, the latest first. Its other charges, such as a late payment or
-// the first at a new price, are left for the finder to add.
+// the first at a new price, are added when it's read by itself.
 pub data Bill { stretches: List<Run> }
 
 pub fn Bill.latest(self) -> read Run { @stretches[0] }

@@ -16,25 +16,24 @@ fn merchant_patterns(merchant: [Charge], period: Period) -> List<Pattern> {
   proved require have_own_positions(merchant)
   claim are_sound(result, merchant, period)
 
-  // 1. Find the bills that are still going. `search` tries the charges as one bill, then by price,
-  //    by
-  // name and by date. In each of those `groups`, charges that came on time go before payments on
-  // other days. With extra rhythms it searches again, `readings` takes the better of the two,
-  // `taking_turns` splits two bills that pass for one, and `canceled` drops what's left of a
-  // canceled one.
+  // 1. Find the bills that are still going.
+  //    - `search` tries the charges as one bill, and then by price, by name and by date.
+  //    - In each of those `groups`, charges that came on time go before payments on other days.
+  //    - With extra rhythms it searches again, and `readings` takes the better of the two. Then
+  //      `taking_turns` splits two bills that pass for one, and `canceled` drops what's left of a
+  //      canceled one.
   going = together.best_reading(merchant, period)
 
   // 2. A bill that has stopped or changed its price leaves charges that hide the others, or get
-  // mixed into them. Where that has happened, tell the bills apart, and give each to pass 1 alone.
+  //    mixed into them. If so, tell the bills apart, and give each to pass 1 by itself.
   untangled = side_by_side.untangle(going, merchant, period)
 
-  // 3. Either pass may have made a monthly series of a fortnightly or four-weekly bill that was
-  //    once
-  // paid two working days off. Drop it, or hold it back until older pages decide.
+  // 3. Either pass may have made a monthly series of a bill in weeks that was once paid two
+  //    working days off. Drop it, or hold it back until older pages decide.
   genuine = lookalikes.without_false_monthly(untangled, merchant, period)
 
   // 4. Those passes favor the longest run, which keeps a bill on a weekday that it has left. Its
-  // latest six charges have the last word.
+  //    latest six charges have the last word.
   new_weekday.settle(genuine, merchant, period)
 }
 

@@ -12,7 +12,7 @@ import ./patterns { Pattern, are_apart, are_sound }
 import ./runs { Charge, Period, count_since, in_date_order, left_by }
 import ./source { Source }
 
-// Finds a pattern that has all of the charges since it began, whatever their prices.
+// Reads the charges as one bill, whatever their prices.
 pub fn only_pattern(charges: [Charge], period: Period) -> Pattern? {
   proved require in_date_order(charges)
   claim if result is some(pattern) { pattern.run.is_among(charges) }

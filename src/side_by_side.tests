@@ -139,12 +139,8 @@ test "whichever of a merchant's monthly bills stop, the others stay listed with 
     for line in 0..going + 1 + rng.below(2) {
       plan = SampleBill { ..first, start: first.start - if is_one_day { 0 } else { 6 * line } }
       until = today - if line < going { 0 } else { 75 + rng.below(120) }
-      bill = paid_until(plan, until, count, later => if varies {
-        3000 * (line + 1) - 7 * later
-      } else {
-        1500
-      })
-
+      (cents, rise) = if varies { (3000 * (line + 1), 7) } else { (1500, 0) }
+      bill = paid_until(plan, until, count, later => cents - rise * later)
       if line < going {
         paid.push(bill)
       } else {
@@ -196,9 +192,8 @@ test "a canceled bill is never listed beside a paid one, and they share no charg
     stopped = paid_until(other, until, fewest + rng.below(14), later => 2500 + seed % 5 / 4 * later)
 
     // They overlap, or they could be one bill that changed its price.
-    overlap = paid_until(plan, today, 60, _ => 999).charges
-        .count(((on, _)) => on > stopped.charges[0].0)
-      + 1
+    longest = paid_until(plan, today, 60, _ => 999)
+    overlap = longest.charges.count(((on, _)) => on > stopped.charges[0].0) + 1
     paid = paid_until(plan, today, max(overlap, terms(rhythm).fewest) + rng.below(6), _ => 999)
     expect_only([paid], stopped.charges, today, seed)
   }
