@@ -1,5 +1,5 @@
 // Keeps the built server busy for over a minute with searches that run out of time, while another
-// call's page waits its turn. From the project's top:
+// call's page waits its turn. The server logs each search that it stops. From the project's top:
 //
 //     stet build && PROGRAM=tmp/main PORT=9000 stet run slow/long_searches.stet
 import tasks

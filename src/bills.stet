@@ -2,7 +2,6 @@
 import ./calendar { Day, Rhythm, WeekendHabit }
 import ./evidence { is_similar_price }
 import ./habits { has_room_for, max_series_together }
-import ./leftovers
 import ./owners { Owners }
 import ./patterns { Pattern }
 import ./runs {

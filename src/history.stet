@@ -1,6 +1,5 @@
 // One customer's transactions, as far back as they've been sent.
 import time
-import ./evidence
 import ./finder
 import ./merchants
 import ./patterns { Pattern, are_apart }

@@ -1,6 +1,5 @@
 // Judges patterns by the charges that they leave unexplained, which are called strays.
 import ./calendar { Day, Rhythm, Window }
-import ./evidence
 import ./other_days
 import ./patterns { Pattern, are_apart }
 import ./runs { Charge, Fit, Payment, Period, Run, count_since, in_date_order, left_by, within }

@@ -1,7 +1,6 @@
 // Follows a bill in weeks to a new weekday, however long it had another.
 import ./calendar { Day, Rhythm }
 import ./evidence
-import ./leftovers
 import ./patterns { Pattern, are_apart, are_sound }
 import ./runs { Charge, Period, Run, by_price, in_date_order, left_by, within }
 

@@ -3,7 +3,6 @@ import ./bills { Bill }
 import ./calendar { Cycle, Day, Window }
 import ./evidence
 import ./habits { max_alike_series, max_series_together }
-import ./leftovers
 import ./owners { Owners }
 import ./patterns { Pattern, are_apart, are_fair, are_sound }
 import ./runs {
